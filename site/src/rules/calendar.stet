@@ -1,0 +1,80 @@
+// Cuts an itinerary into pieces that each lie within one local day.
+//
+// The traveller's clock is that of the place where they last were, so it changes when they arrive.
+// It can jump forward over hours that are never shown, or back to show a date for a second time.
+import ./clock { date_of, minutes_per_day, time_of }
+import ./itinerary { Itinerary, origin_of }
+import ./places { Offset, Place }
+
+// A leg, or the stay between two legs.
+pub data Stage {
+  ends: Int,
+  clock: Place,
+  // Whose rates apply. That's where a leg is going, except that the way home counts as the end of
+  // the last stay.
+  place: Place,
+  // The local date of arrival at `place`.
+  since: Int,
+  is_travelling: Bool,
+}
+
+// The instants from `starts` up to `ends`, during which the clock neither jumps nor passes
+// midnight.
+pub data Piece { starts: Int, ends: Int, offset: Offset, stage: Stage }
+
+pub fn Piece.minutes(self) -> Int { @ends - @starts }
+
+pub fn Piece.first_reading(self) -> Int { @starts + @offset }
+
+pub fn Piece.end_reading(self) -> Int { @ends + @offset }
+
+pub fn Piece.date(self) -> Int { date_of(@first_reading()) }
+
+fn stage_at(itinerary: Itinerary, instant: Int) -> Stage {
+  require instant < itinerary.returns()
+  claim instant < result.ends
+
+  legs = itinerary.legs
+  index = legs.find_where(leg => instant < leg.arrives) else panic("the last leg ends later")
+  is_travelling = instant >= legs[index].departs
+  is_outbound = is_travelling and index < legs.size - 1
+  arrival = legs[if is_outbound { index } else { index - 1 }]
+  Stage {
+    ends: if is_travelling { legs[index].arrives } else { legs[index].departs },
+    clock: origin_of(itinerary.home, legs, index),
+    place: arrival.to,
+    since: date_of(arrival.to.reading_at(arrival.arrives)),
+    is_travelling,
+  }
+}
+
+fn piece_from(itinerary: Itinerary, starts: Int) -> Piece {
+  require starts < itinerary.returns()
+  claim result.starts == starts < result.ends <= itinerary.returns()
+  claim date_of(result.end_reading() - 1) == result.date()
+
+  stage = stage_at(itinerary, starts)
+  era = stage.clock.era_at(starts)
+  midnight = starts + minutes_per_day - time_of(starts + era.offset)
+  ends = min(min(stage.ends, itinerary.returns()), min(era.until, midnight))
+  Piece { starts, ends, offset: era.offset, stage }
+}
+
+pub fn cut(itinerary: Itinerary) -> List<Piece> {
+  // Every real minute of the journey is in just one piece, and no piece runs into another date.
+  claim result.sum(piece => piece.minutes()) == itinerary.returns() - itinerary.departs()
+  claim every index in 1..result.size { result[index - 1].ends == result[index].starts }
+  claim every piece in result {
+    itinerary.departs() <= piece.starts < piece.ends <= itinerary.returns()
+      and date_of(piece.end_reading() - 1) == piece.date()
+  }
+
+  var pieces = List<Piece>(), instant = itinerary.departs()
+  while instant < itinerary.returns() {
+    piece = piece_from(itinerary, instant)
+    instant = piece.ends
+    pieces.push(piece)
+  }
+
+  pieces
+}

@@ -1,0 +1,108 @@
+// A journey from home and back, as legs between places.
+import json { Json }
+import ./clock { minutes_per_day }
+import ./places { Place, first_instant, last_instant }
+
+// A longer absence is a posting, and not travel.
+pub const max_days = 366
+
+pub type Instant = Int where first_instant <= it < last_instant
+
+// A leg starts where the one before it ended, and the first starts at home.
+pub data Leg { to: Place, departs: Instant, arrives: Instant }
+
+pub data Itinerary { home: Place, legs: List<Leg> } where flaw_in(home, legs) is none
+pub Itinerary is Json
+
+// Why some legs aren't an itinerary. A number is the position of the leg that's at fault.
+pub type Flaw =
+  | no_destination
+  | goes_nowhere(Int)
+  | home_too_soon(Int)
+  | never_gets_home
+  | arrives_before_leaving(Int)
+  | leaves_before_arriving(Int)
+  | too_long
+
+pub fn origin_of(home: Place, legs: [Leg], index: Int) -> Place {
+  if index == 0 { home } else { legs[index - 1].to }
+}
+
+pub fn flaw_in(home: Place, legs: [Leg]) -> Flaw? {
+  claim if result is none {
+    legs.size >= 2
+      and (every leg in legs { leg.departs < leg.arrives })
+      and (every index in 1..legs.size { legs[index - 1].arrives <= legs[index].departs })
+  }
+
+  if legs.size < 2 { return :no_destination }
+  last = legs.size - 1
+  for index, leg in legs {
+    if leg.to == origin_of(home, legs, index) { return :goes_nowhere(index) }
+    if leg.to == home and index < last { return :home_too_soon(index) }
+    if index > 0 and leg.departs < legs[index - 1].arrives { return :leaves_before_arriving(index) }
+    if leg.arrives <= leg.departs { return :arrives_before_leaving(index) }
+  }
+
+  if legs[last].to != home { return :never_gets_home }
+  if legs[last].arrives - legs[0].departs > max_days * minutes_per_day { return :too_long }
+  none
+}
+
+pub fn Itinerary.departs(self) -> Int { @legs[0].departs }
+
+pub fn Itinerary.returns(self) -> Int { @legs[@legs.size - 1].arrives }
+
+// What the clocks at home show as the traveller leaves, and as they get back.
+pub fn Itinerary.departure_reading(self) -> Int { @home.reading_at(@departs()) }
+
+pub fn Itinerary.return_reading(self) -> Int { @home.reading_at(@returns()) }
+
+pub table End | label: Str {
+  departure   | "Departure"
+  homecoming  | "Return"
+}
+
+pub fn Itinerary.instant_of(self, end: End) -> Int {
+  match end {
+    :departure => @departs()
+    :homecoming => @returns()
+  }
+}
+
+// How many minutes later the first leg and the last leg are taken. Each takes as long as before.
+pub data Shift { departure: Int = 0, homecoming: Int = 0 }
+
+pub fn Shift.plus(self, end: End, minutes: Int) -> Shift {
+  match end {
+    :departure => Shift { ..self, departure: @departure + minutes }
+    :homecoming => Shift { ..self, homecoming: @homecoming + minutes }
+  }
+}
+
+fn Leg.later_by(self, minutes: Int) -> Leg? {
+  departs = try Instant.of(@departs + minutes)
+  Leg { to: @to, departs, arrives: try Instant.of(@arrives + minutes) }
+}
+
+// Returns none if the journey can't be made at those times, as when it would miss a connection.
+pub fn Itinerary.shifted(self, shift: Shift) -> Itinerary? {
+  var legs = @legs
+  last = legs.size - 1
+  legs[0] = try legs[0].later_by(shift.departure)
+  legs[last] = try legs[last].later_by(shift.homecoming)
+  if flaw_in(@home, legs) is not none { return none }
+  Itinerary { home: @home, legs }
+}
+
+// The earliest and the latest that one end can be moved to, in minutes from where it is.
+pub fn Itinerary.slack(self, end: End) -> (Int, Int) {
+  last = @legs.size - 1
+  spare = max_days * minutes_per_day - (@returns() - @departs())
+  match end {
+    :departure => (max(-spare, first_instant - @departs()), @legs[1].departs - @legs[0].arrives)
+    :homecoming => {
+      (@legs[last - 1].arrives - @legs[last].departs, min(spare, last_instant - 1 - @returns()))
+    }
+  }
+}

@@ -1,0 +1,45 @@
+// Builds itineraries for tests, by hand or from generated values.
+import random
+import ./clock { minutes_per_day, read_reading }
+import ./itinerary { Itinerary, Leg }
+import ./places { Place }
+
+pub fn reading(text: Str) -> Int { read_reading(text) else panic("that's a reading") }
+
+pub fn day(text: Str) -> Int { reading("{text}T00:00") / minutes_per_day }
+
+// Each leg is when it leaves, where it goes and when it arrives, by the clocks on the ticket.
+pub fn journey(home: Place, tickets: [(Str, Place, Str)]) -> Itinerary {
+  var legs = List<Leg>(), from = home
+  for (leaves, to, arrives) in tickets {
+    departs = from.instants_at(reading(leaves))[0]
+    legs.push(Leg { to, departs, arrives: to.instants_at(reading(arrives))[0] })
+    from = to
+  }
+
+  Itinerary { home, legs }
+}
+
+// These have the most awkward clocks between them.
+const awkward: List<Place> = [
+  :ottawa, :vancouver, :st_johns, :honolulu, :auckland, :tokyo, :delhi, :paris,
+]
+
+// These are just before the clocks change in Canada, Europe or New Zealand.
+const eves: List<Text> = ["2027-03-12", "2027-03-26", "2027-04-02", "2027-09-24", "2027-11-05"]
+
+// Builds a journey that a seed repeats. Its legs may be far quicker than any aircraft.
+pub fn any_journey(edit rng: random.Rng) -> Itinerary {
+  var places = awkward
+  rng.shuffle(edit places)
+  home = places[0]
+  var legs = List<Leg>()
+  var instant = reading("{eves[rng.below(eves.size)]}T00:00") + rng.below(3 * minutes_per_day)
+  for to in places[1..2 + rng.below(3)].list() + [home] {
+    arrives = instant + 1 + rng.below(1000)
+    legs.push(Leg { to, departs: instant, arrives })
+    instant = arrives + rng.below([1, 300, 3000][rng.below(3)])
+  }
+
+  Itinerary { home, legs }
+}
