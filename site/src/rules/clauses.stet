@@ -1,0 +1,109 @@
+// The kinds of clause that guidance is written in.
+import json { Json }
+import ./clock { ClockTime }
+import ./itinerary { End }
+import ./places { Place, Region }
+
+pub type Dollars = Decimal(2)
+pub type Amount = Dollars where 0 <= it <= 100_000, "Enter an amount from 0 to 100,000."
+pub type Percent = Int where 0 <= it <= 100, "Enter a percentage from 0 to 100."
+pub type Hours = Decimal(1) where 0 <= it <= 9999, "Enter from 0 to 9,999 hours."
+pub type StayDay = Int where 1 <= it <= 366, "Enter a day from 1 to 366."
+
+// What can be claimed on a day.
+pub table Item | label: Str  | noun: Str {
+  breakfast    | "Breakfast" | "breakfast"
+  lunch        | "Lunch"     | "lunch"
+  dinner       | "Dinner"    | "dinner"
+  night        | "Night"     | "night"
+}
+
+// The items that a clause is about. Where two clauses compete, the narrower one wins.
+pub table Scope | label: Str          | narrowness: Int {
+  breakfast     | "breakfast"         | 2
+  lunch         | "lunch"             | 2
+  dinner        | "dinner"            | 2
+  meals         | "a meal"            | 1
+  lodging       | "lodging"           | 2
+  everything    | "a meal or lodging" | 0
+}
+
+pub table covers(scope: Scope, item: Item) -> Bool {
+  :breakfast  | :breakfast                      => true
+  :lunch      | :lunch                          => true
+  :dinner     | :dinner                         => true
+  :meals      | :breakfast or :lunch or :dinner => true
+  :lodging    | :night                          => true
+  :everything | _                               => true
+  _           | _                               => false
+}
+
+pub type Area = anywhere | region(Region) | city(Place)
+
+// A rate that's left out falls to the clause for a wider area.
+pub data Rates {
+  area: Area,
+  breakfast: Amount? = none,
+  lunch: Amount? = none,
+  dinner: Amount? = none,
+  night: Amount? = none,
+}
+
+pub fn Rates.of(self, item: Item) -> Amount? {
+  match item {
+    :breakfast => @breakfast
+    :lunch => @lunch
+    :dinner => @dinner
+    :night => @night
+  }
+}
+
+// The traveller has to leave before `time` on the day of departure, or get back after it on the day
+// of return. Both go by the clocks at home, and being exactly on time isn't enough.
+pub data Cutoff { end: End, scope: Scope, time: ClockTime }
+
+pub table Period | label: Str {
+  trip           | "on the whole trip"
+  day            | "on that day"
+}
+
+// The traveller has to be away for at least this much real time.
+pub data MinimumAway { scope: Scope, hours: Hours, period: Period }
+
+// What's paid for something that was provided, given what would have been paid otherwise.
+pub type Treatment = not_paid | share(Percent) | less(Amount) | in_full
+
+pub data Provision { scope: Scope, treatment: Treatment }
+
+// The day of arrival is day 1 of a stay.
+pub data LongStay { scope: Scope, from_day: StayDay, percent: Percent }
+
+pub type Rule =
+  | rates(Rates)
+  | cutoff(Cutoff)
+  | minimum_away(MinimumAway)
+  | long_stay(LongStay)
+  | provision(Provision)
+
+// A clause that's switched off stays in the draft, and has no effect.
+pub data Clause { rule: Rule, is_on: Bool = true }
+pub Clause is Json
+
+// A draft groups its clauses by kind, in the order in which they're applied.
+pub table Section | title: Str {
+  cutoffs         | "Departure and return"
+  hours_away      | "Hours away"
+  rates           | "Rates by location"
+  long_stays      | "Long stays"
+  provisions      | "Provided meals and lodging"
+}
+
+pub fn Clause.section(self) -> Section {
+  match @rule {
+    :cutoff(_) => :cutoffs
+    :minimum_away(_) => :hours_away
+    :rates(_) => :rates
+    :long_stay(_) => :long_stays
+    :provision(_) => :provisions
+  }
+}

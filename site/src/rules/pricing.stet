@@ -1,0 +1,156 @@
+// Works out what one meal or night is worth, once it's known to be due. The location's rate is
+// found first, then reduced for a long stay, and then treated as provided.
+import ./clauses { Amount, Area, Clause, Dollars, Item, Percent, Section, Treatment, covers }
+import ./places { Place }
+
+pub data Facts { item: Item, place: Place, stay_day: Int, is_provided: Bool }
+
+// What's left after one section of the draft, and the position of the clause that decided it.
+pub data Step { amount: Amount, clause: Size? }
+
+pub data Price { rate: Step, after_stay: Step, after_provision: Step }
+
+pub fn Price.amount(self) -> Amount { @after_provision.amount }
+
+pub fn Price.clauses(self) -> List<Size> {
+  [@rate, @after_stay, @after_provision].filter_map(step => step.clause)
+}
+
+fn closeness(area: Area, place: Place) -> Int? {
+  match area {
+    :anywhere => 0
+    :region(region) if region == place.region => 1
+    :city(city) if city == place => 2
+    else => none
+  }
+}
+
+// How strongly a clause applies, or none if it doesn't. A city beats its region, a later day of a
+// stay beats an earlier one, and otherwise a narrow scope beats a wide one.
+pub fn strength(clause: Clause, section: Section, facts: Facts) -> Int? {
+  if not clause.is_on or clause.section() != section { return none }
+  match clause.rule {
+    :rates(rates) if rates.of(facts.item) is not none => closeness(rates.area, facts.place)
+    :long_stay(stay) if covers(stay.scope, facts.item) and facts.stay_day >= stay.from_day => {
+      3 * stay.from_day + stay.scope.narrowness
+    }
+    :provision(provision) if covers(provision.scope, facts.item) and facts.is_provided => {
+      provision.scope.narrowness
+    }
+    else => none
+  }
+}
+
+// Whether the clause at `index` applies, and is the first of the strongest that do.
+pub spec fn governs(clauses: [Clause], index: Int, section: Section, facts: Facts) -> Bool {
+  clause = clauses.get(index) else return false
+  own = strength(clause, section, facts) else return false
+  every at, other in clauses {
+    if strength(other, section, facts) is some(rival) {
+      rival < own or (rival == own and index <= at)
+    }
+  }
+}
+
+fn governing(clauses: [Clause], section: Section, facts: Facts) -> Size? {
+  claim if result is some(index) {
+    governs(clauses, index, section, facts)
+  } else {
+    every clause in clauses { strength(clause, section, facts) is none }
+  }
+
+  var best: Size? = none, best_strength = 0
+  for index, clause in clauses {
+    invariant if best is some(at) {
+      governs(clauses[..index], at, section, facts)
+        and strength(clauses[at], section, facts) == best_strength
+    } else {
+      every earlier in clauses[..index] { strength(earlier, section, facts) is none }
+    }
+
+    found = strength(clause, section, facts) else continue
+    if best is none or found > best_strength { (best, best_strength) = (some(index), found) }
+  }
+
+  best
+}
+
+// Half a cent is rounded up.
+fn share_of(amount: Amount, percent: Percent) -> Amount {
+  claim -50 < result.units * 100 - amount.units * percent <= 50
+  claim result <= amount
+
+  Dollars.units((amount.units * percent + 50) / 100)
+}
+
+fn treat(amount: Amount, treatment: Treatment) -> Amount {
+  match treatment {
+    :not_paid => 0
+    :share(percent) => share_of(amount, percent)
+    :less(deduction) => if deduction < amount { amount - deduction } else { 0 }
+    :in_full => amount
+  }
+}
+
+// Applies the clause that governs in one section. Without one, the amount is left as it was.
+fn apply(clauses: [Clause], section: Section, facts: Facts, amount: Amount) -> Step {
+  index = governing(clauses, section, facts) else return Step { amount, clause: none }
+  after: Amount = match clauses[index].rule {
+    :rates(rates) => rates.of(facts.item) else panic("a clause with no rate doesn't apply")
+    :long_stay(stay) => share_of(amount, stay.percent)
+    :provision(provision) => treat(amount, provision.treatment)
+    :cutoff(_) | :minimum_away(_) => panic("a condition has no strength")
+  }
+
+  Step { amount: after, clause: index }
+}
+
+// Whether `paid` is `percent` of `amount`, to the nearest cent.
+spec fn is_share(paid: Dollars, amount: Dollars, percent: Int) -> Bool {
+  -50 < paid.units * 100 - amount.units * percent <= 50
+}
+
+// Whether `step` is just what a section says should become of `before`.
+spec fn follows(
+  clauses: [Clause],
+  section: Section,
+  facts: Facts,
+  before: Dollars,
+  step: Step,
+) -> Bool {
+  index = step.clause
+    else return step.amount == before
+      and every clause in clauses { strength(clause, section, facts) is none }
+
+  governs(clauses, index, section, facts) and match clauses[index].rule {
+    :rates(rates) => rates.of(facts.item) == step.amount
+    :long_stay(stay) => is_share(step.amount, before, stay.percent)
+    :provision(provision) => match provision.treatment {
+      :not_paid => step.amount == 0
+      :share(percent) => is_share(step.amount, before, percent)
+      :less(deduction) => step.amount.units == max(0, before.units - deduction.units)
+      :in_full => step.amount == before
+    }
+    else => false
+  }
+}
+
+pub spec fn is_right_price(clauses: [Clause], facts: Facts, price: Price) -> Bool {
+  follows(clauses, :rates, facts, 0, price.rate)
+    and follows(clauses, :long_stays, facts, price.rate.amount, price.after_stay)
+    and follows(clauses, :provisions, facts, price.after_stay.amount, price.after_provision)
+}
+
+pub fn price_of(clauses: [Clause], facts: Facts) -> Price {
+  claim is_right_price(clauses, facts, result)
+
+  // Nobody owes money or gains any by a long stay or a provided meal, and nobody loses any for a
+  // meal that they weren't given.
+  claim 0 <= result.amount() <= result.after_stay.amount <= result.rate.amount
+  claim if not facts.is_provided { result.amount() == result.after_stay.amount }
+
+  rate = apply(clauses, :rates, facts, 0)
+  after_stay = apply(clauses, :long_stays, facts, rate.amount)
+  after_provision = apply(clauses, :provisions, facts, after_stay.amount)
+  Price { rate, after_stay, after_provision }
+}
