@@ -13,8 +13,8 @@ pub data Stage {
   // Whose rates apply. That's where a leg is going, except that the way home counts as the end of
   // the last stay.
   place: Place,
-  // The local date of arrival at `place`.
-  since: Int,
+  // The local date of arrival at `place`, or none on the way there.
+  since: Int?,
   is_travelling: Bool,
 }
 
@@ -43,7 +43,7 @@ fn stage_at(itinerary: Itinerary, instant: Int) -> Stage {
     ends: if is_travelling { legs[index].arrives } else { legs[index].departs },
     clock: origin_of(itinerary.home, legs, index),
     place: arrival.to,
-    since: date_of(arrival.to.reading_at(arrival.arrives)),
+    since: if is_outbound { none } else { date_of(arrival.to.reading_at(arrival.arrives)) },
     is_travelling,
   }
 }

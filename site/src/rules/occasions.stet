@@ -1,0 +1,105 @@
+// Finds each mealtime and night that a traveller meets. One that the clocks bring round again is
+// found again, so that it can be judged and refused in plain sight.
+import ./calendar { Piece, Stage }
+import ./clauses { Item }
+import ./clock { date_of, hours, reading_at }
+import ./draft { Definitions }
+import ./itinerary { Itinerary }
+import ./places { Offset, Place }
+
+pub data Occasion {
+  item: Item,
+  date: Int,
+  // The instant at which its window opens, on the clock of `clock`.
+  opens: Int,
+  clock: Place,
+  // Whose rates apply, and which day of the stay there it is.
+  place: Place,
+  stay_day: Int,
+  setting: Setting,
+}
+
+// A meal is `jumped` if the clocks went forward over its whole window. The traveller still has to
+// eat, so it's judged like any other.
+pub type Setting = staying | travelling | jumped
+
+// Whether two occasions are really one meal, or one night. Two nights may share a date, since
+// someone who crosses the date line eastward does sleep twice.
+pub fn are_the_same(definitions: Definitions, a: Occasion, b: Occasion) -> Bool {
+  a.item == b.item
+    and ((a.opens - b.opens).abs() < hours(definitions.same_meal_hours)
+      or (a.date == b.date and a.item != :night))
+}
+
+// A piece of no length, in which the clock changes to the time at home.
+fn homecoming(itinerary: Itinerary, last: Piece) -> Piece {
+  instant = itinerary.returns()
+  Piece {
+    starts: instant,
+    ends: instant,
+    offset: itinerary.home.era_at(instant).offset,
+    stage: Stage { ..last.stage, clock: itinerary.home },
+  }
+}
+
+// Adds the occasions of one item that are first met in `piece`. The piece before it ended at the
+// reading `left_off`, if that item could be taken there.
+fn add_occasions(
+  edit found: List<Occasion>,
+  definitions: Definitions,
+  item: Item,
+  piece: Piece,
+  left_off: Int?,
+  departs: Int,
+) {
+  window = definitions.window(item)
+
+  // Readings that the clock has just jumped over count too, back as far as the departure.
+  from =
+    min(piece.first_reading(), max(left_off else piece.first_reading(), departs + piece.offset))
+  if from >= piece.end_reading() { return }
+  for date in date_of(from) - 1..=piece.date() {
+    (opens, closes) = (reading_at(date, window.from), reading_at(date, window.to))
+    is_met = opens < piece.end_reading() and from < closes
+    is_under_way = left_off is some(reading) and opens < reading <= closes and opens <= from
+    if not is_met or is_under_way { continue }
+    found.push(Occasion {
+      item,
+      date,
+      opens: opens - piece.offset,
+      clock: piece.stage.clock,
+      place: piece.stage.place,
+      stay_day: max(1, date - (piece.stage.since else date) + 1),
+      setting: setting_of(piece, closes),
+    })
+  }
+}
+
+fn setting_of(piece: Piece, closes: Int) -> Setting {
+  if closes <= piece.first_reading() or piece.minutes() == 0 { return :jumped }
+  if piece.stage.is_travelling { :travelling } else { :staying }
+}
+
+// Meals are eaten anywhere, but lodging is only needed at a destination.
+fn can_take(item: Item, piece: Piece) -> Bool { item != :night or not piece.stage.is_travelling }
+
+// Each item's occasions come in the order in which they're met.
+pub fn occasions_in(
+  definitions: Definitions,
+  itinerary: Itinerary,
+  pieces: [Piece],
+) -> List<Occasion> {
+  last = pieces.last() else return []
+  all_pieces = pieces.list() + [homecoming(itinerary, last)]
+  var found = List<Occasion>()
+  for index, piece in all_pieces {
+    for item in Item.all {
+      if not can_take(item, piece) { continue }
+      follows_on = index > 0 and can_take(item, pieces[index - 1])
+      left_off = if follows_on { some(pieces[index - 1].end_reading()) } else { none }
+      add_occasions(edit found, definitions, item, piece, left_off, itinerary.departs())
+    }
+  }
+
+  found
+}
