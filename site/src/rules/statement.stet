@@ -1,0 +1,139 @@
+// Applies a draft to a trip, and adds up what's due on each local day.
+import ./calendar { Piece }
+import ./clauses { Dollars }
+import ./clock { date_of, hours }
+import ./draft { Draft }
+import ./judging { Absence, Case, Line, is_rightly_judged, judge_all }
+import ./occasions { Occasion, are_the_same, occasions_in }
+import ./trip { Mark, Trip }
+
+// `minutes` is the real time for which the traveller's clock showed this date.
+pub data Day { key date: Int, minutes: Int, amount: Dollars }
+
+pub data Statement {
+  pieces: List<Piece>,
+  lines: List<Line>,
+  days: List<Day>,
+  minutes_away: Int,
+  total: Dollars,
+}
+
+pub fn Statement.lines_on(self, date: Int) -> List<Line> {
+  @lines.filter(line => line.case.occasion.date == date)
+}
+
+pub fn Statement.amount_on(self, date: Int) -> Dollars {
+  @days.first_where(day => day.date == date)?.amount else 0
+}
+
+pub fn Statement.lodging(self) -> Dollars {
+  @lines.filter(line => line.case.occasion.item == :night).sum(line => line.amount())
+}
+
+pub fn Statement.meals(self) -> Dollars { @total - @lodging() }
+
+pub fn mark_of(occasion: Occasion) -> Mark { Mark { date: occasion.date, item: occasion.item } }
+
+// Makes a day for each date from the first to the last, with its minutes and no money yet.
+fn days_of(pieces: [Piece], other_dates: [Int]) -> List<Day> {
+  claim every index, day in result { day.date == result[0].date + index and day.amount == 0 }
+  claim result.sum(day => day.minutes) == pieces.sum(piece => piece.minutes())
+  claim every day in result { day.minutes == minutes_on(day.date, pieces) }
+
+  dates = pieces.map(piece => piece.date()) + other_dates
+  first = dates.min() else return []
+  last = dates.max() else first
+  var days = List.filled_by(last - first + 1, at => Day { date: first + at, minutes: 0, amount: 0 })
+  for done, piece in pieces {
+    invariant every day in days { day.minutes == minutes_on(day.date, pieces[..done]) }
+
+    days[piece.date() - first].minutes += piece.minutes()
+  }
+
+  days
+}
+
+spec fn minutes_on(date: Int, pieces: [Piece]) -> Int {
+  pieces.sum(piece => if piece.date() == date { piece.minutes() } else { 0 })
+}
+
+spec fn cents_on(date: Int, lines: [Line]) -> Int {
+  lines.sum(line => if line.case.occasion.date == date { line.amount().units } else { 0 })
+}
+
+// A meal that comes under two dates was provided if it's marked under either.
+fn cases_of(draft: Draft, trip: Trip, occasions: [Occasion], days: [Day]) -> List<Case> {
+  claim result.map(case => case.occasion) == occasions
+
+  marked = occasions.filter(occasion => trip.provided.has(mark_of(occasion)))
+  absence = Absence {
+    departure_reading: trip.itinerary.departure_reading(),
+    return_reading: trip.itinerary.return_reading(),
+    trip_minutes: trip.itinerary.returns() - trip.itinerary.departs(),
+    day_minutes: 0,
+  }
+
+  occasions.map(occasion => Case {
+    occasion,
+    absence: Absence { ..absence, day_minutes: days[occasion.date - days[0].date].minutes },
+    is_provided: marked.any(other => are_the_same(draft.definitions, other, occasion)),
+  })
+}
+
+fn add_amounts(edit days: List<Day>, lines: [Line]) {
+  proved require every index, day in days { day.date == days[0].date + index and day.amount == 0 }
+  claim days.map(day => (day.date, day.minutes)) == (old days).map(day => (day.date, day.minutes))
+  claim days.sum(day => day.minutes) == (old days).sum(day => day.minutes)
+  claim days.sum(day => day.amount) == lines.sum(line => line.amount())
+  claim every day in days { day.amount.units == cents_on(day.date, lines) }
+
+  for done, line in lines {
+    invariant every day in days { day.amount.units == cents_on(day.date, lines[..done]) }
+
+    days[line.case.occasion.date - days[0].date].amount += line.amount()
+  }
+}
+
+pub fn assess(draft: Draft, trip: Trip) -> Statement {
+  // No meal is paid twice: not on one date, and not under two dates within a few real hours.
+  claim every later, line in result.lines {
+    every other in result.lines[..later] {
+      (a, b) = (line.case.occasion, other.case.occasion)
+      if a.item == b.item and line.amount() > 0 and other.amount() > 0 {
+        (a.opens - b.opens).abs() >= hours(draft.definitions.same_meal_hours)
+          and (a.date != b.date or a.item == :night)
+      }
+    }
+  }
+
+  // Each occasion is judged as the draft says, and counts as provided just when it was.
+  claim every index, line in result.lines { is_rightly_judged(draft, result.lines[..index], line) }
+  claim every line in result.lines {
+    line.case.is_provided == any other in result.lines {
+      trip.provided.has(mark_of(other.case.occasion))
+        and are_the_same(draft.definitions, other.case.occasion, line.case.occasion)
+    }
+  }
+
+  // The time away is the real time from departure to return, and the days share it out.
+  claim result.minutes_away == trip.itinerary.returns() - trip.itinerary.departs()
+  claim result.days.sum(day => day.minutes) == result.minutes_away
+  claim every day in result.days { day.minutes == minutes_on(day.date, result.pieces) }
+  claim every line in result.lines { line.case.absence.trip_minutes == result.minutes_away }
+
+  // Each day comes to the sum of its lines, and both the days and the lines come to the total.
+  claim every day in result.days { day.amount.units == cents_on(day.date, result.lines) }
+
+  claim result.total == result.days.sum(day => day.amount)
+  claim result.total == result.lines.sum(line => line.amount())
+
+  pieces = calendar.cut(trip.itinerary)
+  occasions = occasions_in(draft.definitions, trip.itinerary, pieces)
+  return_date = date_of(trip.itinerary.return_reading())
+  var days = days_of(pieces, occasions.map(occasion => occasion.date) + [return_date])
+  lines = judge_all(draft, cases_of(draft, trip, occasions, days))
+  add_amounts(edit days, lines)
+  minutes_away = trip.itinerary.returns() - trip.itinerary.departs()
+  total = days.sum(day => day.amount)
+  Statement { pieces, lines, days, minutes_away, total }
+}

@@ -1,0 +1,101 @@
+import ./clauses { Clause, Cutoff, MinimumAway, Provision, Rates, Rule }
+import ./itinerary { Itinerary }
+import ./journeys { day, journey }
+
+// Each item has a digit of its own, so a day's amount shows which were paid.
+const digits = Rates { area: :anywhere, breakfast: 1, lunch: 10, dinner: 100, night: 1000 }
+
+fn assessed(rules: [Rule], itinerary: Itinerary, provided: List<Mark> = []) -> Statement {
+  all_rules = rules.list() + [:rates(digits)]
+  guidance = Draft { title: "", clauses: all_rules.map(rule => Clause { rule }) }
+  assess(guidance, Trip { id: 0, name: "", itinerary, provided })
+}
+
+fn daily(statement: Statement) -> List<Int> { statement.days.map(it => it.amount.to_int(:down)) }
+
+fn overnight(leaves: Str, returns: Str) -> Itinerary {
+  journey(:ottawa, [
+    ("2027-03-13T{leaves}", :toronto, "2027-03-13T12:00"),
+    ("2027-03-14T15:00", :ottawa, "2027-03-14T{returns}"),
+  ])
+}
+
+// Sydney's clocks are 18 hours ahead of Vancouver's.
+const sydney = journey(:vancouver, [
+  ("2027-02-01T23:00", :sydney, "2027-02-03T08:30"),
+  ("2027-02-04T11:30", :vancouver, "2027-02-04T07:30"),
+])
+
+test "a cutoff has to be beaten, and only matters on the day of departure or return" {
+  cutoffs: List<Rule> = [
+    :cutoff(Cutoff { end: :departure, scope: :breakfast, time: hours(7) }),
+    :cutoff(Cutoff { end: :homecoming, scope: :dinner, time: hours(19) }),
+  ]
+  expect daily(assessed(cutoffs, overnight("06:59", "19:01"))) == [1111, 111]
+  expect daily(assessed(cutoffs, overnight("07:00", "19:00"))) == [1110, 11]
+}
+
+test "hours away leave out the hour that the clocks skip" {
+  whole: Rule = :minimum_away(MinimumAway { scope: :meals, hours: 35.5, period: :trip })
+  expect assessed([], overnight("07:00", "19:30")).minutes_away == hours(35, minutes: 30)
+  expect daily(assessed([whole], overnight("07:00", "19:30"))) == [1111, 111]
+  expect daily(assessed([whole], overnight("07:00", "19:29"))) == [1000, 0]
+
+  each_day: Rule = :minimum_away(MinimumAway { scope: :meals, hours: 17, period: :day })
+  expect daily(assessed([each_day], overnight("07:00", "17:59"))) == [1111, 0]
+  expect daily(assessed([each_day], overnight("07:01", "18:00"))) == [1000, 111]
+}
+
+test "a lunch that comes round again on the way west is paid once" {
+  west = journey(:paris, [
+    ("2027-02-01T13:00", :vancouver, "2027-02-01T13:30"),
+    ("2027-02-02T10:00", :paris, "2027-02-03T04:00"),
+  ])
+  statement = assessed([], west)
+  expect daily(statement) == [1110, 111, 0]
+  expect statement.lines.count(line => line.verdict is :repeat(_)) == 2
+}
+
+test "meals that are six hours apart under two dates are paid once" {
+  // Tuesday's breakfast and lunch are in the air, and Wednesday's follow six hours after them.
+  // Tuesday's dinner is jumped over, and opens in Sydney just as the flight leaves.
+  expect daily(assessed([], sydney)) == [0, 111, 1100, 111, 0]
+}
+
+test "a meal that's provided under one of its two dates isn't paid under the other" {
+  nothing: Rule = :provision(Provision { scope: :meals, treatment: :not_paid })
+  for date in ["2027-02-02", "2027-02-03"] {
+    lunch = Mark { date: day(date), item: :lunch }
+    expect daily(assessed([nothing], sydney, provided: [lunch])) == [0, 101, 1100, 111, 0]
+  }
+}
+
+test "a meal that's barred under its first date can be paid under its second" {
+  early: Rule = :cutoff(Cutoff { end: :departure, scope: :lunch, time: hours(11) })
+  hop = journey(:honolulu, [
+    ("2027-02-01T11:00", :auckland, "2027-02-02T12:00"),
+    ("2027-02-03T00:00", :honolulu, "2027-02-02T03:00"),
+  ])
+  expect daily(assessed([], hop)) == [10, 100, 0]
+  expect daily(assessed([early], hop)) == [0, 110, 0]
+}
+
+test "two nights in hotels are both paid, though they have one date" {
+  pacific = journey(:vancouver, [
+    ("2027-02-01T20:00", :auckland, "2027-02-03T06:00"),
+    ("2027-02-06T10:00", :honolulu, "2027-02-05T20:00"),
+    ("2027-02-08T10:00", :vancouver, "2027-02-08T19:00"),
+  ])
+  statement = assessed([], pacific)
+  expect statement.amount_on(day("2027-02-05")) == 2111
+  expect statement.lodging() == 6000
+}
+
+test "a night that belongs to the date before departure gets a day of its own" {
+  late = journey(:ottawa, [
+    ("2027-02-02T00:30", :montreal, "2027-02-02T02:30"),
+    ("2027-02-02T08:00", :ottawa, "2027-02-02T10:00"),
+  ])
+  expect assessed([], late).days.map(it => it.minutes) == [0, hours(9, minutes: 30)]
+  expect daily(assessed([], late)) == [1000, 1]
+}
