@@ -7,7 +7,8 @@ import ./places { Place, Region }
 pub type Dollars = Decimal(2)
 pub type Amount = Dollars where 0 <= it <= 100_000, "Enter an amount from 0 to 100,000."
 pub type Percent = Int where 0 <= it <= 100, "Enter a percentage from 0 to 100."
-pub type Hours = Decimal(1) where 0 <= it <= 9999, "Enter from 0 to 9,999 hours."
+pub type Tenths = Decimal(1)
+pub type Hours = Tenths where 0 <= it <= 9999, "Enter from 0 to 9,999 hours."
 pub type StayDay = Int where 1 <= it <= 366, "Enter a day from 1 to 366."
 
 // What can be claimed on a day.

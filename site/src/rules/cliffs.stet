@@ -1,0 +1,128 @@
+// Finds the times of departure and return at which the payment changes.
+import ./clauses { Dollars }
+import ./clock { hours }
+import ./draft { Draft, shortest_window }
+import ./itinerary { End, Shift }
+import ./statement { Statement, assess }
+import ./trip { Trip }
+
+// How far each end of a trip is moved, both ways.
+pub const reach = hours(24)
+
+// Moving one end by anything from `from` to `to` minutes gives the same amount on every day.
+pub data Plateau { end: End, from: Int, to: Int, paid_days: List<(Int, Dollars)> } where from <= to
+
+// What's being watched for a change.
+pub type Figure = total | day(date: Int)
+
+pub fn Plateau.amount(self, figure: Figure) -> Dollars {
+  @paid_days.sum(((date, amount)) => if figure is :total or figure == :day(date) {
+    amount
+  } else {
+    0
+  })
+}
+
+fn paid_days(statement: Statement) -> List<(Int, Dollars)> {
+  statement.days.filter(day => day.amount > 0).map(day => (day.date, day.amount))
+}
+
+// The statement for one end moved by so many minutes.
+data Probe { minutes: Int, statement: Statement }
+
+fn probe(draft: Draft, trip: Trip, end: End, minutes: Int) -> Probe {
+  itinerary =
+    trip.itinerary.shifted(Shift {}.plus(end, minutes)) else panic("it's within the slack")
+  Probe { minutes, statement: assess(draft, Trip { ..trip, itinerary }) }
+}
+
+// Whether two statements are cut into days alike, and give each occasion the same verdict.
+fn are_alike(a: Statement, b: Statement) -> Bool {
+  if a.pieces.size != b.pieces.size or a.lines.size != b.lines.size { return false }
+  for index, piece in a.pieces {
+    other = b.pieces[index]
+    if (piece.date(), piece.offset, piece.stage.since)
+        != (other.date(), other.offset, other.stage.since) {
+      return false
+    }
+  }
+
+  for index, line in a.lines {
+    other = b.lines[index]
+    if line.case.occasion != other.case.occasion or line.verdict != other.verdict { return false }
+  }
+
+  true
+}
+
+// Extends the plateaus, which end at `low`, as far as `high`.
+//
+// Assessing every minute would be too slow to follow a slider. But a condition only flips once as a
+// leg moves, and a window can't come and go in less than its own length. So if two close statements
+// are alike, so are all those between them.
+fn explore(edit plateaus: List<Plateau>, draft: Draft, trip: Trip, low: Probe, high: Probe) {
+  edit last = plateaus[plateaus.size - 1]
+  end = last.end
+  gap = high.minutes - low.minutes
+  if gap <= shortest_window and are_alike(low.statement, high.statement) {
+    last.to = high.minutes
+  } else if gap > 1 {
+    middle = probe(draft, trip, end, low.minutes + gap / 2)
+    explore(edit plateaus, draft, trip, low, middle)
+    explore(edit plateaus, draft, trip, middle, high)
+  } else if paid_days(high.statement) == last.paid_days {
+    last.to = high.minutes
+  } else {
+    plateaus.push(plateau_at(end, high))
+  }
+}
+
+fn plateau_at(end: End, at: Probe) -> Plateau {
+  Plateau { end, from: at.minutes, to: at.minutes, paid_days: paid_days(at.statement) }
+}
+
+// The plateaus for one end, in order, over every move within reach that keeps the connections.
+pub fn sweep(draft: Draft, trip: Trip, end: End) -> List<Plateau> {
+  (earliest, latest) = trip.itinerary.slack(end)
+  last = min(latest, reach)
+  var low = probe(draft, trip, end, max(earliest, -reach))
+  var plateaus: List<Plateau> = [plateau_at(end, low)]
+  while low.minutes < last {
+    high = probe(draft, trip, end, min(low.minutes + shortest_window, last))
+    explore(edit plateaus, draft, trip, low, high)
+    low = high
+  }
+
+  plateaus
+}
+
+// Moving `end` by `minutes` changes an amount by `difference`.
+pub data Cliff { end: End, minutes: Int, difference: Dollars }
+
+// The smallest move that makes `figure` anything but `current`. Of equal moves, it's the first.
+pub fn nearest(plateaus: [Plateau], figure: Figure, current: Dollars) -> Cliff? {
+  claim if result is some(cliff) {
+    cliff.difference != 0 and any plateau in plateaus {
+      plateau.end == cliff.end
+        and plateau.from <= cliff.minutes <= plateau.to
+        and plateau.amount(figure) == current + cliff.difference
+    }
+  }
+
+  claim every plateau in plateaus {
+    every minutes in plateau.from..=plateau.to {
+      plateau.amount(figure) == current
+        or (result is some(cliff) and cliff.minutes.abs() <= minutes.abs())
+    }
+  }
+
+  changed = plateaus.filter(plateau => plateau.amount(figure) != current)
+  closest = try changed.min_by(plateau => plateau.smallest_move().abs())
+  Cliff {
+    end: closest.end,
+    minutes: closest.smallest_move(),
+    difference: closest.amount(figure) - current,
+  }
+}
+
+fn Plateau.smallest_move(self) -> Int { 0.clamp(@from, @to) }
