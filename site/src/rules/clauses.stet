@@ -71,6 +71,9 @@ pub table Period | label: Str {
 // The traveller has to be away for at least this much real time.
 pub data MinimumAway { scope: Scope, hours: Hours, period: Period }
 
+// The hours are kept in tenths, and a tenth of an hour is six minutes.
+pub fn MinimumAway.minutes(self) -> Int { @hours.units * 6 }
+
 // What's paid for something that was provided, given what would have been paid otherwise.
 pub type Treatment = not_paid | share(Percent) | less(Amount) | in_full
 

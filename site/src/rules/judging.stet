@@ -68,8 +68,7 @@ pub fn bars(clause: Clause, case: Case) -> Bool {
   clause.is_on and match clause.rule {
     :cutoff(cutoff) => covers(cutoff.scope, item) and not case.meets_cutoff(cutoff)
     :minimum_away(minimum) => {
-      // The hours are kept in tenths, and a tenth of an hour is six minutes.
-      covers(minimum.scope, item) and case.absence.minutes_for(minimum) < minimum.hours.units * 6
+      covers(minimum.scope, item) and case.absence.minutes_for(minimum) < minimum.minutes()
     }
     else => false
   }

@@ -4,11 +4,11 @@ import tzdata
 import zone
 import ./clock { minutes_per_day }
 
-pub table Region | label: Str {
-  provinces      | "the provinces"
-  territories    | "the territories"
-  united_states  | "the United States"
-  overseas       | "other countries"
+pub table Region | label: Str          | adjective: Str {
+  provinces      | "the provinces"     | "provincial"
+  territories    | "the territories"   | "territorial"
+  united_states  | "the United States" | "US"
+  overseas       | "other countries"   | "international"
 }
 
 pub table Place | label: Str      | region: Region | zone_name: Str {

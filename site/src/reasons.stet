@@ -1,0 +1,167 @@
+// Puts each verdict into words.
+import ./numbering { Paragraph }
+import ./rules/clauses { Area, Cutoff, Dollars, Item, MinimumAway, Treatment }
+import ./rules/clock { date_of, reading_at }
+import ./rules/draft { Draft }
+import ./rules/itinerary { Itinerary }
+import ./rules/judging { Case, Line }
+import ./rules/occasions { Occasion }
+import ./rules/pricing { Price }
+import ./rules/statement { Statement }
+import ./words { clock_time, duration, money, short_date, time_seen_from }
+
+// A reason that's about something the draft leaves unsaid has no paragraph to cite.
+pub data Reason { text: Text, paragraph: Paragraph? }
+
+pub type Outcome = paid | reduced | refused | repeated | unsaid | not_met
+
+pub data Ruling { outcome: Outcome, amount: Dollars, reasons: List<Reason> }
+
+// There's a ruling for each time that the item came round on that date, or one that says why it
+// never did.
+pub fn rulings_on(
+  draft: Draft,
+  itinerary: Itinerary,
+  statement: Statement,
+  date: Int,
+  item: Item,
+) -> List<Ruling> {
+  lines = statement.lines_on(date).filter(line => line.case.occasion.item == item)
+  if lines.is_empty() {
+    return [
+      Ruling { outcome: :not_met, amount: 0, reasons: [why_not_met(draft, itinerary, date, item)] },
+    ]
+  }
+
+  lines.map(line => ruling_of(draft, statement, line))
+}
+
+pub fn ruling_of(draft: Draft, statement: Statement, line: Line) -> Ruling {
+  (outcome, reasons): (Outcome, List<Reason>) = match line.verdict {
+    :due(price) => (outcome_of(price), why_priced(draft, line.case, price))
+    :barred(index) => (:refused, [why_barred(draft, line.case, index)])
+    :repeat(index) =>
+      (:repeated, [why_repeated(line.case.occasion, statement.lines[index].case.occasion)])
+  }
+
+  Ruling { outcome, amount: line.amount(), reasons }
+}
+
+fn outcome_of(price: Price) -> Outcome {
+  if price.rate.clause is none { return :unsaid }
+  if price.amount() < price.rate.amount { :reduced } else { :paid }
+}
+
+fn why_not_met(draft: Draft, itinerary: Itinerary, date: Int, item: Item) -> Reason {
+  window = draft.definitions.window(item)
+  (from, to) = (clock_time(window.from), clock_time(window.to))
+  is_home = itinerary.return_reading() <= reading_at(date, window.from)
+  if item == :night {
+    text = if is_home {
+      "Home for the night."
+    } else {
+      "Not at a destination between {from} and {to}."
+    }
+
+    return Reason { text, paragraph: :nights }
+  }
+
+  text = if reading_at(date, window.to) <= itinerary.departure_reading() {
+    "Over at {to}, before the trip."
+  } else if is_home {
+    "Begins at {from}, after the trip."
+  } else {
+    "Lost to the change of clocks."
+  }
+
+  Reason { text, paragraph: :mealtimes }
+}
+
+fn why_barred(draft: Draft, case: Case, index: Size) -> Reason {
+  text = match draft.clauses[index].rule {
+    :cutoff(cutoff) => missed_cutoff(case, cutoff)
+    :minimum_away(minimum) => too_few_hours(case, minimum)
+    else => panic("only a condition bars anything")
+  }
+
+  Reason { text, paragraph: :clause(index) }
+}
+
+fn missed_cutoff(case: Case, cutoff: Cutoff) -> Text {
+  (verb, reading, side) = match cutoff.end {
+    :departure => ("Left", case.absence.departure_reading, "before")
+    :homecoming => ("Back", case.absence.return_reading, "after")
+  }
+
+  date = case.occasion.date
+  limit = time_seen_from(date_of(reading), reading_at(date, cutoff.time))
+  "{verb} at {time_seen_from(date, reading)}, not {side} {limit}."
+}
+
+fn too_few_hours(case: Case, minimum: MinimumAway) -> Text {
+  away = duration(case.absence.minutes_for(minimum))
+  "Away {away} {minimum.period.label}, short of {duration(minimum.minutes())}."
+}
+
+fn why_repeated(again: Occasion, first: Occasion) -> Reason {
+  text = if again.date == first.date {
+    "Comes round again on {again.clock.label} time, and is counted once."
+  } else {
+    gap = duration((again.opens - first.opens).abs())
+    "The same {again.item.noun} as on {short_date(first.date)}, only {gap} apart."
+  }
+
+  Reason { text, paragraph: :same_meal }
+}
+
+fn why_priced(draft: Draft, case: Case, price: Price) -> List<Reason> {
+  occasion = case.occasion
+  rate_index = price.rate.clause else return [
+    Reason { text: "No clause gives a rate for {occasion.place.label}.", paragraph: none },
+  ]
+
+  var reasons = List<Reason>()
+  if draft.clauses[rate_index].rule is :rates(rates) {
+    text = "{whereabouts(occasion)}, at {rate_name(rates.area)} of {money(price.rate.amount)}."
+    reasons.push(Reason { text, paragraph: :clause(rate_index) })
+  }
+
+  if price.after_stay.clause is some(index) and draft.clauses[index].rule is :long_stay(stay) {
+    text = "Day {occasion.stay_day} of the stay, so {stay.percent}% is paid."
+    reasons.push(Reason { text, paragraph: :clause(index) })
+  }
+
+  if price.after_provision.clause is some(index)
+      and draft.clauses[index].rule is :provision(given) {
+    reasons.push(Reason { text: why_treated(given.treatment), paragraph: :clause(index) })
+  } else if case.is_provided {
+    reasons.push(Reason { text: "Provided, but no clause says what follows.", paragraph: none })
+  }
+
+  reasons
+}
+
+fn whereabouts(occasion: Occasion) -> Text {
+  match occasion.setting {
+    :staying => "In {occasion.place.label}"
+    :travelling => "En route"
+    :jumped => "While the clocks jump"
+  }
+}
+
+fn rate_name(area: Area) -> Text {
+  match area {
+    :anywhere => "the general rate"
+    :region(region) => "the {region.adjective} rate"
+    :city(city) => "the {city.label} rate"
+  }
+}
+
+fn why_treated(treatment: Treatment) -> Text {
+  match treatment {
+    :not_paid => "Provided, so nothing is paid."
+    :share(percent) => "Provided, so {percent}% is paid."
+    :less(deduction) => "Provided, so {money(deduction)} comes off."
+    :in_full => "Provided, and still paid in full."
+  }
+}
