@@ -1,0 +1,75 @@
+// One local day, with the ruling on each of its meals and its night.
+import icons { Icon }
+import ../reasons { Ruling, rulings_on }
+import ../rules/clauses { Item }
+import ../rules/statement { Day, Statement }
+import ../rules/trip { Mark, Trip }
+import ../state
+import ../words { duration, money, short_date }
+
+pub view DayCard(trip: Trip, assessed: Statement, day: Day) {
+  <section class="day" aria-label={short_date(day.date)}>
+    <header>
+      <h4>{short_date(day.date)}</h4>
+      <span class="day-hours">"{duration(day.minutes)} away"</span>
+      <strong class="day-amount">{money(day.amount)}</strong>
+    </header>
+    <div class="items">
+      for item in Item.all {
+        <ItemCell
+          trip={trip}
+          mark={Mark { date: day.date, item }}
+          rulings={rulings_on(state.guidance, trip.itinerary, assessed, day.date, item)}
+        />
+      }
+    </div>
+  </section>
+}
+
+view ItemCell(trip: Trip, mark: Mark, rulings: [Ruling]) {
+  fn set_provided(is_provided: Bool) {
+    state.change(it => it.change_trip(trip.id, saved => saved.set_provided(mark, is_provided)))
+  }
+
+  <div class="item">
+    for index, ruling in rulings key index { <RulingView item={mark.item} ruling={ruling}/> }
+    if rulings.any(ruling => ruling.outcome != :not_met) {
+      <label class="provided">
+        <input
+          type="checkbox"
+          aria-label="{mark.item.label} provided on {short_date(mark.date)}"
+          checked={trip.provided.has(mark)}
+          on.change={set_provided(checked)}
+        />
+        "Provided"
+      </label>
+    }
+  </div>
+}
+
+view RulingView(item: Item, ruling: Ruling) {
+  <div class="ruling" data-outcome={ruling.outcome}>
+    <p class="verdict">
+      match item {
+        :breakfast => <Icon name={icons.coffee}/>
+        :lunch => <Icon name={icons.sandwich}/>
+        :dinner => <Icon name={icons.utensils}/>
+        :night => <Icon name={icons.bed}/>
+      }
+      <span>
+        if ruling.outcome == :repeated { "{item.label} again" } else { {item.label} }
+      </span>
+      <b class="amount">
+        if ruling.outcome == :not_met { "—" } else { {money(ruling.amount)} }
+      </b>
+    </p>
+    for index, reason in ruling.reasons key index {
+      <p class="reason">
+        "{reason.text} "
+        if reason.paragraph is some(paragraph) {
+          <span class="cite">"§{paragraph.number(state.guidance)}"</span>
+        }
+      </p>
+    }
+  </div>
+}
