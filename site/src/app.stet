@@ -1,5 +1,6 @@
 // A workbench for testing draft guidance on meals and lodging against sample trips.
 import icons { Icon }
+import widgets/tooltips
 import ./state
 import ./views/trip_panel { TripPanel }
 import ./views/trip_tiles { TripTiles }
@@ -21,5 +22,6 @@ view Page() {
         if state.open_trip is some(trip) { <TripPanel key={trip.id} trip={trip}/> }
       </section>
     </main>
+    <tooltips.Tooltips/>
   </div>
 }

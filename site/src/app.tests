@@ -54,3 +54,17 @@ test "marking a meal as provided changes its day and the total, and is kept" {
   expect tab.texts(css(".tile-total"))[0] == "$643.00"
   expect tab.is_checked("Dinner provided on Tue 9 Feb")
 }
+
+test "a day's strip draws each stage where its times fall" {
+  tab = open_tab("/")
+  flight = css(`[aria-label="To Vancouver, 07:10 to 12:30"]`)
+  stay = css(`[aria-label="Vancouver, 10:30 to 00:00"]`)
+  expect tab.attribute(flight, "style") is some(style)
+    and style.contains("left: 29.86")
+    and style.contains("width: 22.22")
+  expect tab.attribute(stay, "style") == "left: 43.75%; width: 56.25%;"
+  expect tab.texts(css(".clock-note")) == [
+    "The clock goes back 2 h on reaching Vancouver.",
+    "The clock goes forward 2 h on reaching Ottawa.",
+  ]
+}

@@ -1,5 +1,6 @@
 // One local day, with the ruling on each of its meals and its night.
 import icons { Icon }
+import ./day_strip { DayStrip }
 import ../reasons { Ruling, rulings_on }
 import ../rules/clauses { Item }
 import ../rules/statement { Day, Statement }
@@ -14,6 +15,7 @@ pub view DayCard(trip: Trip, assessed: Statement, day: Day) {
       <span class="day-hours">"{duration(day.minutes)} away"</span>
       <strong class="day-amount">{money(day.amount)}</strong>
     </header>
+    <DayStrip journey={trip.itinerary} pieces={assessed.pieces} date={day.date}/>
     <div class="items">
       for item in Item.all {
         <ItemCell

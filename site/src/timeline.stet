@@ -1,0 +1,63 @@
+// Lays a day's pieces out along its 24 hours, and says what the clocks did.
+import ./rules/calendar { Piece }
+import ./rules/clock { date_of, reading_at }
+import ./rules/itinerary { Itinerary }
+import ./rules/places { Place }
+import ./words { duration }
+
+// `from` and `to` are minutes after midnight.
+pub data Bar { from: Int, to: Int, label: Text, is_travelling: Bool }
+
+// Time runs from left to right along a lane, so a new lane begins whenever the clock goes back.
+pub fn lanes_on(journey: Itinerary, pieces: [Piece], date: Int) -> List<List<Bar>> {
+  var lanes: List<List<Bar>> = [[]]
+  for piece in pieces {
+    if piece.date() != date { continue }
+    bar = bar_of(journey, piece)
+    if lanes[lanes.size - 1].any(earlier => earlier.to > bar.from) { lanes.push([]) }
+    lanes[lanes.size - 1].push(bar)
+  }
+
+  lanes
+}
+
+fn bar_of(journey: Itinerary, piece: Piece) -> Bar {
+  midnight = reading_at(piece.date(), 0)
+  leg = journey.legs.first_where(it => it.departs <= piece.starts < it.arrives)
+  Bar {
+    from: piece.first_reading() - midnight,
+    to: piece.end_reading() - midnight,
+    label: if leg is some(taken) { "To {taken.to.label}" } else { piece.stage.place.label },
+    is_travelling: leg is not none,
+  }
+}
+
+// Sentences that explain why a day isn't as long as it looks.
+pub fn clock_notes(journey: Itinerary, pieces: [Piece], date: Int) -> List<Text> {
+  var notes = List<Text>()
+  for index, before in pieces {
+    place = pieces.get(index + 1)?.stage.clock else journey.home
+    after = place.reading_at(before.ends)
+    if after != before.end_reading() and date_of(after) == date {
+      notes.push(jump_note(after - before.end_reading(), before.stage.clock, place))
+    }
+  }
+
+  if date > date_of(journey.return_reading())
+      and pieces.first_where(it => it.date() == date) is some(piece) {
+    notes.push(
+      "This date is only reached on {piece.stage.clock.label} time. The trip ends before it begins at home."
+    )
+  }
+
+  notes
+}
+
+fn jump_note(minutes: Int, from: Place, to: Place) -> Text {
+  jump = if minutes > 0 { "forward {duration(minutes)}" } else { "back {duration(-minutes)}" }
+  if from == to {
+    "The clocks go {jump} in {to.label}."
+  } else {
+    "The clock goes {jump} on reaching {to.label}."
+  }
+}
