@@ -9,6 +9,10 @@
   --desk: light-dark(#f5f2ec, #141311);
   --gain: light-dark(#17703f, #6fd39a);
   --loss: light-dark(#b3261e, #ff9088);
+  --gain-tint: light-dark(#dff3e4, #143322);
+  --loss-tint: light-dark(#fce6e2, #3f1a17);
+  --stay: light-dark(#c4dbe9, #2b4a5d);
+  --highlight: light-dark(#fff6dc, #352c16);
   --caution: light-dark(#8f5a00, #f0bb5c);
   --repeat: light-dark(#6a45b0, #c3a8ff);
 }

@@ -19,7 +19,7 @@ view Page() {
     <main class="workbench">
       <section class="results" aria-label="Trips">
         <TripTiles/>
-        if state.open_trip is some(trip) { <TripPanel key={trip.id} trip={trip}/> }
+        if state.open_trip is some(trip) { <TripPanel key={trip.id} booked={trip}/> }
       </section>
     </main>
     <tooltips.Tooltips/>

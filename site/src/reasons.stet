@@ -153,7 +153,7 @@ fn rate_name(area: Area) -> Text {
   match area {
     :anywhere => "the general rate"
     :region(region) => "the {region.adjective} rate"
-    :city(city) => "the {city.label} rate"
+    :city(_) => "the city rate"
   }
 }
 

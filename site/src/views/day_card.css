@@ -9,8 +9,8 @@
 
 header { display: flex; align-items: baseline; gap: 0.75rem; padding: 0.7rem 1rem 0.5rem }
 h4 { font-size: 1.1rem; white-space: nowrap }
-.day-hours { color: var(--muted-foreground); font-size: 0.85rem }
-.day-amount { margin-inline-start: auto; font-size: 1.15rem; font-variant-numeric: tabular-nums }
+.day-hours { margin-inline-end: auto; color: var(--muted-foreground); font-size: 0.85rem }
+.day-amount { font-size: 1.15rem; font-variant-numeric: tabular-nums }
 
 .items {
   display: grid;
@@ -45,3 +45,20 @@ h4 { font-size: 1.1rem; white-space: nowrap }
   font-size: 0.8rem;
   font-weight: 400;
 }
+
+footer {
+  display: flex;
+  align-items: center;
+  gap: 0.4rem;
+  min-height: 2.5rem;
+  margin: 0;
+  padding: 0.25rem 0.5rem 0.25rem 0.85rem;
+  border-top: 1px solid var(--border);
+  color: var(--muted-foreground);
+  font-size: 0.85rem;
+}
+
+footer :global(svg) { flex: none }
+.nearest { flex: 1 }
+.nearest b { color: var(--foreground); font-weight: 550 }
+footer button { color: var(--primary-text) }

@@ -1,18 +1,29 @@
 // One local day, with the ruling on each of its meals and its night.
 import icons { Icon }
 import ./day_strip { DayStrip }
+import ./difference { Difference }
+import ../advice { describe }
 import ../reasons { Ruling, rulings_on }
-import ../rules/clauses { Item }
+import ../rules/clauses { Dollars, Item }
+import ../rules/cliffs { Cliff }
 import ../rules/statement { Day, Statement }
 import ../rules/trip { Mark, Trip }
 import ../state
 import ../words { duration, money, short_date }
 
-pub view DayCard(trip: Trip, assessed: Statement, day: Day) {
+pub view DayCard(
+  trip: Trip,
+  assessed: Statement,
+  day: Day,
+  as_booked: Dollars,
+  cliff: Cliff?,
+  on.pick: Cliff,
+) {
   <section class="day" aria-label={short_date(day.date)}>
     <header>
       <h4>{short_date(day.date)}</h4>
       <span class="day-hours">"{duration(day.minutes)} away"</span>
+      <Difference amount={day.amount - as_booked}/>
       <strong class="day-amount">{money(day.amount)}</strong>
     </header>
     <DayStrip journey={trip.itinerary} pieces={assessed.pieces} date={day.date}/>
@@ -25,6 +36,24 @@ pub view DayCard(trip: Trip, assessed: Statement, day: Day) {
         />
       }
     </div>
+    <footer>
+      <Icon name={icons.timer}/>
+      if cliff is some(found) {
+        <p class="nearest">
+          "Nearest change: " <b>{describe(trip.itinerary, found)}</b> " "
+          <Difference amount={found.difference}/>
+        </p>
+        <button
+          class="small ghost"
+          aria-label="Try it for {short_date(day.date)}"
+          on.click={on.pick(found)}
+        >
+          "Try it"
+        </button>
+      } else {
+        <p class="nearest">"No departure or return within 24 h of these times changes this day."</p>
+      }
+    </footer>
   </section>
 }
 

@@ -29,7 +29,7 @@
   container-type: inline-size;
   overflow: hidden;
   border-radius: 3px;
-  background: light-dark(#c4dbe9, #2b4a5d);
+  background: var(--stay);
   font-size: 0.72rem;
   line-height: 1.3rem;
   white-space: nowrap;

@@ -1,29 +1,100 @@
 // One trip: its route, its totals and its days.
 import icons { Icon }
 import ./day_card { DayCard }
+import ./difference { Difference }
+import ./timing_chart { TimingChart }
+import ../rules/clauses { Dollars }
+import ../rules/cliffs { nearest, sweep }
 import ../rules/clock { date_of }
-import ../rules/itinerary { Itinerary, origin_of }
+import ../rules/itinerary { End, Itinerary, Shift, origin_of }
 import ../rules/statement { Statement, assess }
 import ../rules/trip { Trip }
 import ../state
-import ../words { clock_time, duration, full_date, money, time_seen_from }
+import ../words { clock_time, duration, earlier_or_later, full_date, money, time_seen_from }
 
-pub view TripPanel(trip: Trip) {
-  live assessed = assess(state.guidance, trip)
+// Other times can be tried without changing the saved trip, until they're kept.
+pub view TripPanel(booked: Trip) {
+  // A trial is of one itinerary, and lapses if that's changed some other way.
+  var trial: (Itinerary, Shift)? = none
+
+  live shift = if @trial is some((tried, moved)) and tried == booked.itinerary {
+    moved
+  } else {
+    Shift {}
+  }
+
+  live journey = booked.itinerary.shifted(@shift) else booked.itinerary
+  live trip = Trip { ..booked, itinerary: @journey }
+  live as_booked = assess(state.guidance, booked)
+  live assessed = assess(state.guidance, @trip)
+  live plateaus = End.all.flat_map(end => sweep(state.guidance, @trip, end))
+
+  fn move(end: End, minutes: Int) { @trial = (booked.itinerary, @shift.plus(end, minutes)) }
+
+  fn keep() {
+    kept = copy @journey
+    @trial = none
+    state.change(it => it.change_trip(booked.id, saved => saved.itinerary = kept))
+  }
 
   <article class="trip">
     <header>
-      <h2>{trip.name}</h2>
+      <h2>{booked.name}</h2>
     </header>
-    <Route journey={trip.itinerary}/>
-    <Totals journey={trip.itinerary} assessed={@assessed}/>
+    <Route journey={@journey}/>
+    <Totals journey={@journey} assessed={@assessed}/>
+    <section class="timing" aria-label="Try other times">
+      for end in End.all {
+        <TimingChart
+          journey={@journey}
+          end={end}
+          plateaus={@plateaus}
+          total={@assessed.total}
+          on.move={move(end, value)}
+        />
+      }
+    </section>
+    <TrialBar
+      shift={@shift}
+      difference={@assessed.total - @as_booked.total}
+      on.keep={keep()}
+      on.reset={@trial = none}
+    />
     <h3>"Day by day"</h3>
-    for day in @assessed.days { <DayCard trip={trip} assessed={@assessed} day={day}/> }
+    for day in @assessed.days {
+      <DayCard
+        trip={@trip}
+        assessed={@assessed}
+        day={day}
+        as_booked={@as_booked.amount_on(day.date)}
+        cliff={nearest(@plateaus, :day(day.date), day.amount)}
+        on.pick={move(value.end, value.minutes)}
+      />
+    }
     <p class="sum">
       <span>"Total for {@assessed.days.size.with_noun("day", "days")}"</span>
       <strong>{money(@assessed.total)}</strong>
     </p>
   </article>
+}
+
+view TrialBar(shift: Shift, difference: Dollars, on.keep, on.reset) {
+  live moves = [("leaves", shift.departure), ("gets back", shift.homecoming)]
+    .filter(((_, minutes)) => minutes != 0)
+    .map(((doing, minutes)) => "{doing} {earlier_or_later(minutes)}")
+
+  <div class="trial" class.active={not @moves.is_empty()} tabindex="-1">
+    if @moves.is_empty() {
+      <p>"Drag across a chart to try another time. The whole leg moves with it."</p>
+    } else {
+      <p role="status">
+        "If the traveller {@moves.join(" and ")}: "
+        if difference == 0 { "the same total" } else { <Difference amount={difference}/> }
+      </p>
+      <button class="small ghost" on.click={on.reset()}>"Back to booked times"</button>
+      <button class="small primary" on.click={on.keep()}>"Keep these times"</button>
+    }
+  </div>
 }
 
 view Route(journey: Itinerary) {

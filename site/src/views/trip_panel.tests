@@ -1,0 +1,73 @@
+import test_tabs { css, open_tab }
+
+with test_tabs
+
+test "each day names the nearest time that would change it" {
+  tab = open_tab("/")
+  expect tab.texts(css(".nearest")) == [
+    "Nearest change: Leave 11 min earlier, at 06:59 +$25.00",
+    // Leaving Vancouver at 01:00 and not 12:05 gives up Tuesday's night.
+    "Nearest change: Get back 11 h 5 min earlier, at 07:40 −$240.00",
+    "Nearest change: Get back 16 min later, at 19:01 +$57.00",
+  ]
+}
+
+test "the charts step where the clauses and the mealtimes do" {
+  tab = open_tab("/")
+  for step in [
+    "07:00 to 11:59: $680.00",
+    "12:00 to 21:59: $652.00",
+    "22:00 to 23:59: $595.00",
+    "13:01 to 19:00: $680.00",
+    "19:01 to 23:59: $737.00",
+  ] {
+    expect tab.count(css(`.tread[aria-label="` + step + `"]`)) == 1
+  }
+
+  expect tab.texts(css("[data-end=departure] .tread span")) == ["+$265", "+$25", "−$28", "−$85"]
+  expect tab.texts(css("[data-end=departure] .edge"))
+    == ["11 min earlier at 06:59 +$25.00", "4 h 50 min later at 12:00 −$28.00"]
+  expect tab.texts(css(".marker")) == ["07:10", "18:45"]
+}
+
+test "a time can be tried and given up, and the saved trip doesn't change" {
+  tab = open_tab("/")
+  tab.click("Try it for Mon 8 Feb")
+  tab.type("Return time", "{19 * 60 + 1}")
+  expect tab.texts(css(".trial p"))
+    == ["If the traveller leaves 11 min earlier and gets back 16 min later: +$82.00"]
+  expect tab.texts(css(".day-amount")) == ["$350.00", "$322.00", "$90.00"]
+  expect tab.texts(css(".day header .difference")) == ["+$25.00", "+$57.00"]
+  expect tab.texts(css(".route b")) == ["06:59", "10:19", "12:21", "19:01"]
+  expect tab.texts(css(".nearest"))[0] == "Nearest change: Leave 1 min later, at 07:00 −$25.00"
+  expect tab.texts(css(".tile-total"))[0] == "$680.00"
+  tab.click("Back to booked times")
+  expect tab.texts(css(".sum strong")) == ["$680.00"]
+}
+
+test "times that are kept become the trip's own" {
+  tab = open_tab("/")
+  tab.click("Get back 16 min later, at 19:01: +$57.00")
+  tab.click("Keep these times")
+  expect not tab.is_visible("Keep these times")
+  tab.reload()
+  expect tab.texts(css(".marker")) == ["07:10", "19:01"]
+  expect tab.texts(css(".tile-total"))[0] == "$737.00"
+}
+
+test "a slider stops where the traveller would miss the next leg" {
+  tab = open_tab("/")
+  tab.click(css(".tile-name", text: "A day in Montréal"))
+  tab.type("Departure time", "{23 * 60}")
+  expect tab.texts(css(".route b")) == ["10:20", "12:20", "12:20", "14:20"]
+  expect tab.value("Departure time") == "{10 * 60 + 20}"
+  tab.type("Return time", "0")
+  expect tab.texts(css(".marker")) == ["10:20", "14:20"]
+}
+
+test "a trial doesn't follow to another trip" {
+  tab = open_tab("/")
+  tab.click("Try it for Mon 8 Feb")
+  tab.click(css(".tile-name", text: "A day in Montréal"))
+  expect tab.texts(css(".marker")) == ["08:15", "14:20"]
+}
