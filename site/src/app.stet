@@ -1,9 +1,13 @@
 // A workbench for testing draft guidance on meals and lodging against sample trips.
 import icons { Icon }
+import site
 import widgets/tooltips
 import ./state
 import ./views/trip_panel { TripPanel }
 import ./views/trip_tiles { TripTiles }
+
+// A sweep assesses a trip some hundreds of times, at each move of a slider.
+const config = site.Config { wasm: ["site/src/rules/cliffs"] }
 
 view Page() {
   <div class="app">

@@ -82,7 +82,7 @@ fn plateau_at(end: End, at: Probe) -> Plateau {
 }
 
 // The plateaus for one end, in order, over every move within reach that keeps the connections.
-pub fn sweep(draft: Draft, trip: Trip, end: End) -> List<Plateau> {
+export fn sweep(draft: Draft, trip: Trip, end: End) -> List<Plateau> {
   (earliest, latest) = trip.itinerary.slack(end)
   last = min(latest, reach)
   var low = probe(draft, trip, end, max(earliest, -reach))

@@ -1,6 +1,6 @@
 // Decides whether each meal and night is due, and for how much.
-import ./clauses { Amount, Clause, Cutoff, MinimumAway, covers }
-import ./clock { reading_at }
+import ./clauses { Amount, Clause, Cutoff, Item, MinimumAway, covers }
+import ./clock { hours, reading_at }
 import ./draft { Draft }
 import ./occasions { Occasion, are_the_same }
 import ./pricing { Facts, Price, is_right_price, price_of }
@@ -94,14 +94,30 @@ fn repeats(draft: Draft, case: Case, earlier: Line) -> Bool {
   are_the_same(draft.definitions, earlier.case.occasion, case.occasion) and earlier.is_due()
 }
 
-fn judge(draft: Draft, earlier: [Line], case: Case) -> Line {
+// The latest date and opening among one item's lines. Nearly every occasion is well past both, and
+// so can't be a repeat. That spares a long trip a search of all its lines for each one.
+data Frontier { date: Int, opens: Int }
+
+fn Frontier.is_passed_by(self, draft: Draft, occasion: Occasion) -> Bool {
+  occasion.date > @date and occasion.opens >= @opens + hours(draft.definitions.same_meal_hours)
+}
+
+fn Frontier.including(self, occasion: Occasion) -> Frontier {
+  Frontier { date: max(@date, occasion.date), opens: max(@opens, occasion.opens) }
+}
+
+fn judge(draft: Draft, earlier: [Line], case: Case, is_new: Bool) -> Line {
+  proved require if is_new {
+    every line in earlier { not repeats(draft, case, line) }
+  }
+
   claim result.case == case and is_rightly_judged(draft, earlier, result)
 
   if draft.clauses.find_where(clause => bars(clause, case)) is some(index) {
     return Line { case, verdict: :barred(index) }
   }
 
-  if earlier.find_where(line => repeats(draft, case, line)) is some(index) {
+  if not is_new and earlier.find_last_where(line => repeats(draft, case, line)) is some(index) {
     return Line { case, verdict: :repeat(index) }
   }
 
@@ -113,6 +129,17 @@ pub fn judge_all(draft: Draft, cases: [Case]) -> List<Line> {
   claim every index, line in result { is_rightly_judged(draft, result[..index], line) }
 
   var lines = List<Line>()
-  for case in cases { lines.push(judge(draft, lines, case)) }
+  var frontiers = List.filled(Item.all.size, Frontier { date: 0, opens: 0 })
+  for case in cases {
+    invariant every line in lines {
+      seen = line.case.occasion
+      seen.date <= frontiers[Int(seen.item)].date and seen.opens <= frontiers[Int(seen.item)].opens
+    }
+
+    frontier = copy frontiers[Int(case.occasion.item)]
+    lines.push(judge(draft, lines, case, frontier.is_passed_by(draft, case.occasion)))
+    frontiers[Int(case.occasion.item)] = frontier.including(case.occasion)
+  }
+
   lines
 }
