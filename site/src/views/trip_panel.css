@@ -1,7 +1,6 @@
 .trip { display: grid; grid-template-columns: minmax(0, 1fr); gap: 0.75rem; margin-top: 1.5rem }
 header { display: flex; flex-wrap: wrap; align-items: center; gap: 0.25rem }
 h2 { margin-inline-end: auto; font-size: 1.7rem; overflow-wrap: anywhere }
-h3 { font-size: 1.15rem }
 
 .route { display: flex; flex-wrap: wrap; gap: 0.4rem 2rem; margin: 0; padding: 0; list-style: none }
 .route li { display: grid; margin: 0 }
@@ -48,13 +47,4 @@ h3 { font-size: 1.15rem }
   border-color: var(--caution);
   background: var(--highlight);
   color: var(--foreground);
-}
-
-.sum {
-  display: flex;
-  justify-content: space-between;
-  padding: 0.75rem 1rem;
-  border-top: 3px double var(--foreground);
-  font-size: 1.15rem;
-  font-variant-numeric: tabular-nums;
 }

@@ -1,10 +1,10 @@
 // One trip: its route, its totals and its days.
 import icons { Icon }
-import ./day_card { DayCard }
+import ./days { Days }
 import ./difference { Difference }
 import ./timing_chart { TimingChart }
 import ../rules/clauses { Dollars }
-import ../rules/cliffs { nearest, sweep }
+import ../rules/cliffs { sweep }
 import ../rules/clock { date_of }
 import ../rules/itinerary { End, Itinerary, Shift, origin_of }
 import ../rules/statement { Statement, assess }
@@ -60,21 +60,13 @@ pub view TripPanel(booked: Trip) {
       on.keep={keep()}
       on.reset={@trial = none}
     />
-    <h3>"Day by day"</h3>
-    for day in @assessed.days {
-      <DayCard
-        trip={@trip}
-        assessed={@assessed}
-        day={day}
-        as_booked={@as_booked.amount_on(day.date)}
-        cliff={nearest(@plateaus, :day(day.date), day.amount)}
-        on.pick={move(value.end, value.minutes)}
-      />
-    }
-    <p class="sum">
-      <span>"Total for {@assessed.days.size.with_noun("day", "days")}"</span>
-      <strong>{money(@assessed.total)}</strong>
-    </p>
+    <Days
+      trip={@trip}
+      assessed={@assessed}
+      as_booked={@as_booked}
+      plateaus={@plateaus}
+      on.pick={move(value.end, value.minutes)}
+    />
   </article>
 }
 

@@ -1,0 +1,50 @@
+// Arranges a statement's days for reading, so that a long stay doesn't bury the days that differ.
+import ./rules/calendar { Stage }
+import ./rules/clauses { Dollars }
+import ./rules/cliffs { Cliff, Plateau, nearest }
+import ./rules/judging { Verdict }
+import ./rules/statement { Day, Statement }
+
+const fewest_folded = 2
+
+// A day that's shown in full, and the days after it that are just like it and are folded away.
+pub data Entry { day: Day, cliff: Cliff?, folded: List<Day> = [] }
+
+pub fn Entry.folded_amount(self) -> Dollars { @folded.sum(day => day.amount) }
+
+pub fn ledger_of(assessed: Statement, plateaus: [Plateau], should_fold: Bool) -> List<Entry> {
+  var runs = List<Entry>()
+  for day in assessed.days {
+    cliff = nearest(plateaus, :day(day.date), day.amount)
+    if edit runs.last() is some(run) and run.cliff == cliff and are_alike(assessed, run.day, day) {
+      run.folded.push(day)
+    } else {
+      runs.push(Entry { day, cliff })
+    }
+  }
+
+  var entries = List<Entry>()
+  for run in runs {
+    if should_fold and run.folded.size >= fewest_folded {
+      entries.push(run)
+    } else {
+      for day in [run.day] + run.folded { entries.push(Entry { day, cliff: run.cliff }) }
+    }
+  }
+
+  entries
+}
+
+fn are_alike(assessed: Statement, a: Day, b: Day) -> Bool {
+  (a.minutes, a.amount) == (b.minutes, b.amount)
+    and outline(assessed, a.date) == outline(assessed, b.date)
+}
+
+data Outline { stages: List<Stage>, verdicts: List<(Verdict, Bool)> }
+
+fn outline(assessed: Statement, date: Int) -> Outline {
+  Outline {
+    stages: assessed.pieces.filter(piece => piece.date() == date).map(piece => piece.stage),
+    verdicts: assessed.lines_on(date).map(line => (line.verdict, line.case.is_provided)),
+  }
+}

@@ -1,0 +1,55 @@
+// A trip's days, and their sum.
+import ./day_card { DayCard }
+import ../ledger { Entry, ledger_of }
+import ../rules/cliffs { Cliff, Plateau }
+import ../rules/statement { Statement }
+import ../rules/trip { Trip }
+import ../words { money, short_date }
+
+pub view Days(
+  trip: Trip,
+  assessed: Statement,
+  as_booked: Statement,
+  plateaus: [Plateau],
+  on.pick: Cliff,
+) {
+  var should_fold = true
+
+  <header tabindex="-1">
+    <h3>"Day by day"</h3>
+    if not @should_fold {
+      <button class="small ghost" on.click={@should_fold = true}>"Fold days that are alike"</button>
+    }
+  </header>
+  for entry in ledger_of(assessed, plateaus, @should_fold) key entry.day.date {
+    <DayCard
+      trip={trip}
+      assessed={assessed}
+      day={entry.day}
+      as_booked={as_booked.amount_on(entry.day.date)}
+      cliff={entry.cliff}
+      on.pick={on.pick(value)}
+    />
+    <Folded entry={entry} on.unfold={@should_fold = false}/>
+  }
+  <p class="sum">
+    <span>"Total for {assessed.days.size.with_noun("day", "days")}"</span>
+    <strong>{money(assessed.total)}</strong>
+  </p>
+}
+
+view Folded(entry: Entry, on.unfold) {
+  last = entry.folded.last() else return
+
+  <div class="folded">
+    <p><b>"{entry.folded.size} more days like it"</b> ", to {short_date(last.date)}"</p>
+    <button
+      class="small ghost"
+      aria-label="Show every day to {short_date(last.date)}"
+      on.click={on.unfold()}
+    >
+      "Show every day"
+    </button>
+    <strong>{money(entry.folded_amount())}</strong>
+  </div>
+}
