@@ -1,4 +1,5 @@
 @import "stet/look";
+@import "./draft.css";
 
 @palette { color: #1f4e6b; gray: warm }
 
@@ -45,7 +46,23 @@ p { margin: 0 }
   color: white;
 }
 
-.results { min-width: 0; padding: 1.25rem 1.5rem 3rem }
+.workbench { padding: 0 }
+.results { min-width: 0; padding: 1.25rem max(1.5rem, 50% - 52rem) 3rem }
+.pane-switch { display: flex; margin: 0.75rem 0.75rem 0 }
+.pane-switch button { flex: 1 }
+
+/* With room for both, the draft and the trips are side by side and scroll apart. */
+@media screen and (width >= 62rem) {
+  .app { display: grid; grid-template-rows: auto minmax(0, 1fr); height: 100dvh }
+  .workbench { display: grid; grid-template-columns: clamp(24rem, 32vw, 31rem) minmax(0, 1fr) }
+  .workbench > section { position: relative; overflow-y: auto }
+  .pane-switch { display: none }
+}
+
+@media screen and (width < 62rem) {
+  .workbench.drafting .results, .workbench:not(.drafting) .draft { display: none }
+  .draft { margin-top: 0.75rem }
+}
 
 @media (width < 40rem) {
   .masthead { padding-inline: 0.75rem }

@@ -1,8 +1,10 @@
 // A workbench for testing draft guidance on meals and lodging against sample trips.
 import icons { Icon }
 import site
+import widgets/toasts
 import widgets/tooltips
 import ./state
+import ./views/draft_panel { DraftPanel }
 import ./views/trip_panel { TripPanel }
 import ./views/trip_tiles { TripTiles }
 
@@ -20,12 +22,20 @@ view Page() {
         </p>
       </hgroup>
     </header>
-    <main class="workbench">
+    <div class="pane-switch segmented" role="group" aria-label="Show">
+      <button aria-pressed={not state.is_drafting} on.click={state.show_draft(false)}>
+        "Trips"
+      </button>
+      <button aria-pressed={state.is_drafting} on.click={state.show_draft(true)}>"Draft"</button>
+    </div>
+    <main class="workbench" class.drafting={state.is_drafting}>
+      <DraftPanel/>
       <section class="results" aria-label="Trips">
         <TripTiles/>
         if state.open_trip is some(trip) { <TripPanel key={trip.id} booked={trip}/> }
       </section>
     </main>
+    <toasts.ToastList/>
     <tooltips.Tooltips/>
   </div>
 }

@@ -1,6 +1,6 @@
 // The kinds of clause that guidance is written in.
 import json { Json }
-import ./clock { ClockTime }
+import ./clock { ClockTime, hours }
 import ./itinerary { End }
 import ./places { Place, Region }
 
@@ -59,6 +59,15 @@ pub fn Rates.of(self, item: Item) -> Amount? {
   }
 }
 
+pub fn Rates.setting(self, item: Item, amount: Amount?) -> Rates {
+  match item {
+    :breakfast => Rates { ..self, breakfast: amount }
+    :lunch => Rates { ..self, lunch: amount }
+    :dinner => Rates { ..self, dinner: amount }
+    :night => Rates { ..self, night: amount }
+  }
+}
+
 // The traveller has to leave before `time` on the day of departure, or get back after it on the day
 // of return. Both go by the clocks at home, and being exactly on time isn't enough.
 pub data Cutoff { end: End, scope: Scope, time: ClockTime }
@@ -110,4 +119,13 @@ pub fn Clause.section(self) -> Section {
     :long_stay(_) => :long_stays
     :provision(_) => :provisions
   }
+}
+
+// What a new clause says, until it's changed.
+pub table first_wording(section: Section) -> Rule {
+  :cutoffs    => :cutoff(Cutoff { end: :departure, scope: :dinner, time: hours(18) })
+  :hours_away => :minimum_away(MinimumAway { scope: :meals, hours: 4, period: :day })
+  :rates      => :rates(Rates { area: :region(:united_states) })
+  :long_stays => :long_stay(LongStay { scope: :meals, from_day: 121, percent: 50 })
+  :provisions => :provision(Provision { scope: :meals, treatment: :not_paid })
 }

@@ -1,6 +1,6 @@
 // A draft of the guidance: its definitions, and its clauses.
 import json { Json }
-import ./clauses { Clause, Item }
+import ./clauses { Clause, Item, Section, first_wording }
 import ./clock { ClockTime, hours, minutes_per_day }
 
 pub const shortest_window = 30
@@ -24,6 +24,10 @@ pub data Definitions {
 
 pub data Draft { title: Text, definitions: Definitions = Definitions {}, clauses: List<Clause> }
 pub Draft is Json
+
+pub fn Draft.add_clause(edit self, section: Section) {
+  @clauses.push(Clause { rule: first_wording(section) })
+}
 
 pub fn Definitions.window(self, item: Item) -> edit Window {
   match item {

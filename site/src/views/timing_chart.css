@@ -31,7 +31,7 @@ figcaption span { font-weight: 400 }
   white-space: nowrap;
 }
 
-@container (width < 1.9rem) {
+@container (width < 1.4rem) {
   .tread span { display: none }
 }
 

@@ -1,0 +1,116 @@
+import test_tabs { BrowserTab, css, open_tab }
+
+with test_tabs
+
+fn open_wide() -> BrowserTab {
+  tab = open_tab("/")
+  tab.resize(1400, 900)
+  tab
+}
+
+fn enter(tab: BrowserTab, label: Str, text: Str) {
+  tab.type(label, text)
+  tab.press("enter")
+}
+
+fn totals(tab: BrowserTab) -> List<Text> { tab.texts(css(".tile-total")) }
+
+test "each blank of a cutoff changes what's paid" {
+  tab = open_wide()
+  enter(tab, "Time in 2.1", "715")
+  expect tab.value("Time in 2.1") == "07:15" and totals(tab)[0] == "$705.00"
+  expect tab.texts(css(".nearest"))[0] == "Nearest change: Leave 5 min later, at 07:15 −$25.00"
+  tab.type("Item in 2.4", "a meal")
+  expect totals(tab)[0] == "$672.00"
+  tab.type("Day in 2.4", "departure")
+  expect totals(tab)[0] == "$762.00"
+}
+
+test "each blank of an hours clause changes what's paid" {
+  tab = open_wide()
+  enter(tab, "Hours in 3.2", "11.6")
+  expect totals(tab)[2] == "$272.00"
+  tab.type("Period in 3.2", "on that day")
+  expect totals(tab)[2] == "$82.00"
+  tab.type("Item in 3.2", "dinner")
+  expect totals(tab)[2] == "$215.00"
+}
+
+test "a rate can be changed, moved to another place, or left to a wider one" {
+  tab = open_wide()
+  enter(tab, "Dinner rate in 4.4", "60.25")
+  expect totals(tab)[0] == "$686.50"
+  enter(tab, "Night rate in 4.4", "")
+  expect totals(tab)[0] == "$586.50"
+  tab.type("Location in 4.4", "other countries")
+  expect totals(tab)[0] == "$580.00" and totals(tab)[3] == "$880.50"
+  enter(tab, "Breakfast rate in 4.4", "1")
+  enter(tab, "Lunch rate in 4.4", "2")
+  tab.reload()
+  expect tab.value("Breakfast rate in 4.4") == "1.00" and totals(tab)[3] == "$649.50"
+}
+
+test "a long stay's day, share and items can be changed" {
+  tab = open_wide()
+  enter(tab, "First day in 5.1", "36")
+  expect totals(tab)[5] == "$16,434.00"
+  enter(tab, "Percentage in 5.1", "50")
+  expect totals(tab)[5] == "$16,416.00"
+  tab.type("Item in 5.1", "lunch")
+  expect totals(tab)[5] == "$16,432.00"
+}
+
+test "a provided breakfast is paid just as its clause says" {
+  tab = open_wide()
+  enter(tab, "Percentage in 6.2", "50")
+  expect totals(tab)[0] == "$687.50"
+  tab.type("Treatment in 6.2", "a reduced amount")
+  enter(tab, "Deduction in 6.2", "7")
+  expect totals(tab)[0] == "$693.00"
+  tab.type("Treatment in 6.2", "in full")
+  expect totals(tab)[0] == "$700.00"
+  tab.type("Item in 6.2", "lunch")
+  expect totals(tab)[0] == "$703.00"
+}
+
+test "the definitions decide which meals come up, and which are the same" {
+  tab = open_wide()
+  enter(tab, "Hours in 1.3", "6")
+  expect totals(tab)[4] == "$1,179.00"
+  enter(tab, "Dinner ends", "20:00")
+  expect totals(tab)[2] == "$25.00"
+  enter(tab, "Breakfast begins", "8:40")
+  expect totals(tab)[2] == "$0.00"
+}
+
+test "a clause can be switched off, deleted and added, and the rest are renumbered" {
+  tab = open_wide()
+  tab.click("Apply 2.1")
+  expect totals(tab)[0] == "$705.00"
+  tab.click("Delete 2.1")
+  expect tab.value("Time in 2.1") == "12:00" and tab.is_checked("Apply 2.1")
+  expect tab.is_visible("Back at 18:45, not after 19:00. §2.3")
+  tab.click("Add a clause to Departure and return")
+  tab.reload()
+  expect tab.value("Time in 2.4") == "18:00" and totals(tab)[2] == "$25.00"
+}
+
+test "an entry that makes no sense is turned down with a reason, and changes nothing" {
+  tab = open_wide()
+  before = totals(tab)
+  enter(tab, "Time in 2.1", "7 pm")
+  expect tab.is_visible("“7 pm” isn’t a time. Use the 24-hour clock, as in 18:30.")
+  enter(tab, "Lunch ends", "10:00")
+  expect tab.is_visible("Lunch has to end at least 30 minutes after it begins.")
+  expect tab.value("Time in 2.1") == "07:00" and tab.value("Lunch ends") == "14:00"
+  for (label, text) in [
+    ("Percentage in 5.1", "150"), ("Night rate in 4.4", "-5"), ("Hours in 3.1", ""),
+  ] {
+    was = tab.value(label)
+    tab.type(label, text)
+    tab.press("tab")
+    expect tab.value(label) == was
+  }
+
+  expect totals(tab) == before
+}

@@ -1,0 +1,36 @@
+// The blanks in a clause's sentence.
+import widgets/toasts
+import ../rules/clauses { Scope }
+import ../rules/clock { ClockTime }
+import ../rules/places { Place, Region }
+import ../typing { typed_time }
+import ../words { clock_time }
+
+// The browser's own time field may show a.m. and p.m., while the page uses the 24-hour clock.
+pub view TimeField(minutes: Int, label: Str, on.change: ClockTime) {
+  fn enter(text: Str) {
+    if typed_time(text) is some(time) {
+      on.change(time)
+    } else {
+      toasts.show("“{text}” isn’t a time. Use the 24-hour clock, as in 18:30.", kind: :warning)
+    }
+  }
+
+  <input class="blank" aria-label={label} value={clock_time(minutes)} on.change={enter(value)}/>
+}
+
+pub view ScopeField(scope: Scope, label: Str, on.change: Scope) {
+  <select class="blank" aria-label={label} value={scope} on.change={on.change(value)}>
+    for choice in Scope.all { <option value={choice.name}>{choice.label}</option> }
+  </select>
+}
+
+pub view PlaceOptions() {
+  for region in Region.all {
+    <optgroup label="In {region.label}">
+      for place in Place.all if place.region == region {
+        <option value={place.name}>{place.label}</option>
+      }
+    </optgroup>
+  }
+}

@@ -1,0 +1,216 @@
+// Each kind of clause as a sentence with blanks. `number` goes in the blanks' labels.
+import ./fields { PlaceOptions, ScopeField, TimeField }
+import ../rules/clauses {
+  Area, Cutoff, Item, LongStay, MinimumAway, Period, Provision, Rates, Rule, Treatment,
+}
+import ../rules/places { Place, Region }
+
+pub view Sentence(rule: Rule, number: Str, on.change: Rule) {
+  match rule {
+    :cutoff(terms) => <CutoffSentence
+      terms={terms}
+      number={number}
+      on.change={on.change(:cutoff(value))}
+    />
+    :minimum_away(terms) => <HoursSentence
+      terms={terms}
+      number={number}
+      on.change={on.change(:minimum_away(value))}
+    />
+    :rates(terms) => <RatesSentence
+      terms={terms}
+      number={number}
+      on.change={on.change(:rates(value))}
+    />
+    :long_stay(terms) => <StaySentence
+      terms={terms}
+      number={number}
+      on.change={on.change(:long_stay(value))}
+    />
+    :provision(terms) => <ProvisionSentence
+      terms={terms}
+      number={number}
+      on.change={on.change(:provision(value))}
+    />
+  }
+}
+
+view CutoffSentence(terms: Cutoff, number: Str, on.change: Cutoff) {
+  "On the day of "
+  <select
+    class="blank"
+    aria-label="Day in {number}"
+    value={terms.end}
+    on.change={on.change(Cutoff { ..terms, end: value })}
+  >
+    <option value="departure">"departure"</option>
+    <option value="homecoming">"return"</option>
+  </select>
+  ", pay for "
+  <ScopeField
+    scope={terms.scope}
+    label="Item in {number}"
+    on.change={on.change(Cutoff { ..terms, scope: value })}
+  />
+  " only if the traveller "
+  if terms.end == :departure { "leaves before " } else { "gets back after " }
+  <TimeField
+    minutes={terms.time}
+    label="Time in {number}"
+    on.change={on.change(Cutoff { ..terms, time: value })}
+  />
+  "."
+}
+
+view HoursSentence(terms: MinimumAway, number: Str, on.change: MinimumAway) {
+  "Pay for "
+  <ScopeField
+    scope={terms.scope}
+    label="Item in {number}"
+    on.change={on.change(MinimumAway { ..terms, scope: value })}
+  />
+  " only if the traveller is away for at least "
+  <input
+    class="blank"
+    inputmode="decimal"
+    aria-label="Hours in {number}"
+    value={terms.hours}
+    on.change={on.change(MinimumAway { ..terms, hours: value })}
+  />
+  " hours "
+  <select
+    class="blank"
+    aria-label="Period in {number}"
+    value={terms.period}
+    on.change={on.change(MinimumAway { ..terms, period: value })}
+  >
+    for period in Period.all { <option value={period.name}>{period.label}</option> }
+  </select>
+  "."
+}
+
+fn name_of(area: Area) -> Str {
+  match area {
+    :anywhere => "anywhere"
+    :region(region) => region.name
+    :city(city) => city.name
+  }
+}
+
+fn area_named(name: Str) -> Area {
+  if Region.from_name(name) is some(region) { return :region(region) }
+  if Place.from_name(name) is some(city) { :city(city) } else { :anywhere }
+}
+
+view RatesSentence(terms: Rates, number: Str, on.change: Rates) {
+  "In "
+  <select
+    class="blank"
+    aria-label="Location in {number}"
+    value={name_of(terms.area)}
+    on.change={on.change(Rates { ..terms, area: area_named(value) })}
+  >
+    <option value="anywhere">"general"</option>
+    for region in Region.all { <option value={region.name}>{region.label}</option> }
+    <PlaceOptions/>
+  </select>
+  ", pay in dollars:"
+  <span class="rates">
+    for item in Item.all {
+      <label>
+        {item.label}
+        <input
+          class="blank"
+          inputmode="decimal"
+          placeholder="—"
+          aria-label="{item.label} rate in {number}"
+          value={terms.of(item)}
+          on.change={on.change(terms.setting(item, value))}
+        />
+      </label>
+    }
+  </span>
+}
+
+view StaySentence(terms: LongStay, number: Str, on.change: LongStay) {
+  "From day "
+  <input
+    class="blank"
+    inputmode="numeric"
+    aria-label="First day in {number}"
+    value={terms.from_day}
+    on.change={on.change(LongStay { ..terms, from_day: value })}
+  />
+  " in one place, pay for "
+  <ScopeField
+    scope={terms.scope}
+    label="Item in {number}"
+    on.change={on.change(LongStay { ..terms, scope: value })}
+  />
+  " at "
+  <input
+    class="blank"
+    inputmode="numeric"
+    aria-label="Percentage in {number}"
+    value={terms.percent}
+    on.change={on.change(LongStay { ..terms, percent: value })}
+  />
+  "% of the rate."
+}
+
+// The choices of treatment, each with the figure that it starts from.
+table Choice | label: Str         | treatment: Treatment {
+  not_paid   | "nothing"          | :not_paid
+  share      | "a share"          | :share(25)
+  less       | "a reduced amount" | :less(10)
+  in_full    | "in full"          | :in_full
+}
+
+table choice_of(treatment: Treatment) -> Choice {
+  :not_paid => :not_paid
+  :share(_) => :share
+  :less(_)  => :less
+  :in_full  => :in_full
+}
+
+view ProvisionSentence(terms: Provision, number: Str, on.change: Provision) {
+  fn treat(treatment: Treatment) { on.change(Provision { ..terms, treatment }) }
+
+  "When "
+  <ScopeField
+    scope={terms.scope}
+    label="Item in {number}"
+    on.change={on.change(Provision { ..terms, scope: value })}
+  />
+  " is provided, pay "
+  <select
+    class="blank"
+    aria-label="Treatment in {number}"
+    value={choice_of(terms.treatment)}
+    on.change={treat(value.treatment)}
+  >
+    for choice in Choice.all { <option value={choice.name}>{choice.label}</option> }
+  </select>
+  if terms.treatment is :share(percent) {
+    " of "
+    <input
+      class="blank"
+      inputmode="numeric"
+      aria-label="Percentage in {number}"
+      value={percent}
+      on.change={treat(:share(value))}
+    />
+    "%"
+  } else if terms.treatment is :less(deduction) {
+    ", with $"
+    <input
+      class="blank"
+      inputmode="decimal"
+      aria-label="Deduction in {number}"
+      value={deduction}
+      on.change={treat(:less(value))}
+    />
+    " taken off"
+  }
+  "."
+}
