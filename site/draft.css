@@ -38,7 +38,10 @@
 .paragraph { display: flex; align-items: baseline; margin: 0 -0.4rem; padding: 0.35rem 0.4rem; border-radius: 6px }
 .paragraph-number { flex: none; min-width: 2rem; color: var(--muted-foreground); font: 600 0.8rem var(--font-sans) }
 .sentence { flex: 1; min-width: 0; font: 0.95rem/1.75 var(--font-heading) }
-.off .sentence { opacity: 0.55; text-decoration: line-through }
+.sentence.off { opacity: 0.55; text-decoration: line-through }
+.clause { flex: 1; min-width: 0 }
+.effect { margin-top: 0.15rem; color: var(--muted-foreground); font-size: 0.72rem }
+.effect b { font-weight: 600 }
 .window { white-space: nowrap }
 
 .tools { display: flex; flex-direction: column; align-items: center; align-self: start; margin: 0.3rem 0 0 0.4rem }

@@ -2,6 +2,7 @@
 import icons { Icon }
 import ./day_strip { DayStrip }
 import ./difference { Difference }
+import ./paragraph { Citation }
 import ../advice { describe }
 import ../reasons { Ruling, rulings_on }
 import ../rules/clauses { Dollars, Item }
@@ -98,7 +99,7 @@ view RulingView(item: Item, ruling: Ruling) {
       <p class="reason">
         "{reason.text} "
         if reason.paragraph is some(paragraph) {
-          <span class="cite">"§{paragraph.number(state.guidance)}"</span>
+          <Citation number={paragraph.number(state.guidance)}/>
         }
       </p>
     }

@@ -1,6 +1,7 @@
 // The first section of the draft, which says what a meal and a night are.
 import widgets/toasts
 import ./fields { TimeField }
+import ./paragraph { Numbered }
 import ../rules/clauses { Item }
 import ../rules/clock { ClockTime, time_of }
 import ../rules/draft { shortest_window, window_between }
@@ -11,23 +12,20 @@ pub view DefinitionsSection() {
     <header><h3><span class="paragraph-number">"1"</span>"Definitions"</h3></header>
     <p class="hint">"By the traveller’s clock, which changes on arrival."</p>
     <ol>
-      <li class="paragraph">
-        <span class="paragraph-number">"1.1"</span>
+      <Numbered number="1.1">
         <div class="sentence">
           "A meal counts if the traveller is away for any part of it: breakfast "
           <WindowFields item={:breakfast}/> ", lunch " <WindowFields item={:lunch}/> ", dinner "
           <WindowFields item={:dinner}/> "."
         </div>
-      </li>
-      <li class="paragraph">
-        <span class="paragraph-number">"1.2"</span>
+      </Numbered>
+      <Numbered number="1.2">
         <div class="sentence">
           "A night counts if the traveller is at a destination for any part of "
           <WindowFields item={:night}/> "."
         </div>
-      </li>
-      <li class="paragraph">
-        <span class="paragraph-number">"1.3"</span>
+      </Numbered>
+      <Numbered number="1.3">
         <div class="sentence">
           "A meal is paid once on each date. A meal or night that comes round again in under "
           <input
@@ -39,7 +37,7 @@ pub view DefinitionsSection() {
           />
           " real hours is the same one."
         </div>
-      </li>
+      </Numbered>
     </ol>
   </section>
 }

@@ -1,10 +1,13 @@
 // The draft, as a document whose figures can all be changed in place.
 import icons { Icon }
 import ./definitions { DefinitionsSection }
+import ./paragraph { Numbered }
 import ./sentences { Sentence }
+import ../effects { Effect, effects_of }
 import ../numbering { Paragraph, clauses_in, section_number }
 import ../rules/clauses { Clause, Section }
 import ../state
+import ../words { signed_money }
 
 table hint(section: Section) -> Str {
   :cutoffs    => "By the clocks at home. Every condition has to be met."
@@ -13,6 +16,8 @@ table hint(section: Section) -> Str {
   :long_stays => "The day of arrival is day 1. The latest day that’s been reached wins."
   :provisions => "Applied last. A clause that names the item beats a general one."
 }
+
+live clause_effects = effects_of(state.guidance, state.trips)
 
 pub view DraftPanel() {
   fn retitle(title: Str) { state.change(it => it.draft.title = title.trim()) }
@@ -67,14 +72,18 @@ view ClauseSection(section: Section) {
 view ClauseRow(index: Size, clause: Clause, number: Str) {
   fn replace_with(changed: Clause) { state.change(it => it.draft.clauses[index] = changed) }
 
-  <li class="paragraph" class.off={not clause.is_on}>
-    <span class="paragraph-number">{number}</span>
-    <div class="sentence">
-      <Sentence
-        rule={clause.rule}
-        number={number}
-        on.change={replace_with(Clause { ..clause, rule: value })}
-      />
+  <Numbered number={number}>
+    <div class="clause">
+      <div class="sentence" class.off={not clause.is_on}>
+        <Sentence
+          rule={clause.rule}
+          number={number}
+          on.change={replace_with(Clause { ..clause, rule: value })}
+        />
+      </div>
+      if @clause_effects.get(index) is some(effect) {
+        <EffectNote effect={effect} is_on={clause.is_on}/>
+      }
     </div>
     <div class="tools">
       <input
@@ -94,5 +103,18 @@ view ClauseRow(index: Size, clause: Clause, number: Str) {
         <Icon name={icons.trash_2}/>
       </button>
     </div>
-  </li>
+  </Numbered>
+}
+
+view EffectNote(effect: Effect, is_on: Bool) {
+  <p class="effect">
+    if effect.trips_changed == 0 {
+      "Makes no difference to any sample trip."
+    } else {
+      if is_on { "Changes " } else { "Would change " }
+      "{effect.trips_changed.with_noun("trip", "trips")}, by "
+      <b>{signed_money(effect.difference)}</b>
+      if effect.trips_changed > 1 { " in all." } else { "." }
+    }
+  </p>
 }

@@ -114,3 +114,34 @@ test "an entry that makes no sense is turned down with a reason, and changes not
 
   expect totals(tab) == before
 }
+
+test "each clause says what difference it makes, whether it's on or off" {
+  tab = open_wide()
+  expect tab.texts(css(".effect"))[..2]
+    == ["Changes 2 trips, by −$50.00 in all.", "Makes no difference to any sample trip."]
+
+  // Two nights in Vancouver are paid at $240 and not $190.
+  expect tab.texts(css(".effect"))[9] == "Changes 1 trip, by +$100.00."
+  tab.click("Apply 4.4")
+  expect tab.texts(css(".effect"))[9] == "Would change 1 trip, by +$100.00."
+}
+
+test "a citation leads to its clause, and a clause lights up its citations" {
+  tab = open_wide()
+  tab.click("§2.4")
+  expect tab.texts(css(".highlighted .paragraph-number")) == ["2.4"]
+  expect tab.is_focused(css(".paragraph.highlighted"))
+  tab.focus("Night rate in 4.4")
+  expect tab.texts(css(".citation.highlighted")) == ["§4.4", "§4.4"]
+}
+
+test "on a phone, a citation switches to the draft" {
+  tab = open_tab("/")
+  tab.resize(390, 800)
+  expect not tab.is_visible("Time in 2.4") and not tab.overflows_horizontally(css("html"))
+  tab.click("§2.4")
+  expect tab.is_visible("Time in 2.4") and not tab.overflows_horizontally(css("html"))
+  expect tab.is_focused(css(".paragraph.highlighted"))
+  tab.click("Trips")
+  expect tab.is_visible("§2.4")
+}
