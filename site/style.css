@@ -46,7 +46,10 @@ p { margin: 0 }
   color: white;
 }
 
+.toolbar { display: flex; flex: none; align-items: center }
+.toolbar button:disabled { background: none }
 .workbench { padding: 0 }
+.results > .alert { margin-bottom: 1rem }
 .results { min-width: 0; padding: 1.25rem max(1.5rem, 50% - 52rem) 3rem }
 .pane-switch { display: flex; margin: 0.75rem 0.75rem 0 }
 .pane-switch button { flex: 1 }
@@ -68,4 +71,12 @@ p { margin: 0 }
   .masthead { padding-inline: 0.75rem }
   .masthead h1 { font-size: 1rem }
   .results { padding-inline: 0.75rem }
+}
+
+@media print {
+  body { background: none }
+  .toolbar, .pane-switch, .tools button, .part > header button, .tiles, .results button.small { display: none !important }
+  .draft { border: 0 }
+  .paragraph { break-inside: avoid }
+  .results { padding: 0; break-before: page }
 }

@@ -1,23 +1,43 @@
-// The workspace, which is saved in the browser, and which of its trips is open.
+// The workspace, which is saved in the browser, its history, and which part of it is showing.
 import storage
+import extra/undo { History }
 import ./workspace { Workspace, sample_workspace }
 
-live store = storage.slot("travel-allowances", sample_workspace)
+// If another tab saves, an undo here would erase its work.
+live store =
+  storage.slot("travel-allowances", sample_workspace, on.outside_change: @history.clear())
+
+var history = History<Workspace>.new(max_steps: 200)
 var opened_id: Int? = none
 
 // A narrow screen has room for the draft or the trips, but not both.
 pub var is_drafting = false
 
-pub live guidance = @store.value.draft
-pub live trips = @store.value.trips
+pub live saved = @store.value
+pub live is_unreadable = @store.is_unreadable
+pub live guidance = @saved.draft
+pub live trips = @saved.trips
 pub live open_trip = @trips.first_where(trip => trip.id == @opened_id) else @trips.first()
+pub live can_undo = @history.can_undo()
+pub live can_redo = @history.can_redo()
 
 pub fn open(trip_id: Int) { @opened_id = trip_id }
 
 pub fn show_draft(is_shown: Bool) { @is_drafting = is_shown }
 
+// Makes a change as one step that can be undone.
 pub fn change(make_change: fn(edit Workspace)) {
-  var changed = copy @store.value
-  make_change(edit changed)
+  var changed = copy @saved
+  @history.change(edit changed, make_change)
   @store.set(changed)
+}
+
+pub fn step_back() {
+  var earlier = copy @saved
+  if @history.undo(edit earlier) { @store.set(earlier) }
+}
+
+pub fn step_forward() {
+  var later = copy @saved
+  if @history.redo(edit later) { @store.set(later) }
 }

@@ -1,0 +1,83 @@
+import json
+import test_tabs { BrowserTab, css, open_tab }
+import ../workspace { sample_workspace }
+
+with test_tabs
+
+fn first_total(tab: BrowserTab) -> Text { tab.texts(css(".tile-total"))[0] }
+
+fn open_file(tab: BrowserTab, name: Str, contents: Str) {
+  tab.add_file(name, "application/json", contents.bytes)
+  tab.type("Open a copy", name)
+}
+
+test "changes to the draft and to a trip are undone and redone in turn" {
+  tab = open_tab("/")
+  expect tab.is_disabled("Undo") and tab.is_disabled("Redo")
+  tab.click("Delete 2.1")
+  tab.click("Night provided on Mon 8 Feb")
+  expect first_total(tab) == "$465.00"
+  tab.click("Undo")
+  expect first_total(tab) == "$705.00" and not tab.is_checked("Night provided on Mon 8 Feb")
+  tab.press("control+z")
+  expect first_total(tab) == "$680.00" and tab.is_disabled("Undo")
+  expect tab.value("Time in 2.1") == "07:00"
+  tab.click("Redo")
+  expect first_total(tab) == "$705.00"
+}
+
+test "two tabs build on each other's changes, and can't undo them" {
+  (first, second) = (open_tab("/"), open_tab("/"))
+  first.click("Apply 2.1")
+  second.click("Apply 2.4")
+  expect first_total(first) == "$762.00" and first_total(second) == "$762.00"
+  expect first.is_disabled("Undo")
+}
+
+test "a saved copy opens in another browser" {
+  tab = open_tab("/")
+  tab.click("Apply 2.1")
+  tab.click("More")
+  tab.click("Save a copy as a file")
+  other = open_tab("/", browser: "colleague")
+  open_file(other, "copy.json", tab.downloads()[0].text())
+  expect first_total(other) == "$705.00"
+  other.click("Undo")
+  expect first_total(other) == "$680.00"
+}
+
+test "a file that isn't a copy, or breaks a rule, changes nothing" {
+  sample = json.encode(sample_workspace)
+  tab = open_tab("/")
+  for index, contents in [
+    "hello",
+    sample.replace(`"id":2`, `"id":1`),
+    sample.replace(`"percent":75`, `"percent":175`),
+    sample.replace(`"home":"ottawa"`, `"home":"paris"`),
+  ] {
+    open_file(tab, "{index}.json", contents)
+    expect tab.is_visible("{index}.json isn’t a copy that this page saved, so nothing was changed.")
+  }
+
+  expect tab.is_disabled("Undo")
+}
+
+test "going back to the samples asks first" {
+  tab = open_tab("/")
+  tab.click("Apply 2.1")
+  for (answer, total) in [("Cancel", "$705.00"), ("Replace them", "$680.00")] {
+    tab.click("More")
+    tab.click("Go back to the samples")
+    tab.click(answer)
+    expect first_total(tab) == total
+  }
+}
+
+test "saved work that can't be read is reported" {
+  tab = open_tab("/")
+  expect tab.count(css(".alert")) == 0
+  tab.store(:local, "travel-allowances", "\{")
+  tab.reload()
+  expect tab.texts(css(".alert"))
+    == ["What was saved in this browser couldn’t be read, so these are the samples."]
+}
