@@ -49,6 +49,8 @@ p { margin: 0 }
 .toolbar { display: flex; flex: none; align-items: center }
 .toolbar button:disabled { background: none }
 .workbench { padding: 0 }
+.results:focus { outline: none }
+.results-bar { display: flex; align-items: center; justify-content: space-between; gap: 0.5rem; margin-bottom: 0.75rem }
 .results > .alert { margin-bottom: 1rem }
 .results { min-width: 0; padding: 1.25rem max(1.5rem, 50% - 52rem) 3rem }
 .pane-switch { display: flex; margin: 0.75rem 0.75rem 0 }

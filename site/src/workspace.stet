@@ -1,6 +1,7 @@
 // All that the page saves.
 import json { Json }
 import ./rules/draft { Draft }
+import ./rules/itinerary { Itinerary }
 import ./rules/trip { Trip }
 import ./samples { sample_draft, sample_trips }
 
@@ -14,4 +15,20 @@ pub const sample_workspace = Workspace { draft: sample_draft, trips: sample_trip
 // Does nothing if the trip has been deleted.
 pub fn Workspace.change_trip(edit self, id: Int, make_change: fn(edit Trip)) {
   if edit @trips.first_where(trip => trip.id == id) is some(trip) { make_change(edit trip) }
+}
+
+pub fn Workspace.unused_id(self) -> Int {
+  var id = 1
+  while @trips.any(trip => trip.id == id) { id += 1 }
+  id
+}
+
+// Changes the trip that has this id, or adds one.
+pub fn Workspace.put_trip(edit self, id: Int, name: Str, journey: Itinerary) {
+  if edit @trips.first_where(trip => trip.id == id) is some(trip) {
+    trip.name = name
+    trip.itinerary = journey
+  } else {
+    @trips.push(Trip { id, name, itinerary: journey })
+  }
 }

@@ -1,8 +1,10 @@
 // One trip: its route, its totals and its days.
 import icons { Icon }
+import widgets/toasts
 import ./days { Days }
 import ./difference { Difference }
 import ./timing_chart { TimingChart }
+import ./trip_editor { edit_trip }
 import ../rules/clauses { Dollars }
 import ../rules/cliffs { sweep }
 import ../rules/clock { date_of }
@@ -40,6 +42,7 @@ pub view TripPanel(booked: Trip) {
   <article class="trip">
     <header>
       <h2>{booked.name}</h2>
+      <TripButtons trip={booked}/>
     </header>
     <Route journey={@journey}/>
     <Totals journey={@journey} assessed={@assessed}/>
@@ -68,6 +71,32 @@ pub view TripPanel(booked: Trip) {
       on.pick={move(value.end, value.minutes)}
     />
   </article>
+}
+
+view TripButtons(trip: Trip) {
+  fn duplicate() {
+    twin = Trip { ..trip, id: state.saved.unused_id(), name: "{trip.name} (copy)" }
+    state.change(it => it.trips.push(twin))
+    state.open(twin.id)
+  }
+
+  fn delete() {
+    toasts.show("Deleted “{trip.name}”. Undo brings it back.")
+    state.change(it => it.trips.retain(other => other.id != trip.id))
+  }
+
+  <button class="small" on.click={edit_trip(trip)}><Icon name={icons.pencil}/>"Edit trip"</button>
+  <button
+    class="small ghost icon"
+    aria-label="Duplicate trip"
+    data-tip="Duplicate"
+    on.click={duplicate()}
+  >
+    <Icon name={icons.copy_plus}/>
+  </button>
+  <button class="small ghost icon" aria-label="Delete trip" data-tip="Delete" on.click={delete()}>
+    <Icon name={icons.trash_2}/>
+  </button>
 }
 
 view TrialBar(shift: Shift, difference: Dollars, on.keep, on.reset) {

@@ -1,0 +1,32 @@
+import random
+import ./rules/journeys { any_journey }
+import ./samples { sample_trips }
+
+test "a trip that's opened and saved untouched keeps its instants" (seed: u64) {
+  var rng = random.new(seed)
+  journey = any_journey(edit rng)
+  expect form_of(Trip { id: 1, name: "", itinerary: journey }).itinerary() == journey
+}
+
+test "adding a stop and removing it leaves the trip as it was" {
+  var form = form_of(sample_trips[0])
+  form.add_stop()
+  expect form.itinerary() fails Problem {
+    text: "Leg 2’s arrival needs a time on the 24-hour clock, such as 18:30.",
+  }
+
+  form.remove_stop(1)
+  expect form == form_of(sample_trips[0])
+}
+
+test "a date that's missing or far away is refused" {
+  var form = form_of(sample_trips[0])
+  form.legs[0].leaves.date = none
+  expect form.itinerary() fails Problem { text: "Leg 1’s departure needs a date." }
+  for year in [27, 2019, 2060, 9999] {
+    form.legs[0].leaves.date = time.Date.of(year, 2, 8)
+    expect form.itinerary() fails Problem {
+      text: "Leg 1’s departure has to be in the years 2020 to 2059.",
+    }
+  }
+}

@@ -1,0 +1,101 @@
+import test_tabs { BrowserTab, css, open_tab }
+
+with test_tabs
+
+fn set_when(tab: BrowserTab, label: Str, date: Str, time_of_day: Str) {
+  tab.type("{label} date", date)
+  tab.type("{label} time", time_of_day)
+}
+
+fn problems(tab: BrowserTab) -> List<Text> { tab.texts(css("dialog .alert")) }
+
+test "a new trip with two stops is priced at each" {
+  tab = open_tab("/")
+  tab.click("New trip")
+  tab.type("Home", "Halifax")
+  tab.type("Leg 1 destination", "St. John’s")
+  set_when(tab, "Leg 1 departure", "2027-09-13", "6:30")
+  set_when(tab, "Leg 1 arrival", "2027-09-13", "8:30")
+  tab.click("Add a stop")
+  tab.type("Leg 2 destination", "Iqaluit")
+  set_when(tab, "Leg 2 departure", "2027-09-14", "10:30")
+  set_when(tab, "Leg 2 arrival", "2027-09-14", "13:00")
+  set_when(tab, "Leg 3 departure", "2027-09-15", "9")
+  set_when(tab, "Leg 3 arrival", "2027-09-15", "14")
+  expect tab.texts(css(".takes")) == ["takes 1 h 30 min", "takes 4 h", "takes 4 h"]
+  tab.click("Save trip")
+  expect tab.texts(css(".trip h2")) == ["Trip to St. John’s"]
+
+  // 25 + 28 + 57 + 190, then 25 + 40 + 96 + 300, then 32 + 40.
+  expect tab.texts(css(".day-amount")) == ["$300.00", "$461.00", "$72.00"]
+  expect tab.texts(css(".totals dd"))[3] == "55 h 30 min"
+}
+
+test "editing a trip keeps what was provided, and ends a trial" {
+  tab = open_tab("/")
+  tab.click("Try it for Mon 8 Feb")
+  tab.click("Edit trip")
+  expect tab.value("Leg 1 departure time") == "07:10"
+  tab.type("Name", " Summit ")
+  tab.type("Leg 2 arrival time", "19:30")
+  tab.click("Save trip")
+  expect tab.texts(css(".tile"))[0] == "Summit $737.00" and tab.count(css(".tile")) == 6
+  expect tab.texts(css(".marker")) == ["07:10", "19:30"]
+}
+
+test "a mistake is explained and nothing is saved, and Cancel forgets it" {
+  tab = open_tab("/")
+  tab.click("Edit trip")
+  tab.type("Leg 2 arrival time", "14:05")
+  expect problems(tab).is_empty()
+  tab.click("Save trip")
+  expect problems(tab)
+    == ["Leg 2 has to arrive after it leaves, allowing for the time zones. Check its dates."]
+  set_when(tab, "Leg 2 arrival", "2027-03-14", "02:30")
+  expect problems(tab) == ["The clocks in Ottawa skip 02:30 on Sun 14 Mar 2027."]
+  set_when(tab, "Leg 2 arrival", "2029-03-14", "12:00")
+  expect problems(tab) == ["A trip can last up to 366 days."]
+  tab.type("Leg 2 departure date", "2027-02-07")
+  expect problems(tab) == ["Leg 2 leaves before leg 1 has arrived."]
+  tab.type("Home", "Vancouver")
+  expect problems(tab) == ["Leg 1 starts and ends in Vancouver."]
+  tab.click("Cancel")
+  expect tab.is_disabled("Undo")
+  tab.click("Edit trip")
+  expect tab.value("Leg 2 arrival time") == "18:45" and problems(tab).is_empty()
+}
+
+test "a time that happens twice asks which is meant" {
+  tab = open_tab("/")
+  tab.click("New trip")
+  set_when(tab, "Leg 1 departure", "2027-11-06", "12:00")
+  set_when(tab, "Leg 1 arrival", "2027-11-06", "13:00")
+  set_when(tab, "Leg 2 departure", "2027-11-07", "00:30")
+  set_when(tab, "Leg 2 arrival", "2027-11-07", "01:30")
+  expect tab.texts(css(".takes"))[1] == "takes 1 h"
+  tab.click("After the clocks go back")
+  tab.click("Save trip")
+  expect tab.texts(css(".totals dd"))[3] == "14 h 30 min"
+}
+
+test "a stop can be removed from the middle" {
+  tab = open_tab("/")
+  tab.click(css(".tile-name", text: "Across the date line"))
+  tab.click("Edit trip")
+  tab.click("Remove the stop after Leg 1")
+  tab.click("Save trip")
+  expect tab.texts(css(".route li"))[0] == "Mon 22 Feb 2027 Ottawa 18:00 to Sydney 08:45 on Wed"
+  expect tab.count(css(".route li")) == 3
+}
+
+test "a duplicate is a trip of its own, and the last trip can be deleted and brought back" {
+  tab = open_tab("/")
+  tab.click("Duplicate trip")
+  tab.click("Night provided on Mon 8 Feb")
+  expect tab.texts(css(".tile"))[6] == "Conference in Vancouver (copy) $440.00"
+  expect tab.texts(css(".tile-total"))[0] == "$680.00"
+  for _ in 0..7 { tab.click("Delete trip") }
+  expect tab.is_visible("There are no trips. Add one to see what the draft pays for it.")
+  tab.click("Undo")
+  expect tab.texts(css(".trip h2")) == ["Five weeks in Iqaluit"]
+}
