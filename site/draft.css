@@ -60,7 +60,7 @@
   border: 0;
   border-bottom: 1px solid var(--primary-text);
   border-radius: 4px 4px 0 0;
-  background: light-dark(#e9f1f6, #1f313c);
+  background: var(--blank);
   box-shadow: none;
   color: var(--primary-text);
   font: 600 0.85rem/1.4rem var(--font-sans);

@@ -7,15 +7,35 @@
 :root {
   --radius: 8px;
   --font-heading: Charter, "Bitstream Charter", "Sitka Text", Cambria, Georgia, serif;
-  --desk: light-dark(#f5f2ec, #141311);
-  --gain: light-dark(#17703f, #6fd39a);
-  --loss: light-dark(#b3261e, #ff9088);
-  --gain-tint: light-dark(#dff3e4, #143322);
-  --loss-tint: light-dark(#fce6e2, #3f1a17);
-  --stay: light-dark(#c4dbe9, #2b4a5d);
-  --highlight: light-dark(#fff6dc, #352c16);
-  --caution: light-dark(#8f5a00, #f0bb5c);
-  --repeat: light-dark(#6a45b0, #c3a8ff);
+  --desk: #f5f2ec;
+  --gain: #17703f;
+  --loss: #b3261e;
+  --gain-tint: #dff3e4;
+  --loss-tint: #fce6e2;
+  --stay: #c4dbe9;
+  --highlight: #fff6dc;
+  --mealtime: #fbf0d3;
+  --mealtime-text: #7a5a0c;
+  --blank: #e9f1f6;
+  --caution: #8f5a00;
+  --repeat: #6a45b0;
+}
+
+@media screen and (prefers-color-scheme: dark) {
+  :root {
+    --desk: #141311;
+    --gain: #6fd39a;
+    --loss: #ff9088;
+    --gain-tint: #143322;
+    --loss-tint: #3f1a17;
+    --stay: #2b4a5d;
+    --highlight: #352c16;
+    --mealtime: #352c16;
+    --mealtime-text: #dcc281;
+    --blank: #1f313c;
+    --caution: #f0bb5c;
+    --repeat: #c3a8ff;
+  }
 }
 
 body { background: var(--desk) }
@@ -51,6 +71,8 @@ p { margin: 0 }
 .workbench { padding: 0 }
 .results:focus { outline: none }
 .results-bar { display: flex; align-items: center; justify-content: space-between; gap: 0.5rem; margin-bottom: 0.75rem }
+.results [role="tabpanel"] { padding: 0 }
+.results [role="tablist"] { flex: 1 }
 .results > .alert { margin-bottom: 1rem }
 .results { min-width: 0; padding: 1.25rem max(1.5rem, 50% - 52rem) 3rem }
 .pane-switch { display: flex; margin: 0.75rem 0.75rem 0 }

@@ -7,10 +7,9 @@ import widgets/toasts
 import widgets/tooltips
 import ./state
 import ./views/draft_panel { DraftPanel }
+import ./views/results { Results }
 import ./views/toolbar { Toolbar }
-import ./views/trip_editor { TripEditor, add_trip }
-import ./views/trip_panel { TripPanel }
-import ./views/trip_tiles { TripTiles }
+import ./views/trip_editor { TripEditor }
 
 // A sweep assesses a trip some hundreds of times, at each move of a slider.
 const config = site.Config { wasm: ["site/src/rules/cliffs"] }
@@ -52,22 +51,7 @@ view Page() {
     </div>
     <main class="workbench" class.drafting={state.is_drafting}>
       <DraftPanel/>
-      <section class="results" tabindex="-1" aria-label="Trips">
-        if state.is_unreadable {
-          <p class="alert warning" role="alert">
-            "What was saved in this browser couldn’t be read, so these are the samples."
-          </p>
-        }
-        <div class="results-bar">
-          <button class="small" on.click={add_trip()}><Icon name={icons.plus}/>"New trip"</button>
-        </div>
-        <TripTiles/>
-        if state.open_trip is some(trip) {
-          <TripPanel key={trip.id} booked={trip}/>
-        } else {
-          <p class="empty">"There are no trips. Add one to see what the draft pays for it."</p>
-        }
-      </section>
+      <Results/>
     </main>
     <TripEditor/>
     <dialog.ConfirmDialog/>

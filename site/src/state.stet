@@ -3,12 +3,18 @@ import storage
 import extra/undo { History }
 import ./workspace { Workspace, sample_workspace }
 
-// If another tab saves, an undo here would erase its work.
+pub table Tab | label: Str {
+  one_trip    | "Trip by trip"
+  all_trips   | "Compare all"
+}
+
+// If another browser tab saves, an undo here would erase its work.
 live store =
   storage.slot("travel-allowances", sample_workspace, on.outside_change: @history.clear())
 
 var history = History<Workspace>.new(max_steps: 200)
 var opened_id: Int? = none
+pub var tab = Tab.one_trip
 
 // A narrow screen has room for the draft or the trips, but not both.
 pub var is_drafting = false
@@ -21,7 +27,12 @@ pub live open_trip = @trips.first_where(trip => trip.id == @opened_id) else @tri
 pub live can_undo = @history.can_undo()
 pub live can_redo = @history.can_redo()
 
-pub fn open(trip_id: Int) { @opened_id = trip_id }
+pub fn open(trip_id: Int) {
+  @opened_id = trip_id
+  @tab = :one_trip
+}
+
+pub fn show_tab(chosen: Tab) { @tab = chosen }
 
 pub fn show_draft(is_shown: Bool) { @is_drafting = is_shown }
 

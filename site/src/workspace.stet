@@ -5,12 +5,17 @@ import ./rules/itinerary { Itinerary }
 import ./rules/trip { Trip }
 import ./samples { sample_draft, sample_trips }
 
-pub data Workspace { draft: Draft, trips: List<Trip> }
+// The baseline is an earlier version of the draft, which changes are measured against.
+pub data Workspace { draft: Draft, baseline: Draft, trips: List<Trip> }
   where Set.of(trips.map(trip => trip.id)).size == trips.size
 
 pub Workspace is Json
 
-pub const sample_workspace = Workspace { draft: sample_draft, trips: sample_trips }
+pub const sample_workspace = Workspace {
+  draft: sample_draft,
+  baseline: sample_draft,
+  trips: sample_trips,
+}
 
 // Does nothing if the trip has been deleted.
 pub fn Workspace.change_trip(edit self, id: Int, make_change: fn(edit Trip)) {

@@ -82,7 +82,7 @@ fn plateau_at(end: End, at: Probe) -> Plateau {
 }
 
 // The plateaus for one end, in order, over every move within reach that keeps the connections.
-export fn sweep(draft: Draft, trip: Trip, end: End) -> List<Plateau> {
+fn sweep(draft: Draft, trip: Trip, end: End) -> List<Plateau> {
   (earliest, latest) = trip.itinerary.slack(end)
   last = min(latest, reach)
   var low = probe(draft, trip, end, max(earliest, -reach))
@@ -94,6 +94,10 @@ export fn sweep(draft: Draft, trip: Trip, end: End) -> List<Plateau> {
   }
 
   plateaus
+}
+
+export fn sweep_both_ends(draft: Draft, trip: Trip) -> List<Plateau> {
+  End.all.flat_map(end => sweep(draft, trip, end))
 }
 
 // Moving `end` by `minutes` changes an amount by `difference`.

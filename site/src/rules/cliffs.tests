@@ -30,7 +30,7 @@ test "each day has its own nearest change, and one far from both ends has none" 
     :cutoff(Cutoff { end: :departure, scope: :breakfast, time: hours(7) }),
     :cutoff(Cutoff { end: :homecoming, scope: :dinner, time: hours(19) }),
   ])
-  plateaus = End.all.flat_map(end => sweep(guidance, halifax, end))
+  plateaus = sweep_both_ends(guidance, halifax)
   earlier = Cliff { end: :departure, minutes: -11, difference: 1 }
   expect nearest(plateaus, :total, 4454) == earlier
   expect nearest(plateaus, :day(day("2027-02-01")), 1110) == earlier

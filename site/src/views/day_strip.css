@@ -14,8 +14,8 @@
   inset-block: 0;
   overflow: hidden;
   border-radius: 4px 4px 0 0;
-  background: light-dark(#fbf0d3, #352c16);
-  color: light-dark(#7a5a0c, #dcc281);
+  background: var(--mealtime);
+  color: var(--mealtime-text);
   font-size: 0.68rem;
   line-height: 1.1rem;
   text-align: center;

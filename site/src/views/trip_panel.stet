@@ -6,7 +6,7 @@ import ./difference { Difference }
 import ./timing_chart { TimingChart }
 import ./trip_editor { edit_trip }
 import ../rules/clauses { Dollars }
-import ../rules/cliffs { sweep }
+import ../rules/cliffs { sweep_both_ends }
 import ../rules/clock { date_of }
 import ../rules/itinerary { End, Itinerary, Shift, origin_of }
 import ../rules/statement { Statement, assess }
@@ -29,7 +29,7 @@ pub view TripPanel(booked: Trip) {
   live trip = Trip { ..booked, itinerary: @journey }
   live as_booked = assess(state.guidance, booked)
   live assessed = assess(state.guidance, @trip)
-  live plateaus = End.all.flat_map(end => sweep(state.guidance, @trip, end))
+  live plateaus = sweep_both_ends(state.guidance, @trip)
 
   fn move(end: End, minutes: Int) { @trial = (booked.itinerary, @shift.plus(end, minutes)) }
 

@@ -27,6 +27,7 @@
 }
 
 .tile-name { font-size: 0.8rem; line-height: 1.25; overflow-wrap: anywhere }
+.tile-figures { display: flex; flex-wrap: wrap; align-items: baseline; gap: 0 0.3rem }
 .tile-total { font-weight: 650; font-variant-numeric: tabular-nums }
 
 @media (width < 40rem) {

@@ -1,4 +1,6 @@
-// The sample trips, each with what it comes to under the draft.
+// The sample trips, each with what it comes to under the draft, and how that differs from the
+// baseline.
+import ./difference { Difference }
 import ../rules/statement { assess }
 import ../rules/trip { Trip }
 import ../state
@@ -12,6 +14,7 @@ pub view TripTiles() {
 
 view Tile(trip: Trip) {
   live total = assess(state.guidance, trip).total
+  live change = @total - assess(state.saved.baseline, trip).total
 
   <button
     class="plain tile"
@@ -19,6 +22,13 @@ view Tile(trip: Trip) {
     on.click={state.open(trip.id)}
   >
     <span class="tile-name">{trip.name}</span>
-    <span class="tile-total">{money(@total)}</span>
+    <span class="tile-figures">
+      <span class="tile-total">{money(@total)}</span>
+      if @change != 0 {
+        <span data-tip="Against the baseline, under Compare all">
+          <Difference amount={@change}/>
+        </span>
+      }
+    </span>
   </button>
 }
