@@ -68,3 +68,9 @@ test "a day's strip draws each stage where its times fall" {
     "The clock goes forward 2 h on reaching Ottawa.",
   ]
 }
+
+test "the page survives clicking and typing at random" {
+  set_time_limit(180s)
+  tab = open_tab("/")
+  tab.run_random_steps(150)
+}

@@ -34,6 +34,15 @@ pub fn staircase_of(journey: Itinerary, plateaus: [Plateau], end: End) -> Stairc
   Staircase { date, from, to, now, treads }
 }
 
+// The stretches of the day, as instants, in which the trip can't be made.
+pub fn Staircase.gaps(self) -> List<(Int, Int)> {
+  ends: List<(Int, Int)> = [
+    (@from, @treads.first()?.from else @to),
+    (@treads.last()?.to else @to, @to),
+  ]
+  ends.filter(((from, to)) => from < to)
+}
+
 // When the clocks at home first show this hour, or would have if they hadn't skipped it.
 pub fn instant_at(journey: Itinerary, date: Int, hour: Int) -> Int {
   reading = reading_at(date, hours(hour))

@@ -35,6 +35,23 @@ figcaption span { font-weight: 400 }
   .tread span { display: none }
 }
 
+.gap {
+  position: absolute;
+  inset-block: 20% 0;
+  container-type: inline-size;
+  display: grid;
+  place-items: center;
+  background: repeating-linear-gradient(135deg, var(--muted) 0 2px, transparent 2px 7px);
+  color: var(--muted-foreground);
+  text-align: center;
+}
+
+.gap small { padding-inline: 0.5rem; font-size: 0.72rem }
+
+@container (width < 5rem) {
+  .gap small { display: none }
+}
+
 /* The slider is unseen, and the marker is drawn for it. It overhangs by half of its thumb, so that
    the thumb's middle travels the width of the plot. */
 input {

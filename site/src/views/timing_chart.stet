@@ -59,6 +59,15 @@ pub view TimingChart(
 }
 
 view Treads(journey: Itinerary, stairs: Staircase, total: Dollars) {
+  for index, (from, to) in stairs.gaps() key index {
+    <div
+      class="gap"
+      style.left="{stairs.across(from)}%"
+      style.width="{stairs.across(to) - stairs.across(from)}%"
+    >
+      <small>"Doesn’t fit the rest of the trip"</small>
+    </div>
+  }
   for index, tread in stairs.treads key index {
     (first, last) = (journey.home.reading_at(tread.from), journey.home.reading_at(tread.to - 1))
     <div

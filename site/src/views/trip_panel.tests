@@ -71,3 +71,18 @@ test "a trial doesn't follow to another trip" {
   tab.click(css(".tile-name", text: "A day in Montréal"))
   expect tab.texts(css(".marker")) == ["08:15", "14:20"]
 }
+
+test "dragging on a chart picks the time under the pointer, and the arrow keys move by a minute" {
+  tab = open_tab("/")
+  plot = css("[data-end=departure] .plot")
+  width = tab.bounding_box(plot).width
+  tab.point_at(plot, width * 0.25, 40.0)
+  tab.pointer_down()
+  tab.point_at(plot, width * 0.625, 40.0)
+  tab.pointer_up()
+  picked = tab.value("Departure time").to_int() else panic("a slider has a number")
+  expect (picked - 15 * 60).abs() <= 5
+  expect tab.texts(css(".sum strong")) == ["$652.00"]
+  tab.press("left")
+  expect tab.value("Departure time") == "{picked - 1}"
+}

@@ -1,0 +1,21 @@
+import ./rules/cliffs { sweep_both_ends }
+import ./rules/trip { Trip }
+import ./samples { sample_draft, sample_trips }
+
+fn stairs_for(sample: Trip, end: End) -> Staircase {
+  staircase_of(sample.itinerary, sweep_both_ends(sample_draft, sample), end)
+}
+
+test "the day on which the clocks go forward is drawn 23 hours wide" {
+  stairs = stairs_for(sample_trips[2], :homecoming)
+  expect stairs.to - stairs.from == hours(23)
+  expect stairs.now - stairs.from == hours(7, minutes: 40)
+  expect stairs.gaps().is_empty()
+}
+
+test "times that would miss the next leg are a gap, and a larger total is drawn higher" {
+  stairs = stairs_for(sample_trips[1], :departure)
+  expect stairs.gaps() == [(stairs.from + hours(10, minutes: 21), stairs.to)]
+  expect stairs.treads.map(tread => tread.total) == [243, 53, 28, 0]
+  expect stairs.height(243) == 80.0 and stairs.height(0) == 22.0
+}
