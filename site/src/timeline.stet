@@ -38,7 +38,7 @@ pub fn clock_notes(journey: Itinerary, pieces: [Piece], date: Int) -> List<Text>
   for index, before in pieces {
     place = pieces.get(index + 1)?.stage.clock else journey.home
     after = place.reading_at(before.ends)
-    if after != before.end_reading() and date_of(after) == date {
+    if after != before.end_reading() and (date_of(after) == date or before.date() == date) {
       notes.push(jump_note(after - before.end_reading(), before.stage.clock, place))
     }
   }

@@ -23,8 +23,10 @@ test "a date that's lived twice has two lanes" {
     "The clock goes back 18 h on reaching Vancouver.",
     "The clock goes forward 2 h on reaching Ottawa.",
   ]
-  expect noted(4, "2027-02-27")
-    == ["This date is only reached on Sydney time. The trip ends before it begins at home."]
+  expect noted(4, "2027-02-27") == [
+    "The clock goes back 18 h on reaching Vancouver.",
+    "This date is only reached on Sydney time. The trip ends before it begins at home.",
+  ]
 }
 
 test "an hour that's skipped leaves a gap" {

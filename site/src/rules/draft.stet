@@ -19,7 +19,7 @@ pub data Definitions {
   night: Window = Window { from: hours(25), to: hours(29) },
   // Two dinners that begin fewer than this many real hours apart are one dinner, whatever their
   // dates. That happens on the way to a clock that's far ahead.
-  same_meal_hours: SameMealHours = 8,
+  same_meal_hours: SameMealHours = 9,
 }
 
 pub data Draft { title: Text, definitions: Definitions = Definitions {}, clauses: List<Clause> }

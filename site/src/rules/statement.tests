@@ -58,7 +58,7 @@ test "a lunch that comes round again on the way west is paid once" {
 
 test "meals that are six hours apart under two dates are paid once" {
   // Tuesday's breakfast and lunch are in the air, and Wednesday's follow six hours after them.
-  // Tuesday's dinner is jumped over, and opens in Sydney just as the flight leaves.
+  // Tuesday's dinner is jumped over. Monday's was over before the flight, so it repeats nothing.
   expect daily(assessed([], sydney)) == [0, 111, 1100, 111, 0]
 }
 

@@ -28,9 +28,9 @@ test "a change to the draft is measured against the baseline, until it becomes t
   })
 
   expect tab.texts(css(".overall"))
-    == ["Together they come to $18,698.00, against $18,648.00 under the baseline. +$50.00"]
+    == ["Together they come to $18,623.00, against $18,573.00 under the baseline. +$50.00"]
   tab.click("Make this draft the baseline")
   expect tab.texts(css(".overall"))
-    == ["Together they come to $18,698.00, against $18,698.00 under the baseline."]
+    == ["Together they come to $18,623.00, against $18,623.00 under the baseline."]
   expect tab.is_disabled("Make this draft the baseline")
 }

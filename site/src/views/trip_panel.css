@@ -13,6 +13,12 @@ h2 { margin-inline-end: auto; font-size: 1.7rem; overflow-wrap: anywhere }
 .totals .grand dd:not(.aside) { font-size: 2rem; font-weight: 700; letter-spacing: -0.02em }
 .totals .aside { color: var(--muted-foreground); font-size: 0.8rem; line-height: 1.3 }
 
+@media (width < 40rem) {
+  .totals { column-gap: 1.5rem }
+  .totals .grand { width: 100% }
+  .totals dd { font-size: 1.05rem; line-height: 1.6rem }
+}
+
 .timing {
   display: grid;
   grid-template-columns: repeat(auto-fit, minmax(min(19rem, 100%), 1fr));
