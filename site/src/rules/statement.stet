@@ -119,7 +119,15 @@ pub fn assess(draft: Draft, trip: Trip) -> Statement {
   claim result.minutes_away == trip.itinerary.returns() - trip.itinerary.departs()
   claim result.days.sum(day => day.minutes) == result.minutes_away
   claim every day in result.days { day.minutes == minutes_on(day.date, result.pieces) }
-  claim every line in result.lines { line.case.absence.trip_minutes == result.minutes_away }
+
+  // Those are the figures that the conditions are given.
+  claim every line in result.lines {
+    absence = line.case.absence
+    absence.trip_minutes == result.minutes_away
+      and absence.day_minutes == minutes_on(line.case.occasion.date, result.pieces)
+      and absence.departure_reading == trip.itinerary.departure_reading()
+      and absence.return_reading == trip.itinerary.return_reading()
+  }
 
   // Each day comes to the sum of its lines, and both the days and the lines come to the total.
   claim every day in result.days { day.amount.units == cents_on(day.date, result.lines) }

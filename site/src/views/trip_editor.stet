@@ -105,12 +105,14 @@ view LegFields(edit form: TripForm, index: Int) {
         </button>
       }
     </div>
+    // allow(old-index): nothing waits between a keystroke and its write.
     <WhenFields
       when={edit @form.legs[index].leaves}
       place={@form.origin(index)}
       verb="Leaves"
       label="{name} departure"
     />
+    // allow(old-index): nothing waits between a keystroke and its write.
     <WhenFields
       when={edit @form.legs[index].arrives}
       place={@form.destination(index)}
