@@ -87,9 +87,7 @@ fn add_amounts(edit days: List<Day>, lines: [Line]) {
   claim days.sum(day => day.amount) == lines.sum(line => line.amount())
   claim every day in days { day.amount.units == cents_on(day.date, lines) }
 
-  for done, line in lines {
-    invariant every day in days { day.amount.units == cents_on(day.date, lines[..done]) }
-
+  for line in lines {
     days[line.case.occasion.date - days[0].date].amount += line.amount()
   }
 }
