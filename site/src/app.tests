@@ -38,6 +38,13 @@ test "a trip's days show their hours, their rulings and amounts that add up" {
   expect tab.texts(css(".reason"))[0] == "Left at 07:10, not before 07:00. §2.1"
 }
 
+test "a ruling is coloured by what became of it" {
+  tab = open_tab("/")
+  expect tab.texts(css("[data-outcome=refused] .verdict")) == ["Breakfast $0.00", "Dinner $0.00"]
+  expect tab.texts(css("[data-outcome=reduced] .verdict")) == ["Lunch $0.00", "Breakfast $5.00"]
+  expect tab.texts(css("[data-outcome=repeated] .verdict")) == ["Lunch again $0.00"]
+}
+
 test "the hour that the clocks skip isn't time away" {
   tab = open_tab("/")
   tab.click(css(".tile-name", text: "The clocks go forward"))
@@ -63,6 +70,8 @@ test "a day's strip draws each stage where its times fall" {
     and style.contains("left: 29.86")
     and style.contains("width: 22.22")
   expect tab.attribute(stay, "style") == "left: 43.75%; width: 56.25%;"
+  expect tab.attribute(css(`[aria-label="Mon 8 Feb"] .mealtime`, text: "lunch"), "style")
+    == "left: 45.8333%; width: 12.5%;"
   expect tab.texts(css(".clock-note")) == [
     "The clock goes back 2 h on reaching Vancouver.",
     "The clock goes forward 2 h on reaching Ottawa.",

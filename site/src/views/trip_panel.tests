@@ -86,3 +86,17 @@ test "dragging on a chart picks the time under the pointer, and the arrow keys m
   tab.press("left")
   expect tab.value("Departure time") == "{picked - 1}"
 }
+
+test "a chart puts its marker and its steps at their times, and colours gains and losses" {
+  tab = open_tab("/")
+  plot = tab.bounding_box(css("[data-end=departure] .plot"))
+  marker = tab.bounding_box(css("[data-end=departure] .marker"))
+  booked = tab.bounding_box(css(`[aria-label="07:00 to 11:59: $680.00"]`))
+  later = tab.bounding_box(css(`[aria-label="12:00 to 21:59: $652.00"]`))
+  minute = plot.width / 1440.0
+  expect (marker.x - plot.x - 430.0 * minute).abs() < 2.0
+  expect (booked.x - plot.x - 420.0 * minute).abs() < 1.0
+  expect (booked.width - 300.0 * minute).abs() < 1.0 and later.height < booked.height
+  expect tab.texts(css("[data-end=departure] .tread.gain")) == ["+$265", "+$25"]
+  expect tab.texts(css("[data-end=departure] .tread.loss")) == ["−$28", "−$85"]
+}
