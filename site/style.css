@@ -99,7 +99,7 @@ p { margin: 0 }
 
 @media print {
   body { background: none }
-  .toolbar, .pane-switch, .tools button, .part > header button, .tiles, .results button.small { display: none !important }
+  .toolbar, .pane-switch, .results-bar, .tiles, .trial:not(.active), button.small { display: none !important }
   .draft { border: 0 }
   .paragraph { break-inside: avoid }
   .results { padding: 0; break-before: page }

@@ -74,7 +74,7 @@ pub view Toolbar() {
     <menus.Menu class="ghost icon" aria-label="More">
       view label() { <Icon name={icons.ellipsis}/> }
       <menus.MenuItem on.click={save_copy()}>"Save a copy as a file"</menus.MenuItem>
-      <menus.MenuItem on.click={Window.print()}>"Print the draft and this trip"</menus.MenuItem>
+      <menus.MenuItem on.click={Window.print()}>"Print the draft and its results"</menus.MenuItem>
       <menus.MenuItem on.click={start_over()}>"Go back to the samples"</menus.MenuItem>
     </menus.Menu>
   </div>
