@@ -5,6 +5,7 @@
 import ./clock { date_of, minutes_per_day, time_of }
 import ./itinerary { Itinerary, origin_of }
 import ./places { Offset, Place }
+import ./whereabouts { clock_at, is_en_route, offset_at, rates_at, stay_began }
 
 // A leg, or the stay between two legs.
 pub data Stage {
@@ -30,9 +31,26 @@ pub fn Piece.end_reading(self) -> Int { @ends + @offset }
 
 pub fn Piece.date(self) -> Int { date_of(@first_reading()) }
 
+// Whether `stage` says what the legs do about one instant.
+pub spec fn is_stage_at(itinerary: Itinerary, instant: Int, stage: Stage) -> Bool {
+  stage.is_travelling == is_en_route(itinerary, instant)
+    and stage.clock == clock_at(itinerary, instant)
+    and stage.place == rates_at(itinerary, instant)
+    and stage.since == stay_began(itinerary, instant)
+}
+
+// Whether all that a piece says is true of each of its minutes.
+pub spec fn is_true_to(itinerary: Itinerary, piece: Piece) -> Bool {
+  every instant in piece.starts..piece.ends {
+    is_stage_at(itinerary, instant, piece.stage) and piece.offset == offset_at(itinerary, instant)
+  }
+}
+
 fn stage_at(itinerary: Itinerary, instant: Int) -> Stage {
   require instant < itinerary.returns()
+  proved require itinerary.departs() <= instant
   claim instant < result.ends
+  claim every later in instant..result.ends { is_stage_at(itinerary, later, result) }
 
   legs = itinerary.legs
   index = legs.find_where(leg => instant < leg.arrives) else panic("the last leg ends later")
@@ -50,6 +68,8 @@ fn stage_at(itinerary: Itinerary, instant: Int) -> Stage {
 
 fn piece_from(itinerary: Itinerary, starts: Int) -> Piece {
   require starts < itinerary.returns()
+  proved require itinerary.departs() <= starts
+  claim is_true_to(itinerary, result)
   claim result.starts == starts < result.ends <= itinerary.returns()
   claim date_of(result.end_reading() - 1) == result.date()
 
@@ -68,6 +88,8 @@ pub fn cut(itinerary: Itinerary) -> List<Piece> {
     itinerary.departs() <= piece.starts < piece.ends <= itinerary.returns()
       and date_of(piece.end_reading() - 1) == piece.date()
   }
+
+  claim every piece in result { is_true_to(itinerary, piece) }
 
   var pieces = List<Piece>(), instant = itinerary.departs()
   while instant < itinerary.returns() {

@@ -43,3 +43,20 @@ test "a leg has its destination's rates, and the way home has those of the last 
       (:chicago, :chicago, true),
     ]
 }
+
+test "each stop's stay begins on its own date of arrival, by its own clocks" {
+  tour = journey(:ottawa, [
+    ("2027-02-01T07:00", :vancouver, "2027-02-01T10:00"),
+    ("2027-02-03T12:00", :tokyo, "2027-02-04T15:00"),
+    ("2027-02-06T18:00", :vancouver, "2027-02-06T11:00"),
+    ("2027-02-08T12:00", :ottawa, "2027-02-08T19:00"),
+  ])
+  stages = Set.of(cut(tour).map(piece => (piece.stage.place, piece.stage.since)))
+  expect stages.keys() == [
+    (Place.vancouver, none),
+    (Place.vancouver, day("2027-02-01")),
+    (Place.tokyo, none),
+    (Place.tokyo, day("2027-02-04")),
+    (Place.vancouver, day("2027-02-06")),
+  ]
+}

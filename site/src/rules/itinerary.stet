@@ -33,6 +33,7 @@ pub fn flaw_in(home: Place, legs: [Leg]) -> Flaw? {
     legs.size >= 2
       and (every leg in legs { leg.departs < leg.arrives })
       and (every index in 1..legs.size { legs[index - 1].arrives <= legs[index].departs })
+      and (every index, leg in legs { (leg.to == home) == (index == legs.size - 1) })
   }
 
   if legs.size < 2 { return :no_destination }

@@ -1,4 +1,4 @@
-import ./clauses { Clause, Cutoff, MinimumAway, Provision, Rates, Rule }
+import ./clauses { Clause, Cutoff, LongStay, MinimumAway, Provision, Rates, Rule }
 import ./itinerary { Itinerary }
 import ./journeys { day, journey }
 
@@ -98,4 +98,14 @@ test "a night that belongs to the date before departure gets a day of its own" {
   ])
   expect assessed([], late).days.map(it => it.minutes) == [0, hours(9, minutes: 30)]
   expect daily(assessed([], late)) == [1000, 1]
+}
+
+test "a long stay's reduction begins afresh at a second stop, and lasts through the way home" {
+  nothing: Rule = :long_stay(LongStay { scope: :everything, from_day: 3, percent: 0 })
+  tour = journey(:ottawa, [
+    ("2027-02-01T07:00", :toronto, "2027-02-01T08:00"),
+    ("2027-02-04T10:30", :montreal, "2027-02-04T12:00"),
+    ("2027-02-06T16:00", :ottawa, "2027-02-06T18:00"),
+  ])
+  expect daily(assessed([nothing], tour)) == [1111, 1111, 0, 1110, 1111, 0]
 }

@@ -1,0 +1,44 @@
+// Says where the traveller is at any one instant, straight from the legs. The calendar's claims are
+// stated in these terms, so nothing here may call the calendar.
+import ./itinerary { Itinerary, Leg }
+import ./places { Place }
+
+spec fn leg_under_way(itinerary: Itinerary, instant: Int) -> Leg? {
+  itinerary.legs.first_where(leg => leg.departs <= instant < leg.arrives)
+}
+
+spec fn latest_arrival(itinerary: Itinerary, instant: Int) -> Leg? {
+  itinerary.legs.last_where(leg => leg.arrives <= instant)
+}
+
+pub spec fn is_en_route(itinerary: Itinerary, instant: Int) -> Bool {
+  leg_under_way(itinerary, instant) is not none
+}
+
+// The traveller's clock is that of the place where they last arrived, or of home until then.
+pub spec fn clock_at(itinerary: Itinerary, instant: Int) -> Place {
+  latest_arrival(itinerary, instant)?.to else itinerary.home
+}
+
+pub spec fn offset_at(itinerary: Itinerary, instant: Int) -> Int {
+  clock_at(itinerary, instant).era_at(instant).offset
+}
+
+// What the traveller's clock shows.
+pub spec fn shown_at(itinerary: Itinerary, instant: Int) -> Int {
+  instant + offset_at(itinerary, instant)
+}
+
+// A leg has its destination's rates, and the way home has those of the last stay.
+pub spec fn rates_at(itinerary: Itinerary, instant: Int) -> Place {
+  if leg_under_way(itinerary, instant) is some(leg) and leg.to != itinerary.home { return leg.to }
+  clock_at(itinerary, instant)
+}
+
+// The local date on which the present stay began. Each stop starts afresh, and the way there isn't
+// part of it, but the way home is part of the last.
+pub spec fn stay_began(itinerary: Itinerary, instant: Int) -> Int? {
+  if leg_under_way(itinerary, instant) is some(leg) and leg.to != itinerary.home { return none }
+  arrival = try latest_arrival(itinerary, instant)
+  shown_at(itinerary, arrival.arrives).floor_div(1440)
+}
