@@ -39,11 +39,23 @@ pub spec fn is_stage_at(itinerary: Itinerary, instant: Int, stage: Stage) -> Boo
     and stage.since == stay_began(itinerary, instant)
 }
 
-// Whether all that a piece says is true of each of its minutes.
-pub spec fn is_true_to(itinerary: Itinerary, piece: Piece) -> Bool {
-  every instant in piece.starts..piece.ends {
-    is_stage_at(itinerary, instant, piece.stage) and piece.offset == offset_at(itinerary, instant)
-  }
+// Whether a piece lies within the trip and within one date, and is true of each of its minutes.
+pub spec fn is_piece_of(itinerary: Itinerary, piece: Piece) -> Bool {
+  (first, last) = (piece.starts + piece.offset, piece.ends - 1 + piece.offset)
+  itinerary.departs() <= piece.starts < piece.ends <= itinerary.returns()
+    and first.floor_div(1440) == last.floor_div(1440)
+    and every instant in piece.starts..piece.ends {
+      is_stage_at(itinerary, instant, piece.stage) and piece.offset == offset_at(itinerary, instant)
+    }
+}
+
+// Whether the pieces run from the departure to the return, with no gap and no overlap.
+pub spec fn is_cut_of(itinerary: Itinerary, pieces: [Piece]) -> Bool {
+  pieces.size > 0
+    and pieces[0].starts == itinerary.departs()
+    and pieces[pieces.size - 1].ends == itinerary.returns()
+    and (every index in 1..pieces.size { pieces[index - 1].ends == pieces[index].starts })
+    and every piece in pieces { is_piece_of(itinerary, piece) }
 }
 
 fn stage_at(itinerary: Itinerary, instant: Int) -> Stage {
@@ -69,7 +81,7 @@ fn stage_at(itinerary: Itinerary, instant: Int) -> Stage {
 fn piece_from(itinerary: Itinerary, starts: Int) -> Piece {
   require starts < itinerary.returns()
   proved require itinerary.departs() <= starts
-  claim is_true_to(itinerary, result)
+  claim is_piece_of(itinerary, result)
   claim result.starts == starts < result.ends <= itinerary.returns()
   claim date_of(result.end_reading() - 1) == result.date()
 
@@ -89,10 +101,13 @@ pub fn cut(itinerary: Itinerary) -> List<Piece> {
       and date_of(piece.end_reading() - 1) == piece.date()
   }
 
-  claim every piece in result { is_true_to(itinerary, piece) }
+  claim is_cut_of(itinerary, result)
 
   var pieces = List<Piece>(), instant = itinerary.departs()
   while instant < itinerary.returns() {
+    invariant instant == (pieces.last()?.ends else itinerary.departs())
+    invariant itinerary.departs() == (pieces.first()?.starts else instant)
+
     piece = piece_from(itinerary, instant)
     instant = piece.ends
     pieces.push(piece)

@@ -1,11 +1,15 @@
 // Finds each mealtime and night that a traveller meets. One that the clocks bring round again is
 // found again, so that it can be judged and refused in plain sight.
-import ./calendar { Piece, Stage }
+import ./calendar { Piece, Stage, is_cut_of, is_piece_of, is_stage_at }
 import ./clauses { Item }
 import ./clock { date_of, hours, reading_at }
 import ./draft { Definitions }
+import ./encounters { Sitting, comes_round, is_possible, is_real, misses_none, records, sitting_of }
 import ./itinerary { Itinerary }
 import ./places { Offset, Place }
+import ./whereabouts { clock_at, offset_at, rates_at, shown_at, stay_began }
+
+part proofs/occasions
 
 pub data Occasion {
   item: Item,
@@ -33,7 +37,11 @@ pub fn are_the_same(definitions: Definitions, a: Occasion, b: Occasion) -> Bool 
 
 // A piece of no length, in which the clock changes to the time at home.
 fn homecoming(itinerary: Itinerary, last: Piece) -> Piece {
+  proved require is_piece_of(itinerary, last) and last.ends == itinerary.returns()
+  claim result.starts == result.ends and is_placed(itinerary, result)
+
   instant = itinerary.returns()
+  prove is_stage_at(itinerary, instant - 1, last.stage)
   Piece {
     starts: instant,
     ends: instant,
@@ -50,20 +58,39 @@ fn add_occasions(
   item: Item,
   piece: Piece,
   left_off: Int?,
-  departs: Int,
+  itinerary: Itinerary,
 ) {
+  proved require is_resumed(itinerary, item, piece, left_off)
+  claim (old found).size <= found.size and found[..(old found).size] == old found
+  claim every occasion in found[(old found).size..] { is_real(definitions, itinerary, occasion) }
+  claim every instant in piece.starts..span_end(piece) {
+    misses_none(definitions, itinerary, found, item, instant)
+  }
+
   window = definitions.window(item)
+  departs = itinerary.departs()
 
   // Readings that the clock has just jumped over count too, back as far as the departure.
   from =
     min(piece.first_reading(), max(left_off else piece.first_reading(), departs + piece.offset))
-  if from >= piece.end_reading() { return }
-  for date in date_of(from) - 1..=piece.date() {
+  if from >= piece.end_reading() {
+    proof covers_piece(definitions, itinerary, found, item, piece, left_off, 0)
+    return
+  }
+
+  for date in date_of(from) - 1..piece.date() + 1 {
+    invariant (old found).size <= found.size and found[..(old found).size] == old found
+    invariant every occasion in found[(old found).size..] {
+      is_real(definitions, itinerary, occasion)
+    }
+
+    invariant has_dates_before(definitions, itinerary, found, item, piece, left_off, date)
+
     (opens, closes) = (reading_at(date, window.from), reading_at(date, window.to))
     is_met = opens < piece.end_reading() and from < closes
     is_under_way = left_off is some(reading) and opens < reading <= closes and opens <= from
     if not is_met or is_under_way { continue }
-    found.push(Occasion {
+    occasion = Occasion {
       item,
       date,
       opens: opens - piece.offset,
@@ -71,8 +98,16 @@ fn add_occasions(
       place: piece.stage.place,
       stay_day: max(1, date - (piece.stage.since else date) + 1),
       setting: setting_of(piece, closes),
-    })
+    }
+
+    spec sitting = sitting_of(definitions, item, date)
+    proof comes_round_in(itinerary, piece, left_off, sitting, met_at(piece, sitting))
+    prove records(itinerary, occasion, sitting, met_at(piece, sitting))
+    prove is_real(definitions, itinerary, occasion)
+    found.push(occasion)
   }
+
+  proof covers_piece(definitions, itinerary, found, item, piece, left_off, piece.date() + 1)
 }
 
 fn setting_of(piece: Piece, closes: Int) -> Setting {
@@ -89,15 +124,39 @@ pub fn occasions_in(
   itinerary: Itinerary,
   pieces: [Piece],
 ) -> List<Occasion> {
+  proved require is_cut_of(itinerary, pieces)
+  claim every occasion in result { is_real(definitions, itinerary, occasion) }
+  claim every instant in itinerary.departs()..=itinerary.returns() {
+    every item: Item { misses_none(definitions, itinerary, result, item, instant) }
+  }
+
   last = pieces.last() else return []
   all_pieces = pieces.list() + [homecoming(itinerary, last)]
   var found = List<Occasion>()
   for index, piece in all_pieces {
-    for item in Item.all {
+    invariant every occasion in found { is_real(definitions, itinerary, occasion) }
+    invariant every instant in itinerary.departs()..if index == 0 {
+      itinerary.departs()
+    } else {
+      span_end(all_pieces[index - 1])
+    } {
+      every item: Item { misses_none(definitions, itinerary, found, item, instant) }
+    }
+
+    for done, item in Item.all {
+      invariant every occasion in found { is_real(definitions, itinerary, occasion) }
+      invariant every instant in itinerary.departs()..span_end(piece) {
+        every other: Item {
+          if instant < piece.starts or Int(other) < done {
+            misses_none(definitions, itinerary, found, other, instant)
+          }
+        }
+      }
+
       if not can_take(item, piece) { continue }
       follows_on = index > 0 and can_take(item, pieces[index - 1])
       left_off = if follows_on { some(pieces[index - 1].end_reading()) } else { none }
-      add_occasions(edit found, definitions, item, piece, left_off, itinerary.departs())
+      add_occasions(edit found, definitions, item, piece, left_off, itinerary)
     }
   }
 

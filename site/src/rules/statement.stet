@@ -1,8 +1,9 @@
 // Applies a draft to a trip, and adds up what's due on each local day.
 import ./calendar { Piece }
-import ./clauses { Dollars }
+import ./clauses { Dollars, Item }
 import ./clock { date_of, hours }
 import ./draft { Draft }
+import ./encounters { is_real, misses_none }
 import ./judging { Absence, Case, Line, is_rightly_judged, judge_all }
 import ./occasions { Occasion, are_the_same, occasions_in }
 import ./trip { Mark, Trip }
@@ -62,8 +63,18 @@ spec fn cents_on(date: Int, lines: [Line]) -> Int {
 }
 
 // A meal that comes under two dates was provided if it's marked under either.
+spec fn is_ticked(draft: Draft, trip: Trip, listed: [Occasion], occasion: Occasion) -> Bool {
+  opaque
+  any other in listed {
+    trip.provided.has(mark_of(other)) and are_the_same(draft.definitions, other, occasion)
+  }
+}
+
 fn cases_of(draft: Draft, trip: Trip, occasions: [Occasion], days: [Day]) -> List<Case> {
   claim result.map(case => case.occasion) == occasions
+  claim every case in result {
+    case.is_provided == is_ticked(draft, trip, occasions, case.occasion)
+  }
 
   marked = occasions.filter(occasion => trip.provided.has(mark_of(occasion)))
   absence = Absence {
@@ -93,6 +104,15 @@ fn add_amounts(edit days: List<Day>, lines: [Line]) {
 }
 
 pub fn assess(draft: Draft, trip: Trip) -> Statement {
+  // The lines are for just the meals and nights that the trip has.
+  spec listed = result.lines.map(line => line.case.occasion)
+  claim every occasion in listed { is_real(draft.definitions, trip.itinerary, occasion) }
+  claim every instant in trip.itinerary.departs()..=trip.itinerary.returns() {
+    every item: Item {
+      misses_none(draft.definitions, trip.itinerary, listed, item, instant)
+    }
+  }
+
   // No meal is paid twice: not on one date, and not under two dates within a few real hours.
   claim every later, line in result.lines {
     every other in result.lines[..later] {
@@ -107,10 +127,7 @@ pub fn assess(draft: Draft, trip: Trip) -> Statement {
   // Each occasion is judged as the draft says, and counts as provided just when it was.
   claim every index, line in result.lines { is_rightly_judged(draft, result.lines[..index], line) }
   claim every line in result.lines {
-    line.case.is_provided == any other in result.lines {
-      trip.provided.has(mark_of(other.case.occasion))
-        and are_the_same(draft.definitions, other.case.occasion, line.case.occasion)
-    }
+    line.case.is_provided == is_ticked(draft, trip, listed, line.case.occasion)
   }
 
   // The time away is the real time from departure to return, and the days share it out.
@@ -138,6 +155,7 @@ pub fn assess(draft: Draft, trip: Trip) -> Statement {
   return_date = date_of(trip.itinerary.return_reading())
   var days = days_of(pieces, occasions.map(occasion => occasion.date) + [return_date])
   lines = judge_all(draft, cases_of(draft, trip, occasions, days))
+  prove lines.map(line => line.case.occasion) == occasions
   add_amounts(edit days, lines)
   minutes_away = trip.itinerary.returns() - trip.itinerary.departs()
   total = days.sum(day => day.amount)
