@@ -6,6 +6,8 @@ import ./itinerary { Itinerary }
 import ./occasions { Occasion, Setting }
 import ./whereabouts { clock_at, is_en_route, offset_at, rates_at, shown_at, stay_began }
 
+part proofs/encounters
+
 // One item on one date. Its window is the readings from `opens` up to `closes`.
 pub spec data Sitting { item: Item, date: Int, opens: Int, closes: Int }
 
@@ -106,4 +108,46 @@ pub spec fn misses_none(
       any occasion in found { records(itinerary, occasion, sitting, instant) }
     }
   }
+}
+
+// The rest is about harm, and doesn't depend on when a sitting is said to come round.
+
+// Whether each window that the traveller spends a minute of is listed under its date.
+pub spec fn leaves_nobody_short(
+  definitions: Definitions,
+  itinerary: Itinerary,
+  found: [Occasion],
+) -> Bool {
+  every instant in itinerary.departs()..itinerary.returns() {
+    every item: Item {
+      every date: Int {
+        if is_at(itinerary, sitting_of(definitions, item, date), instant) {
+          any occasion in found { occasion.item == item and occasion.date == date }
+        }
+      }
+    }
+  }
+}
+
+// Whether an occasion's window overlaps the trip in real time, and a night's overlaps a stay in the
+// city whose rate it gets. A night that the clocks skip, as they do in spring, may have closed
+// before that stay began.
+pub spec fn is_taken_away(
+  definitions: Definitions,
+  itinerary: Itinerary,
+  occasion: Occasion,
+) -> Bool {
+  sitting = sitting_of(definitions, occasion.item, occasion.date)
+  closes = occasion.opens + sitting.closes - sitting.opens
+  occasion.opens < itinerary.returns()
+    and itinerary.departs() < closes
+    and if occasion.item == :night {
+      any index in 1..itinerary.legs.size {
+        (arrival, next) = (itinerary.legs[index - 1], itinerary.legs[index])
+        arrival.to == occasion.place
+          and arrival.arrives < next.departs
+          and occasion.opens < next.departs
+          and (arrival.arrives < closes or occasion.setting == :jumped)
+      }
+    }
 }

@@ -3,7 +3,9 @@ import ./calendar { Piece }
 import ./clauses { Dollars, Item }
 import ./clock { date_of, hours }
 import ./draft { Draft }
-import ./encounters { is_real, misses_none }
+import ./encounters {
+  is_real, is_taken_away, leaves_nobody_short, misses_none, nobody_is_short, real_is_taken_away,
+}
 import ./judging { Absence, Case, Line, is_rightly_judged, judge_all }
 import ./occasions { Occasion, are_the_same, occasions_in }
 import ./trip { Mark, Trip }
@@ -113,6 +115,10 @@ pub fn assess(draft: Draft, trip: Trip) -> Statement {
     }
   }
 
+  // So no mealtime or night goes unjudged, and none is judged that wasn't spent away.
+  claim leaves_nobody_short(draft.definitions, trip.itinerary, listed)
+  claim every occasion in listed { is_taken_away(draft.definitions, trip.itinerary, occasion) }
+
   // No meal is paid twice: not on one date, and not under two dates within a few real hours.
   claim every later, line in result.lines {
     every other in result.lines[..later] {
@@ -152,6 +158,13 @@ pub fn assess(draft: Draft, trip: Trip) -> Statement {
 
   pieces = calendar.cut(trip.itinerary)
   occasions = occasions_in(draft.definitions, trip.itinerary, pieces)
+  proof nobody_is_short(draft.definitions, trip.itinerary, occasions)
+  prove every occasion in occasions {
+    is_taken_away(draft.definitions, trip.itinerary, occasion)
+  } by {
+    real_is_taken_away(draft.definitions, trip.itinerary, occasion)
+  }
+
   return_date = date_of(trip.itinerary.return_reading())
   var days = days_of(pieces, occasions.map(occasion => occasion.date) + [return_date])
   lines = judge_all(draft, cases_of(draft, trip, occasions, days))
