@@ -28,17 +28,25 @@ const awkward: List<Place> = [
 // These are just before the clocks change in Canada, Europe or New Zealand.
 const eves: List<Text> = ["2027-03-12", "2027-03-26", "2027-04-02", "2027-09-24", "2027-11-05"]
 
-// Builds a journey that a seed repeats. Its legs may be far quicker than any aircraft.
-pub fn any_journey(edit rng: random.Rng) -> Itinerary {
+// Some minutes below `limit`, in whole steps of `grain`.
+pub fn any_minutes(edit rng: random.Rng, limit: Int, grain: Int) -> Int {
+  rng.below(limit) / grain * grain
+}
+
+// Builds a journey that a seed repeats. Its legs may be far quicker than any aircraft. With a
+// coarse `grain`, they often begin or end just as a window or a date does.
+pub fn any_journey(edit rng: random.Rng, grain: Int = 1) -> Itinerary {
   var places = awkward
   rng.shuffle(edit places)
   home = places[0]
   var legs = List<Leg>()
-  var instant = reading("{eves[rng.below(eves.size)]}T00:00") + rng.below(3 * minutes_per_day)
+  var instant = reading("{eves[rng.below(eves.size)]}T00:00")
+    + any_minutes(edit rng, 3 * minutes_per_day, grain)
   for to in places[1..2 + rng.below(3)].list() + [home] {
-    arrives = instant + 1 + rng.below(1000)
+    arrives = instant + grain + any_minutes(edit rng, 1000, grain)
     legs.push(Leg { to, departs: instant, arrives })
-    instant = arrives + rng.below([1, 300, 3000][rng.below(3)])
+    longest_stay = [1, 300, 3000][rng.below(3)]
+    instant = arrives + any_minutes(edit rng, longest_stay, grain)
   }
 
   Itinerary { home, legs }

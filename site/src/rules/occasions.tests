@@ -1,5 +1,7 @@
 import random
 import ./calendar
+import ./draft { Window }
+import ./drafts { any_definitions }
 import ./journeys { any_journey, day, journey }
 
 fn found_in(itinerary: Itinerary) -> List<Occasion> {
@@ -92,5 +94,128 @@ test "whatever the clock shows is found, and all that's found falls within the t
     window = definitions.window(occasion.item)
     closes = occasion.opens + window.to - window.from
     expect occasion.opens < itinerary.returns() and itinerary.departs() < closes
+  }
+}
+
+test "no night is found on a layover that misses its window, or that takes no time" {
+  for (arrives, leaves, nights) in [
+    ("00:10", "01:00", 0), ("00:10", "01:01", 1), ("03:00", "03:00", 0), ("04:59", "06:00", 1),
+    ("05:00", "06:00", 0),
+  ] {
+    red_eye = journey(:ottawa, [
+      ("2027-02-01T23:00", :toronto, "2027-02-02T{arrives}"),
+      ("2027-02-02T{leaves}", :ottawa, "2027-02-02T08:00"),
+    ])
+    expect found_in(red_eye).count(it => it.item == :night) == nights
+  }
+}
+
+test "a night whose whole window is skipped in spring is still found" {
+  skipped = Definitions { night: Window { from: hours(26), to: hours(27) } }
+  spring = journey(:ottawa, [
+    ("2027-03-13T20:00", :toronto, "2027-03-13T21:00"),
+    ("2027-03-14T08:00", :ottawa, "2027-03-14T09:00"),
+  ])
+  nights = occasions_in(skipped, spring, calendar.cut(spring)).filter(it => it.item == :night)
+  expect nights.map(it => (it.date, it.setting)) == [(day("2027-03-13"), Setting.jumped)]
+}
+
+// The model's traveller, who looks at a watch once a minute and knows nothing of the calendar.
+data Glance {
+  instant: Int,
+  clock: Place,
+  shown: Int,
+  place: Place,
+  arrived_on: Int?,
+  is_staying: Bool,
+}
+
+// There's a glance for each minute away, and one more on getting home.
+fn glances_on(itinerary: Itinerary) -> List<Glance> {
+  var glances = List<Glance>(), watch = itinerary.home, arrived_on: Int? = none
+  for index, leg in itinerary.legs {
+    is_homeward = leg.to == itinerary.home
+    if not is_homeward { arrived_on = none }
+    place = if is_homeward { watch } else { leg.to }
+    until = itinerary.legs.get(index + 1)?.departs else (leg.arrives + 1)
+    for instant in leg.departs..until {
+      if instant == leg.arrives { watch = leg.to }
+      is_staying = instant >= leg.arrives and not is_homeward
+      if not is_homeward and instant == leg.arrives {
+        arrived_on = leg.to.reading_at(instant) / 1440
+      }
+
+      glances.push(Glance {
+        instant,
+        clock: watch,
+        shown: watch.reading_at(instant),
+        place,
+        arrived_on,
+        is_staying,
+      })
+    }
+
+    // A layover may take no time, and still sets the watch.
+    watch = leg.to
+    arrived_on = leg.to.reading_at(leg.arrives) / 1440
+  }
+
+  glances
+}
+
+fn model_occasions(window: Window, item: Item, glances: [Glance]) -> List<Occasion> {
+  var found = List<Occasion>(), under_way = List<Int>(), last_shown: Int? = none
+  for at, glance in glances {
+    if item == :night and not glance.is_staying {
+      (under_way, last_shown) = ([], none)
+      continue
+    }
+
+    // The watch runs through each reading that it skips, back as far as the departure.
+    offset = glance.shown - glance.instant
+    first = min(glance.shown, max(1 + (last_shown else glance.shown), glances[0].instant + offset))
+    is_away = at < glances.size - 1
+    passed = List.filled_by(glance.shown + Int(is_away) - first, step => first + step)
+    var now_open = List<Int>()
+    for date in first / 1440 - 2..=glance.shown / 1440 {
+      (opens, closes) = (date * 1440 + window.from, date * 1440 + window.to)
+      if not passed.any(reading => opens <= reading < closes) { continue }
+      is_open = is_away and glance.shown < closes
+      if is_open { now_open.push(date) }
+      if under_way.has(date) { continue }
+      found.push(Occasion {
+        item,
+        date,
+        opens: opens - offset,
+        clock: glance.clock,
+        place: glance.place,
+        stay_day: 1 + max(0, date - (glance.arrived_on else date)),
+        setting: if not is_open {
+          :jumped
+        } else if glance.is_staying {
+          :staying
+        } else {
+          :travelling
+        },
+      })
+    }
+
+    (under_way, last_shown) = (now_open, some(glance.shown))
+  }
+
+  found
+}
+
+// The claims don't say that each is found just once, or in what order. This does.
+test "each item's occasions are those that watching every minute finds, in that order" (seed: u64) {
+  var rng = random.new(seed)
+  grain = [1, 30, 60][rng.below(3)]
+  itinerary = any_journey(edit rng, grain: grain)
+  definitions = any_definitions(edit rng, grain)
+  found = occasions_in(definitions, itinerary, calendar.cut(itinerary))
+  glances = glances_on(itinerary)
+  for item in Item.all {
+    expect found.filter(it => it.item == item)
+      == model_occasions(definitions.window(item), item, glances)
   }
 }
