@@ -1,6 +1,7 @@
 // Works out what one meal or night is worth, once it's known to be due. The location's rate is
 // found first, then reduced for a long stay, and then treated as provided.
 import ./clauses { Amount, Area, Clause, Dollars, Item, Percent, Section, Treatment, covers }
+import ./meaning { applies, governs, outranks, rate_for }
 import ./places { Place }
 
 pub data Facts { item: Item, place: Place, stay_day: Int, is_provided: Bool }
@@ -27,7 +28,9 @@ fn closeness(area: Area, place: Place) -> Int? {
 
 // How strongly a clause applies, or none if it doesn't. A city beats its region, a later day of a
 // stay beats an earlier one, and otherwise a narrow scope beats a wide one.
-pub fn strength(clause: Clause, section: Section, facts: Facts) -> Int? {
+fn strength(clause: Clause, section: Section, facts: Facts) -> Int? {
+  claim (result is not none) == applies(clause, section, facts)
+
   if not clause.is_on or clause.section() != section { return none }
   match clause.rule {
     :rates(rates) if rates.of(facts.item) is not none => closeness(rates.area, facts.place)
@@ -41,14 +44,10 @@ pub fn strength(clause: Clause, section: Section, facts: Facts) -> Int? {
   }
 }
 
-// Whether the clause at `index` applies, and is the first of the strongest that do.
-pub spec fn governs(clauses: [Clause], index: Int, section: Section, facts: Facts) -> Bool {
-  clause = clauses.get(index) else return false
-  own = strength(clause, section, facts) else return false
-  every at, other in clauses {
-    if strength(other, section, facts) is some(rival) {
-      rival < own or (rival == own and index <= at)
-    }
+// Comparing strengths ranks clauses as their wording does.
+proof fn strength_is_rank(a: Clause, b: Clause, section: Section, facts: Facts) {
+  claim if strength(a, section, facts) is some(own) and strength(b, section, facts) is some(rival) {
+    (own > rival) == outranks(a.rule, b.rule)
   }
 }
 
@@ -56,19 +55,32 @@ fn governing(clauses: [Clause], section: Section, facts: Facts) -> Size? {
   claim if result is some(index) {
     governs(clauses, index, section, facts)
   } else {
-    every clause in clauses { strength(clause, section, facts) is none }
+    every clause in clauses { not applies(clause, section, facts) }
   }
 
   var best: Size? = none, best_strength = 0
   for index, clause in clauses {
     invariant if best is some(at) {
       governs(clauses[..index], at, section, facts)
+        and (every earlier in clauses[..index] {
+          (strength(earlier, section, facts) else best_strength) <= best_strength
+        })
         and strength(clauses[at], section, facts) == best_strength
     } else {
-      every earlier in clauses[..index] { strength(earlier, section, facts) is none }
+      every earlier in clauses[..index] { not applies(earlier, section, facts) }
     }
 
     found = strength(clause, section, facts) else continue
+    prove every rival in clauses {
+      if strength(rival, section, facts) is some(other) {
+        (found > other) == outranks(clause.rule, rival.rule)
+          and (other > found) == outranks(rival.rule, clause.rule)
+      }
+    } by {
+      strength_is_rank(clause, rival, section, facts)
+      strength_is_rank(rival, clause, section, facts)
+    }
+
     if best is none or found > best_strength { (best, best_strength) = (some(index), found) }
   }
 
@@ -120,10 +132,10 @@ spec fn follows(
 ) -> Bool {
   index = step.clause
     else return step.amount == before
-      and every clause in clauses { strength(clause, section, facts) is none }
+      and every clause in clauses { not applies(clause, section, facts) }
 
   governs(clauses, index, section, facts) and match clauses[index].rule {
-    :rates(rates) => rates.of(facts.item) == step.amount
+    :rates(rates) => rate_for(rates, facts.item) == step.amount
     :long_stay(stay) => is_share(step.amount, before, stay.percent)
     :provision(provision) => match provision.treatment {
       :not_paid => step.amount == 0

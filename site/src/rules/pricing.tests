@@ -69,3 +69,17 @@ test "each scope covers what its name says" {
       "breakfast lunch dinner night",
     ]
 }
+
+test "of reductions that begin on the same day the narrowest wins, in whatever order they stand" {
+  (wide, middling, narrow) =
+    (long_stay(:everything, 5, 10), long_stay(:meals, 5, 20), long_stay(:lunch, 5, 30))
+  fifth = Facts { ..lunch, stay_day: 5 }
+  for clauses in [[base, wide, middling, narrow], [base, narrow, middling, wide]] {
+    expect price_of(clauses, fifth).amount() == 6.03
+  }
+
+  expect price_of([base, wide, middling], fifth).amount() == 4.02
+  expect price_of([base, wide, long_stay(:lodging, 5, 40)], Facts { ..fifth, item: :night })
+      .amount()
+    == 40
+}

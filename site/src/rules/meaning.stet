@@ -1,0 +1,73 @@
+// Says what a draft's clauses mean, as the page explains them to the officer. The code that applies
+// them is proved against this, so the two share no helper.
+import ./clauses { Amount, Area, Clause, Item, Rates, Rule, Scope, Section }
+import ./places { Place }
+import ./pricing { Facts }
+
+pub spec fn is_about(scope: Scope, item: Item) -> Bool {
+  match item {
+    :breakfast => scope is :breakfast | :meals | :everything
+    :lunch => scope is :lunch | :meals | :everything
+    :dinner => scope is :dinner | :meals | :everything
+    :night => scope is :lodging | :everything
+  }
+}
+
+// Whether `other` is about all that `scope` is, and more.
+spec fn is_narrower(scope: Scope, other: Scope) -> Bool {
+  scope != other and every item: Item {
+    if is_about(scope, item) { is_about(other, item) }
+  }
+}
+
+spec fn contains(area: Area, place: Place) -> Bool {
+  area == :anywhere or area == :region(place.region) or area == :city(place)
+}
+
+// Of two areas that contain a place, a city is the smallest, and then a region.
+spec fn is_smaller(area: Area, other: Area) -> Bool {
+  (area is :city(_) and other is not :city(_)) or (area is :region(_) and other is :anywhere)
+}
+
+pub spec fn rate_for(rates: Rates, item: Item) -> Amount? {
+  match item {
+    :breakfast => rates.breakfast
+    :lunch => rates.lunch
+    :dinner => rates.dinner
+    :night => rates.night
+  }
+}
+
+// Whether a clause has something to say about a price, in one section of the draft.
+pub spec fn applies(clause: Clause, section: Section, facts: Facts) -> Bool {
+  clause.is_on and match (section, clause.rule) {
+    (:rates, :rates(rates)) =>
+      contains(rates.area, facts.place) and rate_for(rates, facts.item) is not none
+    (:long_stays, :long_stay(stay)) =>
+      is_about(stay.scope, facts.item) and stay.from_day <= facts.stay_day
+    (:provisions, :provision(given)) => is_about(given.scope, facts.item) and facts.is_provided
+    else => false
+  }
+}
+
+// Which of two rules that both apply wins, wherever they stand in the draft.
+pub spec fn outranks(rule: Rule, other: Rule) -> Bool {
+  match (rule, other) {
+    (:rates(a), :rates(b)) => is_smaller(a.area, b.area)
+    (:long_stay(a), :long_stay(b)) =>
+      a.from_day > b.from_day or (a.from_day == b.from_day and is_narrower(a.scope, b.scope))
+    (:provision(a), :provision(b)) => is_narrower(a.scope, b.scope)
+    else => false
+  }
+}
+
+// Whether the clause at `index` applies, outranks each before it that does, and is outranked by
+// none.
+pub spec fn governs(clauses: [Clause], index: Int, section: Section, facts: Facts) -> Bool {
+  own = clauses.get(index) else return false
+  applies(own, section, facts) and every at, rival in clauses {
+    if applies(rival, section, facts) {
+      not outranks(rival.rule, own.rule) and if at < index { outranks(own.rule, rival.rule) }
+    }
+  }
+}
