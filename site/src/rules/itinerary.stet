@@ -2,6 +2,7 @@
 import json { Json }
 import ./clock { minutes_per_day }
 import ./places { Place, first_instant, last_instant }
+import ./whereabouts { shown_at }
 
 // A longer absence is a posting, and not travel.
 pub const max_days = 366
@@ -50,14 +51,32 @@ pub fn flaw_in(home: Place, legs: [Leg]) -> Flaw? {
   none
 }
 
-pub fn Itinerary.departs(self) -> Int { @legs[0].departs }
+pub fn Itinerary.departs(self) -> Int {
+  claim every leg in @legs { result <= leg.departs }
+  claim any leg in @legs { result == leg.departs }
 
-pub fn Itinerary.returns(self) -> Int { @legs[@legs.size - 1].arrives }
+  @legs[0].departs
+}
+
+pub fn Itinerary.returns(self) -> Int {
+  claim every leg in @legs { leg.arrives <= result }
+  claim any leg in @legs { result == leg.arrives }
+
+  @legs[@legs.size - 1].arrives
+}
 
 // What the clocks at home show as the traveller leaves, and as they get back.
-pub fn Itinerary.departure_reading(self) -> Int { @home.reading_at(@departs()) }
+pub fn Itinerary.departure_reading(self) -> Int {
+  claim result == shown_at(self, @departs())
 
-pub fn Itinerary.return_reading(self) -> Int { @home.reading_at(@returns()) }
+  @home.reading_at(@departs())
+}
+
+pub fn Itinerary.return_reading(self) -> Int {
+  claim result == shown_at(self, @returns())
+
+  @home.reading_at(@returns())
+}
 
 pub table End | label: Str {
   departure   | "Departure"

@@ -2,6 +2,7 @@
 import ./clauses { Amount, Clause, Cutoff, Item, MinimumAway, covers }
 import ./clock { hours, reading_at }
 import ./draft { Draft }
+import ./meaning { count_as_one, refuses }
 import ./occasions { Occasion, are_the_same }
 import ./pricing { Facts, Price, is_right_price, price_of }
 
@@ -26,6 +27,8 @@ pub data Line { case: Case, verdict: Verdict }
 pub fn Line.is_due(self) -> Bool { @verdict is :due(_) }
 
 pub fn Line.amount(self) -> Amount {
+  claim if @verdict is :due(price) { result == price.after_provision.amount } else { result == 0 }
+
   if @verdict is :due(price) { price.amount() } else { 0 }
 }
 
@@ -63,7 +66,9 @@ pub fn Absence.minutes_for(self, minimum: MinimumAway) -> Int {
   }
 }
 
-pub fn bars(clause: Clause, case: Case) -> Bool {
+fn bars(clause: Clause, case: Case) -> Bool {
+  claim result == refuses(clause, case)
+
   item = case.occasion.item
   clause.is_on and match clause.rule {
     :cutoff(cutoff) => covers(cutoff.scope, item) and not case.meets_cutoff(cutoff)
@@ -74,19 +79,37 @@ pub fn bars(clause: Clause, case: Case) -> Bool {
   }
 }
 
-// Whether a line has the verdict that the draft calls for, given the lines before it.
+// Whether a line has the verdict that the draft calls for, given the lines before it. A refusal
+// cites the first condition that's failed.
 pub spec fn is_rightly_judged(draft: Draft, earlier: [Line], line: Line) -> Bool {
-  is_clear = every clause in draft.clauses { not bars(clause, line.case) }
+  (case, occasion) = (line.case, line.case.occasion)
+  is_clear = every clause in draft.clauses { not refuses(clause, case) }
+  facts = Facts {
+    item: occasion.item,
+    place: occasion.place,
+    stay_day: occasion.stay_day,
+    is_provided: case.is_provided,
+  }
+
   match line.verdict {
-    :barred(index) => index < draft.clauses.size and bars(draft.clauses[index], line.case)
+    :barred(index) => {
+      index < draft.clauses.size
+        and refuses(draft.clauses[index], case)
+        and every clause in draft.clauses[..index] { not refuses(clause, case) }
+    }
     :repeat(index) =>
-      is_clear and index < earlier.size and repeats(draft, line.case, earlier[index])
+      is_clear and index < earlier.size and is_already_due(draft, case, earlier[index])
     :due(price) => {
       is_clear
-        and (every other in earlier { not repeats(draft, line.case, other) })
-        and is_right_price(draft.clauses, line.case.facts(), price)
+        and (every other in earlier { not is_already_due(draft, case, other) })
+        and is_right_price(draft.clauses, facts, price)
     }
   }
+}
+
+spec fn is_already_due(draft: Draft, case: Case, earlier: Line) -> Bool {
+  earlier.verdict is :due(_)
+    and count_as_one(draft.definitions, earlier.case.occasion, case.occasion)
 }
 
 // A meal that was barred the first time round can still be due the second.
@@ -108,7 +131,7 @@ fn Frontier.including(self, occasion: Occasion) -> Frontier {
 
 fn judge(draft: Draft, earlier: [Line], case: Case, is_new: Bool) -> Line {
   proved require if is_new {
-    every line in earlier { not repeats(draft, case, line) }
+    every line in earlier { not is_already_due(draft, case, line) }
   }
 
   claim result.case == case and is_rightly_judged(draft, earlier, result)

@@ -1,6 +1,9 @@
 // Says what a draft's clauses mean, as the page explains them to the officer. The code that applies
 // them is proved against this, so the two share no helper.
 import ./clauses { Amount, Area, Clause, Item, Rates, Rule, Scope, Section }
+import ./draft { Definitions }
+import ./judging { Case }
+import ./occasions { Occasion }
 import ./places { Place }
 import ./pricing { Facts }
 
@@ -18,6 +21,39 @@ spec fn is_narrower(scope: Scope, other: Scope) -> Bool {
   scope != other and every item: Item {
     if is_about(scope, item) { is_about(other, item) }
   }
+}
+
+// Whether a clause is a condition that the case fails. A cutoff compares dates first, and only
+// looks at the time on the day of departure or return itself.
+pub spec fn refuses(clause: Clause, case: Case) -> Bool {
+  (item, date, absence) = (case.occasion.item, case.occasion.date, case.absence)
+  clause.is_on and match clause.rule {
+    :cutoff(cutoff) if cutoff.end == :departure => {
+      (left_on, left_at) =
+        (absence.departure_reading.floor_div(1440), absence.departure_reading.floor_mod(1440))
+      is_about(cutoff.scope, item)
+        and (date < left_on or (date == left_on and left_at >= cutoff.time))
+    }
+    :cutoff(cutoff) => {
+      (back_on, back_at) =
+        (absence.return_reading.floor_div(1440), absence.return_reading.floor_mod(1440))
+      is_about(cutoff.scope, item)
+        and (date > back_on or (date == back_on and back_at <= cutoff.time))
+    }
+    :minimum_away(minimum) => {
+      minutes = if minimum.period == :trip { absence.trip_minutes } else { absence.day_minutes }
+      is_about(minimum.scope, item) and minutes * 10 < minimum.hours.units * 60
+    }
+    else => false
+  }
+}
+
+// Paragraph 1.3: a meal is paid once on each date, and a meal or night that comes round again in
+// under so many real hours is the same one.
+pub spec fn count_as_one(definitions: Definitions, a: Occasion, b: Occasion) -> Bool {
+  limit = definitions.same_meal_hours * 60
+  a.item == b.item
+    and ((a.item != :night and a.date == b.date) or -limit < a.opens - b.opens < limit)
 }
 
 spec fn contains(area: Area, place: Place) -> Bool {

@@ -7,8 +7,10 @@ import ./encounters {
   is_real, is_taken_away, leaves_nobody_short, misses_none, nobody_is_short, real_is_taken_away,
 }
 import ./judging { Absence, Case, Line, is_rightly_judged, judge_all }
+import ./meaning { count_as_one }
 import ./occasions { Occasion, are_the_same, occasions_in }
 import ./trip { Mark, Trip }
+import ./whereabouts { shown_at }
 
 // `minutes` is the real time for which the traveller's clock showed this date.
 pub data Day { key date: Int, minutes: Int, amount: Dollars }
@@ -68,7 +70,8 @@ spec fn cents_on(date: Int, lines: [Line]) -> Int {
 spec fn is_ticked(draft: Draft, trip: Trip, listed: [Occasion], occasion: Occasion) -> Bool {
   opaque
   any other in listed {
-    trip.provided.has(mark_of(other)) and are_the_same(draft.definitions, other, occasion)
+    trip.provided.has(Mark { date: other.date, item: other.item })
+      and count_as_one(draft.definitions, other, occasion)
   }
 }
 
@@ -124,7 +127,7 @@ pub fn assess(draft: Draft, trip: Trip) -> Statement {
     every other in result.lines[..later] {
       (a, b) = (line.case.occasion, other.case.occasion)
       if a.item == b.item and line.amount() > 0 and other.amount() > 0 {
-        (a.opens - b.opens).abs() >= hours(draft.definitions.same_meal_hours)
+        (a.opens - b.opens).abs() >= draft.definitions.same_meal_hours * 60
           and (a.date != b.date or a.item == :night)
       }
     }
@@ -134,6 +137,15 @@ pub fn assess(draft: Draft, trip: Trip) -> Statement {
   claim every index, line in result.lines { is_rightly_judged(draft, result.lines[..index], line) }
   claim every line in result.lines {
     line.case.is_provided == is_ticked(draft, trip, listed, line.case.occasion)
+  }
+
+  // No cutoff costs the traveller anything on the dates between leaving home and getting back.
+  claim every line in result.lines {
+    if line.verdict is :barred(index) and draft.clauses.get(index)?.rule is some(:cutoff(_)) {
+      line.case.occasion.date <= shown_at(trip.itinerary, trip.itinerary.departs()).floor_div(1440)
+        or line.case.occasion.date
+          >= shown_at(trip.itinerary, trip.itinerary.returns()).floor_div(1440)
+    }
   }
 
   // The time away is the real time from departure to return, and the days share it out.
@@ -146,8 +158,8 @@ pub fn assess(draft: Draft, trip: Trip) -> Statement {
     absence = line.case.absence
     absence.trip_minutes == result.minutes_away
       and absence.day_minutes == minutes_on(line.case.occasion.date, result.pieces)
-      and absence.departure_reading == trip.itinerary.departure_reading()
-      and absence.return_reading == trip.itinerary.return_reading()
+      and absence.departure_reading == shown_at(trip.itinerary, trip.itinerary.departs())
+      and absence.return_reading == shown_at(trip.itinerary, trip.itinerary.returns())
   }
 
   // Each day comes to the sum of its lines, and both the days and the lines come to the total.

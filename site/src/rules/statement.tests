@@ -109,3 +109,33 @@ test "a long stay's reduction begins afresh at a second stop, and lasts through 
   ])
   expect daily(assessed([nothing], tour)) == [1111, 1111, 0, 1110, 1111, 0]
 }
+
+test "a refusal cites the first condition that's failed, and never one that's switched off" {
+  late: Rule = :cutoff(Cutoff { end: :departure, scope: :meals, time: hours(7) })
+  brief: Rule = :minimum_away(MinimumAway { scope: :breakfast, hours: 99, period: :trip })
+  clauses = [Clause { rule: late, is_on: false }, Clause { rule: brief }, Clause { rule: late }]
+  sample = Trip { id: 0, name: "", itinerary: overnight("07:00", "19:00") }
+  verdicts =
+    assess(Draft { title: "", clauses }, sample).lines_on(day("2027-03-13")).map(it => it.verdict)
+  expect verdicts[..3] == [:barred(1), :barred(2), :barred(2)]
+  expect verdicts[3] is :due(_)
+}
+
+test "a cutoff refuses what's dated before the day of departure, or after the day of return" {
+  leaving: Rule = :cutoff(Cutoff { end: :departure, scope: :lodging, time: hours(23) })
+  after_midnight = journey(:ottawa, [
+    ("2027-02-02T00:30", :montreal, "2027-02-02T02:30"),
+    ("2027-02-03T08:00", :ottawa, "2027-02-03T10:00"),
+  ])
+  expect daily(assessed([], after_midnight)) == [1000, 1111, 1]
+  expect daily(assessed([leaving], after_midnight)) == [0, 1111, 1]
+
+  // Friday's breakfast begins in Tokyo before the flight lands, on Thursday, in Ottawa.
+  returning: Rule = :cutoff(Cutoff { end: :homecoming, scope: :breakfast, time: hours(1) })
+  tokyo = journey(:ottawa, [
+    ("2027-02-01T13:00", :tokyo, "2027-02-02T16:00"),
+    ("2027-02-04T18:00", :ottawa, "2027-02-04T16:00"),
+  ])
+  expect daily(assessed([], tokyo))[3..] == [111, 1]
+  expect daily(assessed([returning], tokyo))[3..] == [111, 0]
+}
