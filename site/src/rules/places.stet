@@ -73,8 +73,12 @@ pub type Offset = Int where -720 <= it <= 840
 // A clock keeps this offset up to the instant `until`.
 pub data Era { offset: Offset, until: Int }
 
+// A place's last era goes on until long after any trip.
+const horizon = 2 * last_instant
+type Eras = List<Era> where it.size > 0 and it[it.size - 1].until == horizon
+
 // This is worked out as the page is built, so the page doesn't carry the whole tz database.
-const eras: List<List<Era>> = Place.all.map(place => eras_of(load_zone(place)))
+const eras: List<Eras> = Place.all.map(place => eras_of(load_zone(place)))
 
 fn load_zone(place: Place) -> zone.Zone {
   tzdata.load(place.zone_name) else panic("the tz database has every place's zone")
@@ -84,7 +88,7 @@ fn moment_of(instant: Int) -> Moment {
   Moment.checked_from_ms(instant * 60_000) else panic("an instant is in the years 0 to 9999")
 }
 
-fn eras_of(rules: zone.Zone) -> List<Era> {
+fn eras_of(rules: zone.Zone) -> Eras {
   var found = List<Era>(), from = moment_of(first_instant)
   loop {
     offset = rules.offset_at(from).seconds / 60
@@ -92,12 +96,14 @@ fn eras_of(rules: zone.Zone) -> List<Era> {
       found.push(Era { offset, until: change.ms() / 60_000 })
       from = change
     } else {
-      return found + [Era { offset, until: 2 * last_instant }]
+      return found + [Era { offset, until: horizon }]
     }
   }
 }
 
 pub fn Place.era_at(self, instant: Int) -> Era {
+  require instant < horizon
+  claim never panics
   claim result.until > instant
 
   eras[Int(self)].first_where(era => era.until > instant) else panic("the last era has no end")

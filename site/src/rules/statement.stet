@@ -1,16 +1,19 @@
 // Applies a draft to a trip, and adds up what's due on each local day.
-import ./calendar { Piece }
+import ./calendar { Piece, is_cut_of, is_piece_of }
 import ./clauses { Dollars, Item }
 import ./clock { date_of, hours }
 import ./draft { Draft }
 import ./encounters {
   is_real, is_taken_away, leaves_nobody_short, misses_none, nobody_is_short, real_is_taken_away,
 }
+import ./itinerary { Itinerary }
 import ./judging { Absence, Case, Line, is_rightly_judged, judge_all }
 import ./meaning { count_as_one }
 import ./occasions { Occasion, are_the_same, occasions_in }
 import ./trip { Mark, Trip }
-import ./whereabouts { shown_at }
+import ./whereabouts { minutes_showing, shown_at }
+
+part proofs/statement
 
 // `minutes` is the real time for which the traveller's clock showed this date.
 pub data Day { key date: Int, minutes: Int, amount: Dollars }
@@ -44,6 +47,7 @@ fn days_of(pieces: [Piece], other_dates: [Int]) -> List<Day> {
   claim every index, day in result { day.date == result[0].date + index and day.amount == 0 }
   claim result.sum(day => day.minutes) == pieces.sum(piece => piece.minutes())
   claim every day in result { day.minutes == minutes_on(day.date, pieces) }
+  claim every date in other_dates { result.size > 0 and 0 <= date - result[0].date < result.size }
 
   dates = pieces.map(piece => piece.date()) + other_dates
   first = dates.min() else return []
@@ -59,7 +63,11 @@ fn days_of(pieces: [Piece], other_dates: [Int]) -> List<Day> {
 }
 
 spec fn minutes_on(date: Int, pieces: [Piece]) -> Int {
-  pieces.sum(piece => if piece.date() == date { piece.minutes() } else { 0 })
+  pieces.sum(piece => if (piece.starts + piece.offset).floor_div(1440) == date {
+    piece.ends - piece.starts
+  } else {
+    0
+  })
 }
 
 spec fn cents_on(date: Int, lines: [Line]) -> Int {
@@ -151,15 +159,25 @@ pub fn assess(draft: Draft, trip: Trip) -> Statement {
   // The time away is the real time from departure to return, and the days share it out.
   claim result.minutes_away == trip.itinerary.returns() - trip.itinerary.departs()
   claim result.days.sum(day => day.minutes) == result.minutes_away
-  claim every day in result.days { day.minutes == minutes_on(day.date, result.pieces) }
+  claim is_cut_of(trip.itinerary, result.pieces)
+  claim every day in result.days {
+    day.minutes == minutes_showing(trip.itinerary, day.date, trip.itinerary.returns())
+  }
 
   // Those are the figures that the conditions are given.
   claim every line in result.lines {
     absence = line.case.absence
     absence.trip_minutes == result.minutes_away
-      and absence.day_minutes == minutes_on(line.case.occasion.date, result.pieces)
+      and absence.day_minutes
+        == minutes_showing(trip.itinerary, line.case.occasion.date, trip.itinerary.returns())
       and absence.departure_reading == shown_at(trip.itinerary, trip.itinerary.departs())
       and absence.return_reading == shown_at(trip.itinerary, trip.itinerary.returns())
+  }
+
+  // Each date has just one day, in order, and no line is left without one.
+  claim every index, day in result.days { day.date == result.days[0].date + index }
+  claim every occasion in listed {
+    any day in result.days { day.date == occasion.date }
   }
 
   // Each day comes to the sum of its lines, and both the days and the lines come to the total.
@@ -169,6 +187,12 @@ pub fn assess(draft: Draft, trip: Trip) -> Statement {
   claim result.total == result.lines.sum(line => line.amount())
 
   pieces = calendar.cut(trip.itinerary)
+  prove every date: Int {
+    minutes_on(date, pieces) == minutes_showing(trip.itinerary, date, trip.itinerary.returns())
+  } by {
+    pieces_count_minutes(trip.itinerary, pieces, pieces.size, date)
+  }
+
   occasions = occasions_in(draft.definitions, trip.itinerary, pieces)
   proof nobody_is_short(draft.definitions, trip.itinerary, occasions)
   prove every occasion in occasions {

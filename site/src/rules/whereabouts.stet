@@ -42,3 +42,9 @@ pub spec fn stay_began(itinerary: Itinerary, instant: Int) -> Int? {
   arrival = try latest_arrival(itinerary, instant)
   shown_at(itinerary, arrival.arrives).floor_div(1440)
 }
+
+// For how many real minutes, from the departure up to `until`, the traveller's clock shows `date`.
+pub spec fn minutes_showing(itinerary: Itinerary, date: Int, until: Int) -> Int {
+  range_list(itinerary.departs(), until)
+    .count(instant => shown_at(itinerary, instant).floor_div(1440) == date)
+}
