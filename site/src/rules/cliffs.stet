@@ -1,8 +1,8 @@
 // Finds the times of departure and return at which the payment changes.
-import ./clauses { Dollars }
-import ./clock { hours }
+import ./clauses { Dollars, Item }
+import ./clock { date_of, hours }
 import ./draft { Draft, shortest_window }
-import ./itinerary { End, Shift }
+import ./itinerary { End, Itinerary, Shift }
 import ./statement { Statement, assess }
 import ./trip { Trip }
 
@@ -27,13 +27,40 @@ fn paid_days(statement: Statement) -> List<(Int, Dollars)> {
   statement.days.filter(day => day.amount > 0).map(day => (day.date, day.amount))
 }
 
+// Two things that a statement doesn't show, and that let a change come and go again within minutes.
+data Phase {
+  // When the clocks at home go back, a return can pass a cutoff and then be short of it again.
+  home_offset: Int,
+  // On first landing behind the clocks at home, a meal comes round again if it has yet to begin
+  // there, or if it's over at home, but not in between. This grows as each one ends at home.
+  meals_over: Int,
+}
+
+fn phase_of(draft: Draft, itinerary: Itinerary) -> Phase {
+  first = itinerary.legs[0]
+  at_home = itinerary.home.reading_at(first.arrives - 1)
+  goes_back = first.to.reading_at(first.arrives) <= at_home
+  Phase {
+    home_offset: itinerary.return_reading() - itinerary.returns(),
+    meals_over: Item.all.sum(item => if goes_back and item != :night {
+      date_of(at_home - draft.definitions.window(item).to)
+    } else {
+      0
+    }),
+  }
+}
+
 // The statement for one end moved by so many minutes.
-data Probe { minutes: Int, statement: Statement }
+data Probe { minutes: Int, statement: Statement, phase: Phase }
 
 fn probe(draft: Draft, trip: Trip, end: End, minutes: Int) -> Probe {
   itinerary =
     trip.itinerary.shifted(Shift {}.plus(end, minutes)) else panic("it's within the slack")
-  Probe { minutes, statement: assess(draft, Trip { ..trip, itinerary }) }
+  Probe {
+    minutes,
+    phase: phase_of(draft, itinerary),
+    statement: assess(draft, Trip { ..trip, itinerary }),
+  }
 }
 
 // Whether two statements are cut into days alike, and give each occasion the same verdict.
@@ -57,14 +84,16 @@ fn are_alike(a: Statement, b: Statement) -> Bool {
 
 // Extends the plateaus, which end at `low`, as far as `high`.
 //
-// Assessing every minute would be too slow to follow a slider. But a condition only flips once as a
-// leg moves, and a window can't come and go in less than its own length. So if two close statements
-// are alike, so are all those between them.
+// Assessing every minute would be too slow to follow a slider. But within one phase, a condition
+// only flips once as a leg moves, and a window can't come and go in less than its own length. So if
+// two close statements in the same phase are alike, so are all those between them.
 fn explore(edit plateaus: List<Plateau>, draft: Draft, trip: Trip, low: Probe, high: Probe) {
   edit last = plateaus[plateaus.size - 1]
   end = last.end
   gap = high.minutes - low.minutes
-  if gap <= shortest_window and are_alike(low.statement, high.statement) {
+  if gap <= shortest_window
+      and low.phase == high.phase
+      and are_alike(low.statement, high.statement) {
     last.to = high.minutes
   } else if gap > 1 {
     middle = probe(draft, trip, end, low.minutes + gap / 2)

@@ -4,6 +4,7 @@ import ./clauses {
 }
 import ./clock { date_of }
 import ./draft { Window }
+import ./drafts { any_definitions }
 import ./journeys { any_journey, day, journey }
 import ./trip { Mark }
 
@@ -66,17 +67,11 @@ fn any_draft(edit rng: random.Rng) -> Draft {
   guidance
 }
 
-fn expect_sweep_is_exact(seed: u64, end: End) {
-  var rng = random.new(seed)
-  itinerary = any_journey(edit rng)
-  guidance = any_draft(edit rng)
-  first_date = date_of(itinerary.departure_reading())
-  provided = List.filled_by(3, at => Mark { date: first_date + at, item: Item.all[rng.below(4)] })
-  sample = Trip { id: 0, name: "", itinerary, provided }
+fn expect_sweep_is_exact(guidance: Draft, sample: Trip, end: End) {
   plateaus = sweep(guidance, sample, end)
   for minutes in -reach..=reach {
     found = plateaus.filter(plateau => plateau.from <= minutes <= plateau.to)
-    moved = itinerary.shifted(Shift {}.plus(end, minutes)) else {
+    moved = sample.itinerary.shifted(Shift {}.plus(end, minutes)) else {
       expect found.is_empty()
       continue
     }
@@ -90,6 +85,69 @@ fn expect_sweep_is_exact(seed: u64, end: End) {
 test "a sweep agrees with assessing every minute" {
   set_time_limit(120s)
   for seed in 0..40 {
-    for end in End.all { expect_sweep_is_exact(u64(seed), end) }
+    var rng = random.new(u64(seed))
+    itinerary = any_journey(edit rng)
+    guidance = any_draft(edit rng)
+    first_date = date_of(itinerary.departure_reading())
+    provided = List.filled_by(3, at => Mark { date: first_date + at, item: Item.all[rng.below(4)] })
+    for end in End.all {
+      expect_sweep_is_exact(guidance, Trip { id: 0, name: "", itinerary, provided }, end)
+    }
   }
+}
+
+test "a sweep is as exact with any windows, and with half of all items provided" (
+  seed: u64,
+  end: End,
+) {
+  set_time_limit(120s)
+  var rng = random.new(seed)
+  grain = [1, 10, 30][rng.below(3)]
+  itinerary = any_journey(edit rng, grain: grain)
+  halved: Rule = :provision(Provision { scope: :everything, treatment: :share(50) })
+  rules = List.filled_by(rng.below(4), _ => any_rule(edit rng)) + [halved]
+  guidance = Draft { ..draft_of(rules), definitions: any_definitions(edit rng, grain) }
+  var provided = List<Mark>()
+  for date in date_of(itinerary.departs()) - 2..=date_of(itinerary.returns()) + 2 {
+    for item in Item.all {
+      if rng.below(2) == 0 { provided.push(Mark { date, item }) }
+    }
+  }
+
+  expect_sweep_is_exact(guidance, Trip { id: 0, name: "", itinerary, provided }, end)
+}
+
+test "a return cutoff is seen though it's met for only minutes before the clocks at home go back" {
+  guidance =
+    draft_of([:cutoff(Cutoff { end: :homecoming, scope: :meals, time: hours(1, minutes: 50) })])
+  itinerary = journey(:ottawa, [
+    ("2027-11-01T19:00", :paris, "2027-11-02T08:00"),
+    ("2027-11-06T22:45", :ottawa, "2027-11-07T01:15"),
+  ])
+  sample = Trip { id: 0, name: "", itinerary }
+  expect nearest(sweep_both_ends(guidance, sample), :day(day("2027-11-07")), 0)
+    == Cliff { end: :homecoming, minutes: 36, difference: 2 }
+  expect_sweep_is_exact(guidance, sample, :homecoming)
+}
+
+// Landing in Vancouver at 11:00 sharp, the traveller is still at Ottawa's lunch. A minute to either
+// side, lunch comes round again, and that's close enough to Sydney's to pass its tick on.
+test "a change that lasts one minute is seen, where a meal briefly stops coming round again" {
+  guidance = draft_of([:provision(Provision { scope: :meals, treatment: :not_paid })])
+  itinerary = journey(:ottawa, [
+    ("2027-07-05T08:10", :vancouver, "2027-07-05T10:20"),
+    ("2027-07-05T16:00", :sydney, "2027-07-07T00:30"),
+    ("2027-07-09T10:00", :ottawa, "2027-07-09T16:00"),
+  ])
+  sample = Trip {
+    id: 0,
+    name: "",
+    itinerary,
+    provided: [Mark { date: day("2027-07-05"), item: :lunch }],
+  }
+
+  total = assess(guidance, sample).total
+  expect nearest(sweep_both_ends(guidance, sample), :total, total)
+    == Cliff { end: :departure, minutes: 40, difference: 20 }
+  expect_sweep_is_exact(guidance, sample, :departure)
 }
