@@ -12,9 +12,16 @@ pub data Entry { day: Day, cliff: Cliff?, folded: List<Day> = [] }
 
 pub fn Entry.folded_amount(self) -> Dollars { @folded.sum(day => day.amount) }
 
+spec fn days_in(entries: [Entry]) -> [Day] { entries.flat_map(entry => [entry.day] + entry.folded) }
+
 pub fn ledger_of(assessed: Statement, plateaus: [Plateau], should_fold: Bool) -> List<Entry> {
+  // Folding loses no day and shows none twice, so the amounts that are shown come to the total.
+  claim days_in(result) == assessed.days
+
   var runs = List<Entry>()
-  for day in assessed.days {
+  for done, day in assessed.days {
+    invariant days_in(runs) == assessed.days[..done]
+
     cliff = nearest(plateaus, :day(day.date), day.amount)
     if edit runs.last() is some(run) and run.cliff == cliff and are_alike(assessed, run.day, day) {
       run.folded.push(day)
@@ -24,11 +31,18 @@ pub fn ledger_of(assessed: Statement, plateaus: [Plateau], should_fold: Bool) ->
   }
 
   var entries = List<Entry>()
-  for run in runs {
+  for done, run in runs {
+    invariant days_in(entries) == days_in(runs[..done])
+
     if should_fold and run.folded.size >= fewest_folded {
       entries.push(run)
     } else {
-      for day in [run.day] + run.folded { entries.push(Entry { day, cliff: run.cliff }) }
+      days = [run.day] + run.folded
+      for shown, day in days {
+        invariant days_in(entries) == days_in(runs[..done]) + days[..shown]
+
+        entries.push(Entry { day, cliff: run.cliff })
+      }
     }
   }
 

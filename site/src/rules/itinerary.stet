@@ -107,6 +107,23 @@ fn Leg.later_by(self, minutes: Int) -> Leg? {
 
 // Returns none if the journey can't be made at those times, as when it would miss a connection.
 pub fn Itinerary.shifted(self, shift: Shift) -> Itinerary? {
+  // The first and the last leg move whole, and nothing else changes.
+  claim if result is some(moved) {
+    moved.home == @home and moved.legs.size == @legs.size and every index, leg in moved.legs {
+      minutes = if index == 0 {
+        shift.departure
+      } else if index == @legs.size - 1 {
+        shift.homecoming
+      } else {
+        0
+      }
+
+      leg.to == @legs[index].to
+        and leg.departs == @legs[index].departs + minutes
+        and leg.arrives == @legs[index].arrives + minutes
+    }
+  }
+
   var legs = @legs
   last = legs.size - 1
   legs[0] = try legs[0].later_by(shift.departure)
