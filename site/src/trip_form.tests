@@ -30,3 +30,12 @@ test "a date that's missing or far away is refused" {
     }
   }
 }
+
+test "a time in the hour that's repeated is opened as the one that was saved" {
+  for is_second in [false, true] {
+    var form = form_of(sample_trips[2])
+    form.legs[1].leaves = When { date: time.Date.of(2027, 11, 7), time: "00:30" }
+    form.legs[1].arrives = When { date: time.Date.of(2027, 11, 7), time: "01:30", is_second }
+    expect form_of(Trip { ..sample_trips[2], itinerary: form.itinerary() }) == form
+  }
+}

@@ -151,3 +151,28 @@ test "a change that lasts one minute is seen, where a meal briefly stops coming 
     == Cliff { end: :departure, minutes: 40, difference: 20 }
   expect_sweep_is_exact(guidance, sample, :departure)
 }
+
+test "a change is found 24 hours away, and no further" {
+  guidance = draft_of([:minimum_away(MinimumAway { scope: :meals, hours: 132, period: :trip })])
+  for (returns, shortfall) in [("19:00", some(hours(24))), ("18:59", none)] {
+    itinerary = journey(:ottawa, [
+      ("2027-02-01T07:00", :halifax, "2027-02-01T10:00"),
+      ("2027-02-05T17:30", :ottawa, "2027-02-05T{returns}"),
+    ])
+    plateaus = sweep_both_ends(guidance, Trip { ..halifax, itinerary })
+    cliff = nearest(plateaus, :day(day("2027-02-03")), 1000)
+    expect cliff.map(it => it.minutes.abs()) == shortfall
+  }
+}
+
+test "a sweep stops at the first and the last date that the clocks are known for" {
+  for (first, last) in [("2020-01-01", "2020-01-02"), ("2059-12-30", "2059-12-31")] {
+    itinerary = journey(:london, [
+      ("{first}T06:00", :paris, "{first}T08:00"),
+      ("{last}T18:00", :london, "{last}T18:00"),
+    ])
+    for end in End.all {
+      expect_sweep_is_exact(draft_of([]), Trip { id: 0, name: "", itinerary }, end)
+    }
+  }
+}

@@ -53,3 +53,6 @@ expect window_between(:night, hours(1), hours(5)) == Definitions {}.night
 expect window_between(:dinner, hours(17), 0) == Window { from: hours(17), to: hours(24) }
 expect window_between(:lunch, hours(14), hours(11)) is none
 expect window_between(:lunch, hours(11), hours(11, minutes: 29)) is none
+expect window_between(:lunch, hours(11), hours(11, minutes: 30)) is not none
+expect window_between(:night, hours(12), hours(12)) == Window { from: hours(12), to: hours(36) }
+expect window_between(:night, hours(6), hours(13)) is none

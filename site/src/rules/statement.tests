@@ -26,6 +26,13 @@ const sydney = journey(:vancouver, [
   ("2027-02-04T11:30", :vancouver, "2027-02-04T07:30"),
 ])
 
+// Friday night is slept in Auckland, and again in Honolulu.
+const pacific = journey(:vancouver, [
+  ("2027-02-01T20:00", :auckland, "2027-02-03T06:00"),
+  ("2027-02-06T10:00", :honolulu, "2027-02-05T20:00"),
+  ("2027-02-08T10:00", :vancouver, "2027-02-08T19:00"),
+])
+
 test "a cutoff has to be beaten, and only matters on the day of departure or return" {
   cutoffs: List<Rule> = [
     :cutoff(Cutoff { end: :departure, scope: :breakfast, time: hours(7) }),
@@ -70,6 +77,25 @@ test "a meal that's provided under one of its two dates isn't paid under the oth
   }
 }
 
+// These two are open questions. For now, a tick counts for all that it may have meant.
+test "one tick covers two meals that are due, if a repeat is the same as both" {
+  nothing: Rule = :provision(Provision { scope: :meals, treatment: :not_paid })
+  july = journey(:ottawa, [
+    ("2027-07-05T18:00", :vancouver, "2027-07-05T20:20"),
+    ("2027-07-05T23:15", :sydney, "2027-07-07T07:45"),
+    ("2027-07-09T10:00", :ottawa, "2027-07-09T16:00"),
+  ])
+  monday = Mark { date: day("2027-07-05"), item: :dinner }
+  expect daily(assessed([nothing], july))[..2] == [100, 111]
+  expect daily(assessed([nothing], july, provided: [monday]))[..2] == [0, 11]
+}
+
+test "one tick covers both nights that share a date" {
+  nothing: Rule = :provision(Provision { scope: :lodging, treatment: :not_paid })
+  friday = Mark { date: day("2027-02-05"), item: :night }
+  expect assessed([nothing], pacific, provided: [friday]).amount_on(friday.date) == 111
+}
+
 test "a meal that's barred under its first date can be paid under its second" {
   early: Rule = :cutoff(Cutoff { end: :departure, scope: :lunch, time: hours(11) })
   hop = journey(:honolulu, [
@@ -81,11 +107,6 @@ test "a meal that's barred under its first date can be paid under its second" {
 }
 
 test "two nights in hotels are both paid, though they have one date" {
-  pacific = journey(:vancouver, [
-    ("2027-02-01T20:00", :auckland, "2027-02-03T06:00"),
-    ("2027-02-06T10:00", :honolulu, "2027-02-05T20:00"),
-    ("2027-02-08T10:00", :vancouver, "2027-02-08T19:00"),
-  ])
   statement = assessed([], pacific)
   expect statement.amount_on(day("2027-02-05")) == 2111
   expect statement.lodging() == 6000
