@@ -2,9 +2,10 @@ import random
 import ./reasons { rulings_on }
 import ./rules/clauses { Item }
 import ./rules/cliffs { sweep_both_ends }
-import ./rules/journeys { any_journey }
+import ./rules/draft { Draft }
+import ./rules/journeys { any_journey, day, journey }
 import ./rules/statement { assess }
-import ./rules/trip { Trip }
+import ./rules/trip { Mark, Trip }
 import ./samples { sample_draft }
 
 test "for any journey, every item has a reason, and the amounts that are shown add up" (
@@ -23,4 +24,17 @@ test "for any journey, every item has a reason, and the amounts that are shown a
     expect cells.all(rulings => rulings.size > 0 and rulings.all(it => it.reasons.size > 0))
     expect cells.sum(rulings => rulings.sum(it => it.amount)) == day.amount
   }
+}
+
+// With no clauses every day comes to nothing, so it's never the amount that tells days apart.
+test "a day isn't folded away if its length, its place or what was provided is different" {
+  itinerary = journey(:ottawa, [
+    ("2027-03-01T07:00", :toronto, "2027-03-01T08:00"),
+    ("2027-03-20T15:00", :montreal, "2027-03-20T16:00"),
+    ("2027-03-25T15:00", :ottawa, "2027-03-25T16:00"),
+  ])
+  provided = [Mark { date: day("2027-03-06"), item: :lunch }]
+  assessed = assess(Draft { title: "", clauses: [] }, Trip { id: 1, name: "", itinerary, provided })
+  shown = ledger_of(assessed, [], true).map(entry => entry.day.date - day("2027-03-01") + 1)
+  expect shown == [1, 2, 6, 7, 14, 15, 20, 21, 25]
 }

@@ -1,5 +1,5 @@
-import ./rules/clauses { Clause }
-import ./rules/journeys { day }
+import ./rules/clauses { Clause, Period, Provision, Rule }
+import ./rules/journeys { day, journey }
 import ./rules/statement { assess }
 import ./rules/trip { Trip }
 import ./samples { sample_draft, sample_trips }
@@ -59,4 +59,56 @@ test "what the draft leaves unsaid is pointed out" {
     == ["No clause gives a rate for Brussels. -"]
   expect said(sample_trips[0], "02-09", :lunch, guidance: without(["6.1"]))[1]
     == "Provided, but no clause says what follows. -"
+}
+
+fn beginning_with(rule: Rule) -> Draft {
+  Draft { ..sample_draft, clauses: [Clause { rule }] + sample_draft.clauses }
+}
+
+test "a reason gives the figure that its clause went by" {
+  long_day = beginning_with(:minimum_away(MinimumAway { scope: :meals, hours: 19, period: :day }))
+  expect said(sample_trips[0], "02-08", :dinner, guidance: long_day)
+    == ["Away 18 h 50 min on that day, short of 19 h. 3.1"]
+  expect said(sample_trips[5], "06-05", :dinner)[1] == "Day 34 of the stay, so 75% is paid. 5.1"
+  treatments: List<(Treatment, Text)> = [
+    (:not_paid, "Provided, so nothing is paid. 6.1"),
+    (:less(7.5), "Provided, so $7.50 comes off. 6.1"),
+    (:in_full, "Provided, and still paid in full. 6.1"),
+  ]
+  for (treatment, text) in treatments {
+    guidance = beginning_with(:provision(Provision { scope: :lunch, treatment }))
+    expect said(sample_trips[0], "02-09", :lunch, guidance: guidance)[1] == text
+  }
+}
+
+fn trip_of(itinerary: Itinerary) -> Trip { Trip { id: 0, name: "", itinerary } }
+
+test "a cutoff on another date than the departure names both weekdays" {
+  evening = beginning_with(:cutoff(Cutoff { end: :departure, scope: :lodging, time: 23 * 60 }))
+  late = trip_of(journey(:ottawa, [
+    ("2027-02-02T00:30", :montreal, "2027-02-02T02:30"),
+    ("2027-02-03T08:00", :ottawa, "2027-02-03T10:00"),
+  ]))
+  expect said(late, "02-01", :night, guidance: evening)
+    == ["Left at 00:30 on Tue, not before 23:00 on Mon. 2.1"]
+}
+
+test "a meal that's missed to the minute isn't blamed on the clocks" {
+  between = trip_of(journey(:ottawa, [
+    ("2027-02-01T10:00", :montreal, "2027-02-01T12:00"),
+    ("2027-02-01T15:00", :ottawa, "2027-02-01T17:00"),
+  ]))
+  expect said(between, "02-01", :breakfast) == ["Over at 10:00, before the trip. 1.1"]
+  expect said(between, "02-01", :dinner) == ["Begins at 17:00, after the trip. 1.1"]
+}
+
+fn outcomes(trip: Trip, date: Str, guidance: Draft) -> List<Outcome> {
+  rulings_on(guidance, trip.itinerary, assess(guidance, trip), day("2027-{date}"), :dinner)
+    .map(it => it.outcome)
+}
+
+test "a long stay's share counts as reduced, and a missing rate as unsaid" {
+  expect outcomes(sample_trips[5], "06-01", sample_draft) == [:paid]
+  expect outcomes(sample_trips[5], "06-02", sample_draft) == [:reduced]
+  expect outcomes(sample_trips[3], "04-14", without(["4.1"])) == [:unsaid]
 }

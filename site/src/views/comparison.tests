@@ -34,3 +34,12 @@ test "a change to the draft is measured against the baseline, until it becomes t
     == ["Together they come to $18,623.00, against $18,623.00 under the baseline."]
   expect tab.is_disabled("Make this draft the baseline")
 }
+
+test "a closest call is by this draft, and not by the baseline" {
+  tab = open_tab("/")
+  tab.click("Apply 2.1")
+  tab.click("Compare all")
+  calls = tab.texts(css("tbody td:last-child"))
+  expect calls.has("Get back 16 min later, at 19:01 +$57.00")
+  expect not calls.has("Leave 11 min earlier, at 06:59 +$25.00")
+}

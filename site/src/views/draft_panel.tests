@@ -145,3 +145,11 @@ test "on a phone, a citation switches to the draft" {
   tab.click("Trips")
   expect tab.is_visible("§2.4")
 }
+
+test "a rate that's moved to a city applies there alone" {
+  tab = open_wide()
+  tab.type("Location in 4.3", "Montréal")
+
+  // Montréal's lunch is now $40, and Vancouver's is still the provincial $28.
+  expect totals(tab)[..2] == ["$680.00", "$40.00"]
+}

@@ -100,3 +100,11 @@ test "a chart puts its marker and its steps at their times, and colours gains an
   expect tab.texts(css("[data-end=departure] .tread.gain")) == ["+$265", "+$25"]
   expect tab.texts(css("[data-end=departure] .tread.loss")) == ["−$28", "−$85"]
 }
+
+test "the totals follow a trial, and each chart offers only its own end's changes" {
+  tab = open_tab("/")
+  expect tab.texts(css("[data-end=homecoming] .edge"))
+    == ["5 h 45 min earlier at 13:00 −$28.00", "16 min later at 19:01 +$57.00"]
+  tab.click("Try it for Mon 8 Feb")
+  expect tab.texts(css(".totals dd")) == ["$705.00", "$225.00", "$480.00", "59 h 46 min"]
+}
