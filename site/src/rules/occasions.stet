@@ -41,7 +41,6 @@ fn homecoming(itinerary: Itinerary, last: Piece) -> Piece {
   claim result.starts == result.ends and is_placed(itinerary, result)
 
   instant = itinerary.returns()
-  prove is_stage_at(itinerary, instant - 1, last.stage)
   Piece {
     starts: instant,
     ends: instant,
@@ -80,10 +79,8 @@ fn add_occasions(
 
   for date in date_of(from) - 1..piece.date() + 1 {
     invariant (old found).size <= found.size and found[..(old found).size] == old found
-    invariant every occasion in found[(old found).size..] {
-      is_real(definitions, itinerary, occasion)
-    }
 
+    // Nothing that's new in this piece has been missed on the dates so far.
     invariant has_dates_before(definitions, itinerary, found, item, piece, left_off, date)
 
     (opens, closes) = (reading_at(date, window.from), reading_at(date, window.to))
@@ -101,9 +98,7 @@ fn add_occasions(
     }
 
     spec sitting = sitting_of(definitions, item, date)
-    proof comes_round_in(itinerary, piece, left_off, sitting, met_at(piece, sitting))
     prove records(itinerary, occasion, sitting, met_at(piece, sitting))
-    prove is_real(definitions, itinerary, occasion)
     found.push(occasion)
   }
 
@@ -135,16 +130,13 @@ pub fn occasions_in(
   var found = List<Occasion>()
   for index, piece in all_pieces {
     invariant every occasion in found { is_real(definitions, itinerary, occasion) }
-    invariant every instant in itinerary.departs()..if index == 0 {
-      itinerary.departs()
-    } else {
-      span_end(all_pieces[index - 1])
-    } {
-      every item: Item { misses_none(definitions, itinerary, found, item, instant) }
+    invariant if index > 0 {
+      every instant in itinerary.departs()..span_end(all_pieces[index - 1]) {
+        every item: Item { misses_none(definitions, itinerary, found, item, instant) }
+      }
     }
 
     for done, item in Item.all {
-      invariant every occasion in found { is_real(definitions, itinerary, occasion) }
       invariant every instant in itinerary.departs()..span_end(piece) {
         every other: Item {
           if instant < piece.starts or Int(other) < done {

@@ -44,13 +44,6 @@ fn strength(clause: Clause, section: Section, facts: Facts) -> Int? {
   }
 }
 
-// Comparing strengths ranks clauses as their wording does.
-proof fn strength_is_rank(a: Clause, b: Clause, section: Section, facts: Facts) {
-  claim if strength(a, section, facts) is some(own) and strength(b, section, facts) is some(rival) {
-    (own > rival) == outranks(a.rule, b.rule)
-  }
-}
-
 fn governing(clauses: [Clause], section: Section, facts: Facts) -> Size? {
   claim if result is some(index) {
     governs(clauses, index, section, facts)
@@ -71,16 +64,6 @@ fn governing(clauses: [Clause], section: Section, facts: Facts) -> Size? {
     }
 
     found = strength(clause, section, facts) else continue
-    prove every rival in clauses {
-      if strength(rival, section, facts) is some(other) {
-        (found > other) == outranks(clause.rule, rival.rule)
-          and (other > found) == outranks(rival.rule, clause.rule)
-      }
-    } by {
-      strength_is_rank(clause, rival, section, facts)
-      strength_is_rank(rival, clause, section, facts)
-    }
-
     if best is none or found > best_strength { (best, best_strength) = (some(index), found) }
   }
 

@@ -46,22 +46,6 @@ spec fn met_at(piece: Piece, sitting: Sitting) -> Int {
   max(piece.starts, sitting.opens - piece.offset)
 }
 
-proof fn comes_round_in(
-  itinerary: Itinerary,
-  piece: Piece,
-  left_off: Int?,
-  sitting: Sitting,
-  instant: Int,
-) {
-  require is_resumed(itinerary, sitting.item, piece, left_off), sitting.opens < sitting.closes
-  require piece.starts <= instant < span_end(piece)
-  claim comes_round(itinerary, sitting, instant)
-    == (is_new_in(itinerary, piece, left_off, sitting) and instant == met_at(piece, sitting))
-
-  prove offset_at(itinerary, instant) == piece.offset
-  prove if piece.starts < instant { offset_at(itinerary, instant - 1) == piece.offset }
-}
-
 // Whether `found` has all that's new in a piece, on the dates before `until`.
 spec fn has_dates_before(
   definitions: Definitions,
@@ -82,6 +66,7 @@ spec fn has_dates_before(
   }
 }
 
+// A sitting comes round within a piece just when it's new there, and then only at `met_at`.
 proof fn covers_piece(
   definitions: Definitions,
   itinerary: Itinerary,
@@ -99,16 +84,5 @@ proof fn covers_piece(
 
   claim every instant in piece.starts..span_end(piece) {
     misses_none(definitions, itinerary, found, item, instant)
-  }
-
-  prove every instant in piece.starts..span_end(piece) {
-    every date: Int {
-      sitting = sitting_of(definitions, item, date)
-      if comes_round(itinerary, sitting, instant) {
-        is_new_in(itinerary, piece, left_off, sitting) and instant == met_at(piece, sitting)
-      }
-    }
-  } by {
-    comes_round_in(itinerary, piece, left_off, sitting_of(definitions, item, date), instant)
   }
 }

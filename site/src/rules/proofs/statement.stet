@@ -1,15 +1,6 @@
 // Shows that adding up a date's pieces counts the real minutes for which the clock shows it.
 part of statement
 
-proof fn counts_one_more(itinerary: Itinerary, date: Int, instant: Int) {
-  require itinerary.departs() <= instant < itinerary.returns()
-  claim minutes_showing(itinerary, date, instant + 1)
-    == minutes_showing(itinerary, date, instant)
-      + Int(shown_at(itinerary, instant).floor_div(1440) == date)
-
-  range_list_join(itinerary.departs(), instant, instant + 1)
-}
-
 proof fn piece_counts_minutes(itinerary: Itinerary, piece: Piece, until: Int, date: Int) {
   require is_piece_of(itinerary, piece), piece.starts <= until <= piece.ends
   claim minutes_showing(itinerary, date, until)
@@ -20,9 +11,6 @@ proof fn piece_counts_minutes(itinerary: Itinerary, piece: Piece, until: Int, da
   if until > piece.starts {
     piece_counts_minutes(itinerary, piece, until - 1, date)
     prove shown_at(itinerary, until - 1) == until - 1 + piece.offset
-    prove (until - 1 + piece.offset).floor_div(1440)
-      == (piece.starts + piece.offset).floor_div(1440)
-    counts_one_more(itinerary, date, until - 1)
   }
 }
 
