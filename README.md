@@ -9,6 +9,13 @@ It's written in Stet, whose pages are experimental. It has only been tried in Ch
     stet prove
     stet release        # writes the site to site/dist
 
+## Open questions for the owner
+
+In both of these, one tick covers two payments. That's left as it is, since it never pays for something that may have been provided, and a test records each.
+
+- **Is a meal the same as two others that aren't the same as each other?** Fly Ottawa–Vancouver–Sydney on a July evening. Monday's dinner comes round again in Vancouver, 7 hours before Tuesday's in Sydney, which is 10 hours after Ottawa's. Monday's and Tuesday's are both due, yet ticking Monday's makes both count as provided. Either the tick should stop at Monday's, or Tuesday's shouldn't be due.
+- **Should two nights on one date be ticked separately?** Going east over the date line both are due, and they share one checkbox.
+
 ## Using it
 
 - **Write the draft** by changing its shaded blanks. Add, delete or switch off clauses about departure and return, hours away, rates by location, long stays and what's provided. Each says what difference it makes to the trips.
@@ -19,23 +26,34 @@ It's written in Stet, whose pages are experimental. It has only been tried in Ch
 
 ## The rules that it keeps
 
-These are proved for every draft and trip, in site/src/rules. A proof covers the calls that return, and doesn't rule out a panic.
+These are proved for every draft and trip. The claims are stated in terms of the legs and the clauses, by descriptions that are kept apart from the code that they check.
 
 | Rule | What's proved | What's only tested |
 |-|-|-|
-| No meal is paid twice. | Two paid breakfasts, lunches or dinners never share a date, and never begin closer in real time than paragraph 1.3 allows. A meal is only refused as a repeat if the same one was already found due. | Finding which mealtimes and nights a traveller meets, and when each begins. |
-| A provided meal is handled exactly as its clause says. | One that's due gets just what the governing clause says, to the cent. That's never below zero or above what it would have got. A meal counts as provided just when it's ticked, under either of its dates if it has two. | Which meals a clause's wording covers, and how competing clauses rank. |
-| Hours away are real elapsed time. | A trip's time is its return less its departure, as instants. Its days' times add up to that, and those are the figures that the hours clauses are given. | Turning a ticket's local time into an instant, and comparing a trip with a cutoff or a minimum. |
-| Daily amounts sum to the total. | Each day is the sum of its meals and nights, and the total is the sum of the days. | What the page draws, including days that are folded away. |
-| The change that's shown is the nearest. | It's the nearest of those that the search found. | That the search misses none. It's compared with assessing every minute, on generated drafts and trips. |
+| A trip has just the meals and nights that its legs give it. | Each time that a window comes round on the traveller's clock, it's judged, with the right date, opening, city and day of the stay. Nothing else is. Each overlaps the trip in real time, and a night needs a stay in the city whose rate it gets. | That each is listed once and in order, which decides which of two repeats is paid. It's compared with watching every minute, with any windows. |
+| No meal is paid twice. | Two paid breakfasts, lunches or dinners never share a date, and never begin closer in real time than paragraph 1.3 allows. A meal is only refused as a repeat if the same one was already found due. | |
+| Conditions mean what they say. | A meal or night is barred just when it fails a condition that's switched on, and the first such is cited. No cutoff touches the dates between departure and return. | |
+| The right clause sets each price. | A city beats its region, and a region beats the general rate. The latest long-stay day that's been reached wins, and then the narrowest wording. The narrowest provision wins. Ties go to the first. | Which region each city is in. |
+| A provided meal is handled exactly as its clause says. | One that's due gets just what the governing clause says, to the cent. That's never below zero or above what it would have got. A meal counts as provided just when it's ticked, or one that's the same under paragraph 1.3 is. | |
+| Hours away are real elapsed time. | A trip's time is its return less its departure, as instants. A day's is the number of real minutes for which the traveller's clock shows that date. They add up, and they're the figures that the hours clauses are given. | Turning a ticket's local time into an instant. |
+| Daily amounts sum to the total. | Each date has one day, which is the sum of its meals and nights, and the total is the sum of the days. Folding loses no day and repeats none. | The split into meals and lodging, which days are alike enough to fold, and a fold's subtotal. |
+| The change that's shown is the nearest. | It's the nearest of those that the search found. A move takes the first or the last leg whole, and changes nothing else. | That the search misses none, and reads each amount rightly. It's compared with assessing every minute, on generated drafts and trips. Those seldom hit a change that lasts only minutes, so the two known kinds have their own tests. |
+
+Where the proofs stop:
+
+- They take each city's offset from UTC on trust. It's tested against the tz database, and against a table written by hand.
+- They end at the results. The wording of reasons, the charts, the forms, saving, undo and all that the page draws are only tested.
+- They cover the calls that return, and don't rule out a panic.
+- That legs make a journey, that a figure is in range and that trips have distinct ids are checked at run time, as a value is made or a file is opened.
 
 ## What the brief left open
 
 - **The traveller's clock changes on arrival.** A date can be short, or last well over 24 hours. A flight home can reach a date that hasn't begun at home, and that date is listed too.
 - **A date that's lived twice has one set of meals,** even when the date line makes it 40 hours long. Two real nights in hotels are both paid, though they share a date.
 - **A mealtime that the clock jumps over is still judged,** unless it was over before the trip began.
-- **Cutoffs mean just what they say,** by the clocks at home. Leaving at 07:00 isn't leaving before 07:00. A return cutoff applies to every meal of that date, even one that was eaten across the date line.
+- **Cutoffs mean just what they say,** by the clocks at home. Leaving at 07:00 isn't leaving before 07:00. A return cutoff applies to every meal of that date, even one that was eaten across the date line. A cutoff also refuses what's dated before the day of departure, or after the day of return.
 - **A leg has its destination's rates,** and the way home has those of the last stay. Everything is in one currency.
+- **Each stop begins a new stay,** even in a city that was visited before. The local date of arrival is day 1, and the way home counts as part of the last stay.
 - **A price is worked out in order:** the location's rate, a long stay's share, and then what's provided. Half a cent is rounded up at each step. Of two clauses that rank alike, the first wins.
 - **Where the draft is silent, the page says so.** With no rate, nothing is paid. With no clause on provision, a provided meal is paid in full.
 - **The nearest change is sought within 24 hours.** The first or the last leg moves whole, and only as far as the rest of the trip allows. Legs in between don't move.
@@ -46,6 +64,8 @@ These are proved for every draft and trip, in site/src/rules. A proof covers the
 | In site/src | |
 |-|-|
 | rules/ | The rules and their claims. Start at `assess` in statement.stet |
+| rules/whereabouts, encounters and meaning | The descriptions that the claims use. They're never built, and must not call the code that they check |
+| rules/proofs/ | Lemmas |
 | views/ | The views, each with its styles and its page tests |
 | state.stet, workspace.stet | What's saved, and undo |
 | The other files | Plain functions that turn results into words and layouts |
