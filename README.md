@@ -11,7 +11,7 @@ It's written in Stet, whose pages are experimental. It has only been tried in Ch
 
 ## Open questions for the owner
 
-In both of these, one tick covers two payments. That's left as it is, since it never pays for something that may have been provided, and a test records each.
+In both of these, one tick covers two payments. That's left as it is, since it errs toward not paying for what may have been provided, and a test records each.
 
 - **Is a meal the same as two others that aren't the same as each other?** Fly Ottawa–Vancouver–Sydney on a July evening. Monday's dinner comes round again in Vancouver, 7 hours before Tuesday's in Sydney, which is 10 hours after Ottawa's. Monday's and Tuesday's are both due, yet ticking Monday's makes both count as provided. Either the tick should stop at Monday's, or Tuesday's shouldn't be due.
 - **Should two nights on one date be ticked separately?** Going east over the date line both are due, and they share one checkbox.

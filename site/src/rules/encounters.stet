@@ -1,5 +1,5 @@
 // Says which meals and nights a trip has, an instant at a time, as paragraphs 1.1 and 1.2 do. The
-// code that finds them is proved against this, so the two share no helper.
+// code that finds them is proved against this, so nothing here may call that code.
 import ./clauses { Item }
 import ./draft { Definitions, Window }
 import ./itinerary { Itinerary }

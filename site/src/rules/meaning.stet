@@ -1,5 +1,5 @@
 // Says what a draft's clauses mean, as the page explains them to the officer. The code that applies
-// them is proved against this, so the two share no helper.
+// them is proved against this, so nothing here may call that code.
 import ./clauses { Amount, Area, Clause, Item, Rates, Rule, Scope, Section }
 import ./draft { Definitions }
 import ./judging { Case }
