@@ -77,8 +77,7 @@ test "a meal that's provided under one of its two dates isn't paid under the oth
   }
 }
 
-// These two are open questions. For now, a tick counts for all that it may have meant.
-test "one tick covers two meals that are due, if a repeat is the same as both" {
+test "a tick stops at its own date's meal, though a repeat of that is the same as another" {
   nothing: Rule = :provision(Provision { scope: :meals, treatment: :not_paid })
   july = journey(:ottawa, [
     ("2027-07-05T18:00", :vancouver, "2027-07-05T20:20"),
@@ -87,9 +86,15 @@ test "one tick covers two meals that are due, if a repeat is the same as both" {
   ])
   monday = Mark { date: day("2027-07-05"), item: :dinner }
   expect daily(assessed([nothing], july))[..2] == [100, 111]
-  expect daily(assessed([nothing], july, provided: [monday]))[..2] == [0, 11]
+  expect daily(assessed([nothing], july, provided: [monday]))[..2] == [0, 111]
+
+  // Friday's dinner is in Auckland, a whole day before Saturday's on the flight to Honolulu.
+  friday = Mark { date: day("2027-02-05"), item: :dinner }
+  expect daily(assessed([], pacific))[4..6] == [2111, 1111]
+  expect daily(assessed([nothing], pacific, provided: [friday]))[4..6] == [2011, 1111]
 }
 
+// This is an open question. For now, a tick counts for all that it may have meant.
 test "one tick covers both nights that share a date" {
   nothing: Rule = :provision(Provision { scope: :lodging, treatment: :not_paid })
   friday = Mark { date: day("2027-02-05"), item: :night }
