@@ -147,6 +147,17 @@ pub fn assess(draft: Draft, trip: Trip) -> Statement {
     line.case.is_provided == is_ticked(draft, trip, listed, line.case.occasion)
   }
 
+  // One tick never costs the traveller two meals.
+  claim if trip.provided.size <= 1 {
+    every later, line in result.lines {
+      every other in result.lines[..later] {
+        if line.case.is_provided and other.case.is_provided and line.case.occasion.item != :night {
+          not (line.verdict is :due(_) and other.verdict is :due(_))
+        }
+      }
+    }
+  }
+
   // No cutoff costs the traveller anything on the dates between leaving home and getting back.
   claim every line in result.lines {
     if line.verdict is :barred(index) and draft.clauses.get(index)?.rule is some(:cutoff(_)) {

@@ -1,6 +1,8 @@
+import random
 import ./clauses { Clause, Cutoff, LongStay, MinimumAway, Provision, Rates, Rule }
-import ./itinerary { Itinerary }
-import ./journeys { day, journey }
+import ./drafts { any_definitions }
+import ./itinerary { End, Itinerary }
+import ./journeys { any_journey, day, journey }
 
 // Each item has a digit of its own, so a day's amount shows which were paid.
 const digits = Rates { area: :anywhere, breakfast: 1, lunch: 10, dinner: 100, night: 1000 }
@@ -92,6 +94,30 @@ test "a tick stops at its own date's meal, though a repeat of that is the same a
   friday = Mark { date: day("2027-02-05"), item: :dinner }
   expect daily(assessed([], pacific))[4..6] == [2111, 1111]
   expect daily(assessed([nothing], pacific, provided: [friday]))[4..6] == [2011, 1111]
+}
+
+test "any one tick takes away one payment, and it's that line's if it has one" (seed: u64) {
+  var rng = random.new(seed)
+  sample = Trip { id: 0, name: "", itinerary: any_journey(edit rng) }
+  rules: List<Rule> = [
+    :rates(digits),
+    :provision(Provision { scope: :everything, treatment: :not_paid }),
+    :cutoff(Cutoff { end: End.all[rng.below(2)], scope: :everything, time: rng.below(1440) }),
+  ]
+  definitions = any_definitions(edit rng, 1)
+  guidance = Draft { title: "", definitions, clauses: rules.map(rule => Clause { rule }) }
+  before = assess(guidance, sample).lines
+  for at, line in before {
+    if line.case.occasion.item == :night { continue }
+    after = assess(guidance, Trip { ..sample, provided: [mark_of(line.case.occasion)] }).lines
+    positions = List.filled_by(before.size, it => it)
+    docked = positions.filter(it => after[it].amount() != before[it].amount())
+    match line.verdict {
+      :due(_) => expect docked == [at]
+      :repeat(_) => expect docked.size == 1
+      :barred(_) => expect docked.size <= 1
+    }
+  }
 }
 
 // This is an open question. For now, a tick counts for all that it may have meant.
