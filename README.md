@@ -11,9 +11,6 @@ It's written in Stet, whose pages are experimental. It has only been tried in Ch
 
 ## Open questions for the owner
 
-In both of these, one tick covers two payments. That's left as it is, since it errs toward not paying for what may have been provided, and a test records each.
-
-- **Is a meal the same as two others that aren't the same as each other?** Fly Ottawa–Vancouver–Sydney on a July evening. Monday's dinner comes round again in Vancouver, 7 hours before Tuesday's in Sydney, which is 10 hours after Ottawa's. Monday's and Tuesday's are both due, yet ticking Monday's makes both count as provided. Either the tick should stop at Monday's, or Tuesday's shouldn't be due.
 - **Should two nights on one date be ticked separately?** Going east over the date line both are due, and they share one checkbox.
 
 ## Using it
@@ -34,7 +31,7 @@ These are proved for every draft and trip. The claims are stated in terms of the
 | No meal is paid twice. | Two paid breakfasts, lunches or dinners never share a date, and never begin closer in real time than paragraph 1.3 allows. A meal is only refused as a repeat if the same one was already found due. | |
 | Conditions mean what they say. | A meal or night is barred just when it fails a condition that's switched on, and the first such is cited. No cutoff touches the dates between departure and return. | |
 | The right clause sets each price. | A city beats its region, and a region beats the general rate. The latest long-stay day that's been reached wins, and then the narrowest wording. The narrowest provision wins. Ties go to the first. | Which region each city is in. |
-| A provided meal is handled exactly as its clause says. | One that's due gets just what the governing clause says, to the cent. That's never below zero or above what it would have got. A meal counts as provided just when it's ticked, or one that's the same under paragraph 1.3 is. | |
+| A provided meal is handled exactly as its clause says. | One that's due gets just what the governing clause says, to the cent. That's never below zero or above what it would have got. A meal counts as provided just when it's ticked, or a tick on one that isn't due passes to it, as the same meal under paragraph 1.3. One tick never costs two meals. | |
 | Hours away are real elapsed time. | A trip's time is its return less its departure, as instants. A day's is the number of real minutes for which the traveller's clock shows that date. They add up, and they're the figures that the hours clauses are given. | Turning a ticket's local time into an instant. |
 | Daily amounts sum to the total. | Each date has one day, which is the sum of its meals and nights, and the total is the sum of the days. Folding loses no day and repeats none. | The split into meals and lodging, which days are alike enough to fold, and a fold's subtotal. |
 | The change that's shown is the nearest. | It's the nearest of those that the search found. A move takes the first or the last leg whole, and changes nothing else. | That the search misses none, and reads each amount rightly. It's compared with assessing every minute, on generated drafts and trips. Those seldom hit a change that lasts only minutes, so the two known kinds have their own tests. |

@@ -131,9 +131,12 @@ test "a return cutoff is seen though it's met for only minutes before the clocks
 }
 
 // Landing in Vancouver at 11:00 sharp, the traveller is still at Ottawa's lunch. A minute to either
-// side, lunch comes round again, and that's close enough to Sydney's to pass its tick on.
+// side, lunch comes round again. It's refused, and is close enough to Sydney's to pass its tick on.
 test "a change that lasts one minute is seen, where a meal briefly stops coming round again" {
-  guidance = draft_of([:provision(Provision { scope: :meals, treatment: :not_paid })])
+  guidance = draft_of([
+    :cutoff(Cutoff { end: :departure, scope: :lunch, time: hours(5) }),
+    :provision(Provision { scope: :meals, treatment: :not_paid }),
+  ])
   itinerary = journey(:ottawa, [
     ("2027-07-05T08:10", :vancouver, "2027-07-05T10:20"),
     ("2027-07-05T16:00", :sydney, "2027-07-07T00:30"),

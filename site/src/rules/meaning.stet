@@ -6,6 +6,7 @@ import ./judging { Case }
 import ./occasions { Occasion }
 import ./places { Place }
 import ./pricing { Facts }
+import ./trip { Mark }
 
 pub spec fn is_about(scope: Scope, item: Item) -> Bool {
   match item {
@@ -54,6 +55,38 @@ pub spec fn count_as_one(definitions: Definitions, a: Occasion, b: Occasion) -> 
   limit = definitions.same_meal_hours * 60
   a.item == b.item
     and ((a.item != :night and a.date == b.date) or -limit < a.opens - b.opens < limit)
+}
+
+pub spec fn is_on(mark: Mark, occasion: Occasion) -> Bool {
+  mark.date == occasion.date and mark.item == occasion.item
+}
+
+// Whether a tick that's on nothing that's due passes to the occasion at `index`, as the first
+// that's due and is the same as one that it's on. `is_due` has an entry for each that's `listed`.
+pub spec fn passes_to(
+  definitions: Definitions,
+  listed: [Occasion],
+  is_due: [Bool],
+  mark: Mark,
+  index: Int,
+) -> Bool {
+  (every at, occasion in listed { not (is_on(mark, occasion) and is_due[at]) })
+    and is_due[index]
+    and stands_for(definitions, listed, mark, listed[index])
+    and every at in 0..index {
+      not (is_due[at] and stands_for(definitions, listed, mark, listed[at]))
+    }
+}
+
+spec fn stands_for(
+  definitions: Definitions,
+  listed: [Occasion],
+  mark: Mark,
+  occasion: Occasion,
+) -> Bool {
+  any other in listed {
+    is_on(mark, other) and count_as_one(definitions, other, occasion)
+  }
 }
 
 spec fn contains(area: Area, place: Place) -> Bool {

@@ -8,9 +8,10 @@ import ./encounters {
 }
 import ./itinerary { Itinerary }
 import ./judging { Absence, Case, Line, is_rightly_judged, judge_all }
-import ./meaning { count_as_one }
-import ./occasions { Occasion, are_the_same, occasions_in }
-import ./trip { Mark, Trip }
+import ./meaning { is_on, passes_to }
+import ./occasions { Occasion, occasions_in }
+import ./ticks { mark_of, pass_on_ticks, which_are_due }
+import ./trip { Trip }
 import ./whereabouts { minutes_showing, shown_at }
 
 part proofs/statement
@@ -39,8 +40,6 @@ pub fn Statement.lodging(self) -> Dollars {
 }
 
 pub fn Statement.meals(self) -> Dollars { @total - @lodging() }
-
-pub fn mark_of(occasion: Occasion) -> Mark { Mark { date: occasion.date, item: occasion.item } }
 
 // Makes a day for each date from the first to the last, with its minutes and no money yet.
 fn days_of(pieces: [Piece], other_dates: [Int]) -> List<Day> {
@@ -74,22 +73,12 @@ spec fn cents_on(date: Int, lines: [Line]) -> Int {
   lines.sum(line => if line.case.occasion.date == date { line.amount().units } else { 0 })
 }
 
-// A meal that comes under two dates was provided if it's marked under either.
-spec fn is_ticked(draft: Draft, trip: Trip, listed: [Occasion], occasion: Occasion) -> Bool {
-  opaque
-  any other in listed {
-    trip.provided.has(Mark { date: other.date, item: other.item })
-      and count_as_one(draft.definitions, other, occasion)
-  }
-}
-
-fn cases_of(draft: Draft, trip: Trip, occasions: [Occasion], days: [Day]) -> List<Case> {
+fn cases_of(trip: Trip, occasions: [Occasion], days: [Day]) -> List<Case> {
   claim result.map(case => case.occasion) == occasions
   claim every case in result {
-    case.is_provided == is_ticked(draft, trip, occasions, case.occasion)
+    case.is_provided == any mark in trip.provided { is_on(mark, case.occasion) }
   }
 
-  marked = occasions.filter(occasion => trip.provided.has(mark_of(occasion)))
   absence = Absence {
     departure_reading: trip.itinerary.departure_reading(),
     return_reading: trip.itinerary.return_reading(),
@@ -100,7 +89,7 @@ fn cases_of(draft: Draft, trip: Trip, occasions: [Occasion], days: [Day]) -> Lis
   occasions.map(occasion => Case {
     occasion,
     absence: Absence { ..absence, day_minutes: days[occasion.date - days[0].date].minutes },
-    is_provided: marked.any(other => are_the_same(draft.definitions, other, occasion)),
+    is_provided: trip.provided.has(mark_of(occasion)),
   })
 }
 
@@ -143,8 +132,11 @@ pub fn assess(draft: Draft, trip: Trip) -> Statement {
 
   // Each occasion is judged as the draft says, and counts as provided just when it was.
   claim every index, line in result.lines { is_rightly_judged(draft, result.lines[..index], line) }
-  claim every line in result.lines {
-    line.case.is_provided == is_ticked(draft, trip, listed, line.case.occasion)
+  claim every index, line in result.lines {
+    line.case.is_provided == any mark in trip.provided {
+      is_on(mark, line.case.occasion)
+        or passes_to(draft.definitions, listed, which_are_due(result.lines), mark, index)
+    }
   }
 
   // One tick never costs the traveller two meals.
@@ -214,7 +206,8 @@ pub fn assess(draft: Draft, trip: Trip) -> Statement {
 
   return_date = date_of(trip.itinerary.return_reading())
   var days = days_of(pieces, occasions.map(occasion => occasion.date) + [return_date])
-  lines = judge_all(draft, cases_of(draft, trip, occasions, days))
+  judged = judge_all(draft, cases_of(trip, occasions, days))
+  lines = pass_on_ticks(draft, trip.provided, judged)
   prove lines.map(line => line.case.occasion) == occasions
   add_amounts(edit days, lines)
   minutes_away = trip.itinerary.returns() - trip.itinerary.departs()

@@ -3,6 +3,7 @@ import ./clauses { Clause, Cutoff, LongStay, MinimumAway, Provision, Rates, Rule
 import ./drafts { any_definitions }
 import ./itinerary { End, Itinerary }
 import ./journeys { any_journey, day, journey }
+import ./trip { Mark }
 
 // Each item has a digit of its own, so a day's amount shows which were paid.
 const digits = Rates { area: :anywhere, breakfast: 1, lunch: 10, dinner: 100, night: 1000 }

@@ -1,0 +1,57 @@
+// A tick is for one payment. Where it's on a meal or night that isn't due, it passes to the first
+// that's the same and is due, so that what was provided under one date isn't paid under another.
+import ./draft { Definitions, Draft }
+import ./judging { Case, Line, is_rightly_judged }
+import ./meaning { is_on, passes_to }
+import ./occasions { Occasion, are_the_same }
+import ./pricing { price_of }
+import ./trip { Mark }
+
+pub fn mark_of(occasion: Occasion) -> Mark { Mark { date: occasion.date, item: occasion.item } }
+
+pub spec fn occasions_of(lines: [Line]) -> [Occasion] { lines.map(line => line.case.occasion) }
+
+pub spec fn which_are_due(lines: [Line]) -> [Bool] { lines.map(line => line.verdict is :due(_)) }
+
+// The position of the line that a tick passes to, if it does.
+fn heir_of(definitions: Definitions, lines: [Line], mark: Mark) -> Size? {
+  claim if result is some(heir) { heir < lines.size }
+  claim every index in 0..lines.size {
+    (result == index)
+      == passes_to(definitions, occasions_of(lines), which_are_due(lines), mark, index)
+  }
+
+  ticked = lines.filter(line => mark_of(line.case.occasion) == mark)
+  if ticked.is_empty() or ticked.any(line => line.is_due()) { return none }
+  lines.find_where(line => {
+    line.is_due()
+      and ticked.any(it => are_the_same(definitions, it.case.occasion, line.case.occasion))
+  })
+}
+
+fn as_provided(draft: Draft, line: Line) -> Line {
+  case = Case { ..line.case, is_provided: true }
+  Line {
+    case,
+    verdict: if line.is_due() { :due(price_of(draft.clauses, case.facts())) } else { line.verdict },
+  }
+}
+
+pub fn pass_on_ticks(draft: Draft, marks: [Mark], lines: [Line]) -> List<Line> {
+  proved require every index, line in lines { is_rightly_judged(draft, lines[..index], line) }
+  claim occasions_of(result) == occasions_of(lines)
+    and which_are_due(result) == which_are_due(lines)
+  claim every index, line in result { is_rightly_judged(draft, result[..index], line) }
+  claim every index, line in result { line.case.absence == lines[index].case.absence }
+  claim every index, line in result {
+    line.case.is_provided
+      == (lines[index].case.is_provided or any mark in marks {
+        passes_to(draft.definitions, occasions_of(lines), which_are_due(lines), mark, index)
+      })
+  }
+
+  heirs = marks.filter_map(mark => heir_of(draft.definitions, lines, mark))
+  List.filled_by(lines.size, index => {
+    if heirs.has(index) { as_provided(draft, lines[index]) } else { lines[index] }
+  })
+}
