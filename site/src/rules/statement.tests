@@ -109,7 +109,6 @@ test "any one tick takes away one payment, and it's that line's if it has one" (
   guidance = Draft { title: "", definitions, clauses: rules.map(rule => Clause { rule }) }
   before = assess(guidance, sample).lines
   for at, line in before {
-    if line.case.occasion.item == :night { continue }
     after = assess(guidance, Trip { ..sample, provided: [mark_of(line.case.occasion)] }).lines
     positions = List.filled_by(before.size, it => it)
     docked = positions.filter(it => after[it].amount() != before[it].amount())
