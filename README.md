@@ -9,10 +9,6 @@ It's written in Stet, whose pages are experimental. It has only been tried in Ch
     stet prove
     stet release        # writes the site to site/dist
 
-## Open questions for the owner
-
-- **Should two nights on one date be ticked separately?** Going east over the date line both are due, and they share one checkbox.
-
 ## Using it
 
 - **Write the draft** by changing its shaded blanks. Add, delete or switch off clauses about departure and return, hours away, rates by location, long stays and what's provided. Each says what difference it makes to the trips.
@@ -31,7 +27,7 @@ These are proved for every draft and trip. The claims are stated in terms of the
 | No meal is paid twice. | Two paid breakfasts, lunches or dinners never share a date, and never begin closer in real time than paragraph 1.3 allows. A meal is only refused as a repeat if the same one was already found due. | |
 | Conditions mean what they say. | A meal or night is barred just when it fails a condition that's switched on, and the first such is cited. No cutoff touches the dates between departure and return. | |
 | The right clause sets each price. | A city beats its region, and a region beats the general rate. The latest long-stay day that's been reached wins, and then the narrowest wording. The narrowest provision wins. Ties go to the first. | Which region each city is in. |
-| A provided meal is handled exactly as its clause says. | One that's due gets just what the governing clause says, to the cent. That's never below zero or above what it would have got. A meal counts as provided just when it's ticked, or a tick on one that isn't due passes to it, as the same meal under paragraph 1.3. One tick never costs two meals. | |
+| A provided meal is handled exactly as its clause says. | One that's due gets just what the governing clause says, to the cent. That's never below zero or above what it would have got. A meal counts as provided just when it's ticked, or a tick on one that isn't due passes to it, as the same meal under paragraph 1.3. One tick never costs two meals, or nights in two cities if it names one. | |
 | Hours away are real elapsed time. | A trip's time is its return less its departure, as instants. A day's is the number of real minutes for which the traveller's clock shows that date. They add up, and they're the figures that the hours clauses are given. | Turning a ticket's local time into an instant. |
 | Daily amounts sum to the total. | Each date has one day, which is the sum of its meals and nights, and the total is the sum of the days. Folding loses no day and repeats none. | The split into meals and lodging, which days are alike enough to fold, and a fold's subtotal. |
 | The change that's shown is the nearest. | It's the nearest of those that the search found. A move takes the first or the last leg whole, and changes nothing else. | That the search misses none, and reads each amount rightly. It's compared with assessing every minute, on generated drafts and trips. Those seldom hit a change that lasts only minutes, so the two known kinds have their own tests. |
@@ -46,7 +42,7 @@ Where the proofs stop:
 ## What the brief left open
 
 - **The traveller's clock changes on arrival.** A date can be short, or last well over 24 hours. A flight home can reach a date that hasn't begun at home, and that date is listed too.
-- **A date that's lived twice has one set of meals,** even when the date line makes it 40 hours long. Two real nights in hotels are both paid, though they share a date.
+- **A date that's lived twice has one set of meals,** even when the date line makes it 40 hours long. Two real nights in hotels are both paid, though they share a date, and each has its own checkbox.
 - **A mealtime that the clock jumps over is still judged,** unless it was over before the trip began.
 - **Cutoffs mean just what they say,** by the clocks at home. Leaving at 07:00 isn't leaving before 07:00. A return cutoff applies to every meal of that date, even one that was eaten across the date line. A cutoff also refuses what's dated before the day of departure, or after the day of return.
 - **A leg has its destination's rates,** and the way home has those of the last stay. Everything is in one currency.

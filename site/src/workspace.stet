@@ -32,7 +32,7 @@ pub fn Workspace.unused_id(self) -> Int {
 pub fn Workspace.put_trip(edit self, id: Int, name: Str, journey: Itinerary) {
   if edit @trips.first_where(trip => trip.id == id) is some(trip) {
     trip.name = name
-    trip.itinerary = journey
+    trip.reroute(journey)
   } else {
     @trips.push(Trip { id, name, itinerary: journey })
   }

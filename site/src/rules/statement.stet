@@ -11,7 +11,7 @@ import ./judging { Absence, Case, Line, is_rightly_judged, judge_all }
 import ./meaning { is_on, passes_to }
 import ./occasions { Occasion, occasions_in }
 import ./ticks { mark_of, pass_on_ticks, which_are_due }
-import ./trip { Trip }
+import ./trip { Mark, Trip }
 import ./whereabouts { minutes_showing, shown_at }
 
 part proofs/statement
@@ -29,6 +29,12 @@ pub data Statement {
 
 pub fn Statement.lines_on(self, date: Int) -> List<Line> {
   @lines.filter(line => line.case.occasion.date == date)
+}
+
+// What can be ticked as provided, which is one meal, or a night in each city.
+pub fn Statement.marks_on(self, date: Int, item: Item) -> List<Mark> {
+  marks = @lines_on(date).map(line => mark_of(line.case.occasion))
+  Set.of(marks.filter(mark => mark.item == item)).keys()
 }
 
 pub fn Statement.amount_on(self, date: Int) -> Dollars {
@@ -89,7 +95,7 @@ fn cases_of(trip: Trip, occasions: [Occasion], days: [Day]) -> List<Case> {
   occasions.map(occasion => Case {
     occasion,
     absence: Absence { ..absence, day_minutes: days[occasion.date - days[0].date].minutes },
-    is_provided: trip.provided.has(mark_of(occasion)),
+    is_provided: trip.is_ticked(mark_of(occasion)),
   })
 }
 
@@ -139,12 +145,16 @@ pub fn assess(draft: Draft, trip: Trip) -> Statement {
     }
   }
 
-  // One tick never costs the traveller two meals.
-  claim if trip.provided.size <= 1 {
+  // One tick never costs the traveller two meals, or nights in two cities if it names one.
+  claim if trip.provided is [mark] {
     every later, line in result.lines {
       every other in result.lines[..later] {
-        if line.case.is_provided and other.case.is_provided and line.case.occasion.item != :night {
-          not (line.verdict is :due(_) and other.verdict is :due(_))
+        (a, b) = (line.case, other.case)
+        if a.is_provided
+            and b.is_provided
+            and line.verdict is :due(_)
+            and other.verdict is :due(_) {
+          a.occasion.item == :night and (mark.place is none or a.occasion.place == b.occasion.place)
         }
       }
     }

@@ -3,7 +3,6 @@ import ./clauses { Clause, Cutoff, LongStay, MinimumAway, Provision, Rates, Rule
 import ./drafts { any_definitions }
 import ./itinerary { End, Itinerary }
 import ./journeys { any_journey, day, journey }
-import ./trip { Mark }
 
 // Each item has a digit of its own, so a day's amount shows which were paid.
 const digits = Rates { area: :anywhere, breakfast: 1, lunch: 10, dinner: 100, night: 1000 }
@@ -120,11 +119,12 @@ test "any one tick takes away one payment, and it's that line's if it has one" (
   }
 }
 
-// This is an open question. For now, a tick counts for all that it may have meant.
-test "one tick covers both nights that share a date" {
+test "a night's tick is for the city that it names, or for both of a date's if it names none" {
   nothing: Rule = :provision(Provision { scope: :lodging, treatment: :not_paid })
   friday = Mark { date: day("2027-02-05"), item: :night }
   expect assessed([nothing], pacific, provided: [friday]).amount_on(friday.date) == 111
+  in_auckland = Mark { ..friday, place: :auckland }
+  expect assessed([nothing], pacific, provided: [in_auckland]).amount_on(friday.date) == 1111
 }
 
 test "a meal that's barred under its first date can be paid under its second" {

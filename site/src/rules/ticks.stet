@@ -7,7 +7,10 @@ import ./occasions { Occasion, are_the_same }
 import ./pricing { price_of }
 import ./trip { Mark }
 
-pub fn mark_of(occasion: Occasion) -> Mark { Mark { date: occasion.date, item: occasion.item } }
+pub fn mark_of(occasion: Occasion) -> Mark {
+  place = if occasion.item == :night { some(occasion.place) } else { none }
+  Mark { date: occasion.date, item: occasion.item, place }
+}
 
 pub spec fn occasions_of(lines: [Line]) -> [Occasion] { lines.map(line => line.case.occasion) }
 
@@ -21,7 +24,7 @@ fn heir_of(definitions: Definitions, lines: [Line], mark: Mark) -> Size? {
       == passes_to(definitions, occasions_of(lines), which_are_due(lines), mark, index)
   }
 
-  ticked = lines.filter(line => mark_of(line.case.occasion) == mark)
+  ticked = lines.filter(line => mark.includes(mark_of(line.case.occasion)))
   if ticked.is_empty() or ticked.any(line => line.is_due()) { return none }
   lines.find_where(line => {
     line.is_due()

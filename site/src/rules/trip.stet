@@ -2,18 +2,35 @@
 import json { Json }
 import ./clauses { Item }
 import ./itinerary { Itinerary }
+import ./places { Place }
 
-pub data Mark { date: Int, item: Item }
+// A night's mark has a place, since two nights can share a date. One that has none is for whichever
+// nights its date has.
+pub data Mark { date: Int, item: Item, place: Place? = none }
+
+pub fn Mark.includes(self, other: Mark) -> Bool {
+  @date == other.date and @item == other.item and (@place is none or @place == other.place)
+}
 
 pub data Trip { key id: Int, name: Text, itinerary: Itinerary, provided: List<Mark> = [] }
 pub Trip is Json
 
+pub fn Trip.is_ticked(self, mark: Mark) -> Bool { @provided.any(it => it.includes(mark)) }
+
 pub fn Trip.set_provided(edit self, mark: Mark, is_provided: Bool) {
-  claim @provided.has(mark) == is_provided
+  claim @is_ticked(mark) == is_provided
   claim every other: Mark {
-    other == mark or @provided.has(other) == (old @provided).has(other)
+    other.includes(mark) or @provided.has(other) == (old @provided).has(other)
   }
 
-  @provided.retain(other => other != mark)
+  @provided.retain(other => not other.includes(mark))
   if is_provided { @provided.push(mark) }
+}
+
+// A night that was provided stays so if its stop is changed to another city.
+pub fn Trip.reroute(edit self, itinerary: Itinerary) {
+  @itinerary = itinerary
+  for edit mark in @provided {
+    if not itinerary.legs.any(leg => leg.to == mark.place) { mark.place = none }
+  }
 }

@@ -46,6 +46,8 @@ h4 { font-size: 1.1rem; white-space: nowrap }
   font-weight: 400;
 }
 
+.provided + .provided { margin-top: 0 }
+
 footer {
   display: flex;
   align-items: center;

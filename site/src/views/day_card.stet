@@ -32,8 +32,9 @@ pub view DayCard(
       for item in Item.all {
         <ItemCell
           trip={trip}
-          mark={Mark { date: day.date, item }}
+          item={item}
           rulings={rulings_on(state.guidance, trip.itinerary, assessed, day.date, item)}
+          marks={assessed.marks_on(day.date, item)}
         />
       }
     </div>
@@ -58,25 +59,31 @@ pub view DayCard(
   </section>
 }
 
-view ItemCell(trip: Trip, mark: Mark, rulings: [Ruling]) {
+view ItemCell(trip: Trip, item: Item, rulings: [Ruling], marks: [Mark]) {
+  <div class="item">
+    for index, ruling in rulings key index { <RulingView item={item} ruling={ruling}/> }
+    for index, mark in marks key index {
+      <ProvidedBox trip={trip} mark={mark} names_place={marks.size > 1}/>
+    }
+  </div>
+}
+
+view ProvidedBox(trip: Trip, mark: Mark, names_place: Bool) {
+  live in_place = if names_place and mark.place is some(place) { " in {place.label}" } else { "" }
+
   fn set_provided(is_provided: Bool) {
     state.change(it => it.change_trip(trip.id, saved => saved.set_provided(mark, is_provided)))
   }
 
-  <div class="item">
-    for index, ruling in rulings key index { <RulingView item={mark.item} ruling={ruling}/> }
-    if rulings.any(ruling => ruling.outcome != :not_met) {
-      <label class="provided">
-        <input
-          type="checkbox"
-          aria-label="{mark.item.label} provided on {short_date(mark.date)}"
-          checked={trip.provided.has(mark)}
-          on.change={set_provided(checked)}
-        />
-        "Provided"
-      </label>
-    }
-  </div>
+  <label class="provided">
+    <input
+      type="checkbox"
+      aria-label="{mark.item.label} provided{@in_place} on {short_date(mark.date)}"
+      checked={trip.is_ticked(mark)}
+      on.change={set_provided(checked)}
+    />
+    "Provided{@in_place}"
+  </label>
 }
 
 view RulingView(item: Item, ruling: Ruling) {

@@ -1,7 +1,7 @@
 import json
 import test_tabs { BrowserTab, css, open_tab }
-import ../rules/journeys { journey }
-import ../rules/trip { Trip }
+import ../rules/journeys { day, journey }
+import ../rules/trip { Mark, Trip }
 import ../workspace { Workspace, sample_workspace }
 
 with test_tabs
@@ -40,4 +40,22 @@ test "two nights that share a date are ticked separately" {
   expect friday_nights(tab) == ["$0.00", "$260.00"]
   expect tab.is_checked("Night provided in Auckland on Fri 5 Feb")
   expect not tab.is_checked("Night provided in Honolulu on Fri 5 Feb")
+}
+
+test "a night's tick that was saved without a city still counts, and can be taken off" {
+  tab = open_with(Trip { ..pacific, provided: [Mark { date: day("2027-02-05"), item: :night }] })
+  expect friday_nights(tab) == ["$0.00", "$0.00"]
+  expect tab.is_checked("Night provided in Honolulu on Fri 5 Feb")
+  tab.click("Night provided in Auckland on Fri 5 Feb")
+  expect friday_nights(tab) == ["$260.00", "$260.00"]
+}
+
+test "a night stays provided when its stop is changed to another city" {
+  tab = open_tab("/")
+  tab.click("Night provided on Mon 8 Feb")
+  tab.click("Edit trip")
+  tab.type("Leg 1 destination", "Victoria")
+  tab.click("Save trip")
+  expect tab.is_checked("Night provided on Mon 8 Feb")
+  expect tab.texts(css(".totals dd"))[2] == "$190.00"
 }
