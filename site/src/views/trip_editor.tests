@@ -99,3 +99,14 @@ test "a duplicate is a trip of its own, and the last trip can be deleted and bro
   tab.click("Undo")
   expect tab.texts(css(".trip h2")) == ["Five weeks in Iqaluit"]
 }
+
+test "a year that's mistyped as far in the future is explained, and can be put right" {
+  tab = open_tab("/")
+  tab.click("Edit trip")
+  tab.type("Leg 1 departure date", "2207-02-08")
+  tab.click("Save trip")
+  expect problems(tab) == ["Leg 1’s departure has to be in the years 2020 to 2059."]
+  tab.type("Leg 1 departure date", "2027-02-07")
+  tab.click("Save trip")
+  expect tab.texts(css(".day h4"))[0] == "Sun 7 Feb"
+}
