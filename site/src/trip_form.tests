@@ -39,3 +39,25 @@ test "a time in the hour that's repeated is opened as the one that was saved" {
     expect form_of(Trip { ..sample_trips[2], itinerary: form.itinerary() }) == form
   }
 }
+
+type Year = Int where 1 <= it <= 9999
+
+// The editor asks all of these at each keystroke.
+test "any date that can be typed is either a trip or a problem, and never a panic" (
+  year: Year,
+  place: Place,
+  is_arrival: Bool,
+) {
+  var form = form_of(sample_trips[0])
+  edit when = if is_arrival { form.legs[1].arrives } else { form.legs[0].leaves }
+  when.date = time.Date.of(year, 2, 9)
+  expect not when.is_ambiguous(place)
+  is_known = first_year <= year <= last_year
+  expect is_known or form.minutes_of(Int(is_arrival)) is none
+  _ = form.itinerary() catch problem {
+    expect problem.text.ends_with("has to be in the years 2020 to 2059.") == not is_known
+    return
+  }
+
+  expect is_known
+}
