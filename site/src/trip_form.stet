@@ -55,7 +55,14 @@ fn when_at(place: Place, instant: Int) -> When {
   }
 }
 
-fn When.reading(self) -> Int? { reading_at((try @date).day_number(), try typed_time(@time)) }
+// The clocks can't be looked up for a date that's further off. The instant decides at the edges.
+fn is_near_known_years(date: time.Date) -> Bool { first_year - 1 <= date.year <= last_year + 1 }
+
+fn When.reading(self) -> Int? {
+  date = try @date
+  if not is_near_known_years(date) { return none }
+  reading_at(date.day_number(), try typed_time(@time))
+}
 
 pub fn When.is_ambiguous(self, place: Place) -> Bool {
   @reading() is some(reading) and place.instants_at(reading).size > 1
@@ -65,7 +72,7 @@ pub fn When.is_ambiguous(self, place: Place) -> Bool {
 fn When.instant(self, place: Place, subject: Str) -> Instant {
   date = @date else fail Problem { text: "{subject} needs a date." }
   out_of_range = Problem { text: "{subject} has to be in the years {first_year} to {last_year}." }
-  if date.year < first_year - 1 or date.year > last_year + 1 { fail out_of_range }
+  if not is_near_known_years(date) { fail out_of_range }
   reading = @reading()
     else fail Problem { text: "{subject} needs a time on the 24-hour clock, such as 18:30." }
   instants = place.instants_at(reading)
