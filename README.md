@@ -16,6 +16,7 @@ It's written in Stet, whose pages are experimental. It has only been tried in Ch
 - **Drag across a chart,** or press *Try it* on a day, to see another time. The trip isn't changed unless you keep it.
 - **Compare all** lists the trips by their closest call, and measures the draft against a baseline that you set.
 - Undo is at the top, with a menu to print the work or save it as a file.
+- Tabs share one workspace. A tab that missed another's changes catches up and asks you to try again. If a trip changes while you're editing it, yours is saved as a new trip.
 
 ## The rules that it keeps
 

@@ -96,3 +96,12 @@ test "changes that can't be saved still build on each other" {
   page.click("Apply 2.4")
   expect page.texts(css(".tile-total"))[0] == "$762.00"
 }
+
+test "work can go on from the samples when what was saved can't be read" {
+  page = open_tab("/")
+  page.store(:local, key, "\{")
+  page.reload()
+  page.click("Apply 2.1")
+  page.reload()
+  expect page.texts(css(".tile-total"))[0] == "$705.00"
+}

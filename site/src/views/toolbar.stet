@@ -18,7 +18,7 @@ action open_copy(file: File) {
 
   text = await Files.read_text(file)
   if text is some(contents) and json.try_decode<Workspace>(contents) is some(opened) {
-    state.change(it => it = copy opened)
+    if not state.change(it => it = copy opened) { return }
     toasts.show("Opened {Files.name(file)}. Undo brings back what was here.", kind: :success)
   } else {
     toasts.show(

@@ -2,6 +2,7 @@
 import icons { Icon }
 import locale
 import widgets/dialog
+import widgets/toasts
 import ./fields { PlaceOptions }
 import ../rules/places { Place }
 import ../rules/trip { Trip }
@@ -38,8 +39,15 @@ view EditorDialog(start: TripForm) {
       Text(@form.name.trim())
     }
 
-    id = start.id else state.saved.unused_id()
-    state.change(it => it.put_trip(id, name, journey))
+    // Only the trip as it was opened may be replaced. Another tab may have changed it since.
+    state.catch_up()
+    original = state.trips.first_where(trip => form_of(trip) == start)?.id
+    id = original else state.saved.unused_id()
+    if not state.change(it => it.put_trip(id, name, journey)) { return }
+    if original != start.id {
+      toasts.show("Another tab had changed that trip, so yours is saved as a new one.")
+    }
+
     state.open(id)
     @opened = none
   }

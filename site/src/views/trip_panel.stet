@@ -76,13 +76,13 @@ pub view TripPanel(booked: Trip) {
 view TripButtons(trip: Trip) {
   fn duplicate() {
     twin = Trip { ..trip, id: state.saved.unused_id(), name: "{trip.name} (copy)" }
-    state.change(it => it.trips.push(twin))
-    state.open(twin.id)
+    if state.change(it => it.trips.push(twin)) { state.open(twin.id) }
   }
 
   fn delete() {
-    toasts.show("Deleted “{trip.name}”. Undo brings it back.")
-    state.change(it => it.trips.retain(other => other.id != trip.id))
+    if state.change(it => it.trips.retain(other => other.id != trip.id)) {
+      toasts.show("Deleted “{trip.name}”. Undo brings it back.")
+    }
   }
 
   <button class="small" on.click={edit_trip(trip)}><Icon name={icons.pencil}/>"Edit trip"</button>
