@@ -1,4 +1,5 @@
 import ./rules/cliffs { sweep_both_ends }
+import ./rules/journeys { journey }
 import ./rules/trip { Trip }
 import ./samples { sample_draft, sample_trips }
 
@@ -18,4 +19,13 @@ test "times that would miss the next leg are a gap, and a larger total is drawn 
   expect stairs.gaps() == [(stairs.from + hours(10, minutes: 21), stairs.to)]
   expect stairs.treads.map(tread => tread.total) == [243, 53, 28, 0]
   expect stairs.height(243) == 80.0 and stairs.height(0) == 22.0
+}
+
+test "all of the 25 hours can be tried on the day that the clocks go back" {
+  itinerary = journey(:ottawa, [
+    ("2027-11-03T08:00", :toronto, "2027-11-03T09:00"),
+    ("2027-11-07T22:50", :ottawa, "2027-11-07T23:50"),
+  ])
+  stairs = stairs_for(Trip { id: 0, name: "", itinerary }, :homecoming)
+  expect stairs.to - stairs.from == hours(25) and stairs.gaps().is_empty()
 }
