@@ -1,5 +1,7 @@
 import ./rules/cliffs { sweep_both_ends }
-import ./rules/journeys { journey }
+import ./rules/itinerary { Leg, Shift }
+import ./rules/journeys { journey, reading }
+import ./rules/places { Place }
 import ./rules/trip { Trip }
 import ./samples { sample_draft, sample_trips }
 
@@ -28,4 +30,25 @@ test "all of the 25 hours can be tried on the day that the clocks go back" {
   ])
   stairs = stairs_for(Trip { id: 0, name: "", itinerary }, :homecoming)
   expect stairs.to - stairs.from == hours(25) and stairs.gaps().is_empty()
+}
+
+test "a chart's gaps are just the times at which the trip can't be made" (end: End) {
+  date = each("2027-03-14", "2027-07-05", "2027-11-07")
+  now = Place.ottawa.instants_at(reading("{date}T{each("00:00", "12:00", "23:59")}"))[0]
+  stay = each(0, hours(3), hours(72))
+  departs = if end == :departure { now } else { now - stay - hours(2) }
+  back = departs + hours(1) + stay
+  itinerary = Itinerary {
+    home: :ottawa,
+    legs: [
+      Leg { to: :toronto, departs, arrives: departs + hours(1) },
+      Leg { to: :ottawa, departs: back, arrives: back + hours(1) },
+    ],
+  }
+
+  stairs = stairs_for(Trip { id: 0, name: "", itinerary }, end)
+  for instant in stairs.from..stairs.to {
+    is_in_gap = stairs.gaps().any(((from, to)) => from <= instant < to)
+    expect is_in_gap == (itinerary.shifted(Shift {}.plus(end, instant - now)) is none)
+  }
 }
