@@ -8,8 +8,15 @@ import ./rules/itinerary { End, Itinerary }
 pub data Tread { from: Int, to: Int, total: Dollars }
 
 // It spans the date on which that end falls at home, in real minutes. `now` is the end's instant.
-// There are no treads where the trip can't be made.
-pub data Staircase { date: Int, from: Int, to: Int, now: Int, treads: List<Tread> }
+// There are no treads outside its slack, or beyond the search's reach on a day of 25 hours.
+pub data Staircase {
+  date: Int,
+  from: Int,
+  to: Int,
+  now: Int,
+  slack: (Int, Int),
+  treads: List<Tread>,
+}
 
 pub fn staircase_of(journey: Itinerary, plateaus: [Plateau], end: End) -> Staircase {
   now = journey.instant_of(end)
@@ -31,15 +38,13 @@ pub fn staircase_of(journey: Itinerary, plateaus: [Plateau], end: End) -> Stairc
     }
   }
 
-  Staircase { date, from, to, now, treads }
+  Staircase { date, from, to, now, slack: journey.slack(end), treads }
 }
 
 // The stretches of the day, as instants, in which the trip can't be made.
 pub fn Staircase.gaps(self) -> List<(Int, Int)> {
-  ends: List<(Int, Int)> = [
-    (@from, @treads.first()?.from else @to),
-    (@treads.last()?.to else @to, @to),
-  ]
+  (earliest, latest) = @slack
+  ends: List<(Int, Int)> = [(@from, @now + earliest), (@now + latest + 1, @to)]
   ends.filter(((from, to)) => from < to)
 }
 

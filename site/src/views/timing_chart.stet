@@ -21,7 +21,7 @@ pub view TimingChart(
   live later = nearest(plateaus.filter(it => it.end == end and it.to > 0), :total, total)
 
   fn slide_to(minutes: Int) {
-    (earliest, latest) = journey.slack(end)
+    (earliest, latest) = @stairs.slack
     on.move((@stairs.from + minutes - @stairs.now).clamp(earliest, latest))
   }
 
