@@ -108,3 +108,14 @@ test "the totals follow a trial, and each chart offers only its own end's change
   tab.click("Try it for Mon 8 Feb")
   expect tab.texts(css(".totals dd")) == ["$705.00", "$225.00", "$480.00", "59 h 46 min"]
 }
+
+test "on paper, a trial's notice stays in its place and covers nothing" {
+  tab = open_tab("/")
+  tab.resize(760, 1000)
+  tab.click("Try it for Mon 8 Feb")
+  tab.set_printing(true)
+  notice = tab.bounding_box(css(".trial"))
+  for part in [".trip h2", ".route", ".totals", ".timing", ".day"] {
+    expect not tab.bounding_boxes(css(part)).any(box => box.overlaps(notice))
+  }
+}
