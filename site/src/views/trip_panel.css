@@ -54,3 +54,7 @@ h2 { margin-inline-end: auto; font-size: 1.7rem; overflow-wrap: anywhere }
   background: var(--highlight);
   color: var(--foreground);
 }
+
+@media print {
+  .trial.active { position: static }
+}
