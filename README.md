@@ -9,6 +9,16 @@ It's written in Stet, whose pages are experimental. It has only been tried in Ch
     stet prove
     stet release        # writes the site to site/dist
 
+## Open questions for the owner
+
+The brief doesn't settle these, and each can change a payment. The amounts are under the sample draft.
+
+- **Should a side trip restart a long stay?** It does now. One day in Rankin Inlet, on day 30 of five weeks in Iqaluit, avoids the reduced rate altogether, and pays $603 more. The days in one city could be added up instead.
+- **Should a short connection at night earn lodging?** It does now, if it touches the hours in paragraph 1.2. Changing planes in Toronto from 00:10 to 01:05 pays $190. A night could need a shortest stay.
+- **Should a return cutoff apply to meals on the far side of the date line?** It does now. Leaving Tokyo at 18:00 on Thursday and landing in Ottawa at 16:00 on Thursday, dinner in Tokyo is refused as "back at 16:00", though Friday's breakfast in the air is paid. The cutoff could go by real time instead.
+- **Should ticks move with a trip's dates?** They stay on their dates now. Move the Vancouver sample a week later, and its two provided meals are paid in full, $48 more, with no warning. They could keep their day of the trip instead.
+- **Should a connection move with the first or the last leg?** It stays put now, so a trip with a tight connection can be told that no time within 24 hours changes it, when taking both flights later would.
+
 ## Using it
 
 - **Write the draft** by changing its shaded blanks. Add, delete or switch off clauses about departure and return, hours away, rates by location, long stays and what's provided. Each says what difference it makes to the trips.
@@ -28,10 +38,10 @@ These are proved for every draft and trip. The claims are stated in terms of the
 | No meal is paid twice. | Two paid breakfasts, lunches or dinners never share a date, and never begin closer in real time than paragraph 1.3 allows. A meal is only refused as a repeat if the same one was already found due. | |
 | Conditions mean what they say. | A meal or night is barred just when it fails a condition that's switched on, and the first such is cited. No cutoff touches the dates between departure and return. | |
 | The right clause sets each price. | A city beats its region, and a region beats the general rate. The latest long-stay day that's been reached wins, and then the narrowest wording. The narrowest provision wins. Ties go to the first. | Which region each city is in. |
-| A provided meal is handled exactly as its clause says. | One that's due gets just what the governing clause says, to the cent. That's never below zero or above what it would have got. A meal counts as provided just when it's ticked, or a tick on one that isn't due passes to it, as the same meal under paragraph 1.3. One tick never costs two meals, or nights in two cities if it names one. | |
+| A provided meal is handled exactly as its clause says. | One that's due gets just what the governing clause says, to the cent. That's never below zero or above what it would have got. A meal counts as provided just when it's ticked, or a tick on one that isn't due passes to it, as the same meal under paragraph 1.3. One tick never costs two meals, and a tick for one city's night never costs another's as well. | That each meal, and each city's night, has a checkbox of its own. |
 | Hours away are real elapsed time. | A trip's time is its return less its departure, as instants. A day's is the number of real minutes for which the traveller's clock shows that date. They add up, and they're the figures that the hours clauses are given. | Turning a ticket's local time into an instant. |
 | Daily amounts sum to the total. | Each date has one day, which is the sum of its meals and nights, and the total is the sum of the days. Folding loses no day and repeats none. | The split into meals and lodging, which days are alike enough to fold, and a fold's subtotal. |
-| The change that's shown is the nearest. | It's the nearest of those that the search found. A move takes the first or the last leg whole, and changes nothing else. | That the search misses none, and reads each amount rightly. It's compared with assessing every minute, on generated drafts and trips. Those seldom hit a change that lasts only minutes, so the two known kinds have their own tests. |
+| The change that's shown is the nearest. | It's the nearest of those that the search found. A move takes the first or the last leg whole, and changes nothing else. | That the search misses none, tries every move that fits the trip, and reads each amount rightly. It's compared with assessing every minute, on generated drafts and trips. Those seldom hit a change that lasts only minutes, so the two known kinds have their own tests. |
 
 Where the proofs stop:
 
@@ -44,6 +54,7 @@ Where the proofs stop:
 
 - **The traveller's clock changes on arrival.** A date can be short, or last well over 24 hours. A flight home can reach a date that hasn't begun at home, and that date is listed too.
 - **A date that's lived twice has one set of meals,** even when the date line makes it 40 hours long. Two real nights in hotels are both paid, though they share a date, and each has its own checkbox.
+- **A tick is for one payment.** If the meal or night that's ticked isn't due, the tick passes to the first that's the same under paragraph 1.3 and is due. A night's tick that has no city, because it's from an older save or its stop was changed, covers both of a date's nights.
 - **A mealtime that the clock jumps over is still judged,** unless it was over before the trip began.
 - **Cutoffs mean just what they say,** by the clocks at home. Leaving at 07:00 isn't leaving before 07:00. A return cutoff applies to every meal of that date, even one that was eaten across the date line. A cutoff also refuses what's dated before the day of departure, or after the day of return.
 - **A leg has its destination's rates,** and the way home has those of the last stay. Everything is in one currency.
