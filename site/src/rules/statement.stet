@@ -8,7 +8,7 @@ import ./encounters {
 }
 import ./itinerary { Itinerary }
 import ./judging { Absence, Case, Line, is_rightly_judged, judge_all }
-import ./meaning { is_on, passes_to }
+import ./meaning { is_on, passes_to, refuses }
 import ./occasions { Occasion, occasions_in }
 import ./ticks { mark_of, pass_on_ticks, which_are_due }
 import ./trip { Mark, Trip }
@@ -80,9 +80,19 @@ spec fn cents_on(date: Int, lines: [Line]) -> Int {
 }
 
 fn cases_of(trip: Trip, occasions: [Occasion], days: [Day]) -> List<Case> {
+  proved require every index, day in days { day.date == days[0].date + index }
   claim result.map(case => case.occasion) == occasions
   claim every case in result {
     case.is_provided == any mark in trip.provided { is_on(mark, case.occasion) }
+  }
+
+  claim every case in result {
+    case.absence.departure_reading == shown_at(trip.itinerary, trip.itinerary.departs())
+      and case.absence.return_reading == shown_at(trip.itinerary, trip.itinerary.returns())
+      and case.absence.trip_minutes == trip.itinerary.returns() - trip.itinerary.departs()
+      and any day in days {
+        day.date == case.occasion.date and day.minutes == case.absence.day_minutes
+      }
   }
 
   absence = Absence {
@@ -219,6 +229,12 @@ pub fn assess(draft: Draft, trip: Trip) -> Statement {
   judged = judge_all(draft, cases_of(trip, occasions, days))
   lines = pass_on_ticks(draft, trip.provided, judged)
   prove lines.map(line => line.case.occasion) == occasions
+  prove every line in lines {
+    if line.verdict is :barred(index) {
+      index < draft.clauses.size and refuses(draft.clauses[index], line.case)
+    }
+  }
+
   add_amounts(edit days, lines)
   minutes_away = trip.itinerary.returns() - trip.itinerary.departs()
   total = days.sum(day => day.amount)
