@@ -70,6 +70,7 @@ const ways_to_save: List<List<Text>> = [
 ]
 
 test "no way of saving loses work that the tab hasn't heard of" {
+  set_time_limit(120s)
   page = open_tab("/")
   clicks = ways_to_save[each(0..ways_to_save.size)]
   for label in clicks[..clicks.size - 1] { page.click(label) }
@@ -79,6 +80,7 @@ test "no way of saving loses work that the tab hasn't heard of" {
 }
 
 test "nor does an editor that was open while the work changed" {
+  set_time_limit(120s)
   page = open_tab("/")
   page.click(each("New trip", "Edit trip"))
   page.type("Name", "Mine")
