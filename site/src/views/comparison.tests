@@ -43,3 +43,13 @@ test "a closest call is by this draft, and not by the baseline" {
   expect calls.has("Get back 16 min later, at 19:01 +$57.00")
   expect not calls.has("Leave 11 min earlier, at 06:59 +$25.00")
 }
+
+test "a trip with no closest call says how far its ends could go, if that's short of 24 hours" {
+  tab = open_tab("/")
+  for number in 1..=4 { tab.click("Apply 4.{number}") }
+  tab.click("Compare all")
+  calls = Map.of(tab.texts(css("tbody td")).chunks(6).list(), cells => (cells[0], cells[5]))
+  expect calls.get("Conference in Vancouver") == "None within 24 h"
+  expect calls.get("A day in Montréal")
+    == "None that fits within 24 h. Leaving could go only 2 h 5 min later, and getting back only 2 h 5 min earlier."
+}

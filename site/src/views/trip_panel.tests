@@ -119,3 +119,33 @@ test "on paper, a trial's notice stays in its place and covers nothing" {
     expect not tab.bounding_boxes(css(part)).any(box => box.overlaps(notice))
   }
 }
+
+test "a tight connection's limit is given wherever no time changes an amount" {
+  tab = open_tab("/")
+  tab.click(css(".tile-name", text: "Across the date line"))
+  expect tab.texts(css(".sum strong")) == ["$1,024.00"]
+  expect tab.texts(css("[data-end=departure] .edge"))[1]
+    == "No later time changes the total in the 1 h 55 min that fit."
+  expect tab.texts(css(".nearest"))[0]
+    == "Nearest change: Leave 6 h 1 min earlier, at 11:59 +$28.00"
+  for date in ["Tue 23 Feb", "Wed 24 Feb", "Thu 25 Feb"] {
+    expect tab.texts(css(`[aria-label="` + date + `"] .nearest`)) == [
+      "No departure or return that fits within 24 h changes this day. Leaving could go only 1 h 55 min later, and getting back only 5 h earlier.",
+    ]
+  }
+
+  tab.click("Edit trip")
+  tab.type("Leg 2 departure time", "21:20")
+  tab.click("Save trip")
+  expect tab.texts(css("[data-end=departure] .edge"))[1] == "No later departure fits."
+  expect tab.texts(css(`[aria-label="Wed 24 Feb"] .nearest`)) == [
+    "No departure or return that fits within 24 h changes this day. Getting back could go only 5 h earlier. No later departure fits.",
+  ]
+}
+
+test "a day keeps its plain sentence where all 24 hours could be tried" {
+  tab = open_tab("/")
+  tab.click(css(".tile-name", text: "Five weeks in Iqaluit"))
+  expect tab.texts(css(`[aria-label="Tue 4 May"] .nearest`))
+    == ["No departure or return within 24 h of these times changes this day."]
+}
