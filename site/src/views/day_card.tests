@@ -1,8 +1,7 @@
-import json
 import test_tabs { BrowserTab, css, open_tab }
+import ./browsing { open_with }
 import ../rules/journeys { day, journey }
 import ../rules/trip { Mark, Trip }
-import ../workspace { Workspace, sample_workspace }
 
 with test_tabs
 
@@ -15,13 +14,6 @@ const pacific = Trip {
     ("2027-02-06T10:00", :honolulu, "2027-02-05T20:00"),
     ("2027-02-08T10:00", :vancouver, "2027-02-08T19:00"),
   ]),
-}
-
-fn open_with(sample: Trip) -> BrowserTab {
-  tab = open_tab("/")
-  saved = Workspace { ..sample_workspace, trips: [sample] }
-  tab.store(:local, "travel-allowances", json.encode(saved))
-  tab
 }
 
 fn friday_nights(tab: BrowserTab) -> List<Text> {
