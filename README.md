@@ -61,7 +61,7 @@ Where the proofs stop:
 - **Each stop begins a new stay,** even in a city that was visited before. The local date of arrival is day 1, and the way home counts as part of the last stay.
 - **A price is worked out in order:** the location's rate, a long stay's share, and then what's provided. Half a cent is rounded up at each step. Of two clauses that rank alike, the first wins.
 - **Where the draft is silent, the page says so.** With no rate, nothing is paid. With no clause on provision, a provided meal is paid in full.
-- **The nearest change is sought within 24 hours.** The first or the last leg moves whole, and only as far as the rest of the trip allows. Legs in between don't move.
+- **The nearest change is sought within 24 hours.** The first or the last leg moves whole, and only as far as the rest of the trip allows. Legs in between don't move. Where the page finds no change and a move had to stop short, it says which way and how far that move could go, or that no time fits. During a trial, that's measured from the times being tried.
 - **A trip** lasts up to 366 days, from 2020 to 2059, among 44 cities. Their clocks come from release 2026f of the tz database, so a later change in the law needs a new build.
 
 ## The code

@@ -129,6 +129,25 @@ export fn sweep_both_ends(draft: Draft, trip: Trip) -> List<Plateau> {
   End.all.flat_map(end => sweep(draft, trip, end))
 }
 
+pub type Side = earlier | later
+
+// How many minutes the search moved one end to one side.
+pub fn minutes_tried(plateaus: [Plateau], end: End, side: Side) -> Int {
+  spec furthest = if side == :earlier { -result } else { result }
+  claim result == 0 or any plateau in plateaus {
+    plateau.end == end and plateau.from <= furthest <= plateau.to
+  }
+
+  claim every plateau in plateaus {
+    if plateau.end == end {
+      if side == :earlier { furthest <= plateau.from } else { plateau.to <= furthest }
+    }
+  }
+
+  moves = plateaus.filter(plateau => plateau.end == end)
+  moves.map(plateau => if side == :earlier { -plateau.from } else { plateau.to }).max() else 0
+}
+
 // Moving `end` by `minutes` changes an amount by `difference`.
 pub data Cliff { end: End, minutes: Int, difference: Dollars }
 

@@ -2,7 +2,7 @@
 import fields
 import extra/data_table
 import ./difference { Difference }
-import ../advice { describe }
+import ../advice { describe, no_closest_call }
 import ../rules/clauses { Dollars }
 import ../rules/cliffs { nearest, sweep_both_ends }
 import ../rules/statement { assess }
@@ -29,7 +29,8 @@ pub Row is fields.Fields
 fn row_of(saved: Workspace, trip: Trip) -> Row {
   assessed = assess(saved.draft, trip)
   baseline = assess(saved.baseline, trip).total
-  cliff = nearest(sweep_both_ends(saved.draft, trip), :total, assessed.total)
+  plateaus = sweep_both_ends(saved.draft, trip)
+  cliff = nearest(plateaus, :total, assessed.total)
   Row {
     id: trip.id,
     name: trip.name,
@@ -38,7 +39,7 @@ fn row_of(saved: Workspace, trip: Trip) -> Row {
     total: assessed.total,
     change: assessed.total - baseline,
     margin: cliff.map(it => it.minutes.abs()),
-    advice: cliff.map(it => describe(trip.itinerary, it)) else "None within 24 h",
+    advice: cliff.map(it => describe(trip.itinerary, it)) else no_closest_call(plateaus),
     at_stake: cliff?.difference else 0,
   }
 }

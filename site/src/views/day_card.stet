@@ -18,6 +18,7 @@ pub view DayCard(
   day: Day,
   as_booked: Dollars,
   cliff: Cliff?,
+  if_no_cliff: Str,
   on.pick: Cliff,
 ) {
   <section class="day" aria-label={short_date(day.date)}>
@@ -53,7 +54,7 @@ pub view DayCard(
           "Try it"
         </button>
       } else {
-        <p class="nearest">"No departure or return within 24 h of these times changes this day."</p>
+        <p class="nearest">{if_no_cliff}</p>
       }
     </footer>
   </section>

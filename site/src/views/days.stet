@@ -1,5 +1,6 @@
 // A trip's days, and their sum.
 import ./day_card { DayCard }
+import ../advice { no_change_to_day }
 import ../ledger { Entry, ledger_of }
 import ../rules/cliffs { Cliff, Plateau }
 import ../rules/statement { Statement }
@@ -15,6 +16,8 @@ pub view Days(
 ) {
   var should_fold = true
 
+  live no_change = no_change_to_day(plateaus)
+
   <header tabindex="-1">
     <h3>"Day by day"</h3>
     if not @should_fold {
@@ -28,6 +31,7 @@ pub view Days(
       day={entry.day}
       as_booked={as_booked.amount_on(entry.day.date)}
       cliff={entry.cliff}
+      if_no_cliff={@no_change}
       on.pick={on.pick(value)}
     />
     <Folded entry={entry} on.unfold={@should_fold = false}/>

@@ -1,5 +1,5 @@
 // How the total steps up and down as one end of the trip moves, with a slider laid over it.
-import ../advice { describe, time_at }
+import ../advice { describe, no_change_on_side, time_at }
 import ./difference { Difference }
 import ../rules/clauses { Dollars }
 import ../rules/cliffs { Cliff, Plateau, nearest }
@@ -52,8 +52,18 @@ pub view TimingChart(
       }
     </div>
     <div class="edges">
-      <Edge journey={journey} cliff={@earlier} side="earlier" on.move={on.move(value)}/>
-      <Edge journey={journey} cliff={@later} side="later" on.move={on.move(value)}/>
+      <Edge
+        journey={journey}
+        cliff={@earlier}
+        if_no_cliff={no_change_on_side(plateaus, end, :earlier)}
+        on.move={on.move(value)}
+      />
+      <Edge
+        journey={journey}
+        cliff={@later}
+        if_no_cliff={no_change_on_side(plateaus, end, :later)}
+        on.move={on.move(value)}
+      />
     </div>
   </figure>
 }
@@ -88,7 +98,7 @@ view Treads(journey: Itinerary, stairs: Staircase, total: Dollars) {
 }
 
 // The nearest change on one side. It stays one button throughout, so that it keeps the focus.
-view Edge(journey: Itinerary, cliff: Cliff?, side: Str, on.move: Int) {
+view Edge(journey: Itinerary, cliff: Cliff?, if_no_cliff: Str, on.move: Int) {
   <button
     class="plain edge"
     aria-disabled={cliff is none}
@@ -101,7 +111,7 @@ view Edge(journey: Itinerary, cliff: Cliff?, side: Str, on.move: Int) {
       </span>
       <Difference amount={found.difference}/>
     } else {
-      <small>"No {side} time within 24 h changes the total."</small>
+      <small>{if_no_cliff}</small>
     }
   </button>
 }
