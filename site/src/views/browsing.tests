@@ -1,6 +1,6 @@
 // Steps that several views' page tests share.
 import json
-import test_tabs { BrowserTab, open_tab }
+import test_tabs { BrowserTab, css, open_tab }
 import ../rules/draft { Draft }
 import ../rules/trip { Trip }
 import ../samples { sample_draft }
@@ -11,4 +11,24 @@ pub fn open_with(sample: Trip, guidance: Draft = sample_draft) -> BrowserTab {
   saved = Workspace { draft: guidance, baseline: guidance, trips: [sample] }
   tab.store(:local, "travel-allowances", json.encode(saved))
   tab
+}
+
+pub fn total(tab: BrowserTab) -> Text { tab.texts(css(".sum strong"))[0] }
+
+pub fn notices(tab: BrowserTab) -> List<Text> { tab.texts(css(".toast")) }
+
+// The labels of the checkboxes that are ticked, in the order that they're drawn.
+pub fn ticked(tab: BrowserTab) -> List<Text> {
+  var labels = List<Text>()
+  for date in tab.texts(css(".day:has(:checked) h4")) {
+    for column in 1..=4 {
+      for box in 1..=2 {
+        input =
+          css("[aria-label='{date}'] .item:nth-child({column}) label:nth-of-type({box}) :checked")
+        if tab.count(input) > 0 { labels.push(tab.name_of(input)) }
+      }
+    }
+  }
+
+  labels
 }

@@ -1,4 +1,5 @@
 import test_tabs { BrowserTab, css, open_tab }
+import ./browsing { notices, ticked, total }
 
 with test_tabs
 
@@ -109,4 +110,34 @@ test "a year that's mistyped as far in the future is explained, and can be put r
   tab.type("Leg 1 departure date", "2027-02-07")
   tab.click("Save trip")
   expect tab.texts(css(".day h4"))[0] == "Sun 7 Feb"
+}
+
+// Friday night is slept in Auckland, and again in Honolulu. Only Auckland's was provided.
+fn open_pacific() -> BrowserTab {
+  tab = open_tab("/")
+  tab.click("New trip")
+  tab.type("Home", "Vancouver")
+  tab.type("Leg 1 destination", "Auckland")
+  tab.click("Add a stop")
+  tab.type("Leg 2 destination", "Honolulu")
+  set_when(tab, "Leg 1 departure", "2025-06-01", "20:00")
+  set_when(tab, "Leg 1 arrival", "2025-06-03", "05:15")
+  set_when(tab, "Leg 2 departure", "2025-06-07", "10:00")
+  set_when(tab, "Leg 2 arrival", "2025-06-06", "20:45")
+  set_when(tab, "Leg 3 departure", "2025-06-09", "10:00")
+  set_when(tab, "Leg 3 arrival", "2025-06-09", "19:00")
+  tab.click("Save trip")
+  expect total(tab) == "$2,905.00"
+  tab.click("Night provided in Auckland on Fri 6 Jun")
+  expect total(tab) == "$2,645.00"
+  tab
+}
+
+test "saving a trip unchanged leaves a night's tick in its own city" {
+  tab = open_pacific()
+  tab.click("Edit trip")
+  tab.click("Save trip")
+  expect total(tab) == "$2,645.00"
+  expect ticked(tab) == ["Night provided in Auckland on Fri 6 Jun"]
+  expect notices(tab).is_empty()
 }
