@@ -3,6 +3,7 @@ import json { Json }
 import ./clauses { Item }
 import ./itinerary { Itinerary }
 import ./places { Place }
+import ./whereabouts { stops_in }
 
 // A night's mark has a place, since two nights can share a date. One that has none is for whichever
 // nights its date has.
@@ -29,6 +30,13 @@ pub fn Trip.set_provided(edit self, mark: Mark, is_provided: Bool) {
 
 // A night that was provided stays so if its stop is changed to another city.
 pub fn Trip.reroute(edit self, itinerary: Itinerary) {
+  claim @provided.size == (old @provided).size
+
+  // A night's tick keeps its city for as long as the trip stops there.
+  claim every index, mark in old @provided {
+    if mark.place is some(place) and stops_in(itinerary, place) { @provided[index].place == place }
+  }
+
   @itinerary = itinerary
   for edit mark in @provided {
     if not itinerary.legs.any(leg => leg.to == mark.place) { mark.place = none }

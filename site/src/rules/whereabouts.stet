@@ -11,6 +11,10 @@ spec fn latest_arrival(itinerary: Itinerary, instant: Int) -> Leg? {
   itinerary.legs.last_where(leg => leg.arrives <= instant)
 }
 
+pub spec fn stops_in(itinerary: Itinerary, place: Place) -> Bool {
+  place != itinerary.home and any leg in itinerary.legs { leg.to == place }
+}
+
 pub spec fn is_en_route(itinerary: Itinerary, instant: Int) -> Bool {
   leg_under_way(itinerary, instant) is not none
 }
