@@ -51,3 +51,14 @@ test "a night stays provided when its stop is changed to another city" {
   expect tab.is_checked("Night provided on Mon 8 Feb")
   expect tab.texts(css(".totals dd"))[2] == "$190.00"
 }
+
+test "a night stays provided when its stop's city becomes home" {
+  tab = open_tab("/")
+  tab.click("Night provided on Mon 8 Feb")
+  tab.click("Edit trip")
+  tab.type("Home", "Vancouver")
+  tab.type("Leg 1 destination", "Victoria")
+  tab.click("Save trip")
+  expect tab.is_checked("Night provided on Mon 8 Feb")
+  expect tab.texts(css(".totals dd"))[2] == "$190.00"
+}
