@@ -32,9 +32,10 @@ pub fn Trip.set_provided(edit self, mark: Mark, is_provided: Bool) {
 pub fn Trip.reroute(edit self, itinerary: Itinerary) {
   claim @provided.size == (old @provided).size
 
-  // A night's tick keeps its city for as long as the trip stops there.
+  // A night's tick keeps its city for as long as the trip stops there, and no longer.
   claim every index, mark in old @provided {
-    if mark.place is some(place) and stops_in(itinerary, place) { @provided[index].place == place }
+    is_stop = mark.place is some(place) and stops_in(itinerary, place)
+    @provided[index].place == if is_stop { mark.place } else { none }
   }
 
   @itinerary = itinerary
