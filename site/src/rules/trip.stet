@@ -39,7 +39,8 @@ pub fn Trip.reroute(edit self, itinerary: Itinerary) {
   }
 
   @itinerary = itinerary
+  outbound = itinerary.legs[..itinerary.legs.size - 1]
   for edit mark in @provided {
-    if not itinerary.legs.any(leg => leg.to == mark.place) { mark.place = none }
+    if not outbound.any(leg => leg.to == mark.place) { mark.place = none }
   }
 }
