@@ -141,3 +141,49 @@ test "saving a trip unchanged leaves a night's tick in its own city" {
   expect ticked(tab) == ["Night provided in Auckland on Fri 6 Jun"]
   expect notices(tab).is_empty()
 }
+
+// Saves the open trip with its legs' dates changed. A leg that's given one date arrives on it too.
+fn rebook(tab: BrowserTab, legs: [Str]) {
+  tab.click("Edit trip")
+  for index, dates in legs {
+    (leaves, arrives) = dates.cut(' ')
+    tab.type("Leg {index + 1} departure date", leaves)
+    tab.type("Leg {index + 1} arrival date", arrives else leaves)
+  }
+
+  tab.click("Save trip")
+}
+
+const sample_ticks: List<Text> = ["Lunch provided on Tue 9 Feb", "Breakfast provided on Wed 10 Feb"]
+
+test "ticks move with a trip, past a change of the clocks, and one Undo takes both back" {
+  tab = open_tab("/")
+  rebook(tab, ["2027-03-15", "2027-03-17"])
+  expect total(tab) == "$680.00"
+  expect ticked(tab) == ["Lunch provided on Tue 16 Mar", "Breakfast provided on Wed 17 Mar"]
+  tab.click("Undo")
+  expect tab.texts(css(".day h4")) == ["Mon 8 Feb", "Tue 9 Feb", "Wed 10 Feb"]
+  expect ticked(tab) == sample_ticks and tab.is_disabled("Undo")
+}
+
+test "ticks move with a trip that's a day earlier" {
+  tab = open_tab("/")
+  rebook(tab, ["2027-02-07", "2027-02-09"])
+  expect ticked(tab) == ["Lunch provided on Mon 8 Feb", "Breakfast provided on Tue 9 Feb"]
+  expect tab.texts(css(".day-amount")) == ["$325.00", "$322.00", "$33.00"]
+  expect total(tab) == "$680.00"
+}
+
+test "ticks stay on their dates when only the way home moves" {
+  tab = open_tab("/")
+  rebook(tab, ["2027-02-08", "2027-02-11"])
+  expect ticked(tab) == sample_ticks and total(tab) == "$1,030.00"
+  expect notices(tab).is_empty()
+}
+
+test "a night's tick moves with its trip, and keeps its city" {
+  tab = open_pacific()
+  rebook(tab, ["2025-06-08 2025-06-10", "2025-06-14 2025-06-13", "2025-06-16"])
+  expect total(tab) == "$2,645.00"
+  expect ticked(tab) == ["Night provided in Auckland on Fri 13 Jun"]
+}
