@@ -3,7 +3,7 @@ import json { Json }
 import ./clauses { Item }
 import ./itinerary { Itinerary }
 import ./places { Place }
-import ./whereabouts { stops_in }
+import ./whereabouts { is_moved_by, stops_in }
 
 // A night's mark has a place, since two nights can share a date. One that has none is for whichever
 // nights its date has.
@@ -31,6 +31,20 @@ pub fn Trip.set_provided(edit self, mark: Mark, is_provided: Bool) {
 // A night that was provided stays so if its stop is changed to another city.
 pub fn Trip.reroute(edit self, itinerary: Itinerary) {
   claim @provided.size == (old @provided).size
+  claim @itinerary == itinerary and @id == old @id and @name == old @name
+  claim every index, mark in old @provided { @provided[index].item == mark.item }
+
+  // When the whole trip moves, each tick stays on the same day of it. Otherwise it keeps its date.
+  claim every days: Int {
+    if is_moved_by(old @itinerary, itinerary, days) {
+      every index, mark in old @provided { @provided[index].date == mark.date + days }
+    }
+  }
+
+  claim every index, mark in old @provided {
+    @provided[index].date == mark.date
+      or is_moved_by(old @itinerary, itinerary, @provided[index].date - mark.date)
+  }
 
   // A night's tick keeps its city for as long as the trip stops there, and no longer.
   claim every index, mark in old @provided {

@@ -33,6 +33,19 @@ pub spec fn shown_at(itinerary: Itinerary, instant: Int) -> Int {
   instant + offset_at(itinerary, instant)
 }
 
+// Whether `after` has as many legs as `before`, and each leaves and arrives `days` later by the
+// traveller's clock, as its ticket would say.
+pub spec fn is_moved_by(before: Itinerary, after: Itinerary, days: Int) -> Bool {
+  before.legs.size == after.legs.size and every index, leg in before.legs {
+    date_at(after, after.legs[index].departs) == date_at(before, leg.departs) + days
+      and date_at(after, after.legs[index].arrives) == date_at(before, leg.arrives) + days
+  }
+}
+
+spec fn date_at(itinerary: Itinerary, instant: Int) -> Int {
+  shown_at(itinerary, instant).floor_div(1440)
+}
+
 // A leg has its destination's rates, and the way home has those of the last stay.
 pub spec fn rates_at(itinerary: Itinerary, instant: Int) -> Place {
   if leg_under_way(itinerary, instant) is some(leg) and leg.to != itinerary.home { return leg.to }
