@@ -16,7 +16,6 @@ The brief doesn't settle these, and each can change a payment. The amounts are u
 - **Should a side trip restart a long stay?** It does now. One day in Rankin Inlet, on day 30 of five weeks in Iqaluit, avoids the reduced rate altogether, and pays $603 more. The days in one city could be added up instead.
 - **Should a short connection at night earn lodging?** It does now, if it touches the hours in paragraph 1.2. Changing planes in Toronto from 00:10 to 01:05 pays $190. A night could need a shortest stay.
 - **Should a return cutoff apply to meals on the far side of the date line?** It does now. Leaving Tokyo at 18:00 on Thursday and landing in Ottawa at 16:00 on Thursday, dinner in Tokyo is refused as "back at 16:00", though Friday's breakfast in the air is paid. The cutoff could go by real time instead.
-- **Should ticks move with a trip's dates?** They stay on their dates now. Move the Vancouver sample a week later, and its two provided meals are paid in full, $48 more, with no warning. They could keep their day of the trip instead.
 - **Should a connection move with the first or the last leg?** It stays put now, so a trip with a tight connection can be told that no time within 24 hours changes it, when taking both flights later would.
 
 ## Using it
@@ -55,6 +54,7 @@ Where the proofs stop:
 - **The traveller's clock changes on arrival.** A date can be short, or last well over 24 hours. A flight home can reach a date that hasn't begun at home, and that date is listed too.
 - **A date that's lived twice has one set of meals,** even when the date line makes it 40 hours long. Two real nights in hotels are both paid, though they share a date, and each has its own checkbox.
 - **A tick is for one payment.** If the meal or night that's ticked isn't due, the tick passes to the first that's the same under paragraph 1.3 and is due. A night's tick that has no city, because it's from an older save or its stop was changed, covers both of a date's nights.
+- **Ticks move with a whole trip.** When a saved edit keeps the number of legs, and moves every date on the tickets by the same number of days, all of the trip's ticks move by that many days. It doesn't matter whether times, cities or the name changed too. Any other edit, and keeping a tried time, leaves ticks on their dates. One Undo takes back an edit and the move of its ticks together.
 - **A mealtime that the clock jumps over is still judged,** unless it was over before the trip began.
 - **Cutoffs mean just what they say,** by the clocks at home. Leaving at 07:00 isn't leaving before 07:00. A return cutoff applies to every meal of that date, even one that was eaten across the date line. A cutoff also refuses what's dated before the day of departure, or after the day of return.
 - **A leg has its destination's rates,** and the way home has those of the last stay. Everything is in one currency.

@@ -1,8 +1,8 @@
 // A journey from home and back, as legs between places.
 import json { Json }
-import ./clock { minutes_per_day }
+import ./clock { date_of, minutes_per_day }
 import ./places { Place, first_instant, last_instant }
-import ./whereabouts { shown_at }
+import ./whereabouts { date_at, is_moved_by, shown_at }
 
 // A longer absence is a posting, and not travel.
 pub const max_days = 366
@@ -76,6 +76,36 @@ pub fn Itinerary.return_reading(self) -> Int {
   claim result == shown_at(self, @returns())
 
   @home.reading_at(@returns())
+}
+
+// The local dates on which a leg leaves and arrives.
+fn Itinerary.ticket_dates(self, index: Int) -> (Int, Int) {
+  require 0 <= index < @legs.size
+  claim result.0 == date_at(self, @legs[index].departs)
+  claim result.1 == date_at(self, @legs[index].arrives)
+
+  leg = @legs[index]
+  (
+    date_of(origin_of(@home, @legs, index).reading_at(leg.departs)),
+    date_of(leg.to.reading_at(leg.arrives)),
+  )
+}
+
+// How many days later every date on the tickets is in `other`, or 0 if they don't all move alike.
+pub fn Itinerary.days_moved_to(self, other: Itinerary) -> Int {
+  claim result == 0 or is_moved_by(self, other, result)
+  claim every days: Int {
+    if is_moved_by(self, other, days) { result == days }
+  }
+
+  if @legs.size != other.legs.size { return 0 }
+  days = other.ticket_dates(0).0 - @ticket_dates(0).0
+  for index in 0..@legs.size {
+    (leaves, arrives) = @ticket_dates(index)
+    if other.ticket_dates(index) != (leaves + days, arrives + days) { return 0 }
+  }
+
+  days
 }
 
 pub table End | label: Str {

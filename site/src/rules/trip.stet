@@ -28,7 +28,8 @@ pub fn Trip.set_provided(edit self, mark: Mark, is_provided: Bool) {
   if is_provided { @provided.push(mark) }
 }
 
-// A night that was provided stays so if its stop is changed to another city.
+// Ticks move with the whole trip, and a night that was provided stays so if its stop is changed to
+// another city.
 pub fn Trip.reroute(edit self, itinerary: Itinerary) {
   claim @provided.size == (old @provided).size
   claim @itinerary == itinerary and @id == old @id and @name == old @name
@@ -52,9 +53,11 @@ pub fn Trip.reroute(edit self, itinerary: Itinerary) {
     @provided[index].place == if is_stop { mark.place } else { none }
   }
 
+  days = @itinerary.days_moved_to(itinerary)
   @itinerary = itinerary
   outbound = itinerary.legs[..itinerary.legs.size - 1]
   for edit mark in @provided {
+    mark.date += days
     if not outbound.any(leg => leg.to == mark.place) { mark.place = none }
   }
 }

@@ -42,7 +42,7 @@ pub spec fn is_moved_by(before: Itinerary, after: Itinerary, days: Int) -> Bool 
   }
 }
 
-spec fn date_at(itinerary: Itinerary, instant: Int) -> Int {
+pub spec fn date_at(itinerary: Itinerary, instant: Int) -> Int {
   shown_at(itinerary, instant).floor_div(1440)
 }
 
