@@ -15,7 +15,9 @@ pub fn open_with(sample: Trip, guidance: Draft = sample_draft) -> BrowserTab {
 
 pub fn total(tab: BrowserTab) -> Text { tab.texts(css(".sum strong"))[0] }
 
-pub fn notices(tab: BrowserTab) -> List<Text> { tab.texts(css(".toast")) }
+pub fn notices(tab: BrowserTab) -> List<Text> {
+  tab.texts(css(".toast")).map(text => text.replace(" OK", ""))
+}
 
 // The labels of the checkboxes that are ticked, in the order that they're drawn.
 pub fn ticked(tab: BrowserTab) -> List<Text> {

@@ -1,4 +1,4 @@
-import test_tabs { BrowserTab, css, open_tab }
+import test_tabs { BrowserTab, css, open_tab, wait }
 import ./browsing { notices, ticked, total }
 
 with test_tabs
@@ -161,9 +161,11 @@ test "ticks move with a trip, past a change of the clocks, and one Undo takes bo
   rebook(tab, ["2027-03-15", "2027-03-17"])
   expect total(tab) == "$680.00"
   expect ticked(tab) == ["Lunch provided on Tue 16 Mar", "Breakfast provided on Wed 17 Mar"]
+  expect notices(tab) == ["Saved “Conference in Vancouver”. Its ticks moved 35 days later with it."]
   tab.click("Undo")
   expect tab.texts(css(".day h4")) == ["Mon 8 Feb", "Tue 9 Feb", "Wed 10 Feb"]
   expect ticked(tab) == sample_ticks and tab.is_disabled("Undo")
+  expect notices(tab).is_empty()
 }
 
 test "ticks move with a trip that's a day earlier" {
@@ -172,6 +174,7 @@ test "ticks move with a trip that's a day earlier" {
   expect ticked(tab) == ["Lunch provided on Mon 8 Feb", "Breakfast provided on Tue 9 Feb"]
   expect tab.texts(css(".day-amount")) == ["$325.00", "$322.00", "$33.00"]
   expect total(tab) == "$680.00"
+  expect notices(tab) == ["Saved “Conference in Vancouver”. Its ticks moved 1 day earlier with it."]
 }
 
 test "ticks stay on their dates when only the way home moves" {
@@ -186,4 +189,51 @@ test "a night's tick moves with its trip, and keeps its city" {
   rebook(tab, ["2025-06-08 2025-06-10", "2025-06-14 2025-06-13", "2025-06-16"])
   expect total(tab) == "$2,645.00"
   expect ticked(tab) == ["Night provided in Auckland on Fri 13 Jun"]
+}
+
+test "ticks that an edit leaves behind are named, and count again when their meals come back" {
+  tab = open_tab("/")
+  rebook(tab, ["2027-02-15", "2027-02-18"])
+  expect total(tab) == "$1,078.00" and ticked(tab).is_empty()
+  wait(1m)
+  expect notices(tab) == [
+    "Saved “Conference in Vancouver”. No longer counting: lunch on Tue 9 Feb, breakfast on Wed 10 Feb. A tick is kept, and counts again if its meal or night comes back.",
+  ]
+  rebook(tab, ["2027-02-08", "2027-02-10"])
+  expect ticked(tab) == sample_ticks and total(tab) == "$680.00"
+  expect notices(tab).is_empty()
+}
+
+test "ticks that were already out of sight move too, and aren't named again" {
+  tab = open_tab("/")
+  rebook(tab, ["2027-02-15", "2027-02-18"])
+  rebook(tab, ["2027-02-22", "2027-02-25"])
+  expect notices(tab) == ["Saved “Conference in Vancouver”. Its ticks moved 7 days later with it."]
+  rebook(tab, ["2027-02-15", "2027-02-17"])
+  expect ticked(tab) == ["Lunch provided on Tue 16 Feb", "Breakfast provided on Wed 17 Feb"]
+}
+
+test "a night that's left behind is named with its city, though its date has another" {
+  tab = open_pacific()
+  rebook(tab, ["2025-06-01 2025-06-03", "2025-06-06 2025-06-05", "2025-06-09"])
+  expect ticked(tab).is_empty()
+  expect notices(tab)[0].contains("No longer counting: night in Auckland on Fri 6 Jun. ")
+}
+
+test "nothing is said of ticks when a trip that has none is moved" {
+  tab = open_tab("/")
+  tab.click(css(".tile-name", text: "A day in Montréal"))
+  rebook(tab, ["2027-02-23", "2027-02-23"])
+  expect tab.texts(css(".day h4")) == ["Tue 23 Feb"] and notices(tab).is_empty()
+}
+
+test "an edit that's saved as a new trip takes its ticks along" {
+  (first, second) = (open_tab("/"), open_tab("/"))
+  first.click("Edit trip")
+  second.click("Delete trip")
+  for label in ["Leg 1 departure", "Leg 1 arrival"] { first.type("{label} date", "2027-02-15") }
+  for label in ["Leg 2 departure", "Leg 2 arrival"] { first.type("{label} date", "2027-02-17") }
+  first.click("Save trip")
+  expect ticked(first) == ["Lunch provided on Tue 16 Feb", "Breakfast provided on Wed 17 Feb"]
+  expect total(first) == "$680.00"
 }

@@ -1,4 +1,6 @@
 import test_tabs { css, open_tab }
+import ./browsing { notices, open_with, ticked }
+import ../rules/journeys { journey }
 
 with test_tabs
 
@@ -148,4 +150,29 @@ test "a day keeps its plain sentence where all 24 hours could be tried" {
   tab.click(css(".tile-name", text: "Five weeks in Iqaluit"))
   expect tab.texts(css(`[aria-label="Tue 4 May"] .nearest`))
     == ["No departure or return within 24 h of these times changes this day."]
+}
+
+test "keeping a tried time names a tick that it leaves behind" {
+  tab = open_tab("/")
+  tab.click("Breakfast provided on Mon 8 Feb")
+  tab.type("Departure time", "{10 * 60}")
+  expect notices(tab).is_empty()
+  tab.click("Keep these times")
+  expect notices(tab)[0].contains("No longer counting: breakfast on Mon 8 Feb. ")
+  expect ticked(tab) == ["Lunch provided on Tue 9 Feb", "Breakfast provided on Wed 10 Feb"]
+  tab.click("OK")
+  expect notices(tab).is_empty()
+}
+
+test "keeping tried times leaves ticks on their dates, though every date moves by a day" {
+  itinerary = journey(:ottawa, [
+    ("2027-02-01T23:00", :toronto, "2027-02-01T23:50"),
+    ("2027-02-04T23:00", :ottawa, "2027-02-04T23:50"),
+  ])
+  tab = open_with(Trip { id: 1, name: "Late", itinerary })
+  tab.click("Lunch provided on Wed 3 Feb")
+  for end in ["departure", "homecoming"] { tab.click(css("[data-end={end}] .edge:last-child")) }
+  tab.click("Keep these times")
+  expect tab.texts(css(".route small")) == ["Tue 2 Feb 2027", "Fri 5 Feb 2027"]
+  expect ticked(tab) == ["Lunch provided on Wed 3 Feb"] and notices(tab).is_empty()
 }
