@@ -1,0 +1,63 @@
+// With every meal and night ticked, each way of saving other times has to account for each tick:
+// it still shows, on the date that the rule gives it, or else the page names it.
+import test_tabs { BrowserTab, css, open_tab }
+import ./browsing { notices, open_with, ticked }
+import ../rules/journeys { day }
+import ../rules/statement { assess }
+import ../rules/ticks { mark_of }
+import ../rules/trip { Trip }
+import ../samples { sample_draft, sample_trips }
+import ../words { iso_date, short_date }
+
+with test_tabs
+
+const all_provided = Trip {
+  ..sample_trips[0],
+  provided: Set.of(
+    assess(sample_draft, sample_trips[0]).lines.map(line => mark_of(line.case.occasion))
+  ).keys(),
+}
+
+fn expect_accounted_for(tab: BrowserTab, days_moved: Int) {
+  (showing, said) = (ticked(tab), notices(tab).join(" "))
+  expect said.contains("ticks moved") == (days_moved != 0)
+  var still_showing = 0
+  for mark in all_provided.provided {
+    date = short_date(mark.date + days_moved)
+    city = if mark.item == :night { " in Vancouver" } else { "" }
+    shows = showing.has("{mark.item.label} provided on {date}")
+    expect shows != said.contains("{mark.item.noun}{city} on {date}")
+    still_showing += Int(shows)
+  }
+
+  expect showing.size == still_showing
+}
+
+fn retime(tab: BrowserTab, leg: Int, date: Int, times: (Str, Str)) {
+  for (verb, time) in [("departure", times.0), ("arrival", times.1)] {
+    tab.type("Leg {leg} {verb} date", iso_date(date))
+    tab.type("Leg {leg} {verb} time", time)
+  }
+}
+
+test "no saved edit takes a tick out of sight without saying so" {
+  set_time_limit(180s)
+  (out_by, back_by) = each((0, 0), (7, 7), (-1, -1), (1, 0), (0, -1), (1, 2), (7, 8))
+  (out, back) =
+    each((("07:10", "10:30"), ("12:05", "18:45")), (("15:00", "18:20"), ("00:30", "07:10")))
+  tab = open_with(all_provided)
+  tab.click("Edit trip")
+  if each(false, true) { open_tab("/").click("Delete trip") }
+  retime(tab, 1, day("2027-02-08") + out_by, out)
+  retime(tab, 2, day("2027-02-10") + back_by, back)
+  tab.click("Save trip")
+  expect_accounted_for(tab, if out_by == back_by { out_by } else { 0 })
+}
+
+test "nor does keeping a tried time" {
+  set_time_limit(120s)
+  tab = open_with(all_provided)
+  tab.type("{each("Departure", "Return")} time", "{each(0, 11, 23) * 60}")
+  tab.click("Keep these times")
+  expect_accounted_for(tab, 0)
+}
