@@ -25,7 +25,7 @@ The brief doesn't settle these, and each can change a payment. The amounts are u
 - **Drag across a chart,** or press *Try it* on a day, to see another time. The trip isn't changed unless you keep it.
 - **Compare all** lists the trips by their closest call, and measures the draft against a baseline that you set.
 - Undo is at the top, with a menu to print the work or save it as a file.
-- Tabs share one workspace. A tab that missed another's changes catches up and asks you to try again. If a trip changes while you're editing it, yours is saved as a new trip.
+- Tabs share one workspace. A tab that missed another's changes catches up and asks you to try again. If a trip changes while you're editing it, yours is saved as a new trip, with the ticks that it had when you began.
 
 ## The rules that it keeps
 
@@ -54,7 +54,8 @@ Where the proofs stop:
 - **The traveller's clock changes on arrival.** A date can be short, or last well over 24 hours. A flight home can reach a date that hasn't begun at home, and that date is listed too.
 - **A date that's lived twice has one set of meals,** even when the date line makes it 40 hours long. Two real nights in hotels are both paid, though they share a date, and each has its own checkbox.
 - **A tick is for one payment.** If the meal or night that's ticked isn't due, the tick passes to the first that's the same under paragraph 1.3 and is due. A night's tick that has no city, because it's from an older save or its stop was changed, covers both of a date's nights.
-- **Ticks move with a whole trip.** When a saved edit keeps the number of legs, and moves every date on the tickets by the same number of days, all of the trip's ticks move by that many days. It doesn't matter whether times, cities or the name changed too. Any other edit, and keeping a tried time, leaves ticks on their dates. One Undo takes back an edit and the move of its ticks together.
+- **Ticks move with a whole trip.** When a saved edit keeps the number of legs, and moves every date on the tickets by the same number of days, all of the trip's ticks move by that many days, and the page says so. It doesn't matter whether times, cities or the name changed too. Any other edit, and keeping a tried time, leaves ticks on their dates. One Undo takes back an edit and the move of its ticks together.
+- **A tick that loses its meal or night is named,** as an edit is saved or a tried time is kept, if it showed on the trip as booked. The notice stays until it's dismissed, or until the next edit of a trip, or an Undo of this one. The tick is kept, and counts again if its meal or night comes back. Changing the draft's mealtimes isn't an edit of a trip, and gives no notice.
 - **A mealtime that the clock jumps over is still judged,** unless it was over before the trip began.
 - **Cutoffs mean just what they say,** by the clocks at home. Leaving at 07:00 isn't leaving before 07:00. A return cutoff applies to every meal of that date, even one that was eaten across the date line. A cutoff also refuses what's dated before the day of departure, or after the day of return.
 - **A leg has its destination's rates,** and the way home has those of the last stay. Everything is in one currency.

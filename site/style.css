@@ -78,6 +78,9 @@ p { margin: 0 }
 .pane-switch { display: flex; margin: 0.75rem 0.75rem 0 }
 .pane-switch button { flex: 1 }
 
+/* A notice may name weeks of ticks. */
+.toast { align-items: safe center; max-height: 40dvh; overflow-y: auto }
+
 /* With room for both, the draft and the trips are side by side and scroll apart. */
 @media screen and (width >= 62rem) {
   .app { display: grid; grid-template-rows: auto minmax(0, 1fr); height: 100dvh }
@@ -99,7 +102,7 @@ p { margin: 0 }
 
 @media print {
   body { background: none }
-  .toolbar, .pane-switch, .results-bar, .tiles, .trial:not(.active), button.small { display: none !important }
+  .toolbar, .pane-switch, .results-bar, .tiles, .toasts, .trial:not(.active), button.small { display: none !important }
   .draft { border: 0 }
   .paragraph { break-inside: avoid }
   .results { padding: 0; break-before: page }

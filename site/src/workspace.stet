@@ -1,7 +1,6 @@
 // All that the page saves.
 import json { Json }
 import ./rules/draft { Draft }
-import ./rules/itinerary { Itinerary }
 import ./rules/trip { Trip }
 import ./samples { sample_draft, sample_trips }
 
@@ -28,12 +27,11 @@ pub fn Workspace.unused_id(self) -> Int {
   id
 }
 
-// Changes the trip that has this id, or adds one.
-pub fn Workspace.put_trip(edit self, id: Int, name: Str, journey: Itinerary) {
-  if edit @trips.first_where(trip => trip.id == id) is some(trip) {
-    trip.name = name
-    trip.reroute(journey)
+// Replaces the trip that has this one's id, or adds it.
+pub fn Workspace.put_trip(edit self, trip: Trip) {
+  if @trips.find_where(other => other.id == trip.id) is some(index) {
+    @trips[index] = trip
   } else {
-    @trips.push(Trip { id, name, itinerary: journey })
+    @trips.push(trip)
   }
 }

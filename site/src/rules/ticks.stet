@@ -58,3 +58,34 @@ pub fn pass_on_ticks(draft: Draft, marks: [Mark], lines: [Line]) -> List<Line> {
     if heirs.has(index) { as_provided(draft, lines[index]) } else { lines[index] }
   })
 }
+
+spec fn shows_on(lines: [Line], mark: Mark) -> Bool {
+  any line in lines { is_on(mark, line.case.occasion) }
+}
+
+// The ticks that had a meal or night to show on before an edit, and have none after it. Each has
+// the same position in `before` and `after`, and is returned as it is now.
+pub fn ticks_lost(
+  before: [Mark],
+  old_lines: [Line],
+  after: [Mark],
+  new_lines: [Line],
+) -> List<Mark> {
+  require before.size == after.size
+  claim every mark: Mark {
+    result.has(mark) == any index in 0..after.size {
+      after[index] == mark and shows_on(old_lines, before[index]) and not shows_on(new_lines, mark)
+    }
+  }
+
+  var lost = List<Mark>()
+  for index, mark in after {
+    if has_line(old_lines, before[index]) and not has_line(new_lines, mark) { lost.push(mark) }
+  }
+
+  lost
+}
+
+fn has_line(lines: [Line], mark: Mark) -> Bool {
+  lines.any(line => mark.includes(mark_of(line.case.occasion)))
+}

@@ -15,8 +15,9 @@ pub fn open_with(sample: Trip, guidance: Draft = sample_draft) -> BrowserTab {
 
 pub fn total(tab: BrowserTab) -> Text { tab.texts(css(".sum strong"))[0] }
 
+// What the toasts say, without the buttons that follow.
 pub fn notices(tab: BrowserTab) -> List<Text> {
-  tab.texts(css(".toast")).map(text => text.replace(" OK", ""))
+  tab.texts(css(".toast")).map(text => Text(text.cut_text(" OK").0))
 }
 
 // The labels of the checkboxes that are ticked, in the order that they're drawn.

@@ -1,6 +1,6 @@
 // With every meal and night ticked, each way of saving other times has to account for each tick:
 // it still shows, on the date that the rule gives it, or else the page names it.
-import test_tabs { BrowserTab, css, open_tab }
+import test_tabs { BrowserTab, css, open_tab, wait }
 import ./browsing { notices, open_with, ticked }
 import ../rules/journeys { day }
 import ../rules/statement { assess }
@@ -11,12 +11,12 @@ import ../words { iso_date, short_date }
 
 with test_tabs
 
-const all_provided = Trip {
-  ..sample_trips[0],
-  provided: Set.of(
-    assess(sample_draft, sample_trips[0]).lines.map(line => mark_of(line.case.occasion))
-  ).keys(),
+fn with_all_provided(sample: Trip) -> Trip {
+  marks = assess(sample_draft, sample).lines.map(line => mark_of(line.case.occasion))
+  Trip { ..sample, provided: Set.of(marks).keys() }
 }
+
+const all_provided = with_all_provided(sample_trips[0])
 
 fn expect_accounted_for(tab: BrowserTab, days_moved: Int) {
   (showing, said) = (ticked(tab), notices(tab).join(" "))
@@ -60,4 +60,19 @@ test "nor does keeping a tried time" {
   tab.type("{each("Departure", "Return")} time", "{each(0, 11, 23) * 60}")
   tab.click("Keep these times")
   expect_accounted_for(tab, 0)
+}
+
+test "a notice of very many ticks fits on a phone, and isn't printed over the trip" {
+  set_time_limit(120s)
+  tab = open_with(with_all_provided(sample_trips[5]))
+  tab.resize(390, 800)
+  tab.click("Edit trip")
+  retime(tab, 2, day("2027-05-04"), ("14:00", "17:10"))
+  tab.click("Save trip")
+  expect notices(tab)[0].contains("lunch on Mon 7 Jun")
+  wait(1s)
+  box = tab.bounding_box(css(".toast"))
+  expect box.y >= 0.0 and box.y + box.height <= 800.0
+  tab.set_printing(true)
+  expect not tab.is_visible(css(".toast"))
 }

@@ -4,6 +4,7 @@ import locale
 import widgets/dialog
 import widgets/toasts
 import ./fields { PlaceOptions }
+import ./tick_notice { tell_of_ticks }
 import ../rules/places { Place }
 import ../rules/trip { Trip }
 import ../state
@@ -26,6 +27,7 @@ pub view TripEditor() {
 view EditorDialog(start: TripForm) {
   var form = start
   var has_tried = false
+  var as_opened = state.trips.first_where(trip => trip.id == start.id)
 
   live title = if start.id is none { "New trip" } else { "Edit trip" }
   live problem = if @has_tried { problem_in(@form) } else { none }
@@ -41,10 +43,14 @@ view EditorDialog(start: TripForm) {
 
     // Only the trip as it was opened may be replaced. Another tab may have changed it since.
     state.catch_up()
-    original = state.trips.first_where(trip => form_of(trip) == start)?.id
-    id = original else state.saved.unused_id()
-    if not state.change(it => it.put_trip(id, name, journey)) { return }
-    if original != start.id {
+    original = copy state.trips.first_where(trip => form_of(trip) == start)
+    id = original?.id else state.saved.unused_id()
+    before = original else @as_opened else Trip { id, name, itinerary: journey }
+    var after = Trip { ..before, id, name }
+    after.reroute(journey)
+    if not state.change(it => it.put_trip(after)) { return }
+    tell_of_ticks(before, after)
+    if original?.id != start.id {
       toasts.show("Another tab had changed that trip, so yours is saved as a new one.")
     }
 

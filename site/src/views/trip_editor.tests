@@ -237,3 +237,12 @@ test "an edit that's saved as a new trip takes its ticks along" {
   expect ticked(first) == ["Lunch provided on Tue 16 Feb", "Breakfast provided on Wed 17 Feb"]
   expect total(first) == "$680.00"
 }
+
+test "a move that was undone isn't announced when other edits reach the same dates" {
+  tab = open_tab("/")
+  rebook(tab, ["2027-02-09", "2027-02-11"])
+  tab.click("Undo")
+  rebook(tab, ["2027-02-08", "2027-02-11"])
+  rebook(tab, ["2027-02-09", "2027-02-11"])
+  expect ticked(tab) == sample_ticks and notices(tab).is_empty()
+}

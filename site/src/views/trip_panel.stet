@@ -3,6 +3,7 @@ import icons { Icon }
 import widgets/toasts
 import ./days { Days }
 import ./difference { Difference }
+import ./tick_notice { tell_of_ticks }
 import ./timing_chart { TimingChart }
 import ./trip_editor { edit_trip }
 import ../rules/clauses { Dollars }
@@ -34,9 +35,11 @@ pub view TripPanel(booked: Trip) {
   fn move(end: End, minutes: Int) { @trial = (booked.itinerary, @shift.plus(end, minutes)) }
 
   fn keep() {
-    kept = copy @journey
+    kept = copy @trip
     @trial = none
-    state.change(it => it.change_trip(booked.id, saved => saved.itinerary = kept))
+    if state.change(it => it.change_trip(booked.id, saved => saved.itinerary = kept.itinerary)) {
+      tell_of_ticks(booked, kept)
+    }
   }
 
   <article class="trip">
