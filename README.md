@@ -9,15 +9,6 @@ It's written in Stet, whose pages are experimental. It has only been tried in Ch
     stet prove
     stet release        # writes the site to site/dist
 
-## Open questions for the owner
-
-The brief doesn't settle these, and each can change a payment. The amounts are under the sample draft.
-
-- **Should a side trip restart a long stay?** It does now. One day in Rankin Inlet, on day 30 of five weeks in Iqaluit, avoids the reduced rate altogether, and pays $603 more. The days in one city could be added up instead.
-- **Should a short connection at night earn lodging?** It does now, if it touches the hours in paragraph 1.2. Changing planes in Toronto from 00:10 to 01:05 pays $190. A night could need a shortest stay.
-- **Should a return cutoff apply to meals on the far side of the date line?** It does now. Leaving Tokyo at 18:00 on Thursday and landing in Ottawa at 16:00 on Thursday, dinner in Tokyo is refused as "back at 16:00", though Friday's breakfast in the air is paid. The cutoff could go by real time instead.
-- **Should a connection move with the first or the last leg?** It stays put now, so a trip with a tight connection can be told that no time within 24 hours changes it, when taking both flights later would.
-
 ## Using it
 
 - **Write the draft** by changing its shaded blanks. Add, delete or switch off clauses about departure and return, hours away, rates by location, long stays and what's provided. Each says what difference it makes to the trips.
@@ -38,9 +29,11 @@ These are proved for every draft and trip. The claims are stated in terms of the
 | Conditions mean what they say. | A meal or night is barred just when it fails a condition that's switched on, and the first such is cited. No cutoff touches the dates between departure and return. | |
 | The right clause sets each price. | A city beats its region, and a region beats the general rate. The latest long-stay day that's been reached wins, and then the narrowest wording. The narrowest provision wins. Ties go to the first. | Which region each city is in. |
 | A provided meal is handled exactly as its clause says. | One that's due gets just what the governing clause says, to the cent. That's never below zero or above what it would have got. A meal counts as provided just when it's ticked, or a tick on one that isn't due passes to it, as the same meal under paragraph 1.3. One tick never costs two meals, and a tick for one city's night never costs another's as well. | That each meal, and each city's night, has a checkbox of its own. |
+| Ticks keep their place through an edit. | An edit moves all of a trip's ticks just when it moves every date on the tickets alike, and by that many days. None is dropped or changes its meal. A night's tick keeps its city just as long as the trip stops there. The ticks that are found to be lost are just those that had a meal or night before, and have none after. | That the page saves an edit in that way, leaves ticks alone when a tried time is kept, and says what moved and what was lost. |
 | Hours away are real elapsed time. | A trip's time is its return less its departure, as instants. A day's is the number of real minutes for which the traveller's clock shows that date. They add up, and they're the figures that the hours clauses are given. | Turning a ticket's local time into an instant. |
 | Daily amounts sum to the total. | Each date has one day, which is the sum of its meals and nights, and the total is the sum of the days. Folding loses no day and repeats none. | The split into meals and lodging, which days are alike enough to fold, and a fold's subtotal. |
 | The change that's shown is the nearest. | It's the nearest of those that the search found. A move takes the first or the last leg whole, and changes nothing else. | That the search misses none, tries every move that fits the trip, and reads each amount rightly. It's compared with assessing every minute, on generated drafts and trips. Those seldom hit a change that lasts only minutes, so the two known kinds have their own tests. |
+| The page rules out only the times that it tried. | The limit that's worked out for each way is the furthest move among the search's results. | That the search leaves no gap up to that limit, and that each chart, day and row gives it. Their words are compared with trying every minute. |
 
 Where the proofs stop:
 
@@ -49,7 +42,9 @@ Where the proofs stop:
 - They cover the calls that return, and don't rule out a panic.
 - That legs make a journey, that a figure is in range and that trips have distinct ids are checked at run time, as a value is made or a file is opened.
 
-## What the brief left open
+## Settled rules
+
+The brief doesn't give these. Where one has an odd result, that's meant: the page shows what the draft's words do. The amounts are under the sample draft.
 
 - **The traveller's clock changes on arrival.** A date can be short, or last well over 24 hours. A flight home can reach a date that hasn't begun at home, and that date is listed too.
 - **A date that's lived twice has one set of meals,** even when the date line makes it 40 hours long. Two real nights in hotels are both paid, though they share a date, and each has its own checkbox.
@@ -57,12 +52,13 @@ Where the proofs stop:
 - **Ticks move with a whole trip.** When a saved edit keeps the number of legs, and moves every date on the tickets by the same number of days, all of the trip's ticks move by that many days, and the page says so. It doesn't matter whether times, cities or the name changed too. Any other edit, and keeping a tried time, leaves ticks on their dates. One Undo takes back an edit and the move of its ticks together.
 - **A tick that loses its meal or night is named,** as an edit is saved or a tried time is kept, if it showed on the trip as booked. The notice stays until it's dismissed, or until the next edit of a trip, or an Undo of this one. The tick is kept, and counts again if its meal or night comes back. Changing the draft's mealtimes isn't an edit of a trip, and gives no notice.
 - **A mealtime that the clock jumps over is still judged,** unless it was over before the trip began.
-- **Cutoffs mean just what they say,** by the clocks at home. Leaving at 07:00 isn't leaving before 07:00. A return cutoff applies to every meal of that date, even one that was eaten across the date line. A cutoff also refuses what's dated before the day of departure, or after the day of return.
+- **Cutoffs mean just what they say,** by the clocks at home. Leaving at 07:00 isn't leaving before 07:00. A return cutoff applies to every meal of that date, even one that was eaten across the date line: leaving Tokyo at 18:00 on Thursday and landing in Ottawa at 16:00 on Thursday, dinner in Tokyo is refused. A cutoff also refuses what's dated before the day of departure, or after the day of return.
 - **A leg has its destination's rates,** and the way home has those of the last stay. Everything is in one currency.
-- **Each stop begins a new stay,** even in a city that was visited before. The local date of arrival is day 1, and the way home counts as part of the last stay.
+- **Each stop begins a new stay,** even in a city that was visited before, so a side trip restarts a long stay. The local date of arrival is day 1, and the way home counts as part of the last stay.
+- **Any stop that touches paragraph 1.2's hours earns a night,** however short it is. Changing planes in Toronto from 00:10 to 01:05 pays $190.
 - **A price is worked out in order:** the location's rate, a long stay's share, and then what's provided. Half a cent is rounded up at each step. Of two clauses that rank alike, the first wins.
 - **Where the draft is silent, the page says so.** With no rate, nothing is paid. With no clause on provision, a provided meal is paid in full.
-- **The nearest change is sought within 24 hours.** The first or the last leg moves whole, and only as far as the rest of the trip allows. Legs in between don't move. Where the page finds no change and a move had to stop short, it says which way and how far that move could go, or that no time fits. During a trial, that's measured from the times being tried.
+- **The nearest change is sought within 24 hours.** The first or the last leg moves whole, and only as far as the rest of the trip allows. Legs in between don't move, even for a tight connection. Where the page finds no change and a move had to stop short, it says which way and how far that move could go, or that no time fits. During a trial, that's measured from the times being tried.
 - **A trip** lasts up to 366 days, from 2020 to 2059, among 44 cities. Their clocks come from release 2026f of the tz database, so a later change in the law needs a new build.
 
 ## The code
