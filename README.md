@@ -54,11 +54,17 @@ The brief doesn't give these. Where one has an odd result, that's meant: the pag
 - **A mealtime that the clock jumps over is still judged,** unless it was over before the trip began.
 - **Cutoffs mean just what they say,** by the clocks at home. Leaving at 07:00 isn't leaving before 07:00. A return cutoff applies to every meal of that date, even one that was eaten across the date line: leaving Tokyo at 18:00 on Thursday and landing in Ottawa at 16:00 on Thursday, dinner in Tokyo is refused. A cutoff also refuses what's dated before the day of departure, or after the day of return.
 - **A leg has its destination's rates,** and the way home has those of the last stay. Everything is in one currency.
-- **Each stop begins a new stay,** even in a city that was visited before, so a side trip restarts a long stay. The local date of arrival is day 1, and the way home counts as part of the last stay.
-- **Any stop that touches paragraph 1.2's hours earns a night,** however short it is. Changing planes in Toronto from 00:10 to 01:05 pays $190.
+- **Each stop begins a new stay,** even in a city that was visited before, unless section 7 or 8 says otherwise. The local date of arrival is day 1, and the way home counts as part of the last stay.
+- **Any stay that touches paragraph 1.2's hours earns a night,** however short it is. Changing planes in Toronto from 00:10 to 01:05 pays $190 if the stop isn't marked.
+- **Any stop can be marked as a connection,** but not all of a trip's. A mark stays with its stop through edits, copies, files and Undo. Work that was saved before there were marks has none, and its sections 7 and 8 are empty.
+- **A connection counts as travel** for a meal or night when any clause in section 7 that's switched on covers that item, and the stop lasts under its hours in real time. Any other is a stay. The clock changes at every stop, so the same meals are due. For that item:
+  - A night there is shown and refused, and makes no other night a repeat. A failed condition in section 2 or 3 is cited first.
+  - A meal there, or on a leg to or from it, has the rates of the next stay, as day 1. If there's none, it has the rates and the day count of the last.
+  - The stop neither starts nor resumes a stay.
+- **A side trip doesn't end a stay** if the traveller arrives in its city again in under the hours of any clause in section 8 that's switched on, in real time since last leaving a stay there. Day 1 is unchanged, so the dates away count too. The legs and the cities in between aren't part of the stay, so dinner on the flight back is day 1. Each absence is judged alone.
 - **A price is worked out in order:** the location's rate, a long stay's share, and then what's provided. Half a cent is rounded up at each step. Of two clauses that rank alike, the first wins.
 - **Where the draft is silent, the page says so.** With no rate, nothing is paid. With no clause on provision, a provided meal is paid in full.
-- **The nearest change is sought within 24 hours.** The first or the last leg moves whole, and only as far as the rest of the trip allows. Legs in between don't move, even for a tight connection. Where the page finds no change and a move had to stop short, it says which way and how far that move could go, or that no time fits. During a trial, that's measured from the times being tried.
+- **The nearest change is sought within 24 hours.** Whatever the draft says, another departure moves every leg up to the first unmarked stop, and another return moves every leg after the last. No leg or connection changes its length, and a move goes only as far as the rest of the trip allows. Where the page finds no change and a move had to stop short, it says which way and how far that move could go, or that no time fits. During a trial, that's measured from the times being tried.
 - **A trip** lasts up to 366 days, from 2020 to 2059, among 44 cities. Their clocks come from release 2026f of the tz database, so a later change in the law needs a new build.
 
 ## The code
