@@ -11,7 +11,7 @@ import ./words { clock_time, full_date }
 pub data When { date: time.Date?, time: Text, is_second: Bool = false }
 
 // The last leg goes home, whatever its `to` says.
-pub data LegForm { to: Place, leaves: When, arrives: When }
+pub data LegForm { to: Place, leaves: When, arrives: When, is_connection: Bool = false }
 
 // A new trip has no id yet.
 pub data TripForm { id: Int?, name: Text, home: Place, legs: List<LegForm> }
@@ -41,6 +41,7 @@ pub fn form_of(trip: Trip) -> TripForm {
     to: legs[index].to,
     leaves: when_at(origin_of(home, legs, index), legs[index].departs),
     arrives: when_at(legs[index].to, legs[index].arrives),
+    is_connection: legs[index].is_connection,
   })
 
   TripForm { id: trip.id, name: trip.name, home, legs: leg_forms }
@@ -96,6 +97,7 @@ fn TripForm.leg(self, index: Int) -> Leg {
     to: @destination(index),
     departs: @legs[index].leaves.instant(@origin(index), "Leg {index + 1}’s departure"),
     arrives: @legs[index].arrives.instant(@destination(index), "Leg {index + 1}’s arrival"),
+    is_connection: @legs[index].is_connection,
   }
 }
 
@@ -137,6 +139,8 @@ fn TripForm.explain(self, flaw: Flaw) -> Text {
     }
     :leaves_before_arriving(index) => "Leg {index + 1} leaves before leg {index} has arrived."
     :too_long => "A trip can last up to {max_days} days."
+    :only_connections =>
+      "Every stop is marked as a connection. A trip needs at least one that isn’t."
     :no_destination | :never_gets_home => "A trip has to go somewhere, and come home."
   }
 }

@@ -1,10 +1,11 @@
 import random
-import ./rules/journeys { any_journey }
+import ./rules/journeys { any_journey, any_marks }
 import ./samples { sample_trips }
 
-test "a trip that's opened and saved untouched keeps its instants" (seed: u64) {
+test "a trip that's opened and saved untouched keeps its instants and its marks" (seed: u64) {
   var rng = random.new(seed)
-  journey = any_journey(edit rng)
+  unmarked = any_journey(edit rng)
+  journey = any_marks(edit rng, unmarked)
   expect form_of(Trip { id: 1, name: "", itinerary: journey }).itinerary() == journey
 }
 

@@ -9,8 +9,9 @@ pub const max_days = 366
 
 pub type Instant = Int where first_instant <= it < last_instant
 
-// A leg starts where the one before it ended, and the first starts at home.
-pub data Leg { to: Place, departs: Instant, arrives: Instant }
+// A leg starts where the one before it ended, and the first starts at home. Each but the last ends
+// in a stop, which has the same position as its leg, and may be marked as a connection.
+pub data Leg { to: Place, departs: Instant, arrives: Instant, is_connection: Bool = false }
 
 pub data Itinerary { home: Place, legs: List<Leg> } where flaw_in(home, legs) is none
 pub Itinerary is Json
@@ -24,6 +25,7 @@ pub type Flaw =
   | arrives_before_leaving(Int)
   | leaves_before_arriving(Int)
   | too_long
+  | only_connections
 
 pub fn origin_of(home: Place, legs: [Leg], index: Int) -> Place {
   if index == 0 { home } else { legs[index - 1].to }
@@ -35,6 +37,8 @@ pub fn flaw_in(home: Place, legs: [Leg]) -> Flaw? {
       and (every leg in legs { leg.departs < leg.arrives })
       and (every index in 1..legs.size { legs[index - 1].arrives <= legs[index].departs })
       and (every index, leg in legs { (leg.to == home) == (index == legs.size - 1) })
+      and not legs[legs.size - 1].is_connection
+      and (any stop in 0..legs.size - 1 { not legs[stop].is_connection })
   }
 
   if legs.size < 2 { return :no_destination }
@@ -46,8 +50,9 @@ pub fn flaw_in(home: Place, legs: [Leg]) -> Flaw? {
     if leg.arrives <= leg.departs { return :arrives_before_leaving(index) }
   }
 
-  if legs[last].to != home { return :never_gets_home }
+  if legs[last].to != home or legs[last].is_connection { return :never_gets_home }
   if legs[last].arrives - legs[0].departs > max_days * minutes_per_day { return :too_long }
+  if legs[..last].all(leg => leg.is_connection) { return :only_connections }
   none
 }
 
@@ -132,7 +137,7 @@ pub fn Shift.plus(self, end: End, minutes: Int) -> Shift {
 
 fn Leg.later_by(self, minutes: Int) -> Leg? {
   departs = try Instant.of(@departs + minutes)
-  Leg { to: @to, departs, arrives: try Instant.of(@arrives + minutes) }
+  Leg { ..self, departs, arrives: try Instant.of(@arrives + minutes) }
 }
 
 // Returns none if the journey can't be made at those times, as when it would miss a connection.

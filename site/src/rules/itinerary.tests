@@ -18,6 +18,24 @@ test "legs that aren't a journey are refused, with the one that's at fault" {
   expect flaw_in(:ottawa, [out, leg(:ottawa, 20, 366 * 1440 + 1)]) == :too_long
 }
 
+test "some stop has to be unmarked, and home isn't a stop" {
+  (first, second, last) = (each(false, true), each(false, true), each(false, true))
+  legs = [
+    Leg { ..leg(:paris, 0, 10), is_connection: first },
+    Leg { ..leg(:tokyo, 20, 30), is_connection: second },
+    Leg { ..leg(:ottawa, 40, 50), is_connection: last },
+  ]
+  expected: Flaw? = if last {
+    :never_gets_home
+  } else if first and second {
+    :only_connections
+  } else {
+    none
+  }
+
+  expect flaw_in(:ottawa, legs) == expected
+}
+
 test "a shifted leg takes as long as it did" {
   booked = journey(:ottawa, [
     ("2027-02-01T07:00", :halifax, "2027-02-01T10:00"),

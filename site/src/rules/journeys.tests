@@ -51,3 +51,30 @@ pub fn any_journey(edit rng: random.Rng, grain: Int = 1) -> Itinerary {
 
   Itinerary { home, legs }
 }
+
+// Marks the stops at these positions as connections, and no others.
+pub fn marking(itinerary: Itinerary, stops: [Int]) -> Itinerary {
+  legs = List.filled_by(itinerary.legs.size, at => Leg { ..itinerary.legs[at], is_connection: stops.has(at) })
+  Itinerary { ..itinerary, legs }
+}
+
+// Marks about half of the stops, and never all.
+pub fn any_marks(edit rng: random.Rng, itinerary: Itinerary) -> Itinerary {
+  count = itinerary.legs.size - 1
+  unmarked = rng.below(count)
+  var stops = List<Int>()
+  for stop in 0..count {
+    if stop != unmarked and rng.below(3) > 0 { stops.push(stop) }
+  }
+
+  marking(itinerary, stops)
+}
+
+// The second stop in Winnipeg lasts 19 h 30 min.
+pub const to_rankin_inlet = marking(journey(:ottawa, [
+  ("2025-06-02T06:00", :toronto, "2025-06-02T07:05"),
+  ("2025-06-02T09:00", :winnipeg, "2025-06-02T10:35"),
+  ("2025-06-02T13:00", :rankin_inlet, "2025-06-02T15:30"),
+  ("2025-06-04T09:00", :winnipeg, "2025-06-04T11:30"),
+  ("2025-06-05T07:00", :ottawa, "2025-06-05T10:30"),
+]), [0, 1, 3])

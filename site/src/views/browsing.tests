@@ -2,6 +2,7 @@
 import json
 import test_tabs { BrowserTab, css, open_tab }
 import ../rules/draft { Draft }
+import ../rules/itinerary { Itinerary }
 import ../rules/trip { Trip }
 import ../samples { sample_draft }
 import ../workspace { Workspace }
@@ -11,6 +12,15 @@ pub fn open_with(sample: Trip, guidance: Draft = sample_draft) -> BrowserTab {
   saved = Workspace { draft: guidance, baseline: guidance, trips: [sample] }
   tab.store(:local, "travel-allowances", json.encode(saved))
   tab
+}
+
+pub fn open_journey(itinerary: Itinerary) -> BrowserTab {
+  open_with(Trip { id: 1, name: "Trip", itinerary })
+}
+
+pub fn open_file(tab: BrowserTab, name: Str, contents: Str) {
+  tab.add_file(name, "application/json", contents.bytes)
+  tab.type("Open a copy", name)
 }
 
 pub fn total(tab: BrowserTab) -> Text { tab.texts(css(".sum strong"))[0] }

@@ -1,15 +1,11 @@
 import json
 import test_tabs { BrowserTab, css, open_tab }
+import ./browsing { open_file }
 import ../workspace { sample_workspace }
 
 with test_tabs
 
 fn first_total(tab: BrowserTab) -> Text { tab.texts(css(".tile-total"))[0] }
-
-fn open_file(tab: BrowserTab, name: Str, contents: Str) {
-  tab.add_file(name, "application/json", contents.bytes)
-  tab.type("Open a copy", name)
-}
 
 test "changes to the draft and to a trip are undone and redone in turn" {
   tab = open_tab("/")

@@ -18,6 +18,7 @@ h2 { font-size: 1.4rem }
 .leg-route b { font-weight: 600 }
 .leg-route select { width: auto }
 .takes { margin-inline-start: 0.4rem; color: var(--muted-foreground); font-size: 0.85rem }
+.connection { width: 100% }
 .remove { margin-inline-start: auto }
 
 .when { display: grid; flex: 1 1 14rem; grid-template-columns: minmax(0, 1fr) 5rem; align-content: start; gap: 0.2rem 0.4rem }

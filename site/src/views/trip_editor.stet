@@ -133,6 +133,13 @@ view LegFields(edit form: TripForm, index: Int) {
       verb="Arrives"
       label="{name} arrival"
     />
+    if not is_last {
+      <label class="connection">
+        // allow(old-index): nothing waits between a click and its write.
+        <input type="checkbox" checked={edit @form.legs[index].is_connection}/>
+        "The stop after {name} is a connection"
+      </label>
+    }
   </div>
 }
 

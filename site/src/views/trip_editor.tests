@@ -1,5 +1,6 @@
 import test_tabs { BrowserTab, css, open_tab, wait }
-import ./browsing { notices, ticked, total }
+import ./browsing { notices, open_file, open_journey, ticked, total }
+import ../rules/journeys { to_rankin_inlet }
 
 with test_tabs
 
@@ -245,4 +246,60 @@ test "a move that was undone isn't announced when other edits reach the same dat
   rebook(tab, ["2027-02-08", "2027-02-11"])
   rebook(tab, ["2027-02-09", "2027-02-11"])
   expect ticked(tab) == sample_ticks and notices(tab).is_empty()
+}
+
+fn mark_after(leg: Int) -> Text { "The stop after Leg {leg} is a connection" }
+
+// Whether each stop of the open trip is marked, as the editor shows it.
+fn saved_marks(tab: BrowserTab) -> List<Bool> {
+  tab.click("Edit trip")
+  marks = List.filled_by(tab.count(css(".leg")) - 1, stop => tab.is_checked(mark_after(stop + 1)))
+  tab.click("Cancel")
+  marks
+}
+
+test "a trip with every stop marked isn't saved, and the editor says why" {
+  tab = open_tab("/")
+  tab.click(css(".tile-name", text: "A day in Montréal"))
+  tab.click("Edit trip")
+  expect not tab.is_visible(mark_after(2))
+  tab.click(mark_after(1))
+  tab.click("Save trip")
+  expect problems(tab)
+    == ["Every stop is marked as a connection. A trip needs at least one that isn’t."]
+  tab.click("Cancel")
+  expect tab.is_disabled("Undo")
+}
+
+test "a mark stays with its stop as others are removed and added" {
+  tab = open_journey(to_rankin_inlet)
+  tab.click("Edit trip")
+  tab.click("Remove the stop after Leg 1")
+  tab.click("Save trip")
+  expect saved_marks(tab) == [true, false, true]
+  tab.click("Edit trip")
+  tab.click("Add a stop")
+  tab.type("Leg 4 destination", "Toronto")
+  tab.type("Leg 4 arrival time", "09:00")
+  tab.type("Leg 5 departure time", "09:30")
+  tab.click("Save trip")
+  expect saved_marks(tab) == [true, false, true, false]
+}
+
+test "marks are kept through Undo, a duplicate, a reload and a file" {
+  tab = open_journey(to_rankin_inlet)
+  tab.click("Edit trip")
+  tab.click(mark_after(2))
+  tab.click(mark_after(3))
+  tab.click("Save trip")
+  expect saved_marks(tab) == [true, false, true, true]
+  tab.click("Undo")
+  tab.click("Duplicate trip")
+  expect saved_marks(tab) == [true, true, false, true]
+  tab.reload()
+  tab.click("More")
+  tab.click("Save a copy as a file")
+  other = open_tab("/", browser: "colleague")
+  open_file(other, "copy.json", tab.downloads()[0].text())
+  expect saved_marks(other) == [true, true, false, true]
 }
