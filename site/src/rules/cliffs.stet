@@ -2,7 +2,7 @@
 import ./clauses { Dollars, Item }
 import ./clock { date_of, hours }
 import ./draft { Draft, shortest_window }
-import ./itinerary { End, Itinerary, Shift }
+import ./itinerary { End, Itinerary, Shift, origin_of }
 import ./statement { Statement, assess }
 import ./trip { Trip }
 
@@ -31,23 +31,27 @@ fn paid_days(statement: Statement) -> List<(Int, Dollars)> {
 data Phase {
   // When the clocks at home go back, a return can pass a cutoff and then be short of it again.
   home_offset: Int,
-  // On first landing behind the clocks at home, a meal comes round again if it has yet to begin
-  // there, or if it's over at home, but not in between. This grows as each one ends at home.
-  meals_over: Int,
+  // On landing behind the clocks that were left, a meal comes round again if it has yet to begin
+  // here, or if it's over there, but not in between. This grows as each one ends there. It also
+  // grows as each begins at a connection, whose clock may be kept for only minutes.
+  meals_passed: Int,
 }
 
 fn phase_of(draft: Draft, itinerary: Itinerary) -> Phase {
-  first = itinerary.legs[0]
-  at_home = itinerary.home.reading_at(first.arrives - 1)
-  goes_back = first.to.reading_at(first.arrives) <= at_home
-  Phase {
-    home_offset: itinerary.return_reading() - itinerary.returns(),
-    meals_over: Item.all.sum(item => if goes_back and item != :night {
-      date_of(at_home - draft.definitions.window(item).to)
-    } else {
-      0
-    }),
+  var meals_passed = 0
+  for stop, leg in itinerary.legs[..itinerary.legs.size - 1] {
+    there = origin_of(itinerary.home, itinerary.legs, stop).reading_at(leg.arrives - 1)
+    here = leg.to.reading_at(leg.arrives)
+    if here > there { continue }
+    for item in Item.all {
+      if item == :night { continue }
+      window = draft.definitions.window(item)
+      meals_passed += date_of(there - window.to)
+      if leg.is_connection { meals_passed += date_of(here - window.from) }
+    }
   }
+
+  Phase { home_offset: itinerary.return_reading() - itinerary.returns(), meals_passed }
 }
 
 // The statement for one end moved by so many minutes.
@@ -110,7 +114,7 @@ fn plateau_at(end: End, at: Probe) -> Plateau {
   Plateau { end, from: at.minutes, to: at.minutes, paid_days: paid_days(at.statement) }
 }
 
-// The plateaus for one end, in order, over every move within reach that keeps the connections.
+// The plateaus for one end, in order, over every move within reach that fits the trip.
 fn sweep(draft: Draft, trip: Trip, end: End) -> List<Plateau> {
   (earliest, latest) = trip.itinerary.slack(end)
   last = min(latest, reach)

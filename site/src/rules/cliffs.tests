@@ -5,7 +5,7 @@ import ./clauses {
 import ./clock { date_of }
 import ./draft { Window }
 import ./drafts { any_definitions }
-import ./journeys { any_journey, day, journey }
+import ./journeys { any_journey, any_tour, day, journey, marking }
 import ./trip { Mark }
 
 const rates: List<Rule> = [
@@ -104,6 +104,18 @@ test "a sweep is as exact with any windows, and with half of all items provided"
   var rng = random.new(seed)
   grain = [1, 10, 30][rng.below(3)]
   itinerary = any_journey(edit rng, grain: grain)
+  expect_exact_under_any_draft(edit rng, grain, itinerary, end)
+}
+
+test "and as exact when connections move along with an end" (seed: u64, end: End) {
+  set_time_limit(120s)
+  var rng = random.new(seed)
+  grain = [1, 10, 30][rng.below(3)]
+  itinerary = any_tour(edit rng, grain: grain)
+  expect_exact_under_any_draft(edit rng, grain, itinerary, end)
+}
+
+fn expect_exact_under_any_draft(edit rng: random.Rng, grain: Int, itinerary: Itinerary, end: End) {
   halved: Rule = :provision(Provision { scope: :everything, treatment: :share(50) })
   rules = List.filled_by(rng.below(4), _ => any_rule(edit rng)) + [halved]
   guidance = Draft { ..draft_of(rules), definitions: any_definitions(edit rng, grain) }
@@ -152,6 +164,46 @@ test "a change that lasts one minute is seen, where a meal briefly stops coming 
   total = assess(guidance, sample).total
   expect nearest(sweep_both_ends(guidance, sample), :total, total)
     == Cliff { end: :departure, minutes: 40, difference: 20 }
+  expect_sweep_is_exact(guidance, sample, :departure)
+}
+
+test "that minute is seen too when the landing comes after a connection on another clock" {
+  guidance = draft_of([
+    :cutoff(Cutoff { end: :departure, scope: :lunch, time: hours(5) }),
+    :provision(Provision { scope: :meals, treatment: :not_paid }),
+  ])
+  itinerary = marking(
+    journey(:halifax, [
+      ("2027-07-05T07:00", :ottawa, "2027-07-05T07:40"),
+      ("2027-07-05T08:10", :vancouver, "2027-07-05T10:20"),
+      ("2027-07-05T16:00", :sydney, "2027-07-07T00:30"),
+      ("2027-07-09T10:00", :halifax, "2027-07-09T17:00"),
+    ]),
+    [0],
+  )
+  provided = [Mark { date: day("2027-07-05"), item: :lunch }]
+  sample = Trip { id: 0, name: "", itinerary, provided }
+  expect sweep(guidance, sample, :departure).any(it => (it.from, it.to) == (40, 40))
+  expect_sweep_is_exact(guidance, sample, :departure)
+}
+
+// The traveller is on Vancouver time for just four minutes, and lunch may begin again in those.
+test "a change is seen though it lasts only as long as a connection's clock is kept" {
+  guidance = draft_of([
+    :cutoff(Cutoff { end: :departure, scope: :lunch, time: hours(5) }),
+    :provision(Provision { scope: :meals, treatment: :not_paid }),
+  ])
+  itinerary = marking(
+    journey(:winnipeg, [
+      ("2027-07-05T12:00", :vancouver, "2027-07-05T10:15"),
+      ("2027-07-05T10:17", :sydney, "2027-07-06T03:19"),
+      ("2027-07-09T10:00", :winnipeg, "2027-07-09T16:00"),
+    ]),
+    [0],
+  )
+  provided = [Mark { date: day("2027-07-05"), item: :lunch }]
+  sample = Trip { id: 0, name: "", itinerary, provided }
+  expect sweep(guidance, sample, :departure).any(it => (it.from, it.to) == (42, 44))
   expect_sweep_is_exact(guidance, sample, :departure)
 }
 

@@ -83,6 +83,11 @@ pub fn Itinerary.return_reading(self) -> Int {
   @home.reading_at(@returns())
 }
 
+// How long a stop lasts, in real time.
+pub fn Itinerary.minutes_at(self, stop: Int) -> Int {
+  @legs[stop + 1].departs - @legs[stop].arrives
+}
+
 // The local dates on which a leg leaves and arrives.
 fn Itinerary.ticket_dates(self, index: Int) -> (Int, Int) {
   require 0 <= index < @legs.size
@@ -125,7 +130,7 @@ pub fn Itinerary.instant_of(self, end: End) -> Int {
   }
 }
 
-// How many minutes later the first leg and the last leg are taken. Each takes as long as before.
+// How many minutes later the way out and the way home are taken. Each takes as long as before.
 pub data Shift { departure: Int = 0, homecoming: Int = 0 }
 
 pub fn Shift.plus(self, end: End, minutes: Int) -> Shift {
@@ -140,41 +145,76 @@ fn Leg.later_by(self, minutes: Int) -> Leg? {
   Leg { ..self, departs, arrives: try Instant.of(@arrives + minutes) }
 }
 
-// Returns none if the journey can't be made at those times, as when it would miss a connection.
+// The first and the last stop that aren't marked, where the way out ends and the way home begins.
+fn Itinerary.outer_stops(self) -> (Int, Int) {
+  claim 0 <= result.0 <= result.1 < @legs.size - 1
+  claim not @legs[result.0].is_connection and not @legs[result.1].is_connection
+  claim every stop in 0..@legs.size - 1 {
+    @legs[stop].is_connection or result.0 <= stop <= result.1
+  }
+
+  stops = @legs[..@legs.size - 1]
+  first = stops.find_where(leg => not leg.is_connection) else panic("some stop is unmarked")
+  last = stops.find_last_where(leg => not leg.is_connection) else panic("some stop is unmarked")
+  (first, last)
+}
+
+// Returns none if the journey can't be made at those times, as when it would miss the next leg.
 pub fn Itinerary.shifted(self, shift: Shift) -> Itinerary? {
-  // The first and the last leg move whole, and nothing else changes.
+  // The legs up to the first unmarked stop move whole, as do those after the last, and nothing else
+  // changes.
   claim if result is some(moved) {
     moved.home == @home and moved.legs.size == @legs.size and every index, leg in moved.legs {
-      minutes = if index == 0 {
+      minutes = if (every stop in 0..index { @legs[stop].is_connection }) {
         shift.departure
-      } else if index == @legs.size - 1 {
+      } else if (every stop in index..@legs.size - 1 { @legs[stop].is_connection }) {
         shift.homecoming
       } else {
         0
       }
 
       leg.to == @legs[index].to
+        and leg.is_connection == @legs[index].is_connection
         and leg.departs == @legs[index].departs + minutes
         and leg.arrives == @legs[index].arrives + minutes
     }
   }
 
-  var legs = @legs
-  last = legs.size - 1
-  legs[0] = try legs[0].later_by(shift.departure)
-  legs[last] = try legs[last].later_by(shift.homecoming)
+  // No leg and no connection gets longer or shorter.
+  claim if result is some(moved) {
+    every index, leg in moved.legs {
+      booked = @legs[index]
+      leg.arrives - leg.departs == booked.arrives - booked.departs
+        and if booked.is_connection {
+          moved.legs[index + 1].departs - leg.arrives == @legs[index + 1].departs - booked.arrives
+        }
+    }
+  }
+
+  (first, last) = @outer_stops()
+  var legs = List<Leg>()
+  for index, leg in @legs {
+    minutes = if index <= first {
+      shift.departure
+    } else if index > last {
+      shift.homecoming
+    } else {
+      0
+    }
+
+    legs.push(try leg.later_by(minutes))
+  }
+
   if flaw_in(@home, legs) is not none { return none }
   Itinerary { home: @home, legs }
 }
 
 // The earliest and the latest that one end can be moved to, in minutes from where it is.
 pub fn Itinerary.slack(self, end: End) -> (Int, Int) {
-  last = @legs.size - 1
+  (first, last) = @outer_stops()
   spare = max_days * minutes_per_day - (@returns() - @departs())
   match end {
-    :departure => (max(-spare, first_instant - @departs()), @legs[1].departs - @legs[0].arrives)
-    :homecoming => {
-      (@legs[last - 1].arrives - @legs[last].departs, min(spare, last_instant - 1 - @returns()))
-    }
+    :departure => (max(-spare, first_instant - @departs()), @minutes_at(first))
+    :homecoming => (-@minutes_at(last), min(spare, last_instant - 1 - @returns()))
   }
 }

@@ -38,11 +38,15 @@ pub fn any_minutes(edit rng: random.Rng, limit: Int, grain: Int) -> Int {
 pub fn any_journey(edit rng: random.Rng, grain: Int = 1) -> Itinerary {
   var places = awkward
   rng.shuffle(edit places)
-  home = places[0]
+  route = places[1..2 + rng.below(3)]
+  any_times(edit rng, places[0], route, grain)
+}
+
+fn any_times(edit rng: random.Rng, home: Place, route: [Place], grain: Int) -> Itinerary {
   var legs = List<Leg>()
   var instant = reading("{eves[rng.below(eves.size)]}T00:00")
     + any_minutes(edit rng, 3 * minutes_per_day, grain)
-  for to in places[1..2 + rng.below(3)].list() + [home] {
+  for to in route.list() + [home] {
     arrives = instant + grain + any_minutes(edit rng, 1000, grain)
     legs.push(Leg { to, departs: instant, arrives })
     longest_stay = [1, 300, 3000][rng.below(3)]
@@ -54,11 +58,15 @@ pub fn any_journey(edit rng: random.Rng, grain: Int = 1) -> Itinerary {
 
 // Marks the stops at these positions as connections, and no others.
 pub fn marking(itinerary: Itinerary, stops: [Int]) -> Itinerary {
-  legs = List.filled_by(itinerary.legs.size, at => Leg { ..itinerary.legs[at], is_connection: stops.has(at) })
+  legs = List.filled_by(itinerary.legs.size, at => Leg {
+    ..itinerary.legs[at],
+    is_connection: stops.has(at),
+  })
+
   Itinerary { ..itinerary, legs }
 }
 
-// Marks about half of the stops, and never all.
+// Marks most of the stops, and never all.
 pub fn any_marks(edit rng: random.Rng, itinerary: Itinerary) -> Itinerary {
   count = itinerary.legs.size - 1
   unmarked = rng.below(count)
@@ -70,11 +78,28 @@ pub fn any_marks(edit rng: random.Rng, itinerary: Itinerary) -> Itinerary {
   marking(itinerary, stops)
 }
 
+// Builds a journey with marks, among so few cities that it often comes back to one.
+pub fn any_tour(edit rng: random.Rng, grain: Int = 1) -> Itinerary {
+  var places = awkward
+  rng.shuffle(edit places)
+  var route = List<Place>(), at = 0
+  for _ in 0..2 + rng.below(5) {
+    at = (at + 1 + rng.below(2)) % 3
+    route.push(places[1 + at])
+  }
+
+  unmarked = any_times(edit rng, places[0], route, grain)
+  any_marks(edit rng, unmarked)
+}
+
 // The second stop in Winnipeg lasts 19 h 30 min.
-pub const to_rankin_inlet = marking(journey(:ottawa, [
-  ("2025-06-02T06:00", :toronto, "2025-06-02T07:05"),
-  ("2025-06-02T09:00", :winnipeg, "2025-06-02T10:35"),
-  ("2025-06-02T13:00", :rankin_inlet, "2025-06-02T15:30"),
-  ("2025-06-04T09:00", :winnipeg, "2025-06-04T11:30"),
-  ("2025-06-05T07:00", :ottawa, "2025-06-05T10:30"),
-]), [0, 1, 3])
+pub const to_rankin_inlet = marking(
+  journey(:ottawa, [
+    ("2025-06-02T06:00", :toronto, "2025-06-02T07:05"),
+    ("2025-06-02T09:00", :winnipeg, "2025-06-02T10:35"),
+    ("2025-06-02T13:00", :rankin_inlet, "2025-06-02T15:30"),
+    ("2025-06-04T09:00", :winnipeg, "2025-06-04T11:30"),
+    ("2025-06-05T07:00", :ottawa, "2025-06-05T10:30"),
+  ]),
+  [0, 1, 3],
+)

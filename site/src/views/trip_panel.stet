@@ -62,6 +62,7 @@ pub view TripPanel(booked: Trip) {
     </section>
     <TrialBar
       shift={@shift}
+      has_connections={@journey.legs.any(leg => leg.is_connection)}
       difference={@assessed.total - @as_booked.total}
       on.keep={keep()}
       on.reset={@trial = none}
@@ -102,14 +103,17 @@ view TripButtons(trip: Trip) {
   </button>
 }
 
-view TrialBar(shift: Shift, difference: Dollars, on.keep, on.reset) {
+view TrialBar(shift: Shift, has_connections: Bool, difference: Dollars, on.keep, on.reset) {
   live moves = [("leaves", shift.departure), ("gets back", shift.homecoming)]
     .filter(((_, minutes)) => minutes != 0)
     .map(((doing, minutes)) => "{doing} {earlier_or_later(minutes)}")
 
   <div class="trial" class.active={not @moves.is_empty()} tabindex="-1">
     if @moves.is_empty() {
-      <p>"Drag across a chart to try another time. The whole leg moves with it."</p>
+      <p>
+        "Drag across a chart to try another time. The whole leg moves with it."
+        if has_connections { " So do the legs that connect with that one." }
+      </p>
     } else {
       <p role="status">
         "If the traveller {@moves.join(" and ")}: "

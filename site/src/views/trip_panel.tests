@@ -1,6 +1,6 @@
 import test_tabs { css, open_tab }
-import ./browsing { notices, open_with, ticked }
-import ../rules/journeys { journey }
+import ./browsing { notices, open_journey, open_with, ticked }
+import ../rules/journeys { journey, to_rankin_inlet }
 
 with test_tabs
 
@@ -175,4 +175,15 @@ test "keeping tried times leaves ticks on their dates, though every date moves b
   tab.click("Keep these times")
   expect tab.texts(css(".route small")) == ["Tue 2 Feb 2027", "Fri 5 Feb 2027"]
   expect ticked(tab) == ["Lunch provided on Wed 3 Feb"] and notices(tab).is_empty()
+}
+
+test "connections move with the times that are tried and kept" {
+  tab = open_journey(to_rankin_inlet)
+  tab.type("Departure time", "{11 * 60}")
+  tab.type("Return time", "{9 * 60 + 30}")
+  tried = "11:00 12:05 14:00 15:35 18:00 20:30 08:00 10:30 06:00 09:30"
+  expect tab.texts(css(".route b")).join(" ") == tried
+  tab.click("Keep these times")
+  tab.reload()
+  expect tab.texts(css(".route b")).join(" ") == tried
 }
