@@ -6,7 +6,7 @@ import ./rules/places { Place }
 import ./words { duration }
 
 // `from` and `to` are minutes after midnight.
-pub data Bar { from: Int, to: Int, label: Text, is_travelling: Bool }
+pub data Bar { from: Int, to: Int, label: Text, is_travelling: Bool, is_connection: Bool }
 
 // Time runs from left to right along a lane, so a new lane begins whenever the clock goes back.
 pub fn lanes_on(journey: Itinerary, pieces: [Piece], date: Int) -> List<List<Bar>> {
@@ -24,12 +24,29 @@ pub fn lanes_on(journey: Itinerary, pieces: [Piece], date: Int) -> List<List<Bar
 fn bar_of(journey: Itinerary, piece: Piece) -> Bar {
   midnight = reading_at(piece.date(), 0)
   leg = journey.legs.first_where(it => it.departs <= piece.starts < it.arrives)
+  is_connection =
+    leg is none and journey.legs.last_where(it => it.arrives <= piece.starts)?.is_connection == true
   Bar {
     from: piece.first_reading() - midnight,
     to: piece.end_reading() - midnight,
     label: if leg is some(taken) { "To {taken.to.label}" } else { piece.stage.place.label },
     is_travelling: leg is not none,
+    is_connection,
   }
+}
+
+// A sentence for each marked stop on a date, since its bar may be too short to read, or to see.
+pub fn connection_notes(journey: Itinerary, date: Int) -> List<Text> {
+  var notes = List<Text>()
+  for stop, leg in journey.legs {
+    if not leg.is_connection { continue }
+    last_minute = max(leg.arrives, journey.legs[stop + 1].departs - 1)
+    if date_of(leg.to.reading_at(leg.arrives)) <= date <= date_of(leg.to.reading_at(last_minute)) {
+      notes.push("Connection in {leg.to.label}, {duration(journey.minutes_at(stop))}.")
+    }
+  }
+
+  notes
 }
 
 // Sentences that explain why a day isn't as long as it looks.

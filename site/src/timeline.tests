@@ -1,5 +1,5 @@
 import ./rules/calendar { cut }
-import ./rules/journeys { day }
+import ./rules/journeys { day, marking }
 import ./samples { sample_trips }
 import ./words { clock_time }
 
@@ -34,4 +34,21 @@ test "an hour that's skipped leaves a gap" {
     == ["00:00 Toronto 02:00, 03:00 Toronto 07:30, 07:30 To Ottawa 08:40"]
   expect noted(2, "2027-03-14") == ["The clocks go forward 1 h in Toronto."]
   expect noted(2, "2027-03-13").is_empty()
+}
+
+test "a connection is noted on each date that it touches, even if it takes no time" {
+  cases: List<(Text, List<Text>)> = [
+    ("01T23:00", ["Connection in Toronto, 0 min.", ""]),
+    ("02T00:00", ["Connection in Toronto, 1 h.", ""]),
+    ("02T00:01", ["Connection in Toronto, 1 h 1 min.", "Connection in Toronto, 1 h 1 min."]),
+  ]
+  for (leaves, expected) in cases {
+    unmarked = journeys.journey(:ottawa, [
+      ("2027-02-01T22:00", :toronto, "2027-02-01T23:00"),
+      ("2027-02-{leaves}", :washington, "2027-02-02T02:00"),
+      ("2027-02-03T15:00", :ottawa, "2027-02-03T17:00"),
+    ])
+    dates = [day("2027-02-01"), day("2027-02-02")]
+    expect dates.map(date => connection_notes(marking(unmarked, [0]), date).join(" ")) == expected
+  }
 }

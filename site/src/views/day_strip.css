@@ -46,8 +46,12 @@
   color: white;
 }
 
+.bar.connection { outline: 1.5px dashed var(--primary-text); outline-offset: -1.5px; background: var(--card) }
+
 .hours { display: flex; margin: 0 1rem 0.5rem; color: var(--muted-foreground); font-size: 0.65rem }
 .hours span { flex: 1; padding-inline-start: 3px; border-inline-start: 1px solid var(--input) }
 
-.clock-note { display: flex; gap: 0.4rem; margin: 0 1rem 0.5rem; color: var(--repeat); font-size: 0.8rem }
-.clock-note :global(svg) { flex: none; margin-top: 0.1rem }
+.clock-note, .connection-note { display: flex; gap: 0.4rem; margin: 0 1rem 0.5rem; font-size: 0.8rem }
+.clock-note { color: var(--repeat) }
+.connection-note { color: var(--primary-text) }
+.clock-note :global(svg), .connection-note :global(svg) { flex: none; margin-top: 0.1rem }

@@ -6,6 +6,7 @@ h2 { margin-inline-end: auto; font-size: 1.7rem; overflow-wrap: anywhere }
 .route li { display: grid; margin: 0 }
 .route small { color: var(--muted-foreground) }
 .route :global(svg) { display: inline; margin-inline: 0.4rem; color: var(--muted-foreground); vertical-align: middle }
+.connection { padding: 0 0.35rem; border: 1px dashed; border-radius: 3px; color: var(--primary-text); font-size: 0.75rem }
 
 .totals { display: flex; flex-wrap: wrap; gap: 0.5rem 2.25rem; margin: 0.25rem 0 }
 .totals dt { color: var(--muted-foreground); font-size: 0.8rem; font-weight: 400 }

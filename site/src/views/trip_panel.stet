@@ -137,6 +137,7 @@ view Route(journey: Itinerary) {
           <Icon name={icons.move_right}/>
           <span class="sr-only">" to "</span>
           "{leg.to.label} " <b>{time_seen_from(date_of(leaves), leg.to.reading_at(leg.arrives))}</b>
+          if leg.is_connection { " " <span class="connection">"connection"</span> }
         </span>
       </li>
     }

@@ -187,3 +187,20 @@ test "connections move with the times that are tried and kept" {
   tab.reload()
   expect tab.texts(css(".route b")).join(" ") == tried
 }
+
+test "the route and each day's strip show the marked stops, on paper too" {
+  tab = open_journey(to_rankin_inlet)
+  for is_printing in [false, true] {
+    tab.set_printing(is_printing)
+    expect tab.texts(css(".route li")).map(leg => leg.ends_with(" connection"))
+      == [true, true, false, true, false]
+    expect tab.texts(css(".connection-note")) == [
+      "Connection in Toronto, 1 h 55 min.",
+      "Connection in Winnipeg, 2 h 25 min.",
+      "Connection in Winnipeg, 19 h 30 min.",
+      "Connection in Winnipeg, 19 h 30 min.",
+    ]
+    expect tab.count(css(".bar.connection")) == 4
+    expect tab.is_visible(css(`[aria-label="Toronto (connection), 07:05 to 09:00"]`))
+  }
+}
