@@ -117,7 +117,7 @@ fn why_repeated(again: Occasion, first: Occasion) -> Reason {
 fn why_priced(draft: Draft, case: Case, price: Price) -> List<Reason> {
   occasion = case.occasion
   rate_index = price.rate.clause else return [
-    Reason { text: "No clause gives a rate for {occasion.place.label}.", paragraph: none },
+    Reason { text: "No clause gives a rate for {case.basis.place.label}.", paragraph: none },
   ]
 
   var reasons = List<Reason>()
@@ -127,7 +127,7 @@ fn why_priced(draft: Draft, case: Case, price: Price) -> List<Reason> {
   }
 
   if price.after_stay.clause is some(index) and draft.clauses[index].rule is :long_stay(stay) {
-    text = "Day {occasion.stay_day} of the stay, so {stay.percent}% is paid."
+    text = "Day {case.basis.stay_day} of the stay, so {stay.percent}% is paid."
     reasons.push(Reason { text, paragraph: :clause(index) })
   }
 
@@ -143,7 +143,7 @@ fn why_priced(draft: Draft, case: Case, price: Price) -> List<Reason> {
 
 fn whereabouts(occasion: Occasion) -> Text {
   match occasion.setting {
-    :staying => "In {occasion.place.label}"
+    :staying => "In {occasion.clock.label}"
     :travelling => "En route"
     :jumped => "While the clocks jump"
   }

@@ -23,15 +23,13 @@ pub fn lanes_on(journey: Itinerary, pieces: [Piece], date: Int) -> List<List<Bar
 
 fn bar_of(journey: Itinerary, piece: Piece) -> Bar {
   midnight = reading_at(piece.date(), 0)
-  leg = journey.legs.first_where(it => it.departs <= piece.starts < it.arrives)
-  is_connection =
-    leg is none and journey.legs.last_where(it => it.arrives <= piece.starts)?.is_connection == true
+  (leg, is_travelling) = (journey.legs[piece.stage.leg], piece.stage.is_travelling)
   Bar {
     from: piece.first_reading() - midnight,
     to: piece.end_reading() - midnight,
-    label: if leg is some(taken) { "To {taken.to.label}" } else { piece.stage.place.label },
-    is_travelling: leg is not none,
-    is_connection,
+    label: if is_travelling { "To {leg.to.label}" } else { leg.to.label },
+    is_travelling,
+    is_connection: leg.is_connection and not is_travelling,
   }
 }
 

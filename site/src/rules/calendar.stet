@@ -5,17 +5,14 @@
 import ./clock { date_of, minutes_per_day, time_of }
 import ./itinerary { Itinerary, origin_of }
 import ./places { Offset, Place }
-import ./whereabouts { clock_at, is_en_route, offset_at, rates_at, stay_began }
+import ./whereabouts { clock_at, is_en_route, leg_at, offset_at }
 
-// A leg, or the stay between two legs.
+// A leg, or the stop between two legs.
 pub data Stage {
   ends: Int,
   clock: Place,
-  // Whose rates apply. That's where a leg is going, except that the way home counts as the end of
-  // the last stay.
-  place: Place,
-  // The local date of arrival at `place`, or none on the way there.
-  since: Int?,
+  // The position of the leg that's under way, or that ended at this stop.
+  leg: Int,
   is_travelling: Bool,
 }
 
@@ -35,8 +32,7 @@ pub fn Piece.date(self) -> Int { date_of(@first_reading()) }
 pub spec fn is_stage_at(itinerary: Itinerary, instant: Int, stage: Stage) -> Bool {
   stage.is_travelling == is_en_route(itinerary, instant)
     and stage.clock == clock_at(itinerary, instant)
-    and stage.place == rates_at(itinerary, instant)
-    and stage.since == stay_began(itinerary, instant)
+    and stage.leg == leg_at(itinerary, instant)
 }
 
 // Whether a piece lies within the trip and within one date, and is true of each of its minutes.
@@ -67,13 +63,10 @@ fn stage_at(itinerary: Itinerary, instant: Int) -> Stage {
   legs = itinerary.legs
   index = legs.find_where(leg => instant < leg.arrives) else panic("the last leg ends later")
   is_travelling = instant >= legs[index].departs
-  is_outbound = is_travelling and index < legs.size - 1
-  arrival = legs[if is_outbound { index } else { index - 1 }]
   Stage {
     ends: if is_travelling { legs[index].arrives } else { legs[index].departs },
     clock: origin_of(itinerary.home, legs, index),
-    place: arrival.to,
-    since: if is_outbound { none } else { date_of(arrival.to.reading_at(arrival.arrives)) },
+    leg: if is_travelling { index } else { index - 1 },
     is_travelling,
   }
 }

@@ -28,35 +28,18 @@ test "a day is cut short on the way to Tokyo, and comes twice on the way back" {
   expect minutes_on(pacific, "2027-02-06") == hours(6)
 }
 
-test "a leg has its destination's rates, and the way home has those of the last stay" {
+test "a leg keeps the clock that it left on, and a stop has the position of the leg before it" {
   tour = journey(:ottawa, [
     ("2027-02-01T07:00", :toronto, "2027-02-01T08:00"),
     ("2027-02-01T10:00", :chicago, "2027-02-01T11:00"),
     ("2027-02-01T16:00", :ottawa, "2027-02-01T19:00"),
   ])
-  expect cut(tour).map(piece => (piece.stage.clock, piece.stage.place, piece.stage.is_travelling))
+  expect cut(tour).map(piece => (piece.stage.clock, piece.stage.leg, piece.stage.is_travelling))
     == [
-      (:ottawa, :toronto, true),
-      (:toronto, :toronto, false),
-      (:toronto, :chicago, true),
-      (:chicago, :chicago, false),
-      (:chicago, :chicago, true),
+      (:ottawa, 0, true),
+      (:toronto, 0, false),
+      (:toronto, 1, true),
+      (:chicago, 1, false),
+      (:chicago, 2, true),
     ]
-}
-
-test "each stop's stay begins on its own date of arrival, by its own clocks" {
-  tour = journey(:ottawa, [
-    ("2027-02-01T07:00", :vancouver, "2027-02-01T10:00"),
-    ("2027-02-03T12:00", :tokyo, "2027-02-04T15:00"),
-    ("2027-02-06T18:00", :vancouver, "2027-02-06T11:00"),
-    ("2027-02-08T12:00", :ottawa, "2027-02-08T19:00"),
-  ])
-  stages = Set.of(cut(tour).map(piece => (piece.stage.place, piece.stage.since)))
-  expect stages.keys() == [
-    (Place.vancouver, none),
-    (Place.vancouver, day("2027-02-01")),
-    (Place.tokyo, none),
-    (Place.tokyo, day("2027-02-04")),
-    (Place.vancouver, day("2027-02-06")),
-  ]
 }

@@ -72,8 +72,8 @@ fn are_alike(a: Statement, b: Statement) -> Bool {
   if a.pieces.size != b.pieces.size or a.lines.size != b.lines.size { return false }
   for index, piece in a.pieces {
     other = b.pieces[index]
-    if (piece.date(), piece.offset, piece.stage.since)
-        != (other.date(), other.offset, other.stage.since) {
+    if (piece.date(), piece.offset, piece.stage.leg, piece.stage.is_travelling)
+        != (other.date(), other.offset, other.stage.leg, other.stage.is_travelling) {
       return false
     }
   }
@@ -81,6 +81,7 @@ fn are_alike(a: Statement, b: Statement) -> Bool {
   for index, line in a.lines {
     other = b.lines[index]
     if line.case.occasion != other.case.occasion or line.verdict != other.verdict { return false }
+    if line.case.basis != other.case.basis { return false }
   }
 
   true

@@ -4,7 +4,7 @@ import ./clauses { Item }
 import ./draft { Definitions, Window }
 import ./itinerary { Itinerary }
 import ./occasions { Occasion, Setting }
-import ./whereabouts { clock_at, is_en_route, offset_at, rates_at, shown_at, stay_began }
+import ./whereabouts { clock_at, is_en_route, leg_at, offset_at, shown_at }
 
 part proofs/encounters
 
@@ -71,18 +71,12 @@ pub spec fn records(
     :staying
   }
 
-  stay_day = if stay_began(itinerary, away) is some(arrival) and arrival < sitting.date {
-    sitting.date - arrival + 1
-  } else {
-    1
-  }
-
   occasion.item == sitting.item
     and occasion.date == sitting.date
     and occasion.opens == sitting.opens - offset_at(itinerary, instant)
     and occasion.clock == clock_at(itinerary, instant)
-    and occasion.place == rates_at(itinerary, away)
-    and occasion.stay_day == stay_day
+    and occasion.leg == leg_at(itinerary, away)
+    and occasion.is_travelling == is_en_route(itinerary, away)
     and occasion.setting == setting
 }
 
@@ -129,9 +123,9 @@ pub spec fn leaves_nobody_short(
   }
 }
 
-// Whether an occasion's window overlaps the trip in real time, and a night's overlaps a stay in the
-// city whose rate it gets. A night that the clocks skip, as they do in spring, may have closed
-// before that stay began.
+// Whether an occasion's window overlaps the trip in real time, and a night's overlaps the stop
+// that it's listed at. A night that the clocks skip, as they do in spring, may have closed before
+// that stop began.
 pub spec fn is_taken_away(
   definitions: Definitions,
   itinerary: Itinerary,
@@ -144,7 +138,9 @@ pub spec fn is_taken_away(
     and if occasion.item == :night {
       any index in 1..itinerary.legs.size {
         (arrival, next) = (itinerary.legs[index - 1], itinerary.legs[index])
-        arrival.to == occasion.place
+        index - 1 == occasion.leg
+          and not occasion.is_travelling
+          and arrival.to == occasion.clock
           and arrival.arrives < next.departs
           and occasion.opens < next.departs
           and (arrival.arrives < closes or occasion.setting == :jumped)

@@ -5,6 +5,7 @@ import ./draft { Draft }
 import ./meaning { count_as_one, refuses }
 import ./occasions { Occasion, are_the_same }
 import ./pricing { Facts, Price, is_right_price, price_of }
+import ./stays { Basis }
 
 // What the conditions ask about. The readings are by the clocks at home, and the minutes are real.
 pub data Absence {
@@ -15,7 +16,7 @@ pub data Absence {
 }
 
 // An occasion, with all that has to be known to judge it.
-pub data Case { occasion: Occasion, absence: Absence, is_provided: Bool }
+pub data Case { occasion: Occasion, basis: Basis, absence: Absence, is_provided: Bool }
 
 pub type Verdict =
   | due(Price)
@@ -44,8 +45,8 @@ pub fn Line.clauses(self) -> List<Size> {
 pub fn Case.facts(self) -> Facts {
   Facts {
     item: @occasion.item,
-    place: @occasion.place,
-    stay_day: @occasion.stay_day,
+    place: @basis.place,
+    stay_day: @basis.stay_day,
     is_provided: @is_provided,
   }
 }
@@ -86,8 +87,8 @@ pub spec fn is_rightly_judged(draft: Draft, earlier: [Line], line: Line) -> Bool
   is_clear = every clause in draft.clauses { not refuses(clause, case) }
   facts = Facts {
     item: occasion.item,
-    place: occasion.place,
-    stay_day: occasion.stay_day,
+    place: case.basis.place,
+    stay_day: case.basis.stay_day,
     is_provided: case.is_provided,
   }
 

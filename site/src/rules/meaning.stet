@@ -60,7 +60,7 @@ pub spec fn count_as_one(definitions: Definitions, a: Occasion, b: Occasion) -> 
 pub spec fn is_on(mark: Mark, occasion: Occasion) -> Bool {
   mark.date == occasion.date
     and mark.item == occasion.item
-    and if mark.place is some(place) { occasion.item == :night and occasion.place == place }
+    and if mark.place is some(place) { occasion.item == :night and occasion.clock == place }
 }
 
 // Whether a tick that's on nothing that's due passes to the occasion at `index`, as the first

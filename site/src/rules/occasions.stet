@@ -7,19 +7,19 @@ import ./draft { Definitions }
 import ./encounters { Sitting, comes_round, is_possible, is_real, misses_none, records, sitting_of }
 import ./itinerary { Itinerary }
 import ./places { Offset, Place }
-import ./whereabouts { clock_at, offset_at, rates_at, shown_at, stay_began }
+import ./whereabouts { clock_at, leg_at, offset_at, shown_at }
 
 part proofs/occasions
 
 pub data Occasion {
   item: Item,
   date: Int,
-  // The instant at which its window opens, on the clock of `clock`.
+  // The instant at which its window opens, on the clock of `clock`. A night is spent in that city.
   opens: Int,
   clock: Place,
-  // Whose rates apply, and which day of the stay there it is.
-  place: Place,
-  stay_day: Int,
+  // It's met on the leg at this position, or else at the stop where that leg ends.
+  leg: Int,
+  is_travelling: Bool,
   setting: Setting,
 }
 
@@ -92,8 +92,8 @@ fn add_occasions(
       date,
       opens: opens - piece.offset,
       clock: piece.stage.clock,
-      place: piece.stage.place,
-      stay_day: max(1, date - (piece.stage.since else date) + 1),
+      leg: piece.stage.leg,
+      is_travelling: piece.stage.is_travelling,
       setting: setting_of(piece, closes),
     }
 

@@ -3,16 +3,23 @@ import ./calendar
 import ./draft { Window }
 import ./drafts { any_definitions }
 import ./journeys { any_journey, day, journey }
+import ./stays { bases_of }
 
 fn found_in(itinerary: Itinerary) -> List<Occasion> {
   occasions_in(Definitions {}, itinerary, calendar.cut(itinerary))
+}
+
+// The city whose rates apply, and the day of the stay there.
+fn priced_by(itinerary: Itinerary, occasion: Occasion) -> (Place, Int) {
+  basis = bases_of(itinerary, [occasion])[0]
+  (basis.place, basis.stay_day)
 }
 
 fn met_on(itinerary: Itinerary, date: Str) -> List<Text> {
   found_in(itinerary)
     .filter(it => it.date == day(date))
     .sorted_by(it => it.opens)
-    .map(it => "{it.item.noun} {it.setting.name} {it.place.label}")
+    .map(it => "{it.item.noun} {it.setting.name} {priced_by(itinerary, it).0.label}")
 }
 
 test "a meal counts if any minute of its window is spent away" {
@@ -67,7 +74,8 @@ test "a stay's days are counted from the date of arrival" {
     ("2027-11-05T21:00", :toronto, "2027-11-05T22:00"),
     ("2027-11-08T06:00", :ottawa, "2027-11-08T07:00"),
   ])
-  expect found_in(week).filter(it => it.item == :night).map(it => it.stay_day) == [1, 2, 3]
+  expect found_in(week).filter(it => it.item == :night).map(it => priced_by(week, it).1)
+    == [1, 2, 3]
 }
 
 // This follows the traveller's clock a minute at a time, and uses nothing of the calendar's.
@@ -125,6 +133,7 @@ data Glance {
   instant: Int,
   clock: Place,
   shown: Int,
+  leg: Int,
   place: Place,
   arrived_on: Int?,
   is_staying: Bool,
@@ -149,6 +158,7 @@ fn glances_on(itinerary: Itinerary) -> List<Glance> {
         instant,
         clock: watch,
         shown: watch.reading_at(instant),
+        leg: index,
         place,
         arrived_on,
         is_staying,
@@ -163,8 +173,12 @@ fn glances_on(itinerary: Itinerary) -> List<Glance> {
   glances
 }
 
-fn model_occasions(window: Window, item: Item, glances: [Glance]) -> List<Occasion> {
-  var found = List<Occasion>(), under_way = List<Int>(), last_shown: Int? = none
+fn model_occasions(
+  window: Window,
+  item: Item,
+  glances: [Glance],
+) -> List<(Occasion, (Place, Int))> {
+  var found = List<(Occasion, (Place, Int))>(), under_way = List<Int>(), last_shown: Int? = none
   for at, glance in glances {
     if item == :night and not glance.is_staying {
       (under_way, last_shown) = ([], none)
@@ -183,13 +197,13 @@ fn model_occasions(window: Window, item: Item, glances: [Glance]) -> List<Occasi
       is_open = is_away and glance.shown < closes
       if is_open { now_open.push(date) }
       if under_way.has(date) { continue }
-      found.push(Occasion {
+      occasion = Occasion {
         item,
         date,
         opens: opens - offset,
         clock: glance.clock,
-        place: glance.place,
-        stay_day: 1 + max(0, date - (glance.arrived_on else date)),
+        leg: glance.leg,
+        is_travelling: not glance.is_staying,
         setting: if not is_open {
           :jumped
         } else if glance.is_staying {
@@ -197,7 +211,9 @@ fn model_occasions(window: Window, item: Item, glances: [Glance]) -> List<Occasi
         } else {
           :travelling
         },
-      })
+      }
+
+      found.push((occasion, (glance.place, 1 + max(0, date - (glance.arrived_on else date)))))
     }
 
     (under_way, last_shown) = (now_open, some(glance.shown))
@@ -215,7 +231,7 @@ test "each item's occasions are those that watching every minute finds, in that 
   found = occasions_in(definitions, itinerary, calendar.cut(itinerary))
   glances = glances_on(itinerary)
   for item in Item.all {
-    expect found.filter(it => it.item == item)
+    expect found.filter(it => it.item == item).map(it => (it, priced_by(itinerary, it)))
       == model_occasions(definitions.window(item), item, glances)
   }
 }

@@ -10,6 +10,8 @@ import ./itinerary { Itinerary }
 import ./judging { Absence, Case, Line, is_rightly_judged, judge_all }
 import ./meaning { is_on, passes_to, refuses }
 import ./occasions { Occasion, occasions_in }
+import ./stays { Basis, bases_of }
+import ./stopovers { is_stop_by_stop }
 import ./ticks { mark_of, pass_on_ticks, which_are_due }
 import ./trip { Mark, Trip }
 import ./whereabouts { minutes_showing, shown_at }
@@ -79,9 +81,11 @@ spec fn cents_on(date: Int, lines: [Line]) -> Int {
   lines.sum(line => if line.case.occasion.date == date { line.amount().units } else { 0 })
 }
 
-fn cases_of(trip: Trip, occasions: [Occasion], days: [Day]) -> List<Case> {
+fn cases_of(trip: Trip, occasions: [Occasion], bases: [Basis], days: [Day]) -> List<Case> {
   proved require every index, day in days { day.date == days[0].date + index }
+  proved require bases.size == occasions.size
   claim result.map(case => case.occasion) == occasions
+  claim every index, case in result { case.basis == bases[index] }
   claim every case in result {
     case.is_provided == any mark in trip.provided { is_on(mark, case.occasion) }
   }
@@ -102,10 +106,14 @@ fn cases_of(trip: Trip, occasions: [Occasion], days: [Day]) -> List<Case> {
     day_minutes: 0,
   }
 
-  occasions.map(occasion => Case {
-    occasion,
-    absence: Absence { ..absence, day_minutes: days[occasion.date - days[0].date].minutes },
-    is_provided: trip.is_ticked(mark_of(occasion)),
+  List.filled_by(occasions.size, index => {
+    occasion = occasions[index]
+    Case {
+      occasion,
+      basis: bases[index],
+      absence: Absence { ..absence, day_minutes: days[occasion.date - days[0].date].minutes },
+      is_provided: trip.is_ticked(mark_of(occasion)),
+    }
   })
 }
 
@@ -134,6 +142,11 @@ pub fn assess(draft: Draft, trip: Trip) -> Statement {
   // So no mealtime or night goes unjudged, and none is judged that wasn't spent away.
   claim leaves_nobody_short(draft.definitions, trip.itinerary, listed)
   claim every occasion in listed { is_taken_away(draft.definitions, trip.itinerary, occasion) }
+
+  // Each is priced by the right city, and the right day of the stay there.
+  claim every line in result.lines {
+    is_stop_by_stop(draft.definitions, trip.itinerary, line.case.occasion, line.case.basis)
+  }
 
   // No meal is paid twice: not on one date, and not under two dates within a few real hours.
   claim every later, line in result.lines {
@@ -164,7 +177,7 @@ pub fn assess(draft: Draft, trip: Trip) -> Statement {
             and b.is_provided
             and line.verdict is :due(_)
             and other.verdict is :due(_) {
-          a.occasion.item == :night and (mark.place is none or a.occasion.place == b.occasion.place)
+          a.occasion.item == :night and (mark.place is none or a.occasion.clock == b.occasion.clock)
         }
       }
     }
@@ -226,7 +239,8 @@ pub fn assess(draft: Draft, trip: Trip) -> Statement {
 
   return_date = date_of(trip.itinerary.return_reading())
   var days = days_of(pieces, occasions.map(occasion => occasion.date) + [return_date])
-  judged = judge_all(draft, cases_of(trip, occasions, days))
+  bases = bases_of(trip.itinerary, occasions)
+  judged = judge_all(draft, cases_of(trip, occasions, bases, days))
   lines = pass_on_ticks(draft, trip.provided, judged)
   prove lines.map(line => line.case.occasion) == occasions
   prove every line in lines {

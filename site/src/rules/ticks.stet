@@ -8,7 +8,7 @@ import ./pricing { price_of }
 import ./trip { Mark }
 
 pub fn mark_of(occasion: Occasion) -> Mark {
-  place = if occasion.item == :night { some(occasion.place) } else { none }
+  place = if occasion.item == :night { some(occasion.clock) } else { none }
   Mark { date: occasion.date, item: occasion.item, place }
 }
 
@@ -46,6 +46,7 @@ pub fn pass_on_ticks(draft: Draft, marks: [Mark], lines: [Line]) -> List<Line> {
     and which_are_due(result) == which_are_due(lines)
   claim every index, line in result { is_rightly_judged(draft, result[..index], line) }
   claim every index, line in result { line.case.absence == lines[index].case.absence }
+  claim every index, line in result { line.case.basis == lines[index].case.basis }
   claim every index, line in result {
     line.case.is_provided
       == (lines[index].case.is_provided or any mark in marks {

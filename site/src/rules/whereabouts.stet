@@ -11,6 +11,11 @@ spec fn latest_arrival(itinerary: Itinerary, instant: Int) -> Leg? {
   itinerary.legs.last_where(leg => leg.arrives <= instant)
 }
 
+// The position of the latest leg to have left.
+pub spec fn leg_at(itinerary: Itinerary, instant: Int) -> Int {
+  itinerary.legs.find_last_where(leg => leg.departs <= instant) else 0
+}
+
 pub spec fn stops_in(itinerary: Itinerary, place: Place) -> Bool {
   place != itinerary.home and any leg in itinerary.legs { leg.to == place }
 }

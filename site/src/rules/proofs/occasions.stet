@@ -11,8 +11,7 @@ spec fn is_placed(itinerary: Itinerary, piece: Piece) -> Bool {
     and itinerary.departs() < piece.starts
     and piece.offset == offset_at(itinerary, piece.starts)
     and piece.stage.clock == clock_at(itinerary, piece.starts)
-    and piece.stage.place == rates_at(itinerary, piece.starts - 1)
-    and piece.stage.since == stay_began(itinerary, piece.starts - 1)
+    and piece.stage.leg == leg_at(itinerary, piece.starts - 1)
     and piece.stage.is_travelling
 }
 
