@@ -6,8 +6,9 @@ import ./rules/draft { Draft }
 import ./rules/itinerary { Itinerary }
 import ./rules/judging { Case, Line }
 import ./rules/occasions { Occasion }
-import ./rules/pricing { Price }
+import ./rules/pricing { Price, Step }
 import ./rules/statement { Statement }
+import ./rules/stays { own_stop }
 import ./words { clock_time, duration, money, short_date, time_seen_from }
 
 // A reason that's about something the draft leaves unsaid has no paragraph to cite.
@@ -33,13 +34,14 @@ pub fn rulings_on(
     ]
   }
 
-  lines.map(line => ruling_of(draft, statement, line))
+  lines.map(line => ruling_of(draft, itinerary, statement, line))
 }
 
-pub fn ruling_of(draft: Draft, statement: Statement, line: Line) -> Ruling {
+pub fn ruling_of(draft: Draft, itinerary: Itinerary, statement: Statement, line: Line) -> Ruling {
   (outcome, reasons): (Outcome, List<Reason>) = match line.verdict {
-    :due(price) => (outcome_of(price), why_priced(draft, line.case, price))
+    :due(price) => (outcome_of(price), why_priced(draft, itinerary, line.case, price))
     :barred(index) => (:refused, [why_barred(draft, line.case, index)])
+    :connecting(index) => (:refused, [why_connecting(draft, itinerary, line.case, index)])
     :repeat(index) =>
       (:repeated, [why_repeated(line.case.occasion, statement.lines[index].case.occasion)])
   }
@@ -103,6 +105,28 @@ fn too_few_hours(case: Case, minimum: MinimumAway) -> Text {
   "Away {away} {minimum.period.label}, short of {duration(minimum.minutes())}."
 }
 
+fn counts_as_travel(draft: Draft, itinerary: Itinerary, stop: Int, index: Size) -> Text {
+  :connection(terms) = draft.clauses[index].rule else panic("only that clause makes a stop travel")
+  (city, lasts) = (itinerary.legs[stop].to.label, duration(itinerary.minutes_at(stop)))
+  "The connection in {city} lasts {lasts}, under {duration(terms.minutes())}, so it counts as travel."
+}
+
+fn why_connecting(draft: Draft, itinerary: Itinerary, case: Case, index: Size) -> Reason {
+  (stop, basis) = (own_stop(itinerary, case.occasion), case.basis)
+  effect = if case.occasion.item == :night {
+    "It earns no night."
+  } else if basis.stop > stop {
+    "This is on the way to {basis.place.label}, and has its rates."
+  } else {
+    "This is on the way home, as day {basis.stay_day} in {basis.place.label}."
+  }
+
+  Reason {
+    text: "{counts_as_travel(draft, itinerary, stop, index)} {effect}",
+    paragraph: :clause(index),
+  }
+}
+
 fn why_repeated(again: Occasion, first: Occasion) -> Reason {
   text = if again.date == first.date {
     "Comes round again on {again.clock.label} time, and is counted once."
@@ -114,17 +138,13 @@ fn why_repeated(again: Occasion, first: Occasion) -> Reason {
   Reason { text, paragraph: :same_meal }
 }
 
-fn why_priced(draft: Draft, case: Case, price: Price) -> List<Reason> {
-  occasion = case.occasion
-  rate_index = price.rate.clause else return [
-    Reason { text: "No clause gives a rate for {case.basis.place.label}.", paragraph: none },
-  ]
-
-  var reasons = List<Reason>()
-  if draft.clauses[rate_index].rule is :rates(rates) {
-    text = "{whereabouts(occasion)}, at {rate_name(rates.area)} of {money(price.rate.amount)}."
-    reasons.push(Reason { text, paragraph: :clause(rate_index) })
+fn why_priced(draft: Draft, itinerary: Itinerary, case: Case, price: Price) -> List<Reason> {
+  var reasons: List<Reason> = [why_rated(draft, case, price.rate)]
+  if case.basis.connection is some(index) {
+    reasons.push(why_connecting(draft, itinerary, case, index))
   }
+
+  if price.rate.clause is none { return reasons }
 
   if price.after_stay.clause is some(index) and draft.clauses[index].rule is :long_stay(stay) {
     text = "Day {case.basis.stay_day} of the stay, so {stay.percent}% is paid."
@@ -141,9 +161,19 @@ fn why_priced(draft: Draft, case: Case, price: Price) -> List<Reason> {
   reasons
 }
 
-fn whereabouts(occasion: Occasion) -> Text {
-  match occasion.setting {
-    :staying => "In {occasion.clock.label}"
+fn why_rated(draft: Draft, case: Case, rate: Step) -> Reason {
+  if rate.clause is some(index) and draft.clauses[index].rule is :rates(rates) {
+    text = "{whereabouts(case)}, at {rate_name(rates.area)} of {money(rate.amount)}."
+    return Reason { text, paragraph: :clause(index) }
+  }
+
+  Reason { text: "No clause gives a rate for {case.basis.place.label}.", paragraph: none }
+}
+
+fn whereabouts(case: Case) -> Text {
+  match case.occasion.setting {
+    :staying if case.basis.connection is not none => "Connecting in {case.occasion.clock.label}"
+    :staying => "In {case.occasion.clock.label}"
     :travelling => "En route"
     :jumped => "While the clocks jump"
   }

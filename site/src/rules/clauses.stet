@@ -80,8 +80,10 @@ pub table Period | label: Str {
 // The traveller has to be away for at least this much real time.
 pub data MinimumAway { scope: Scope, hours: Hours, period: Period }
 
-// The hours are kept in tenths, and a tenth of an hour is six minutes.
-pub fn MinimumAway.minutes(self) -> Int { @hours.units * 6 }
+// Hours are kept in tenths, and a tenth of an hour is six minutes.
+fn minutes_in(length: Hours) -> Int { length.units * 6 }
+
+pub fn MinimumAway.minutes(self) -> Int { minutes_in(@hours) }
 
 // What's paid for something that was provided, given what would have been paid otherwise.
 pub type Treatment = not_paid | share(Percent) | less(Amount) | in_full
@@ -91,24 +93,31 @@ pub data Provision { scope: Scope, treatment: Treatment }
 // The day of arrival is day 1 of a stay.
 pub data LongStay { scope: Scope, from_day: StayDay, percent: Percent }
 
+// A marked stop counts as travel if it lasts under this much real time.
+pub data Connection { scope: Scope, hours: Hours }
+
+pub fn Connection.minutes(self) -> Int { minutes_in(@hours) }
+
 pub type Rule =
   | rates(Rates)
   | cutoff(Cutoff)
   | minimum_away(MinimumAway)
   | long_stay(LongStay)
   | provision(Provision)
+  | connection(Connection)
 
 // A clause that's switched off stays in the draft, and has no effect.
 pub data Clause { rule: Rule, is_on: Bool = true }
 pub Clause is Json
 
-// A draft groups its clauses by kind, in the order in which they're applied.
+// A draft groups its clauses by kind.
 pub table Section | title: Str {
   cutoffs         | "Departure and return"
   hours_away      | "Hours away"
   rates           | "Rates by location"
   long_stays      | "Long stays"
   provisions      | "Provided meals and lodging"
+  connections     | "Connections"
 }
 
 pub fn Clause.section(self) -> Section {
@@ -118,6 +127,7 @@ pub fn Clause.section(self) -> Section {
     :rates(_) => :rates
     :long_stay(_) => :long_stays
     :provision(_) => :provisions
+    :connection(_) => :connections
   }
 }
 
@@ -128,4 +138,5 @@ pub table first_wording(section: Section) -> Rule {
   :rates      => :rates(Rates { area: :region(:united_states) })
   :long_stays => :long_stay(LongStay { scope: :meals, from_day: 121, percent: 50 })
   :provisions => :provision(Provision { scope: :meals, treatment: :not_paid })
+  :connections => :connection(Connection { scope: :everything, hours: 8 })
 }

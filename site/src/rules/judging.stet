@@ -21,6 +21,7 @@ pub data Case { occasion: Occasion, basis: Basis, absence: Absence, is_provided:
 pub type Verdict =
   | due(Price)
   | barred(clause: Size)  // It fails the condition at this position in the draft.
+  | connecting(clause: Size)  // It's a night at a stop that this clause counts as travel.
   | repeat(line: Size)    // It's the same meal or night as this earlier line, which is due.
 
 pub data Line { case: Case, verdict: Verdict }
@@ -37,7 +38,7 @@ pub fn Line.amount(self) -> Amount {
 pub fn Line.clauses(self) -> List<Size> {
   match @verdict {
     :due(price) => price.clauses()
-    :barred(clause) => [clause]
+    :barred(clause) | :connecting(clause) => [clause]
     :repeat(_) => []
   }
 }
@@ -81,10 +82,11 @@ fn bars(clause: Clause, case: Case) -> Bool {
 }
 
 // Whether a line has the verdict that the draft calls for, given the lines before it. A refusal
-// cites the first condition that's failed.
+// cites the first condition that's failed, and a connection only if none is.
 pub spec fn is_rightly_judged(draft: Draft, earlier: [Line], line: Line) -> Bool {
   (case, occasion) = (line.case, line.case.occasion)
   is_clear = every clause in draft.clauses { not refuses(clause, case) }
+  is_in_transit = occasion.item == :night and case.basis.connection is not none
   facts = Facts {
     item: occasion.item,
     place: case.basis.place,
@@ -98,10 +100,12 @@ pub spec fn is_rightly_judged(draft: Draft, earlier: [Line], line: Line) -> Bool
         and refuses(draft.clauses[index], case)
         and every clause in draft.clauses[..index] { not refuses(clause, case) }
     }
+    :connecting(index) => is_clear and is_in_transit and case.basis.connection == index
     :repeat(index) =>
-      is_clear and index < earlier.size and is_already_due(draft, case, earlier[index])
+      is_clear and not is_in_transit and index < earlier.size and is_already_due(draft, case, earlier[index])
     :due(price) => {
       is_clear
+        and not is_in_transit
         and (every other in earlier { not is_already_due(draft, case, other) })
         and is_right_price(draft.clauses, facts, price)
     }
@@ -139,6 +143,10 @@ fn judge(draft: Draft, earlier: [Line], case: Case, is_new: Bool) -> Line {
 
   if draft.clauses.find_where(clause => bars(clause, case)) is some(index) {
     return Line { case, verdict: :barred(index) }
+  }
+
+  if case.occasion.item == :night and case.basis.connection is some(index) {
+    return Line { case, verdict: :connecting(index) }
   }
 
   if not is_new and earlier.find_last_where(line => repeats(draft, case, line)) is some(index) {

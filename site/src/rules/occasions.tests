@@ -11,7 +11,7 @@ fn found_in(itinerary: Itinerary) -> List<Occasion> {
 
 // The city whose rates apply, and the day of the stay there.
 fn priced_by(itinerary: Itinerary, occasion: Occasion) -> (Place, Int) {
-  basis = bases_of(itinerary, [occasion])[0]
+  basis = bases_of([], itinerary, [occasion])[0]
   (basis.place, basis.stay_day)
 }
 

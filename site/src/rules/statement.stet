@@ -11,7 +11,7 @@ import ./judging { Absence, Case, Line, is_rightly_judged, judge_all }
 import ./meaning { is_on, passes_to, refuses }
 import ./occasions { Occasion, occasions_in }
 import ./stays { Basis, bases_of }
-import ./stopovers { is_stop_by_stop }
+import ./stopovers { is_right_basis, is_stop_by_stop }
 import ./ticks { mark_of, pass_on_ticks, which_are_due }
 import ./trip { Mark, Trip }
 import ./whereabouts { minutes_showing, shown_at }
@@ -145,7 +145,14 @@ pub fn assess(draft: Draft, trip: Trip) -> Statement {
 
   // Each is priced by the right city, and the right day of the stay there.
   claim every line in result.lines {
-    is_stop_by_stop(draft.definitions, trip.itinerary, line.case.occasion, line.case.basis)
+    is_right_basis(draft.clauses, trip.itinerary, line.case.occasion, line.case.basis)
+  }
+
+  // With no marks, each stop is a stay of its own.
+  claim if (every leg in trip.itinerary.legs { not leg.is_connection }) {
+    every line in result.lines {
+      is_stop_by_stop(draft.definitions, trip.itinerary, line.case.occasion, line.case.basis)
+    }
   }
 
   // No meal is paid twice: not on one date, and not under two dates within a few real hours.
@@ -239,7 +246,7 @@ pub fn assess(draft: Draft, trip: Trip) -> Statement {
 
   return_date = date_of(trip.itinerary.return_reading())
   var days = days_of(pieces, occasions.map(occasion => occasion.date) + [return_date])
-  bases = bases_of(trip.itinerary, occasions)
+  bases = bases_of(draft.clauses, trip.itinerary, occasions)
   judged = judge_all(draft, cases_of(trip, occasions, bases, days))
   lines = pass_on_ticks(draft, trip.provided, judged)
   prove lines.map(line => line.case.occasion) == occasions

@@ -1,8 +1,8 @@
 import random
-import ./clauses { Clause, Cutoff, LongStay, MinimumAway, Provision, Rates, Rule }
+import ./clauses { Clause, Connection, Cutoff, LongStay, MinimumAway, Provision, Rates, Rule }
 import ./drafts { any_definitions }
 import ./itinerary { End, Itinerary }
-import ./journeys { any_journey, day, journey }
+import ./journeys { any_journey, any_tour, day, journey }
 
 // Each item has a digit of its own, so a day's amount shows which were paid.
 const digits = Rates { area: :anywhere, breakfast: 1, lunch: 10, dinner: 100, night: 1000 }
@@ -96,11 +96,16 @@ test "a tick stops at its own date's meal, though a repeat of that is the same a
   expect daily(assessed([nothing], pacific, provided: [friday]))[4..6] == [2011, 1111]
 }
 
-test "any one tick takes away one payment, and it's that line's if it has one" (seed: u64) {
+test "any one tick takes away one payment, and it's that line's if it has one" (
+  seed: u64,
+  has_marks: Bool,
+) {
   var rng = random.new(seed)
-  sample = Trip { id: 0, name: "", itinerary: any_journey(edit rng) }
+  itinerary = if has_marks { any_tour(edit rng) } else { any_journey(edit rng) }
+  sample = Trip { id: 0, name: "", itinerary }
   rules: List<Rule> = [
     :rates(digits),
+    :connection(Connection { scope: :everything, hours: 24 }),
     :provision(Provision { scope: :everything, treatment: :not_paid }),
     :cutoff(Cutoff { end: End.all[rng.below(2)], scope: :everything, time: rng.below(1440) }),
   ]
@@ -114,7 +119,7 @@ test "any one tick takes away one payment, and it's that line's if it has one" (
     match line.verdict {
       :due(_) => expect docked == [at]
       :repeat(_) => expect docked.size == 1
-      :barred(_) => expect docked.size <= 1
+      :barred(_) | :connecting(_) => expect docked.size <= 1
     }
   }
 }

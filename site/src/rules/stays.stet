@@ -1,23 +1,70 @@
-// Finds the stay that each meal and night is priced by, and which day of that stay it is.
+// Finds the stay that each meal and night is priced by, and which day of that stay it is. A
+// connection may count as travel for some items and not others, so each item has its own stays.
+import ./clauses { Clause, Item, covers }
 import ./clock { date_of }
 import ./itinerary { Itinerary }
 import ./occasions { Occasion }
 import ./places { Place }
+import ./stopovers { is_right_basis }
 
-pub data Basis { place: Place, stay_day: Int }
+pub data Basis {
+  // The position of the stop whose rates apply, and its city.
+  stop: Int,
+  place: Place,
+  stay_day: Int,
+  // The clause by which the occasion's own stop counts as travel, if it does.
+  connection: Size?,
+}
 
-// A leg has its destination's rates, as day 1, and the way home is the end of the last stay.
-fn basis_of(itinerary: Itinerary, occasion: Occasion) -> Basis {
-  stop = min(occasion.leg, itinerary.legs.size - 2)
-  arrival = itinerary.legs[stop]
-  since = date_of(arrival.to.reading_at(arrival.arrives))
-  has_arrived = stop < occasion.leg or not occasion.is_travelling
+// What a stop is, for one item. A stay's day 1 is the date `since`.
+type Stop = travel(clause: Size) | stay(since: Int)
+
+// The stop that an occasion is at or on the way to, or the last one if it's on the leg home.
+pub fn own_stop(itinerary: Itinerary, occasion: Occasion) -> Int {
+  min(occasion.leg, itinerary.legs.size - 2)
+}
+
+fn travel_clause(clauses: [Clause], itinerary: Itinerary, item: Item, stop: Int) -> Size? {
+  if not itinerary.legs[stop].is_connection { return none }
+  clauses.find_where(
+    clause => clause.is_on
+      and clause.rule is :connection(terms)
+      and covers(terms.scope, item)
+      and itinerary.minutes_at(stop) < terms.minutes()
+  )
+}
+
+fn stops_for(clauses: [Clause], itinerary: Itinerary, item: Item) -> List<Stop> {
+  List.filled_by(itinerary.legs.size - 1, stop => {
+    if travel_clause(clauses, itinerary, item, stop) is some(clause) { return Stop.travel(clause) }
+    arrival = itinerary.legs[stop]
+    Stop.stay(date_of(arrival.to.reading_at(arrival.arrives)))
+  })
+}
+
+// Travel has the rates of the next stay, as day 1, and the way home is the end of the last stay.
+fn basis_of(itinerary: Itinerary, stops: [Stop], occasion: Occasion) -> Basis {
+  own = own_stop(itinerary, occasion)
+  stop: Int = if stops[own..].find_where(it => it is :stay(_)) is some(ahead) {
+    own + ahead
+  } else {
+    stops.find_last_where(it => it is :stay(_)) else panic("some stop is unmarked")
+  }
+
+  :stay(since) = stops[stop] else panic("a stay was found there")
+  has_arrived = stop < occasion.leg or (stop == occasion.leg and not occasion.is_travelling)
   Basis {
-    place: arrival.to,
+    stop,
+    place: itinerary.legs[stop].to,
     stay_day: if has_arrived { max(1, occasion.date - since + 1) } else { 1 },
+    connection: if stops[own] is :travel(clause) { some(clause) } else { none },
   }
 }
 
-pub fn bases_of(itinerary: Itinerary, occasions: [Occasion]) -> List<Basis> {
-  occasions.map(occasion => basis_of(itinerary, occasion))
+pub fn bases_of(clauses: [Clause], itinerary: Itinerary, occasions: [Occasion]) -> List<Basis> {
+  claim result.size == occasions.size
+  claim every index, basis in result { is_right_basis(clauses, itinerary, occasions[index], basis) }
+
+  stops = Item.all.map(item => stops_for(clauses, itinerary, item))
+  occasions.map(occasion => basis_of(itinerary, stops[Int(occasion.item)], occasion))
 }

@@ -1,9 +1,9 @@
 import ./calendar
-import ./clauses { Item }
-import ./journeys { day, journey }
+import ./clauses { Connection, Rule }
+import ./journeys { day, journey, to_rankin_inlet }
 
 // The city and the day by which an item of this date would be priced, on each leg and stop in turn.
-fn along(itinerary: Itinerary, date: Str, item: Item = :lunch) -> Text {
+fn along(itinerary: Itinerary, date: Str, rules: List<Rule> = [], item: Item = :lunch) -> Text {
   stages = Set.of(calendar.cut(itinerary).map(piece => piece.stage)).keys()
   met = stages.map(stage => Occasion {
     item,
@@ -15,7 +15,9 @@ fn along(itinerary: Itinerary, date: Str, item: Item = :lunch) -> Text {
     setting: if stage.is_travelling { :travelling } else { :staying },
   })
 
-  bases_of(itinerary, met).map(basis => "{basis.place.label} {basis.stay_day}").join(", ")
+  bases_of(rules.map(rule => Clause { rule }), itinerary, met)
+    .map(basis => "{basis.place.label} {basis.stay_day}")
+    .join(", ")
 }
 
 test "a leg has its destination's rates, and the way home has those of the last stay" {
@@ -36,4 +38,12 @@ test "each stop's stay begins on its own date of arrival, by its own clocks" {
   ])
   expect along(tour, "2027-02-10")
     == "Vancouver 1, Vancouver 10, Tokyo 1, Tokyo 7, Vancouver 1, Vancouver 5, Vancouver 5"
+}
+
+test "travel through connections has the next stay's rates, or the last's, for the items covered" {
+  rules: List<Rule> = [:connection(Connection { scope: :lunch, hours: 20 })]
+  expect along(to_rankin_inlet, "2025-06-05", rules: rules).replace("Rankin Inlet ", "")
+    == "1, 1, 1, 1, 1, 4, 4, 4, 4"
+  expect along(to_rankin_inlet, "2025-06-05", rules: rules, item: :dinner)
+    == along(to_rankin_inlet, "2025-06-05")
 }

@@ -1,6 +1,7 @@
 // Steps that several views' page tests share.
 import json
 import test_tabs { BrowserTab, css, open_tab }
+import ../rules/clauses { Item }
 import ../rules/draft { Draft }
 import ../rules/itinerary { Itinerary }
 import ../rules/trip { Trip }
@@ -21,6 +22,17 @@ pub fn open_journey(itinerary: Itinerary) -> BrowserTab {
 pub fn open_file(tab: BrowserTab, name: Str, contents: Str) {
   tab.add_file(name, "application/json", contents.bytes)
   tab.type("Open a copy", name)
+}
+
+pub fn enter(tab: BrowserTab, label: Str, text: Str) {
+  tab.type(label, text)
+  tab.press("enter")
+}
+
+// Each amount that a day shows for one item, followed by its reasons.
+pub fn ruled(tab: BrowserTab, date: Str, item: Item) -> List<Text> {
+  cell = "[aria-label='{date}'] .item:nth-child({Int(item) + 1})"
+  tab.texts(css("{cell} .amount, {cell} .reason"))
 }
 
 pub fn total(tab: BrowserTab) -> Text { tab.texts(css(".sum strong"))[0] }

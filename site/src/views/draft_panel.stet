@@ -10,11 +10,12 @@ import ../state
 import ../words { signed_money }
 
 table hint(section: Section) -> Str {
-  :cutoffs    => "By the clocks at home. Every condition has to be met."
-  :hours_away => "In real elapsed time, whatever the clocks do."
-  :rates      => "The narrowest location wins, and a blank falls to a wider one."
-  :long_stays => "The day of arrival is day 1. The latest day that’s been reached wins."
-  :provisions => "Applied last. A clause that names the item beats a general one."
+  :cutoffs     => "By the clocks at home. Every condition has to be met."
+  :hours_away  => "In real elapsed time, whatever the clocks do."
+  :rates       => "The narrowest location wins, and a blank falls to a wider one."
+  :long_stays  => "The day of arrival is day 1. The latest day that’s been reached wins."
+  :provisions  => "Applied last. A clause that names the item beats a general one."
+  :connections => "For stops that are marked in the trip editor, in real time. Any one clause is enough."
 }
 
 live clause_effects = effects_of(state.guidance, state.trips)

@@ -1,4 +1,5 @@
 import test_tabs { BrowserTab, css, open_tab }
+import ./browsing { enter }
 
 with test_tabs
 
@@ -6,11 +7,6 @@ fn open_wide() -> BrowserTab {
   tab = open_tab("/")
   tab.resize(1400, 900)
   tab
-}
-
-fn enter(tab: BrowserTab, label: Str, text: Str) {
-  tab.type(label, text)
-  tab.press("enter")
 }
 
 fn totals(tab: BrowserTab) -> List<Text> { tab.texts(css(".tile-total")) }

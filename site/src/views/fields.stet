@@ -1,6 +1,6 @@
 // The blanks in a clause's sentence.
 import widgets/toasts
-import ../rules/clauses { Scope }
+import ../rules/clauses { Hours, Scope }
 import ../rules/clock { ClockTime }
 import ../rules/places { Place, Region }
 import ../typing { typed_time }
@@ -17,6 +17,10 @@ pub view TimeField(minutes: Int, label: Str, on.change: ClockTime) {
   }
 
   <input class="blank" aria-label={label} value={clock_time(minutes)} on.change={enter(value)}/>
+}
+
+pub view HoursField(hours: Hours, label: Str, on.change: Hours) {
+  <input class="blank" inputmode="decimal" aria-label={label} value={hours} on.change={on.change(value)}/>
 }
 
 pub view ScopeField(scope: Scope, label: Str, on.change: Scope) {

@@ -1,7 +1,7 @@
 // Each kind of clause as a sentence with blanks. `number` goes in the blanks' labels.
-import ./fields { PlaceOptions, ScopeField, TimeField }
+import ./fields { HoursField, PlaceOptions, ScopeField, TimeField }
 import ../rules/clauses {
-  Area, Cutoff, Item, LongStay, MinimumAway, Period, Provision, Rates, Rule, Treatment,
+  Area, Connection, Cutoff, Item, LongStay, MinimumAway, Period, Provision, Rates, Rule, Treatment,
 }
 import ../rules/places { Place, Region }
 
@@ -31,6 +31,11 @@ pub view Sentence(rule: Rule, number: Str, on.change: Rule) {
       terms={terms}
       number={number}
       on.change={on.change(:provision(value))}
+    />
+    :connection(terms) => <ConnectionSentence
+      terms={terms}
+      number={number}
+      on.change={on.change(:connection(value))}
     />
   }
 }
@@ -70,11 +75,9 @@ view HoursSentence(terms: MinimumAway, number: Str, on.change: MinimumAway) {
     on.change={on.change(MinimumAway { ..terms, scope: value })}
   />
   " only if the traveller is away for at least "
-  <input
-    class="blank"
-    inputmode="decimal"
-    aria-label="Hours in {number}"
-    value={terms.hours}
+  <HoursField
+    hours={terms.hours}
+    label="Hours in {number}"
     on.change={on.change(MinimumAway { ..terms, hours: value })}
   />
   " hours "
@@ -213,4 +216,20 @@ view ProvisionSentence(terms: Provision, number: Str, on.change: Provision) {
     " taken off"
   }
   "."
+}
+
+view ConnectionSentence(terms: Connection, number: Str, on.change: Connection) {
+  "For "
+  <ScopeField
+    scope={terms.scope}
+    label="Item in {number}"
+    on.change={on.change(Connection { ..terms, scope: value })}
+  />
+  ", a connection of under "
+  <HoursField
+    hours={terms.hours}
+    label="Hours in {number}"
+    on.change={on.change(Connection { ..terms, hours: value })}
+  />
+  " hours counts as travel."
 }
