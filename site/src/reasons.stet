@@ -8,7 +8,7 @@ import ./rules/judging { Case, Line }
 import ./rules/occasions { Occasion }
 import ./rules/pricing { Price, Step }
 import ./rules/statement { Statement }
-import ./rules/stays { own_stop }
+import ./rules/stays { Basis, Resumption, own_stop }
 import ./words { clock_time, duration, money, short_date, time_seen_from }
 
 // A reason that's about something the draft leaves unsaid has no paragraph to cite.
@@ -127,6 +127,17 @@ fn why_connecting(draft: Draft, itinerary: Itinerary, case: Case, index: Size) -
   }
 }
 
+fn why_resumed(draft: Draft, itinerary: Itinerary, basis: Basis, resumed: Resumption) -> Reason {
+  :side_trip(terms) =
+    draft.clauses[resumed.clause].rule else panic("only that clause resumes a stay")
+  (away, limit) =
+    (duration(itinerary.minutes_between(resumed.from, basis.stop)), duration(terms.minutes()))
+  Reason {
+    text: "Away from {basis.place.label} for {away}, under {limit}, so the stay still counts from {short_date(basis.stay.since)}.",
+    paragraph: :clause(resumed.clause),
+  }
+}
+
 fn why_repeated(again: Occasion, first: Occasion) -> Reason {
   text = if again.date == first.date {
     "Comes round again on {again.clock.label} time, and is counted once."
@@ -147,6 +158,10 @@ fn why_priced(draft: Draft, itinerary: Itinerary, case: Case, price: Price) -> L
   if price.rate.clause is none { return reasons }
 
   if price.after_stay.clause is some(index) and draft.clauses[index].rule is :long_stay(stay) {
+    if case.basis.stay.resumed is some(resumed) {
+      reasons.push(why_resumed(draft, itinerary, case.basis, resumed))
+    }
+
     text = "Day {case.basis.stay_day} of the stay, so {stay.percent}% is paid."
     reasons.push(Reason { text, paragraph: :clause(index) })
   }

@@ -1,5 +1,5 @@
 // What the page starts with. The figures are made up, and each trip is close to some edge.
-import ./rules/clauses { Clause, Connection, Cutoff, Item, LongStay, MinimumAway, Provision, Rates, Rule }
+import ./rules/clauses { Clause, Connection, Cutoff, Item, LongStay, MinimumAway, Provision, Rates, Rule, SideTrip }
 import ./rules/clock { date_of, hours, read_reading }
 import ./rules/draft { Draft }
 import ./rules/itinerary { Itinerary, Leg }
@@ -21,6 +21,7 @@ const rules: List<Rule> = [
   :provision(Provision { scope: :everything, treatment: :not_paid }),
   :provision(Provision { scope: :breakfast, treatment: :share(20) }),
   :connection(Connection { scope: :everything, hours: 8 }),
+  :side_trip(SideTrip { hours: 48 }),
 ]
 
 pub const sample_draft = Draft {

@@ -98,6 +98,11 @@ pub data Connection { scope: Scope, hours: Hours }
 
 pub fn Connection.minutes(self) -> Int { minutes_in(@hours) }
 
+// Arriving in a city in under this much real time since leaving a stay there resumes that stay.
+pub data SideTrip { hours: Hours }
+
+pub fn SideTrip.minutes(self) -> Int { minutes_in(@hours) }
+
 pub type Rule =
   | rates(Rates)
   | cutoff(Cutoff)
@@ -105,6 +110,7 @@ pub type Rule =
   | long_stay(LongStay)
   | provision(Provision)
   | connection(Connection)
+  | side_trip(SideTrip)
 
 // A clause that's switched off stays in the draft, and has no effect.
 pub data Clause { rule: Rule, is_on: Bool = true }
@@ -118,6 +124,7 @@ pub table Section | title: Str {
   long_stays      | "Long stays"
   provisions      | "Provided meals and lodging"
   connections     | "Connections"
+  side_trips | "Side trips"
 }
 
 pub fn Clause.section(self) -> Section {
@@ -128,6 +135,7 @@ pub fn Clause.section(self) -> Section {
     :long_stay(_) => :long_stays
     :provision(_) => :provisions
     :connection(_) => :connections
+    :side_trip(_) => :side_trips
   }
 }
 
@@ -139,4 +147,5 @@ pub table first_wording(section: Section) -> Rule {
   :long_stays => :long_stay(LongStay { scope: :meals, from_day: 121, percent: 50 })
   :provisions => :provision(Provision { scope: :meals, treatment: :not_paid })
   :connections => :connection(Connection { scope: :everything, hours: 8 })
+  :side_trips => :side_trip(SideTrip { hours: 48 })
 }

@@ -4,7 +4,7 @@ import ./clauses {
 }
 import ./clock { date_of }
 import ./draft { Window }
-import ./drafts { any_definitions }
+import ./drafts { any_definitions, any_stay_rules }
 import ./journeys { any_journey, any_tour, day, journey, marking }
 import ./trip { Mark }
 
@@ -117,7 +117,8 @@ test "and as exact when connections move along with an end" (seed: u64, end: End
 
 fn expect_exact_under_any_draft(edit rng: random.Rng, grain: Int, itinerary: Itinerary, end: End) {
   halved: Rule = :provision(Provision { scope: :everything, treatment: :share(50) })
-  rules = List.filled_by(rng.below(4), _ => any_rule(edit rng)) + [halved]
+  rules =
+    List.filled_by(rng.below(4), _ => any_rule(edit rng)) + [halved] + any_stay_rules(edit rng)
   guidance = Draft { ..draft_of(rules), definitions: any_definitions(edit rng, grain) }
   var provided = List<Mark>()
   for date in date_of(itinerary.departs()) - 2..=date_of(itinerary.returns()) + 2 {

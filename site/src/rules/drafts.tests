@@ -1,6 +1,6 @@
 // Builds parts of a draft for tests, from generated values.
 import random
-import ./clauses { Item }
+import ./clauses { Connection, Item, LongStay, Rule, Scope, SideTrip, Tenths }
 import ./clock { hours }
 import ./draft { Definitions, Window, shortest_window }
 import ./journeys { any_minutes }
@@ -17,4 +17,21 @@ pub fn any_definitions(edit rng: random.Rng, grain: Int) -> Definitions {
   }
 
   definitions
+}
+
+// Some rules on connections and side trips, and one that makes the day of a stay matter. Their hours
+// go by halves, so that on a coarse journey a stop or an absence may last just that long.
+pub fn any_stay_rules(edit rng: random.Rng) -> List<Rule> {
+  var rules: List<Rule> = [:long_stay(LongStay { scope: :everything, from_day: 2 + rng.below(2), percent: 30 })]
+  for _ in 0..rng.below(3) {
+    scope = Scope.all[rng.below(Scope.all.size)]
+    halves = [12, 60][rng.below(2)]
+    rules.push(:connection(Connection { scope, hours: Tenths.units(5 * rng.below(halves)) }))
+  }
+
+  for _ in 0..rng.below(3) {
+    rules.push(:side_trip(SideTrip { hours: Tenths.units(5 * rng.below(120)) }))
+  }
+
+  rules
 }

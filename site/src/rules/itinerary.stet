@@ -88,6 +88,11 @@ pub fn Itinerary.minutes_at(self, stop: Int) -> Int {
   @legs[stop + 1].departs - @legs[stop].arrives
 }
 
+// The real time from leaving one stop to reaching a later one.
+pub fn Itinerary.minutes_between(self, from: Int, to: Int) -> Int {
+  @legs[to].arrives - @legs[from + 1].departs
+}
+
 // The local dates on which a leg leaves and arrives.
 fn Itinerary.ticket_dates(self, index: Int) -> (Int, Int) {
   require 0 <= index < @legs.size

@@ -148,8 +148,9 @@ pub fn assess(draft: Draft, trip: Trip) -> Statement {
     is_right_basis(draft.clauses, trip.itinerary, line.case.occasion, line.case.basis)
   }
 
-  // With no marks, each stop is a stay of its own.
-  claim if (every leg in trip.itinerary.legs { not leg.is_connection }) {
+  // With no marks and no clause on side trips, each stop is a stay of its own.
+  claim if (every leg in trip.itinerary.legs { not leg.is_connection })
+      and (every clause in draft.clauses { not (clause.is_on and clause.rule is :side_trip(_)) }) {
     every line in result.lines {
       is_stop_by_stop(draft.definitions, trip.itinerary, line.case.occasion, line.case.basis)
     }

@@ -11,13 +11,20 @@ pub data Basis {
   // The position of the stop whose rates apply, and its city.
   stop: Int,
   place: Place,
+  stay: Stay,
   stay_day: Int,
   // The clause by which the occasion's own stop counts as travel, if it does.
   connection: Size?,
 }
 
-// What a stop is, for one item. A stay's day 1 is the date `since`.
-type Stop = travel(clause: Size) | stay(since: Int)
+// A stay began at `first_stop`, on the date `since`.
+pub data Stay { first_stop: Int, since: Int, resumed: Resumption? }
+
+// By this clause, a stop carries on the stay that was left at the stop `from`.
+pub data Resumption { from: Int, clause: Size }
+
+// What a stop is, for one item.
+type Stop = travel(clause: Size) | stay(Stay)
 
 // The stop that an occasion is at or on the way to, or the last one if it's on the leg home.
 pub fn own_stop(itinerary: Itinerary, occasion: Occasion) -> Int {
@@ -34,12 +41,35 @@ fn travel_clause(clauses: [Clause], itinerary: Itinerary, item: Item, stop: Int)
   )
 }
 
+fn side_trip_clause(clauses: [Clause], absence: Int) -> Size? {
+  clauses.find_where(it => it.is_on and it.rule is :side_trip(terms) and absence < terms.minutes())
+}
+
+// The stay at the stop that comes after `earlier`.
+fn stay_after(clauses: [Clause], itinerary: Itinerary, earlier: [Stop]) -> Stay {
+  stop = earlier.size
+  arrival = itinerary.legs[stop]
+  for from in reverse 0..stop {
+    :stay(left) = earlier[from] else continue
+    if itinerary.legs[from].to != arrival.to { continue }
+    clause = side_trip_clause(clauses, itinerary.minutes_between(from, stop)) else break
+    return Stay { ..left, resumed: Resumption { from, clause } }
+  }
+
+  Stay { first_stop: stop, since: date_of(arrival.to.reading_at(arrival.arrives)), resumed: none }
+}
+
 fn stops_for(clauses: [Clause], itinerary: Itinerary, item: Item) -> List<Stop> {
-  List.filled_by(itinerary.legs.size - 1, stop => {
-    if travel_clause(clauses, itinerary, item, stop) is some(clause) { return Stop.travel(clause) }
-    arrival = itinerary.legs[stop]
-    Stop.stay(date_of(arrival.to.reading_at(arrival.arrives)))
-  })
+  var stops = List<Stop>()
+  for stop in 0..itinerary.legs.size - 1 {
+    if travel_clause(clauses, itinerary, item, stop) is some(clause) {
+      stops.push(:travel(clause))
+    } else {
+      stops.push(:stay(stay_after(clauses, itinerary, stops)))
+    }
+  }
+
+  stops
 }
 
 // Travel has the rates of the next stay, as day 1, and the way home is the end of the last stay.
@@ -51,12 +81,13 @@ fn basis_of(itinerary: Itinerary, stops: [Stop], occasion: Occasion) -> Basis {
     stops.find_last_where(it => it is :stay(_)) else panic("some stop is unmarked")
   }
 
-  :stay(since) = stops[stop] else panic("a stay was found there")
+  :stay(stay) = stops[stop] else panic("a stay was found there")
   has_arrived = stop < occasion.leg or (stop == occasion.leg and not occasion.is_travelling)
   Basis {
     stop,
     place: itinerary.legs[stop].to,
-    stay_day: if has_arrived { max(1, occasion.date - since + 1) } else { 1 },
+    stay,
+    stay_day: if has_arrived { max(1, occasion.date - stay.since + 1) } else { 1 },
     connection: if stops[own] is :travel(clause) { some(clause) } else { none },
   }
 }

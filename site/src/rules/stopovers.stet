@@ -6,7 +6,7 @@ import ./encounters { comes_round, records, sitting_of }
 import ./itinerary { Itinerary }
 import ./meaning { is_about }
 import ./occasions { Occasion }
-import ./stays { Basis }
+import ./stays { Basis, Stay }
 import ./whereabouts { date_at, rates_at, stay_began }
 
 // Whether a clause says that a stop counts as travel for an item.
@@ -41,13 +41,65 @@ pub spec fn sets_rates(clauses: [Clause], itinerary: Itinerary, item: Item, leg:
   }
 }
 
+// Whether `from` is the latest stay in the same city before `stop`.
+spec fn is_last_visit(clauses: [Clause], itinerary: Itinerary, item: Item, from: Int, stop: Int) -> Bool {
+  legs = itinerary.legs
+  0 <= from < stop < legs.size
+    and legs[from].to == legs[stop].to
+    and is_stay(clauses, itinerary, item, from)
+    and every other in from + 1..stop {
+      not (legs[other].to == legs[stop].to and is_stay(clauses, itinerary, item, other))
+    }
+}
+
+// Whether a clause says that the absence between two stops doesn't end a stay.
+spec fn excuses(clause: Clause, itinerary: Itinerary, from: Int, stop: Int) -> Bool {
+  legs = itinerary.legs
+  0 <= from < stop < legs.size
+    and clause.is_on
+    and clause.rule is :side_trip(terms)
+    and (legs[stop].arrives - legs[from + 1].departs) * 10 < terms.hours.units * 60
+}
+
+// The earlier stop whose stay is resumed at `stop`, if there is one.
+spec fn resumed_from(clauses: [Clause], itinerary: Itinerary, item: Item, stop: Int) -> Int? {
+  claim if result is some(from) { 0 <= from < stop }
+
+  range_list(0, stop).first_where(from => {
+    is_last_visit(clauses, itinerary, item, from, stop)
+      and any clause in clauses { excuses(clause, itinerary, from, stop) }
+  })
+}
+
+// Where the stay at `stop` began, back through any number of absences.
+spec fn began_at(clauses: [Clause], itinerary: Itinerary, item: Item, stop: Int) -> Int {
+  from = resumed_from(clauses, itinerary, item, stop) else return stop
+  began_at(clauses, itinerary, item, from)
+}
+
+// Whether `stay` has the right day 1, and names the first clause that lets `stop` resume it.
+pub spec fn is_right_stay(clauses: [Clause], itinerary: Itinerary, item: Item, stop: Int, stay: Stay) -> Bool {
+  stay.first_stop == began_at(clauses, itinerary, item, stop)
+    and 0 <= stay.first_stop <= stop < itinerary.legs.size
+    and is_stay(clauses, itinerary, item, stay.first_stop)
+    and itinerary.legs[stay.first_stop].to == itinerary.legs[stop].to
+    and stay.since == date_at(itinerary, itinerary.legs[stay.first_stop].arrives)
+    and stay.resumed?.from == resumed_from(clauses, itinerary, item, stop)
+    and if stay.resumed is some(cited) {
+      cited.clause < clauses.size
+        and excuses(clauses[cited.clause], itinerary, cited.from, stop)
+        and every clause in clauses[..cited.clause] { not excuses(clause, itinerary, cited.from, stop) }
+    }
+}
+
 pub spec fn is_right_basis(clauses: [Clause], itinerary: Itinerary, occasion: Occasion, basis: Basis) -> Bool {
   (item, leg) = (occasion.item, occasion.leg)
   if not sets_rates(clauses, itinerary, item, leg, basis.stop) { return false }
-  day_one = date_at(itinerary, itinerary.legs[basis.stop].arrives)
+  day_one = basis.stay.since
   is_on_the_way = leg < basis.stop or (leg == basis.stop and occasion.is_travelling)
   own = if leg >= itinerary.legs.size - 1 { itinerary.legs.size - 2 } else { leg }
   basis.place == itinerary.legs[basis.stop].to
+    and is_right_stay(clauses, itinerary, item, basis.stop, basis.stay)
     and basis.stay_day == (if is_on_the_way or occasion.date < day_one { 1 } else { occasion.date - day_one + 1 })
     and if basis.connection is some(index) {
       is_travel_by(clauses, itinerary, item, own, index)

@@ -1,7 +1,7 @@
 // Each kind of clause as a sentence with blanks. `number` goes in the blanks' labels.
 import ./fields { HoursField, PlaceOptions, ScopeField, TimeField }
 import ../rules/clauses {
-  Area, Connection, Cutoff, Item, LongStay, MinimumAway, Period, Provision, Rates, Rule, Treatment,
+  Area, Connection, Cutoff, Item, LongStay, MinimumAway, Period, Provision, Rates, Rule, SideTrip, Treatment,
 }
 import ../rules/places { Place, Region }
 
@@ -36,6 +36,11 @@ pub view Sentence(rule: Rule, number: Str, on.change: Rule) {
       terms={terms}
       number={number}
       on.change={on.change(:connection(value))}
+    />
+    :side_trip(terms) => <SideTripSentence
+      terms={terms}
+      number={number}
+      on.change={on.change(:side_trip(value))}
     />
   }
 }
@@ -232,4 +237,14 @@ view ConnectionSentence(terms: Connection, number: Str, on.change: Connection) {
     on.change={on.change(Connection { ..terms, hours: value })}
   />
   " hours counts as travel."
+}
+
+view SideTripSentence(terms: SideTrip, number: Str, on.change: SideTrip) {
+  "An absence of under "
+  <HoursField
+    hours={terms.hours}
+    label="Hours in {number}"
+    on.change={on.change(SideTrip { hours: value })}
+  />
+  " hours doesn’t end a stay."
 }
