@@ -14,7 +14,13 @@ pub fn Entry.folded_amount(self) -> Dollars { @folded.sum(day => day.amount) }
 
 spec fn days_in(entries: [Entry]) -> [Day] { entries.flat_map(entry => [entry.day] + entry.folded) }
 
-pub fn ledger_of(assessed: Statement, plateaus: [Plateau], should_fold: Bool) -> List<Entry> {
+// The dates in `recounted` have a reason that their verdicts don't show.
+pub fn ledger_of(
+  assessed: Statement,
+  plateaus: [Plateau],
+  should_fold: Bool,
+  recounted: List<Int> = [],
+) -> List<Entry> {
   // Folding loses no day and shows none twice, so the amounts that are shown come to the total.
   claim days_in(result) == assessed.days
 
@@ -23,7 +29,10 @@ pub fn ledger_of(assessed: Statement, plateaus: [Plateau], should_fold: Bool) ->
     invariant days_in(runs) == assessed.days[..done]
 
     cliff = nearest(plateaus, :day(day.date), day.amount)
-    if edit runs.last() is some(run) and run.cliff == cliff and are_alike(assessed, run.day, day) {
+    if edit runs.last() is some(run)
+        and run.cliff == cliff
+        and recounted.has(run.day.date) == recounted.has(day.date)
+        and are_alike(assessed, run.day, day) {
       run.folded.push(day)
     } else {
       runs.push(Entry { day, cliff })

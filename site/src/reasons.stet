@@ -1,5 +1,6 @@
 // Puts each verdict into words.
 import ./numbering { Paragraph }
+import ./recounts { Recount, recounts_of }
 import ./rules/clauses { Area, Cutoff, Dollars, Item, MinimumAway, Treatment }
 import ./rules/clock { date_of, reading_at }
 import ./rules/draft { Draft }
@@ -39,7 +40,7 @@ pub fn rulings_on(
 
 pub fn ruling_of(draft: Draft, itinerary: Itinerary, statement: Statement, line: Line) -> Ruling {
   (outcome, reasons): (Outcome, List<Reason>) = match line.verdict {
-    :due(price) => (outcome_of(price), why_priced(draft, itinerary, line.case, price))
+    :due(price) => (outcome_of(price), why_priced(draft, itinerary, line, price))
     :barred(index) => (:refused, [why_barred(draft, line.case, index)])
     :connecting(index) => (:refused, [why_connecting(draft, itinerary, line.case, index)])
     :repeat(index) =>
@@ -127,6 +128,14 @@ fn why_connecting(draft: Draft, itinerary: Itinerary, case: Case, index: Size) -
   }
 }
 
+fn why_recounted(draft: Draft, itinerary: Itinerary, recount: Recount) -> Reason {
+  cause = counts_as_travel(draft, itinerary, recount.stop, recount.clause)
+  Reason {
+    text: "{cause} If it were a stay, this would be day {recount.stay_day}.",
+    paragraph: :clause(recount.clause),
+  }
+}
+
 fn why_resumed(draft: Draft, itinerary: Itinerary, basis: Basis, resumed: Resumption) -> Reason {
   :side_trip(terms) =
     draft.clauses[resumed.clause].rule else panic("only that clause resumes a stay")
@@ -149,7 +158,8 @@ fn why_repeated(again: Occasion, first: Occasion) -> Reason {
   Reason { text, paragraph: :same_meal }
 }
 
-fn why_priced(draft: Draft, itinerary: Itinerary, case: Case, price: Price) -> List<Reason> {
+fn why_priced(draft: Draft, itinerary: Itinerary, line: Line, price: Price) -> List<Reason> {
+  case = line.case
   var reasons: List<Reason> = [why_rated(draft, case, price.rate)]
   if case.basis.connection is some(index) {
     reasons.push(why_connecting(draft, itinerary, case, index))
@@ -157,6 +167,7 @@ fn why_priced(draft: Draft, itinerary: Itinerary, case: Case, price: Price) -> L
 
   if price.rate.clause is none { return reasons }
 
+  reasons += recounts_of(draft, itinerary, [line]).map(it => why_recounted(draft, itinerary, it))
   if price.after_stay.clause is some(index) and draft.clauses[index].rule is :long_stay(stay) {
     if case.basis.stay.resumed is some(resumed) {
       reasons.push(why_resumed(draft, itinerary, case.basis, resumed))

@@ -31,7 +31,7 @@ pub fn own_stop(itinerary: Itinerary, occasion: Occasion) -> Int {
   min(occasion.leg, itinerary.legs.size - 2)
 }
 
-fn travel_clause(clauses: [Clause], itinerary: Itinerary, item: Item, stop: Int) -> Size? {
+pub fn travel_clause(clauses: [Clause], itinerary: Itinerary, item: Item, stop: Int) -> Size? {
   if not itinerary.legs[stop].is_connection { return none }
   clauses.find_where(
     clause => clause.is_on

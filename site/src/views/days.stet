@@ -2,9 +2,11 @@
 import ./day_card { DayCard }
 import ../advice { no_change_to_day }
 import ../ledger { Entry, ledger_of }
+import ../recounts { recounts_of }
 import ../rules/cliffs { Cliff, Plateau }
 import ../rules/statement { Statement }
 import ../rules/trip { Trip }
+import ../state
 import ../words { money, short_date }
 
 pub view Days(
@@ -17,6 +19,7 @@ pub view Days(
   var should_fold = true
 
   live no_change = no_change_to_day(plateaus)
+  live recounted = recounts_of(state.guidance, trip.itinerary, assessed.lines).map(it => it.date)
 
   <header tabindex="-1">
     <h3>"Day by day"</h3>
@@ -24,7 +27,8 @@ pub view Days(
       <button class="small ghost" on.click={@should_fold = true}>"Fold days that are alike"</button>
     }
   </header>
-  for entry in ledger_of(assessed, plateaus, @should_fold) key entry.day.date {
+  for entry in ledger_of(assessed, plateaus, @should_fold, recounted: @recounted)
+      key entry.day.date {
     <DayCard
       trip={trip}
       assessed={assessed}

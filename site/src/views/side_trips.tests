@@ -1,8 +1,8 @@
 // Section 8, as the officer sees it.
-import test_tabs { BrowserTab }
+import test_tabs { BrowserTab, css }
 import ./browsing { enter, open_journey, ruled, total }
 import ../rules/clauses { Item }
-import ../rules/journeys { journey }
+import ../rules/journeys { journey, marking }
 import ../rules/places { Place }
 
 with test_tabs
@@ -56,4 +56,30 @@ test "any one clause that's on is enough, and the first is cited" {
   expect ruled(tab, "Mon 5 May", :night)[2].ends_with("§8.2") and total(tab) == "$24,307.00"
   tab.click("Delete 8.2")
   expect total(tab) == "$27,208.00"
+}
+
+test "a connection starts no stay to resume, and is cited on just the days that this changes" {
+  tab = open_journey(
+    marking(
+      journey(:ottawa, [
+        ("2025-06-02T06:00", :winnipeg, "2025-06-02T08:00"),
+        ("2025-06-02T13:00", :rankin_inlet, "2025-06-02T15:30"),
+        ("2025-06-04T09:00", :winnipeg, "2025-06-04T11:30"),
+        ("2025-07-10T07:00", :ottawa, "2025-07-10T10:30"),
+      ]),
+      [0],
+    )
+  )
+  expect ruled(tab, "Wed 2 Jul", :night) == [
+    "$190.00",
+    "In Winnipeg, at the provincial rate of $190.00. §4.2",
+    "The connection in Winnipeg lasts 5 h, under 8 h, so it counts as travel. If it were a stay, this would be day 31. §7.1",
+  ]
+  tab.click("Show every day to Tue 1 Jul")
+  cites = ["Tue 1", "Wed 2", "Thu 3", "Fri 4"].map(
+    date => tab.count(css("[aria-label='{date} Jul'] .citation", text: "§7.1"))
+  )
+  expect cites == [0, 4, 4, 0]
+  tab.click("Apply 7.1")
+  expect ruled(tab, "Wed 2 Jul", :night)[0] == "$142.50"
 }
