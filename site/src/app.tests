@@ -13,8 +13,8 @@ test "each sample comes to what was worked out by hand" {
     "$82.00",
     // Two days of 415, then 35 + 45.
     "$910.00",
-    // 57, then 35 + 45, then 75 + 260, then 415, then 35 + 45 + 57 on the way to Vancouver.
-    "$1,024.00",
+    // 75, then 35 + 45, then 75 + 260, then 415, then 35 + 45 + 75, all at Sydney's rates.
+    "$1,060.00",
     // 30 days of 468, 5 of 351, and then 24 + 30.
     "$15,849.00",
   ]

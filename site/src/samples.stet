@@ -1,5 +1,7 @@
 // What the page starts with. The figures are made up, and each trip is close to some edge.
-import ./rules/clauses { Clause, Connection, Cutoff, Item, LongStay, MinimumAway, Provision, Rates, Rule, SideTrip }
+import ./rules/clauses {
+  Clause, Connection, Cutoff, Item, LongStay, MinimumAway, Provision, Rates, Rule, SideTrip,
+}
 import ./rules/clock { date_of, hours, read_reading }
 import ./rules/draft { Draft }
 import ./rules/itinerary { Itinerary, Leg }
@@ -67,6 +69,7 @@ pub const sample_trips: List<Trip> = [
       ("02-26T11:30", :vancouver, "02-26T07:30"),
       ("02-26T12:30", :ottawa, "02-26T19:10"),
     ],
+    connects_in: :vancouver,
   ),
   sample(
     6,
@@ -84,11 +87,23 @@ fn in_2027(text: Str) -> Int {
 }
 
 // Each ticket says when a leg leaves, where it goes and when it arrives, in local time.
-fn sample(id: Int, name: Str, given: [(Str, Item)], tickets: [(Str, Place, Str)]) -> Trip {
+fn sample(
+  id: Int,
+  name: Str,
+  given: [(Str, Item)],
+  tickets: [(Str, Place, Str)],
+  connects_in: Place? = none,
+) -> Trip {
   var legs = List<Leg>(), from = Place.ottawa
   for (leaves, to, arrives) in tickets {
     departs = from.instants_at(in_2027(leaves))[0]
-    legs.push(Leg { to, departs, arrives: to.instants_at(in_2027(arrives))[0] })
+    legs.push(Leg {
+      to,
+      departs,
+      arrives: to.instants_at(in_2027(arrives))[0],
+      is_connection: to == connects_in,
+    })
+
     from = to
   }
 

@@ -124,7 +124,7 @@ pub table Section | title: Str {
   long_stays      | "Long stays"
   provisions      | "Provided meals and lodging"
   connections     | "Connections"
-  side_trips | "Side trips"
+  side_trips      | "Side trips"
 }
 
 pub fn Clause.section(self) -> Section {
@@ -141,11 +141,11 @@ pub fn Clause.section(self) -> Section {
 
 // What a new clause says, until it's changed.
 pub table first_wording(section: Section) -> Rule {
-  :cutoffs    => :cutoff(Cutoff { end: :departure, scope: :dinner, time: hours(18) })
-  :hours_away => :minimum_away(MinimumAway { scope: :meals, hours: 4, period: :day })
-  :rates      => :rates(Rates { area: :region(:united_states) })
-  :long_stays => :long_stay(LongStay { scope: :meals, from_day: 121, percent: 50 })
-  :provisions => :provision(Provision { scope: :meals, treatment: :not_paid })
+  :cutoffs     => :cutoff(Cutoff { end: :departure, scope: :dinner, time: hours(18) })
+  :hours_away  => :minimum_away(MinimumAway { scope: :meals, hours: 4, period: :day })
+  :rates       => :rates(Rates { area: :region(:united_states) })
+  :long_stays  => :long_stay(LongStay { scope: :meals, from_day: 121, percent: 50 })
+  :provisions  => :provision(Provision { scope: :meals, treatment: :not_paid })
   :connections => :connection(Connection { scope: :everything, hours: 8 })
-  :side_trips => :side_trip(SideTrip { hours: 48 })
+  :side_trips  => :side_trip(SideTrip { hours: 48 })
 }

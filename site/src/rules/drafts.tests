@@ -19,10 +19,12 @@ pub fn any_definitions(edit rng: random.Rng, grain: Int) -> Definitions {
   definitions
 }
 
-// Some rules on connections and side trips, and one that makes the day of a stay matter. Their hours
-// go by halves, so that on a coarse journey a stop or an absence may last just that long.
+// Some rules on connections and side trips, and one that makes the day of a stay matter. Their
+// hours go by halves, so that on a coarse journey a stop or an absence may last just that long.
 pub fn any_stay_rules(edit rng: random.Rng) -> List<Rule> {
-  var rules: List<Rule> = [:long_stay(LongStay { scope: :everything, from_day: 2 + rng.below(2), percent: 30 })]
+  var rules: List<Rule> = [
+    :long_stay(LongStay { scope: :everything, from_day: 2 + rng.below(2), percent: 30 }),
+  ]
   for _ in 0..rng.below(3) {
     scope = Scope.all[rng.below(Scope.all.size)]
     halves = [12, 60][rng.below(2)]

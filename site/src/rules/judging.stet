@@ -20,9 +20,9 @@ pub data Case { occasion: Occasion, basis: Basis, absence: Absence, is_provided:
 
 pub type Verdict =
   | due(Price)
-  | barred(clause: Size)  // It fails the condition at this position in the draft.
+  | barred(clause: Size)      // It fails the condition at this position in the draft.
   | connecting(clause: Size)  // It's a night at a stop that this clause counts as travel.
-  | repeat(line: Size)    // It's the same meal or night as this earlier line, which is due.
+  | repeat(line: Size)        // It's the same meal or night as this earlier line, which is due.
 
 pub data Line { case: Case, verdict: Verdict }
 
@@ -101,8 +101,10 @@ pub spec fn is_rightly_judged(draft: Draft, earlier: [Line], line: Line) -> Bool
         and every clause in draft.clauses[..index] { not refuses(clause, case) }
     }
     :connecting(index) => is_clear and is_in_transit and case.basis.connection == index
-    :repeat(index) =>
-      is_clear and not is_in_transit and index < earlier.size and is_already_due(draft, case, earlier[index])
+    :repeat(index) => is_clear
+      and not is_in_transit
+      and index < earlier.size
+      and is_already_due(draft, case, earlier[index])
     :due(price) => {
       is_clear
         and not is_in_transit

@@ -26,14 +26,26 @@ pub spec fn is_stay(clauses: [Clause], itinerary: Itinerary, item: Item, stop: I
 }
 
 // Whether the clause at `index` is the first to say that a stop counts as travel.
-pub spec fn is_travel_by(clauses: [Clause], itinerary: Itinerary, item: Item, stop: Int, index: Int) -> Bool {
+pub spec fn is_travel_by(
+  clauses: [Clause],
+  itinerary: Itinerary,
+  item: Item,
+  stop: Int,
+  index: Int,
+) -> Bool {
   0 <= index < clauses.size
     and makes_travel(clauses[index], itinerary, item, stop)
     and every clause in clauses[..index] { not makes_travel(clause, itinerary, item, stop) }
 }
 
 // Whether `stop` is the next stay that's reached on or after a leg, or the last if there's none.
-pub spec fn sets_rates(clauses: [Clause], itinerary: Itinerary, item: Item, leg: Int, stop: Int) -> Bool {
+pub spec fn sets_rates(
+  clauses: [Clause],
+  itinerary: Itinerary,
+  item: Item,
+  leg: Int,
+  stop: Int,
+) -> Bool {
   is_stay(clauses, itinerary, item, stop) and every other in 0..itinerary.legs.size - 1 {
     if is_stay(clauses, itinerary, item, other) {
       if other >= leg { leg <= stop <= other } else { other <= stop }
@@ -42,7 +54,13 @@ pub spec fn sets_rates(clauses: [Clause], itinerary: Itinerary, item: Item, leg:
 }
 
 // Whether `from` is the latest stay in the same city before `stop`.
-spec fn is_last_visit(clauses: [Clause], itinerary: Itinerary, item: Item, from: Int, stop: Int) -> Bool {
+spec fn is_last_visit(
+  clauses: [Clause],
+  itinerary: Itinerary,
+  item: Item,
+  from: Int,
+  stop: Int,
+) -> Bool {
   legs = itinerary.legs
   0 <= from < stop < legs.size
     and legs[from].to == legs[stop].to
@@ -78,7 +96,13 @@ spec fn began_at(clauses: [Clause], itinerary: Itinerary, item: Item, stop: Int)
 }
 
 // Whether `stay` has the right day 1, and names the first clause that lets `stop` resume it.
-pub spec fn is_right_stay(clauses: [Clause], itinerary: Itinerary, item: Item, stop: Int, stay: Stay) -> Bool {
+pub spec fn is_right_stay(
+  clauses: [Clause],
+  itinerary: Itinerary,
+  item: Item,
+  stop: Int,
+  stay: Stay,
+) -> Bool {
   stay.first_stop == began_at(clauses, itinerary, item, stop)
     and 0 <= stay.first_stop <= stop < itinerary.legs.size
     and is_stay(clauses, itinerary, item, stay.first_stop)
@@ -88,11 +112,18 @@ pub spec fn is_right_stay(clauses: [Clause], itinerary: Itinerary, item: Item, s
     and if stay.resumed is some(cited) {
       cited.clause < clauses.size
         and excuses(clauses[cited.clause], itinerary, cited.from, stop)
-        and every clause in clauses[..cited.clause] { not excuses(clause, itinerary, cited.from, stop) }
+        and every clause in clauses[..cited.clause] {
+          not excuses(clause, itinerary, cited.from, stop)
+        }
     }
 }
 
-pub spec fn is_right_basis(clauses: [Clause], itinerary: Itinerary, occasion: Occasion, basis: Basis) -> Bool {
+pub spec fn is_right_basis(
+  clauses: [Clause],
+  itinerary: Itinerary,
+  occasion: Occasion,
+  basis: Basis,
+) -> Bool {
   (item, leg) = (occasion.item, occasion.leg)
   if not sets_rates(clauses, itinerary, item, leg, basis.stop) { return false }
   day_one = basis.stay.since
@@ -100,7 +131,8 @@ pub spec fn is_right_basis(clauses: [Clause], itinerary: Itinerary, occasion: Oc
   own = if leg >= itinerary.legs.size - 1 { itinerary.legs.size - 2 } else { leg }
   basis.place == itinerary.legs[basis.stop].to
     and is_right_stay(clauses, itinerary, item, basis.stop, basis.stay)
-    and basis.stay_day == (if is_on_the_way or occasion.date < day_one { 1 } else { occasion.date - day_one + 1 })
+    and basis.stay_day
+      == (if is_on_the_way or occasion.date < day_one { 1 } else { occasion.date - day_one + 1 })
     and if basis.connection is some(index) {
       is_travel_by(clauses, itinerary, item, own, index)
     } else {

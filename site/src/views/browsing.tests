@@ -24,6 +24,15 @@ pub fn open_file(tab: BrowserTab, name: Str, contents: Str) {
   tab.type("Open a copy", name)
 }
 
+// The samples, in the file that the page saved before it had marks or sections 7 and 8.
+const saved_before_marks: [u8] = embed "saved_before_marks.json"
+
+pub fn open_old_samples() -> BrowserTab {
+  tab = open_tab("/")
+  open_file(tab, "old.json", saved_before_marks.utf8_lossy())
+  tab
+}
+
 pub fn enter(tab: BrowserTab, label: Str, text: Str) {
   tab.type(label, text)
   tab.press("enter")

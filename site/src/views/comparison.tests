@@ -8,7 +8,7 @@ test "the trips are listed with the closest call first" {
   expect tab.texts(css("tbody td:last-child")) == [
     "Get back 5 min earlier, at 13:00 −$45.00",
     "Leave 6 min later, at 08:21 −$28.00",
-    "Get back 10 min earlier, at 19:00 −$57.00",
+    "Get back 10 min earlier, at 19:00 −$75.00",
     "Leave 10 min later, at 07:00 −$32.00",
     "Leave 11 min earlier, at 06:59 +$25.00",
     "Leave 20 min earlier, at 19:40 +$190.00",
@@ -28,10 +28,10 @@ test "a change to the draft is measured against the baseline, until it becomes t
   })
 
   expect tab.texts(css(".overall"))
-    == ["Together they come to $18,623.00, against $18,573.00 under the baseline. +$50.00"]
+    == ["Together they come to $18,659.00, against $18,609.00 under the baseline. +$50.00"]
   tab.click("Make this draft the baseline")
   expect tab.texts(css(".overall"))
-    == ["Together they come to $18,623.00, against $18,623.00 under the baseline."]
+    == ["Together they come to $18,659.00, against $18,659.00 under the baseline."]
   expect tab.is_disabled("Make this draft the baseline")
 }
 

@@ -1,9 +1,84 @@
 // Section 7, as the officer sees it.
-import test_tabs { css }
+import test_tabs { BrowserTab, css, open_tab }
 import ./browsing { enter, open_journey, ruled, total }
 import ../rules/journeys { journey, marking, to_rankin_inlet }
 
 with test_tabs
+
+fn open_date_line(browser: Str = "first") -> BrowserTab {
+  tab = open_tab("/", browser: browser)
+  tab.click(css(".tile-name", text: "Across the date line"))
+  tab
+}
+
+test "the sample's dinners around its connections have Sydney's rate" {
+  tab = open_date_line()
+  expect total(tab) == "$1,060.00"
+  expect ruled(tab, "Mon 22 Feb", :dinner)[..3] == [
+    "$75.00",
+    "En route, at the general rate of $75.00. §4.1",
+    "The connection in Vancouver lasts 1 h 55 min, under 8 h, so it counts as travel. This is on the way to Sydney, and has its rates. §7.1",
+  ]
+  expect ruled(tab, "Fri 26 Feb", :dinner)[..3] == [
+    "$75.00",
+    "En route, at the general rate of $75.00. §4.1",
+    "The connection in Vancouver lasts 5 h, under 8 h, so it counts as travel. This is on the way home, as day 3 in Sydney. §7.1",
+  ]
+}
+
+test "7.1 and 8.1 say what difference they make, and are part of the baseline" {
+  tab = open_date_line()
+  expect tab.texts(css(".effect"))[13..]
+    == ["Changes 1 trip, by +$36.00.", "Makes no difference to any sample trip."]
+  tab.click("Apply 7.1")
+  expect total(tab) == "$1,024.00"
+  tab.click("Compare all")
+  expect tab.texts(css("tbody td")).chunks(6).any(cells => {
+    cells[..5] == ["Across the date line", "97 h 10 min", "$1,060.00", "$1,024.00", "−$36.00"]
+  })
+}
+
+test "the nearest change is sought through connections, and can be kept" {
+  tab = open_date_line()
+  expect ["Mon 22", "Tue 23", "Thu 25"].map(
+    date => tab.texts(css("[aria-label='{date} Feb'] .nearest"))[0]
+  )
+    == [
+      "Nearest change: Leave 4 h later, at 22:00 −$75.00",
+      "Nearest change: Leave 2 h 16 min later, at 20:16 +$75.00",
+      "Nearest change: Get back 10 h 30 min earlier, at 08:40 −$260.00",
+    ]
+  tab.click("Try it for Mon 22 Feb")
+  tab.click("Keep these times")
+  expect tab.texts(css(".route li")) == [
+    "Mon 22 Feb 2027 Ottawa 22:00 to Vancouver 01:20 on Tue connection",
+    "Tue 23 Feb 2027 Vancouver 03:15 to Sydney 12:45 on Wed",
+    "Fri 26 Feb 2027 Sydney 11:30 to Vancouver 07:30 connection",
+    "Fri 26 Feb 2027 Vancouver 12:30 to Ottawa 19:10",
+  ]
+  expect ruled(tab, "Mon 22 Feb", :night) is ["$0.00", why]
+    and why.ends_with("It earns no night. §7.1")
+  expect total(tab) == "$985.00"
+  tab.click("Apply 7.1")
+  expect total(tab) == "$1,207.00"
+}
+
+test "a time that's tried shows just what it would if it were typed in" {
+  (tried, typed) = (open_date_line(), open_date_line(browser: "second"))
+  tried.click("Try it for Mon 22 Feb")
+  typed.click("Edit trip")
+  for (label, date, time) in [
+    ("1 departure", "22", "22:00"), ("1 arrival", "23", "01:20"),
+    ("2 departure", "23", "03:15"), ("2 arrival", "24", "12:45"),
+  ] {
+    typed.type("Leg {label} date", "2027-02-{date}")
+    typed.type("Leg {label} time", time)
+  }
+
+  typed.click("Save trip")
+  shown = css(".route li, .totals, .edge, .day-amount, .ruling, .nearest")
+  expect tried.texts(shown) == typed.texts(shown) and total(typed) == "$985.00"
+}
 
 const through_calgary = marking(
   journey(:ottawa, [

@@ -16,7 +16,7 @@ table hint(section: Section) -> Str {
   :long_stays  => "The day of arrival is day 1. The latest day that’s been reached wins."
   :provisions  => "Applied last. A clause that names the item beats a general one."
   :connections => "For stops that are marked in the trip editor, in real time. Any one clause is enough."
-  :side_trips => "In real time, from leaving a city to arriving there again. The dates away count toward the stay."
+  :side_trips  => "In real time, from leaving a city to arriving there again. The dates away count toward the stay."
 }
 
 live clause_effects = effects_of(state.guidance, state.trips)

@@ -72,7 +72,7 @@ test "a provided breakfast is paid just as its clause says" {
 test "the definitions decide which meals come up, and which are the same" {
   tab = open_wide()
   enter(tab, "Hours in 1.3", "6")
-  expect totals(tab)[4] == "$1,179.00"
+  expect totals(tab)[4] == "$1,215.00"
   enter(tab, "Dinner ends", "20:00")
   expect totals(tab)[2] == "$25.00"
   enter(tab, "Breakfast begins", "8:40")

@@ -20,7 +20,13 @@ pub view TimeField(minutes: Int, label: Str, on.change: ClockTime) {
 }
 
 pub view HoursField(hours: Hours, label: Str, on.change: Hours) {
-  <input class="blank" inputmode="decimal" aria-label={label} value={hours} on.change={on.change(value)}/>
+  <input
+    class="blank"
+    inputmode="decimal"
+    aria-label={label}
+    value={hours}
+    on.change={on.change(value)}
+  />
 }
 
 pub view ScopeField(scope: Scope, label: Str, on.change: Scope) {

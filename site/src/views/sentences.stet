@@ -1,7 +1,8 @@
 // Each kind of clause as a sentence with blanks. `number` goes in the blanks' labels.
 import ./fields { HoursField, PlaceOptions, ScopeField, TimeField }
 import ../rules/clauses {
-  Area, Connection, Cutoff, Item, LongStay, MinimumAway, Period, Provision, Rates, Rule, SideTrip, Treatment,
+  Area, Connection, Cutoff, Item, LongStay, MinimumAway, Period, Provision, Rates, Rule, SideTrip,
+  Treatment,
 }
 import ../rules/places { Place, Region }
 

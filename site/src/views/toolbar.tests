@@ -1,6 +1,6 @@
 import json
 import test_tabs { BrowserTab, css, open_tab }
-import ./browsing { open_file }
+import ./browsing { open_file, open_old_samples }
 import ../workspace { sample_workspace }
 
 with test_tabs
@@ -42,6 +42,16 @@ test "a saved copy opens in another browser" {
   expect first_total(other) == "$680.00"
 }
 
+test "work that was saved before there were marks has none, and its sections 7 and 8 are empty" {
+  tab = open_old_samples()
+  tab.reload()
+  expect tab.texts(css(".paragraph-number")).join(" ").ends_with("6.2 7 8")
+  expect tab.texts(css(".tile-total"))
+    == ["$680.00", "$28.00", "$82.00", "$910.00", "$1,024.00", "$15,849.00"]
+  tab.click(css(".tile-name", text: "Across the date line"))
+  expect tab.count(css(".connection")) == 0
+}
+
 test "a file that isn't a copy, or breaks a rule, changes nothing" {
   sample = json.encode(sample_workspace)
   tab = open_tab("/")
@@ -50,6 +60,7 @@ test "a file that isn't a copy, or breaks a rule, changes nothing" {
     sample.replace(`"id":2`, `"id":1`),
     sample.replace(`"percent":75`, `"percent":175`),
     sample.replace(`"home":"ottawa"`, `"home":"paris"`),
+    sample.replace(`"is_connection":false},`, `"is_connection":true},`),
   ] {
     open_file(tab, "{index}.json", contents)
     expect tab.is_visible("{index}.json isn’t a copy that this page saved, so nothing was changed.")

@@ -1,5 +1,5 @@
 import test_tabs { css, open_tab }
-import ./browsing { notices, open_journey, open_with, ticked }
+import ./browsing { notices, open_journey, open_old_samples, open_with, ticked }
 import ../rules/journeys { journey, to_rankin_inlet }
 
 with test_tabs
@@ -122,8 +122,8 @@ test "on paper, a trial's notice stays in its place and covers nothing" {
   }
 }
 
-test "a tight connection's limit is given wherever no time changes an amount" {
-  tab = open_tab("/")
+test "a short unmarked stop's limit is given wherever no time changes an amount" {
+  tab = open_old_samples()
   tab.click(css(".tile-name", text: "Across the date line"))
   expect tab.texts(css(".sum strong")) == ["$1,024.00"]
   expect tab.texts(css("[data-end=departure] .edge"))[1]
