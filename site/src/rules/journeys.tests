@@ -38,14 +38,18 @@ pub fn any_minutes(edit rng: random.Rng, limit: Int, grain: Int) -> Int {
 pub fn any_journey(edit rng: random.Rng, grain: Int = 1) -> Itinerary {
   var places = awkward
   rng.shuffle(edit places)
+  start = any_start(edit rng, grain)
   route = places[1..2 + rng.below(3)]
-  any_times(edit rng, places[0], route, grain)
+  any_times(edit rng, start, places[0], route, grain)
 }
 
-fn any_times(edit rng: random.Rng, home: Place, route: [Place], grain: Int) -> Itinerary {
+fn any_start(edit rng: random.Rng, grain: Int) -> Int {
+  reading("{eves[rng.below(eves.size)]}T00:00") + any_minutes(edit rng, 3 * minutes_per_day, grain)
+}
+
+fn any_times(edit rng: random.Rng, start: Int, home: Place, route: [Place], grain: Int) -> Itinerary {
   var legs = List<Leg>()
-  var instant = reading("{eves[rng.below(eves.size)]}T00:00")
-    + any_minutes(edit rng, 3 * minutes_per_day, grain)
+  var instant = start
   for to in route.list() + [home] {
     arrives = instant + grain + any_minutes(edit rng, 1000, grain)
     legs.push(Leg { to, departs: instant, arrives })
@@ -88,7 +92,8 @@ pub fn any_tour(edit rng: random.Rng, grain: Int = 1) -> Itinerary {
     route.push(places[1 + at])
   }
 
-  unmarked = any_times(edit rng, places[0], route, grain)
+  start = any_start(edit rng, grain)
+  unmarked = any_times(edit rng, start, places[0], route, grain)
   any_marks(edit rng, unmarked)
 }
 
