@@ -47,7 +47,13 @@ fn any_start(edit rng: random.Rng, grain: Int) -> Int {
   reading("{eves[rng.below(eves.size)]}T00:00") + any_minutes(edit rng, 3 * minutes_per_day, grain)
 }
 
-fn any_times(edit rng: random.Rng, start: Int, home: Place, route: [Place], grain: Int) -> Itinerary {
+fn any_times(
+  edit rng: random.Rng,
+  start: Int,
+  home: Place,
+  route: [Place],
+  grain: Int,
+) -> Itinerary {
   var legs = List<Leg>()
   var instant = start
   for to in route.list() + [home] {

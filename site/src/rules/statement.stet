@@ -11,7 +11,9 @@ import ./judging { Absence, Case, Line, is_rightly_judged, judge_all }
 import ./meaning { is_on, passes_to, refuses }
 import ./occasions { Occasion, occasions_in }
 import ./stays { Basis, bases_of }
-import ./stopovers { is_right_basis, is_stop_by_stop }
+import ./stopovers {
+  goes_stop_by_stop, has_no_mark_or_side_trip, is_owed_to_a_stay, is_right_basis, is_stop_by_stop,
+}
 import ./ticks { mark_of, pass_on_ticks, which_are_due }
 import ./trip { Mark, Trip }
 import ./whereabouts { minutes_showing, shown_at }
@@ -148,10 +150,16 @@ pub fn assess(draft: Draft, trip: Trip) -> Statement {
     is_right_basis(draft.clauses, trip.itinerary, line.case.occasion, line.case.basis)
   }
 
+  // A connection that counts as travel never earns a night, sets a rate or starts a stay.
+  claim every line in result.lines {
+    if line.verdict is :due(_) {
+      is_owed_to_a_stay(draft.clauses, trip.itinerary, line.case.occasion, line.case.basis)
+    }
+  }
+
   // With no marks and no clause on side trips, each stop is a stay of its own.
-  claim if (every leg in trip.itinerary.legs { not leg.is_connection })
-      and (every clause in draft.clauses { not (clause.is_on and clause.rule is :side_trip(_)) }) {
-    every line in result.lines {
+  claim every line in result.lines {
+    if has_no_mark_or_side_trip(draft.clauses, trip.itinerary) {
       is_stop_by_stop(draft.definitions, trip.itinerary, line.case.occasion, line.case.basis)
     }
   }
@@ -248,6 +256,14 @@ pub fn assess(draft: Draft, trip: Trip) -> Statement {
   return_date = date_of(trip.itinerary.return_reading())
   var days = days_of(pieces, occasions.map(occasion => occasion.date) + [return_date])
   bases = bases_of(draft.clauses, trip.itinerary, occasions)
+  prove every index, basis in bases {
+    if has_no_mark_or_side_trip(draft.clauses, trip.itinerary) {
+      is_stop_by_stop(draft.definitions, trip.itinerary, occasions[index], basis)
+    }
+  } by {
+    goes_stop_by_stop(draft.definitions, draft.clauses, trip.itinerary, occasions[index], basis)
+  }
+
   judged = judge_all(draft, cases_of(trip, occasions, bases, days))
   lines = pass_on_ticks(draft, trip.provided, judged)
   prove lines.map(line => line.case.occasion) == occasions
@@ -258,6 +274,11 @@ pub fn assess(draft: Draft, trip: Trip) -> Statement {
   }
 
   add_amounts(edit days, lines)
+  prove every occasion in occasions {
+    0 <= occasion.date - days[0].date < days.size
+      and days[occasion.date - days[0].date].date == occasion.date
+  }
+
   minutes_away = trip.itinerary.returns() - trip.itinerary.departs()
   total = days.sum(day => day.amount)
   Statement { pieces, lines, days, minutes_away, total }

@@ -5,7 +5,9 @@ import ./clock { date_of }
 import ./itinerary { Itinerary }
 import ./occasions { Occasion }
 import ./places { Place }
-import ./stopovers { is_right_basis }
+import ./stopovers {
+  is_last_visit, is_right_basis, is_right_stay, is_stay, is_travel_by, resumed_from,
+}
 
 pub data Basis {
   // The position of the stop whose rates apply, and its city.
@@ -25,6 +27,17 @@ pub data Resumption { from: Int, clause: Size }
 
 // What a stop is, for one item.
 type Stop = travel(clause: Size) | stay(Stay)
+
+// Whether `stops` says the right things of the trip's first so many.
+spec fn are_right(clauses: [Clause], itinerary: Itinerary, item: Item, stops: [Stop]) -> Bool {
+  every position, stop in stops {
+    match stop {
+      :travel(clause) => is_travel_by(clauses, itinerary, item, position, clause)
+      :stay(stay) => is_stay(clauses, itinerary, item, position)
+        and is_right_stay(clauses, itinerary, item, position, stay)
+    }
+  }
+}
 
 // The stop that an occasion is at or on the way to, or the last one if it's on the leg home.
 pub fn own_stop(itinerary: Itinerary, occasion: Occasion) -> Int {
@@ -46,26 +59,37 @@ fn side_trip_clause(clauses: [Clause], absence: Int) -> Size? {
 }
 
 // The stay at the stop that comes after `earlier`.
-fn stay_after(clauses: [Clause], itinerary: Itinerary, earlier: [Stop]) -> Stay {
+fn stay_after(clauses: [Clause], itinerary: Itinerary, item: Item, earlier: [Stop]) -> Stay {
+  proved require are_right(clauses, itinerary, item, earlier)
+  proved require is_stay(clauses, itinerary, item, earlier.size)
+  claim is_right_stay(clauses, itinerary, item, earlier.size, result)
+
   stop = earlier.size
   arrival = itinerary.legs[stop]
   for from in reverse 0..stop {
     :stay(left) = earlier[from] else continue
     if itinerary.legs[from].to != arrival.to { continue }
+    prove is_last_visit(clauses, itinerary, item, from, stop)
     clause = side_trip_clause(clauses, itinerary.minutes_between(from, stop)) else break
+    prove resumed_from(clauses, itinerary, item, stop) == from
     return Stay { ..left, resumed: Resumption { from, clause } }
   }
 
+  prove resumed_from(clauses, itinerary, item, stop) is none
   Stay { first_stop: stop, since: date_of(arrival.to.reading_at(arrival.arrives)), resumed: none }
 }
 
 fn stops_for(clauses: [Clause], itinerary: Itinerary, item: Item) -> List<Stop> {
+  claim result.size == itinerary.legs.size - 1 and are_right(clauses, itinerary, item, result)
+
   var stops = List<Stop>()
   for stop in 0..itinerary.legs.size - 1 {
+    invariant stops.size == stop and are_right(clauses, itinerary, item, stops)
+
     if travel_clause(clauses, itinerary, item, stop) is some(clause) {
       stops.push(:travel(clause))
     } else {
-      stops.push(:stay(stay_after(clauses, itinerary, stops)))
+      stops.push(:stay(stay_after(clauses, itinerary, item, stops)))
     }
   }
 

@@ -2,12 +2,14 @@
 // so nothing here may call that code.
 import ./clauses { Clause, Item }
 import ./draft { Definitions }
-import ./encounters { comes_round, records, sitting_of }
+import ./encounters { comes_round, is_real, records, sitting_of }
 import ./itinerary { Itinerary }
 import ./meaning { is_about }
 import ./occasions { Occasion }
 import ./stays { Basis, Stay }
-import ./whereabouts { date_at, rates_at, stay_began }
+import ./whereabouts { date_at, is_en_route, leg_at, rates_at, stay_began }
+
+part proofs/stopovers
 
 // Whether a clause says that a stop counts as travel for an item.
 spec fn makes_travel(clause: Clause, itinerary: Itinerary, item: Item, stop: Int) -> Bool {
@@ -54,7 +56,7 @@ pub spec fn sets_rates(
 }
 
 // Whether `from` is the latest stay in the same city before `stop`.
-spec fn is_last_visit(
+pub spec fn is_last_visit(
   clauses: [Clause],
   itinerary: Itinerary,
   item: Item,
@@ -80,7 +82,7 @@ spec fn excuses(clause: Clause, itinerary: Itinerary, from: Int, stop: Int) -> B
 }
 
 // The earlier stop whose stay is resumed at `stop`, if there is one.
-spec fn resumed_from(clauses: [Clause], itinerary: Itinerary, item: Item, stop: Int) -> Int? {
+pub spec fn resumed_from(clauses: [Clause], itinerary: Itinerary, item: Item, stop: Int) -> Int? {
   claim if result is some(from) { 0 <= from < stop }
 
   range_list(0, stop).first_where(from => {
@@ -91,6 +93,8 @@ spec fn resumed_from(clauses: [Clause], itinerary: Itinerary, item: Item, stop: 
 
 // Where the stay at `stop` began, back through any number of absences.
 spec fn began_at(clauses: [Clause], itinerary: Itinerary, item: Item, stop: Int) -> Int {
+  decreases max(0, stop)
+
   from = resumed_from(clauses, itinerary, item, stop) else return stop
   began_at(clauses, itinerary, item, from)
 }
@@ -138,6 +142,31 @@ pub spec fn is_right_basis(
     } else {
       is_stay(clauses, itinerary, item, own)
     }
+}
+
+// This is about harm. A night is spent at a stay, in the city whose rate it gets. Whatever the
+// item, its rates are those of some stay, and its days are counted from the arrival at one.
+pub spec fn is_owed_to_a_stay(
+  clauses: [Clause],
+  itinerary: Itinerary,
+  occasion: Occasion,
+  basis: Basis,
+) -> Bool {
+  item = occasion.item
+  (if item == :night {
+    is_stay(clauses, itinerary, item, occasion.leg) and basis.place == occasion.clock
+  })
+    and any stop, leg in itinerary.legs {
+      is_stay(clauses, itinerary, item, stop)
+        and leg.to == basis.place
+        and (basis.stay_day == 1
+          or basis.stay_day == occasion.date - date_at(itinerary, leg.arrives) + 1)
+    }
+}
+
+pub spec fn has_no_mark_or_side_trip(clauses: [Clause], itinerary: Itinerary) -> Bool {
+  (every leg in itinerary.legs { not leg.is_connection })
+    and every clause in clauses { not (clause.is_on and clause.rule is :side_trip(_)) }
 }
 
 // Whether an occasion has the city and the day that it would if each stop began a stay of its own.
