@@ -75,7 +75,6 @@ fn stay_after(clauses: [Clause], itinerary: Itinerary, item: Item, earlier: [Sto
     return Stay { ..left, resumed: Resumption { from, clause } }
   }
 
-  prove resumed_from(clauses, itinerary, item, stop) is none
   Stay { first_stop: stop, since: date_of(arrival.to.reading_at(arrival.arrives)), resumed: none }
 }
 

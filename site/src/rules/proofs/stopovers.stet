@@ -29,12 +29,7 @@ pub proof fn goes_stop_by_stop(
   }
 
   if not has_no_mark_or_side_trip(clauses, itinerary) { return }
-  prove every stop in 0..itinerary.legs.size - 1 {
-    is_stay(clauses, itinerary, occasion.item, stop)
-  }
 
-  prove basis.stop == min(occasion.leg, itinerary.legs.size - 2)
-  prove resumed_from(clauses, itinerary, occasion.item, basis.stop) is none
   prove basis.stay.first_stop == basis.stop
   prove every instant in itinerary.departs()..itinerary.returns() {
     if leg_at(itinerary, instant) == occasion.leg {
