@@ -1,5 +1,7 @@
-import ./rules/clauses { Clause, Period, Provision, Rule }
-import ./rules/journeys { day, journey }
+import random
+import ./rules/clauses { Clause, Period, Provision, Rule, Section }
+import ./rules/drafts { any_stay_rules }
+import ./rules/journeys { any_tour, day, journey }
 import ./rules/statement { assess }
 import ./rules/trip { Trip }
 import ./samples { sample_draft, sample_trips }
@@ -111,4 +113,24 @@ test "a long stay's share counts as reduced, and a missing rate as unsaid" {
   expect outcomes(sample_trips[5], "06-01", sample_draft) == [:paid]
   expect outcomes(sample_trips[5], "06-02", sample_draft) == [:reduced]
   expect outcomes(sample_trips[3], "04-14", without(["4.1"])) == [:unsaid]
+}
+
+test "section 7 or 8 is cited wherever it refuses a night or changes a price" (seed: u64) {
+  var rng = random.new(seed)
+  tour = trip_of(any_tour(edit rng))
+  drawn = any_stay_rules(edit rng).map(rule => Clause { rule })
+  guidance = Draft { ..sample_draft, clauses: drawn + sample_draft.clauses }
+  assessed = assess(guidance, tour)
+  for section in [Section.connections, Section.side_trips] {
+    others = guidance.clauses.filter(clause => clause.section() != section)
+    for index, otherwise in assess(Draft { ..guidance, clauses: others }, tour).lines {
+      line = assessed.lines[index]
+      if not otherwise.is_due() or line.verdict is :repeat(_) { continue }
+      cites = ruling_of(guidance, tour.itinerary, assessed, line).reasons.any(reason => {
+        reason.paragraph is some(:clause(at)) and guidance.clauses[at].section() == section
+      })
+
+      expect cites or line.amount() == otherwise.amount()
+    }
+  }
 }
