@@ -11,8 +11,8 @@ It's written in Stet, whose pages are experimental. It has only been tried in Ch
 
 ## Using it
 
-- **Write the draft** by changing its shaded blanks. Add, delete or switch off clauses about departure and return, hours away, rates by location, long stays and what's provided. Each says what difference it makes to the trips.
-- **Pick a trip,** or add your own from the times on its tickets. Tick what was provided. Each reason cites its clause.
+- **Write the draft** by changing its shaded blanks. Add, delete or switch off clauses about departure and return, hours away, rates by location, long stays, what's provided, connections and side trips. Each says what difference it makes to the trips.
+- **Pick a trip,** or add your own from the times on its tickets, marking the stops that are connections. Tick what was provided. Each reason cites its clause.
 - **Drag across a chart,** or press *Try it* on a day, to see another time. The trip isn't changed unless you keep it.
 - **Compare all** lists the trips by their closest call, and measures the draft against a baseline that you set.
 - Undo is at the top, with a menu to print the work or save it as a file.
@@ -24,15 +24,17 @@ These are proved for every draft and trip. The claims are stated in terms of the
 
 | Rule | What's proved | What's only tested |
 |-|-|-|
-| A trip has just the meals and nights that its legs give it. | Each time that a window comes round on the traveller's clock, it's judged, with the right date, opening, city and day of the stay. Nothing else is. Each overlaps the trip in real time, and a night needs a stay in the city whose rate it gets. | That each is listed once and in order, which decides which of two repeats is paid. It's compared with watching every minute, with any windows. |
+| A trip has just the meals and nights that its legs give it. | Each time that a window comes round on the traveller's clock, it's judged, with the right date, opening, and leg or stop. Nothing else is. Each overlaps the trip in real time, and a night that's due needs a stay in the city whose rate it gets. | That each is listed once and in order, which decides which of two repeats is paid. It's compared with watching every minute, with any windows. |
 | No meal is paid twice. | Two paid breakfasts, lunches or dinners never share a date, and never begin closer in real time than paragraph 1.3 allows. A meal is only refused as a repeat if the same one was already found due. | |
 | Conditions mean what they say. | A meal or night is barred just when it fails a condition that's switched on, and the first such is cited. No cutoff touches the dates between departure and return. | |
+| A connection that counts as travel never earns a night, sets a rate or starts a stay. | Just that, for each item. A stop counts as travel just when section 7 says so. A night there is refused under the first such clause, unless it fails a condition. A meal has the rates of the next stay, or of the last if there's none. | That a mark stays with its stop in the editor, copies, files and Undo, and that a reason cites the clause wherever it changes a price. |
+| A short absence doesn't end a stay. | A stay is resumed just when section 8 says so, through any number of absences, and its days are counted from its first arrival. The way there is day 1. With no marks and no such clause, each stop is a stay of its own. | That a reason cites the clause wherever it changes a price. |
 | The right clause sets each price. | A city beats its region, and a region beats the general rate. The latest long-stay day that's been reached wins, and then the narrowest wording. The narrowest provision wins. Ties go to the first. | Which region each city is in. |
 | A provided meal is handled exactly as its clause says. | One that's due gets just what the governing clause says, to the cent. That's never below zero or above what it would have got. A meal counts as provided just when it's ticked, or a tick on one that isn't due passes to it, as the same meal under paragraph 1.3. One tick never costs two meals, and a tick for one city's night never costs another's as well. | That each meal, and each city's night, has a checkbox of its own. |
 | Ticks keep their place through an edit. | An edit moves all of a trip's ticks just when it moves every date on the tickets alike, and by that many days. None is dropped or changes its meal. A night's tick keeps its city just as long as the trip stops there. The ticks that are found to be lost are just those that had a meal or night before, and have none after. | That the page saves an edit in that way, leaves ticks alone when a tried time is kept, and says what moved and what was lost. |
 | Hours away are real elapsed time. | A trip's time is its return less its departure, as instants. A day's is the number of real minutes for which the traveller's clock shows that date. They add up, and they're the figures that the hours clauses are given. | Turning a ticket's local time into an instant. |
 | Daily amounts sum to the total. | Each date has one day, which is the sum of its meals and nights, and the total is the sum of the days. Folding loses no day and repeats none. | The split into meals and lodging, which days are alike enough to fold, and a fold's subtotal. |
-| The change that's shown is the nearest. | It's the nearest of those that the search found. A move takes the first or the last leg whole, and changes nothing else. | That the search misses none, tries every move that fits the trip, and reads each amount rightly. It's compared with assessing every minute, on generated drafts and trips. Those seldom hit a change that lasts only minutes, so the two known kinds have their own tests. |
+| The change that's shown is the nearest. | It's the nearest of those that the search found. A move takes the legs up to the first unmarked stop, or those after the last, and changes nothing else. No leg or connection changes its length. | That the search misses none, tries every move that fits the trip, and reads each amount rightly. It's compared with assessing every minute, on generated drafts and trips. Those seldom hit a change that lasts only minutes, so the known kinds have their own tests. That a tried time shows what it would if it were typed in. |
 | The page rules out only the times that it tried. | The limit that's worked out for each way is the furthest move among the search's results. | That the search leaves no gap up to that limit, and that each chart, day and row gives it. Their words are compared with trying every minute. |
 
 Where the proofs stop:
@@ -40,7 +42,7 @@ Where the proofs stop:
 - They take each city's offset from UTC on trust. It's tested against the tz database, and against a table written by hand.
 - They end at the results. The wording of reasons, the charts, the forms, saving, undo and all that the page draws are only tested.
 - They cover the calls that return, and don't rule out a panic.
-- That legs make a journey, that a figure is in range and that trips have distinct ids are checked at run time, as a value is made or a file is opened.
+- That legs make a journey with an unmarked stop, that a figure is in range and that trips have distinct ids are checked at run time, as a value is made or a file is opened.
 
 ## Settled rules
 
@@ -49,7 +51,7 @@ The brief doesn't give these. Where one has an odd result, that's meant: the pag
 - **The traveller's clock changes on arrival.** A date can be short, or last well over 24 hours. A flight home can reach a date that hasn't begun at home, and that date is listed too.
 - **A date that's lived twice has one set of meals,** even when the date line makes it 40 hours long. Two real nights in hotels are both paid, though they share a date, and each has its own checkbox.
 - **A tick is for one payment.** If the meal or night that's ticked isn't due, the tick passes to the first that's the same under paragraph 1.3 and is due. A night's tick that has no city, because it's from an older save or its stop was changed, covers both of a date's nights.
-- **Ticks move with a whole trip.** When a saved edit keeps the number of legs, and moves every date on the tickets by the same number of days, all of the trip's ticks move by that many days, and the page says so. It doesn't matter whether times, cities or the name changed too. Any other edit, and keeping a tried time, leaves ticks on their dates. One Undo takes back an edit and the move of its ticks together.
+- **Ticks move with a whole trip.** When a saved edit keeps the number of legs, and moves every date on the tickets by the same number of days, all of the trip's ticks move by that many days, and the page says so. It doesn't matter whether times, cities or the name changed too. Any other edit, and keeping a tried time, leaves ticks on their dates. So tried times that move every date by a day can pay differently from typing them in, if anything is ticked. One Undo takes back an edit and the move of its ticks together.
 - **A tick that loses its meal or night is named,** as an edit is saved or a tried time is kept, if it showed on the trip as booked. The notice stays until it's dismissed, or until the next edit of a trip, or an Undo of this one. The tick is kept, and counts again if its meal or night comes back. Changing the draft's mealtimes isn't an edit of a trip, and gives no notice.
 - **A mealtime that the clock jumps over is still judged,** unless it was over before the trip began.
 - **Cutoffs mean just what they say,** by the clocks at home. Leaving at 07:00 isn't leaving before 07:00. A return cutoff applies to every meal of that date, even one that was eaten across the date line: leaving Tokyo at 18:00 on Thursday and landing in Ottawa at 16:00 on Thursday, dinner in Tokyo is refused. A cutoff also refuses what's dated before the day of departure, or after the day of return.
@@ -61,7 +63,8 @@ The brief doesn't give these. Where one has an odd result, that's meant: the pag
   - A night there is shown and refused, and makes no other night a repeat. A failed condition in section 2 or 3 is cited first.
   - A meal there, or on a leg to or from it, has the rates of the next stay, as day 1. If there's none, it has the rates and the day count of the last.
   - The stop neither starts nor resumes a stay.
-- **A side trip doesn't end a stay** if the traveller arrives in its city again in under the hours of any clause in section 8 that's switched on, in real time since last leaving a stay there. Day 1 is unchanged, so the dates away count too. The legs and the cities in between aren't part of the stay, so dinner on the flight back is day 1. Each absence is judged alone.
+- **A side trip doesn't end a stay** if the traveller arrives in its city again in under the hours of any clause in section 8 that's switched on, in real time since last leaving a stay there. Day 1 is unchanged, so the dates away count too. The legs and the cities in between aren't part of the stay, so dinner on the flight back is day 1. A mealtime that the clock jumps over on landing belongs to the stay. Each absence is judged alone.
+- **Sections 7 and 8 are cited where they decide a price,** even if it comes out the same. A meal cites the connection that it's at or on the way to, or the last one if it's on the leg home. An item in a resumed stay cites the latest absence, once a long-stay clause applies. An earlier connection is cited on the days that would pay another amount if it had been a stay.
 - **A price is worked out in order:** the location's rate, a long stay's share, and then what's provided. Half a cent is rounded up at each step. Of two clauses that rank alike, the first wins.
 - **Where the draft is silent, the page says so.** With no rate, nothing is paid. With no clause on provision, a provided meal is paid in full.
 - **The nearest change is sought within 24 hours.** Whatever the draft says, another departure moves every leg up to the first unmarked stop, and another return moves every leg after the last. No leg or connection changes its length, and a move goes only as far as the rest of the trip allows. Where the page finds no change and a move had to stop short, it says which way and how far that move could go, or that no time fits. During a trial, that's measured from the times being tried.
@@ -72,7 +75,7 @@ The brief doesn't give these. Where one has an odd result, that's meant: the pag
 | In site/src | |
 |-|-|
 | rules/ | The rules and their claims. Start at `assess` in statement.stet |
-| rules/whereabouts, encounters and meaning | The descriptions that the claims use. They're never built, and must not call the code that they check |
+| rules/whereabouts, encounters, stopovers and meaning | The descriptions that the claims use. They're never built, and must not call the code that they check |
 | rules/proofs/ | Lemmas |
 | views/ | The views, each with its styles and its page tests |
 | state.stet, workspace.stet | What's saved, and undo |
