@@ -9,9 +9,13 @@ It's written in Stet, whose pages are experimental. It has only been tried in Ch
     stet prove
     stet release        # writes the site to site/dist
 
+## Open question
+
+**Does a daily maximum come before what's provided, or after?** The ticket doesn't say. Here it comes before, since a provided meal has to be handled exactly as its clause says. If it came after, a cut could take more from a provided meal than its clause does, or dinner could get back what a provided breakfast lost. So in Iqaluit, at $140 with lunch provided, dinner is still cut to $68, and the day's meals pay $100. The other way, they'd pay $128.
+
 ## Using it
 
-- **Write the draft** by changing its shaded blanks. Add, delete or switch off clauses about departure and return, hours away, rates by location, long stays, what's provided, connections and side trips. Each says what difference it makes to the trips.
+- **Write the draft** by changing its shaded blanks. Add, delete or switch off clauses about departure and return, hours away, rates by location, long stays, what's provided, connections, side trips and a daily maximum for meals. Each says what difference it makes to the trips.
 - **Pick a trip,** or add your own from the times on its tickets, marking the stops that are connections. Tick what was provided. Each reason cites its clause.
 - **Drag across a chart,** or press *Try it* on a day, to see another time. The trip isn't changed unless you keep it.
 - **Compare all** lists the trips by their closest call, and measures the draft against a baseline that you set.
@@ -65,7 +69,9 @@ The brief doesn't give these. Where one has an odd result, that's meant: the pag
   - The stop neither starts nor resumes a stay.
 - **A side trip doesn't end a stay** if the traveller arrives in its city again in under the hours of any clause in section 8 that's switched on, in real time since last leaving a stay there. Day 1 is unchanged, so the dates away count too. The legs and the cities in between aren't part of the stay, so dinner on the flight back is day 1. A mealtime that the clock jumps over on landing belongs to the stay. Each absence is judged alone.
 - **Sections 7 and 8 are cited where they decide a price,** even if it comes out the same. A meal cites the connection that it's at or on the way to, or the last one if it's on the leg home. An item in a resumed stay cites the latest absence, once a long-stay clause applies. An earlier connection is cited on the days that would pay another amount if it had been a stay.
-- **A price is worked out in order:** the location's rate, a long stay's share, and then what's provided. Half a cent is rounded up at each step. Of two clauses that rank alike, the first wins.
+- **A date's maximum goes by the city whose rates its dinner has,** or its lunch if no dinner is due, or else its breakfast. A meal that's provided, or has no rate, is still due. Among the clauses in section 9 that are switched on, a city beats its region, and a region beats general. If none applies, that date has no maximum. Section 9 is empty in the sample draft, and in work that was saved before it.
+- **The excess over a maximum comes off dinner, then lunch, then breakfast,** and none goes below zero. A long stay doesn't reduce the maximum. Only a meal that's cut cites the clause. The same meals are due, and lodging is never cut.
+- **A price is worked out in order:** the location's rate, a long stay's share, the daily maximum, and then what's provided. So a tick changes no other meal's amount. Half a cent is rounded up at each step. Of two clauses that rank alike, the first wins.
 - **Where the draft is silent, the page says so.** With no rate, nothing is paid. With no clause on provision, a provided meal is paid in full.
 - **The nearest change is sought within 24 hours.** Whatever the draft says, another departure moves every leg up to the first unmarked stop, and another return moves every leg after the last. No leg or connection changes its length, and a move goes only as far as the rest of the trip allows. Where the page finds no change and a move had to stop short, it says which way and how far that move could go, or that no time fits. During a trial, that's measured from the times being tried.
 - **A trip** lasts up to 366 days, from 2020 to 2059, among 44 cities. Their clocks come from release 2026f of the tz database, so a later change in the law needs a new build.
