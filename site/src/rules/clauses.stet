@@ -103,6 +103,9 @@ pub data SideTrip { hours: Hours }
 
 pub fn SideTrip.minutes(self) -> Int { minutes_in(@hours) }
 
+// The most that's paid for one date's meals.
+pub data DailyMaximum { area: Area, amount: Amount }
+
 pub type Rule =
   | rates(Rates)
   | cutoff(Cutoff)
@@ -111,6 +114,7 @@ pub type Rule =
   | provision(Provision)
   | connection(Connection)
   | side_trip(SideTrip)
+  | daily_maximum(DailyMaximum)
 
 // A clause that's switched off stays in the draft, and has no effect.
 pub data Clause { rule: Rule, is_on: Bool = true }
@@ -125,6 +129,7 @@ pub table Section | title: Str {
   provisions      | "Provided meals and lodging"
   connections     | "Connections"
   side_trips      | "Side trips"
+  maximums        | "Daily maximum"
 }
 
 pub fn Clause.section(self) -> Section {
@@ -136,6 +141,7 @@ pub fn Clause.section(self) -> Section {
     :provision(_) => :provisions
     :connection(_) => :connections
     :side_trip(_) => :side_trips
+    :daily_maximum(_) => :maximums
   }
 }
 
@@ -148,4 +154,5 @@ pub table first_wording(section: Section) -> Rule {
   :provisions  => :provision(Provision { scope: :meals, treatment: :not_paid })
   :connections => :connection(Connection { scope: :everything, hours: 8 })
   :side_trips  => :side_trip(SideTrip { hours: 48 })
+  :maximums    => :daily_maximum(DailyMaximum { area: :anywhere, amount: 140 })
 }

@@ -94,8 +94,8 @@ fn apply(clauses: [Clause], section: Section, facts: Facts, amount: Amount) -> S
     :rates(rates) => rates.of(facts.item) else panic("a clause with no rate doesn't apply")
     :long_stay(stay) => share_of(amount, stay.percent)
     :provision(provision) => treat(amount, provision.treatment)
-    :cutoff(_) | :minimum_away(_) | :connection(_) | :side_trip(_) =>
-      panic("only a clause about prices has a strength")
+    :cutoff(_) | :minimum_away(_) | :connection(_) | :side_trip(_) | :daily_maximum(_) =>
+      panic("only a clause about one item's price is applied here")
   }
 
   Step { amount: after, clause: index }

@@ -17,6 +17,7 @@ table hint(section: Section) -> Str {
   :provisions  => "Applied last. A clause that names the item beats a general one."
   :connections => "For stops that are marked in the trip editor, in real time. Any one clause is enough."
   :side_trips  => "In real time, from leaving a city to arriving there again. The dates away count toward the stay."
+  :maximums    => "The narrowest location wins, going by the last meal that’s due. The excess comes off dinner, then lunch, then breakfast, after a long stay’s share and before what’s provided."
 }
 
 live clause_effects = effects_of(state.guidance, state.trips)

@@ -1,6 +1,6 @@
 // The blanks in a clause's sentence.
 import widgets/toasts
-import ../rules/clauses { Hours, Scope }
+import ../rules/clauses { Area, Hours, Scope }
 import ../rules/clock { ClockTime }
 import ../rules/places { Place, Region }
 import ../typing { typed_time }
@@ -32,6 +32,32 @@ pub view HoursField(hours: Hours, label: Str, on.change: Hours) {
 pub view ScopeField(scope: Scope, label: Str, on.change: Scope) {
   <select class="blank" aria-label={label} value={scope} on.change={on.change(value)}>
     for choice in Scope.all { <option value={choice.name}>{choice.label}</option> }
+  </select>
+}
+
+fn name_of(area: Area) -> Str {
+  match area {
+    :anywhere => "anywhere"
+    :region(region) => region.name
+    :city(city) => city.name
+  }
+}
+
+fn area_named(name: Str) -> Area {
+  if Region.from_name(name) is some(region) { return :region(region) }
+  if Place.from_name(name) is some(city) { :city(city) } else { :anywhere }
+}
+
+pub view AreaField(area: Area, label: Str, on.change: Area) {
+  <select
+    class="blank"
+    aria-label={label}
+    value={name_of(area)}
+    on.change={on.change(area_named(value))}
+  >
+    <option value="anywhere">"general"</option>
+    for region in Region.all { <option value={region.name}>{region.label}</option> }
+    <PlaceOptions/>
   </select>
 }
 

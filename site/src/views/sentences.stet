@@ -1,10 +1,9 @@
 // Each kind of clause as a sentence with blanks. `number` goes in the blanks' labels.
-import ./fields { HoursField, PlaceOptions, ScopeField, TimeField }
+import ./fields { AreaField, HoursField, ScopeField, TimeField }
 import ../rules/clauses {
-  Area, Connection, Cutoff, Item, LongStay, MinimumAway, Period, Provision, Rates, Rule, SideTrip,
+  Connection, Cutoff, DailyMaximum, Item, LongStay, MinimumAway, Period, Provision, Rates, Rule, SideTrip,
   Treatment,
 }
-import ../rules/places { Place, Region }
 
 pub view Sentence(rule: Rule, number: Str, on.change: Rule) {
   match rule {
@@ -42,6 +41,11 @@ pub view Sentence(rule: Rule, number: Str, on.change: Rule) {
       terms={terms}
       number={number}
       on.change={on.change(:side_trip(value))}
+    />
+    :daily_maximum(terms) => <MaximumSentence
+      terms={terms}
+      number={number}
+      on.change={on.change(:daily_maximum(value))}
     />
   }
 }
@@ -98,31 +102,13 @@ view HoursSentence(terms: MinimumAway, number: Str, on.change: MinimumAway) {
   "."
 }
 
-fn name_of(area: Area) -> Str {
-  match area {
-    :anywhere => "anywhere"
-    :region(region) => region.name
-    :city(city) => city.name
-  }
-}
-
-fn area_named(name: Str) -> Area {
-  if Region.from_name(name) is some(region) { return :region(region) }
-  if Place.from_name(name) is some(city) { :city(city) } else { :anywhere }
-}
-
 view RatesSentence(terms: Rates, number: Str, on.change: Rates) {
   "In "
-  <select
-    class="blank"
-    aria-label="Location in {number}"
-    value={name_of(terms.area)}
-    on.change={on.change(Rates { ..terms, area: area_named(value) })}
-  >
-    <option value="anywhere">"general"</option>
-    for region in Region.all { <option value={region.name}>{region.label}</option> }
-    <PlaceOptions/>
-  </select>
+  <AreaField
+    area={terms.area}
+    label="Location in {number}"
+    on.change={on.change(Rates { ..terms, area: value })}
+  />
   ", pay in dollars:"
   <span class="rates">
     for item in Item.all {
@@ -248,4 +234,22 @@ view SideTripSentence(terms: SideTrip, number: Str, on.change: SideTrip) {
     on.change={on.change(SideTrip { hours: value })}
   />
   " hours doesn’t end a stay."
+}
+
+view MaximumSentence(terms: DailyMaximum, number: Str, on.change: DailyMaximum) {
+  "In "
+  <AreaField
+    area={terms.area}
+    label="Location in {number}"
+    on.change={on.change(DailyMaximum { ..terms, area: value })}
+  />
+  ", pay no more than $"
+  <input
+    class="blank"
+    inputmode="decimal"
+    aria-label="Maximum in {number}"
+    value={terms.amount}
+    on.change={on.change(DailyMaximum { ..terms, amount: value })}
+  />
+  " for one day’s meals."
 }

@@ -45,7 +45,7 @@ test "a saved copy opens in another browser" {
 test "work that was saved before there were marks has none, and its sections 7 and 8 are empty" {
   tab = open_old_samples()
   tab.reload()
-  expect tab.texts(css(".paragraph-number")).join(" ").ends_with("6.2 7 8")
+  expect tab.texts(css(".paragraph-number")).join(" ").ends_with("6.2 7 8 9")
   expect tab.texts(css(".tile-total"))
     == ["$680.00", "$28.00", "$82.00", "$910.00", "$1,024.00", "$15,849.00"]
   tab.click(css(".tile-name", text: "Across the date line"))
