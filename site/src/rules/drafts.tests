@@ -1,8 +1,9 @@
 // Builds parts of a draft for tests, from generated values.
 import random
-import ./clauses { Connection, Item, LongStay, Rule, Scope, SideTrip, Tenths }
+import ./clauses { Area, Connection, DailyMaximum, Dollars, Item, LongStay, Rule, Scope, SideTrip, Tenths }
 import ./clock { hours }
 import ./draft { Definitions, Window, shortest_window }
+import ./itinerary { Itinerary }
 import ./journeys { any_minutes }
 
 // A window may be anything that a saved file can hold, from half an hour to a day and a half.
@@ -36,4 +37,14 @@ pub fn any_stay_rules(edit rng: random.Rng) -> List<Rule> {
   }
 
   rules
+}
+
+// Some maximums of under `limit` dollars, most of them for places that the journey goes to.
+pub fn any_maximums(edit rng: random.Rng, itinerary: Itinerary, limit: Int) -> List<Rule> {
+  List.filled_by(1 + rng.below(4), _ => {
+    place = itinerary.legs[rng.below(itinerary.legs.size)].to
+    areas: List<Area> = [:anywhere, :region(place.region), :city(place)]
+    amount = Dollars.units(100 * rng.below(limit))
+    :daily_maximum(DailyMaximum { area: areas[rng.below(3)], amount })
+  })
 }

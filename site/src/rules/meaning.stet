@@ -117,6 +117,7 @@ pub spec fn applies(clause: Clause, section: Section, facts: Facts) -> Bool {
     (:long_stays, :long_stay(stay)) =>
       is_about(stay.scope, facts.item) and stay.from_day <= facts.stay_day
     (:provisions, :provision(given)) => is_about(given.scope, facts.item) and facts.is_provided
+    (:maximums, :daily_maximum(maximum)) => contains(maximum.area, facts.place)
     else => false
   }
 }
@@ -128,6 +129,7 @@ pub spec fn outranks(rule: Rule, other: Rule) -> Bool {
     (:long_stay(a), :long_stay(b)) =>
       a.from_day > b.from_day or (a.from_day == b.from_day and is_narrower(a.scope, b.scope))
     (:provision(a), :provision(b)) => is_narrower(a.scope, b.scope)
+    (:daily_maximum(a), :daily_maximum(b)) => is_smaller(a.area, b.area)
     else => false
   }
 }

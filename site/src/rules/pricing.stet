@@ -1,5 +1,5 @@
 // Works out what one meal or night is worth, once it's known to be due. The location's rate is
-// found first, then reduced for a long stay, and then treated as provided.
+// reduced for a long stay, then cut to fit its date's maximum, and then treated as provided.
 import ./clauses { Amount, Area, Clause, Dollars, Item, Percent, Section, Treatment, covers }
 import ./meaning { applies, governs, outranks, rate_for }
 import ./places { Place }
@@ -9,12 +9,12 @@ pub data Facts { item: Item, place: Place, stay_day: Int, is_provided: Bool }
 // What's left after one section of the draft, and the position of the clause that decided it.
 pub data Step { amount: Amount, clause: Size? }
 
-pub data Price { rate: Step, after_stay: Step, after_provision: Step }
+pub data Price { rate: Step, after_stay: Step, after_maximum: Step, after_provision: Step }
 
 pub fn Price.amount(self) -> Amount { @after_provision.amount }
 
 pub fn Price.clauses(self) -> List<Size> {
-  [@rate, @after_stay, @after_provision].filter_map(step => step.clause)
+  [@rate, @after_stay, @after_maximum, @after_provision].filter_map(step => step.clause)
 }
 
 fn closeness(area: Area, place: Place) -> Int? {
@@ -40,11 +40,12 @@ fn strength(clause: Clause, section: Section, facts: Facts) -> Int? {
     :provision(provision) if covers(provision.scope, facts.item) and facts.is_provided => {
       provision.scope.narrowness
     }
+    :daily_maximum(maximum) => closeness(maximum.area, facts.place)
     else => none
   }
 }
 
-fn governing(clauses: [Clause], section: Section, facts: Facts) -> Size? {
+pub fn governing(clauses: [Clause], section: Section, facts: Facts) -> Size? {
   claim if result is some(index) {
     governs(clauses, index, section, facts)
   } else {
@@ -131,12 +132,15 @@ spec fn follows(
   }
 }
 
+// How much a maximum cuts depends on the date's other meals, so that's claimed in maximums.stet.
 pub spec fn is_right_price(clauses: [Clause], facts: Facts, price: Price) -> Bool {
   follows(clauses, :rates, facts, 0, price.rate)
     and follows(clauses, :long_stays, facts, price.rate.amount, price.after_stay)
-    and follows(clauses, :provisions, facts, price.after_stay.amount, price.after_provision)
+    and price.after_maximum.amount <= price.after_stay.amount
+    and follows(clauses, :provisions, facts, price.after_maximum.amount, price.after_provision)
 }
 
+// The price of an item on a date that has no maximum.
 pub fn price_of(clauses: [Clause], facts: Facts) -> Price {
   claim is_right_price(clauses, facts, result)
 
@@ -148,5 +152,14 @@ pub fn price_of(clauses: [Clause], facts: Facts) -> Price {
   rate = apply(clauses, :rates, facts, 0)
   after_stay = apply(clauses, :long_stays, facts, rate.amount)
   after_provision = apply(clauses, :provisions, facts, after_stay.amount)
-  Price { rate, after_stay, after_provision }
+  Price { rate, after_stay, after_maximum: Step { ..after_stay, clause: none }, after_provision }
+}
+
+// What a price becomes when a maximum leaves only `room` for it.
+pub fn cut_to(clauses: [Clause], facts: Facts, price: Price, room: Step) -> Price {
+  Price {
+    ..price,
+    after_maximum: room,
+    after_provision: apply(clauses, :provisions, facts, room.amount),
+  }
 }

@@ -8,6 +8,7 @@ import ./encounters {
 }
 import ./itinerary { Itinerary }
 import ./judging { Absence, Case, Line, is_rightly_judged, judge_all }
+import ./maximums { apply_maximums }
 import ./meaning { is_on, passes_to, refuses }
 import ./occasions { Occasion, occasions_in }
 import ./stays { Basis, bases_of }
@@ -265,7 +266,7 @@ pub fn assess(draft: Draft, trip: Trip) -> Statement {
   }
 
   judged = judge_all(draft, cases_of(trip, occasions, bases, days))
-  lines = pass_on_ticks(draft, trip.provided, judged)
+  lines = apply_maximums(draft.clauses, pass_on_ticks(draft, trip.provided, judged))
   prove lines.map(line => line.case.occasion) == occasions
   prove every line in lines {
     if line.verdict is :barred(index) {
