@@ -40,7 +40,7 @@ pub fn rulings_on(
 
 pub fn ruling_of(draft: Draft, itinerary: Itinerary, statement: Statement, line: Line) -> Ruling {
   (outcome, reasons): (Outcome, List<Reason>) = match line.verdict {
-    :due(price) => (outcome_of(price), why_priced(draft, itinerary, line, price))
+    :due(price) => (outcome_of(price), why_priced(draft, itinerary, statement, line, price))
     :barred(index) => (:refused, [why_barred(draft, line.case, index)])
     :connecting(index) => (:refused, [why_connecting(draft, itinerary, line.case, index)])
     :repeat(index) =>
@@ -158,8 +158,15 @@ fn why_repeated(again: Occasion, first: Occasion) -> Reason {
   Reason { text, paragraph: :same_meal }
 }
 
-fn why_priced(draft: Draft, itinerary: Itinerary, line: Line, price: Price) -> List<Reason> {
+fn why_priced(
+  draft: Draft,
+  itinerary: Itinerary,
+  statement: Statement,
+  line: Line,
+  price: Price,
+) -> List<Reason> {
   case = line.case
+  same_day = statement.lines_on(case.occasion.date)
   var reasons: List<Reason> = [why_rated(draft, case, price.rate)]
   if case.basis.connection is some(index) {
     reasons.push(why_connecting(draft, itinerary, case, index))
@@ -177,6 +184,10 @@ fn why_priced(draft: Draft, itinerary: Itinerary, line: Line, price: Price) -> L
     reasons.push(Reason { text, paragraph: :clause(index) })
   }
 
+  if price.after_maximum.clause is some(index) {
+    reasons.push(why_cut(draft, same_day, price, index))
+  }
+
   if price.after_provision.clause is some(index)
       and draft.clauses[index].rule is :provision(given) {
     reasons.push(Reason { text: why_treated(given.treatment), paragraph: :clause(index) })
@@ -189,7 +200,7 @@ fn why_priced(draft: Draft, itinerary: Itinerary, line: Line, price: Price) -> L
 
 fn why_rated(draft: Draft, case: Case, rate: Step) -> Reason {
   if rate.clause is some(index) and draft.clauses[index].rule is :rates(rates) {
-    text = "{whereabouts(case)}, at {rate_name(rates.area)} of {money(rate.amount)}."
+    text = "{whereabouts(case)}, at the {area_adjective(rates.area)} rate of {money(rate.amount)}."
     return Reason { text, paragraph: :clause(index) }
   }
 
@@ -205,11 +216,33 @@ fn whereabouts(case: Case) -> Text {
   }
 }
 
-fn rate_name(area: Area) -> Text {
+fn area_adjective(area: Area) -> Str {
   match area {
-    :anywhere => "the general rate"
-    :region(region) => "the {region.adjective} rate"
-    :city(_) => "the city rate"
+    :anywhere => "general"
+    :region(region) => region.adjective
+    :city(_) => "city"
+  }
+}
+
+fn why_cut(draft: Draft, same_day: [Line], price: Price, index: Size) -> Reason {
+  :daily_maximum(maximum) = draft.clauses[index].rule else panic("only that clause cuts a meal")
+  meals = same_day.filter(line => line.is_due() and line.case.occasion.item != :night)
+  sum = meals.sum(line => if line.verdict is :due(other) { other.after_stay.amount } else { 0 })
+  opening = if meals.any(line => line.case.is_provided) {
+    "Before what’s provided, the"
+  } else {
+    "The"
+  }
+
+  limit = match maximum.area {
+    :city(city) => "{city.label}’s maximum"
+    else => "the {area_adjective(maximum.area)} maximum"
+  }
+
+  cut = price.after_stay.amount - price.after_maximum.amount
+  Reason {
+    text: "{opening} day’s meals come to {money(sum)}, over {limit} of {money(maximum.amount)}, so {money(cut)} comes off.",
+    paragraph: :clause(index),
   }
 }
 
