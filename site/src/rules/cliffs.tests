@@ -4,7 +4,7 @@ import ./clauses {
 }
 import ./clock { date_of }
 import ./draft { Window }
-import ./drafts { any_definitions, any_stay_rules }
+import ./drafts { any_definitions, any_maximums, any_stay_rules }
 import ./journeys { any_journey, any_tour, day, journey, marking }
 import ./trip { Mark }
 
@@ -115,11 +115,26 @@ test "and as exact when connections move along with an end" (seed: u64, end: End
   expect_exact_under_any_draft(edit rng, grain, itinerary, end)
 }
 
-fn expect_exact_under_any_draft(edit rng: random.Rng, grain: Int, itinerary: Itinerary, end: End) {
+test "and as exact under daily maximums" (seed: u64, end: End) {
+  set_time_limit(120s)
+  var rng = random.new(seed)
+  grain = [1, 10, 30][rng.below(3)]
+  itinerary = any_tour(edit rng, grain: grain)
+  maximums = any_maximums(edit rng, itinerary, [25, 200][rng.below(2)])
+  expect_exact_under_any_draft(edit rng, grain, itinerary, end, more_rules: maximums)
+}
+
+fn expect_exact_under_any_draft(
+  edit rng: random.Rng,
+  grain: Int,
+  itinerary: Itinerary,
+  end: End,
+  more_rules: List<Rule> = [],
+) {
   halved: Rule = :provision(Provision { scope: :everything, treatment: :share(50) })
   rules =
     List.filled_by(rng.below(4), _ => any_rule(edit rng)) + [halved] + any_stay_rules(edit rng)
-  guidance = Draft { ..draft_of(rules), definitions: any_definitions(edit rng, grain) }
+  guidance = Draft { ..draft_of(rules + more_rules), definitions: any_definitions(edit rng, grain) }
   var provided = List<Mark>()
   for date in date_of(itinerary.departs()) - 2..=date_of(itinerary.returns()) + 2 {
     for item in Item.all {

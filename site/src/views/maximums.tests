@@ -195,3 +195,33 @@ test "what's provided is applied after the cut, and the reason says so" {
     "Provided, so 25% is paid. §6.1",
   ]
 }
+
+fn nearest_on(tab: BrowserTab, date: Str) -> Text {
+  tab.texts(css("[aria-label='{date}'] .nearest"))[0]
+}
+
+test "a nearest change passes over a meal whose loss the maximum makes up" {
+  tab = open_iqaluit()
+  expect nearest_on(tab, "Mon 2 Jun") == "Nearest change: Leave 1 h later, at 07:00 −$4.00"
+  enter(tab, "Maximum in 9.1", "60")
+  expect nearest_on(tab, "Mon 2 Jun") == "Nearest change: Leave 16 h later, at 22:00 −$60.00"
+  expect nearest_on(tab, "Wed 4 Jun")
+    == "Nearest change: Get back 6 h 40 min earlier, at 13:00 −$28.00"
+}
+
+test "the charts and Compare all go by a maximum, and it's part of a baseline" {
+  tab = open_iqaluit()
+  expect tab.texts(css(".edge")) == [
+    "4 h 11 min earlier at 01:49 +$300.00",
+    "1 h later at 07:00 −$4.00",
+    "40 min earlier at 19:00 −$68.00",
+    "8 h 31 min later at 04:11 on Thu +$300.00",
+  ]
+  tab.click("Compare all")
+  expect tab.texts(css("tbody td"))[2..]
+    == ["$1,104.00", "$1,020.00", "−$84.00", "Get back 40 min earlier, at 19:00 −$68.00"]
+  tab.click("Make this draft the baseline")
+  tab.click("Delete 9.1")
+  expect tab.texts(css("tbody td"))[2..]
+    == ["$1,020.00", "$1,104.00", "+$84.00", "Get back 40 min earlier, at 19:00 −$96.00"]
+}
