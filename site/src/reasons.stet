@@ -174,7 +174,9 @@ fn why_priced(
 
   if price.rate.clause is none { return reasons }
 
-  reasons += recounts_of(draft, itinerary, [line]).map(it => why_recounted(draft, itinerary, it))
+  reasons += recounts_of(draft, itinerary, same_day)
+    .filter(it => it.occasion == case.occasion)
+    .map(it => why_recounted(draft, itinerary, it))
   if price.after_stay.clause is some(index) and draft.clauses[index].rule is :long_stay(stay) {
     if case.basis.stay.resumed is some(resumed) {
       reasons.push(why_resumed(draft, itinerary, case.basis, resumed))

@@ -1,6 +1,6 @@
 import random
 import ./rules/clauses { Clause, Period, Provision, Rule, Section }
-import ./rules/drafts { any_stay_rules }
+import ./rules/drafts { any_maximums, any_stay_rules }
 import ./rules/journeys { any_tour, day, journey }
 import ./rules/statement { assess }
 import ./rules/trip { Trip }
@@ -126,11 +126,40 @@ test "section 7 or 8 is cited wherever it refuses a night or changes a price" (s
     for index, otherwise in assess(Draft { ..guidance, clauses: others }, tour).lines {
       line = assessed.lines[index]
       if not otherwise.is_due() or line.verdict is :repeat(_) { continue }
-      cites = ruling_of(guidance, tour.itinerary, assessed, line).reasons.any(reason => {
-        reason.paragraph is some(:clause(at)) and guidance.clauses[at].section() == section
-      })
-
-      expect cites or line.amount() == otherwise.amount()
+      ruling = ruling_of(guidance, tour.itinerary, assessed, line)
+      expect cites(section, guidance, ruling) or line.amount() == otherwise.amount()
     }
   }
+}
+
+// A meal's cut can change because of another meal's price, and it's that one which cites the
+// clause.
+test "under a maximum, section 7 or 8 is cited on each date where it changes a price" (seed: u64) {
+  var rng = random.new(seed)
+  tour = trip_of(any_tour(edit rng))
+  drawn = any_stay_rules(edit rng) + any_maximums(edit rng, tour.itinerary, 160)
+  guidance = Draft {
+    ..sample_draft,
+    clauses: drawn.map(rule => Clause { rule }) + sample_draft.clauses,
+  }
+
+  assessed = assess(guidance, tour)
+  for section in [Section.connections, Section.side_trips] {
+    others = guidance.clauses.filter(clause => clause.section() != section)
+    for index, otherwise in assess(Draft { ..guidance, clauses: others }, tour).lines {
+      line = assessed.lines[index]
+      if not otherwise.is_due() or line.verdict is :repeat(_) { continue }
+      same_day = assessed.lines_on(line.case.occasion.date)
+      expect line.amount() == otherwise.amount()
+        or same_day.any(
+          it => cites(section, guidance, ruling_of(guidance, tour.itinerary, assessed, it))
+        )
+    }
+  }
+}
+
+fn cites(section: Section, guidance: Draft, ruling: Ruling) -> Bool {
+  ruling.reasons.any(reason => {
+    reason.paragraph is some(:clause(at)) and guidance.clauses[at].section() == section
+  })
 }

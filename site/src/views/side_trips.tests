@@ -58,18 +58,18 @@ test "any one clause that's on is enough, and the first is cited" {
   expect total(tab) == "$27,208.00"
 }
 
+const back_to_winnipeg = marking(
+  journey(:ottawa, [
+    ("2025-06-02T06:00", :winnipeg, "2025-06-02T08:00"),
+    ("2025-06-02T13:00", :rankin_inlet, "2025-06-02T15:30"),
+    ("2025-06-04T09:00", :winnipeg, "2025-06-04T11:30"),
+    ("2025-07-10T07:00", :ottawa, "2025-07-10T10:30"),
+  ]),
+  [0],
+)
+
 test "a connection starts no stay to resume, and is cited on just the days that this changes" {
-  tab = open_journey(
-    marking(
-      journey(:ottawa, [
-        ("2025-06-02T06:00", :winnipeg, "2025-06-02T08:00"),
-        ("2025-06-02T13:00", :rankin_inlet, "2025-06-02T15:30"),
-        ("2025-06-04T09:00", :winnipeg, "2025-06-04T11:30"),
-        ("2025-07-10T07:00", :ottawa, "2025-07-10T10:30"),
-      ]),
-      [0],
-    )
-  )
+  tab = open_journey(back_to_winnipeg)
   expect ruled(tab, "Wed 2 Jul", :night) == [
     "$190.00",
     "In Winnipeg, at the provincial rate of $190.00. §4.2",
@@ -82,4 +82,37 @@ test "a connection starts no stay to resume, and is cited on just the days that 
   expect cites == [0, 4, 4, 0]
   tab.click("Apply 7.1")
   expect ruled(tab, "Wed 2 Jul", :night)[0] == "$142.50"
+}
+
+fn citing_connection(tab: BrowserTab) -> List<Item> {
+  Item.all.filter(item => ruled(tab, "Wed 2 Jul", item).any(text => text.ends_with("§7.1")))
+}
+
+// As day 29, the meals come to 25 + 28 + 57. As day 31, they'd come to 18.75 + 21 + 42.75.
+test "under a maximum, that connection is cited only where the amount after the cut would change" {
+  tab = open_journey(back_to_winnipeg)
+  tab.click("Add a clause to Daily maximum")
+  cases: List<(Text, List<Item>)> = [
+    ("90", [:breakfast, :lunch, :dinner, :night]),
+    ("95.75", [:breakfast, :lunch, :night]),
+    ("30", [:breakfast, :lunch, :night]),
+    ("10", [:night]),
+  ]
+  for (maximum, cited) in cases {
+    enter(tab, "Maximum in 9.1", maximum)
+    expect citing_connection(tab) == cited
+  }
+}
+
+test "it's cited by a breakfast that pays nothing either way, but would leave dinner more" {
+  tab = open_journey(back_to_winnipeg)
+  tab.type("Item in 7.1", "breakfast")
+  tab.click("Apply 6.2")
+  tab.click("Breakfast provided on Wed 2 Jul")
+  expect citing_connection(tab) == []
+  tab.click("Add a clause to Daily maximum")
+  enter(tab, "Maximum in 9.1", "80")
+  expect ruled(tab, "Wed 2 Jul", :dinner)[0] == "$34.00" and citing_connection(tab) == [:breakfast]
+  tab.click("Apply 7.1")
+  expect ruled(tab, "Wed 2 Jul", :dinner)[0] == "$40.25"
 }
