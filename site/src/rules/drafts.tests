@@ -1,6 +1,8 @@
 // Builds parts of a draft for tests, from generated values.
 import random
-import ./clauses { Area, Connection, DailyMaximum, Dollars, Item, LongStay, Rule, Scope, SideTrip, Tenths }
+import ./clauses {
+  Area, Connection, DailyMaximum, Dollars, Item, LongStay, Rule, Scope, SideTrip, Tenths,
+}
 import ./clock { hours }
 import ./draft { Definitions, Window, shortest_window }
 import ./itinerary { Itinerary }

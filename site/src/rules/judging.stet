@@ -4,7 +4,7 @@ import ./clock { hours, reading_at }
 import ./draft { Draft }
 import ./meaning { count_as_one, refuses }
 import ./occasions { Occasion, are_the_same }
-import ./pricing { Facts, Price, is_right_price, price_of }
+import ./pricing { Facts, Price, is_right_price, is_uncut, price_of }
 import ./stays { Basis }
 
 // What the conditions ask about. The readings are by the clocks at home, and the minutes are real.
@@ -41,6 +41,10 @@ pub fn Line.clauses(self) -> List<Size> {
     :barred(clause) | :connecting(clause) => [clause]
     :repeat(_) => []
   }
+}
+
+pub spec fn is_yet_to_be_cut(line: Line) -> Bool {
+  if line.verdict is :due(price) { is_uncut(price) }
 }
 
 pub fn Case.facts(self) -> Facts {
@@ -142,6 +146,7 @@ fn judge(draft: Draft, earlier: [Line], case: Case, is_new: Bool) -> Line {
   }
 
   claim result.case == case and is_rightly_judged(draft, earlier, result)
+  claim is_yet_to_be_cut(result)
 
   if draft.clauses.find_where(clause => bars(clause, case)) is some(index) {
     return Line { case, verdict: :barred(index) }
@@ -161,6 +166,7 @@ fn judge(draft: Draft, earlier: [Line], case: Case, is_new: Bool) -> Line {
 pub fn judge_all(draft: Draft, cases: [Case]) -> List<Line> {
   claim result.map(line => line.case) == cases
   claim every index, line in result { is_rightly_judged(draft, result[..index], line) }
+  claim every line in result { is_yet_to_be_cut(line) }
 
   var lines = List<Line>()
   var frontiers = List.filled(Item.all.size, Frontier { date: 0, opens: 0 })

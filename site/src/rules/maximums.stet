@@ -1,16 +1,29 @@
 // Holds each date's meals to its maximum. That comes after a long stay's share, and before what's
 // provided, so that a provided meal still gets just what its clause says.
 import ./clauses { Amount, Clause, Dollars, Item }
-import ./judging { Line }
-import ./pricing { Facts, Step, cut_to, governing }
+import ./cuts {
+  cents_off, facts_of, has_no_maximum, is_due_as, is_last_meal, is_maximum_on, is_never_raised,
+  is_rightly_cut, is_within_maximum, meal_cents_on, uncut_cents,
+}
+import ./draft { Draft }
+import ./judging { Line, is_rightly_judged, is_yet_to_be_cut }
+import ./meaning { governs }
+import ./pricing { Facts, Step, cut_to, governing, is_right_price }
+import ./ticks { occasions_of, which_are_due }
+
+part proofs/maximums
 
 // A meal that's due, and what it comes to before any maximum.
 data Meal { facts: Facts, amount: Amount }
 
 // A date has at most one of each meal that's due.
 fn meals_due(lines: [Line]) -> Map<(Int, Item), Meal> {
+  claim if has_each_meal_once(lines) { are_meals_of(lines, result) }
+
   var meals = Map<(Int, Item), Meal>()
-  for line in lines {
+  for done, line in lines {
+    invariant if has_each_meal_once(lines) { are_meals_of(lines[..done], meals) }
+
     (date, item) = (line.case.occasion.date, line.case.occasion.item)
     if item != :night and line.verdict is :due(price) {
       meals[(date, item)] = Meal { facts: line.case.facts(), amount: price.after_stay.amount }
@@ -48,6 +61,12 @@ fn held_to_maximum(clauses: [Clause], meals: Map<(Int, Item), Meal>, line: Line)
 
 // `lines` has all of each date's lines, priced as if there were no maximum.
 pub fn apply_maximums(clauses: [Clause], take lines: List<Line>) -> List<Line> {
+  claim differ_only_by_cuts(clauses, old lines, result)
+  claim if has_no_maximum(clauses) { result == old lines }
+  claim if has_each_meal_once(old lines) and (old lines).all(is_yet_to_be_cut) {
+    every line in result { is_rightly_cut(clauses, old lines, line) }
+  }
+
   if not clauses.any(clause => clause.is_on and clause.rule is :daily_maximum(_)) { return lines }
   meals = meals_due(lines)
   lines.map(line => held_to_maximum(clauses, meals, line))

@@ -140,9 +140,13 @@ pub spec fn is_right_price(clauses: [Clause], facts: Facts, price: Price) -> Boo
     and follows(clauses, :provisions, facts, price.after_maximum.amount, price.after_provision)
 }
 
+pub spec fn is_uncut(price: Price) -> Bool {
+  price.after_maximum.amount == price.after_stay.amount and price.after_maximum.clause is none
+}
+
 // The price of an item on a date that has no maximum.
 pub fn price_of(clauses: [Clause], facts: Facts) -> Price {
-  claim is_right_price(clauses, facts, result)
+  claim is_right_price(clauses, facts, result) and is_uncut(result)
 
   // Nobody owes money or gains any by a long stay or a provided meal, and nobody loses any for a
   // meal that they weren't given.
@@ -157,6 +161,13 @@ pub fn price_of(clauses: [Clause], facts: Facts) -> Price {
 
 // What a price becomes when a maximum leaves only `room` for it.
 pub fn cut_to(clauses: [Clause], facts: Facts, price: Price, room: Step) -> Price {
+  claim result.rate == price.rate
+    and result.after_stay == price.after_stay
+    and result.after_maximum == room
+  claim if is_right_price(clauses, facts, price) and room.amount <= price.after_stay.amount {
+    is_right_price(clauses, facts, result)
+  }
+
   Price {
     ..price,
     after_maximum: room,

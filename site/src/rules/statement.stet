@@ -2,13 +2,14 @@
 import ./calendar { Piece, is_cut_of, is_piece_of }
 import ./clauses { Dollars, Item }
 import ./clock { date_of, hours }
+import ./cuts { is_never_raised, is_rightly_cut, is_within_maximum }
 import ./draft { Draft }
 import ./encounters {
   is_real, is_taken_away, leaves_nobody_short, misses_none, nobody_is_short, real_is_taken_away,
 }
 import ./itinerary { Itinerary }
 import ./judging { Absence, Case, Line, is_rightly_judged, judge_all }
-import ./maximums { apply_maximums }
+import ./maximums { apply_maximums, cuts_are_right, meals_are_due_once }
 import ./meaning { is_on, passes_to, refuses }
 import ./occasions { Occasion, occasions_in }
 import ./stays { Basis, bases_of }
@@ -185,6 +186,14 @@ pub fn assess(draft: Draft, trip: Trip) -> Statement {
     }
   }
 
+  // A meal is cut by just its part of the excess over its date's maximum.
+  claim every line in result.lines { is_rightly_cut(draft.clauses, result.lines, line) }
+
+  // No date's meals come to more than its maximum. A maximum never raises an amount, and never
+  // changes lodging.
+  claim every date: Int { is_within_maximum(draft.clauses, result.lines, date) }
+  claim every line in result.lines { is_never_raised(draft.clauses, line) }
+
   // One tick never costs the traveller two meals, or nights in two cities if it names one.
   claim if trip.provided is [mark] {
     every later, line in result.lines {
@@ -266,7 +275,11 @@ pub fn assess(draft: Draft, trip: Trip) -> Statement {
   }
 
   judged = judge_all(draft, cases_of(trip, occasions, bases, days))
-  lines = apply_maximums(draft.clauses, pass_on_ticks(draft, trip.provided, judged))
+  ticked = pass_on_ticks(draft, trip.provided, judged)
+  spec uncut = ticked
+  proof meals_are_due_once(draft, uncut)
+  lines = apply_maximums(draft.clauses, ticked)
+  proof cuts_are_right(draft, uncut, lines)
   prove lines.map(line => line.case.occasion) == occasions
   prove every line in lines {
     if line.verdict is :barred(index) {

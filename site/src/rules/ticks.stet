@@ -1,7 +1,7 @@
 // A tick is for one payment. Where it's on a meal or night that isn't due, it passes to the first
 // that's the same and is due, so that what was provided under one date isn't paid under another.
 import ./draft { Definitions, Draft }
-import ./judging { Case, Line, is_rightly_judged }
+import ./judging { Case, Line, is_rightly_judged, is_yet_to_be_cut }
 import ./meaning { is_on, passes_to }
 import ./occasions { Occasion, are_the_same }
 import ./pricing { price_of }
@@ -42,6 +42,8 @@ fn as_provided(draft: Draft, line: Line) -> Line {
 
 pub fn pass_on_ticks(draft: Draft, marks: [Mark], lines: [Line]) -> List<Line> {
   proved require every index, line in lines { is_rightly_judged(draft, lines[..index], line) }
+  proved require every line in lines { is_yet_to_be_cut(line) }
+  claim every line in result { is_yet_to_be_cut(line) }
   claim occasions_of(result) == occasions_of(lines)
     and which_are_due(result) == which_are_due(lines)
   claim every index, line in result { is_rightly_judged(draft, result[..index], line) }

@@ -19,7 +19,8 @@ pub view Days(
   var should_fold = true
 
   live no_change = no_change_to_day(plateaus)
-  live recounted = recounts_of(state.guidance, trip.itinerary, assessed.lines).map(it => it.occasion.date)
+  live recounted =
+    recounts_of(state.guidance, trip.itinerary, assessed.lines).map(it => it.occasion.date)
 
   <header tabindex="-1">
     <h3>"Day by day"</h3>

@@ -1,8 +1,8 @@
 // Each kind of clause as a sentence with blanks. `number` goes in the blanks' labels.
 import ./fields { AreaField, HoursField, ScopeField, TimeField }
 import ../rules/clauses {
-  Connection, Cutoff, DailyMaximum, Item, LongStay, MinimumAway, Period, Provision, Rates, Rule, SideTrip,
-  Treatment,
+  Connection, Cutoff, DailyMaximum, Item, LongStay, MinimumAway, Period, Provision, Rates, Rule,
+  SideTrip, Treatment,
 }
 
 pub view Sentence(rule: Rule, number: Str, on.change: Rule) {
