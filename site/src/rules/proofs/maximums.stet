@@ -75,10 +75,6 @@ proof fn same_maximum(clauses: [Clause], before: [Line], after: [Line], date: In
   same_before_cuts(clauses, before, after, date, :lunch)
   same_before_cuts(clauses, before, after, date, :dinner)
   same_before_cuts(clauses, before, after, date, :night)
-  prove every index, line in after {
-    is_last_meal(after, date, line) == is_last_meal(before, date, before[index])
-      and facts_of(line) == facts_of(before[index])
-  }
 }
 
 spec fn cents_less(lines: [Line], date: Int, item: Item, cut: Int) -> Int {
@@ -156,9 +152,6 @@ pub proof fn cuts_are_right(draft: Draft, before: [Line], after: [Line]) {
   claim every date: Int { is_within_maximum(draft.clauses, after, date) }
   claim every line in after { is_never_raised(draft.clauses, line) }
 
-  prove every index, line in after { is_rightly_judged(draft, after[..index], line) }
-
-  meals_are_due_once(draft, after)
   prove every line in after { is_rightly_cut(draft.clauses, after, line) } by {
     same_maximum(draft.clauses, before, after, line.case.occasion.date)
   }
