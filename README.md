@@ -34,7 +34,9 @@ These are proved for every draft and trip. The claims are stated in terms of the
 | A connection that counts as travel never earns a night, sets a rate or starts a stay. | Just that, for each item. A stop counts as travel just when section 7 says so. A night there is refused under the first such clause, unless it fails a condition. A meal has the rates of the next stay, or of the last if there's none. | That a mark stays with its stop in the editor, copies, files and Undo, and that a reason cites the clause wherever it changes a price. |
 | A short absence doesn't end a stay. | A stay is resumed just when section 8 says so, through any number of absences, and its days are counted from its first arrival. The way there is day 1. With no marks and no such clause, each stop is a stay of its own. | That a reason cites the clause wherever it changes a price. |
 | The right clause sets each price. | A city beats its region, and a region beats the general rate. The latest long-stay day that's been reached wins, and then the narrowest wording. The narrowest provision wins. Ties go to the first. | Which region each city is in. |
-| A provided meal is handled exactly as its clause says. | One that's due gets just what the governing clause says, to the cent. That's never below zero or above what it would have got. A meal counts as provided just when it's ticked, or a tick on one that isn't due passes to it, as the same meal under paragraph 1.3. One tick never costs two meals, and a tick for one city's night never costs another's as well. | That each meal, and each city's night, has a checkbox of its own. |
+| No date's meals come to more than its maximum. | Just that. A date has the maximum that section 9 gives to the city whose rates its last due meal has. Each meal loses just its part of the excess, dinner first, and records the clause just when it's cut. | That a reason gives the cut and cites that clause. The cuts are also compared with taking the excess off by hand. |
+| A maximum never raises an amount, and never changes lodging. | Nothing that's due is paid more than it would be uncut. A night is paid the same, and so is everything if no clause in section 9 is switched on. No maximum decides what's due. | That the nearest changes allow for it, which is compared with assessing every minute. |
+| A provided meal is handled exactly as its clause says. | One that's due gets just what the governing clause says, to the cent, of what it would have got after any maximum. That's never below zero or above what it would have got. A meal counts as provided just when it's ticked, or a tick on one that isn't due passes to it, as the same meal under paragraph 1.3. One tick never costs two meals, and a tick for one city's night never costs another's as well. | That each meal, and each city's night, has a checkbox of its own. |
 | Ticks keep their place through an edit. | An edit moves all of a trip's ticks just when it moves every date on the tickets alike, and by that many days. None is dropped or changes its meal. A night's tick keeps its city just as long as the trip stops there. The ticks that are found to be lost are just those that had a meal or night before, and have none after. | That the page saves an edit in that way, leaves ticks alone when a tried time is kept, and says what moved and what was lost. |
 | Hours away are real elapsed time. | A trip's time is its return less its departure, as instants. A day's is the number of real minutes for which the traveller's clock shows that date. They add up, and they're the figures that the hours clauses are given. | Turning a ticket's local time into an instant. |
 | Daily amounts sum to the total. | Each date has one day, which is the sum of its meals and nights, and the total is the sum of the days. Folding loses no day and repeats none. | The split into meals and lodging, which days are alike enough to fold, and a fold's subtotal. |
@@ -68,10 +70,10 @@ The brief doesn't give these. Where one has an odd result, that's meant: the pag
   - A meal there, or on a leg to or from it, has the rates of the next stay, as day 1. If there's none, it has the rates and the day count of the last.
   - The stop neither starts nor resumes a stay.
 - **A side trip doesn't end a stay** if the traveller arrives in its city again in under the hours of any clause in section 8 that's switched on, in real time since last leaving a stay there. Day 1 is unchanged, so the dates away count too. The legs and the cities in between aren't part of the stay, so dinner on the flight back is day 1. A mealtime that the clock jumps over on landing belongs to the stay. Each absence is judged alone.
-- **Sections 7 and 8 are cited where they decide a price,** even if it comes out the same. A meal cites the connection that it's at or on the way to, or the last one if it's on the leg home. An item in a resumed stay cites the latest absence, once a long-stay clause applies. An earlier connection is cited on the days that would pay another amount if it had been a stay.
+- **Sections 7 and 8 are cited where they decide a price,** even if it comes out the same. A meal cites the connection that it's at or on the way to, or the last one if it's on the leg home. An item in a resumed stay cites the latest absence, once a long-stay clause applies. An earlier connection is cited on the days that would pay another amount if it had been a stay, after any maximum. A meal whose cut changes only because another's price did leaves that one to cite the clause.
 - **A date's maximum goes by the city whose rates its dinner has,** or its lunch if no dinner is due, or else its breakfast. A meal that's provided, or has no rate, is still due. Among the clauses in section 9 that are switched on, a city beats its region, and a region beats general. If none applies, that date has no maximum. Section 9 is empty in the sample draft, and in work that was saved before it.
 - **The excess over a maximum comes off dinner, then lunch, then breakfast,** and none goes below zero. A long stay doesn't reduce the maximum. Only a meal that's cut cites the clause. The same meals are due, and lodging is never cut.
-- **A price is worked out in order:** the location's rate, a long stay's share, the daily maximum, and then what's provided. So a tick changes no other meal's amount. Half a cent is rounded up at each step. Of two clauses that rank alike, the first wins.
+- **A price is worked out in order:** the location's rate, a long stay's share, the daily maximum, and then what's provided. So providing one meal changes no other's amount. Half a cent is rounded up at each step. Of two clauses that rank alike, the first wins.
 - **Where the draft is silent, the page says so.** With no rate, nothing is paid. With no clause on provision, a provided meal is paid in full.
 - **The nearest change is sought within 24 hours.** Whatever the draft says, another departure moves every leg up to the first unmarked stop, and another return moves every leg after the last. No leg or connection changes its length, and a move goes only as far as the rest of the trip allows. Where the page finds no change and a move had to stop short, it says which way and how far that move could go, or that no time fits. During a trial, that's measured from the times being tried.
 - **A trip** lasts up to 366 days, from 2020 to 2059, among 44 cities. Their clocks come from release 2026f of the tz database, so a later change in the law needs a new build.
@@ -81,7 +83,7 @@ The brief doesn't give these. Where one has an odd result, that's meant: the pag
 | In site/src | |
 |-|-|
 | rules/ | The rules and their claims. Start at `assess` in statement.stet |
-| rules/whereabouts, encounters, stopovers and meaning | The descriptions that the claims use. They're never built, and must not call the code that they check |
+| rules/whereabouts, encounters, stopovers, cuts and meaning | The descriptions that the claims use. They're never built, and must not call the code that they check |
 | rules/proofs/ | Lemmas |
 | views/ | The views, each with its styles and its page tests |
 | state.stet, workspace.stet | What's saved, and undo |
