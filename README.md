@@ -24,31 +24,31 @@ It's written in Stet, whose pages are experimental. It has only been tried in Ch
 
 ## The rules that it keeps
 
-These are proved for every draft and trip. The claims are stated in terms of the legs and the clauses, by descriptions that are kept apart from the code that they check.
+The middle column is proved for every draft and trip. Where a rule says more than that, the rest is only tested.
 
 | Rule | What's proved | What's only tested |
 |-|-|-|
-| A trip has just the meals and nights that its legs give it. | Each time that a window comes round on the traveller's clock, it's judged, with the right date, opening, and leg or stop. Nothing else is. Each overlaps the trip in real time, and a night that's due needs a stay in the city whose rate it gets. | That each is listed once and in order, which decides which of two repeats is paid. It's compared with watching every minute, with any windows. |
-| No meal is paid twice. | Two paid breakfasts, lunches or dinners never share a date, and never begin closer in real time than paragraph 1.3 allows. A meal is only refused as a repeat if the same one was already found due. | |
-| Conditions mean what they say. | A meal or night is barred just when it fails a condition that's switched on, and the first such is cited. No cutoff touches the dates between departure and return. | |
-| A connection that counts as travel never earns a night, sets a rate or starts a stay. | Just that, for each item. A stop counts as travel just when section 7 says so. A night there is refused under the first such clause, unless it fails a condition. A meal has the rates of the next stay, or of the last if there's none. | That a mark stays with its stop in the editor, copies, files and Undo, and that a reason cites the clause wherever it changes a price. |
-| A short absence doesn't end a stay. | A stay is resumed just when section 8 says so, through any number of absences, and its days are counted from its first arrival. The way there is day 1. With no marks and no such clause, each stop is a stay of its own. | That a reason cites the clause wherever it changes a price. |
-| The right clause sets each price. | A city beats its region, and a region beats the general rate. The latest long-stay day that's been reached wins, and then the narrowest wording. The narrowest provision wins. Ties go to the first. | Which region each city is in. |
-| No date's meals come to more than its maximum. | Just that. A date has the maximum that section 9 gives to the city whose rates its last due meal has. Each meal loses just its part of the excess, dinner first, and records the clause just when it's cut. | That a reason gives the cut and cites that clause. The cuts are also compared with taking the excess off by hand. |
-| A maximum never raises an amount, and never changes lodging. | Nothing that's due is paid more than it would be uncut. A night is paid the same, and so is everything if no clause in section 9 is switched on. No maximum decides what's due. | That the nearest changes allow for it, which is compared with assessing every minute. |
-| A provided meal is handled exactly as its clause says. | One that's due gets just what the governing clause says, to the cent, of what it would have got after any maximum. That's never below zero or above what it would have got. A meal counts as provided just when it's ticked, or a tick on one that isn't due passes to it, as the same meal under paragraph 1.3. One tick never costs two meals, and a tick for one city's night never costs another's as well. | That each meal, and each city's night, has a checkbox of its own. |
-| Ticks keep their place through an edit. | An edit moves all of a trip's ticks just when it moves every date on the tickets alike, and by that many days. None is dropped or changes its meal. A night's tick keeps its city just as long as the trip stops there. The ticks that are found to be lost are just those that had a meal or night before, and have none after. | That the page saves an edit in that way, leaves ticks alone when a tried time is kept, and says what moved and what was lost. |
-| Hours away are real elapsed time. | A trip's time is its return less its departure, as instants. A day's is the number of real minutes for which the traveller's clock shows that date. They add up, and they're the figures that the hours clauses are given. | Turning a ticket's local time into an instant. |
-| Daily amounts sum to the total. | Each date has one day, which is the sum of its meals and nights, and the total is the sum of the days. Folding loses no day and repeats none. | The split into meals and lodging, which days are alike enough to fold, and a fold's subtotal. |
-| The change that's shown is the nearest. | It's the nearest of those that the search found. A move takes the legs up to the first unmarked stop, or those after the last, and changes nothing else. No leg or connection changes its length. | That the search misses none, tries every move that fits the trip, and reads each amount rightly. It's compared with assessing every minute, on generated drafts and trips. Those seldom hit a change that lasts only minutes, so the known kinds have their own tests. That a tried time shows what it would if it were typed in. |
-| The page rules out only the times that it tried. | The limit that's worked out for each way is the furthest move among the search's results. | That the search leaves no gap up to that limit, and that each chart, day and row gives it. Their words are compared with trying every minute. |
+| A trip has just the meals and nights that its legs give it. | Every mealtime and night that comes round on the traveller's clock is judged, under the right date and at the right leg or stop. Nothing else is. Each overlaps the trip in real time. | That each is listed once and in order, which decides which of two repeats is paid. |
+| No meal is paid twice. | Two paid breakfasts, lunches or dinners never share a date, and never begin closer in real time than paragraph 1.3 allows. A meal is only refused as a repeat if the same one is already due. | |
+| Conditions mean what they say. | A meal or night is refused under section 2 or 3 just when it fails a clause there that's switched on. No cutoff touches the dates between departure and return. | |
+| A connection that counts as travel never earns a night, sets a rate or starts a stay. | The rule holds for the meals or nights that the clause covers. A stop counts as travel just when section 7 says so. A meal there has the rates of the next stay, or of the last if there's none. A night is only paid at a stay, at that city's rate. | That a stop stays marked as a connection through edits, copies, files and Undo. |
+| A short absence doesn't end a stay. | A stay is resumed just when section 8 says so, through any number of absences, and its days count from the first arrival. The way there is day 1. With no connections and no such clause, each stop is a stay of its own. | |
+| The right clause sets each price. | A city's rate beats its region's, and a region's beats the general one. Of the long-stay clauses, the latest day that's been reached wins, and then the narrowest wording. Of those on what's provided, the narrowest wins. Ties go to the first. | Which region each city is in. |
+| No date's meals come to more than its maximum. | The rule holds, for the maximum of the city whose rates the date's last due meal has. Just the excess comes off: from dinner, then lunch, then breakfast. Provided meals count in full toward that excess, so a date can be cut though it pays less than its maximum. | |
+| A maximum never raises an amount, and never changes lodging. | The rule holds, and the same meals are due with a maximum as without. If no clause in section 9 is switched on, nothing is cut. | |
+| A provided meal is handled exactly as its clause says. | The clause is applied, to the cent, to what's left of the meal after any maximum. That never raises it or takes it below zero. A meal is provided just when it's ticked, or a tick passes to it from the same meal that isn't due. One tick never costs two meals. A night's tick never costs nights in two cities, unless it has no city (see the next rule). | That each meal, and each city's night, has a checkbox of its own. |
+| Ticks keep their place through an edit. | Ticks move just when an edit keeps the number of legs and moves every date on the tickets alike, and then by as many days. None is dropped or changes its meal. A night's tick loses its city just when the trip no longer stops there, and then covers both of a date's nights. The ticks that are found to be lost are just those that had a meal or night before, and have none after. | That the page saves an edit in that way, leaves ticks alone when a tried time is kept, and says what moved and what was lost. |
+| Hours away are real elapsed time. | A trip's hours are the real time from departure to return. A day's are the real time for which the traveller's clock shows that date. The days add up to the trip, and section 3 goes by these figures. | Turning a ticket's local time into real time. |
+| Daily amounts sum to the total. | Each date is listed once, with the sum of its meals and nights, and the total is the sum of the days. Folding days that are alike loses none and repeats none. | The split into meals and lodging, which days are alike enough to fold, and a fold's subtotal. |
+| The change that's shown is the nearest. | Only that it's the nearest of those that the search found, and what a tried time moves: the legs up to the first stop that isn't a connection, or those after the last. No leg or connection changes its length. | That the search misses no change and gets each amount right, and that a tried time pays what it would if it were typed in. The search is compared with trying every minute, on generated drafts and trips. Those seldom hit a change that lasts only minutes, so the known kinds have their own tests. |
+| The page rules out only the times that it tried. | Only that the limit on each side is the furthest move in the search's results. | That the search leaves no gap up to that limit, and that each chart, day and row gives it. |
 
 Where the proofs stop:
 
+- They end at the amounts, and the clauses that decide them. The reasons, with their citations and what they say would happen otherwise, are only tested. So are the difference that each clause makes, Compare all, the charts, the forms, saving, Undo and all that the page draws. REVIEWS.md has the bugs that have been found there.
 - They take each city's offset from UTC on trust. It's tested against the tz database, and against a table written by hand.
-- They end at the results. The wording of reasons, the charts, the forms, saving, undo and all that the page draws are only tested.
-- They cover the calls that return, and don't rule out a panic.
-- That legs make a journey with an unmarked stop, that a figure is in range and that trips have distinct ids are checked at run time, as a value is made or a file is opened.
+- They show that an answer is right if there is one. They don't rule out the page stopping with an error.
+- That a trip's legs make a journey with a stop that isn't a connection, that a figure is in range and that no two trips share an id are checked as the page runs, whenever something is entered or a file is opened.
 
 ## Settled rules
 
@@ -83,7 +83,7 @@ The brief doesn't give these. Where one has an odd result, that's meant: the pag
 | In site/src | |
 |-|-|
 | rules/ | The rules and their claims. Start at `assess` in statement.stet |
-| rules/whereabouts, encounters, stopovers, cuts and meaning | The descriptions that the claims use. They're never built, and must not call the code that they check |
+| rules/whereabouts, encounters, stopovers, cuts and meaning | The descriptions that the claims use, in terms of the legs and the clauses. They're never built, and must not call the code that they check |
 | rules/proofs/ | Lemmas |
 | views/ | The views, each with its styles and its page tests |
 | state.stet, workspace.stet | What's saved, and undo |
