@@ -47,6 +47,11 @@ pub fn Trip.reroute(edit self, itinerary: Itinerary) {
       or is_moved_by(old @itinerary, itinerary, @provided[index].date - mark.date)
   }
 
+  // No edit makes one tick cost nights in two cities, which only a tick with no city can.
+  claim every index, mark in old @provided {
+    (@provided[index].place is none) == (mark.place is none)
+  }
+
   // A night's tick keeps its city for as long as the trip stops there, and no longer.
   claim every index, mark in old @provided {
     is_stop = mark.place is some(place) and stops_in(itinerary, place)
