@@ -4,6 +4,7 @@ import ./clauses { Item }
 import ./draft { Definitions, Window }
 import ./itinerary { Itinerary }
 import ./occasions { Occasion, Setting }
+import ./places { Place }
 import ./whereabouts { clock_at, is_en_route, leg_at, offset_at, shown_at }
 
 part proofs/encounters
@@ -85,6 +86,19 @@ pub spec fn is_real(definitions: Definitions, itinerary: Itinerary, occasion: Oc
   sitting = sitting_of(definitions, occasion.item, occasion.date)
   any instant in itinerary.departs()..=itinerary.returns() {
     comes_round(itinerary, sitting, instant) and records(itinerary, occasion, sitting, instant)
+  }
+}
+
+// Whether the night of `date` comes round while the traveller is in `place`.
+pub spec fn has_night(
+  definitions: Definitions,
+  itinerary: Itinerary,
+  date: Int,
+  place: Place,
+) -> Bool {
+  any instant in itinerary.departs()..=itinerary.returns() {
+    comes_round(itinerary, sitting_of(definitions, :night, date), instant)
+      and clock_at(itinerary, instant) == place
   }
 }
 

@@ -2,7 +2,7 @@
 import json { Json }
 import ./clock { date_of, minutes_per_day }
 import ./places { Place, first_instant, last_instant }
-import ./whereabouts { date_at, is_moved_by, shown_at }
+import ./whereabouts { date_at, is_moved_by, shown_at, stops_in }
 
 // A longer absence is a posting, and not travel.
 pub const max_days = 366
@@ -81,6 +81,12 @@ pub fn Itinerary.return_reading(self) -> Int {
   claim result == shown_at(self, @returns())
 
   @home.reading_at(@returns())
+}
+
+pub fn Itinerary.has_stop(self, place: Place) -> Bool {
+  claim result == stops_in(self, place)
+
+  @legs[..@legs.size - 1].any(leg => leg.to == place)
 }
 
 // How long a stop lasts, in real time.

@@ -1,12 +1,16 @@
 // A sample trip: an itinerary, and what the traveller was given along the way.
 import json { Json }
+import ./calendar
 import ./clauses { Item }
+import ./draft { Definitions }
+import ./encounters { has_night }
 import ./itinerary { Itinerary }
+import ./occasions { occasions_in }
 import ./places { Place }
 import ./whereabouts { is_moved_by, stops_in }
 
-// A night's mark has a place, since two nights can share a date. One that has none is for whichever
-// nights its date has.
+// A night's mark has a place, since two nights can share a date. One from an older save may have
+// none, and is then for whichever nights its date has.
 pub data Mark { date: Int, item: Item, place: Place? = none }
 
 pub fn Mark.includes(self, other: Mark) -> Bool {
@@ -28,9 +32,45 @@ pub fn Trip.set_provided(edit self, mark: Mark, is_provided: Bool) {
   if is_provided { @provided.push(mark) }
 }
 
+// Whether `place` is the one city that's new to the trip and has a night on `date`.
+spec fn is_only_new_night(
+  definitions: Definitions,
+  before: Itinerary,
+  after: Itinerary,
+  date: Int,
+  place: Place,
+) -> Bool {
+  every city: Place {
+    (has_night(definitions, after, date, city) and not stops_in(before, city)) == (city == place)
+  }
+}
+
+// The date and city of each night that `after` has in a city where `before` doesn't stop.
+fn new_nights(definitions: Definitions, before: Itinerary, after: Itinerary) -> List<(Int, Place)> {
+  claim every date: Int {
+    every city: Place {
+      result.has((date, city))
+        == (has_night(definitions, after, date, city) and not stops_in(before, city))
+    }
+  }
+
+  occasions_in(definitions, after, calendar.cut(after))
+    .filter(it => it.item == :night and not before.has_stop(it.clock))
+    .map(night => (night.date, night.clock))
+}
+
+fn only_city_on(nights: [(Int, Place)], date: Int) -> Place? {
+  claim every place: Place {
+    (result == place) == every city: Place { nights.has((date, city)) == (city == place) }
+  }
+
+  (_, place) = try nights.first_where(night => night.0 == date)
+  if nights.all(night => night.0 != date or night.1 == place) { place } else { none }
+}
+
 // Ticks move with the whole trip, and a night that was provided stays so if its stop is changed to
 // another city.
-pub fn Trip.reroute(edit self, itinerary: Itinerary) {
+pub fn Trip.reroute(edit self, definitions: Definitions, itinerary: Itinerary) {
   claim @provided.size == (old @provided).size
   claim @itinerary == itinerary and @id == old @id and @name == old @name
   claim every index, mark in old @provided { @provided[index].item == mark.item }
@@ -52,17 +92,32 @@ pub fn Trip.reroute(edit self, itinerary: Itinerary) {
     (@provided[index].place is none) == (mark.place is none)
   }
 
-  // A night's tick keeps its city for as long as the trip stops there, and no longer.
+  // A tick changes city just when the edit takes its own out of the trip, and brings in one other
+  // for that night.
   claim every index, mark in old @provided {
-    is_stop = mark.place is some(place) and stops_in(itinerary, place)
-    @provided[index].place == if is_stop { mark.place } else { none }
+    every place: Place {
+      if mark.place is some(own) and place != own {
+        (@provided[index].place == place)
+          == (stops_in(old @itinerary, own)
+            and not stops_in(itinerary, own)
+            and is_only_new_night(
+              definitions,
+              old @itinerary,
+              itinerary,
+              @provided[index].date,
+              place,
+            ))
+      }
+    }
   }
 
-  days = @itinerary.days_moved_to(itinerary)
-  @itinerary = itinerary
-  outbound = itinerary.legs[..itinerary.legs.size - 1]
+  before = replace(edit @itinerary, itinerary)
+  days = before.days_moved_to(itinerary)
+  nights = new_nights(definitions, before, itinerary)
   for edit mark in @provided {
     mark.date += days
-    if not outbound.any(leg => leg.to == mark.place) { mark.place = none }
+    if mark.place is some(own) and before.has_stop(own) and not itinerary.has_stop(own) {
+      mark.place = only_city_on(nights, mark.date) else own
+    }
   }
 }

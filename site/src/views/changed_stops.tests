@@ -1,17 +1,21 @@
 // What becomes of a night's tick when an edit takes its city out of the trip.
 import test_tabs { BrowserTab }
-import ./browsing { notices, open_journey, ruled, ticked, total }
-import ../rules/journeys { journey }
+import ./browsing { notices, open_journey, open_with, ruled, ticked, total }
+import ../rules/journeys { day, journey }
+import ../rules/trip { Mark, Trip }
 
 with test_tabs
 
-// Thursday night is slept in Tokyo, and again in Honolulu. Only Tokyo's was provided.
+// Thursday night is slept in Tokyo, and again in Honolulu.
+const pacific = journey(:ottawa, [
+  ("2025-06-02T08:00", :tokyo, "2025-06-03T11:00"),
+  ("2025-06-06T09:00", :honolulu, "2025-06-05T21:30"),
+  ("2025-06-06T15:00", :ottawa, "2025-06-07T08:00"),
+])
+
+// Only Tokyo's was provided.
 fn open_pacific() -> BrowserTab {
-  tab = open_journey(journey(:ottawa, [
-    ("2025-06-02T08:00", :tokyo, "2025-06-03T11:00"),
-    ("2025-06-06T09:00", :honolulu, "2025-06-05T21:30"),
-    ("2025-06-06T15:00", :ottawa, "2025-06-07T08:00"),
-  ]))
+  tab = open_journey(pacific)
   tab.click(night_in("Tokyo"))
   expect total(tab) == "$1,555.00"
   tab
@@ -58,4 +62,42 @@ test "a night's tick is named as lost when its stop is removed, and Undo brings 
   expect total(tab) == "$525.00"
   tab.click("Undo")
   expect ticked(tab) == [night_in("Tokyo")] and total(tab) == "$1,555.00"
+}
+
+test "a tick that was lost with its city waits for that city, whatever else is new" {
+  tab = open_pacific()
+  remove_tokyo(tab)
+  change_stop(tab, 1, "Vancouver")
+  expect ticked(tab).is_empty() and thursday_nights(tab) == ["$240.00"]
+}
+
+test "a tick is lost if two cities that are new to the trip have a night on its date" {
+  tab = open_pacific()
+  tab.click("Edit trip")
+  tab.type("Leg 1 destination", "Beijing")
+  tab.type("Leg 2 destination", "Vancouver")
+  tab.click("Save trip")
+  expect ticked(tab).is_empty() and thursday_nights(tab) == ["$260.00", "$240.00"]
+  expect notices(tab)[0].contains("No longer counting: night in Tokyo on Thu 5 Jun. ")
+}
+
+test "when the whole trip moves too, a tick looks for a new city on its new date" {
+  tab = open_pacific()
+  tab.click("Edit trip")
+  tab.type("Leg 1 destination", "Beijing")
+  for leg, (leaves, arrives) in [("09", "10"), ("13", "12"), ("13", "14")] {
+    tab.type("Leg {leg + 1} departure date", "2025-06-{leaves}")
+    tab.type("Leg {leg + 1} arrival date", "2025-06-{arrives}")
+  }
+
+  tab.click("Save trip")
+  expect ticked(tab) == ["Night provided in Beijing on Thu 12 Jun"] and total(tab) == "$1,555.00"
+  expect notices(tab) == ["Saved “Trip”. Its ticks moved 7 days later with it."]
+}
+
+test "a tick that was saved with no city still has none after an edit" {
+  provided = [Mark { date: day("2025-06-05"), item: :night }]
+  tab = open_with(Trip { id: 1, name: "Trip", itinerary: pacific, provided })
+  change_stop(tab, 1, "Beijing")
+  expect ticked(tab) == [night_in("Beijing"), night_in("Honolulu")] and total(tab) == "$1,295.00"
 }

@@ -47,7 +47,7 @@ view EditorDialog(start: TripForm) {
     id = original?.id else state.saved.unused_id()
     before = original else @as_opened else Trip { id, name, itinerary: journey }
     var after = Trip { ..before, id, name }
-    after.reroute(journey)
+    after.reroute(state.guidance.definitions, journey)
     if not state.change(it => it.put_trip(after)) { return }
     tell_of_ticks(before, after)
     if original?.id != start.id {
