@@ -17,8 +17,9 @@ It's written in Stet, whose pages are experimental. It has only been tried in Ch
 
 - **Write the draft** by changing its shaded blanks. Add, delete or switch off clauses about departure and return, hours away, rates by location, long stays, what's provided, connections, side trips and a daily maximum for meals. Each says what difference it makes to the trips.
 - **Pick a trip,** or add your own from the times on its tickets, marking the stops that are connections. Tick what was provided. Each reason cites its clause.
-- **Drag across a chart,** or press *Try it* on a day, to see another time. The trip isn't changed unless you keep it.
+- **Tap a chart or drag across it,** or press *Try it* on a day, to see another time. The trip isn't changed unless you keep it.
 - **Compare all** lists the trips by their closest call, and measures the draft against a baseline that you set.
+- **The second click of a double click or tap** does nothing if something else has come under the pointer. That includes the next row's Delete or Remove stop, and the next time that *Try it* or a chart's button offers. Two quick clicks on Undo undo two steps. A swipe up or down over a chart only scrolls.
 - Undo is at the top, with a menu to print the work or save it as a file.
 - Tabs share one workspace. A tab that missed another's changes catches up and asks you to try again. If a trip changes while you're editing it, yours is saved as a new trip, with the ticks that it had when you began.
 

@@ -6,6 +6,7 @@ import widgets/shortcuts
 import widgets/toasts
 import widgets/tooltips
 import ./state
+import ./views/double_clicks { drop_stray_clicks }
 import ./views/draft_panel { DraftPanel }
 import ./views/results { Results }
 import ./views/toolbar { Toolbar }
@@ -32,7 +33,7 @@ view Page() {
     }
   }
 
-  <div class="app" on.keydown={hear(event)}>
+  <div class="app" on.mount={drop_stray_clicks()} on.keydown={hear(event)}>
     <header class="masthead">
       <span class="logo"><Icon name={icons.plane_takeoff}/></span>
       <hgroup>

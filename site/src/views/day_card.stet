@@ -49,6 +49,7 @@ pub view DayCard(
         <button
           class="small ghost"
           aria-label="Try it for {short_date(day.date)}"
+          data-no-double-press=""
           on.click={on.pick(found)}
         >
           "Try it"

@@ -101,6 +101,7 @@ view ClauseRow(index: Size, clause: Clause, number: Str) {
         class="small ghost icon"
         aria-label="Delete {number}"
         data-tip="Delete"
+        data-no-double-press=""
         on.click={state.change(it => { _ = it.draft.clauses.remove(index) })}
       >
         <Icon name={icons.trash_2}/>

@@ -1,11 +1,15 @@
 // How the total steps up and down as one end of the trip moves, with a slider laid over it.
 import ../advice { describe, no_change_on_side, time_at }
 import ./difference { Difference }
+import ./double_clicks { follows_a_tap }
 import ../rules/clauses { Dollars }
 import ../rules/cliffs { Cliff, Plateau, nearest }
 import ../rules/itinerary { End, Itinerary }
 import ../staircase { Staircase, instant_at, staircase_of }
 import ../words { clock_time, earlier_or_later, money, short_date, signed_money }
+
+// How many pixels a finger goes across before it's taken to be dragging.
+const drag_threshold = 8.0
 
 // `on.move` is given the minutes by which to move this end.
 pub view TimingChart(
@@ -31,14 +35,12 @@ pub view TimingChart(
     </figcaption>
     <div class="plot">
       <Treads journey={journey} stairs={@stairs} total={total}/>
-      <input
-        type="range"
-        aria-label="{end.label} time"
-        aria-valuetext="{@time}, {money(total)}"
-        min="0"
-        max={@stairs.to - @stairs.from - 1}
-        value={@stairs.now - @stairs.from}
-        on.input={slide_to(value)}
+      <Slider
+        label="{end.label} time"
+        reading="{@time}, {money(total)}"
+        last={@stairs.to - @stairs.from - 1}
+        position={@stairs.now - @stairs.from}
+        on.slide={slide_to(value)}
       />
       <div class="marker" aria-hidden="true" style.left="{@stairs.across(@stairs.now)}%">
         <b>{@time}</b>
@@ -66,6 +68,52 @@ pub view TimingChart(
       />
     </div>
   </figure>
+}
+
+// The browser moves a slider as soon as a finger lands on it, though that may only be to scroll. So
+// a finger's move is held back until it turns out to be a tap, or a drag across.
+view Slider(label: Str, reading: Str, last: Int, position: Int, on.slide: Int) {
+  var landed_at = (0.0, 0.0)
+  var is_second_tap = false
+  var is_holding = false
+  var held: Int? = none
+
+  fn land(event: PointerEvent) {
+    @landed_at = (event.client_x, event.client_y)
+    @is_second_tap = follows_a_tap(event)
+  }
+
+  fn forget() {
+    @is_holding = false
+    @held = none
+  }
+
+  fn let_through() {
+    if @held is some(moved_to) { on.slide(moved_to) }
+    forget()
+  }
+
+  fn notice_drag(event: PointerEvent) {
+    (across, down) = ((event.client_x - @landed_at.0).abs(), (event.client_y - @landed_at.1).abs())
+    if @is_holding and across >= drag_threshold and across > down { let_through() }
+  }
+
+  // A finger that scrolls gets no pointerup, though it does get a touchend.
+  <input
+    type="range"
+    aria-label={label}
+    aria-valuetext={reading}
+    min="0"
+    max={last}
+    value={position}
+    on.pointerdown={land(event)}
+    on.pointermove={notice_drag(event)}
+    on.pointerup={if not @is_second_tap { let_through() }}
+    on.touchstart={@is_holding = true}
+    on.touchend={forget()}
+    on.touchcancel={forget()}
+    on.input={if @is_holding { @held = value } else { on.slide(value) }}
+  />
 }
 
 view Treads(journey: Itinerary, stairs: Staircase, total: Dollars) {
@@ -103,6 +151,7 @@ view Edge(journey: Itinerary, cliff: Cliff?, if_no_cliff: Str, on.move: Int) {
     class="plain edge"
     aria-disabled={cliff is none}
     aria-label={cliff.map(it => "{describe(journey, it)}: {signed_money(it.difference)}")}
+    data-no-double-press=""
     on.click={if cliff is some(found) { on.move(found.minutes) }}
   >
     if cliff is some(found) {

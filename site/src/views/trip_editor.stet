@@ -113,6 +113,7 @@ view LegFields(edit form: TripForm, index: Int) {
           type="button"
           class="ghost small remove"
           aria-label="Remove the stop after {name}"
+          data-no-double-press=""
           on.click={@form.remove_stop(index)}
         >
           "Remove stop"
