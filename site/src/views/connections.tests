@@ -99,13 +99,6 @@ test "a connection's night is refused, and doesn't make the next a repeat" {
     "In Vancouver, at the city rate of $240.00. §4.4",
   ]
 
-  // A tick on the refused night passes to the one that's due.
-  for city in ["Vancouver", "Calgary"] {
-    tab.click("Night provided in {city} on Mon 2 Jun")
-    expect total(tab) == "$460.00"
-    tab.click("Night provided in {city} on Mon 2 Jun")
-  }
-
   tab.click("Apply 7.1")
   expect total(tab) == "$650.00"
   expect ruled(tab, "Mon 2 Jun", :night) == [
@@ -114,6 +107,28 @@ test "a connection's night is refused, and doesn't make the next a repeat" {
     "$0.00",
     "Comes round again on Vancouver time, and is counted once. §1.3",
   ]
+}
+
+test "a tick on a connection's night takes away no other" {
+  tab = open_journey(through_calgary)
+  tab.click("Night provided in Calgary on Mon 2 Jun")
+  expect ruled(tab, "Mon 2 Jun", :night)[2..]
+    == ["$240.00", "In Vancouver, at the city rate of $240.00. §4.4"]
+  expect total(tab) == "$700.00"
+}
+
+test "a night that a tick passes to says which night was ticked" {
+  tab = open_journey(through_calgary)
+  tab.click("Night provided in Vancouver on Mon 2 Jun")
+  expect total(tab) == "$460.00"
+  tab.click("Apply 7.1")
+  expect ruled(tab, "Mon 2 Jun", :night)[..4] == [
+    "$0.00",
+    "In Calgary, at the provincial rate of $190.00. §4.2",
+    "The night in Vancouver on Mon 2 Jun was ticked, and this is the same night. §1.3",
+    "Provided, so nothing is paid. §6.1",
+  ]
+  expect total(tab) == "$460.00"
 }
 
 test "the first clause that applies is cited, and a failed condition before any" {
