@@ -1,8 +1,9 @@
 import random
 import ./rules/clauses { Clause, Period, Provision, Rule, Section }
-import ./rules/drafts { any_maximums, any_stay_rules }
+import ./rules/drafts { any_definitions, any_maximums, any_stay_rules }
 import ./rules/journeys { any_tour, day, journey }
 import ./rules/statement { assess }
+import ./rules/ticks { mark_of }
 import ./rules/trip { Trip }
 import ./samples { sample_draft, sample_trips }
 
@@ -113,6 +114,35 @@ test "a long stay's share counts as reduced, and a missing rate as unsaid" {
   expect outcomes(sample_trips[5], "06-01", sample_draft) == [:paid]
   expect outcomes(sample_trips[5], "06-02", sample_draft) == [:reduced]
   expect outcomes(sample_trips[3], "04-14", without(["4.1"])) == [:unsaid]
+}
+
+test "whatever a tick passes to names it, and a connection's night passes none on" (seed: u64) {
+  var rng = random.new(seed)
+  tour = trip_of(any_tour(edit rng))
+  drawn = any_stay_rules(edit rng).map(rule => Clause { rule, is_on: rng.below(4) > 0 })
+  guidance = Draft {
+    title: "",
+    definitions: any_definitions(edit rng, 1),
+    clauses: drawn + sample_draft.clauses.filter(_ => rng.below(4) > 0),
+  }
+
+  for source in assess(guidance, tour).lines {
+    (occasion, mark) = (source.case.occasion, mark_of(source.case.occasion))
+    city = if occasion.item == :night { " in {occasion.clock.label}" } else { "" }
+    name = "The {occasion.item.noun}{city} on {short_date(occasion.date)} was ticked"
+    assessed = assess(guidance, Trip { ..tour, provided: [mark] })
+    is_at_a_stay = assessed.lines.any(it => {
+      mark_of(it.case.occasion) == mark and it.case.basis.connection is none
+    })
+
+    for line in assessed.lines {
+      is_heir = line.case.is_provided and mark_of(line.case.occasion) != mark
+      if is_heir and occasion.item == :night { expect is_at_a_stay }
+      texts = ruling_of(guidance, tour.itinerary, assessed, line).reasons.map(it => it.text)
+      expect texts.filter(it => it.contains("ticked")).map(it => Text(it.cut(',').0))
+        == if is_heir { [name] } else { [] }
+    }
+  }
 }
 
 test "section 7 or 8 is cited wherever it refuses a night or changes a price" (seed: u64) {

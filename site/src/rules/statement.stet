@@ -10,7 +10,7 @@ import ./encounters {
 import ./itinerary { Itinerary }
 import ./judging { Absence, Case, Line, is_rightly_judged, judge_all }
 import ./maximums { apply_maximums, cuts_are_right, meals_are_due_once }
-import ./meaning { is_on, passes_to, refuses }
+import ./meaning { count_as_one, is_on, passes_to, refuses }
 import ./occasions { Occasion, occasions_in }
 import ./stays { Basis, bases_of }
 import ./stopovers {
@@ -205,6 +205,17 @@ pub fn assess(draft: Draft, trip: Trip) -> Statement {
             and other.verdict is :due(_) {
           a.occasion.item == :night and (mark.place is none or a.occasion.clock == b.occasion.clock)
         }
+      }
+    }
+  }
+
+  // A tick on a night at a connection that counts as travel never costs the traveller a hotel.
+  claim every line in result.lines {
+    if line.verdict is :due(_) and line.case.occasion.item == :night and line.case.is_provided {
+      any other in result.lines {
+        other.case.basis.connection is none
+          and count_as_one(draft.definitions, other.case.occasion, line.case.occasion)
+          and any mark in trip.provided { is_on(mark, other.case.occasion) }
       }
     }
   }
