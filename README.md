@@ -37,7 +37,7 @@ The middle column is proved for every draft and trip. Where a rule says more tha
 | The right clause sets each price. | A city's rate beats its region's, and a region's beats the general one. Of the long-stay clauses, the latest day that's been reached wins, and then the narrowest wording. Of those on what's provided, the narrowest wins. Ties go to the first. | Which region each city is in. |
 | No date's meals come to more than its maximum. | The rule holds, for the maximum of the city whose rates the date's last due meal has. Just the excess comes off: from dinner, then lunch, then breakfast. Provided meals count in full toward that excess, so a date can be cut though it pays less than its maximum. | |
 | A maximum never raises an amount, and never changes lodging. | The rule holds, and the same meals are due with a maximum as without. If no clause in section 9 is switched on, nothing is cut. | |
-| A provided meal is handled exactly as its clause says. | The clause is applied, to the cent, to what's left of the meal after any maximum. That never raises it or takes it below zero. A meal is provided just when it's ticked, or a tick passes to it from the same meal that isn't due. One tick never costs two meals. A night's tick never costs nights in two cities, unless it was saved with no city. | That each meal, and each city's night, has a checkbox of its own. |
+| A provided meal is handled exactly as its clause says. | The clause is applied, to the cent, to what's left of the meal after any maximum. That never raises it or takes it below zero. A meal is provided just when it's ticked, or a tick passes to it from the same meal that isn't due. A tick on a night at a connection that counts as travel passes to no other. One tick never costs two meals. A night's tick never costs nights in two cities, unless it was saved with no city. | That each meal, and each city's night, has a checkbox of its own, and that a reason names the tick that passed. |
 | Ticks keep their place through an edit. | Ticks move just when an edit keeps the number of legs and moves every date on the tickets alike, and then by as many days. None is dropped or changes its meal. No tick loses its city or gains one, so no edit makes a tick that has a city cost nights in two. It changes city just when the edit takes its own out of the trip, and exactly one city that's new to the trip has a night on its date. The ticks that are found to be lost are just those that had a meal or night before, and have none after. | That the page saves an edit in that way, leaves ticks alone when a tried time is kept, and says what moved and what was lost. |
 | Hours away are real elapsed time. | A trip's hours are the real time from departure to return. A day's are the real time for which the traveller's clock shows that date. The days add up to the trip, and section 3 goes by these figures. | Turning a ticket's local time into real time. |
 | Daily amounts sum to the total. | Each date is listed once, with the sum of its meals and nights, and the total is the sum of the days. Folding days that are alike loses none and repeats none. | The split into meals and lodging, which days are alike enough to fold, and a fold's subtotal. |
@@ -57,7 +57,7 @@ The brief doesn't give these. Where one has an odd result, that's meant: the pag
 
 - **The traveller's clock changes on arrival.** A date can be short, or last well over 24 hours. A flight home can reach a date that hasn't begun at home, and that date is listed too.
 - **A date that's lived twice has one set of meals,** even when the date line makes it 40 hours long. Two real nights in hotels are both paid, though they share a date, and each has its own checkbox.
-- **A tick is for one payment.** If the meal or night that's ticked isn't due, the tick passes to the first that's the same under paragraph 1.3 and is due. A night's tick that was saved with no city, by an older version of the page, keeps none through any edit. It covers all of its date's nights, so it can cost two, and unticking either clears both.
+- **A tick is for one payment.** If the meal or night that's ticked isn't due, the tick passes to the first that's the same under paragraph 1.3 and is due, whose reasons then name it. But a tick on a night at a connection that counts as travel passes to no other, whichever clause refuses that night. A night's tick that was saved with no city, by an older version of the page, keeps none through any edit. It covers all of its date's nights, so it can cost two, and unticking either clears both.
 - **A night's tick follows a stop to another city.** When an edit takes its city out of the trip, it goes to that date's night in a city where the trip didn't stop before, if there's exactly one such city. If the whole trip moves, that's the tick's new date. With none or several, it keeps its city and is named as lost, and then waits for that city: no later edit moves it to a new one. It doesn't move while the trip still stops in its city, even on other dates.
 - **Ticks move with a whole trip.** When a saved edit keeps the number of legs, and moves every date on the tickets by the same number of days, all of the trip's ticks move by that many days, and the page says so. It doesn't matter whether times, cities or the name changed too. Any other edit, and keeping a tried time, leaves ticks on their dates. So tried times that move every date by a day can pay differently from typing them in, if anything is ticked. One Undo takes back an edit and the move of its ticks together.
 - **A tick that loses its meal or night is named,** as an edit is saved or a tried time is kept, if it showed on the trip as booked. The notice stays until it's dismissed, or until the next edit of a trip, or an Undo of this one. The tick is kept, and counts again if its meal or night comes back. Changing the draft's mealtimes isn't an edit of a trip, and gives no notice.

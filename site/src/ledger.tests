@@ -20,7 +20,7 @@ test "for any journey, every item has a reason, and the amounts that are shown a
   expect entries.sum(entry => entry.day.amount + entry.folded_amount()) == assessed.total
   for day in assessed.days {
     cells =
-      Item.all.map(item => rulings_on(sample_draft, sample.itinerary, assessed, day.date, item))
+      Item.all.map(item => rulings_on(sample_draft, sample, assessed, day.date, item))
     expect cells.all(rulings => rulings.size > 0 and rulings.all(it => it.reasons.size > 0))
     expect cells.sum(rulings => rulings.sum(it => it.amount)) == day.amount
   }

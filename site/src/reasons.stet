@@ -10,6 +10,9 @@ import ./rules/occasions { Occasion }
 import ./rules/pricing { Price, Step }
 import ./rules/statement { Statement }
 import ./rules/stays { Basis, Resumption, own_stop }
+import ./rules/ticks { ticks_passed_to }
+import ./rules/trip { Mark, Trip }
+import ./tick_report { name_of }
 import ./words { clock_time, duration, money, short_date, time_seen_from }
 
 // A reason that's about something the draft leaves unsaid has no paragraph to cite.
@@ -23,7 +26,7 @@ pub data Ruling { outcome: Outcome, amount: Dollars, reasons: List<Reason> }
 // never did.
 pub fn rulings_on(
   draft: Draft,
-  itinerary: Itinerary,
+  trip: Trip,
   statement: Statement,
   date: Int,
   item: Item,
@@ -31,18 +34,22 @@ pub fn rulings_on(
   lines = statement.lines_on(date).filter(line => line.case.occasion.item == item)
   if lines.is_empty() {
     return [
-      Ruling { outcome: :not_met, amount: 0, reasons: [why_not_met(draft, itinerary, date, item)] },
+      Ruling {
+        outcome: :not_met,
+        amount: 0,
+        reasons: [why_not_met(draft, trip.itinerary, date, item)],
+      },
     ]
   }
 
-  lines.map(line => ruling_of(draft, itinerary, statement, line))
+  lines.map(line => ruling_of(draft, trip, statement, line))
 }
 
-pub fn ruling_of(draft: Draft, itinerary: Itinerary, statement: Statement, line: Line) -> Ruling {
+pub fn ruling_of(draft: Draft, trip: Trip, statement: Statement, line: Line) -> Ruling {
   (outcome, reasons): (Outcome, List<Reason>) = match line.verdict {
-    :due(price) => (outcome_of(price), why_priced(draft, itinerary, statement, line, price))
+    :due(price) => (outcome_of(price), why_priced(draft, trip, statement, line, price))
     :barred(index) => (:refused, [why_barred(draft, line.case, index)])
-    :connecting(index) => (:refused, [why_connecting(draft, itinerary, line.case, index)])
+    :connecting(index) => (:refused, [why_connecting(draft, trip.itinerary, line.case, index)])
     :repeat(index) =>
       (:repeated, [why_repeated(line.case.occasion, statement.lines[index].case.occasion)])
   }
@@ -158,21 +165,30 @@ fn why_repeated(again: Occasion, first: Occasion) -> Reason {
   Reason { text, paragraph: :same_meal }
 }
 
+fn why_passed_on(ticked: Mark) -> Reason {
+  Reason {
+    text: "The {name_of(ticked)} was ticked, and this is the same {ticked.item.noun}.",
+    paragraph: :same_meal,
+  }
+}
+
 fn why_priced(
   draft: Draft,
-  itinerary: Itinerary,
+  trip: Trip,
   statement: Statement,
   line: Line,
   price: Price,
 ) -> List<Reason> {
-  case = line.case
+  (case, itinerary) = (line.case, trip.itinerary)
   same_day = statement.lines_on(case.occasion.date)
   var reasons: List<Reason> = [why_rated(draft, case, price.rate)]
   if case.basis.connection is some(index) {
     reasons.push(why_connecting(draft, itinerary, case, index))
   }
 
-  if price.rate.clause is none { return reasons }
+  passed_on =
+    ticks_passed_to(draft.definitions, trip.provided, statement.lines, case).map(why_passed_on)
+  if price.rate.clause is none { return reasons + passed_on }
 
   reasons += recounts_of(draft, itinerary, same_day)
     .filter(it => it.occasion == case.occasion)
@@ -190,6 +206,7 @@ fn why_priced(
     reasons.push(why_cut(draft, same_day, price, index))
   }
 
+  reasons += passed_on
   if price.after_provision.clause is some(index)
       and draft.clauses[index].rule is :provision(given) {
     reasons.push(Reason { text: why_treated(given.treatment), paragraph: :clause(index) })

@@ -8,7 +8,7 @@ import ./rules/trip { Trip }
 import ./samples { sample_draft, sample_trips }
 
 fn said(trip: Trip, date: Str, item: Item, guidance: Draft = sample_draft) -> List<Text> {
-  rulings = rulings_on(guidance, trip.itinerary, assess(guidance, trip), day("2027-{date}"), item)
+  rulings = rulings_on(guidance, trip, assess(guidance, trip), day("2027-{date}"), item)
   rulings
     .flat_map(it => it.reasons)
     .map(it => "{it.text} {it.paragraph?.number(guidance) else "-"}")
@@ -55,6 +55,14 @@ test "a repeat says which meal it repeats" {
     "In Sydney, at the general rate of $35.00. 4.1",
     "Comes round again on Vancouver time, and is counted once. 1.3",
   ]
+}
+
+test "a meal that a tick passes to says which meal was ticked, even if it has no rate" {
+  provided = [Mark { date: day("2027-02-24"), item: :lunch }]
+  trip = Trip { ..sample_trips[4], provided }
+  passed = "The lunch on Wed 24 Feb was ticked, and this is the same lunch. 1.3"
+  expect said(trip, "02-23", :lunch)[1..] == [passed, "Provided, so nothing is paid. 6.1"]
+  expect said(trip, "02-23", :lunch, guidance: without(["4.1"]))[1..] == [passed]
 }
 
 test "what the draft leaves unsaid is pointed out" {
@@ -106,7 +114,7 @@ test "a meal that's missed to the minute isn't blamed on the clocks" {
 }
 
 fn outcomes(trip: Trip, date: Str, guidance: Draft) -> List<Outcome> {
-  rulings_on(guidance, trip.itinerary, assess(guidance, trip), day("2027-{date}"), :dinner)
+  rulings_on(guidance, trip, assess(guidance, trip), day("2027-{date}"), :dinner)
     .map(it => it.outcome)
 }
 
@@ -130,7 +138,8 @@ test "whatever a tick passes to names it, and a connection's night passes none o
     (occasion, mark) = (source.case.occasion, mark_of(source.case.occasion))
     city = if occasion.item == :night { " in {occasion.clock.label}" } else { "" }
     name = "The {occasion.item.noun}{city} on {short_date(occasion.date)} was ticked"
-    assessed = assess(guidance, Trip { ..tour, provided: [mark] })
+    trip = Trip { ..tour, provided: [mark] }
+    assessed = assess(guidance, trip)
     is_at_a_stay = assessed.lines.any(it => {
       mark_of(it.case.occasion) == mark and it.case.basis.connection is none
     })
@@ -138,7 +147,7 @@ test "whatever a tick passes to names it, and a connection's night passes none o
     for line in assessed.lines {
       is_heir = line.case.is_provided and mark_of(line.case.occasion) != mark
       if is_heir and occasion.item == :night { expect is_at_a_stay }
-      texts = ruling_of(guidance, tour.itinerary, assessed, line).reasons.map(it => it.text)
+      texts = ruling_of(guidance, trip, assessed, line).reasons.map(it => it.text)
       expect texts.filter(it => it.contains("ticked")).map(it => Text(it.cut(',').0))
         == if is_heir { [name] } else { [] }
     }
@@ -156,7 +165,7 @@ test "section 7 or 8 is cited wherever it refuses a night or changes a price" (s
     for index, otherwise in assess(Draft { ..guidance, clauses: others }, tour).lines {
       line = assessed.lines[index]
       if not otherwise.is_due() or line.verdict is :repeat(_) { continue }
-      ruling = ruling_of(guidance, tour.itinerary, assessed, line)
+      ruling = ruling_of(guidance, tour, assessed, line)
       expect cites(section, guidance, ruling) or line.amount() == otherwise.amount()
     }
   }
@@ -181,9 +190,7 @@ test "under a maximum, section 7 or 8 is cited on each date where it changes a p
       if not otherwise.is_due() or line.verdict is :repeat(_) { continue }
       same_day = assessed.lines_on(line.case.occasion.date)
       expect line.amount() == otherwise.amount()
-        or same_day.any(
-          it => cites(section, guidance, ruling_of(guidance, tour.itinerary, assessed, it))
-        )
+        or same_day.any(it => cites(section, guidance, ruling_of(guidance, tour, assessed, it)))
     }
   }
 }

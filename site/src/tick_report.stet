@@ -32,7 +32,7 @@ pub fn report_on_ticks(draft: Draft, before: Trip, after: Trip) -> TickReport? {
   TickReport { text, has_lost_ticks: not lost.is_empty() }
 }
 
-fn name_of(mark: Mark) -> Text {
+pub fn name_of(mark: Mark) -> Text {
   in_place = if mark.place is some(place) { " in {place.label}" } else { "" }
   "{mark.item.noun}{in_place} on {short_date(mark.date)}"
 }

@@ -47,6 +47,9 @@ pub spec fn is_yet_to_be_cut(line: Line) -> Bool {
   if line.verdict is :due(price) { is_uncut(price) }
 }
 
+// Whether it's a night at a connection that counts as travel, whichever clause refuses it.
+pub fn Case.is_in_transit(self) -> Bool { @occasion.item == :night and @basis.connection is not none }
+
 pub fn Case.facts(self) -> Facts {
   Facts {
     item: @occasion.item,

@@ -64,30 +64,33 @@ pub spec fn is_on(mark: Mark, occasion: Occasion) -> Bool {
 }
 
 // Whether a tick that's on nothing that's due passes to the occasion at `index`, as the first
-// that's due and is the same as one that it's on. `is_due` has an entry for each that's `listed`.
+// that's due and is the same as one that it's on. A night at a connection that counts as travel
+// passes nothing on. `is_due` and `is_in_transit` have an entry for each that's `listed`.
 pub spec fn passes_to(
   definitions: Definitions,
   listed: [Occasion],
   is_due: [Bool],
+  is_in_transit: [Bool],
   mark: Mark,
   index: Int,
 ) -> Bool {
   (every at, occasion in listed { not (is_on(mark, occasion) and is_due[at]) })
     and is_due[index]
-    and stands_for(definitions, listed, mark, listed[index])
+    and stands_for(definitions, listed, is_in_transit, mark, listed[index])
     and every at in 0..index {
-      not (is_due[at] and stands_for(definitions, listed, mark, listed[at]))
+      not (is_due[at] and stands_for(definitions, listed, is_in_transit, mark, listed[at]))
     }
 }
 
 spec fn stands_for(
   definitions: Definitions,
   listed: [Occasion],
+  is_in_transit: [Bool],
   mark: Mark,
   occasion: Occasion,
 ) -> Bool {
-  any other in listed {
-    is_on(mark, other) and count_as_one(definitions, other, occasion)
+  any at, other in listed {
+    is_on(mark, other) and not is_in_transit[at] and count_as_one(definitions, other, occasion)
   }
 }
 

@@ -16,7 +16,7 @@ import ./stays { Basis, bases_of }
 import ./stopovers {
   goes_stop_by_stop, has_no_mark_or_side_trip, is_owed_to_a_stay, is_right_basis, is_stop_by_stop,
 }
-import ./ticks { mark_of, pass_on_ticks, which_are_due }
+import ./ticks { mark_of, pass_on_ticks, which_are_due, which_are_in_transit }
 import ./trip { Mark, Trip }
 import ./whereabouts { minutes_showing, shown_at }
 
@@ -182,7 +182,14 @@ pub fn assess(draft: Draft, trip: Trip) -> Statement {
   claim every index, line in result.lines {
     line.case.is_provided == any mark in trip.provided {
       is_on(mark, line.case.occasion)
-        or passes_to(draft.definitions, listed, which_are_due(result.lines), mark, index)
+        or passes_to(
+          draft.definitions,
+          listed,
+          which_are_due(result.lines),
+          which_are_in_transit(result.lines),
+          mark,
+          index,
+        )
     }
   }
 
@@ -292,6 +299,7 @@ pub fn assess(draft: Draft, trip: Trip) -> Statement {
   lines = apply_maximums(draft.clauses, ticked)
   proof cuts_are_right(draft, uncut, lines)
   prove lines.map(line => line.case.occasion) == occasions
+  prove which_are_in_transit(lines) == which_are_in_transit(uncut)
   prove every line in lines {
     if line.verdict is :barred(index) {
       index < draft.clauses.size and refuses(draft.clauses[index], line.case)

@@ -2,7 +2,7 @@ import random
 import ./clauses { Clause, Connection, Cutoff, LongStay, MinimumAway, Provision, Rates, Rule }
 import ./drafts { any_definitions }
 import ./itinerary { End, Itinerary }
-import ./journeys { any_journey, any_tour, day, journey }
+import ./journeys { any_journey, any_tour, day, journey, marking }
 
 // Each item has a digit of its own, so a day's amount shows which were paid.
 const digits = Rates { area: :anywhere, breakfast: 1, lunch: 10, dinner: 100, night: 1000 }
@@ -122,6 +122,24 @@ test "any one tick takes away one payment, and it's that line's if it has one" (
       :barred(_) | :connecting(_) => expect docked.size <= 1
     }
   }
+}
+
+test "a connection's night passes on no tick, though it's a condition that refuses it" {
+  rules: List<Rule> = [
+    :connection(Connection { scope: :lodging, hours: 8 }),
+    :provision(Provision { scope: :lodging, treatment: :not_paid }),
+    :cutoff(Cutoff { end: :departure, scope: :lodging, time: hours(19) }),
+  ]
+  hop = journey(:vancouver, [
+    ("2027-02-01T20:00", :honolulu, "2027-02-02T01:00"),
+    ("2027-02-02T01:30", :auckland, "2027-02-03T04:00"),
+    ("2027-02-03T12:00", :vancouver, "2027-02-03T05:00"),
+  ])
+  provided = [Mark { date: day("2027-02-01"), item: :night, place: :honolulu }]
+  expect assessed(rules, hop, provided: provided).lodging() == 0
+  statement = assessed(rules, marking(hop, [0]), provided: provided)
+  expect statement.lines_on(day("2027-02-01")).last()?.verdict == :barred(2)
+  expect statement.lodging() == 1000
 }
 
 test "a night's tick is for the city that it names, or for both of a date's if it names none" {

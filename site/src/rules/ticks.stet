@@ -1,5 +1,6 @@
 // A tick is for one payment. Where it's on a meal or night that isn't due, it passes to the first
-// that's the same and is due, so that what was provided under one date isn't paid under another.
+// that's the same and is due, so that what was provided under one date isn't paid under another. A
+// night at a connection that counts as travel stands for no other, so its tick passes to none.
 import ./draft { Definitions, Draft }
 import ./judging { Case, Line, is_rightly_judged, is_yet_to_be_cut }
 import ./meaning { is_on, passes_to }
@@ -16,19 +17,35 @@ pub spec fn occasions_of(lines: [Line]) -> [Occasion] { lines.map(line => line.c
 
 pub spec fn which_are_due(lines: [Line]) -> [Bool] { lines.map(line => line.verdict is :due(_)) }
 
+pub spec fn which_are_in_transit(lines: [Line]) -> [Bool] {
+  lines.map(line => line.case.occasion.item == :night and line.case.basis.connection is not none)
+}
+
 // The position of the line that a tick passes to, if it does.
 fn heir_of(definitions: Definitions, lines: [Line], mark: Mark) -> Size? {
   claim if result is some(heir) { heir < lines.size }
   claim every index in 0..lines.size {
     (result == index)
-      == passes_to(definitions, occasions_of(lines), which_are_due(lines), mark, index)
+      == passes_to(definitions, occasions_of(lines), which_are_due(lines), which_are_in_transit(lines), mark, index)
   }
 
   ticked = lines.filter(line => mark.includes(mark_of(line.case.occasion)))
   if ticked.is_empty() or ticked.any(line => line.is_due()) { return none }
-  lines.find_where(line => {
-    line.is_due()
-      and ticked.any(it => are_the_same(definitions, it.case.occasion, line.case.occasion))
+  lines.find_where(line => line.is_due() and ticked.any(it => can_pass(definitions, it.case, line.case)))
+}
+
+fn can_pass(definitions: Definitions, from: Case, to: Case) -> Bool {
+  not from.is_in_transit() and are_the_same(definitions, from.occasion, to.occasion)
+}
+
+// The meals or nights whose ticks pass to `heir`.
+pub fn ticks_passed_to(definitions: Definitions, marks: [Mark], lines: [Line], heir: Case) -> List<Mark> {
+  if not heir.is_provided { return [] }
+  same = lines.filter(line => not line.is_due() and can_pass(definitions, line.case, heir))
+  Set.of(same.map(line => mark_of(line.case.occasion))).keys().filter(source => {
+    marks.any(mark => {
+      mark.includes(source) and heir_of(definitions, lines, mark) is some(at) and lines[at].case == heir
+    })
   })
 }
 
@@ -46,13 +63,14 @@ pub fn pass_on_ticks(draft: Draft, marks: [Mark], lines: [Line]) -> List<Line> {
   claim every line in result { is_yet_to_be_cut(line) }
   claim occasions_of(result) == occasions_of(lines)
     and which_are_due(result) == which_are_due(lines)
+    and which_are_in_transit(result) == which_are_in_transit(lines)
   claim every index, line in result { is_rightly_judged(draft, result[..index], line) }
   claim every index, line in result { line.case.absence == lines[index].case.absence }
   claim every index, line in result { line.case.basis == lines[index].case.basis }
   claim every index, line in result {
     line.case.is_provided
       == (lines[index].case.is_provided or any mark in marks {
-        passes_to(draft.definitions, occasions_of(lines), which_are_due(lines), mark, index)
+        passes_to(draft.definitions, occasions_of(lines), which_are_due(lines), which_are_in_transit(lines), mark, index)
       })
   }
 

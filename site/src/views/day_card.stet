@@ -34,7 +34,7 @@ pub view DayCard(
         <ItemCell
           trip={trip}
           item={item}
-          rulings={rulings_on(state.guidance, trip.itinerary, assessed, day.date, item)}
+          rulings={rulings_on(state.guidance, trip, assessed, day.date, item)}
           marks={assessed.marks_on(day.date, item)}
         />
       }
