@@ -1,0 +1,86 @@
+// What a reason says would happen if an earlier connection were a stay.
+import test_tabs { BrowserTab }
+import ./browsing { open_journey, ruled, total }
+import ../rules/clauses { Item }
+import ../rules/journeys { journey, marking }
+import ../rules/places { Place }
+
+with test_tabs
+
+// The reasons on a date that say what it would be, with the item that gives each.
+fn supposed(tab: BrowserTab, date: Str) -> List<(Item, Text)> {
+  Item.all.flat_map(item => {
+    ruled(tab, date, item).filter(text => text.contains("If it were")).map(text => (item, text))
+  })
+}
+
+fn saying(items: [Item], city: Str, hours: Int, stay_day: Int) -> List<(Item, Text)> {
+  text = "The connection in {city} lasts {hours} h, under 8 h, so it counts as travel. If it were a stay, this would be day {stay_day}. §7.1"
+  items.map(item => (item, text))
+}
+
+fn unmark(tab: BrowserTab, leg: Int) {
+  tab.click("Edit trip")
+  tab.click("The stop after Leg {leg} is a connection")
+  tab.click("Save trip")
+}
+
+fn amounts(tab: BrowserTab, date: Str) -> Text {
+  Item.all.map(item => ruled(tab, date, item)[0]).join(" ")
+}
+
+// Five weeks in Vancouver, and then an hour there on the way from Victoria to Whitehorse.
+fn open_from_whitehorse(rest: List<(Str, Place, Str)>, marks: [Int]) -> BrowserTab {
+  so_far: List<(Str, Place, Str)> = [
+    ("2025-06-02T08:00", :vancouver, "2025-06-02T10:00"),
+    ("2025-07-07T08:00", :victoria, "2025-07-07T08:30"),
+    ("2025-07-08T16:00", :vancouver, "2025-07-08T16:30"),
+    ("2025-07-08T17:30", :whitehorse, "2025-07-08T20:00"),
+    ("2025-07-10T08:00", :vancouver, "2025-07-10T10:30"),
+  ]
+  open_journey(marking(journey(:ottawa, so_far + rest), marks))
+}
+
+test "nothing is said of one connection that's only true of two together" {
+  tab = open_from_whitehorse(
+    [
+      ("2025-07-10T12:30", :victoria, "2025-07-10T13:00"),
+      ("2025-07-11T16:00", :vancouver, "2025-07-11T16:30"),
+      ("2025-07-14T08:00", :ottawa, "2025-07-14T15:40"),
+    ],
+    [2, 4],
+  )
+  expect total(tab) == "$14,408.25" and amounts(tab, "Sat 12 Jul") == "$25.00 $28.00 $57.00 $240.00"
+  expect supposed(tab, "Sat 12 Jul") == []
+  unmark(tab, 3)
+  expect total(tab) == "$14,355.00" and amounts(tab, "Sat 12 Jul") == "$25.00 $28.00 $57.00 $240.00"
+  expect supposed(tab, "Sat 12 Jul") == saying(Item.all, "Vancouver", 2, 41)
+  unmark(tab, 5)
+  expect ruled(tab, "Sat 12 Jul", :night).has("Day 41 of the stay, so 75% is paid. §5.1")
+  expect total(tab) == "$14,085.50"
+}
+
+test "a connection on the way home doesn't hide an earlier one that changes an amount" {
+  tab = open_from_whitehorse(
+    [
+      ("2025-07-12T08:00", :toronto, "2025-07-12T15:30"),
+      ("2025-07-12T19:00", :ottawa, "2025-07-12T20:00"),
+    ],
+    [2, 5],
+  )
+  expect supposed(tab, "Sat 12 Jul") == saying([:breakfast, :lunch, :dinner], "Vancouver", 1, 41)
+  unmark(tab, 3)
+  expect amounts(tab, "Sat 12 Jul") == "$18.75 $21.00 $42.75 —"
+}
+
+test "nor is an earlier one blamed for what the one on the way home does" {
+  tickets = journey(:ottawa, [
+    ("2025-06-02T08:00", :vancouver, "2025-06-02T10:00"),
+    ("2025-06-02T11:00", :victoria, "2025-06-02T11:30"),
+    ("2025-06-06T09:00", :vancouver, "2025-06-06T09:30"),
+    ("2025-07-11T08:00", :toronto, "2025-07-11T15:30"),
+    ("2025-07-11T19:00", :ottawa, "2025-07-11T20:00"),
+  ])
+  tab = open_journey(marking(tickets, [0, 3]))
+  expect supposed(tab, "Fri 11 Jul") == [] and total(tab) == "$13,070.00"
+}
