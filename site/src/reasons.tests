@@ -1,7 +1,7 @@
 import random
 import ./rules/clauses { Clause, Period, Provision, Rule, Section }
 import ./rules/drafts { any_definitions, any_maximums, any_stay_rules }
-import ./rules/journeys { any_tour, day, journey }
+import ./rules/journeys { any_tour, day, journey, unmarking }
 import ./rules/statement { assess }
 import ./rules/ticks { mark_of }
 import ./rules/trip { Trip }
@@ -192,6 +192,74 @@ test "under a maximum, section 7 or 8 is cited on each date where it changes a p
       expect line.amount() == otherwise.amount()
         or same_day.any(it => cites(section, guidance, ruling_of(guidance, tour, assessed, it)))
     }
+  }
+}
+
+// The city and the length of a connection, and the day that it's said to make a meal or night.
+fn supposing(itinerary: Itinerary, stop: Int, stay_day: Int) -> Text {
+  (city, lasts) = (itinerary.legs[stop].to.label, duration(itinerary.minutes_at(stop)))
+  "The connection in {city} lasts {lasts}: {stay_day}."
+}
+
+fn supposed_by(ruling: Ruling) -> List<Text> {
+  ruling.reasons.filter_map(reason => {
+    (cause, effect) = reason.text.cut_text(" If it were a stay, this would be day ")
+    "{cause.cut(',').0}: {try effect}"
+  })
+}
+
+fn long_stay_of(line: Line) -> Size? {
+  :due(price) = line.verdict else return none
+  price.after_stay.clause
+}
+
+test "what's said of an earlier connection is what happens when it alone is unmarked" (
+  seed: u64,
+  has_maximums: Bool,
+) {
+  set_time_limit(120s)
+  var rng = random.new(seed)
+  var tour = trip_of(any_tour(edit rng, most_stops: 12))
+  var drawn = any_stay_rules(edit rng)
+  if has_maximums { drawn += any_maximums(edit rng, tour.itinerary, 160) }
+  guidance = Draft {
+    ..sample_draft,
+    clauses: drawn.map(rule => Clause { rule }) + sample_draft.clauses,
+  }
+
+  tour.provided =
+    assess(guidance, tour).lines.map(it => mark_of(it.case.occasion)).filter(_ => rng.below(5) == 0)
+  assessed = assess(guidance, tour)
+  stops = List.filled_by(tour.itinerary.legs.size - 1, stop => stop)
+  unmarked =
+    stops.map(stop => assess(guidance, Trip { ..tour, itinerary: unmarking(tour.itinerary, stop) }))
+  for index, line in assessed.lines {
+    (occasion, basis) = (line.case.occasion, line.case.basis)
+    var may_say = List<Text>(), must_say = List<Text>()
+    for stop in 0..own_stop(tour.itinerary, occasion) {
+      then = unmarked[stop].lines[index]
+      if not line.is_due() or not then.is_due() or then.case.basis.stay_day == basis.stay_day {
+        continue
+      }
+
+      // A meal can change a later one's amount by leaving it more or less of a maximum.
+      is_repriced = long_stay_of(then) != long_stay_of(line)
+      others = unmarked[stop].lines_on(occasion.date).map(it => it.amount())
+      knocks_on = has_maximums
+        and is_repriced
+        and occasion.item is :breakfast | :lunch
+        and others != assessed.lines_on(occasion.date).map(it => it.amount())
+      is_changed = then.amount() != line.amount()
+      text = supposing(tour.itinerary, stop, then.case.basis.stay_day)
+      if (is_changed and (is_repriced or has_maximums)) or knocks_on { may_say.push(text) }
+      if is_changed and is_repriced and (then.case.basis.place == basis.place or not has_maximums) {
+        must_say.push(text)
+      }
+    }
+
+    supposed = supposed_by(ruling_of(guidance, tour, assessed, line))
+    expect supposed.filter(text => not may_say.has(text)) == []
+    expect must_say.filter(text => not supposed.has(text)) == []
   }
 }
 

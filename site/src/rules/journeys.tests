@@ -76,6 +76,13 @@ pub fn marking(itinerary: Itinerary, stops: [Int]) -> Itinerary {
   Itinerary { ..itinerary, legs }
 }
 
+// What the editor saves when one stop is unmarked.
+pub fn unmarking(itinerary: Itinerary, stop: Int) -> Itinerary {
+  var legs = itinerary.legs
+  legs[stop].is_connection = false
+  Itinerary { ..itinerary, legs }
+}
+
 // Marks most of the stops, and never all.
 pub fn any_marks(edit rng: random.Rng, itinerary: Itinerary) -> Itinerary {
   count = itinerary.legs.size - 1
@@ -89,11 +96,11 @@ pub fn any_marks(edit rng: random.Rng, itinerary: Itinerary) -> Itinerary {
 }
 
 // Builds a journey with marks, among so few cities that it often comes back to one.
-pub fn any_tour(edit rng: random.Rng, grain: Int = 1) -> Itinerary {
+pub fn any_tour(edit rng: random.Rng, grain: Int = 1, most_stops: Int = 6) -> Itinerary {
   var places = awkward
   rng.shuffle(edit places)
   var route = List<Place>(), at = 0
-  for _ in 0..2 + rng.below(5) {
+  for _ in 0..2 + rng.below(most_stops - 1) {
     at = (at + 1 + rng.below(2)) % 3
     route.push(places[1 + at])
   }
