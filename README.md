@@ -72,7 +72,8 @@ The brief doesn't give these. Where one has an odd result, that's meant: the pag
   - A meal there, or on a leg to or from it, has the rates of the next stay, as day 1. If there's none, it has the rates and the day count of the last.
   - The stop neither starts nor resumes a stay.
 - **A side trip doesn't end a stay** if the traveller arrives in its city again in under the hours of any clause in section 8 that's switched on, in real time since last leaving a stay there. Day 1 is unchanged, so the dates away count too. The legs and the cities in between aren't part of the stay, so dinner on the flight back is day 1. A mealtime that the clock jumps over on landing belongs to the stay. Each absence is judged alone.
-- **Sections 7 and 8 are cited where they decide a price,** even if it comes out the same. A meal cites the connection that it's at or on the way to, or the last one if it's on the leg home. An item in a resumed stay cites the latest absence, once a long-stay clause applies. An earlier connection is cited on the days that would pay another amount if it had been a stay, after any maximum. A meal whose cut changes only because another's price did leaves that one to cite the clause.
+- **Sections 7 and 8 are cited where they decide a price,** even if it comes out the same. A meal cites the connection that it's at or on the way to, or the last one if it's on the leg home. An item in a resumed stay cites the latest absence, once a long-stay clause applies. A meal whose cut changes only because another's price did may leave that one to cite the clause.
+- **"If it were a stay, this would be day 41"** is said of an earlier connection just where unmarking that one alone would change the item's day of the stay, and so its amount or a later meal's, after any maximum. It gives the day that would then show. It isn't said of what only two connections do together, of a change that comes only from another city's rates, or of the item's own connection or a later one.
 - **A date's maximum goes by the city whose rates its dinner has,** or its lunch if no dinner is due, or else its breakfast. A meal that's provided, or has no rate, is still due. Among the clauses in section 9 that are switched on, a city beats its region, and a region beats general. If none applies, that date has no maximum. Section 9 is empty in the sample draft, and in work that was saved before it.
 - **The excess over a maximum comes off dinner, then lunch, then breakfast,** and none goes below zero. A long stay doesn't reduce the maximum. Only a meal that's cut cites the clause. The same meals are due, and lodging is never cut.
 - **A price is worked out in order:** the location's rate, a long stay's share, the daily maximum, and then what's provided. So providing one meal changes no other's amount. Half a cent is rounded up at each step. Of two clauses that rank alike, the first wins.

@@ -1,6 +1,7 @@
 // Arranges a statement's days for reading, so that a long stay doesn't bury the days that differ.
+import ./recounts { Recount }
 import ./rules/calendar { Stage }
-import ./rules/clauses { Dollars }
+import ./rules/clauses { Dollars, Item }
 import ./rules/cliffs { Cliff, Plateau, nearest }
 import ./rules/judging { Verdict }
 import ./rules/statement { Day, Statement }
@@ -14,12 +15,12 @@ pub fn Entry.folded_amount(self) -> Dollars { @folded.sum(day => day.amount) }
 
 spec fn days_in(entries: [Entry]) -> [Day] { entries.flat_map(entry => [entry.day] + entry.folded) }
 
-// The dates in `recounted` have a reason that their verdicts don't show.
+// `recounts` gives some days reasons that their verdicts don't show.
 pub fn ledger_of(
   assessed: Statement,
   plateaus: [Plateau],
   should_fold: Bool,
-  recounted: List<Int> = [],
+  recounts: List<Recount> = [],
 ) -> List<Entry> {
   // Folding loses no day and shows none twice, so the amounts that are shown come to the total.
   claim days_in(result) == assessed.days
@@ -31,7 +32,7 @@ pub fn ledger_of(
     cliff = nearest(plateaus, :day(day.date), day.amount)
     if edit runs.last() is some(run)
         and run.cliff == cliff
-        and recounted.has(run.day.date) == recounted.has(day.date)
+        and cited_on(recounts, run.day.date) == cited_on(recounts, day.date)
         and are_alike(assessed, run.day, day) {
       run.folded.push(day)
     } else {
@@ -56,6 +57,11 @@ pub fn ledger_of(
   }
 
   entries
+}
+
+// The earlier connections that a date's meals and night cite.
+fn cited_on(recounts: [Recount], date: Int) -> List<(Item, Int)> {
+  recounts.filter(it => it.occasion.date == date).map(it => (it.occasion.item, it.stop))
 }
 
 fn are_alike(assessed: Statement, a: Day, b: Day) -> Bool {

@@ -19,8 +19,7 @@ test "for any journey, every item has a reason, and the amounts that are shown a
   entries = ledger_of(assessed, sweep_both_ends(sample_draft, sample), should_fold)
   expect entries.sum(entry => entry.day.amount + entry.folded_amount()) == assessed.total
   for day in assessed.days {
-    cells =
-      Item.all.map(item => rulings_on(sample_draft, sample, assessed, day.date, item))
+    cells = Item.all.map(item => rulings_on(sample_draft, sample, assessed, [], day.date, item))
     expect cells.all(rulings => rulings.size > 0 and rulings.all(it => it.reasons.size > 0))
     expect cells.sum(rulings => rulings.sum(it => it.amount)) == day.amount
   }

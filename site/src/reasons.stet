@@ -1,6 +1,6 @@
 // Puts each verdict into words.
 import ./numbering { Paragraph }
-import ./recounts { Recount, recounts_of }
+import ./recounts { Recount }
 import ./rules/clauses { Area, Cutoff, Dollars, Item, MinimumAway, Treatment }
 import ./rules/clock { date_of, reading_at }
 import ./rules/draft { Draft }
@@ -28,6 +28,7 @@ pub fn rulings_on(
   draft: Draft,
   trip: Trip,
   statement: Statement,
+  recounts: [Recount],
   date: Int,
   item: Item,
 ) -> List<Ruling> {
@@ -42,12 +43,18 @@ pub fn rulings_on(
     ]
   }
 
-  lines.map(line => ruling_of(draft, trip, statement, line))
+  lines.map(line => ruling_of(draft, trip, statement, recounts, line))
 }
 
-pub fn ruling_of(draft: Draft, trip: Trip, statement: Statement, line: Line) -> Ruling {
+pub fn ruling_of(
+  draft: Draft,
+  trip: Trip,
+  statement: Statement,
+  recounts: [Recount],
+  line: Line,
+) -> Ruling {
   (outcome, reasons): (Outcome, List<Reason>) = match line.verdict {
-    :due(price) => (outcome_of(price), why_priced(draft, trip, statement, line, price))
+    :due(price) => (outcome_of(price), why_priced(draft, trip, statement, recounts, line, price))
     :barred(index) => (:refused, [why_barred(draft, line.case, index)])
     :connecting(index) => (:refused, [why_connecting(draft, trip.itinerary, line.case, index)])
     :repeat(index) =>
@@ -176,11 +183,11 @@ fn why_priced(
   draft: Draft,
   trip: Trip,
   statement: Statement,
+  recounts: [Recount],
   line: Line,
   price: Price,
 ) -> List<Reason> {
   (case, itinerary) = (line.case, trip.itinerary)
-  same_day = statement.lines_on(case.occasion.date)
   var reasons: List<Reason> = [why_rated(draft, case, price.rate)]
   if case.basis.connection is some(index) {
     reasons.push(why_connecting(draft, itinerary, case, index))
@@ -190,7 +197,7 @@ fn why_priced(
     ticks_passed_to(draft.definitions, trip.provided, statement.lines, case).map(why_passed_on)
   if price.rate.clause is none { return reasons + passed_on }
 
-  reasons += recounts_of(draft, itinerary, same_day)
+  reasons += recounts
     .filter(it => it.occasion == case.occasion)
     .map(it => why_recounted(draft, itinerary, it))
   if price.after_stay.clause is some(index) and draft.clauses[index].rule is :long_stay(stay) {
@@ -203,7 +210,7 @@ fn why_priced(
   }
 
   if price.after_maximum.clause is some(index) {
-    reasons.push(why_cut(draft, same_day, price, index))
+    reasons.push(why_cut(draft, statement.lines_on(case.occasion.date), price, index))
   }
 
   reasons += passed_on

@@ -1,15 +1,28 @@
 import random
+import ./recounts { recounts_of }
 import ./rules/clauses { Clause, Period, Provision, Rule, Section }
 import ./rules/drafts { any_definitions, any_maximums, any_stay_rules }
 import ./rules/journeys { any_tour, day, journey, unmarking }
+import ./rules/places { Place }
 import ./rules/statement { assess }
 import ./rules/ticks { mark_of }
 import ./rules/trip { Trip }
 import ./samples { sample_draft, sample_trips }
 
+fn rulings_for(guidance: Draft, trip: Trip, date: Str, item: Item) -> List<Ruling> {
+  assessed = assess(guidance, trip)
+  recounts = recounts_of(guidance, trip, assessed.lines)
+  rulings_on(guidance, trip, assessed, recounts, day("2027-{date}"), item)
+}
+
+// The ruling on each of a statement's lines.
+fn all_rulings(guidance: Draft, trip: Trip, assessed: Statement) -> List<Ruling> {
+  recounts = recounts_of(guidance, trip, assessed.lines)
+  assessed.lines.map(line => ruling_of(guidance, trip, assessed, recounts, line))
+}
+
 fn said(trip: Trip, date: Str, item: Item, guidance: Draft = sample_draft) -> List<Text> {
-  rulings = rulings_on(guidance, trip, assess(guidance, trip), day("2027-{date}"), item)
-  rulings
+  rulings_for(guidance, trip, date, item)
     .flat_map(it => it.reasons)
     .map(it => "{it.text} {it.paragraph?.number(guidance) else "-"}")
 }
@@ -114,8 +127,7 @@ test "a meal that's missed to the minute isn't blamed on the clocks" {
 }
 
 fn outcomes(trip: Trip, date: Str, guidance: Draft) -> List<Outcome> {
-  rulings_on(guidance, trip, assess(guidance, trip), day("2027-{date}"), :dinner)
-    .map(it => it.outcome)
+  rulings_for(guidance, trip, date, :dinner).map(it => it.outcome)
 }
 
 test "a long stay's share counts as reduced, and a missing rate as unsaid" {
@@ -144,14 +156,30 @@ test "whatever a tick passes to names it, and a connection's night passes none o
       mark_of(it.case.occasion) == mark and it.case.basis.connection is none
     })
 
-    for line in assessed.lines {
+    for index, ruling in all_rulings(guidance, trip, assessed) {
+      line = assessed.lines[index]
       is_heir = line.case.is_provided and mark_of(line.case.occasion) != mark
       if is_heir and occasion.item == :night { expect is_at_a_stay }
-      texts = ruling_of(guidance, trip, assessed, line).reasons.map(it => it.text)
+      texts = ruling.reasons.map(it => it.text)
       expect texts.filter(it => it.contains("ticked")).map(it => Text(it.cut(',').0))
         == if is_heir { [name] } else { [] }
     }
   }
+}
+
+// What a trip comes to without section 8, and without section 7 at each stop in turn.
+fn alternatives(guidance: Draft, trip: Trip) -> List<(Section, Statement)> {
+  others = guidance.clauses.filter(clause => clause.section() != :side_trips)
+  var found: List<(Section, Statement)> = [
+    (:side_trips, assess(Draft { ..guidance, clauses: others }, trip)),
+  ]
+  for stop in 0..trip.itinerary.legs.size - 1 {
+    found.push(
+      (:connections, assess(guidance, Trip { ..trip, itinerary: unmarking(trip.itinerary, stop) }))
+    )
+  }
+
+  found
 }
 
 test "section 7 or 8 is cited wherever it refuses a night or changes a price" (seed: u64) {
@@ -160,13 +188,12 @@ test "section 7 or 8 is cited wherever it refuses a night or changes a price" (s
   drawn = any_stay_rules(edit rng).map(rule => Clause { rule })
   guidance = Draft { ..sample_draft, clauses: drawn + sample_draft.clauses }
   assessed = assess(guidance, tour)
-  for section in [Section.connections, Section.side_trips] {
-    others = guidance.clauses.filter(clause => clause.section() != section)
-    for index, otherwise in assess(Draft { ..guidance, clauses: others }, tour).lines {
+  rulings = all_rulings(guidance, tour, assessed)
+  for (section, alternative) in alternatives(guidance, tour) {
+    for index, otherwise in alternative.lines {
       line = assessed.lines[index]
       if not otherwise.is_due() or line.verdict is :repeat(_) { continue }
-      ruling = ruling_of(guidance, tour, assessed, line)
-      expect cites(section, guidance, ruling) or line.amount() == otherwise.amount()
+      expect cites(section, guidance, rulings[index]) or line.amount() == otherwise.amount()
     }
   }
 }
@@ -183,14 +210,16 @@ test "under a maximum, section 7 or 8 is cited on each date where it changes a p
   }
 
   assessed = assess(guidance, tour)
-  for section in [Section.connections, Section.side_trips] {
-    others = guidance.clauses.filter(clause => clause.section() != section)
-    for index, otherwise in assess(Draft { ..guidance, clauses: others }, tour).lines {
+  rulings = all_rulings(guidance, tour, assessed)
+  for (section, alternative) in alternatives(guidance, tour) {
+    for index, otherwise in alternative.lines {
       line = assessed.lines[index]
       if not otherwise.is_due() or line.verdict is :repeat(_) { continue }
-      same_day = assessed.lines_on(line.case.occasion.date)
+      same_day = List
+        .filled_by(rulings.size, at => at)
+        .filter(at => assessed.lines[at].case.occasion.date == line.case.occasion.date)
       expect line.amount() == otherwise.amount()
-        or same_day.any(it => cites(section, guidance, ruling_of(guidance, tour, assessed, it)))
+        or same_day.any(at => cites(section, guidance, rulings[at]))
     }
   }
 }
@@ -213,11 +242,24 @@ fn long_stay_of(line: Line) -> Size? {
   price.after_stay.clause
 }
 
+fn cities_on(assessed: Statement, date: Int) -> List<Place> {
+  assessed.lines_on(date).map(line => line.case.basis.place)
+}
+
 test "what's said of an earlier connection is what happens when it alone is unmarked" (
   seed: u64,
   has_maximums: Bool,
 ) {
   set_time_limit(120s)
+  expect_true_of_unmarking(seed, has_maximums)
+}
+
+// This tour crosses the date line on its way home, so a provided dinner follows that date's night.
+test "a meal doesn't cite a connection for the night that it would earn" {
+  expect_true_of_unmarking(1287001410490641101, false)
+}
+
+fn expect_true_of_unmarking(seed: u64, has_maximums: Bool) {
   var rng = random.new(seed)
   var tour = trip_of(any_tour(edit rng, most_stops: 12))
   var drawn = any_stay_rules(edit rng)
@@ -233,7 +275,8 @@ test "what's said of an earlier connection is what happens when it alone is unma
   stops = List.filled_by(tour.itinerary.legs.size - 1, stop => stop)
   unmarked =
     stops.map(stop => assess(guidance, Trip { ..tour, itinerary: unmarking(tour.itinerary, stop) }))
-  for index, line in assessed.lines {
+  for index, ruling in all_rulings(guidance, tour, assessed) {
+    line = assessed.lines[index]
     (occasion, basis) = (line.case.occasion, line.case.basis)
     var may_say = List<Text>(), must_say = List<Text>()
     for stop in 0..own_stop(tour.itinerary, occasion) {
@@ -252,12 +295,14 @@ test "what's said of an earlier connection is what happens when it alone is unma
       is_changed = then.amount() != line.amount()
       text = supposing(tour.itinerary, stop, then.case.basis.stay_day)
       if (is_changed and (is_repriced or has_maximums)) or knocks_on { may_say.push(text) }
-      if is_changed and is_repriced and (then.case.basis.place == basis.place or not has_maximums) {
-        must_say.push(text)
-      }
+
+      // Under a maximum, the change may be all due to another city's rates for one of the meals.
+      is_relocated = has_maximums
+        and cities_on(unmarked[stop], occasion.date) != cities_on(assessed, occasion.date)
+      if is_changed and is_repriced and not is_relocated { must_say.push(text) }
     }
 
-    supposed = supposed_by(ruling_of(guidance, tour, assessed, line))
+    supposed = supposed_by(ruling)
     expect supposed.filter(text => not may_say.has(text)) == []
     expect must_say.filter(text => not supposed.has(text)) == []
   }

@@ -48,7 +48,9 @@ pub spec fn is_yet_to_be_cut(line: Line) -> Bool {
 }
 
 // Whether it's a night at a connection that counts as travel, whichever clause refuses it.
-pub fn Case.is_in_transit(self) -> Bool { @occasion.item == :night and @basis.connection is not none }
+pub fn Case.is_in_transit(self) -> Bool {
+  @occasion.item == :night and @basis.connection is not none
+}
 
 pub fn Case.facts(self) -> Facts {
   Facts {

@@ -25,13 +25,21 @@ pub spec fn which_are_in_transit(lines: [Line]) -> [Bool] {
 fn heir_of(definitions: Definitions, lines: [Line], mark: Mark) -> Size? {
   claim if result is some(heir) { heir < lines.size }
   claim every index in 0..lines.size {
-    (result == index)
-      == passes_to(definitions, occasions_of(lines), which_are_due(lines), which_are_in_transit(lines), mark, index)
+    (result == index) == passes_to(
+      definitions,
+      occasions_of(lines),
+      which_are_due(lines),
+      which_are_in_transit(lines),
+      mark,
+      index,
+    )
   }
 
   ticked = lines.filter(line => mark.includes(mark_of(line.case.occasion)))
   if ticked.is_empty() or ticked.any(line => line.is_due()) { return none }
-  lines.find_where(line => line.is_due() and ticked.any(it => can_pass(definitions, it.case, line.case)))
+  lines.find_where(
+    line => line.is_due() and ticked.any(it => can_pass(definitions, it.case, line.case))
+  )
 }
 
 fn can_pass(definitions: Definitions, from: Case, to: Case) -> Bool {
@@ -39,12 +47,19 @@ fn can_pass(definitions: Definitions, from: Case, to: Case) -> Bool {
 }
 
 // The meals or nights whose ticks pass to `heir`.
-pub fn ticks_passed_to(definitions: Definitions, marks: [Mark], lines: [Line], heir: Case) -> List<Mark> {
+pub fn ticks_passed_to(
+  definitions: Definitions,
+  marks: [Mark],
+  lines: [Line],
+  heir: Case,
+) -> List<Mark> {
   if not heir.is_provided { return [] }
   same = lines.filter(line => not line.is_due() and can_pass(definitions, line.case, heir))
   Set.of(same.map(line => mark_of(line.case.occasion))).keys().filter(source => {
     marks.any(mark => {
-      mark.includes(source) and heir_of(definitions, lines, mark) is some(at) and lines[at].case == heir
+      mark.includes(source)
+        and heir_of(definitions, lines, mark) is some(at)
+        and lines[at].case == heir
     })
   })
 }
@@ -70,7 +85,14 @@ pub fn pass_on_ticks(draft: Draft, marks: [Mark], lines: [Line]) -> List<Line> {
   claim every index, line in result {
     line.case.is_provided
       == (lines[index].case.is_provided or any mark in marks {
-        passes_to(draft.definitions, occasions_of(lines), which_are_due(lines), which_are_in_transit(lines), mark, index)
+        passes_to(
+          draft.definitions,
+          occasions_of(lines),
+          which_are_due(lines),
+          which_are_in_transit(lines),
+          mark,
+          index,
+        )
       })
   }
 

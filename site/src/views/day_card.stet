@@ -5,6 +5,7 @@ import ./difference { Difference }
 import ./paragraph { Citation }
 import ../advice { describe }
 import ../reasons { Ruling, rulings_on }
+import ../recounts { Recount }
 import ../rules/clauses { Dollars, Item }
 import ../rules/cliffs { Cliff }
 import ../rules/statement { Day, Statement }
@@ -15,6 +16,7 @@ import ../words { duration, money, short_date }
 pub view DayCard(
   trip: Trip,
   assessed: Statement,
+  recounts: [Recount],
   day: Day,
   as_booked: Dollars,
   cliff: Cliff?,
@@ -34,7 +36,7 @@ pub view DayCard(
         <ItemCell
           trip={trip}
           item={item}
-          rulings={rulings_on(state.guidance, trip, assessed, day.date, item)}
+          rulings={rulings_on(state.guidance, trip, assessed, recounts, day.date, item)}
           marks={assessed.marks_on(day.date, item)}
         />
       }

@@ -19,8 +19,7 @@ pub view Days(
   var should_fold = true
 
   live no_change = no_change_to_day(plateaus)
-  live recounted =
-    recounts_of(state.guidance, trip.itinerary, assessed.lines).map(it => it.occasion.date)
+  live recounts = recounts_of(state.guidance, trip, assessed.lines)
 
   <header tabindex="-1">
     <h3>"Day by day"</h3>
@@ -28,11 +27,11 @@ pub view Days(
       <button class="small ghost" on.click={@should_fold = true}>"Fold days that are alike"</button>
     }
   </header>
-  for entry in ledger_of(assessed, plateaus, @should_fold, recounted: @recounted)
-      key entry.day.date {
+  for entry in ledger_of(assessed, plateaus, @should_fold, recounts: @recounts) key entry.day.date {
     <DayCard
       trip={trip}
       assessed={assessed}
+      recounts={@recounts}
       day={entry.day}
       as_booked={as_booked.amount_on(entry.day.date)}
       cliff={entry.cliff}

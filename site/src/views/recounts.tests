@@ -1,6 +1,6 @@
 // What a reason says would happen if an earlier connection were a stay.
 import test_tabs { BrowserTab }
-import ./browsing { open_journey, ruled, total }
+import ./browsing { enter, open_journey, ruled, total }
 import ../rules/clauses { Item }
 import ../rules/journeys { journey, marking }
 import ../rules/places { Place }
@@ -83,4 +83,39 @@ test "nor is an earlier one blamed for what the one on the way home does" {
   ])
   tab = open_journey(marking(tickets, [0, 3]))
   expect supposed(tab, "Fri 11 Jul") == [] and total(tab) == "$13,070.00"
+}
+
+fn dinner_on_the_way_home(date: Str, label: Str) -> List<(Item, Text)> {
+  tickets = journey(:halifax, [
+    ("2025-04-01T06:00", :iqaluit, "2025-04-01T10:00"),
+    ("2025-{date}T11:00", :ottawa, "2025-{date}T14:10"),
+    ("2025-{date}T16:10", :montreal, "2025-{date}T17:10"),
+    ("2025-{date}T18:10", :halifax, "2025-{date}T20:40"),
+  ])
+  supposed(open_journey(marking(tickets, [1, 2])), label)
+}
+
+test "an earlier connection on the way home is cited for its day, and not for its city's rates" {
+  (date, label, items): (Str, Str, List<Item>) =
+    each(("05-06", "Tue 6 May", [:dinner]), ("04-03", "Thu 3 Apr", []))
+  expect dinner_on_the_way_home(date, label) == saying(items, "Ottawa", 2, 1)
+}
+
+test "it's cited by a dinner that would be left less, once both it and lunch were day 1" {
+  tickets = journey(:ottawa, [
+    ("2025-06-02T08:00", :vancouver, "2025-06-02T10:00"),
+    ("2025-07-07T07:30", :victoria, "2025-07-07T08:00"),
+    ("2025-07-07T14:00", :vancouver, "2025-07-07T14:30"),
+    ("2025-07-07T15:30", :toronto, "2025-07-07T23:00"),
+    ("2025-07-07T23:30", :ottawa, "2025-07-08T00:30"),
+  ])
+  tab = open_journey(marking(tickets, [1, 2, 3]))
+  tab.click("Apply 8.1")
+  tab.click("Add a clause to Daily maximum")
+  enter(tab, "Maximum in 9.1", "53")
+  expect amounts(tab, "Mon 7 Jul") == "$18.75 $21.00 $13.25 —"
+  expect supposed(tab, "Mon 7 Jul")
+    == saying([:dinner], "Victoria", 6, 1) + saying([:dinner], "Vancouver", 1, 1)
+  unmark(tab, 3)
+  expect amounts(tab, "Mon 7 Jul") == "$18.75 $28.00 $6.25 —"
 }
