@@ -303,3 +303,30 @@ test "marks are kept through Undo, a duplicate, a reload and a file" {
   open_file(other, "copy.json", tab.downloads()[0].text())
   expect saved_marks(other) == [true, true, false, true]
 }
+
+fn hint(tab: BrowserTab) -> Text? { tab.attribute("Name", "placeholder") }
+
+test "a trip with no name is named for where it's going, and not for its connection" {
+  tab = open_tab("/")
+  tab.click("New trip")
+  tab.type("Leg 1 destination", "Dubai")
+  tab.click("Add a stop")
+  tab.type("Leg 2 destination", "Delhi")
+  set_when(tab, "Leg 1 departure", "2025-06-02", "06:00")
+  set_when(tab, "Leg 1 arrival", "2025-06-03", "03:00")
+  set_when(tab, "Leg 2 departure", "2025-06-03", "04:30")
+  set_when(tab, "Leg 2 arrival", "2025-06-03", "09:15")
+  set_when(tab, "Leg 3 departure", "2025-06-05", "04:00")
+  set_when(tab, "Leg 3 arrival", "2025-06-05", "14:00")
+  expect hint(tab) == "Trip to Dubai"
+  tab.click(mark_after(1))
+  expect hint(tab) == "Trip to Delhi"
+  tab.click("Save trip")
+  expect tab.texts(css(".trip h2")) == ["Trip to Delhi"] and total(tab) == "$1,065.00"
+
+  // A name that's saved stays.
+  tab.click("Edit trip")
+  tab.click(mark_after(1))
+  tab.click("Save trip")
+  expect tab.texts(css(".trip h2")) == ["Trip to Delhi"]
+}
