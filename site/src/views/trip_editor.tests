@@ -1,6 +1,6 @@
 import test_tabs { BrowserTab, css, open_tab, wait }
 import ./browsing { notices, open_file, open_journey, ticked, total }
-import ../rules/journeys { to_rankin_inlet }
+import ../rules/journeys { marking, to_rankin_inlet }
 
 with test_tabs
 
@@ -329,4 +329,22 @@ test "a trip with no name is named for where it's going, and not for its connect
   tab.click(mark_after(1))
   tab.click("Save trip")
   expect tab.texts(css(".trip h2")) == ["Trip to Delhi"]
+}
+
+test "however the stops are marked, the hint and the name are for the first that isn't" {
+  set_time_limit(120s)
+  cities = ["Toronto", "Winnipeg", "Rankin Inlet", "Winnipeg"]
+  marks = [each(false, true), each(false, true), each(false, true), each(false, true)]
+  tab = open_journey(marking(to_rankin_inlet, []))
+  tab.click("Edit trip")
+  tab.type("Name", " ")
+  for stop, is_marked in marks {
+    if is_marked { tab.click(mark_after(stop + 1)) }
+  }
+
+  // With every stop marked there's no trip to save, and the hint is for the first.
+  name = "Trip to {cities[marks.find(false) else 0]}"
+  expect hint(tab) == name
+  tab.click("Save trip")
+  expect tab.texts(css(".trip h2")) == [if marks.has(false) { name } else { "Trip" }]
 }
