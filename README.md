@@ -79,6 +79,7 @@ The brief doesn't give these. Where one has an odd result, that's meant: the pag
 - **A price is worked out in order:** the location's rate, a long stay's share, the daily maximum, and then what's provided. So providing one meal changes no other's amount. Half a cent is rounded up at each step. Of two clauses that rank alike, the first wins.
 - **Where the draft is silent, the page says so.** With no rate, nothing is paid. With no clause on provision, a provided meal is paid in full.
 - **The nearest change is sought within 24 hours.** Whatever the draft says, another departure moves every leg up to the first unmarked stop, and another return moves every leg after the last. No leg or connection changes its length, and a move goes only as far as the rest of the trip allows. Where the page finds no change and a move had to stop short, it says which way and how far that move could go, or that no time fits. During a trial, that's measured from the times being tried.
+- **A trip that's given no name** is named for its first stop that isn't marked as a connection. A name that's been saved stays.
 - **A trip** lasts up to 366 days, from 2020 to 2059, among 44 cities. Their clocks come from release 2026f of the tz database, so a later change in the law needs a new build.
 
 ## The code

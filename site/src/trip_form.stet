@@ -92,6 +92,12 @@ pub fn TripForm.destination(self, index: Int) -> Place {
   if index == @legs.size - 1 { @home } else { @legs[index].to }
 }
 
+// For a trip that's given no name. While it's being typed, all of its stops may be marked.
+pub fn TripForm.default_name(self) -> Text {
+  stop = @legs[..@legs.size - 1].find_where(leg => not leg.is_connection) else 0
+  "Trip to {@destination(stop).label}"
+}
+
 fn TripForm.leg(self, index: Int) -> Leg {
   Leg {
     to: @destination(index),

@@ -35,11 +35,7 @@ view EditorDialog(start: TripForm) {
   fn save() {
     @has_tried = true
     journey = @form.itinerary() catch _ { return }
-    name = if @form.name.is_blank() {
-      "Trip to {journey.legs[0].to.label}"
-    } else {
-      Text(@form.name.trim())
-    }
+    name = if @form.name.is_blank() { @form.default_name() } else { Text(@form.name.trim()) }
 
     // Only the trip as it was opened may be replaced. Another tab may have changed it since.
     state.catch_up()
@@ -64,7 +60,7 @@ view EditorDialog(start: TripForm) {
       <h2>{@title}</h2>
       <div class="basics">
         <label>
-          "Name" <input placeholder="Trip to {@form.destination(0).label}" value={edit @form.name}/>
+          "Name" <input placeholder={@form.default_name()} value={edit @form.name}/>
         </label>
         <label>"Home" <select value={edit @form.home}><PlaceOptions/></select></label>
       </div>
