@@ -9,10 +9,6 @@ It's written in Stet, whose pages are experimental. It has only been tried in Ch
     stet prove
     stet release        # writes the site to site/dist
 
-## Open question
-
-**Does a daily maximum come before what's provided, or after?** The ticket doesn't say. Here it comes before, since a provided meal has to be handled exactly as its clause says. If it came after, a cut could take more from a provided meal than its clause does, or dinner could get back what a provided breakfast lost. So in Iqaluit, at $140 with lunch provided, dinner is still cut to $68, and the day's meals pay $100. The other way, they'd pay $128.
-
 ## Using it
 
 - **Write the draft** by changing its shaded blanks. Add, delete or switch off clauses about departure and return, hours away, rates by location, long stays, what's provided, connections, side trips and a daily maximum for meals. Each says what difference it makes to the trips.
@@ -46,7 +42,7 @@ The middle column is proved for every draft and trip. Where a rule says more tha
 
 Where the proofs stop:
 
-- They end at the amounts, and the clauses that decide them. The reasons, with their citations and what they say would happen otherwise, are only tested. So are the difference that each clause makes, Compare all, the charts, the forms, saving, Undo and all that the page draws. REVIEWS.md has the bugs that have been found there.
+- They end at the amounts, and the clauses that decide them. The reasons, with their citations and what they say would happen otherwise, are only tested. What they say of an earlier connection is compared with unmarking it, on generated trips. Also only tested are the difference that each clause makes, Compare all, the charts, the forms, double clicks and swipes, saving, Undo and all that the page draws. REVIEWS.md has the bugs that have been found there.
 - They take each city's offset from UTC on trust. It's tested against the tz database, and against a table written by hand.
 - They show that an answer is right if there is one. They don't rule out the page stopping with an error.
 - That a trip's legs make a journey with a stop that isn't a connection, that a figure is in range and that no two trips share an id are checked as the page runs, whenever something is entered or a file is opened.
@@ -60,7 +56,7 @@ The brief doesn't give these. Where one has an odd result, that's meant: the pag
 - **A tick is for one payment.** If the meal or night that's ticked isn't due, the tick passes to the first that's the same under paragraph 1.3 and is due, whose reasons then name it. But a tick on a night at a connection that counts as travel passes to no other, whichever clause refuses that night. A night's tick that was saved with no city, by an older version of the page, keeps none through any edit. It covers all of its date's nights, so it can cost two, and unticking either clears both.
 - **A night's tick follows a stop to another city.** When an edit takes its city out of the trip, it goes to that date's night in a city where the trip didn't stop before, if there's exactly one such city. If the whole trip moves, that's the tick's new date. With none or several, it keeps its city and is named as lost, and then waits for that city: no later edit moves it to a new one. It doesn't move while the trip still stops in its city, even on other dates.
 - **Ticks move with a whole trip.** When a saved edit keeps the number of legs, and moves every date on the tickets by the same number of days, all of the trip's ticks move by that many days, and the page says so. It doesn't matter whether times, cities or the name changed too. Any other edit, and keeping a tried time, leaves ticks on their dates. So tried times that move every date by a day can pay differently from typing them in, if anything is ticked. One Undo takes back an edit and the move of its ticks together.
-- **A tick that loses its meal or night is named,** as an edit is saved or a tried time is kept, if it showed on the trip as booked. The notice stays until it's dismissed, or until the next edit of a trip, or an Undo of this one. The tick is kept, and counts again if its meal or night comes back. Changing the draft's mealtimes isn't an edit of a trip, and gives no notice.
+- **A tick that loses its meal or night is named,** as an edit is saved or a tried time is kept, if it showed on the trip as booked. The notice stays until it's dismissed, or until the next edit of a trip, or an Undo of this one. The tick is kept, and counts again if its meal or night comes back. Ticks that stay on their dates, and still have a meal or night, get no notice, even if the trip has moved around them. Changing the draft's mealtimes isn't an edit of a trip, and gives no notice.
 - **A mealtime that the clock jumps over is still judged,** unless it was over before the trip began.
 - **Cutoffs mean just what they say,** by the clocks at home. Leaving at 07:00 isn't leaving before 07:00. A return cutoff applies to every meal of that date, even one that was eaten across the date line: leaving Tokyo at 18:00 on Thursday and landing in Ottawa at 16:00 on Thursday, dinner in Tokyo is refused. A cutoff also refuses what's dated before the day of departure, or after the day of return.
 - **A leg has its destination's rates,** and the way home has those of the last stay. Everything is in one currency.
@@ -76,6 +72,7 @@ The brief doesn't give these. Where one has an odd result, that's meant: the pag
 - **"If it were a stay, this would be day 41"** is said of an earlier connection just where unmarking that one alone would change the item's day of the stay, and so its amount or a later meal's, after any maximum. It gives the day that would then show. It isn't said of what only two connections do together, of a change that comes only from another city's rates, or of the item's own connection or a later one.
 - **A date's maximum goes by the city whose rates its dinner has,** or its lunch if no dinner is due, or else its breakfast. A meal that's provided, or has no rate, is still due. Among the clauses in section 9 that are switched on, a city beats its region, and a region beats general. If none applies, that date has no maximum. Section 9 is empty in the sample draft, and in work that was saved before it.
 - **The excess over a maximum comes off dinner, then lunch, then breakfast,** and none goes below zero. A long stay doesn't reduce the maximum. Only a meal that's cut cites the clause. The same meals are due, and lodging is never cut.
+- **A daily maximum comes before what's provided,** even if that cuts the only meal that the traveller buys. In Iqaluit, at $60 with breakfast and lunch provided, dinner is still cut from $96 to nothing.
 - **A price is worked out in order:** the location's rate, a long stay's share, the daily maximum, and then what's provided. So providing one meal changes no other's amount. Half a cent is rounded up at each step. Of two clauses that rank alike, the first wins.
 - **Where the draft is silent, the page says so.** With no rate, nothing is paid. With no clause on provision, a provided meal is paid in full.
 - **The nearest change is sought within 24 hours.** Whatever the draft says, another departure moves every leg up to the first unmarked stop, and another return moves every leg after the last. No leg or connection changes its length, and a move goes only as far as the rest of the trip allows. Where the page finds no change and a move had to stop short, it says which way and how far that move could go, or that no time fits. During a trial, that's measured from the times being tried.

@@ -1,5 +1,7 @@
 # Reviews
 
+Bugs 1 to 5 below have since been fixed, and the owner has decided all four questions. README.md has the rules as they are now.
+
 ## 9 January 2027, of 22be6ed
 
 Two bugs, both seen on the built page in Chromium. Neither is a fault in working out an amount. Every case starts from the sample draft, and times are local, as on the tickets.
