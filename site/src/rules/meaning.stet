@@ -82,7 +82,7 @@ pub spec fn passes_to(
     }
 }
 
-spec fn stands_for(
+pub spec fn stands_for(
   definitions: Definitions,
   listed: [Occasion],
   is_in_transit: [Bool],

@@ -3,7 +3,7 @@
 // night at a connection that counts as travel stands for no other, so its tick passes to none.
 import ./draft { Definitions, Draft }
 import ./judging { Case, Line, is_rightly_judged, is_yet_to_be_cut }
-import ./meaning { is_on, passes_to }
+import ./meaning { is_on, passes_to, stands_for }
 import ./occasions { Occasion, are_the_same }
 import ./pricing { price_of }
 import ./trip { Mark }
@@ -37,6 +37,16 @@ fn heir_of(definitions: Definitions, lines: [Line], mark: Mark) -> Size? {
 
   ticked = lines.filter(line => mark.includes(mark_of(line.case.occasion)))
   if ticked.is_empty() or ticked.any(line => line.is_due()) { return none }
+  prove every line in lines {
+    ticked.any(it => can_pass(definitions, it.case, line.case)) == stands_for(
+      definitions,
+      occasions_of(lines),
+      which_are_in_transit(lines),
+      mark,
+      line.case.occasion,
+    )
+  }
+
   lines.find_where(
     line => line.is_due() and ticked.any(it => can_pass(definitions, it.case, line.case))
   )
