@@ -101,3 +101,18 @@ test "a tick that was saved with no city still has none after an edit" {
   change_stop(tab, 1, "Beijing")
   expect ticked(tab) == [night_in("Beijing"), night_in("Honolulu")] and total(tab) == "$1,295.00"
 }
+
+test "a night's tick doesn't move while the trip still stops in its city on another date" {
+  tab = open_journey(journey(:ottawa, [
+    ("2025-06-02T08:00", :toronto, "2025-06-02T09:00"),
+    ("2025-06-03T08:00", :montreal, "2025-06-03T09:15"),
+    ("2025-06-04T08:00", :toronto, "2025-06-04T09:15"),
+    ("2025-06-05T08:00", :ottawa, "2025-06-05T09:00"),
+  ]))
+  tab.click("Night provided on Wed 4 Jun")
+  expect total(tab) == "$710.00"
+  change_stop(tab, 3, "Québec")
+  expect ticked(tab).is_empty() and ruled(tab, "Wed 4 Jun", :night)[0] == "$190.00"
+  expect notices(tab)[0].contains("No longer counting: night in Toronto on Wed 4 Jun. ")
+  expect total(tab) == "$900.00"
+}

@@ -1,5 +1,5 @@
 import test_tabs { BrowserTab, css, open_tab }
-import ./browsing { open_with }
+import ./browsing { open_journey, open_with, ruled, total }
 import ../rules/journeys { day, journey }
 import ../rules/trip { Mark, Trip }
 
@@ -61,4 +61,14 @@ test "a night stays provided when its stop's city becomes home" {
   tab.click("Save trip")
   expect tab.is_checked("Night provided on Mon 8 Feb")
   expect tab.texts(css(".totals dd"))[2] == "$190.00"
+}
+
+test "a meal that the clocks jump over is paid, and its reason says where it went" {
+  tab = open_journey(journey(:ottawa, [
+    ("2025-06-02T22:00", :paris, "2025-06-03T10:45"),
+    ("2025-06-05T13:00", :ottawa, "2025-06-05T15:00"),
+  ]))
+  expect ruled(tab, "Tue 3 Jun", :breakfast)
+    == ["$35.00", "While the clocks jump, at the general rate of $35.00. §4.1"]
+  expect total(tab) == "$910.00"
 }

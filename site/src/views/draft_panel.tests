@@ -79,6 +79,28 @@ test "the definitions decide which meals come up, and which are the same" {
   expect totals(tab)[2] == "$0.00"
 }
 
+test "a night can end as late as noon, and no later" {
+  tab = open_wide()
+  enter(tab, "Night ends", "12:01")
+  expect tab.is_visible("Night has to end at least 30 minutes after it begins, and by noon.")
+  expect tab.value("Night ends") == "05:00" and totals(tab)[0] == "$680.00"
+
+  // Arriving in Vancouver at 10:30 now earns the night before.
+  enter(tab, "Night ends", "12:00")
+  expect tab.value("Night ends") == "12:00" and totals(tab)[0] == "$920.00"
+}
+
+test "the draft's title is trimmed, is one step to undo, and has a hint when it's empty" {
+  tab = open_wide()
+  title = "Title of the draft"
+  enter(tab, title, "  Spring draft ")
+  expect tab.value(title) == "Spring draft"
+  tab.click("Undo")
+  expect tab.value(title) == "Meals and lodging on government travel" and tab.is_disabled("Undo")
+  enter(tab, title, "")
+  expect tab.value(title) == "" and tab.attribute(title, "placeholder") == "Untitled guidance"
+}
+
 test "a clause can be switched off, deleted and added, and the rest are renumbered" {
   tab = open_wide()
   tab.click("Apply 2.1")

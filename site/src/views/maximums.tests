@@ -196,6 +196,14 @@ test "what's provided is applied after the cut, and the reason says so" {
   ]
 }
 
+test "a maximum is applied before what's provided, though that cuts the only meal that's bought" {
+  tab = open_iqaluit()
+  enter(tab, "Maximum in 9.1", "60")
+  tab.click("Breakfast provided on Tue 3 Jun")
+  tab.click("Lunch provided on Tue 3 Jun")
+  expect amounts(tab, "Tue 3 Jun") == "$6.40 $0.00 $0.00 $300.00" and total(tab) == "$726.40"
+}
+
 fn nearest_on(tab: BrowserTab, date: Str) -> Text {
   tab.texts(css("[aria-label='{date}'] .nearest"))[0]
 }

@@ -28,6 +28,20 @@ test "a double click on Undo undoes two steps" {
   expect total(tab) == "$200.00"
 }
 
+test "a double click on a rate selects all of it, so that the next key replaces it" {
+  tab = open_tab("/")
+  expect tab.value("Lunch rate in 4.2") == "28.00"
+  tab.double_click("Lunch rate in 4.2")
+  tab.press("9")
+  expect tab.value("Lunch rate in 4.2") == "9"
+}
+
+test "a double click on Add adds two clauses" {
+  tab = open_tab("/")
+  tab.double_click("Add a clause to Daily maximum")
+  expect tab.texts(css(".paragraph-number")).join(" ").ends_with("9 9.1 9.2")
+}
+
 fn is_trying(tab: BrowserTab) -> Bool { tab.is_visible("Keep these times") }
 
 test "a double click that closes the editor starts no trial on the chart behind it" {

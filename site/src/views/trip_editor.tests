@@ -67,6 +67,17 @@ test "a mistake is explained and nothing is saved, and Cancel forgets it" {
   expect tab.value("Leg 2 arrival time") == "18:45" and problems(tab).is_empty()
 }
 
+test "a trip that goes home partway isn't saved, and the editor says why" {
+  tab = open_tab("/")
+  tab.click(css(".tile-name", text: "Across the date line"))
+  tab.click("Edit trip")
+  tab.type("Leg 2 destination", "Ottawa")
+  tab.click("Save trip")
+  expect problems(tab) == ["Leg 2 goes home, which ends a trip. Make the rest another trip."]
+  tab.click("Cancel")
+  expect total(tab) == "$1,060.00" and tab.is_disabled("Undo")
+}
+
 test "a time that happens twice asks which is meant" {
   tab = open_tab("/")
   tab.click("New trip")

@@ -47,6 +47,13 @@ test "a time can be tried and given up, and the saved trip doesn't change" {
   expect tab.texts(css(".sum strong")) == ["$680.00"]
 }
 
+test "a tried time that changes nothing is said to give the same total" {
+  tab = open_tab("/")
+  tab.type("Departure time", "{8 * 60}")
+  expect tab.texts(css(".trial p")) == ["If the traveller leaves 50 min later: the same total"]
+  expect tab.texts(css(".sum strong")) == ["$680.00"]
+}
+
 test "times that are kept become the trip's own" {
   tab = open_tab("/")
   tab.click("Get back 16 min later, at 19:01: +$57.00")
