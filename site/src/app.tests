@@ -52,7 +52,7 @@ test "the hour that the clocks skip isn't time away" {
     == ["11 h 40 min", "The clocks at home changed during the trip."]
 }
 
-test "marking a meal as provided changes its day and the total, and is kept" {
+test "ticking a meal as provided changes its day and the total, and is kept" {
   tab = open_tab("/")
   tab.click("Dinner provided on Tue 9 Feb")
   tab.click("Breakfast provided on Wed 10 Feb")

@@ -5,7 +5,7 @@ import ./rules/cliffs { sweep_both_ends }
 import ./rules/draft { Draft }
 import ./rules/journeys { any_journey, day, journey }
 import ./rules/statement { assess }
-import ./rules/trip { Mark, Trip }
+import ./rules/trip { Tick, Trip }
 import ./samples { sample_draft }
 
 test "for any journey, every item has a reason, and the amounts that are shown add up" (
@@ -32,7 +32,7 @@ test "a day isn't folded away if its length, its place or what was provided is d
     ("2027-03-20T15:00", :montreal, "2027-03-20T16:00"),
     ("2027-03-25T15:00", :ottawa, "2027-03-25T16:00"),
   ])
-  provided = [Mark { date: day("2027-03-06"), item: :lunch }]
+  provided = [Tick { date: day("2027-03-06"), item: :lunch }]
   assessed = assess(Draft { title: "", clauses: [] }, Trip { id: 1, name: "", itinerary, provided })
   shown = ledger_of(assessed, [], true).map(entry => entry.day.date - day("2027-03-01") + 1)
   expect shown == [1, 2, 6, 7, 14, 15, 20, 21, 25]

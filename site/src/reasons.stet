@@ -11,7 +11,7 @@ import ./rules/pricing { Price, Step }
 import ./rules/statement { Statement }
 import ./rules/stays { Basis, Resumption, own_stop }
 import ./rules/ticks { ticks_passed_to }
-import ./rules/trip { Mark, Trip }
+import ./rules/trip { Tick, Trip }
 import ./tick_report { name_of }
 import ./words { clock_time, duration, money, short_date, time_seen_from }
 
@@ -172,7 +172,7 @@ fn why_repeated(again: Occasion, first: Occasion) -> Reason {
   Reason { text, paragraph: :same_meal }
 }
 
-fn why_passed_on(ticked: Mark) -> Reason {
+fn why_passed_on(ticked: Tick) -> Reason {
   Reason {
     text: "The {name_of(ticked)} was ticked, and this is the same {ticked.item.noun}.",
     paragraph: :same_meal,

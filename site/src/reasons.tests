@@ -2,10 +2,10 @@ import random
 import ./recounts { recounts_of }
 import ./rules/clauses { Clause, Period, Provision, Rule, Section }
 import ./rules/drafts { any_definitions, any_maximums, any_stay_rules }
-import ./rules/journeys { any_tour, day, journey, unmarking }
+import ./rules/journeys { any_tour, day, journey, without_connection }
 import ./rules/places { Place }
 import ./rules/statement { assess }
-import ./rules/ticks { mark_of }
+import ./rules/ticks { tick_for }
 import ./rules/trip { Trip }
 import ./samples { sample_draft, sample_trips }
 
@@ -71,7 +71,7 @@ test "a repeat says which meal it repeats" {
 }
 
 test "a meal that a tick passes to says which meal was ticked, even if it has no rate" {
-  provided = [Mark { date: day("2027-02-24"), item: :lunch }]
+  provided = [Tick { date: day("2027-02-24"), item: :lunch }]
   trip = Trip { ..sample_trips[4], provided }
   passed = "The lunch on Wed 24 Feb was ticked, and this is the same lunch. 1.3"
   expect said(trip, "02-23", :lunch)[1..] == [passed, "Provided, so nothing is paid. 6.1"]
@@ -147,18 +147,18 @@ test "whatever a tick passes to names it, and a connection's night passes none o
   }
 
   for source in assess(guidance, tour).lines {
-    (occasion, mark) = (source.case.occasion, mark_of(source.case.occasion))
+    (occasion, tick) = (source.case.occasion, tick_for(source.case.occasion))
     city = if occasion.item == :night { " in {occasion.clock.label}" } else { "" }
     name = "The {occasion.item.noun}{city} on {short_date(occasion.date)} was ticked"
-    trip = Trip { ..tour, provided: [mark] }
+    trip = Trip { ..tour, provided: [tick] }
     assessed = assess(guidance, trip)
     is_at_a_stay = assessed.lines.any(it => {
-      mark_of(it.case.occasion) == mark and it.case.basis.connection is none
+      tick_for(it.case.occasion) == tick and it.case.basis.connection is none
     })
 
     for index, ruling in all_rulings(guidance, trip, assessed) {
       line = assessed.lines[index]
-      is_heir = line.case.is_provided and mark_of(line.case.occasion) != mark
+      is_heir = line.case.is_provided and tick_for(line.case.occasion) != tick
       if is_heir and occasion.item == :night { expect is_at_a_stay }
       texts = ruling.reasons.map(it => it.text)
       expect texts.filter(it => it.contains("ticked")).map(it => Text(it.cut(',').0))
@@ -175,7 +175,10 @@ fn alternatives(guidance: Draft, trip: Trip) -> List<(Section, Statement)> {
   ]
   for stop in 0..trip.itinerary.legs.size - 1 {
     found.push(
-      (:connections, assess(guidance, Trip { ..trip, itinerary: unmarking(trip.itinerary, stop) }))
+      (
+        :connections,
+        assess(guidance, Trip { ..trip, itinerary: without_connection(trip.itinerary, stop) }),
+      )
     )
   }
 
@@ -269,12 +272,16 @@ fn expect_true_of_unmarking(seed: u64, has_maximums: Bool) {
     clauses: drawn.map(rule => Clause { rule }) + sample_draft.clauses,
   }
 
-  tour.provided =
-    assess(guidance, tour).lines.map(it => mark_of(it.case.occasion)).filter(_ => rng.below(5) == 0)
+  tour.provided = assess(guidance, tour).lines
+    .map(it => tick_for(it.case.occasion))
+    .filter(_ => rng.below(5) == 0)
   assessed = assess(guidance, tour)
   stops = List.filled_by(tour.itinerary.legs.size - 1, stop => stop)
-  unmarked =
-    stops.map(stop => assess(guidance, Trip { ..tour, itinerary: unmarking(tour.itinerary, stop) }))
+  unmarked = stops.map(stop => assess(guidance, Trip {
+    ..tour,
+    itinerary: without_connection(tour.itinerary, stop),
+  }))
+
   for index, ruling in all_rulings(guidance, tour, assessed) {
     line = assessed.lines[index]
     (occasion, basis) = (line.case.occasion, line.case.basis)

@@ -6,7 +6,7 @@ import ./rules/clock { date_of, hours, read_reading }
 import ./rules/draft { Draft }
 import ./rules/itinerary { Itinerary, Leg }
 import ./rules/places { Place }
-import ./rules/trip { Mark, Trip }
+import ./rules/trip { Tick, Trip }
 
 const rules: List<Rule> = [
   :cutoff(Cutoff { end: :departure, scope: :breakfast, time: hours(7) }),
@@ -107,6 +107,6 @@ fn sample(
     from = to
   }
 
-  provided = given.map(((date, item)) => Mark { date: date_of(in_2027("{date}T00:00")), item })
+  provided = given.map(((date, item)) => Tick { date: date_of(in_2027("{date}T00:00")), item })
   Trip { id, name, itinerary: Itinerary { home: :ottawa, legs }, provided }
 }

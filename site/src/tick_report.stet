@@ -2,7 +2,7 @@
 import ./rules/draft { Draft }
 import ./rules/statement { assess }
 import ./rules/ticks { ticks_lost }
-import ./rules/trip { Mark, Trip }
+import ./rules/trip { Tick, Trip }
 import ./words { short_date }
 
 pub data TickReport { text: Text, has_lost_ticks: Bool }
@@ -24,7 +24,7 @@ pub fn report_on_ticks(draft: Draft, before: Trip, after: Trip) -> TickReport? {
   }
 
   if not lost.is_empty() {
-    names = Set.of(lost.sorted_by(mark => (mark.date, Int(mark.item))).map(name_of)).keys()
+    names = Set.of(lost.sorted_by(tick => (tick.date, Int(tick.item))).map(name_of)).keys()
     text.add(" No longer counting: {names.join(", ")}.")
     text.add(" A tick is kept, and counts again if its meal or night comes back.")
   }
@@ -32,7 +32,7 @@ pub fn report_on_ticks(draft: Draft, before: Trip, after: Trip) -> TickReport? {
   TickReport { text, has_lost_ticks: not lost.is_empty() }
 }
 
-pub fn name_of(mark: Mark) -> Text {
-  in_place = if mark.place is some(place) { " in {place.label}" } else { "" }
-  "{mark.item.noun}{in_place} on {short_date(mark.date)}"
+pub fn name_of(tick: Tick) -> Text {
+  in_place = if tick.place is some(place) { " in {place.label}" } else { "" }
+  "{tick.item.noun}{in_place} on {short_date(tick.date)}"
 }

@@ -1,5 +1,5 @@
 import ./rules/calendar { cut }
-import ./rules/journeys { day, marking }
+import ./rules/journeys { day, with_connections }
 import ./samples { sample_trips }
 import ./words { clock_time }
 
@@ -49,6 +49,7 @@ test "a connection is noted on each date that it touches, even if it takes no ti
       ("2027-02-03T15:00", :ottawa, "2027-02-03T17:00"),
     ])
     dates = [day("2027-02-01"), day("2027-02-02")]
-    expect dates.map(date => connection_notes(marking(unmarked, [0]), date).join(" ")) == expected
+    expect dates.map(date => connection_notes(with_connections(unmarked, [0]), date).join(" "))
+      == expected
   }
 }

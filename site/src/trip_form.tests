@@ -1,11 +1,11 @@
 import random
-import ./rules/journeys { any_journey, any_marks }
+import ./rules/journeys { any_connections, any_journey }
 import ./samples { sample_trips }
 
-test "a trip that's opened and saved untouched keeps its instants and its marks" (seed: u64) {
+test "a trip that's opened and saved untouched keeps its instants and its connections" (seed: u64) {
   var rng = random.new(seed)
   unmarked = any_journey(edit rng)
-  journey = any_marks(edit rng, unmarked)
+  journey = any_connections(edit rng, unmarked)
   expect form_of(Trip { id: 1, name: "", itinerary: journey }).itinerary() == journey
 }
 

@@ -5,8 +5,8 @@ import ./clauses {
 import ./clock { date_of }
 import ./draft { Window }
 import ./drafts { any_definitions, any_maximums, any_stay_rules }
-import ./journeys { any_journey, any_tour, day, journey, marking }
-import ./trip { Mark }
+import ./journeys { any_journey, any_tour, day, journey, with_connections }
+import ./trip { Tick }
 
 const rates: List<Rule> = [
   :rates(Rates { area: :anywhere, breakfast: 1, lunch: 10, dinner: 100, night: 1000 }),
@@ -89,7 +89,7 @@ test "a sweep agrees with assessing every minute" {
     itinerary = any_journey(edit rng)
     guidance = any_draft(edit rng)
     first_date = date_of(itinerary.departure_reading())
-    provided = List.filled_by(3, at => Mark { date: first_date + at, item: Item.all[rng.below(4)] })
+    provided = List.filled_by(3, at => Tick { date: first_date + at, item: Item.all[rng.below(4)] })
     for end in End.all {
       expect_sweep_is_exact(guidance, Trip { id: 0, name: "", itinerary, provided }, end)
     }
@@ -135,10 +135,10 @@ fn expect_exact_under_any_draft(
   rules =
     List.filled_by(rng.below(4), _ => any_rule(edit rng)) + [halved] + any_stay_rules(edit rng)
   guidance = Draft { ..draft_of(rules + more_rules), definitions: any_definitions(edit rng, grain) }
-  var provided = List<Mark>()
+  var provided = List<Tick>()
   for date in date_of(itinerary.departs()) - 2..=date_of(itinerary.returns()) + 2 {
     for item in Item.all {
-      if rng.below(2) == 0 { provided.push(Mark { date, item }) }
+      if rng.below(2) == 0 { provided.push(Tick { date, item }) }
     }
   }
 
@@ -174,7 +174,7 @@ test "a change that lasts one minute is seen, where a meal briefly stops coming 
     id: 0,
     name: "",
     itinerary,
-    provided: [Mark { date: day("2027-07-05"), item: :lunch }],
+    provided: [Tick { date: day("2027-07-05"), item: :lunch }],
   }
 
   total = assess(guidance, sample).total
@@ -188,7 +188,7 @@ test "that minute is seen too when the landing comes after a connection on anoth
     :cutoff(Cutoff { end: :departure, scope: :lunch, time: hours(5) }),
     :provision(Provision { scope: :meals, treatment: :not_paid }),
   ])
-  itinerary = marking(
+  itinerary = with_connections(
     journey(:halifax, [
       ("2027-07-05T07:00", :ottawa, "2027-07-05T07:40"),
       ("2027-07-05T08:10", :vancouver, "2027-07-05T10:20"),
@@ -197,7 +197,7 @@ test "that minute is seen too when the landing comes after a connection on anoth
     ]),
     [0],
   )
-  provided = [Mark { date: day("2027-07-05"), item: :lunch }]
+  provided = [Tick { date: day("2027-07-05"), item: :lunch }]
   sample = Trip { id: 0, name: "", itinerary, provided }
   expect sweep(guidance, sample, :departure).any(it => (it.from, it.to) == (40, 40))
   expect_sweep_is_exact(guidance, sample, :departure)
@@ -209,7 +209,7 @@ test "a change is seen though it lasts only as long as a connection's clock is k
     :cutoff(Cutoff { end: :departure, scope: :lunch, time: hours(5) }),
     :provision(Provision { scope: :meals, treatment: :not_paid }),
   ])
-  itinerary = marking(
+  itinerary = with_connections(
     journey(:winnipeg, [
       ("2027-07-05T12:00", :vancouver, "2027-07-05T10:15"),
       ("2027-07-05T10:17", :sydney, "2027-07-06T03:19"),
@@ -217,7 +217,7 @@ test "a change is seen though it lasts only as long as a connection's clock is k
     ]),
     [0],
   )
-  provided = [Mark { date: day("2027-07-05"), item: :lunch }]
+  provided = [Tick { date: day("2027-07-05"), item: :lunch }]
   sample = Trip { id: 0, name: "", itinerary, provided }
   expect sweep(guidance, sample, :departure).any(it => (it.from, it.to) == (42, 44))
   expect_sweep_is_exact(guidance, sample, :departure)

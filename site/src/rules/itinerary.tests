@@ -1,5 +1,5 @@
 import random
-import ./journeys { any_journey, any_tour, journey, marking, to_rankin_inlet }
+import ./journeys { any_journey, any_tour, journey, to_rankin_inlet, with_connections }
 
 fn leg(to: Place, departs: Int, arrives: Int) -> Leg {
   Leg { to, departs: first_instant + departs, arrives: first_instant + arrives }
@@ -55,7 +55,7 @@ test "a move takes along the legs that connect with its end, and no others" {
     ([1, 2, 3], [-30, 65, 65, 65, 65]),
   ]
   for (stops, expected) in cases {
-    booked = marking(to_rankin_inlet, stops)
+    booked = with_connections(to_rankin_inlet, stops)
     moved = booked.shifted(Shift { departure: -30, homecoming: 65 }) else panic("those times fit")
     for index, was in booked.legs {
       expect moved.legs[index] == Leg {
@@ -67,9 +67,13 @@ test "a move takes along the legs that connect with its end, and no others" {
   }
 }
 
-test "an end can be moved by its slack, and no further" (seed: u64, end: End, has_marks: Bool) {
+test "an end can be moved by its slack, and no further" (
+  seed: u64,
+  end: End,
+  has_connections: Bool,
+) {
   var rng = random.new(seed)
-  itinerary = if has_marks { any_tour(edit rng) } else { any_journey(edit rng) }
+  itinerary = if has_connections { any_tour(edit rng) } else { any_journey(edit rng) }
   (earliest, latest) = itinerary.slack(end)
   for minutes in [earliest - 1, earliest, 0, latest, latest + 1] {
     moved = itinerary.shifted(Shift {}.plus(end, minutes))

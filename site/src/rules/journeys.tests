@@ -67,7 +67,7 @@ fn any_times(
 }
 
 // Marks the stops at these positions as connections, and no others.
-pub fn marking(itinerary: Itinerary, stops: [Int]) -> Itinerary {
+pub fn with_connections(itinerary: Itinerary, stops: [Int]) -> Itinerary {
   legs = List.filled_by(itinerary.legs.size, at => Leg {
     ..itinerary.legs[at],
     is_connection: stops.has(at),
@@ -77,14 +77,14 @@ pub fn marking(itinerary: Itinerary, stops: [Int]) -> Itinerary {
 }
 
 // What the editor saves when one stop is unmarked.
-pub fn unmarking(itinerary: Itinerary, stop: Int) -> Itinerary {
+pub fn without_connection(itinerary: Itinerary, stop: Int) -> Itinerary {
   var legs = itinerary.legs
   legs[stop].is_connection = false
   Itinerary { ..itinerary, legs }
 }
 
-// Marks most of the stops, and never all.
-pub fn any_marks(edit rng: random.Rng, itinerary: Itinerary) -> Itinerary {
+// Marks most of the stops as connections, and never all.
+pub fn any_connections(edit rng: random.Rng, itinerary: Itinerary) -> Itinerary {
   count = itinerary.legs.size - 1
   unmarked = rng.below(count)
   var stops = List<Int>()
@@ -92,10 +92,10 @@ pub fn any_marks(edit rng: random.Rng, itinerary: Itinerary) -> Itinerary {
     if stop != unmarked and rng.below(3) > 0 { stops.push(stop) }
   }
 
-  marking(itinerary, stops)
+  with_connections(itinerary, stops)
 }
 
-// Builds a journey with marks, among so few cities that it often comes back to one.
+// Builds a journey with connections, among so few cities that it often comes back to one.
 pub fn any_tour(edit rng: random.Rng, grain: Int = 1, most_stops: Int = 6) -> Itinerary {
   var places = awkward
   rng.shuffle(edit places)
@@ -107,11 +107,11 @@ pub fn any_tour(edit rng: random.Rng, grain: Int = 1, most_stops: Int = 6) -> It
 
   start = any_start(edit rng, grain)
   unmarked = any_times(edit rng, start, places[0], route, grain)
-  any_marks(edit rng, unmarked)
+  any_connections(edit rng, unmarked)
 }
 
 // The second stop in Winnipeg lasts 19 h 30 min.
-pub const to_rankin_inlet = marking(
+pub const to_rankin_inlet = with_connections(
   journey(:ottawa, [
     ("2025-06-02T06:00", :toronto, "2025-06-02T07:05"),
     ("2025-06-02T09:00", :winnipeg, "2025-06-02T10:35"),

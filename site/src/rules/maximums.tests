@@ -6,8 +6,8 @@ import ./itinerary { End, Itinerary }
 import ./journeys { any_tour, day, journey }
 import ./places { Place }
 import ./statement { Statement, assess }
-import ./ticks { mark_of }
-import ./trip { Mark, Trip }
+import ./ticks { tick_for }
+import ./trip { Tick, Trip }
 
 const rates: List<Rule> = [
   :rates(Rates { area: :region(:provinces), breakfast: 2, lunch: 3, dinner: 5, night: 19 }),
@@ -25,7 +25,7 @@ fn meals_on(
   date: Str,
   rules: [Rule],
   itinerary: Itinerary,
-  provided: List<Mark> = [],
+  provided: List<Tick> = [],
 ) -> List<Dollars> {
   assess(draft_of(rules), Trip { id: 0, name: "", itinerary, provided })
     .lines_on(day(date))
@@ -59,7 +59,7 @@ test "a date's maximum goes by dinner's city, or else by lunch's, or else by bre
 }
 
 test "a provided dinner still decides the maximum, and gets what its clause says of what's left" {
-  dinner = Mark { date: day("2027-02-03"), item: :dinner }
+  dinner = Tick { date: day("2027-02-03"), item: :dinner }
   cases: List<(Treatment, Dollars)> = [
     (:not_paid, 0), (:share(50), 1.50), (:less(1), 2), (:less(4), 0), (:in_full, 3),
   ]
@@ -71,7 +71,7 @@ test "a provided dinner still decides the maximum, and gets what its clause says
 
 test "dinner doesn't get back what a provided breakfast loses" {
   rules = by_city + [:provision(Provision { scope: :meals, treatment: :less(2) })]
-  breakfast = Mark { date: day("2027-02-03"), item: :breakfast }
+  breakfast = Tick { date: day("2027-02-03"), item: :breakfast }
   expect meals_on("2027-02-03", rules, three_cities, provided: [breakfast]) == [1, 4, 3]
 }
 
@@ -150,7 +150,7 @@ test "under any maximums, a tick takes its deduction off one item and changes no
     if not line.is_due() { continue }
     var expected: List<Dollars> = before.map(it => it.amount())
     expected[at] = max(0, expected[at] - 1)
-    ticked = Trip { ..tour, provided: [mark_of(line.case.occasion)] }
+    ticked = Trip { ..tour, provided: [tick_for(line.case.occasion)] }
     expect assess(guidance, ticked).lines.map(it => it.amount()) == expected
   }
 }

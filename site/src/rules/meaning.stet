@@ -6,7 +6,7 @@ import ./judging { Case }
 import ./occasions { Occasion }
 import ./places { Place }
 import ./pricing { Facts }
-import ./trip { Mark }
+import ./trip { Tick }
 
 pub spec fn is_about(scope: Scope, item: Item) -> Bool {
   match item {
@@ -57,10 +57,10 @@ pub spec fn count_as_one(definitions: Definitions, a: Occasion, b: Occasion) -> 
     and ((a.item != :night and a.date == b.date) or -limit < a.opens - b.opens < limit)
 }
 
-pub spec fn is_on(mark: Mark, occasion: Occasion) -> Bool {
-  mark.date == occasion.date
-    and mark.item == occasion.item
-    and if mark.place is some(place) { occasion.item == :night and occasion.clock == place }
+pub spec fn is_on(tick: Tick, occasion: Occasion) -> Bool {
+  tick.date == occasion.date
+    and tick.item == occasion.item
+    and if tick.place is some(place) { occasion.item == :night and occasion.clock == place }
 }
 
 // Whether a tick that's on nothing that's due passes to the occasion at `index`, as the first
@@ -71,14 +71,14 @@ pub spec fn passes_to(
   listed: [Occasion],
   is_due: [Bool],
   is_in_transit: [Bool],
-  mark: Mark,
+  tick: Tick,
   index: Int,
 ) -> Bool {
-  (every at, occasion in listed { not (is_on(mark, occasion) and is_due[at]) })
+  (every at, occasion in listed { not (is_on(tick, occasion) and is_due[at]) })
     and is_due[index]
-    and stands_for(definitions, listed, is_in_transit, mark, listed[index])
+    and stands_for(definitions, listed, is_in_transit, tick, listed[index])
     and every at in 0..index {
-      not (is_due[at] and stands_for(definitions, listed, is_in_transit, mark, listed[at]))
+      not (is_due[at] and stands_for(definitions, listed, is_in_transit, tick, listed[at]))
     }
 }
 
@@ -86,11 +86,11 @@ pub spec fn stands_for(
   definitions: Definitions,
   listed: [Occasion],
   is_in_transit: [Bool],
-  mark: Mark,
+  tick: Tick,
   occasion: Occasion,
 ) -> Bool {
   any at, other in listed {
-    is_on(mark, other) and not is_in_transit[at] and count_as_one(definitions, other, occasion)
+    is_on(tick, other) and not is_in_transit[at] and count_as_one(definitions, other, occasion)
   }
 }
 

@@ -14,10 +14,11 @@ import ./meaning { count_as_one, is_on, passes_to, refuses }
 import ./occasions { Occasion, occasions_in }
 import ./stays { Basis, bases_of }
 import ./stopovers {
-  goes_stop_by_stop, has_no_mark_or_side_trip, is_owed_to_a_stay, is_right_basis, is_stop_by_stop,
+  goes_stop_by_stop, has_no_connection_or_side_trip, is_owed_to_a_stay, is_right_basis,
+  is_stop_by_stop,
 }
-import ./ticks { mark_of, pass_on_ticks, which_are_due, which_are_in_transit }
-import ./trip { Mark, Trip }
+import ./ticks { pass_on_ticks, tick_for, which_are_due, which_are_in_transit }
+import ./trip { Tick, Trip }
 import ./whereabouts { minutes_showing, shown_at }
 
 part proofs/statement
@@ -38,9 +39,9 @@ pub fn Statement.lines_on(self, date: Int) -> List<Line> {
 }
 
 // What can be ticked as provided, which is one meal, or a night in each city.
-pub fn Statement.marks_on(self, date: Int, item: Item) -> List<Mark> {
-  marks = @lines_on(date).map(line => mark_of(line.case.occasion))
-  Set.of(marks.filter(mark => mark.item == item)).keys()
+pub fn Statement.possible_ticks(self, date: Int, item: Item) -> List<Tick> {
+  ticks = @lines_on(date).map(line => tick_for(line.case.occasion))
+  Set.of(ticks.filter(tick => tick.item == item)).keys()
 }
 
 pub fn Statement.amount_on(self, date: Int) -> Dollars {
@@ -91,7 +92,7 @@ fn cases_of(trip: Trip, occasions: [Occasion], bases: [Basis], days: [Day]) -> L
   claim result.map(case => case.occasion) == occasions
   claim every index, case in result { case.basis == bases[index] }
   claim every case in result {
-    case.is_provided == any mark in trip.provided { is_on(mark, case.occasion) }
+    case.is_provided == any tick in trip.provided { is_on(tick, case.occasion) }
   }
 
   claim every case in result {
@@ -116,7 +117,7 @@ fn cases_of(trip: Trip, occasions: [Occasion], bases: [Basis], days: [Day]) -> L
       occasion,
       basis: bases[index],
       absence: Absence { ..absence, day_minutes: days[occasion.date - days[0].date].minutes },
-      is_provided: trip.is_ticked(mark_of(occasion)),
+      is_provided: trip.is_ticked(tick_for(occasion)),
     }
   })
 }
@@ -159,9 +160,9 @@ pub fn assess(draft: Draft, trip: Trip) -> Statement {
     }
   }
 
-  // With no marks and no clause on side trips, each stop is a stay of its own.
+  // With no connections and no clause on side trips, each stop is a stay of its own.
   claim every line in result.lines {
-    if has_no_mark_or_side_trip(draft.clauses, trip.itinerary) {
+    if has_no_connection_or_side_trip(draft.clauses, trip.itinerary) {
       is_stop_by_stop(draft.definitions, trip.itinerary, line.case.occasion, line.case.basis)
     }
   }
@@ -180,14 +181,14 @@ pub fn assess(draft: Draft, trip: Trip) -> Statement {
   // Each occasion is judged as the draft says, and counts as provided just when it was.
   claim every index, line in result.lines { is_rightly_judged(draft, result.lines[..index], line) }
   claim every index, line in result.lines {
-    line.case.is_provided == any mark in trip.provided {
-      is_on(mark, line.case.occasion)
+    line.case.is_provided == any tick in trip.provided {
+      is_on(tick, line.case.occasion)
         or passes_to(
           draft.definitions,
           listed,
           which_are_due(result.lines),
           which_are_in_transit(result.lines),
-          mark,
+          tick,
           index,
         )
     }
@@ -202,7 +203,7 @@ pub fn assess(draft: Draft, trip: Trip) -> Statement {
   claim every line in result.lines { is_never_raised(draft.clauses, line) }
 
   // One tick never costs the traveller two meals, or nights in two cities if it names one.
-  claim if trip.provided is [mark] {
+  claim if trip.provided is [tick] {
     every later, line in result.lines {
       every other in result.lines[..later] {
         (a, b) = (line.case, other.case)
@@ -210,7 +211,7 @@ pub fn assess(draft: Draft, trip: Trip) -> Statement {
             and b.is_provided
             and line.verdict is :due(_)
             and other.verdict is :due(_) {
-          a.occasion.item == :night and (mark.place is none or a.occasion.clock == b.occasion.clock)
+          a.occasion.item == :night and (tick.place is none or a.occasion.clock == b.occasion.clock)
         }
       }
     }
@@ -222,7 +223,7 @@ pub fn assess(draft: Draft, trip: Trip) -> Statement {
       any other in result.lines {
         other.case.basis.connection is none
           and count_as_one(draft.definitions, other.case.occasion, line.case.occasion)
-          and any mark in trip.provided { is_on(mark, other.case.occasion) }
+          and any tick in trip.provided { is_on(tick, other.case.occasion) }
       }
     }
   }
@@ -285,7 +286,7 @@ pub fn assess(draft: Draft, trip: Trip) -> Statement {
   var days = days_of(pieces, occasions.map(occasion => occasion.date) + [return_date])
   bases = bases_of(draft.clauses, trip.itinerary, occasions)
   prove every index, basis in bases {
-    if has_no_mark_or_side_trip(draft.clauses, trip.itinerary) {
+    if has_no_connection_or_side_trip(draft.clauses, trip.itinerary) {
       is_stop_by_stop(draft.definitions, trip.itinerary, occasions[index], basis)
     }
   } by {

@@ -2,12 +2,12 @@ import random
 import ./clauses { Clause, Connection, Cutoff, LongStay, MinimumAway, Provision, Rates, Rule }
 import ./drafts { any_definitions }
 import ./itinerary { End, Itinerary }
-import ./journeys { any_journey, any_tour, day, journey, marking }
+import ./journeys { any_journey, any_tour, day, journey, with_connections }
 
 // Each item has a digit of its own, so a day's amount shows which were paid.
 const digits = Rates { area: :anywhere, breakfast: 1, lunch: 10, dinner: 100, night: 1000 }
 
-fn assessed(rules: [Rule], itinerary: Itinerary, provided: List<Mark> = []) -> Statement {
+fn assessed(rules: [Rule], itinerary: Itinerary, provided: List<Tick> = []) -> Statement {
   all_rules = rules.list() + [:rates(digits)]
   guidance = Draft { title: "", clauses: all_rules.map(rule => Clause { rule }) }
   assess(guidance, Trip { id: 0, name: "", itinerary, provided })
@@ -74,7 +74,7 @@ test "meals that are six hours apart under two dates are paid once" {
 test "a meal that's provided under one of its two dates isn't paid under the other" {
   nothing: Rule = :provision(Provision { scope: :meals, treatment: :not_paid })
   for date in ["2027-02-02", "2027-02-03"] {
-    lunch = Mark { date: day(date), item: :lunch }
+    lunch = Tick { date: day(date), item: :lunch }
     expect daily(assessed([nothing], sydney, provided: [lunch])) == [0, 101, 1100, 111, 0]
   }
 }
@@ -86,22 +86,22 @@ test "a tick stops at its own date's meal, though a repeat of that is the same a
     ("2027-07-05T23:15", :sydney, "2027-07-07T07:45"),
     ("2027-07-09T10:00", :ottawa, "2027-07-09T16:00"),
   ])
-  monday = Mark { date: day("2027-07-05"), item: :dinner }
+  monday = Tick { date: day("2027-07-05"), item: :dinner }
   expect daily(assessed([nothing], july))[..2] == [100, 111]
   expect daily(assessed([nothing], july, provided: [monday]))[..2] == [0, 111]
 
   // Friday's dinner is in Auckland, a whole day before Saturday's on the flight to Honolulu.
-  friday = Mark { date: day("2027-02-05"), item: :dinner }
+  friday = Tick { date: day("2027-02-05"), item: :dinner }
   expect daily(assessed([], pacific))[4..6] == [2111, 1111]
   expect daily(assessed([nothing], pacific, provided: [friday]))[4..6] == [2011, 1111]
 }
 
 test "any one tick takes away one payment, and it's that line's if it has one" (
   seed: u64,
-  has_marks: Bool,
+  has_connections: Bool,
 ) {
   var rng = random.new(seed)
-  itinerary = if has_marks { any_tour(edit rng) } else { any_journey(edit rng) }
+  itinerary = if has_connections { any_tour(edit rng) } else { any_journey(edit rng) }
   sample = Trip { id: 0, name: "", itinerary }
   rules: List<Rule> = [
     :rates(digits),
@@ -113,7 +113,7 @@ test "any one tick takes away one payment, and it's that line's if it has one" (
   guidance = Draft { title: "", definitions, clauses: rules.map(rule => Clause { rule }) }
   before = assess(guidance, sample).lines
   for at, line in before {
-    after = assess(guidance, Trip { ..sample, provided: [mark_of(line.case.occasion)] }).lines
+    after = assess(guidance, Trip { ..sample, provided: [tick_for(line.case.occasion)] }).lines
     positions = List.filled_by(before.size, it => it)
     docked = positions.filter(it => after[it].amount() != before[it].amount())
     match line.verdict {
@@ -135,18 +135,18 @@ test "a connection's night passes on no tick, though it's a condition that refus
     ("2027-02-02T01:30", :auckland, "2027-02-03T04:00"),
     ("2027-02-03T12:00", :vancouver, "2027-02-03T05:00"),
   ])
-  provided = [Mark { date: day("2027-02-01"), item: :night, place: :honolulu }]
+  provided = [Tick { date: day("2027-02-01"), item: :night, place: :honolulu }]
   expect assessed(rules, hop, provided: provided).lodging() == 0
-  statement = assessed(rules, marking(hop, [0]), provided: provided)
+  statement = assessed(rules, with_connections(hop, [0]), provided: provided)
   expect statement.lines_on(day("2027-02-01")).last()?.verdict == :barred(2)
   expect statement.lodging() == 1000
 }
 
 test "a night's tick is for the city that it names, or for both of a date's if it names none" {
   nothing: Rule = :provision(Provision { scope: :lodging, treatment: :not_paid })
-  friday = Mark { date: day("2027-02-05"), item: :night }
+  friday = Tick { date: day("2027-02-05"), item: :night }
   expect assessed([nothing], pacific, provided: [friday]).amount_on(friday.date) == 111
-  in_auckland = Mark { ..friday, place: :auckland }
+  in_auckland = Tick { ..friday, place: :auckland }
   expect assessed([nothing], pacific, provided: [in_auckland]).amount_on(friday.date) == 1111
 }
 

@@ -164,7 +164,7 @@ pub spec fn is_owed_to_a_stay(
     }
 }
 
-pub spec fn has_no_mark_or_side_trip(clauses: [Clause], itinerary: Itinerary) -> Bool {
+pub spec fn has_no_connection_or_side_trip(clauses: [Clause], itinerary: Itinerary) -> Bool {
   (every leg in itinerary.legs { not leg.is_connection })
     and every clause in clauses { not (clause.is_on and clause.rule is :side_trip(_)) }
 }

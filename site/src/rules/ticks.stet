@@ -6,11 +6,12 @@ import ./judging { Case, Line, is_rightly_judged, is_yet_to_be_cut }
 import ./meaning { is_on, passes_to, stands_for }
 import ./occasions { Occasion, are_the_same }
 import ./pricing { price_of }
-import ./trip { Mark }
+import ./trip { Tick }
 
-pub fn mark_of(occasion: Occasion) -> Mark {
+// The tick that a meal's or night's own checkbox makes.
+pub fn tick_for(occasion: Occasion) -> Tick {
   place = if occasion.item == :night { some(occasion.clock) } else { none }
-  Mark { date: occasion.date, item: occasion.item, place }
+  Tick { date: occasion.date, item: occasion.item, place }
 }
 
 pub spec fn occasions_of(lines: [Line]) -> [Occasion] { lines.map(line => line.case.occasion) }
@@ -22,7 +23,7 @@ pub spec fn which_are_in_transit(lines: [Line]) -> [Bool] {
 }
 
 // The position of the line that a tick passes to, if it does.
-fn heir_of(definitions: Definitions, lines: [Line], mark: Mark) -> Size? {
+fn heir_of(definitions: Definitions, lines: [Line], tick: Tick) -> Size? {
   claim if result is some(heir) { heir < lines.size }
   claim every index in 0..lines.size {
     (result == index) == passes_to(
@@ -30,19 +31,19 @@ fn heir_of(definitions: Definitions, lines: [Line], mark: Mark) -> Size? {
       occasions_of(lines),
       which_are_due(lines),
       which_are_in_transit(lines),
-      mark,
+      tick,
       index,
     )
   }
 
-  ticked = lines.filter(line => mark.includes(mark_of(line.case.occasion)))
+  ticked = lines.filter(line => tick.includes(tick_for(line.case.occasion)))
   if ticked.is_empty() or ticked.any(line => line.is_due()) { return none }
   prove every line in lines {
     ticked.any(it => can_pass(definitions, it.case, line.case)) == stands_for(
       definitions,
       occasions_of(lines),
       which_are_in_transit(lines),
-      mark,
+      tick,
       line.case.occasion,
     )
   }
@@ -59,16 +60,16 @@ fn can_pass(definitions: Definitions, from: Case, to: Case) -> Bool {
 // The meals or nights whose ticks pass to `heir`.
 pub fn ticks_passed_to(
   definitions: Definitions,
-  marks: [Mark],
+  ticks: [Tick],
   lines: [Line],
   heir: Case,
-) -> List<Mark> {
+) -> List<Tick> {
   if not heir.is_provided { return [] }
   same = lines.filter(line => not line.is_due() and can_pass(definitions, line.case, heir))
-  Set.of(same.map(line => mark_of(line.case.occasion))).keys().filter(source => {
-    marks.any(mark => {
-      mark.includes(source)
-        and heir_of(definitions, lines, mark) is some(at)
+  Set.of(same.map(line => tick_for(line.case.occasion))).keys().filter(source => {
+    ticks.any(tick => {
+      tick.includes(source)
+        and heir_of(definitions, lines, tick) is some(at)
         and lines[at].case == heir
     })
   })
@@ -82,7 +83,7 @@ fn as_provided(draft: Draft, line: Line) -> Line {
   }
 }
 
-pub fn pass_on_ticks(draft: Draft, marks: [Mark], lines: [Line]) -> List<Line> {
+pub fn pass_on_ticks(draft: Draft, ticks: [Tick], lines: [Line]) -> List<Line> {
   proved require every index, line in lines { is_rightly_judged(draft, lines[..index], line) }
   proved require every line in lines { is_yet_to_be_cut(line) }
   claim every line in result { is_yet_to_be_cut(line) }
@@ -94,51 +95,51 @@ pub fn pass_on_ticks(draft: Draft, marks: [Mark], lines: [Line]) -> List<Line> {
   claim every index, line in result { line.case.basis == lines[index].case.basis }
   claim every index, line in result {
     line.case.is_provided
-      == (lines[index].case.is_provided or any mark in marks {
+      == (lines[index].case.is_provided or any tick in ticks {
         passes_to(
           draft.definitions,
           occasions_of(lines),
           which_are_due(lines),
           which_are_in_transit(lines),
-          mark,
+          tick,
           index,
         )
       })
   }
 
-  heirs = marks.filter_map(mark => heir_of(draft.definitions, lines, mark))
+  heirs = ticks.filter_map(tick => heir_of(draft.definitions, lines, tick))
   List.filled_by(lines.size, index => {
     if heirs.has(index) { as_provided(draft, lines[index]) } else { lines[index] }
   })
 }
 
-spec fn shows_on(lines: [Line], mark: Mark) -> Bool {
-  any line in lines { is_on(mark, line.case.occasion) }
+spec fn shows_on(lines: [Line], tick: Tick) -> Bool {
+  any line in lines { is_on(tick, line.case.occasion) }
 }
 
 // The ticks that had a meal or night to show on before an edit, and have none after it. Each has
 // the same position in `before` and `after`, and is returned as it is now.
 pub fn ticks_lost(
-  before: [Mark],
+  before: [Tick],
   old_lines: [Line],
-  after: [Mark],
+  after: [Tick],
   new_lines: [Line],
-) -> List<Mark> {
+) -> List<Tick> {
   require before.size == after.size
-  claim every mark: Mark {
-    result.has(mark) == any index in 0..after.size {
-      after[index] == mark and shows_on(old_lines, before[index]) and not shows_on(new_lines, mark)
+  claim every tick: Tick {
+    result.has(tick) == any index in 0..after.size {
+      after[index] == tick and shows_on(old_lines, before[index]) and not shows_on(new_lines, tick)
     }
   }
 
-  var lost = List<Mark>()
-  for index, mark in after {
-    if has_line(old_lines, before[index]) and not has_line(new_lines, mark) { lost.push(mark) }
+  var lost = List<Tick>()
+  for index, tick in after {
+    if has_line(old_lines, before[index]) and not has_line(new_lines, tick) { lost.push(tick) }
   }
 
   lost
 }
 
-fn has_line(lines: [Line], mark: Mark) -> Bool {
-  lines.any(line => mark.includes(mark_of(line.case.occasion)))
+fn has_line(lines: [Line], tick: Tick) -> Bool {
+  lines.any(line => tick.includes(tick_for(line.case.occasion)))
 }

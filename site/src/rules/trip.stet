@@ -9,27 +9,27 @@ import ./occasions { occasions_in }
 import ./places { Place }
 import ./whereabouts { is_moved_by, stops_in }
 
-// A night's mark has a place, since two nights can share a date. One from an older save may have
-// none, and is then for whichever nights its date has.
-pub data Mark { date: Int, item: Item, place: Place? = none }
+// Says that a meal or night was provided. A night's tick has a place, since two nights can share a
+// date. One from an older save may have none, and is then for whichever nights its date has.
+pub data Tick { date: Int, item: Item, place: Place? = none }
 
-pub fn Mark.includes(self, other: Mark) -> Bool {
+pub fn Tick.includes(self, other: Tick) -> Bool {
   @date == other.date and @item == other.item and (@place is none or @place == other.place)
 }
 
-pub data Trip { key id: Int, name: Text, itinerary: Itinerary, provided: List<Mark> = [] }
+pub data Trip { key id: Int, name: Text, itinerary: Itinerary, provided: List<Tick> = [] }
 pub Trip is Json
 
-pub fn Trip.is_ticked(self, mark: Mark) -> Bool { @provided.any(it => it.includes(mark)) }
+pub fn Trip.is_ticked(self, tick: Tick) -> Bool { @provided.any(it => it.includes(tick)) }
 
-pub fn Trip.set_provided(edit self, mark: Mark, is_provided: Bool) {
-  claim @is_ticked(mark) == is_provided
-  claim every other: Mark {
-    other.includes(mark) or @provided.has(other) == (old @provided).has(other)
+pub fn Trip.set_provided(edit self, tick: Tick, is_provided: Bool) {
+  claim @is_ticked(tick) == is_provided
+  claim every other: Tick {
+    other.includes(tick) or @provided.has(other) == (old @provided).has(other)
   }
 
-  @provided.retain(other => not other.includes(mark))
-  if is_provided { @provided.push(mark) }
+  @provided.retain(other => not other.includes(tick))
+  if is_provided { @provided.push(tick) }
 }
 
 // Whether `place` is the one city that's new to the trip and has a night on `date`.
@@ -73,30 +73,30 @@ fn only_city_on(nights: [(Int, Place)], date: Int) -> Place? {
 pub fn Trip.reroute(edit self, definitions: Definitions, itinerary: Itinerary) {
   claim @provided.size == (old @provided).size
   claim @itinerary == itinerary and @id == old @id and @name == old @name
-  claim every index, mark in old @provided { @provided[index].item == mark.item }
+  claim every index, tick in old @provided { @provided[index].item == tick.item }
 
   // When the whole trip moves, each tick stays on the same day of it. Otherwise it keeps its date.
   claim every days: Int {
     if is_moved_by(old @itinerary, itinerary, days) {
-      every index, mark in old @provided { @provided[index].date == mark.date + days }
+      every index, tick in old @provided { @provided[index].date == tick.date + days }
     }
   }
 
-  claim every index, mark in old @provided {
-    @provided[index].date == mark.date
-      or is_moved_by(old @itinerary, itinerary, @provided[index].date - mark.date)
+  claim every index, tick in old @provided {
+    @provided[index].date == tick.date
+      or is_moved_by(old @itinerary, itinerary, @provided[index].date - tick.date)
   }
 
   // No edit makes one tick cost nights in two cities, which only a tick with no city can.
-  claim every index, mark in old @provided {
-    (@provided[index].place is none) == (mark.place is none)
+  claim every index, tick in old @provided {
+    (@provided[index].place is none) == (tick.place is none)
   }
 
   // A tick changes city just when the edit takes its own out of the trip, and brings in one other
   // for that night.
-  claim every index, mark in old @provided {
+  claim every index, tick in old @provided {
     every place: Place {
-      if mark.place is some(own) and place != own {
+      if tick.place is some(own) and place != own {
         (@provided[index].place == place)
           == (stops_in(old @itinerary, own)
             and not stops_in(itinerary, own)
@@ -114,10 +114,10 @@ pub fn Trip.reroute(edit self, definitions: Definitions, itinerary: Itinerary) {
   before = replace(edit @itinerary, itinerary)
   days = before.days_moved_to(itinerary)
   nights = new_nights(definitions, before, itinerary)
-  for edit mark in @provided {
-    mark.date += days
-    if mark.place is some(own) and before.has_stop(own) and not itinerary.has_stop(own) {
-      mark.place = only_city_on(nights, mark.date) else own
+  for edit tick in @provided {
+    tick.date += days
+    if tick.place is some(own) and before.has_stop(own) and not itinerary.has_stop(own) {
+      tick.place = only_city_on(nights, tick.date) else own
     }
   }
 }

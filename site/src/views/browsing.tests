@@ -24,12 +24,12 @@ pub fn open_file(tab: BrowserTab, name: Str, contents: Str) {
   tab.type("Open a copy", name)
 }
 
-// The samples, in the file that the page saved before it had marks or sections 7 and 8.
-const saved_before_marks: [u8] = embed "saved_before_marks.json"
+// The samples, in the file that the page saved before it had connections or sections 7 and 8.
+const saved_before_connections: [u8] = embed "saved_before_connections.json"
 
 pub fn open_old_samples() -> BrowserTab {
   tab = open_tab("/")
-  open_file(tab, "old.json", saved_before_marks.utf8_lossy())
+  open_file(tab, "old.json", saved_before_connections.utf8_lossy())
   tab
 }
 

@@ -2,7 +2,7 @@
 import test_tabs { BrowserTab }
 import ./browsing { notices, open_journey, open_with, ruled, ticked, total }
 import ../rules/journeys { day, journey }
-import ../rules/trip { Mark, Trip }
+import ../rules/trip { Tick, Trip }
 
 with test_tabs
 
@@ -96,7 +96,7 @@ test "when the whole trip moves too, a tick looks for a new city on its new date
 }
 
 test "a tick that was saved with no city still has none after an edit" {
-  provided = [Mark { date: day("2025-06-05"), item: :night }]
+  provided = [Tick { date: day("2025-06-05"), item: :night }]
   tab = open_with(Trip { id: 1, name: "Trip", itinerary: pacific, provided })
   change_stop(tab, 1, "Beijing")
   expect ticked(tab) == [night_in("Beijing"), night_in("Honolulu")] and total(tab) == "$1,295.00"

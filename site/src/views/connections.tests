@@ -1,7 +1,7 @@
 // Section 7, as the officer sees it.
 import test_tabs { BrowserTab, css, open_tab }
 import ./browsing { enter, open_journey, ruled, total }
-import ../rules/journeys { journey, marking, to_rankin_inlet }
+import ../rules/journeys { journey, to_rankin_inlet, with_connections }
 
 with test_tabs
 
@@ -80,7 +80,7 @@ test "a time that's tried shows just what it would if it were typed in" {
   expect tried.texts(shown) == typed.texts(shown) and total(typed) == "$985.00"
 }
 
-const through_calgary = marking(
+const through_calgary = with_connections(
   journey(:ottawa, [
     ("2025-06-02T22:30", :calgary, "2025-06-03T00:45"),
     ("2025-06-03T01:45", :vancouver, "2025-06-03T02:15"),
@@ -146,7 +146,7 @@ test "the first clause that applies is cited, and a failed condition before any"
 
 test "a connection is measured in real time, and for the items that its clause covers" {
   tab = open_journey(
-    marking(
+    with_connections(
       journey(:ottawa, [
         ("2025-03-08T23:20", :toronto, "2025-03-09T00:30"),
         ("2025-03-09T09:00", :washington, "2025-03-09T10:30"),
@@ -193,7 +193,7 @@ test "a marked stop that's long enough is a stay" {
 
 test "the way home through a connection keeps the last stay's rates and its count of days" {
   tab = open_journey(
-    marking(
+    with_connections(
       journey(:toronto, [
         ("2025-04-01T06:00", :iqaluit, "2025-04-01T10:00"),
         ("2025-05-06T14:00", :ottawa, "2025-05-06T17:10"),

@@ -9,7 +9,7 @@ import ../recounts { Recount }
 import ../rules/clauses { Dollars, Item }
 import ../rules/cliffs { Cliff }
 import ../rules/statement { Day, Statement }
-import ../rules/trip { Mark, Trip }
+import ../rules/trip { Tick, Trip }
 import ../state
 import ../words { duration, money, short_date }
 
@@ -37,7 +37,7 @@ pub view DayCard(
           trip={trip}
           item={item}
           rulings={rulings_on(state.guidance, trip, assessed, recounts, day.date, item)}
-          marks={assessed.marks_on(day.date, item)}
+          ticks={assessed.possible_ticks(day.date, item)}
         />
       }
     </div>
@@ -63,27 +63,27 @@ pub view DayCard(
   </section>
 }
 
-view ItemCell(trip: Trip, item: Item, rulings: [Ruling], marks: [Mark]) {
+view ItemCell(trip: Trip, item: Item, rulings: [Ruling], ticks: [Tick]) {
   <div class="item">
     for index, ruling in rulings key index { <RulingView item={item} ruling={ruling}/> }
-    for index, mark in marks key index {
-      <ProvidedBox trip={trip} mark={mark} names_place={marks.size > 1}/>
+    for index, tick in ticks key index {
+      <ProvidedBox trip={trip} tick={tick} names_place={ticks.size > 1}/>
     }
   </div>
 }
 
-view ProvidedBox(trip: Trip, mark: Mark, names_place: Bool) {
-  live in_place = if names_place and mark.place is some(place) { " in {place.label}" } else { "" }
+view ProvidedBox(trip: Trip, tick: Tick, names_place: Bool) {
+  live in_place = if names_place and tick.place is some(place) { " in {place.label}" } else { "" }
 
   fn set_provided(is_provided: Bool) {
-    state.change(it => it.change_trip(trip.id, saved => saved.set_provided(mark, is_provided)))
+    state.change(it => it.change_trip(trip.id, saved => saved.set_provided(tick, is_provided)))
   }
 
   <label class="provided">
     <input
       type="checkbox"
-      aria-label="{mark.item.label} provided{@in_place} on {short_date(mark.date)}"
-      checked={trip.is_ticked(mark)}
+      aria-label="{tick.item.label} provided{@in_place} on {short_date(tick.date)}"
+      checked={trip.is_ticked(tick)}
       on.change={set_provided(checked)}
     />
     "Provided{@in_place}"

@@ -1,7 +1,7 @@
 import test_tabs { BrowserTab, css, open_tab }
 import ./browsing { open_journey, open_with, ruled, total }
 import ../rules/journeys { day, journey }
-import ../rules/trip { Mark, Trip }
+import ../rules/trip { Tick, Trip }
 
 with test_tabs
 
@@ -35,7 +35,7 @@ test "two nights that share a date are ticked separately" {
 }
 
 test "a night's tick that was saved without a city still counts, and can be taken off" {
-  tab = open_with(Trip { ..pacific, provided: [Mark { date: day("2027-02-05"), item: :night }] })
+  tab = open_with(Trip { ..pacific, provided: [Tick { date: day("2027-02-05"), item: :night }] })
   expect friday_nights(tab) == ["$0.00", "$0.00"]
   expect tab.is_checked("Night provided in Honolulu on Fri 5 Feb")
   tab.click("Night provided in Auckland on Fri 5 Feb")

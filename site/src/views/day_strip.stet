@@ -26,8 +26,8 @@ pub view DayStrip(journey: Itinerary, pieces: [Piece], date: Int) {
     for row, lane in lanes_on(journey, pieces, date) key row {
       <div class="lane">
         for index, bar in lane key index {
-          mark = if bar.is_connection { " (connection)" } else { "" }
-          description = "{bar.label}{mark}, {clock_time(bar.from)} to {clock_time(bar.to)}"
+          aside = if bar.is_connection { " (connection)" } else { "" }
+          description = "{bar.label}{aside}, {clock_time(bar.from)} to {clock_time(bar.to)}"
           <div
             class="bar"
             class.travelling={bar.is_travelling}

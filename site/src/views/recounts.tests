@@ -2,7 +2,7 @@
 import test_tabs { BrowserTab }
 import ./browsing { enter, open_journey, ruled, total }
 import ../rules/clauses { Item }
-import ../rules/journeys { journey, marking }
+import ../rules/journeys { journey, with_connections }
 import ../rules/places { Place }
 
 with test_tabs
@@ -30,7 +30,7 @@ fn amounts(tab: BrowserTab, date: Str) -> Text {
 }
 
 // Five weeks in Vancouver, and then an hour there on the way from Victoria to Whitehorse.
-fn open_from_whitehorse(rest: List<(Str, Place, Str)>, marks: [Int]) -> BrowserTab {
+fn open_from_whitehorse(rest: List<(Str, Place, Str)>, connections: [Int]) -> BrowserTab {
   so_far: List<(Str, Place, Str)> = [
     ("2025-06-02T08:00", :vancouver, "2025-06-02T10:00"),
     ("2025-07-07T08:00", :victoria, "2025-07-07T08:30"),
@@ -38,7 +38,7 @@ fn open_from_whitehorse(rest: List<(Str, Place, Str)>, marks: [Int]) -> BrowserT
     ("2025-07-08T17:30", :whitehorse, "2025-07-08T20:00"),
     ("2025-07-10T08:00", :vancouver, "2025-07-10T10:30"),
   ]
-  open_journey(marking(journey(:ottawa, so_far + rest), marks))
+  open_journey(with_connections(journey(:ottawa, so_far + rest), connections))
 }
 
 test "nothing is said of one connection that's only true of two together" {
@@ -81,7 +81,7 @@ test "nor is an earlier one blamed for what the one on the way home does" {
     ("2025-07-11T08:00", :toronto, "2025-07-11T15:30"),
     ("2025-07-11T19:00", :ottawa, "2025-07-11T20:00"),
   ])
-  tab = open_journey(marking(tickets, [0, 3]))
+  tab = open_journey(with_connections(tickets, [0, 3]))
   expect supposed(tab, "Fri 11 Jul") == [] and total(tab) == "$13,070.00"
 }
 
@@ -92,7 +92,7 @@ fn dinner_on_the_way_home(date: Str, label: Str) -> List<(Item, Text)> {
     ("2025-{date}T16:10", :montreal, "2025-{date}T17:10"),
     ("2025-{date}T18:10", :halifax, "2025-{date}T20:40"),
   ])
-  supposed(open_journey(marking(tickets, [1, 2])), label)
+  supposed(open_journey(with_connections(tickets, [1, 2])), label)
 }
 
 test "an earlier connection on the way home is cited for its day, and not for its city's rates" {
@@ -109,7 +109,7 @@ test "it's cited by a dinner that would be left less, once both it and lunch wer
     ("2025-07-07T15:30", :toronto, "2025-07-07T23:00"),
     ("2025-07-07T23:30", :ottawa, "2025-07-08T00:30"),
   ])
-  tab = open_journey(marking(tickets, [1, 2, 3]))
+  tab = open_journey(with_connections(tickets, [1, 2, 3]))
   tab.click("Apply 8.1")
   tab.click("Add a clause to Daily maximum")
   enter(tab, "Maximum in 9.1", "53")

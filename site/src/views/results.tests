@@ -5,7 +5,7 @@ import test_tabs { BrowserTab, css }
 import ./browsing { open_with }
 import ../rules/draft { Draft }
 import ../rules/itinerary { End, Itinerary, Shift }
-import ../rules/journeys { any_journey, journey, marking, to_rankin_inlet }
+import ../rules/journeys { any_journey, journey, to_rankin_inlet, with_connections }
 import ../rules/trip { Trip }
 import ../words { duration }
 
@@ -95,7 +95,7 @@ test "and of those that fit its stay, its greatest length and the years that are
 
 test "a move through marked stops is limited by the first that isn't" {
   stops: List<List<Int>> = [[0], [0, 3], [2, 3], [0, 1, 3]]
-  expect_page_gives_limits(marking(to_rankin_inlet, stops[each(0..4)]))
+  expect_page_gives_limits(with_connections(to_rankin_inlet, stops[each(0..4)]))
 }
 
 test "while another time is tried, the limits are measured from it" {

@@ -2,7 +2,7 @@
 import test_tabs { BrowserTab, css }
 import ./browsing { enter, open_journey, ruled, total }
 import ../rules/clauses { Item }
-import ../rules/journeys { journey, marking }
+import ../rules/journeys { journey, with_connections }
 import ../rules/places { Place }
 
 with test_tabs
@@ -58,7 +58,7 @@ test "any one clause that's on is enough, and the first is cited" {
   expect total(tab) == "$27,208.00"
 }
 
-const back_to_winnipeg = marking(
+const back_to_winnipeg = with_connections(
   journey(:ottawa, [
     ("2025-06-02T06:00", :winnipeg, "2025-06-02T08:00"),
     ("2025-06-02T13:00", :rankin_inlet, "2025-06-02T15:30"),

@@ -4,7 +4,7 @@ import test_tabs { BrowserTab, css, open_tab, wait }
 import ./browsing { notices, open_with, ticked }
 import ../rules/journeys { day }
 import ../rules/statement { assess }
-import ../rules/ticks { mark_of }
+import ../rules/ticks { tick_for }
 import ../rules/trip { Trip }
 import ../samples { sample_draft, sample_trips }
 import ../words { iso_date, short_date }
@@ -12,8 +12,8 @@ import ../words { iso_date, short_date }
 with test_tabs
 
 fn with_all_provided(sample: Trip) -> Trip {
-  marks = assess(sample_draft, sample).lines.map(line => mark_of(line.case.occasion))
-  Trip { ..sample, provided: Set.of(marks).keys() }
+  ticks = assess(sample_draft, sample).lines.map(line => tick_for(line.case.occasion))
+  Trip { ..sample, provided: Set.of(ticks).keys() }
 }
 
 const all_provided = with_all_provided(sample_trips[0])
@@ -22,11 +22,11 @@ fn expect_accounted_for(tab: BrowserTab, days_moved: Int) {
   (showing, said) = (ticked(tab), notices(tab).join(" "))
   expect said.contains("ticks moved") == (days_moved != 0)
   var still_showing = 0
-  for mark in all_provided.provided {
-    date = short_date(mark.date + days_moved)
-    city = if mark.item == :night { " in Vancouver" } else { "" }
-    shows = showing.has("{mark.item.label} provided on {date}")
-    expect shows != said.contains("{mark.item.noun}{city} on {date}")
+  for tick in all_provided.provided {
+    date = short_date(tick.date + days_moved)
+    city = if tick.item == :night { " in Vancouver" } else { "" }
+    shows = showing.has("{tick.item.label} provided on {date}")
+    expect shows != said.contains("{tick.item.noun}{city} on {date}")
     still_showing += Int(shows)
   }
 

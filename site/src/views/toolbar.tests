@@ -42,7 +42,7 @@ test "a saved copy opens in another browser" {
   expect first_total(other) == "$680.00"
 }
 
-test "work that was saved before there were marks has none, and its sections 7 and 8 are empty" {
+test "work that was saved before connections has none, and its sections 7 and 8 are empty" {
   tab = open_old_samples()
   tab.reload()
   expect tab.texts(css(".paragraph-number")).join(" ").ends_with("6.2 7 8 9")

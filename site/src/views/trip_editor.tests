@@ -1,6 +1,6 @@
 import test_tabs { BrowserTab, css, open_tab, wait }
 import ./browsing { notices, open_file, open_journey, ticked, total }
-import ../rules/journeys { marking, to_rankin_inlet }
+import ../rules/journeys { to_rankin_inlet, with_connections }
 
 with test_tabs
 
@@ -259,22 +259,23 @@ test "a move that was undone isn't announced when other edits reach the same dat
   expect ticked(tab) == sample_ticks and notices(tab).is_empty()
 }
 
-fn mark_after(leg: Int) -> Text { "The stop after Leg {leg} is a connection" }
+fn connection_box(leg: Int) -> Text { "The stop after Leg {leg} is a connection" }
 
 // Whether each stop of the open trip is marked, as the editor shows it.
-fn saved_marks(tab: BrowserTab) -> List<Bool> {
+fn saved_connections(tab: BrowserTab) -> List<Bool> {
   tab.click("Edit trip")
-  marks = List.filled_by(tab.count(css(".leg")) - 1, stop => tab.is_checked(mark_after(stop + 1)))
+  boxes =
+    List.filled_by(tab.count(css(".leg")) - 1, stop => tab.is_checked(connection_box(stop + 1)))
   tab.click("Cancel")
-  marks
+  boxes
 }
 
 test "a trip with every stop marked isn't saved, and the editor says why" {
   tab = open_tab("/")
   tab.click(css(".tile-name", text: "A day in Montréal"))
   tab.click("Edit trip")
-  expect not tab.is_visible(mark_after(2))
-  tab.click(mark_after(1))
+  expect not tab.is_visible(connection_box(2))
+  tab.click(connection_box(1))
   tab.click("Save trip")
   expect problems(tab)
     == ["Every stop is marked as a connection. A trip needs at least one that isn’t."]
@@ -282,37 +283,37 @@ test "a trip with every stop marked isn't saved, and the editor says why" {
   expect tab.is_disabled("Undo")
 }
 
-test "a mark stays with its stop as others are removed and added" {
+test "a stop stays marked as a connection as others are removed and added" {
   tab = open_journey(to_rankin_inlet)
   tab.click("Edit trip")
   tab.click("Remove the stop after Leg 1")
   tab.click("Save trip")
-  expect saved_marks(tab) == [true, false, true]
+  expect saved_connections(tab) == [true, false, true]
   tab.click("Edit trip")
   tab.click("Add a stop")
   tab.type("Leg 4 destination", "Toronto")
   tab.type("Leg 4 arrival time", "09:00")
   tab.type("Leg 5 departure time", "09:30")
   tab.click("Save trip")
-  expect saved_marks(tab) == [true, false, true, false]
+  expect saved_connections(tab) == [true, false, true, false]
 }
 
-test "marks are kept through Undo, a duplicate, a reload and a file" {
+test "connections are kept through Undo, a duplicate, a reload and a file" {
   tab = open_journey(to_rankin_inlet)
   tab.click("Edit trip")
-  tab.click(mark_after(2))
-  tab.click(mark_after(3))
+  tab.click(connection_box(2))
+  tab.click(connection_box(3))
   tab.click("Save trip")
-  expect saved_marks(tab) == [true, false, true, true]
+  expect saved_connections(tab) == [true, false, true, true]
   tab.click("Undo")
   tab.click("Duplicate trip")
-  expect saved_marks(tab) == [true, true, false, true]
+  expect saved_connections(tab) == [true, true, false, true]
   tab.reload()
   tab.click("More")
   tab.click("Save a copy as a file")
   other = open_tab("/", browser: "colleague")
   open_file(other, "copy.json", tab.downloads()[0].text())
-  expect saved_marks(other) == [true, true, false, true]
+  expect saved_connections(other) == [true, true, false, true]
 }
 
 fn hint(tab: BrowserTab) -> Text? { tab.attribute("Name", "placeholder") }
@@ -330,14 +331,14 @@ test "a trip with no name is named for where it's going, and not for its connect
   set_when(tab, "Leg 3 departure", "2025-06-05", "04:00")
   set_when(tab, "Leg 3 arrival", "2025-06-05", "14:00")
   expect hint(tab) == "Trip to Dubai"
-  tab.click(mark_after(1))
+  tab.click(connection_box(1))
   expect hint(tab) == "Trip to Delhi"
   tab.click("Save trip")
   expect tab.texts(css(".trip h2")) == ["Trip to Delhi"] and total(tab) == "$1,065.00"
 
   // A name that's saved stays.
   tab.click("Edit trip")
-  tab.click(mark_after(1))
+  tab.click(connection_box(1))
   tab.click("Save trip")
   expect tab.texts(css(".trip h2")) == ["Trip to Delhi"]
 }
@@ -345,17 +346,17 @@ test "a trip with no name is named for where it's going, and not for its connect
 test "however the stops are marked, the hint and the name are for the first that isn't" {
   set_time_limit(120s)
   cities = ["Toronto", "Winnipeg", "Rankin Inlet", "Winnipeg"]
-  marks = [each(false, true), each(false, true), each(false, true), each(false, true)]
-  tab = open_journey(marking(to_rankin_inlet, []))
+  are_connections = [each(false, true), each(false, true), each(false, true), each(false, true)]
+  tab = open_journey(with_connections(to_rankin_inlet, []))
   tab.click("Edit trip")
   tab.type("Name", " ")
-  for stop, is_marked in marks {
-    if is_marked { tab.click(mark_after(stop + 1)) }
+  for stop, is_connection in are_connections {
+    if is_connection { tab.click(connection_box(stop + 1)) }
   }
 
   // With every stop marked there's no trip to save, and the hint is for the first.
-  name = "Trip to {cities[marks.find(false) else 0]}"
+  name = "Trip to {cities[are_connections.find(false) else 0]}"
   expect hint(tab) == name
   tab.click("Save trip")
-  expect tab.texts(css(".trip h2")) == [if marks.has(false) { name } else { "Trip" }]
+  expect tab.texts(css(".trip h2")) == [if are_connections.has(false) { name } else { "Trip" }]
 }

@@ -1,4 +1,4 @@
-// Shows that without marks or side trips, each stop is a stay of its own.
+// Shows that without connections or side trips, each stop is a stay of its own.
 part of stopovers
 
 proof fn rates_follow_the_leg(itinerary: Itinerary, instant: Int) {
@@ -24,11 +24,11 @@ pub proof fn goes_stop_by_stop(
 ) {
   require is_real(definitions, itinerary, occasion)
   require is_right_basis(clauses, itinerary, occasion, basis)
-  claim if has_no_mark_or_side_trip(clauses, itinerary) {
+  claim if has_no_connection_or_side_trip(clauses, itinerary) {
     is_stop_by_stop(definitions, itinerary, occasion, basis)
   }
 
-  if not has_no_mark_or_side_trip(clauses, itinerary) { return }
+  if not has_no_connection_or_side_trip(clauses, itinerary) { return }
 
   prove basis.stay.first_stop == basis.stop
   prove every instant in itinerary.departs()..itinerary.returns() {
