@@ -3,7 +3,7 @@ import ./reasons { rulings_on }
 import ./rules/clauses { Item }
 import ./rules/cliffs { sweep_both_ends }
 import ./rules/draft { Draft }
-import ./rules/journeys { any_journey, day, journey }
+import ./rules/journeys { any_journey, day, journey, trip_of }
 import ./rules/statement { assess }
 import ./rules/trip { Tick, Trip }
 import ./samples { sample_draft }
@@ -14,7 +14,7 @@ test "for any journey, every item has a reason, and the amounts that are shown a
 ) {
   set_time_limit(120s)
   var rng = random.new(seed)
-  sample = Trip { id: 1, name: "", itinerary: any_journey(edit rng) }
+  sample = trip_of(any_journey(edit rng))
   assessed = assess(sample_draft, sample)
   entries = ledger_of(assessed, sweep_both_ends(sample_draft, sample), should_fold)
   expect entries.sum(entry => entry.day.amount + entry.folded_amount()) == assessed.total
@@ -33,7 +33,7 @@ test "a day isn't folded away if its length, its place or what was provided is d
     ("2027-03-25T15:00", :ottawa, "2027-03-25T16:00"),
   ])
   provided = [Tick { date: day("2027-03-06"), item: :lunch }]
-  assessed = assess(Draft { title: "", clauses: [] }, Trip { id: 1, name: "", itinerary, provided })
+  assessed = assess(Draft { title: "", clauses: [] }, trip_of(itinerary, provided: provided))
   shown = ledger_of(assessed, [], true).map(entry => entry.day.date - day("2027-03-01") + 1)
   expect shown == [1, 2, 6, 7, 14, 15, 20, 21, 25]
 }

@@ -2,7 +2,7 @@ import random
 import ./recounts { recounts_of }
 import ./rules/clauses { Clause, Period, Provision, Rule, Section }
 import ./rules/drafts { any_definitions, any_maximums, any_stay_rules }
-import ./rules/journeys { any_tour, day, journey, without_connection }
+import ./rules/journeys { any_tour, day, journey, trip_of, without_connection }
 import ./rules/places { Place }
 import ./rules/statement { assess }
 import ./rules/ticks { tick_for }
@@ -104,8 +104,6 @@ test "a reason gives the figure that its clause went by" {
     expect said(sample_trips[0], "02-09", :lunch, guidance: guidance)[1] == text
   }
 }
-
-fn trip_of(itinerary: Itinerary) -> Trip { Trip { id: 0, name: "", itinerary } }
 
 test "a cutoff on another date than the departure names both weekdays" {
   evening = beginning_with(:cutoff(Cutoff { end: :departure, scope: :lodging, time: 23 * 60 }))

@@ -1,6 +1,6 @@
 import ./rules/cliffs { sweep_both_ends }
 import ./rules/itinerary { Leg, Shift }
-import ./rules/journeys { journey, reading }
+import ./rules/journeys { journey, reading, trip_of }
 import ./rules/places { Place }
 import ./rules/trip { Trip }
 import ./samples { sample_draft, sample_trips }
@@ -28,7 +28,7 @@ test "all of the 25 hours can be tried on the day that the clocks go back" {
     ("2027-11-03T08:00", :toronto, "2027-11-03T09:00"),
     ("2027-11-07T22:50", :ottawa, "2027-11-07T23:50"),
   ])
-  stairs = stairs_for(Trip { id: 0, name: "", itinerary }, :homecoming)
+  stairs = stairs_for(trip_of(itinerary), :homecoming)
   expect stairs.to - stairs.from == hours(25) and stairs.gaps().is_empty()
 }
 
@@ -46,7 +46,7 @@ test "a chart's gaps are just the times at which the trip can't be made" (end: E
     ],
   }
 
-  stairs = stairs_for(Trip { id: 0, name: "", itinerary }, end)
+  stairs = stairs_for(trip_of(itinerary), end)
   for instant in stairs.from..stairs.to {
     is_in_gap = stairs.gaps().any(((from, to)) => from <= instant < to)
     expect is_in_gap == (itinerary.shifted(Shift {}.plus(end, instant - now)) is none)

@@ -1,12 +1,12 @@
 import random
-import ./rules/journeys { any_connections, any_journey }
+import ./rules/journeys { any_connections, any_journey, trip_of }
 import ./samples { sample_trips }
 
 test "a trip that's opened and saved untouched keeps its instants and its connections" (seed: u64) {
   var rng = random.new(seed)
   unmarked = any_journey(edit rng)
   journey = any_connections(edit rng, unmarked)
-  expect form_of(Trip { id: 1, name: "", itinerary: journey }).itinerary() == journey
+  expect form_of(trip_of(journey)).itinerary() == journey
 }
 
 test "adding a stop and removing it leaves the trip as it was" {

@@ -4,8 +4,8 @@ import ./clauses {
 }
 import ./clock { date_of }
 import ./draft { Window }
-import ./drafts { any_definitions, any_maximums, any_stay_rules }
-import ./journeys { any_journey, any_tour, day, journey, with_connections }
+import ./drafts { any_definitions, any_maximums, any_stay_rules, draft_of }
+import ./journeys { any_journey, any_tour, day, journey, trip_of, with_connections }
 import ./trip { Tick }
 
 const rates: List<Rule> = [
@@ -13,24 +13,18 @@ const rates: List<Rule> = [
   :rates(Rates { area: :region(:overseas), breakfast: 2, lunch: 20, dinner: 200 }),
 ]
 
-fn draft_of(rules: [Rule]) -> Draft {
-  Draft { title: "", clauses: (rates + rules.list()).map(rule => Clause { rule }) }
-}
-
-const halifax = Trip {
-  id: 0,
-  name: "",
-  itinerary: journey(:ottawa, [
-    ("2027-02-01T07:10", :halifax, "2027-02-01T10:00"),
-    ("2027-02-05T17:30", :ottawa, "2027-02-05T18:45"),
-  ]),
-}
+const halifax = trip_of(journey(:ottawa, [
+  ("2027-02-01T07:10", :halifax, "2027-02-01T10:00"),
+  ("2027-02-05T17:30", :ottawa, "2027-02-05T18:45"),
+]))
 
 test "each day has its own nearest change, and one far from both ends has none" {
-  guidance = draft_of([
-    :cutoff(Cutoff { end: :departure, scope: :breakfast, time: hours(7) }),
-    :cutoff(Cutoff { end: :homecoming, scope: :dinner, time: hours(19) }),
-  ])
+  guidance = draft_of(
+    rates + [
+      :cutoff(Cutoff { end: :departure, scope: :breakfast, time: hours(7) }),
+      :cutoff(Cutoff { end: :homecoming, scope: :dinner, time: hours(19) }),
+    ]
+  )
   plateaus = sweep_both_ends(guidance, halifax)
   earlier = Cliff { end: :departure, minutes: -11, difference: 1 }
   expect nearest(plateaus, :total, 4454) == earlier
@@ -56,7 +50,7 @@ fn any_rule(edit rng: random.Rng) -> Rule {
 }
 
 fn any_draft(edit rng: random.Rng) -> Draft {
-  var guidance = draft_of(List.filled_by(rng.below(6), _ => any_rule(edit rng)))
+  var guidance = draft_of(rates + List.filled_by(rng.below(6), _ => any_rule(edit rng)))
   guidance.definitions.same_meal_hours = 6 + rng.below(13)
   for item in Item.all {
     if rng.below(2) == 0 { continue }
@@ -91,7 +85,7 @@ test "a sweep agrees with assessing every minute" {
     first_date = date_of(itinerary.departure_reading())
     provided = List.filled_by(3, at => Tick { date: first_date + at, item: Item.all[rng.below(4)] })
     for end in End.all {
-      expect_sweep_is_exact(guidance, Trip { id: 0, name: "", itinerary, provided }, end)
+      expect_sweep_is_exact(guidance, trip_of(itinerary, provided: provided), end)
     }
   }
 }
@@ -134,7 +128,11 @@ fn expect_exact_under_any_draft(
   halved: Rule = :provision(Provision { scope: :everything, treatment: :share(50) })
   rules =
     List.filled_by(rng.below(4), _ => any_rule(edit rng)) + [halved] + any_stay_rules(edit rng)
-  guidance = Draft { ..draft_of(rules + more_rules), definitions: any_definitions(edit rng, grain) }
+  guidance = Draft {
+    ..draft_of(rates + rules + more_rules),
+    definitions: any_definitions(edit rng, grain),
+  }
+
   var provided = List<Tick>()
   for date in date_of(itinerary.departs()) - 2..=date_of(itinerary.returns()) + 2 {
     for item in Item.all {
@@ -142,52 +140,47 @@ fn expect_exact_under_any_draft(
     }
   }
 
-  expect_sweep_is_exact(guidance, Trip { id: 0, name: "", itinerary, provided }, end)
+  expect_sweep_is_exact(guidance, trip_of(itinerary, provided: provided), end)
 }
 
 test "a return cutoff is seen though it's met for only minutes before the clocks at home go back" {
-  guidance =
-    draft_of([:cutoff(Cutoff { end: :homecoming, scope: :meals, time: hours(1, minutes: 50) })])
+  guidance = draft_of(
+    rates + [:cutoff(Cutoff { end: :homecoming, scope: :meals, time: hours(1, minutes: 50) })]
+  )
   itinerary = journey(:ottawa, [
     ("2027-11-01T19:00", :paris, "2027-11-02T08:00"),
     ("2027-11-06T22:45", :ottawa, "2027-11-07T01:15"),
   ])
-  sample = Trip { id: 0, name: "", itinerary }
+  sample = trip_of(itinerary)
   expect nearest(sweep_both_ends(guidance, sample), :day(day("2027-11-07")), 0)
     == Cliff { end: :homecoming, minutes: 36, difference: 2 }
   expect_sweep_is_exact(guidance, sample, :homecoming)
 }
 
+// Lunch on the day of departure isn't due, so a tick on it can pass to another.
+const first_lunch_refused = draft_of(
+  rates + [
+    :cutoff(Cutoff { end: :departure, scope: :lunch, time: hours(5) }),
+    :provision(Provision { scope: :meals, treatment: :not_paid }),
+  ]
+)
+
 // Landing in Vancouver at 11:00 sharp, the traveller is still at Ottawa's lunch. A minute to either
 // side, lunch comes round again. It's refused, and is close enough to Sydney's to pass its tick on.
 test "a change that lasts one minute is seen, where a meal briefly stops coming round again" {
-  guidance = draft_of([
-    :cutoff(Cutoff { end: :departure, scope: :lunch, time: hours(5) }),
-    :provision(Provision { scope: :meals, treatment: :not_paid }),
-  ])
   itinerary = journey(:ottawa, [
     ("2027-07-05T08:10", :vancouver, "2027-07-05T10:20"),
     ("2027-07-05T16:00", :sydney, "2027-07-07T00:30"),
     ("2027-07-09T10:00", :ottawa, "2027-07-09T16:00"),
   ])
-  sample = Trip {
-    id: 0,
-    name: "",
-    itinerary,
-    provided: [Tick { date: day("2027-07-05"), item: :lunch }],
-  }
-
-  total = assess(guidance, sample).total
-  expect nearest(sweep_both_ends(guidance, sample), :total, total)
+  sample = trip_of(itinerary, provided: [Tick { date: day("2027-07-05"), item: :lunch }])
+  total = assess(first_lunch_refused, sample).total
+  expect nearest(sweep_both_ends(first_lunch_refused, sample), :total, total)
     == Cliff { end: :departure, minutes: 40, difference: 20 }
-  expect_sweep_is_exact(guidance, sample, :departure)
+  expect_sweep_is_exact(first_lunch_refused, sample, :departure)
 }
 
 test "that minute is seen too when the landing comes after a connection on another clock" {
-  guidance = draft_of([
-    :cutoff(Cutoff { end: :departure, scope: :lunch, time: hours(5) }),
-    :provision(Provision { scope: :meals, treatment: :not_paid }),
-  ])
   itinerary = with_connections(
     journey(:halifax, [
       ("2027-07-05T07:00", :ottawa, "2027-07-05T07:40"),
@@ -198,17 +191,13 @@ test "that minute is seen too when the landing comes after a connection on anoth
     [0],
   )
   provided = [Tick { date: day("2027-07-05"), item: :lunch }]
-  sample = Trip { id: 0, name: "", itinerary, provided }
-  expect sweep(guidance, sample, :departure).any(it => (it.from, it.to) == (40, 40))
-  expect_sweep_is_exact(guidance, sample, :departure)
+  sample = trip_of(itinerary, provided: provided)
+  expect sweep(first_lunch_refused, sample, :departure).any(it => (it.from, it.to) == (40, 40))
+  expect_sweep_is_exact(first_lunch_refused, sample, :departure)
 }
 
 // The traveller is on Vancouver time for just four minutes, and lunch may begin again in those.
 test "a change is seen though it lasts only as long as a connection's clock is kept" {
-  guidance = draft_of([
-    :cutoff(Cutoff { end: :departure, scope: :lunch, time: hours(5) }),
-    :provision(Provision { scope: :meals, treatment: :not_paid }),
-  ])
   itinerary = with_connections(
     journey(:winnipeg, [
       ("2027-07-05T12:00", :vancouver, "2027-07-05T10:15"),
@@ -218,13 +207,14 @@ test "a change is seen though it lasts only as long as a connection's clock is k
     [0],
   )
   provided = [Tick { date: day("2027-07-05"), item: :lunch }]
-  sample = Trip { id: 0, name: "", itinerary, provided }
-  expect sweep(guidance, sample, :departure).any(it => (it.from, it.to) == (42, 44))
-  expect_sweep_is_exact(guidance, sample, :departure)
+  sample = trip_of(itinerary, provided: provided)
+  expect sweep(first_lunch_refused, sample, :departure).any(it => (it.from, it.to) == (42, 44))
+  expect_sweep_is_exact(first_lunch_refused, sample, :departure)
 }
 
 test "a change is found 24 hours away, and no further" {
-  guidance = draft_of([:minimum_away(MinimumAway { scope: :meals, hours: 132, period: :trip })])
+  guidance =
+    draft_of(rates + [:minimum_away(MinimumAway { scope: :meals, hours: 132, period: :trip })])
   for (returns, shortfall) in [("19:00", some(hours(24))), ("18:59", none)] {
     itinerary = journey(:ottawa, [
       ("2027-02-01T07:00", :halifax, "2027-02-01T10:00"),
@@ -243,7 +233,7 @@ test "a sweep stops at the first and the last date that the clocks are known for
       ("{last}T18:00", :london, "{last}T18:00"),
     ])
     for end in End.all {
-      expect_sweep_is_exact(draft_of([]), Trip { id: 0, name: "", itinerary }, end)
+      expect_sweep_is_exact(draft_of(rates), trip_of(itinerary), end)
     }
   }
 }

@@ -1,12 +1,16 @@
-// Builds parts of a draft for tests, from generated values.
+// Builds drafts and their parts for tests, by hand or from generated values.
 import random
 import ./clauses {
-  Area, Connection, DailyMaximum, Dollars, Item, LongStay, Rule, Scope, SideTrip, Tenths,
+  Area, Clause, Connection, DailyMaximum, Dollars, Item, LongStay, Rule, Scope, SideTrip, Tenths,
 }
 import ./clock { hours }
-import ./draft { Definitions, Window, shortest_window }
+import ./draft { Definitions, Draft, Window, shortest_window }
 import ./itinerary { Itinerary }
 import ./journeys { any_minutes }
+
+pub fn draft_of(rules: [Rule]) -> Draft {
+  Draft { title: "", clauses: rules.map(rule => Clause { rule }) }
+}
 
 // A window may be anything that a saved file can hold, from half an hour to a day and a half.
 pub fn any_definitions(edit rng: random.Rng, grain: Int) -> Definitions {

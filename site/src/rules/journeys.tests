@@ -1,8 +1,9 @@
-// Builds itineraries for tests, by hand or from generated values.
+// Builds itineraries and trips for tests, by hand or from generated values.
 import random
 import ./clock { minutes_per_day, read_reading }
 import ./itinerary { Itinerary, Leg }
 import ./places { Place }
+import ./trip { Tick, Trip }
 
 pub fn reading(text: Str) -> Int { read_reading(text) else panic("that's a reading") }
 
@@ -18,6 +19,10 @@ pub fn journey(home: Place, tickets: [(Str, Place, Str)]) -> Itinerary {
   }
 
   Itinerary { home, legs }
+}
+
+pub fn trip_of(itinerary: Itinerary, provided: List<Tick> = []) -> Trip {
+  Trip { id: 1, name: "Trip", itinerary, provided }
 }
 
 // These have the most awkward clocks between them.
@@ -121,3 +126,10 @@ pub const to_rankin_inlet = with_connections(
   ]),
   [0, 1, 3],
 )
+
+// Friday night is slept in Auckland, and again in Honolulu.
+pub const via_auckland = journey(:vancouver, [
+  ("2027-02-01T20:00", :auckland, "2027-02-03T06:00"),
+  ("2027-02-06T10:00", :honolulu, "2027-02-05T20:00"),
+  ("2027-02-08T10:00", :vancouver, "2027-02-08T19:00"),
+])

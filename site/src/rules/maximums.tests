@@ -1,9 +1,9 @@
 import random
 import ./clauses { Area, Cutoff, DailyMaximum, MinimumAway, Provision, Rates, Rule, Treatment }
 import ./draft { Draft }
-import ./drafts { any_definitions, any_maximums, any_stay_rules }
+import ./drafts { any_definitions, any_maximums, any_stay_rules, draft_of }
 import ./itinerary { End, Itinerary }
-import ./journeys { any_tour, day, journey }
+import ./journeys { any_tour, day, journey, trip_of }
 import ./places { Place }
 import ./statement { Statement, assess }
 import ./ticks { tick_for }
@@ -16,18 +16,14 @@ const rates: List<Rule> = [
 
 fn maximum(area: Area, amount: Amount) -> Rule { :daily_maximum(DailyMaximum { area, amount }) }
 
-fn draft_of(rules: [Rule]) -> Draft {
-  Draft { title: "", clauses: (rates + rules.list()).map(rule => Clause { rule }) }
-}
-
 // The amounts of the meals that are due on one date.
 fn meals_on(
   date: Str,
-  rules: [Rule],
+  rules: List<Rule>,
   itinerary: Itinerary,
   provided: List<Tick> = [],
 ) -> List<Dollars> {
-  assess(draft_of(rules), Trip { id: 0, name: "", itinerary, provided })
+  assess(draft_of(rates + rules), trip_of(itinerary, provided: provided))
     .lines_on(day(date))
     .filter(line => line.is_due() and line.case.occasion.item != :night)
     .map(line => line.amount())
@@ -123,10 +119,11 @@ fn any_case(seed: u64) -> (Draft, Trip) {
     :cutoff(Cutoff { end: End.all[rng.below(2)], scope: :dinner, time: rng.below(1440) }),
     :provision(Provision { scope: :everything, treatment: :less(1) }),
   ]
-  var guidance = draft_of(any_maximums(edit rng, itinerary, 18) + any_stay_rules(edit rng) + others)
+  var guidance =
+    draft_of(rates + any_maximums(edit rng, itinerary, 18) + any_stay_rules(edit rng) + others)
   guidance.definitions = any_definitions(edit rng, 1)
   guidance.clauses[rates.size].is_on = rng.below(3) > 0
-  (guidance, Trip { id: 0, name: "", itinerary })
+  (guidance, trip_of(itinerary))
 }
 
 test "the cuts are those that would be made by hand, and the same items are due" (seed: u64) {

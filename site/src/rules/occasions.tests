@@ -2,7 +2,7 @@ import random
 import ./calendar
 import ./draft { Window }
 import ./drafts { any_definitions }
-import ./journeys { any_journey, day, journey }
+import ./journeys { any_journey, day, journey, via_auckland }
 import ./stays { bases_of }
 
 fn found_in(itinerary: Itinerary) -> List<Occasion> {
@@ -56,12 +56,7 @@ test "dinner is found when it's only the clocks at home that have reached it" {
 }
 
 test "east over the date line, a dinner and a night come round again" {
-  pacific = journey(:vancouver, [
-    ("2027-02-01T20:00", :auckland, "2027-02-03T06:00"),
-    ("2027-02-06T10:00", :honolulu, "2027-02-05T20:00"),
-    ("2027-02-08T10:00", :vancouver, "2027-02-08T19:00"),
-  ])
-  expect met_on(pacific, "2027-02-05")[2..] == [
+  expect met_on(via_auckland, "2027-02-05")[2..] == [
     "dinner staying Auckland",
     "night staying Auckland",
     "dinner staying Honolulu",

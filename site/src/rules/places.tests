@@ -1,6 +1,5 @@
-import ./clock { hours, read_reading }
-
-fn reading(text: Str) -> Int { read_reading(text) else panic("that's a reading") }
+import ./clock { hours }
+import ./journeys { reading }
 
 expect first_instant == reading("{first_year}-01-01T00:00")
 expect last_instant == reading("{last_year + 1}-01-01T00:00")

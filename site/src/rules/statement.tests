@@ -1,16 +1,14 @@
 import random
 import ./clauses { Clause, Connection, Cutoff, LongStay, MinimumAway, Provision, Rates, Rule }
-import ./drafts { any_definitions }
+import ./drafts { any_definitions, draft_of }
 import ./itinerary { End, Itinerary }
-import ./journeys { any_journey, any_tour, day, journey, with_connections }
+import ./journeys { any_journey, any_tour, day, journey, trip_of, via_auckland, with_connections }
 
 // Each item has a digit of its own, so a day's amount shows which were paid.
 const digits = Rates { area: :anywhere, breakfast: 1, lunch: 10, dinner: 100, night: 1000 }
 
 fn assessed(rules: [Rule], itinerary: Itinerary, provided: List<Tick> = []) -> Statement {
-  all_rules = rules.list() + [:rates(digits)]
-  guidance = Draft { title: "", clauses: all_rules.map(rule => Clause { rule }) }
-  assess(guidance, Trip { id: 0, name: "", itinerary, provided })
+  assess(draft_of(rules.list() + [:rates(digits)]), trip_of(itinerary, provided: provided))
 }
 
 fn daily(statement: Statement) -> List<Int> { statement.days.map(it => it.amount.to_int(:down)) }
@@ -26,13 +24,6 @@ fn overnight(leaves: Str, returns: Str) -> Itinerary {
 const sydney = journey(:vancouver, [
   ("2027-02-01T23:00", :sydney, "2027-02-03T08:30"),
   ("2027-02-04T11:30", :vancouver, "2027-02-04T07:30"),
-])
-
-// Friday night is slept in Auckland, and again in Honolulu.
-const pacific = journey(:vancouver, [
-  ("2027-02-01T20:00", :auckland, "2027-02-03T06:00"),
-  ("2027-02-06T10:00", :honolulu, "2027-02-05T20:00"),
-  ("2027-02-08T10:00", :vancouver, "2027-02-08T19:00"),
 ])
 
 test "a cutoff has to be beaten, and only matters on the day of departure or return" {
@@ -92,8 +83,8 @@ test "a tick stops at its own date's meal, though a repeat of that is the same a
 
   // Friday's dinner is in Auckland, a whole day before Saturday's on the flight to Honolulu.
   friday = Tick { date: day("2027-02-05"), item: :dinner }
-  expect daily(assessed([], pacific))[4..6] == [2111, 1111]
-  expect daily(assessed([nothing], pacific, provided: [friday]))[4..6] == [2011, 1111]
+  expect daily(assessed([], via_auckland))[4..6] == [2111, 1111]
+  expect daily(assessed([nothing], via_auckland, provided: [friday]))[4..6] == [2011, 1111]
 }
 
 test "any one tick takes away one payment, and it's that line's if it has one" (
@@ -102,15 +93,14 @@ test "any one tick takes away one payment, and it's that line's if it has one" (
 ) {
   var rng = random.new(seed)
   itinerary = if has_connections { any_tour(edit rng) } else { any_journey(edit rng) }
-  sample = Trip { id: 0, name: "", itinerary }
+  sample = trip_of(itinerary)
   rules: List<Rule> = [
     :rates(digits),
     :connection(Connection { scope: :everything, hours: 24 }),
     :provision(Provision { scope: :everything, treatment: :not_paid }),
     :cutoff(Cutoff { end: End.all[rng.below(2)], scope: :everything, time: rng.below(1440) }),
   ]
-  definitions = any_definitions(edit rng, 1)
-  guidance = Draft { title: "", definitions, clauses: rules.map(rule => Clause { rule }) }
+  guidance = Draft { ..draft_of(rules), definitions: any_definitions(edit rng, 1) }
   before = assess(guidance, sample).lines
   for at, line in before {
     after = assess(guidance, Trip { ..sample, provided: [tick_for(line.case.occasion)] }).lines
@@ -145,9 +135,9 @@ test "a connection's night passes on no tick, though it's a condition that refus
 test "a night's tick is for the city that it names, or for both of a date's if it names none" {
   nothing: Rule = :provision(Provision { scope: :lodging, treatment: :not_paid })
   friday = Tick { date: day("2027-02-05"), item: :night }
-  expect assessed([nothing], pacific, provided: [friday]).amount_on(friday.date) == 111
+  expect assessed([nothing], via_auckland, provided: [friday]).amount_on(friday.date) == 111
   in_auckland = Tick { ..friday, place: :auckland }
-  expect assessed([nothing], pacific, provided: [in_auckland]).amount_on(friday.date) == 1111
+  expect assessed([nothing], via_auckland, provided: [in_auckland]).amount_on(friday.date) == 1111
 }
 
 test "a meal that's barred under its first date can be paid under its second" {
@@ -161,7 +151,7 @@ test "a meal that's barred under its first date can be paid under its second" {
 }
 
 test "two nights in hotels are both paid, though they have one date" {
-  statement = assessed([], pacific)
+  statement = assessed([], via_auckland)
   expect statement.amount_on(day("2027-02-05")) == 2111
   expect statement.lodging() == 6000
 }
@@ -189,7 +179,7 @@ test "a refusal cites the first condition that's failed, and never one that's sw
   late: Rule = :cutoff(Cutoff { end: :departure, scope: :meals, time: hours(7) })
   brief: Rule = :minimum_away(MinimumAway { scope: :breakfast, hours: 99, period: :trip })
   clauses = [Clause { rule: late, is_on: false }, Clause { rule: brief }, Clause { rule: late }]
-  sample = Trip { id: 0, name: "", itinerary: overnight("07:00", "19:00") }
+  sample = trip_of(overnight("07:00", "19:00"))
   verdicts =
     assess(Draft { title: "", clauses }, sample).lines_on(day("2027-03-13")).map(it => it.verdict)
   expect verdicts[..3] == [:barred(1), :barred(2), :barred(2)]

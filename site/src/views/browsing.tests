@@ -4,6 +4,7 @@ import test_tabs { BrowserTab, css, open_tab }
 import ../rules/clauses { Item }
 import ../rules/draft { Draft }
 import ../rules/itinerary { Itinerary }
+import ../rules/journeys { trip_of }
 import ../rules/trip { Trip }
 import ../samples { sample_draft }
 import ../workspace { Workspace }
@@ -15,9 +16,7 @@ pub fn open_with(sample: Trip, guidance: Draft = sample_draft) -> BrowserTab {
   tab
 }
 
-pub fn open_journey(itinerary: Itinerary) -> BrowserTab {
-  open_with(Trip { id: 1, name: "Trip", itinerary })
-}
+pub fn open_journey(itinerary: Itinerary) -> BrowserTab { open_with(trip_of(itinerary)) }
 
 pub fn open_file(tab: BrowserTab, name: Str, contents: Str) {
   tab.add_file(name, "application/json", contents.bytes)

@@ -1,7 +1,7 @@
 // What becomes of a night's tick when an edit takes its city out of the trip.
 import test_tabs { BrowserTab }
 import ./browsing { notices, open_journey, open_with, ruled, ticked, total }
-import ../rules/journeys { day, journey }
+import ../rules/journeys { day, journey, trip_of }
 import ../rules/trip { Tick, Trip }
 
 with test_tabs
@@ -97,7 +97,7 @@ test "when the whole trip moves too, a tick looks for a new city on its new date
 
 test "a tick that was saved with no city still has none after an edit" {
   provided = [Tick { date: day("2025-06-05"), item: :night }]
-  tab = open_with(Trip { id: 1, name: "Trip", itinerary: pacific, provided })
+  tab = open_with(trip_of(pacific, provided: provided))
   change_stop(tab, 1, "Beijing")
   expect ticked(tab) == [night_in("Beijing"), night_in("Honolulu")] and total(tab) == "$1,295.00"
 }

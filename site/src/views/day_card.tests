@@ -1,27 +1,16 @@
 import test_tabs { BrowserTab, css, open_tab }
 import ./browsing { open_journey, open_with, ruled, total }
-import ../rules/journeys { day, journey }
+import ../rules/journeys { day, journey, trip_of, via_auckland }
 import ../rules/trip { Tick, Trip }
 
 with test_tabs
-
-// Friday night is slept in Auckland, and again in Honolulu.
-const pacific = Trip {
-  id: 1,
-  name: "Pacific",
-  itinerary: journey(:vancouver, [
-    ("2027-02-01T20:00", :auckland, "2027-02-03T06:00"),
-    ("2027-02-06T10:00", :honolulu, "2027-02-05T20:00"),
-    ("2027-02-08T10:00", :vancouver, "2027-02-08T19:00"),
-  ]),
-}
 
 fn friday_nights(tab: BrowserTab) -> List<Text> {
   tab.texts(css(`[aria-label="Fri 5 Feb"] .item:last-child .amount`))
 }
 
 test "two nights that share a date are ticked separately" {
-  tab = open_with(pacific)
+  tab = open_journey(via_auckland)
   expect friday_nights(tab) == ["$260.00", "$260.00"]
   expect tab.count(css(`[aria-label="Fri 5 Feb"] .item:last-child input`)) == 2
   tab.click("Night provided in Honolulu on Fri 5 Feb")
@@ -35,7 +24,7 @@ test "two nights that share a date are ticked separately" {
 }
 
 test "a night's tick that was saved without a city still counts, and can be taken off" {
-  tab = open_with(Trip { ..pacific, provided: [Tick { date: day("2027-02-05"), item: :night }] })
+  tab = open_with(trip_of(via_auckland, provided: [Tick { date: day("2027-02-05"), item: :night }]))
   expect friday_nights(tab) == ["$0.00", "$0.00"]
   expect tab.is_checked("Night provided in Honolulu on Fri 5 Feb")
   tab.click("Night provided in Auckland on Fri 5 Feb")

@@ -5,8 +5,7 @@ import test_tabs { BrowserTab, css }
 import ./browsing { open_with }
 import ../rules/draft { Draft }
 import ../rules/itinerary { End, Itinerary, Shift }
-import ../rules/journeys { any_journey, journey, to_rankin_inlet, with_connections }
-import ../rules/trip { Trip }
+import ../rules/journeys { any_journey, journey, to_rankin_inlet, trip_of, with_connections }
 import ../words { duration }
 
 with test_tabs
@@ -19,7 +18,7 @@ table Way    | end: End    | step: Int | side: Str | noun: Str   | doing: Str {
 }
 
 fn open_unpaid(itinerary: Itinerary) -> BrowserTab {
-  open_with(Trip { id: 1, name: "Unpaid", itinerary }, guidance: Draft { title: "", clauses: [] })
+  open_with(trip_of(itinerary), guidance: Draft { title: "", clauses: [] })
 }
 
 fn minutes_that_fit(itinerary: Itinerary, way: Way) -> Int {

@@ -1,6 +1,6 @@
 import test_tabs { css, open_tab }
 import ./browsing { notices, open_journey, open_old_samples, open_with, ticked }
-import ../rules/journeys { journey, to_rankin_inlet }
+import ../rules/journeys { journey, to_rankin_inlet, trip_of }
 
 with test_tabs
 
@@ -176,7 +176,7 @@ test "keeping tried times leaves ticks on their dates, though every date moves b
     ("2027-02-01T23:00", :toronto, "2027-02-01T23:50"),
     ("2027-02-04T23:00", :ottawa, "2027-02-04T23:50"),
   ])
-  tab = open_with(Trip { id: 1, name: "Late", itinerary })
+  tab = open_with(trip_of(itinerary))
   tab.click("Lunch provided on Wed 3 Feb")
   for end in ["departure", "homecoming"] { tab.click(css("[data-end={end}] .edge:last-child")) }
   tab.click("Keep these times")
