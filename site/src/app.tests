@@ -1,10 +1,11 @@
 import test_tabs { css, open_tab }
+import ./views/browsing { open_sample, totals }
 
 with test_tabs
 
 test "each sample comes to what was worked out by hand" {
   tab = open_tab("/")
-  expect tab.texts(css(".tile-total")) == [
+  expect totals(tab) == [
     // 28 + 57 + 240, then 25 + 57 + 240, then 5 + 28.
     "$680.00",
     // Lunch alone.
@@ -46,8 +47,7 @@ test "a ruling is coloured by what became of it" {
 }
 
 test "the hour that the clocks skip isn't time away" {
-  tab = open_tab("/")
-  tab.click(css(".tile-name", text: "The clocks go forward"))
+  tab = open_sample("The clocks go forward")
   expect tab.texts(css(".totals dd"))[3..]
     == ["11 h 40 min", "The clocks at home changed during the trip."]
 }
@@ -58,7 +58,7 @@ test "ticking a meal as provided changes its day and the total, and is kept" {
   tab.click("Breakfast provided on Wed 10 Feb")
   tab.reload()
   expect tab.texts(css(".day-amount")) == ["$325.00", "$265.00", "$53.00"]
-  expect tab.texts(css(".tile-total"))[0] == "$643.00"
+  expect totals(tab)[0] == "$643.00"
   expect tab.is_checked("Dinner provided on Tue 9 Feb")
 }
 

@@ -5,7 +5,7 @@ import ./rules/cliffs { sweep_both_ends }
 import ./rules/draft { Draft }
 import ./rules/journeys { any_journey, day, journey, trip_of }
 import ./rules/statement { assess }
-import ./rules/trip { Tick, Trip }
+import ./rules/trip { Tick }
 import ./samples { sample_draft }
 
 test "for any journey, every item has a reason, and the amounts that are shown add up" (

@@ -1,6 +1,6 @@
 import random
 import ./recounts { recounts_of }
-import ./rules/clauses { Clause, Period, Provision, Rule, Section }
+import ./rules/clauses { Clause, Provision, Rule, Section }
 import ./rules/drafts { any_definitions, any_maximums, any_stay_rules }
 import ./rules/journeys { any_tour, day, journey, trip_of, without_connection }
 import ./rules/places { Place }

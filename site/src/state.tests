@@ -1,6 +1,7 @@
 import json
 import test_tabs { BrowserTab, css, open_tab }
 import ./rules/trip { Trip }
+import ./views/browsing { totals }
 
 with test_tabs
 
@@ -96,7 +97,7 @@ test "changes that can't be saved still build on each other" {
   page.set_storage_full(true)
   page.click("Apply 2.1")
   page.click("Apply 2.4")
-  expect page.texts(css(".tile-total"))[0] == "$762.00"
+  expect totals(page)[0] == "$762.00"
 }
 
 test "work can go on from the samples when what was saved can't be read" {
@@ -105,5 +106,5 @@ test "work can go on from the samples when what was saved can't be read" {
   page.reload()
   page.click("Apply 2.1")
   page.reload()
-  expect page.texts(css(".tile-total"))[0] == "$705.00"
+  expect totals(page)[0] == "$705.00"
 }

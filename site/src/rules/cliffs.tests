@@ -1,7 +1,5 @@
 import random
-import ./clauses {
-  Clause, Cutoff, Item, LongStay, MinimumAway, Provision, Rates, Rule, Scope, Tenths,
-}
+import ./clauses { Cutoff, Item, LongStay, MinimumAway, Provision, Rates, Rule, Scope, Tenths }
 import ./clock { date_of }
 import ./draft { Window }
 import ./drafts { any_definitions, any_maximums, any_stay_rules, draft_of }

@@ -1,6 +1,6 @@
 // What becomes of a night's tick when an edit takes its city out of the trip.
 import test_tabs { BrowserTab }
-import ./browsing { notices, open_journey, open_with, ruled, ticked, total }
+import ./browsing { nights, notices, open_journey, open_with, ruled, set_leg, ticked, total }
 import ../rules/journeys { day, journey, trip_of }
 import ../rules/trip { Tick, Trip }
 
@@ -29,15 +29,11 @@ fn change_stop(tab: BrowserTab, leg: Int, city: Str) {
   tab.click("Save trip")
 }
 
-fn thursday_nights(tab: BrowserTab) -> List<Text> {
-  ruled(tab, "Thu 5 Jun", :night).filter(text => text.starts_with("$"))
-}
-
 test "a night's tick follows its stop to another city, and leaves the date's other night alone" {
   tab = open_pacific()
   change_stop(tab, 1, "Beijing")
   expect ticked(tab) == [night_in("Beijing")] and notices(tab).is_empty()
-  expect thursday_nights(tab) == ["$0.00", "$260.00"] and total(tab) == "$1,555.00"
+  expect nights(tab, "Thu 5 Jun") == ["$0.00", "$260.00"] and total(tab) == "$1,555.00"
   tab.click(night_in("Honolulu"))
   expect total(tab) == "$1,295.00"
   tab.click(night_in("Honolulu"))
@@ -49,15 +45,14 @@ test "a night's tick follows its stop to another city, and leaves the date's oth
 fn remove_tokyo(tab: BrowserTab) {
   tab.click("Edit trip")
   tab.click("Remove the stop after Leg 1")
-  tab.type("Leg 1 departure date", "2025-06-05")
-  tab.type("Leg 1 departure time", "15:00")
+  set_leg(tab, 1, leaves: "2025-06-05 15:00")
   tab.click("Save trip")
 }
 
 test "a night's tick is named as lost when its stop is removed, and Undo brings both back" {
   tab = open_pacific()
   remove_tokyo(tab)
-  expect ticked(tab).is_empty() and thursday_nights(tab) == ["$260.00"]
+  expect ticked(tab).is_empty() and nights(tab, "Thu 5 Jun") == ["$260.00"]
   expect notices(tab)[0].contains("No longer counting: night in Tokyo on Thu 5 Jun. ")
   expect total(tab) == "$525.00"
   tab.click("Undo")
@@ -68,7 +63,7 @@ test "a tick that was lost with its city waits for that city, whatever else is n
   tab = open_pacific()
   remove_tokyo(tab)
   change_stop(tab, 1, "Vancouver")
-  expect ticked(tab).is_empty() and thursday_nights(tab) == ["$240.00"]
+  expect ticked(tab).is_empty() and nights(tab, "Thu 5 Jun") == ["$240.00"]
 }
 
 test "a tick is lost if two cities that are new to the trip have a night on its date" {
@@ -77,7 +72,7 @@ test "a tick is lost if two cities that are new to the trip have a night on its 
   tab.type("Leg 1 destination", "Beijing")
   tab.type("Leg 2 destination", "Vancouver")
   tab.click("Save trip")
-  expect ticked(tab).is_empty() and thursday_nights(tab) == ["$260.00", "$240.00"]
+  expect ticked(tab).is_empty() and nights(tab, "Thu 5 Jun") == ["$260.00", "$240.00"]
   expect notices(tab)[0].contains("No longer counting: night in Tokyo on Thu 5 Jun. ")
 }
 
@@ -85,11 +80,9 @@ test "when the whole trip moves too, a tick looks for a new city on its new date
   tab = open_pacific()
   tab.click("Edit trip")
   tab.type("Leg 1 destination", "Beijing")
-  for leg, (leaves, arrives) in [("09", "10"), ("13", "12"), ("13", "14")] {
-    tab.type("Leg {leg + 1} departure date", "2025-06-{leaves}")
-    tab.type("Leg {leg + 1} arrival date", "2025-06-{arrives}")
-  }
-
+  set_leg(tab, 1, leaves: "2025-06-09", arrives: "2025-06-10")
+  set_leg(tab, 2, leaves: "2025-06-13", arrives: "2025-06-12")
+  set_leg(tab, 3, leaves: "2025-06-13", arrives: "2025-06-14")
   tab.click("Save trip")
   expect ticked(tab) == ["Night provided in Beijing on Thu 12 Jun"] and total(tab) == "$1,555.00"
   expect notices(tab) == ["Saved “Trip”. Its ticks moved 7 days later with it."]

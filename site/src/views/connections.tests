@@ -1,18 +1,12 @@
 // Section 7, as the officer sees it.
-import test_tabs { BrowserTab, css, open_tab }
-import ./browsing { enter, open_journey, ruled, total }
+import test_tabs { css }
+import ./browsing { enter, nearest_on, open_journey, open_sample, ruled, set_leg, total, unmark }
 import ../rules/journeys { journey, to_rankin_inlet, with_connections }
 
 with test_tabs
 
-fn open_date_line(browser: Str = "first") -> BrowserTab {
-  tab = open_tab("/", browser: browser)
-  tab.click(css(".tile-name", text: "Across the date line"))
-  tab
-}
-
 test "the sample's dinners around its connections have Sydney's rate" {
-  tab = open_date_line()
+  tab = open_sample("Across the date line")
   expect total(tab) == "$1,060.00"
   expect ruled(tab, "Mon 22 Feb", :dinner)[..3] == [
     "$75.00",
@@ -27,7 +21,7 @@ test "the sample's dinners around its connections have Sydney's rate" {
 }
 
 test "7.1 and 8.1 say what difference they make, and are part of the baseline" {
-  tab = open_date_line()
+  tab = open_sample("Across the date line")
   expect tab.texts(css(".effect"))[13..]
     == ["Changes 1 trip, by +$36.00.", "Makes no difference to any sample trip."]
   tab.click("Apply 7.1")
@@ -39,15 +33,12 @@ test "7.1 and 8.1 say what difference they make, and are part of the baseline" {
 }
 
 test "the nearest change is sought through connections, and can be kept" {
-  tab = open_date_line()
-  expect ["Mon 22", "Tue 23", "Thu 25"].map(
-    date => tab.texts(css("[aria-label='{date} Feb'] .nearest"))[0]
-  )
-    == [
-      "Nearest change: Leave 4 h later, at 22:00 −$75.00",
-      "Nearest change: Leave 2 h 16 min later, at 20:16 +$75.00",
-      "Nearest change: Get back 10 h 30 min earlier, at 08:40 −$260.00",
-    ]
+  tab = open_sample("Across the date line")
+  expect ["Mon 22", "Tue 23", "Thu 25"].map(date => nearest_on(tab, "{date} Feb")) == [
+    "Nearest change: Leave 4 h later, at 22:00 −$75.00",
+    "Nearest change: Leave 2 h 16 min later, at 20:16 +$75.00",
+    "Nearest change: Get back 10 h 30 min earlier, at 08:40 −$260.00",
+  ]
   tab.click("Try it for Mon 22 Feb")
   tab.click("Keep these times")
   expect tab.texts(css(".route li")) == [
@@ -64,17 +55,12 @@ test "the nearest change is sought through connections, and can be kept" {
 }
 
 test "a time that's tried shows just what it would if it were typed in" {
-  (tried, typed) = (open_date_line(), open_date_line(browser: "second"))
+  tried = open_sample("Across the date line")
+  typed = open_sample("Across the date line", browser: "second")
   tried.click("Try it for Mon 22 Feb")
   typed.click("Edit trip")
-  for (label, date, time) in [
-    ("1 departure", "22", "22:00"), ("1 arrival", "23", "01:20"),
-    ("2 departure", "23", "03:15"), ("2 arrival", "24", "12:45"),
-  ] {
-    typed.type("Leg {label} date", "2027-02-{date}")
-    typed.type("Leg {label} time", time)
-  }
-
+  set_leg(typed, 1, leaves: "2027-02-22 22:00", arrives: "2027-02-23 01:20")
+  set_leg(typed, 2, leaves: "2027-02-23 03:15", arrives: "2027-02-24 12:45")
   typed.click("Save trip")
   shown = css(".route li, .totals, .edge, .day-amount, .ruling, .nearest")
   expect tried.texts(shown) == typed.texts(shown) and total(typed) == "$985.00"
@@ -209,8 +195,6 @@ test "the way home through a connection keeps the last stay's rates and its coun
     "The connection in Ottawa lasts 1 h 50 min, under 8 h, so it counts as travel. This is on the way home, as day 36 in Iqaluit. §7.1",
     "Day 36 of the stay, so 75% is paid. §5.1",
   ]
-  tab.click("Edit trip")
-  tab.click("The stop after Leg 2 is a connection")
-  tab.click("Save trip")
+  unmark(tab, 2)
   expect ruled(tab, "Tue 6 May", :dinner)[0] == "$57.00" and total(tab) == "$15,906.00"
 }

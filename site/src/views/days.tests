@@ -1,10 +1,10 @@
-import test_tabs { css, open_tab }
+import test_tabs { css }
+import ./browsing { open_sample }
 
 with test_tabs
 
 test "a long stay folds its like days, and what's shown still adds up" {
-  tab = open_tab("/")
-  tab.click(css(".tile-name", text: "Five weeks in Iqaluit"))
+  tab = open_sample("Five weeks in Iqaluit")
 
   // The days on each side of the reduction are shown, since another day of arrival would move it.
   expect tab.texts(css(".day h4"))
@@ -20,8 +20,7 @@ test "a long stay folds its like days, and what's shown still adds up" {
 }
 
 test "a day that's made to differ isn't folded away" {
-  tab = open_tab("/")
-  tab.click(css(".tile-name", text: "Five weeks in Iqaluit"))
+  tab = open_sample("Five weeks in Iqaluit")
   tab.click("Show every day to Mon 31 May")
   expect tab.count(css(".day")) == 36
   tab.click("Night provided on Thu 20 May")

@@ -1,5 +1,5 @@
 import test_tabs { BrowserTab, css, open_tab }
-import ./browsing { enter }
+import ./browsing { enter, totals }
 
 with test_tabs
 
@@ -8,8 +8,6 @@ fn open_wide() -> BrowserTab {
   tab.resize(1400, 900)
   tab
 }
-
-fn totals(tab: BrowserTab) -> List<Text> { tab.texts(css(".tile-total")) }
 
 test "each blank of a cutoff changes what's paid" {
   tab = open_wide()

@@ -1,6 +1,9 @@
 // Section 9, as the officer sees it.
 import test_tabs { BrowserTab, css, open_tab }
-import ./browsing { enter, open_file, open_journey, ruled, total }
+import ./browsing {
+  amounts, citing, enter, nearest_on, numbers, open_file, open_journey, open_sample, ruled,
+  send_to_colleague, total, totals,
+}
 import ../rules/clauses { Item }
 import ../rules/journeys { journey }
 
@@ -12,10 +15,6 @@ const saved_before_maximums: [u8] = embed "saved_before_maximums.json"
 const totals_without_maximum: List<Text> = [
   "$680.00", "$28.00", "$82.00", "$910.00", "$1,060.00", "$15,849.00",
 ]
-
-fn totals(tab: BrowserTab) -> List<Text> { tab.texts(css(".tile-total")) }
-
-fn numbers(tab: BrowserTab) -> Text { tab.texts(css(".paragraph-number")).join(" ") }
 
 fn wording(tab: BrowserTab, number: Str) -> (Text, Text) {
   (tab.value("Location in {number}"), tab.value("Maximum in {number}"))
@@ -78,14 +77,6 @@ fn add_maximum(tab: BrowserTab, number: Str, location: Str, amount: Str) {
   reword(tab, number, location, amount)
 }
 
-fn amounts(tab: BrowserTab, date: Str) -> Text {
-  Item.all.map(item => ruled(tab, date, item)[0]).join(" ")
-}
-
-fn citing(tab: BrowserTab, date: Str, number: Str) -> List<Item> {
-  Item.all.filter(item => ruled(tab, date, item).any(text => text.ends_with("§{number}")))
-}
-
 test "a maximum says what difference it makes to the samples, and can be switched off" {
   tab = open_tab("/")
   tab.click("Add a clause to Daily maximum")
@@ -141,10 +132,7 @@ test "the narrowest maximum wins, and then the first, and they're all saved in a
   expect ruled(tab, "Tue 3 Jun", :dinner)[2]
     == "The day’s meals come to $168.00, over Iqaluit’s maximum of $150.00, so $18.00 comes off. §9.3"
 
-  tab.click("More")
-  tab.click("Save a copy as a file")
-  other = open_tab("/", browser: "colleague")
-  open_file(other, "copy.json", tab.downloads()[0].text())
+  other = send_to_colleague(tab)
   expect ["9.1", "9.2", "9.3"].map(number => wording(other, number))
     == [("anywhere", "140.00"), ("territories", "160.00"), ("iqaluit", "150.00")]
   expect total(other) == "$1,050.00"
@@ -166,8 +154,7 @@ test "a date that's spent in two cities has the maximum of its dinner's, or none
 }
 
 test "a long stay reduces the meals first, and doesn't reduce the maximum" {
-  tab = open_tab("/")
-  tab.click(css(".tile-name", text: "Five weeks in Iqaluit"))
+  tab = open_sample("Five weeks in Iqaluit")
   tab.click("Add a clause to Daily maximum")
   expect ruled(tab, "Tue 1 Jun", :dinner)[0] == "$68.00"
   expect amounts(tab, "Wed 2 Jun") == "$24.00 $30.00 $72.00 $225.00"
@@ -202,10 +189,6 @@ test "a maximum is applied before what's provided, though that cuts the only mea
   tab.click("Breakfast provided on Tue 3 Jun")
   tab.click("Lunch provided on Tue 3 Jun")
   expect amounts(tab, "Tue 3 Jun") == "$6.40 $0.00 $0.00 $300.00" and total(tab) == "$726.40"
-}
-
-fn nearest_on(tab: BrowserTab, date: Str) -> Text {
-  tab.texts(css("[aria-label='{date}'] .nearest"))[0]
 }
 
 test "a nearest change passes over a meal whose loss the maximum makes up" {

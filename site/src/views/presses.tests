@@ -1,21 +1,19 @@
 // A double click does just what its first click does, and a swipe up or down only scrolls.
 import test_tabs { BrowserTab, css, open_blank_tab, open_tab, role, wait }
-import ./browsing { total }
+import ./browsing { numbers, total, totals }
 
 with test_tabs
-
-fn iqaluit_total(tab: BrowserTab) -> Text { tab.texts(css(".tile-total"))[5] }
 
 test "a double click on Delete deletes one clause, and two clicks a second apart delete two" {
   tab = open_tab("/")
   tab.double_click("Delete 4.2")
-  expect tab.value("Location in 4.2") == "territories" and iqaluit_total(tab) == "$15,849.00"
+  expect tab.value("Location in 4.2") == "territories" and totals(tab)[5] == "$15,849.00"
   tab.click("Undo")
   expect tab.value("Location in 4.2") == "provinces" and tab.is_disabled("Undo")
   tab.click("Delete 4.2")
   wait(1s)
   tab.click("Delete 4.2")
-  expect iqaluit_total(tab) == "$14,066.25"
+  expect totals(tab)[5] == "$14,066.25"
 }
 
 test "a double click on Undo undoes two steps" {
@@ -39,7 +37,7 @@ test "a double click on a rate selects all of it, so that the next key replaces 
 test "a double click on Add adds two clauses" {
   tab = open_tab("/")
   tab.double_click("Add a clause to Daily maximum")
-  expect tab.texts(css(".paragraph-number")).join(" ").ends_with("9 9.1 9.2")
+  expect numbers(tab).ends_with("9 9.1 9.2")
 }
 
 fn is_trying(tab: BrowserTab) -> Bool { tab.is_visible("Keep these times") }

@@ -1,6 +1,6 @@
 // What a reason says would happen if an earlier connection were a stay.
 import test_tabs { BrowserTab }
-import ./browsing { enter, open_journey, ruled, total }
+import ./browsing { amounts, enter, open_journey, ruled, total, unmark }
 import ../rules/clauses { Item }
 import ../rules/journeys { journey, with_connections }
 import ../rules/places { Place }
@@ -17,16 +17,6 @@ fn supposed(tab: BrowserTab, date: Str) -> List<(Item, Text)> {
 fn saying(items: [Item], city: Str, hours: Int, stay_day: Int) -> List<(Item, Text)> {
   text = "The connection in {city} lasts {hours} h, under 8 h, so it counts as travel. If it were a stay, this would be day {stay_day}. §7.1"
   items.map(item => (item, text))
-}
-
-fn unmark(tab: BrowserTab, leg: Int) {
-  tab.click("Edit trip")
-  tab.click("The stop after Leg {leg} is a connection")
-  tab.click("Save trip")
-}
-
-fn amounts(tab: BrowserTab, date: Str) -> Text {
-  Item.all.map(item => ruled(tab, date, item)[0]).join(" ")
 }
 
 // Five weeks in Vancouver, and then an hour there on the way from Victoria to Whitehorse.

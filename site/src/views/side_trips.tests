@@ -1,6 +1,6 @@
 // Section 8, as the officer sees it.
 import test_tabs { BrowserTab, css }
-import ./browsing { enter, open_journey, ruled, total }
+import ./browsing { amounts, citing, enter, open_journey, ruled, total }
 import ../rules/clauses { Item }
 import ../rules/journeys { journey, with_connections }
 import ../rules/places { Place }
@@ -21,8 +21,7 @@ fn open_with_side_trips(days: [(Str, Str)]) -> BrowserTab {
 
 test "a short absence doesn't end a stay, and isn't part of it" {
   tab = open_with_side_trips([("05", "05")])
-  expect Item.all.map(item => ruled(tab, "Mon 5 May", item)[0])
-    == ["$24.00", "$40.00", "$96.00", "$225.00"]
+  expect amounts(tab, "Mon 5 May") == "$24.00 $40.00 $96.00 $225.00"
   expect ruled(tab, "Mon 5 May", :night)[1..] == [
     "In Iqaluit, at the territorial rate of $300.00. §4.3",
     "Away from Iqaluit for 11 h, under 48 h, so the stay still counts from Tue 1 Apr. §8.1",
@@ -84,10 +83,6 @@ test "a connection starts no stay to resume, and is cited on just the days that 
   expect ruled(tab, "Wed 2 Jul", :night)[0] == "$142.50"
 }
 
-fn citing_connection(tab: BrowserTab) -> List<Item> {
-  Item.all.filter(item => ruled(tab, "Wed 2 Jul", item).any(text => text.ends_with("§7.1")))
-}
-
 // As day 29, the meals come to 25 + 28 + 57. As day 31, they'd come to 18.75 + 21 + 42.75.
 test "under a maximum, that connection is cited only where the amount after the cut would change" {
   tab = open_journey(back_to_winnipeg)
@@ -100,7 +95,7 @@ test "under a maximum, that connection is cited only where the amount after the 
   ]
   for (maximum, cited) in cases {
     enter(tab, "Maximum in 9.1", maximum)
-    expect citing_connection(tab) == cited
+    expect citing(tab, "Wed 2 Jul", "7.1") == cited
   }
 }
 
@@ -109,10 +104,11 @@ test "it's cited by a breakfast that pays nothing either way, but would leave di
   tab.type("Item in 7.1", "breakfast")
   tab.click("Apply 6.2")
   tab.click("Breakfast provided on Wed 2 Jul")
-  expect citing_connection(tab) == []
+  expect citing(tab, "Wed 2 Jul", "7.1") == []
   tab.click("Add a clause to Daily maximum")
   enter(tab, "Maximum in 9.1", "80")
-  expect ruled(tab, "Wed 2 Jul", :dinner)[0] == "$34.00" and citing_connection(tab) == [:breakfast]
+  expect ruled(tab, "Wed 2 Jul", :dinner)[0] == "$34.00"
+    and citing(tab, "Wed 2 Jul", "7.1") == [:breakfast]
   tab.click("Apply 7.1")
   expect ruled(tab, "Wed 2 Jul", :dinner)[0] == "$40.25"
 }

@@ -1,7 +1,7 @@
 // With every meal and night ticked, each way of saving other times has to account for each tick:
 // it still shows, on the date that the rule gives it, or else the page names it.
 import test_tabs { BrowserTab, css, open_tab, wait }
-import ./browsing { notices, open_with, ticked }
+import ./browsing { notices, open_with, set_leg, ticked }
 import ../rules/journeys { day }
 import ../rules/statement { assess }
 import ../rules/ticks { tick_for }
@@ -33,13 +33,6 @@ fn expect_accounted_for(tab: BrowserTab, days_moved: Int) {
   expect showing.size == still_showing
 }
 
-fn retime(tab: BrowserTab, leg: Int, date: Int, times: (Str, Str)) {
-  for (verb, time) in [("departure", times.0), ("arrival", times.1)] {
-    tab.type("Leg {leg} {verb} date", iso_date(date))
-    tab.type("Leg {leg} {verb} time", time)
-  }
-}
-
 test "no saved edit takes a tick out of sight without saying so" {
   set_time_limit(180s)
   (out_by, back_by) = each((0, 0), (7, 7), (-1, -1), (1, 0), (0, -1), (1, 2), (7, 8))
@@ -48,8 +41,9 @@ test "no saved edit takes a tick out of sight without saying so" {
   tab = open_with(all_provided)
   tab.click("Edit trip")
   if each(false, true) { open_tab("/").click("Delete trip") }
-  retime(tab, 1, day("2027-02-08") + out_by, out)
-  retime(tab, 2, day("2027-02-10") + back_by, back)
+  (first, last) = (iso_date(day("2027-02-08") + out_by), iso_date(day("2027-02-10") + back_by))
+  set_leg(tab, 1, leaves: "{first} {out.0}", arrives: "{first} {out.1}")
+  set_leg(tab, 2, leaves: "{last} {back.0}", arrives: "{last} {back.1}")
   tab.click("Save trip")
   expect_accounted_for(tab, if out_by == back_by { out_by } else { 0 })
 }
@@ -67,7 +61,7 @@ test "a notice of very many ticks fits on a phone, and isn't printed over the tr
   tab = open_with(with_all_provided(sample_trips[5]))
   tab.resize(390, 800)
   tab.click("Edit trip")
-  retime(tab, 2, day("2027-05-04"), ("14:00", "17:10"))
+  set_leg(tab, 2, leaves: "2027-05-04 14:00", arrives: "2027-05-04 17:10")
   tab.click("Save trip")
   expect notices(tab)[0].contains("lunch on Mon 7 Jun")
   wait(1s)

@@ -1,54 +1,48 @@
 import json
-import test_tabs { BrowserTab, css, open_tab }
-import ./browsing { open_file, open_old_samples }
+import test_tabs { css, open_tab }
+import ./browsing { numbers, open_file, open_old_samples, send_to_colleague, show_trip, totals }
 import ../workspace { sample_workspace }
 
 with test_tabs
-
-fn first_total(tab: BrowserTab) -> Text { tab.texts(css(".tile-total"))[0] }
 
 test "changes to the draft and to a trip are undone and redone in turn" {
   tab = open_tab("/")
   expect tab.is_disabled("Undo") and tab.is_disabled("Redo")
   tab.click("Delete 2.1")
   tab.click("Night provided on Mon 8 Feb")
-  expect first_total(tab) == "$465.00"
+  expect totals(tab)[0] == "$465.00"
   tab.click("Undo")
-  expect first_total(tab) == "$705.00" and not tab.is_checked("Night provided on Mon 8 Feb")
+  expect totals(tab)[0] == "$705.00" and not tab.is_checked("Night provided on Mon 8 Feb")
   tab.press("control+z")
-  expect first_total(tab) == "$680.00" and tab.is_disabled("Undo")
+  expect totals(tab)[0] == "$680.00" and tab.is_disabled("Undo")
   expect tab.value("Time in 2.1") == "07:00"
   tab.click("Redo")
-  expect first_total(tab) == "$705.00"
+  expect totals(tab)[0] == "$705.00"
 }
 
 test "two tabs build on each other's changes, and can't undo them" {
   (first, second) = (open_tab("/"), open_tab("/"))
   first.click("Apply 2.1")
   second.click("Apply 2.4")
-  expect first_total(first) == "$762.00" and first_total(second) == "$762.00"
+  expect totals(first)[0] == "$762.00" and totals(second)[0] == "$762.00"
   expect first.is_disabled("Undo")
 }
 
 test "a saved copy opens in another browser" {
   tab = open_tab("/")
   tab.click("Apply 2.1")
-  tab.click("More")
-  tab.click("Save a copy as a file")
-  other = open_tab("/", browser: "colleague")
-  open_file(other, "copy.json", tab.downloads()[0].text())
-  expect first_total(other) == "$705.00"
+  other = send_to_colleague(tab)
+  expect totals(other)[0] == "$705.00"
   other.click("Undo")
-  expect first_total(other) == "$680.00"
+  expect totals(other)[0] == "$680.00"
 }
 
 test "work that was saved before connections has none, and its sections 7 and 8 are empty" {
   tab = open_old_samples()
   tab.reload()
-  expect tab.texts(css(".paragraph-number")).join(" ").ends_with("6.2 7 8 9")
-  expect tab.texts(css(".tile-total"))
-    == ["$680.00", "$28.00", "$82.00", "$910.00", "$1,024.00", "$15,849.00"]
-  tab.click(css(".tile-name", text: "Across the date line"))
+  expect numbers(tab).ends_with("6.2 7 8 9")
+  expect totals(tab) == ["$680.00", "$28.00", "$82.00", "$910.00", "$1,024.00", "$15,849.00"]
+  show_trip(tab, "Across the date line")
   expect tab.count(css(".connection")) == 0
 }
 
@@ -76,7 +70,7 @@ test "going back to the samples asks first" {
     tab.click("More")
     tab.click("Go back to the samples")
     tab.click(answer)
-    expect first_total(tab) == total
+    expect totals(tab)[0] == total
   }
 }
 

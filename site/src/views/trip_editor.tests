@@ -1,13 +1,11 @@
 import test_tabs { BrowserTab, css, open_tab, wait }
-import ./browsing { notices, open_file, open_journey, ticked, total }
+import ./browsing {
+  connection_box, notices, open_journey, open_sample, send_to_colleague, set_leg, ticked, total,
+  totals,
+}
 import ../rules/journeys { to_rankin_inlet, with_connections }
 
 with test_tabs
-
-fn set_when(tab: BrowserTab, label: Str, date: Str, time_of_day: Str) {
-  tab.type("{label} date", date)
-  tab.type("{label} time", time_of_day)
-}
 
 fn problems(tab: BrowserTab) -> List<Text> { tab.texts(css("dialog .alert")) }
 
@@ -16,14 +14,11 @@ test "a new trip with two stops is priced at each" {
   tab.click("New trip")
   tab.type("Home", "Halifax")
   tab.type("Leg 1 destination", "St. John’s")
-  set_when(tab, "Leg 1 departure", "2027-09-13", "6:30")
-  set_when(tab, "Leg 1 arrival", "2027-09-13", "8:30")
+  set_leg(tab, 1, leaves: "2027-09-13 6:30", arrives: "2027-09-13 8:30")
   tab.click("Add a stop")
   tab.type("Leg 2 destination", "Iqaluit")
-  set_when(tab, "Leg 2 departure", "2027-09-14", "10:30")
-  set_when(tab, "Leg 2 arrival", "2027-09-14", "13:00")
-  set_when(tab, "Leg 3 departure", "2027-09-15", "9")
-  set_when(tab, "Leg 3 arrival", "2027-09-15", "14")
+  set_leg(tab, 2, leaves: "2027-09-14 10:30", arrives: "2027-09-14 13:00")
+  set_leg(tab, 3, leaves: "2027-09-15 9", arrives: "2027-09-15 14")
   expect tab.texts(css(".takes")) == ["takes 1 h 30 min", "takes 4 h", "takes 4 h"]
   tab.click("Save trip")
   expect tab.texts(css(".trip h2")) == ["Trip to St. John’s"]
@@ -53,9 +48,9 @@ test "a mistake is explained and nothing is saved, and Cancel forgets it" {
   tab.click("Save trip")
   expect problems(tab)
     == ["Leg 2 has to arrive after it leaves, allowing for the time zones. Check its dates."]
-  set_when(tab, "Leg 2 arrival", "2027-03-14", "02:30")
+  set_leg(tab, 2, arrives: "2027-03-14 02:30")
   expect problems(tab) == ["The clocks in Ottawa skip 02:30 on Sun 14 Mar 2027."]
-  set_when(tab, "Leg 2 arrival", "2029-03-14", "12:00")
+  set_leg(tab, 2, arrives: "2029-03-14 12:00")
   expect problems(tab) == ["A trip can last up to 366 days."]
   tab.type("Leg 2 departure date", "2027-02-07")
   expect problems(tab) == ["Leg 2 leaves before leg 1 has arrived."]
@@ -68,8 +63,7 @@ test "a mistake is explained and nothing is saved, and Cancel forgets it" {
 }
 
 test "a trip that goes home partway isn't saved, and the editor says why" {
-  tab = open_tab("/")
-  tab.click(css(".tile-name", text: "Across the date line"))
+  tab = open_sample("Across the date line")
   tab.click("Edit trip")
   tab.type("Leg 2 destination", "Ottawa")
   tab.click("Save trip")
@@ -81,10 +75,8 @@ test "a trip that goes home partway isn't saved, and the editor says why" {
 test "a time that happens twice asks which is meant" {
   tab = open_tab("/")
   tab.click("New trip")
-  set_when(tab, "Leg 1 departure", "2027-11-06", "12:00")
-  set_when(tab, "Leg 1 arrival", "2027-11-06", "13:00")
-  set_when(tab, "Leg 2 departure", "2027-11-07", "00:30")
-  set_when(tab, "Leg 2 arrival", "2027-11-07", "01:30")
+  set_leg(tab, 1, leaves: "2027-11-06 12:00", arrives: "2027-11-06 13:00")
+  set_leg(tab, 2, leaves: "2027-11-07 00:30", arrives: "2027-11-07 01:30")
   expect tab.texts(css(".takes"))[1] == "takes 1 h"
   tab.click("After the clocks go back")
   tab.click("Save trip")
@@ -92,8 +84,7 @@ test "a time that happens twice asks which is meant" {
 }
 
 test "a stop can be removed from the middle" {
-  tab = open_tab("/")
-  tab.click(css(".tile-name", text: "Across the date line"))
+  tab = open_sample("Across the date line")
   tab.click("Edit trip")
   tab.click("Remove the stop after Leg 1")
   tab.click("Save trip")
@@ -106,7 +97,7 @@ test "a duplicate is a trip of its own, and the last trip can be deleted and bro
   tab.click("Duplicate trip")
   tab.click("Night provided on Mon 8 Feb")
   expect tab.texts(css(".tile"))[6] == "Conference in Vancouver (copy) $440.00"
-  expect tab.texts(css(".tile-total"))[0] == "$680.00"
+  expect totals(tab)[0] == "$680.00"
   for _ in 0..7 { tab.click("Delete trip") }
   expect tab.is_visible("There are no trips. Add one to see what the draft pays for it.")
   tab.click("Undo")
@@ -132,12 +123,9 @@ fn open_pacific() -> BrowserTab {
   tab.type("Leg 1 destination", "Auckland")
   tab.click("Add a stop")
   tab.type("Leg 2 destination", "Honolulu")
-  set_when(tab, "Leg 1 departure", "2025-06-01", "20:00")
-  set_when(tab, "Leg 1 arrival", "2025-06-03", "05:15")
-  set_when(tab, "Leg 2 departure", "2025-06-07", "10:00")
-  set_when(tab, "Leg 2 arrival", "2025-06-06", "20:45")
-  set_when(tab, "Leg 3 departure", "2025-06-09", "10:00")
-  set_when(tab, "Leg 3 arrival", "2025-06-09", "19:00")
+  set_leg(tab, 1, leaves: "2025-06-01 20:00", arrives: "2025-06-03 05:15")
+  set_leg(tab, 2, leaves: "2025-06-07 10:00", arrives: "2025-06-06 20:45")
+  set_leg(tab, 3, leaves: "2025-06-09 10:00", arrives: "2025-06-09 19:00")
   tab.click("Save trip")
   expect total(tab) == "$2,905.00"
   tab.click("Night provided in Auckland on Fri 6 Jun")
@@ -159,8 +147,7 @@ fn rebook(tab: BrowserTab, legs: [Str]) {
   tab.click("Edit trip")
   for index, dates in legs {
     (leaves, arrives) = dates.cut(' ')
-    tab.type("Leg {index + 1} departure date", leaves)
-    tab.type("Leg {index + 1} arrival date", arrives else leaves)
+    set_leg(tab, index + 1, leaves: leaves, arrives: arrives else leaves)
   }
 
   tab.click("Save trip")
@@ -233,8 +220,7 @@ test "a night that's left behind is named with its city, though its date has ano
 }
 
 test "nothing is said of ticks when a trip that has none is moved" {
-  tab = open_tab("/")
-  tab.click(css(".tile-name", text: "A day in Montréal"))
+  tab = open_sample("A day in Montréal")
   rebook(tab, ["2027-02-23", "2027-02-23"])
   expect tab.texts(css(".day h4")) == ["Tue 23 Feb"] and notices(tab).is_empty()
 }
@@ -243,8 +229,8 @@ test "an edit that's saved as a new trip takes its ticks along" {
   (first, second) = (open_tab("/"), open_tab("/"))
   first.click("Edit trip")
   second.click("Delete trip")
-  for label in ["Leg 1 departure", "Leg 1 arrival"] { first.type("{label} date", "2027-02-15") }
-  for label in ["Leg 2 departure", "Leg 2 arrival"] { first.type("{label} date", "2027-02-17") }
+  set_leg(first, 1, leaves: "2027-02-15", arrives: "2027-02-15")
+  set_leg(first, 2, leaves: "2027-02-17", arrives: "2027-02-17")
   first.click("Save trip")
   expect ticked(first) == ["Lunch provided on Tue 16 Feb", "Breakfast provided on Wed 17 Feb"]
   expect total(first) == "$680.00"
@@ -259,8 +245,6 @@ test "a move that was undone isn't announced when other edits reach the same dat
   expect ticked(tab) == sample_ticks and notices(tab).is_empty()
 }
 
-fn connection_box(leg: Int) -> Text { "The stop after Leg {leg} is a connection" }
-
 // Whether each stop of the open trip is marked, as the editor shows it.
 fn saved_connections(tab: BrowserTab) -> List<Bool> {
   tab.click("Edit trip")
@@ -271,8 +255,7 @@ fn saved_connections(tab: BrowserTab) -> List<Bool> {
 }
 
 test "a trip with every stop marked isn't saved, and the editor says why" {
-  tab = open_tab("/")
-  tab.click(css(".tile-name", text: "A day in Montréal"))
+  tab = open_sample("A day in Montréal")
   tab.click("Edit trip")
   expect not tab.is_visible(connection_box(2))
   tab.click(connection_box(1))
@@ -309,10 +292,7 @@ test "connections are kept through Undo, a duplicate, a reload and a file" {
   tab.click("Duplicate trip")
   expect saved_connections(tab) == [true, true, false, true]
   tab.reload()
-  tab.click("More")
-  tab.click("Save a copy as a file")
-  other = open_tab("/", browser: "colleague")
-  open_file(other, "copy.json", tab.downloads()[0].text())
+  other = send_to_colleague(tab)
   expect saved_connections(other) == [true, true, false, true]
 }
 
@@ -324,12 +304,9 @@ test "a trip with no name is named for where it's going, and not for its connect
   tab.type("Leg 1 destination", "Dubai")
   tab.click("Add a stop")
   tab.type("Leg 2 destination", "Delhi")
-  set_when(tab, "Leg 1 departure", "2025-06-02", "06:00")
-  set_when(tab, "Leg 1 arrival", "2025-06-03", "03:00")
-  set_when(tab, "Leg 2 departure", "2025-06-03", "04:30")
-  set_when(tab, "Leg 2 arrival", "2025-06-03", "09:15")
-  set_when(tab, "Leg 3 departure", "2025-06-05", "04:00")
-  set_when(tab, "Leg 3 arrival", "2025-06-05", "14:00")
+  set_leg(tab, 1, leaves: "2025-06-02 06:00", arrives: "2025-06-03 03:00")
+  set_leg(tab, 2, leaves: "2025-06-03 04:30", arrives: "2025-06-03 09:15")
+  set_leg(tab, 3, leaves: "2025-06-05 04:00", arrives: "2025-06-05 14:00")
   expect hint(tab) == "Trip to Dubai"
   tab.click(connection_box(1))
   expect hint(tab) == "Trip to Delhi"

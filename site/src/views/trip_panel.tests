@@ -1,5 +1,7 @@
 import test_tabs { css, open_tab }
-import ./browsing { notices, open_journey, open_old_samples, open_with, ticked }
+import ./browsing {
+  notices, open_journey, open_old_samples, open_sample, open_with, show_trip, ticked, totals,
+}
 import ../rules/journeys { journey, to_rankin_inlet, trip_of }
 
 with test_tabs
@@ -42,7 +44,7 @@ test "a time can be tried and given up, and the saved trip doesn't change" {
   expect tab.texts(css(".day header .difference")) == ["+$25.00", "+$57.00"]
   expect tab.texts(css(".route b")) == ["06:59", "10:19", "12:21", "19:01"]
   expect tab.texts(css(".nearest"))[0] == "Nearest change: Leave 1 min later, at 07:00 −$25.00"
-  expect tab.texts(css(".tile-total"))[0] == "$680.00"
+  expect totals(tab)[0] == "$680.00"
   tab.click("Back to booked times")
   expect tab.texts(css(".sum strong")) == ["$680.00"]
 }
@@ -61,12 +63,11 @@ test "times that are kept become the trip's own" {
   expect not tab.is_visible("Keep these times")
   tab.reload()
   expect tab.texts(css(".marker")) == ["07:10", "19:01"]
-  expect tab.texts(css(".tile-total"))[0] == "$737.00"
+  expect totals(tab)[0] == "$737.00"
 }
 
 test "a slider stops where the traveller would miss the next leg" {
-  tab = open_tab("/")
-  tab.click(css(".tile-name", text: "A day in Montréal"))
+  tab = open_sample("A day in Montréal")
   tab.type("Departure time", "{23 * 60}")
   expect tab.texts(css(".route b")) == ["10:20", "12:20", "12:20", "14:20"]
   expect tab.value("Departure time") == "{10 * 60 + 20}"
@@ -77,7 +78,7 @@ test "a slider stops where the traveller would miss the next leg" {
 test "a trial doesn't follow to another trip" {
   tab = open_tab("/")
   tab.click("Try it for Mon 8 Feb")
-  tab.click(css(".tile-name", text: "A day in Montréal"))
+  show_trip(tab, "A day in Montréal")
   expect tab.texts(css(".marker")) == ["08:15", "14:20"]
 }
 
@@ -131,7 +132,7 @@ test "on paper, a trial's notice stays in its place and covers nothing" {
 
 test "a short unmarked stop's limit is given wherever no time changes an amount" {
   tab = open_old_samples()
-  tab.click(css(".tile-name", text: "Across the date line"))
+  show_trip(tab, "Across the date line")
   expect tab.texts(css(".sum strong")) == ["$1,024.00"]
   expect tab.texts(css("[data-end=departure] .edge"))[1]
     == "No later time changes the total in the 1 h 55 min that fit."
@@ -153,8 +154,7 @@ test "a short unmarked stop's limit is given wherever no time changes an amount"
 }
 
 test "a day keeps its plain sentence where all 24 hours could be tried" {
-  tab = open_tab("/")
-  tab.click(css(".tile-name", text: "Five weeks in Iqaluit"))
+  tab = open_sample("Five weeks in Iqaluit")
   expect tab.texts(css(`[aria-label="Tue 4 May"] .nearest`))
     == ["No departure or return within 24 h of these times changes this day."]
 }
