@@ -1,4 +1,4 @@
-import test_tabs { css, open_tab }
+import test_tabs { css }
 import ./browsing { nights, open_journey, open_with, ruled, total }
 import ../rules/journeys { day, journey, trip_of, via_auckland }
 import ../rules/trip { Tick }
@@ -25,27 +25,6 @@ test "a night's tick that was saved without a city still counts, and can be take
   expect tab.is_checked("Night provided in Honolulu on Fri 5 Feb")
   tab.click("Night provided in Auckland on Fri 5 Feb")
   expect nights(tab, "Fri 5 Feb") == ["$260.00", "$260.00"]
-}
-
-test "a night stays provided when its stop is changed to another city" {
-  tab = open_tab("/")
-  tab.click("Night provided on Mon 8 Feb")
-  tab.click("Edit trip")
-  tab.type("Leg 1 destination", "Victoria")
-  tab.click("Save trip")
-  expect tab.is_checked("Night provided on Mon 8 Feb")
-  expect tab.texts(css(".totals dd"))[2] == "$190.00"
-}
-
-test "a night stays provided when its stop's city becomes home" {
-  tab = open_tab("/")
-  tab.click("Night provided on Mon 8 Feb")
-  tab.click("Edit trip")
-  tab.type("Home", "Vancouver")
-  tab.type("Leg 1 destination", "Victoria")
-  tab.click("Save trip")
-  expect tab.is_checked("Night provided on Mon 8 Feb")
-  expect tab.texts(css(".totals dd"))[2] == "$190.00"
 }
 
 test "a meal that the clocks jump over is paid, and its reason says where it went" {

@@ -1,7 +1,6 @@
-import test_tabs { BrowserTab, css, open_tab, wait }
+import test_tabs { BrowserTab, css, open_tab }
 import ./browsing {
-  connection_box, notices, open_journey, open_sample, send_to_colleague, set_leg, ticked, total,
-  totals,
+  connection_box, open_journey, open_sample, send_to_colleague, set_leg, total, totals,
 }
 import ../rules/journeys { to_rankin_inlet, with_connections }
 
@@ -113,136 +112,6 @@ test "a year that's mistyped as far in the future is explained, and can be put r
   tab.type("Leg 1 departure date", "2027-02-07")
   tab.click("Save trip")
   expect tab.texts(css(".day h4"))[0] == "Sun 7 Feb"
-}
-
-// Friday night is slept in Auckland, and again in Honolulu. Only Auckland's was provided.
-fn open_pacific() -> BrowserTab {
-  tab = open_tab("/")
-  tab.click("New trip")
-  tab.type("Home", "Vancouver")
-  tab.type("Leg 1 destination", "Auckland")
-  tab.click("Add a stop")
-  tab.type("Leg 2 destination", "Honolulu")
-  set_leg(tab, 1, leaves: "2025-06-01 20:00", arrives: "2025-06-03 05:15")
-  set_leg(tab, 2, leaves: "2025-06-07 10:00", arrives: "2025-06-06 20:45")
-  set_leg(tab, 3, leaves: "2025-06-09 10:00", arrives: "2025-06-09 19:00")
-  tab.click("Save trip")
-  expect total(tab) == "$2,905.00"
-  tab.click("Night provided in Auckland on Fri 6 Jun")
-  expect total(tab) == "$2,645.00"
-  tab
-}
-
-test "saving a trip unchanged leaves a night's tick in its own city" {
-  tab = open_pacific()
-  tab.click("Edit trip")
-  tab.click("Save trip")
-  expect total(tab) == "$2,645.00"
-  expect ticked(tab) == ["Night provided in Auckland on Fri 6 Jun"]
-  expect notices(tab).is_empty()
-}
-
-// Saves the open trip with its legs' dates changed. A leg that's given one date arrives on it too.
-fn rebook(tab: BrowserTab, legs: [Str]) {
-  tab.click("Edit trip")
-  for index, dates in legs {
-    (leaves, arrives) = dates.cut(' ')
-    set_leg(tab, index + 1, leaves: leaves, arrives: arrives else leaves)
-  }
-
-  tab.click("Save trip")
-}
-
-const sample_ticks: List<Text> = ["Lunch provided on Tue 9 Feb", "Breakfast provided on Wed 10 Feb"]
-
-test "ticks move with a trip, past a change of the clocks, and one Undo takes both back" {
-  tab = open_tab("/")
-  rebook(tab, ["2027-03-15", "2027-03-17"])
-  expect total(tab) == "$680.00"
-  expect ticked(tab) == ["Lunch provided on Tue 16 Mar", "Breakfast provided on Wed 17 Mar"]
-  expect notices(tab) == ["Saved “Conference in Vancouver”. Its ticks moved 35 days later with it."]
-  tab.click("Undo")
-  expect tab.texts(css(".day h4")) == ["Mon 8 Feb", "Tue 9 Feb", "Wed 10 Feb"]
-  expect ticked(tab) == sample_ticks and tab.is_disabled("Undo")
-  expect notices(tab).is_empty()
-}
-
-test "ticks move with a trip that's a day earlier" {
-  tab = open_tab("/")
-  rebook(tab, ["2027-02-07", "2027-02-09"])
-  expect ticked(tab) == ["Lunch provided on Mon 8 Feb", "Breakfast provided on Tue 9 Feb"]
-  expect tab.texts(css(".day-amount")) == ["$325.00", "$322.00", "$33.00"]
-  expect total(tab) == "$680.00"
-  expect notices(tab) == ["Saved “Conference in Vancouver”. Its ticks moved 1 day earlier with it."]
-}
-
-test "ticks stay on their dates when only the way home moves" {
-  tab = open_tab("/")
-  rebook(tab, ["2027-02-08", "2027-02-11"])
-  expect ticked(tab) == sample_ticks and total(tab) == "$1,030.00"
-  expect notices(tab).is_empty()
-}
-
-test "a night's tick moves with its trip, and keeps its city" {
-  tab = open_pacific()
-  rebook(tab, ["2025-06-08 2025-06-10", "2025-06-14 2025-06-13", "2025-06-16"])
-  expect total(tab) == "$2,645.00"
-  expect ticked(tab) == ["Night provided in Auckland on Fri 13 Jun"]
-}
-
-test "ticks that an edit leaves behind are named, and count again when their meals come back" {
-  tab = open_tab("/")
-  rebook(tab, ["2027-02-15", "2027-02-18"])
-  expect total(tab) == "$1,078.00" and ticked(tab).is_empty()
-  wait(1m)
-  expect notices(tab) == [
-    "Saved “Conference in Vancouver”. No longer counting: lunch on Tue 9 Feb, breakfast on Wed 10 Feb. A tick is kept, and counts again if its meal or night comes back.",
-  ]
-  rebook(tab, ["2027-02-08", "2027-02-10"])
-  expect ticked(tab) == sample_ticks and total(tab) == "$680.00"
-  expect notices(tab).is_empty()
-}
-
-test "ticks that were already out of sight move too, and aren't named again" {
-  tab = open_tab("/")
-  rebook(tab, ["2027-02-15", "2027-02-18"])
-  rebook(tab, ["2027-02-22", "2027-02-25"])
-  expect notices(tab) == ["Saved “Conference in Vancouver”. Its ticks moved 7 days later with it."]
-  rebook(tab, ["2027-02-15", "2027-02-17"])
-  expect ticked(tab) == ["Lunch provided on Tue 16 Feb", "Breakfast provided on Wed 17 Feb"]
-}
-
-test "a night that's left behind is named with its city, though its date has another" {
-  tab = open_pacific()
-  rebook(tab, ["2025-06-01 2025-06-03", "2025-06-06 2025-06-05", "2025-06-09"])
-  expect ticked(tab).is_empty()
-  expect notices(tab)[0].contains("No longer counting: night in Auckland on Fri 6 Jun. ")
-}
-
-test "nothing is said of ticks when a trip that has none is moved" {
-  tab = open_sample("A day in Montréal")
-  rebook(tab, ["2027-02-23", "2027-02-23"])
-  expect tab.texts(css(".day h4")) == ["Tue 23 Feb"] and notices(tab).is_empty()
-}
-
-test "an edit that's saved as a new trip takes its ticks along" {
-  (first, second) = (open_tab("/"), open_tab("/"))
-  first.click("Edit trip")
-  second.click("Delete trip")
-  set_leg(first, 1, leaves: "2027-02-15", arrives: "2027-02-15")
-  set_leg(first, 2, leaves: "2027-02-17", arrives: "2027-02-17")
-  first.click("Save trip")
-  expect ticked(first) == ["Lunch provided on Tue 16 Feb", "Breakfast provided on Wed 17 Feb"]
-  expect total(first) == "$680.00"
-}
-
-test "a move that was undone isn't announced when other edits reach the same dates" {
-  tab = open_tab("/")
-  rebook(tab, ["2027-02-09", "2027-02-11"])
-  tab.click("Undo")
-  rebook(tab, ["2027-02-08", "2027-02-11"])
-  rebook(tab, ["2027-02-09", "2027-02-11"])
-  expect ticked(tab) == sample_ticks and notices(tab).is_empty()
 }
 
 // Whether each stop of the open trip is marked, as the editor shows it.

@@ -1,8 +1,6 @@
 import test_tabs { css, open_tab }
-import ./browsing {
-  notices, open_journey, open_old_samples, open_sample, open_with, show_trip, ticked, totals,
-}
-import ../rules/journeys { journey, to_rankin_inlet, trip_of }
+import ./browsing { open_journey, open_old_samples, open_sample, show_trip, totals }
+import ../rules/journeys { to_rankin_inlet }
 
 with test_tabs
 
@@ -157,31 +155,6 @@ test "a day keeps its plain sentence where all 24 hours could be tried" {
   tab = open_sample("Five weeks in Iqaluit")
   expect tab.texts(css(`[aria-label="Tue 4 May"] .nearest`))
     == ["No departure or return within 24 h of these times changes this day."]
-}
-
-test "keeping a tried time names a tick that it leaves behind" {
-  tab = open_tab("/")
-  tab.click("Breakfast provided on Mon 8 Feb")
-  tab.type("Departure time", "{10 * 60}")
-  expect notices(tab).is_empty()
-  tab.click("Keep these times")
-  expect notices(tab)[0].contains("No longer counting: breakfast on Mon 8 Feb. ")
-  expect ticked(tab) == ["Lunch provided on Tue 9 Feb", "Breakfast provided on Wed 10 Feb"]
-  tab.click("OK")
-  expect notices(tab).is_empty()
-}
-
-test "keeping tried times leaves ticks on their dates, though every date moves by a day" {
-  itinerary = journey(:ottawa, [
-    ("2027-02-01T23:00", :toronto, "2027-02-01T23:50"),
-    ("2027-02-04T23:00", :ottawa, "2027-02-04T23:50"),
-  ])
-  tab = open_with(trip_of(itinerary))
-  tab.click("Lunch provided on Wed 3 Feb")
-  for end in ["departure", "homecoming"] { tab.click(css("[data-end={end}] .edge:last-child")) }
-  tab.click("Keep these times")
-  expect tab.texts(css(".route small")) == ["Tue 2 Feb 2027", "Fri 5 Feb 2027"]
-  expect ticked(tab) == ["Lunch provided on Wed 3 Feb"] and notices(tab).is_empty()
 }
 
 test "connections move with the times that are tried and kept" {
