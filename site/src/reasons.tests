@@ -3,7 +3,6 @@ import ./recounts { recounts_of }
 import ./rules/clauses { Clause, Provision, Rule, Section }
 import ./rules/drafts { any_definitions, any_maximums, any_stay_rules }
 import ./rules/journeys { any_tour, day, journey, trip_of, without_connection }
-import ./rules/places { Place }
 import ./rules/statement { assess }
 import ./rules/ticks { tick_for }
 import ./rules/trip { Trip }
@@ -16,7 +15,7 @@ fn rulings_for(guidance: Draft, trip: Trip, date: Str, item: Item) -> List<Rulin
 }
 
 // The ruling on each of a statement's lines.
-fn all_rulings(guidance: Draft, trip: Trip, assessed: Statement) -> List<Ruling> {
+pub fn all_rulings(guidance: Draft, trip: Trip, assessed: Statement) -> List<Ruling> {
   recounts = recounts_of(guidance, trip, assessed.lines)
   assessed.lines.map(line => ruling_of(guidance, trip, assessed, recounts, line))
 }
@@ -85,12 +84,12 @@ test "what the draft leaves unsaid is pointed out" {
     == "Provided, but no clause says what follows. -"
 }
 
-fn beginning_with(rule: Rule) -> Draft {
-  Draft { ..sample_draft, clauses: [Clause { rule }] + sample_draft.clauses }
+fn beginning_with(rules: [Rule]) -> Draft {
+  Draft { ..sample_draft, clauses: rules.map(rule => Clause { rule }) + sample_draft.clauses }
 }
 
 test "a reason gives the figure that its clause went by" {
-  long_day = beginning_with(:minimum_away(MinimumAway { scope: :meals, hours: 19, period: :day }))
+  long_day = beginning_with([:minimum_away(MinimumAway { scope: :meals, hours: 19, period: :day })])
   expect said(sample_trips[0], "02-08", :dinner, guidance: long_day)
     == ["Away 18 h 50 min on that day, short of 19 h. 3.1"]
   expect said(sample_trips[5], "06-05", :dinner)[1] == "Day 34 of the stay, so 75% is paid. 5.1"
@@ -100,13 +99,13 @@ test "a reason gives the figure that its clause went by" {
     (:in_full, "Provided, and still paid in full. 6.1"),
   ]
   for (treatment, text) in treatments {
-    guidance = beginning_with(:provision(Provision { scope: :lunch, treatment }))
+    guidance = beginning_with([:provision(Provision { scope: :lunch, treatment })])
     expect said(sample_trips[0], "02-09", :lunch, guidance: guidance)[1] == text
   }
 }
 
 test "a cutoff on another date than the departure names both weekdays" {
-  evening = beginning_with(:cutoff(Cutoff { end: :departure, scope: :lodging, time: 23 * 60 }))
+  evening = beginning_with([:cutoff(Cutoff { end: :departure, scope: :lodging, time: 23 * 60 })])
   late = trip_of(journey(:ottawa, [
     ("2027-02-02T00:30", :montreal, "2027-02-02T02:30"),
     ("2027-02-03T08:00", :ottawa, "2027-02-03T10:00"),
@@ -165,156 +164,56 @@ test "whatever a tick passes to names it, and a connection's night passes none o
   }
 }
 
-// What a trip comes to without section 8, and without section 7 at each stop in turn.
-fn alternatives(guidance: Draft, trip: Trip) -> List<(Section, Statement)> {
-  others = guidance.clauses.filter(clause => clause.section() != :side_trips)
-  var found: List<(Section, Statement)> = [
-    (:side_trips, assess(Draft { ..guidance, clauses: others }, trip)),
-  ]
-  for stop in 0..trip.itinerary.legs.size - 1 {
-    found.push(
-      (
-        :connections,
-        assess(guidance, Trip { ..trip, itinerary: without_connection(trip.itinerary, stop) }),
-      )
-    )
-  }
-
-  found
+// A tour with connections, and the sample draft with some more rules on stays ahead of its own.
+pub fn any_case_with_stays(
+  edit rng: random.Rng,
+  has_maximums: Bool,
+  most_stops: Int = 6,
+) -> (Draft, Trip) {
+  tour = trip_of(any_tour(edit rng, most_stops: most_stops))
+  var drawn = any_stay_rules(edit rng)
+  if has_maximums { drawn += any_maximums(edit rng, tour.itinerary, 160) }
+  (beginning_with(drawn), tour)
 }
 
-test "section 7 or 8 is cited wherever it refuses a night or changes a price" (seed: u64) {
-  var rng = random.new(seed)
-  tour = trip_of(any_tour(edit rng))
-  drawn = any_stay_rules(edit rng).map(rule => Clause { rule })
-  guidance = Draft { ..sample_draft, clauses: drawn + sample_draft.clauses }
-  assessed = assess(guidance, tour)
-  rulings = all_rulings(guidance, tour, assessed)
-  for (section, alternative) in alternatives(guidance, tour) {
-    for index, otherwise in alternative.lines {
-      line = assessed.lines[index]
-      if not otherwise.is_due() or line.verdict is :repeat(_) { continue }
-      expect cites(section, guidance, rulings[index]) or line.amount() == otherwise.amount()
-    }
-  }
-}
-
-// A meal's cut can change because of another meal's price, and it's that one which cites the
-// clause.
-test "under a maximum, section 7 or 8 is cited on each date where it changes a price" (seed: u64) {
-  var rng = random.new(seed)
-  tour = trip_of(any_tour(edit rng))
-  drawn = any_stay_rules(edit rng) + any_maximums(edit rng, tour.itinerary, 160)
-  guidance = Draft {
-    ..sample_draft,
-    clauses: drawn.map(rule => Clause { rule }) + sample_draft.clauses,
-  }
-
-  assessed = assess(guidance, tour)
-  rulings = all_rulings(guidance, tour, assessed)
-  for (section, alternative) in alternatives(guidance, tour) {
-    for index, otherwise in alternative.lines {
-      line = assessed.lines[index]
-      if not otherwise.is_due() or line.verdict is :repeat(_) { continue }
-      same_day = List
-        .filled_by(rulings.size, at => at)
-        .filter(at => assessed.lines[at].case.occasion.date == line.case.occasion.date)
-      expect line.amount() == otherwise.amount()
-        or same_day.any(at => cites(section, guidance, rulings[at]))
-    }
-  }
-}
-
-// The city and the length of a connection, and the day that it's said to make a meal or night.
-fn supposing(itinerary: Itinerary, stop: Int, stay_day: Int) -> Text {
-  (city, lasts) = (itinerary.legs[stop].to.label, duration(itinerary.minutes_at(stop)))
-  "The connection in {city} lasts {lasts}: {stay_day}."
-}
-
-fn supposed_by(ruling: Ruling) -> List<Text> {
-  ruling.reasons.filter_map(reason => {
-    (cause, effect) = reason.text.cut_text(" If it were a stay, this would be day ")
-    "{cause.cut(',').0}: {try effect}"
+// What a trip would come to if each of its stops in turn were the only one to be unmarked.
+pub fn with_each_stop_unmarked(guidance: Draft, trip: Trip) -> List<Statement> {
+  List.filled_by(trip.itinerary.legs.size - 1, stop => {
+    assess(guidance, Trip { ..trip, itinerary: without_connection(trip.itinerary, stop) })
   })
 }
 
-fn long_stay_of(line: Line) -> Size? {
-  :due(price) = line.verdict else return none
-  price.after_stay.clause
-}
-
-fn cities_on(assessed: Statement, date: Int) -> List<Place> {
-  assessed.lines_on(date).map(line => line.case.basis.place)
-}
-
-test "what's said of an earlier connection is what happens when it alone is unmarked" (
-  seed: u64,
-  has_maximums: Bool,
-) {
-  set_time_limit(120s)
-  expect_true_of_unmarking(seed, has_maximums)
-}
-
-// This tour crosses the date line on its way home, so a provided dinner follows that date's night.
-test "a meal doesn't cite a connection for the night that it would earn" {
-  expect_true_of_unmarking(1287001410490641101, false)
-}
-
-fn expect_true_of_unmarking(seed: u64, has_maximums: Bool) {
-  var rng = random.new(seed)
-  var tour = trip_of(any_tour(edit rng, most_stops: 12))
-  var drawn = any_stay_rules(edit rng)
-  if has_maximums { drawn += any_maximums(edit rng, tour.itinerary, 160) }
-  guidance = Draft {
-    ..sample_draft,
-    clauses: drawn.map(rule => Clause { rule }) + sample_draft.clauses,
-  }
-
-  tour.provided = assess(guidance, tour).lines
-    .map(it => tick_for(it.case.occasion))
-    .filter(_ => rng.below(5) == 0)
-  assessed = assess(guidance, tour)
-  stops = List.filled_by(tour.itinerary.legs.size - 1, stop => stop)
-  unmarked = stops.map(stop => assess(guidance, Trip {
-    ..tour,
-    itinerary: without_connection(tour.itinerary, stop),
-  }))
-
-  for index, ruling in all_rulings(guidance, tour, assessed) {
-    line = assessed.lines[index]
-    (occasion, basis) = (line.case.occasion, line.case.basis)
-    var may_say = List<Text>(), must_say = List<Text>()
-    for stop in 0..own_stop(tour.itinerary, occasion) {
-      then = unmarked[stop].lines[index]
-      if not line.is_due() or not then.is_due() or then.case.basis.stay_day == basis.stay_day {
-        continue
-      }
-
-      // A meal can change a later one's amount by leaving it more or less of a maximum.
-      is_repriced = long_stay_of(then) != long_stay_of(line)
-      others = unmarked[stop].lines_on(occasion.date).map(it => it.amount())
-      knocks_on = has_maximums
-        and is_repriced
-        and occasion.item is :breakfast | :lunch
-        and others != assessed.lines_on(occasion.date).map(it => it.amount())
-      is_changed = then.amount() != line.amount()
-      text = supposing(tour.itinerary, stop, then.case.basis.stay_day)
-      if (is_changed and (is_repriced or has_maximums)) or knocks_on { may_say.push(text) }
-
-      // Under a maximum, the change may be all due to another city's rates for one of the meals.
-      is_relocated = has_maximums
-        and cities_on(unmarked[stop], occasion.date) != cities_on(assessed, occasion.date)
-      if is_changed and is_repriced and not is_relocated { must_say.push(text) }
-    }
-
-    supposed = supposed_by(ruling)
-    expect supposed.filter(text => not may_say.has(text)) == []
-    expect must_say.filter(text => not supposed.has(text)) == []
-  }
+// What a trip comes to without section 8, and without section 7 at each stop in turn.
+fn alternatives(guidance: Draft, trip: Trip) -> List<(Section, Statement)> {
+  others = guidance.clauses.filter(clause => clause.section() != :side_trips)
+  [(Section.side_trips, assess(Draft { ..guidance, clauses: others }, trip))]
+    + with_each_stop_unmarked(guidance, trip).map(it => (Section.connections, it))
 }
 
 fn cites(section: Section, guidance: Draft, ruling: Ruling) -> Bool {
   ruling.reasons.any(reason => {
     reason.paragraph is some(:clause(at)) and guidance.clauses[at].section() == section
   })
+}
+
+test "section 7 or 8 is cited wherever it refuses a night or changes a price" (seed: u64) {
+  has_maximums = each(false, true)
+  var rng = random.new(seed)
+  (guidance, tour) = any_case_with_stays(edit rng, has_maximums)
+  assessed = assess(guidance, tour)
+  rulings = all_rulings(guidance, tour, assessed)
+  for (section, alternative) in alternatives(guidance, tour) {
+    for index, otherwise in alternative.lines {
+      line = assessed.lines[index]
+      if not otherwise.is_due() or line.verdict is :repeat(_) { continue }
+
+      // A meal's cut can change because of another meal's price, and it's that one which cites.
+      same_day = List
+        .filled_by(rulings.size, at => at)
+        .filter(at => assessed.lines[at].case.occasion.date == line.case.occasion.date)
+      may_cite = if has_maximums { same_day } else { [index] }
+      expect line.amount() == otherwise.amount()
+        or may_cite.any(at => cites(section, guidance, rulings[at]))
+    }
+  }
 }

@@ -1,6 +1,7 @@
-// What a reason says would happen if an earlier connection were a stay.
-import test_tabs { BrowserTab }
-import ./browsing { amounts, enter, open_journey, ruled, total, unmark }
+// What a reason says would happen if an earlier connection were a stay. ../recounts.tests checks
+// that on generated trips.
+import test_tabs { BrowserTab, css }
+import ./browsing { amounts, citing, enter, open_journey, ruled, total, unmark }
 import ../rules/clauses { Item }
 import ../rules/journeys { journey, with_connections }
 import ../rules/places { Place }
@@ -108,4 +109,60 @@ test "it's cited by a dinner that would be left less, once both it and lunch wer
     == saying([:dinner], "Victoria", 6, 1) + saying([:dinner], "Vancouver", 1, 1)
   unmark(tab, 3)
   expect amounts(tab, "Mon 7 Jul") == "$18.75 $28.00 $6.25 —"
+}
+
+const back_to_winnipeg = with_connections(
+  journey(:ottawa, [
+    ("2025-06-02T06:00", :winnipeg, "2025-06-02T08:00"),
+    ("2025-06-02T13:00", :rankin_inlet, "2025-06-02T15:30"),
+    ("2025-06-04T09:00", :winnipeg, "2025-06-04T11:30"),
+    ("2025-07-10T07:00", :ottawa, "2025-07-10T10:30"),
+  ]),
+  [0],
+)
+
+test "a connection starts no stay to resume, and is cited on just the days that this changes" {
+  tab = open_journey(back_to_winnipeg)
+  expect ruled(tab, "Wed 2 Jul", :night) == [
+    "$190.00",
+    "In Winnipeg, at the provincial rate of $190.00. §4.2",
+    "The connection in Winnipeg lasts 5 h, under 8 h, so it counts as travel. If it were a stay, this would be day 31. §7.1",
+  ]
+  tab.click("Show every day to Tue 1 Jul")
+  cites = ["Tue 1", "Wed 2", "Thu 3", "Fri 4"].map(
+    date => tab.count(css("[aria-label='{date} Jul'] .citation", text: "§7.1"))
+  )
+  expect cites == [0, 4, 4, 0]
+  tab.click("Apply 7.1")
+  expect ruled(tab, "Wed 2 Jul", :night)[0] == "$142.50"
+}
+
+// As day 29, the meals come to 25 + 28 + 57. As day 31, they'd come to 18.75 + 21 + 42.75.
+test "under a maximum, that connection is cited only where the amount after the cut would change" {
+  tab = open_journey(back_to_winnipeg)
+  tab.click("Add a clause to Daily maximum")
+  cases: List<(Text, List<Item>)> = [
+    ("90", [:breakfast, :lunch, :dinner, :night]),
+    ("95.75", [:breakfast, :lunch, :night]),
+    ("30", [:breakfast, :lunch, :night]),
+    ("10", [:night]),
+  ]
+  for (maximum, cited) in cases {
+    enter(tab, "Maximum in 9.1", maximum)
+    expect citing(tab, "Wed 2 Jul", "7.1") == cited
+  }
+}
+
+test "it's cited by a breakfast that pays nothing either way, but would leave dinner more" {
+  tab = open_journey(back_to_winnipeg)
+  tab.type("Item in 7.1", "breakfast")
+  tab.click("Apply 6.2")
+  tab.click("Breakfast provided on Wed 2 Jul")
+  expect citing(tab, "Wed 2 Jul", "7.1") == []
+  tab.click("Add a clause to Daily maximum")
+  enter(tab, "Maximum in 9.1", "80")
+  expect ruled(tab, "Wed 2 Jul", :dinner)[0] == "$34.00"
+    and citing(tab, "Wed 2 Jul", "7.1") == [:breakfast]
+  tab.click("Apply 7.1")
+  expect ruled(tab, "Wed 2 Jul", :dinner)[0] == "$40.25"
 }
