@@ -52,16 +52,6 @@ test "the hour that the clocks skip isn't time away" {
     == ["11 h 40 min", "The clocks at home changed during the trip."]
 }
 
-test "ticking a meal as provided changes its day and the total, and is kept" {
-  tab = open_tab("/")
-  tab.click("Dinner provided on Tue 9 Feb")
-  tab.click("Breakfast provided on Wed 10 Feb")
-  tab.reload()
-  expect tab.texts(css(".day-amount")) == ["$325.00", "$265.00", "$53.00"]
-  expect totals(tab)[0] == "$643.00"
-  expect tab.is_checked("Dinner provided on Tue 9 Feb")
-}
-
 test "a day's strip draws each stage where its times fall" {
   tab = open_tab("/")
   flight = css(`[aria-label="To Vancouver, 07:10 to 12:30"]`)

@@ -133,3 +133,19 @@ pub const via_auckland = journey(:vancouver, [
   ("2027-02-06T10:00", :honolulu, "2027-02-05T20:00"),
   ("2027-02-08T10:00", :vancouver, "2027-02-08T19:00"),
 ])
+
+// Sydney's clocks are 18 hours ahead of Vancouver's.
+pub const to_sydney = journey(:vancouver, [
+  ("2027-02-01T23:00", :sydney, "2027-02-03T08:30"),
+  ("2027-02-04T11:30", :vancouver, "2027-02-04T07:30"),
+])
+
+// The night of Mon 2 Jun comes round at the connection in Calgary, and again in Vancouver.
+pub const through_calgary = with_connections(
+  journey(:ottawa, [
+    ("2025-06-02T22:30", :calgary, "2025-06-03T00:45"),
+    ("2025-06-03T01:45", :vancouver, "2025-06-03T02:15"),
+    ("2025-06-04T12:00", :ottawa, "2025-06-04T19:40"),
+  ]),
+  [0],
+)

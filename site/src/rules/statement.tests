@@ -1,17 +1,18 @@
-import random
-import ./clauses { Clause, Connection, Cutoff, LongStay, MinimumAway, Provision, Rates, Rule }
-import ./drafts { any_definitions, draft_of }
-import ./itinerary { End, Itinerary }
-import ./journeys { any_journey, any_tour, day, journey, trip_of, via_auckland, with_connections }
+import ./clauses { Clause, Cutoff, LongStay, MinimumAway, Rates, Rule }
+import ./drafts { draft_of }
+import ./itinerary { Itinerary }
+import ./journeys { day, journey, to_sydney, trip_of, via_auckland }
 
 // Each item has a digit of its own, so a day's amount shows which were paid.
-const digits = Rates { area: :anywhere, breakfast: 1, lunch: 10, dinner: 100, night: 1000 }
+pub const digits = Rates { area: :anywhere, breakfast: 1, lunch: 10, dinner: 100, night: 1000 }
 
-fn assessed(rules: [Rule], itinerary: Itinerary, provided: List<Tick> = []) -> Statement {
+pub fn assessed(rules: [Rule], itinerary: Itinerary, provided: List<Tick> = []) -> Statement {
   assess(draft_of(rules.list() + [:rates(digits)]), trip_of(itinerary, provided: provided))
 }
 
-fn daily(statement: Statement) -> List<Int> { statement.days.map(it => it.amount.to_int(:down)) }
+pub fn daily(statement: Statement) -> List<Int> {
+  statement.days.map(it => it.amount.to_int(:down))
+}
 
 fn overnight(leaves: Str, returns: Str) -> Itinerary {
   journey(:ottawa, [
@@ -19,12 +20,6 @@ fn overnight(leaves: Str, returns: Str) -> Itinerary {
     ("2027-03-14T15:00", :ottawa, "2027-03-14T{returns}"),
   ])
 }
-
-// Sydney's clocks are 18 hours ahead of Vancouver's.
-const sydney = journey(:vancouver, [
-  ("2027-02-01T23:00", :sydney, "2027-02-03T08:30"),
-  ("2027-02-04T11:30", :vancouver, "2027-02-04T07:30"),
-])
 
 test "a cutoff has to be beaten, and only matters on the day of departure or return" {
   cutoffs: List<Rule> = [
@@ -59,85 +54,7 @@ test "a lunch that comes round again on the way west is paid once" {
 test "meals that are six hours apart under two dates are paid once" {
   // Tuesday's breakfast and lunch are in the air, and Wednesday's follow six hours after them.
   // Tuesday's dinner is jumped over. Monday's was over before the flight, so it repeats nothing.
-  expect daily(assessed([], sydney)) == [0, 111, 1100, 111, 0]
-}
-
-test "a meal that's provided under one of its two dates isn't paid under the other" {
-  nothing: Rule = :provision(Provision { scope: :meals, treatment: :not_paid })
-  for date in ["2027-02-02", "2027-02-03"] {
-    lunch = Tick { date: day(date), item: :lunch }
-    expect daily(assessed([nothing], sydney, provided: [lunch])) == [0, 101, 1100, 111, 0]
-  }
-}
-
-test "a tick stops at its own date's meal, though a repeat of that is the same as another" {
-  nothing: Rule = :provision(Provision { scope: :meals, treatment: :not_paid })
-  july = journey(:ottawa, [
-    ("2027-07-05T18:00", :vancouver, "2027-07-05T20:20"),
-    ("2027-07-05T23:15", :sydney, "2027-07-07T07:45"),
-    ("2027-07-09T10:00", :ottawa, "2027-07-09T16:00"),
-  ])
-  monday = Tick { date: day("2027-07-05"), item: :dinner }
-  expect daily(assessed([nothing], july))[..2] == [100, 111]
-  expect daily(assessed([nothing], july, provided: [monday]))[..2] == [0, 111]
-
-  // Friday's dinner is in Auckland, a whole day before Saturday's on the flight to Honolulu.
-  friday = Tick { date: day("2027-02-05"), item: :dinner }
-  expect daily(assessed([], via_auckland))[4..6] == [2111, 1111]
-  expect daily(assessed([nothing], via_auckland, provided: [friday]))[4..6] == [2011, 1111]
-}
-
-test "any one tick takes away one payment, and it's that line's if it has one" (
-  seed: u64,
-  has_connections: Bool,
-) {
-  var rng = random.new(seed)
-  itinerary = if has_connections { any_tour(edit rng) } else { any_journey(edit rng) }
-  sample = trip_of(itinerary)
-  rules: List<Rule> = [
-    :rates(digits),
-    :connection(Connection { scope: :everything, hours: 24 }),
-    :provision(Provision { scope: :everything, treatment: :not_paid }),
-    :cutoff(Cutoff { end: End.all[rng.below(2)], scope: :everything, time: rng.below(1440) }),
-  ]
-  guidance = Draft { ..draft_of(rules), definitions: any_definitions(edit rng, 1) }
-  before = assess(guidance, sample).lines
-  for at, line in before {
-    after = assess(guidance, Trip { ..sample, provided: [tick_for(line.case.occasion)] }).lines
-    positions = List.filled_by(before.size, it => it)
-    docked = positions.filter(it => after[it].amount() != before[it].amount())
-    match line.verdict {
-      :due(_) => expect docked == [at]
-      :repeat(_) => expect docked.size == 1
-      :barred(_) | :connecting(_) => expect docked.size <= 1
-    }
-  }
-}
-
-test "a connection's night passes on no tick, though it's a condition that refuses it" {
-  rules: List<Rule> = [
-    :connection(Connection { scope: :lodging, hours: 8 }),
-    :provision(Provision { scope: :lodging, treatment: :not_paid }),
-    :cutoff(Cutoff { end: :departure, scope: :lodging, time: hours(19) }),
-  ]
-  hop = journey(:vancouver, [
-    ("2027-02-01T20:00", :honolulu, "2027-02-02T01:00"),
-    ("2027-02-02T01:30", :auckland, "2027-02-03T04:00"),
-    ("2027-02-03T12:00", :vancouver, "2027-02-03T05:00"),
-  ])
-  provided = [Tick { date: day("2027-02-01"), item: :night, place: :honolulu }]
-  expect assessed(rules, hop, provided: provided).lodging() == 0
-  statement = assessed(rules, with_connections(hop, [0]), provided: provided)
-  expect statement.lines_on(day("2027-02-01")).last()?.verdict == :barred(2)
-  expect statement.lodging() == 1000
-}
-
-test "a night's tick is for the city that it names, or for both of a date's if it names none" {
-  nothing: Rule = :provision(Provision { scope: :lodging, treatment: :not_paid })
-  friday = Tick { date: day("2027-02-05"), item: :night }
-  expect assessed([nothing], via_auckland, provided: [friday]).amount_on(friday.date) == 111
-  in_auckland = Tick { ..friday, place: :auckland }
-  expect assessed([nothing], via_auckland, provided: [in_auckland]).amount_on(friday.date) == 1111
+  expect daily(assessed([], to_sydney)) == [0, 111, 1100, 111, 0]
 }
 
 test "a meal that's barred under its first date can be paid under its second" {

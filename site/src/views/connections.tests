@@ -1,7 +1,7 @@
 // Section 7, as the officer sees it.
 import test_tabs { css }
 import ./browsing { enter, nearest_on, open_journey, open_sample, ruled, set_leg, total, unmark }
-import ../rules/journeys { journey, to_rankin_inlet, with_connections }
+import ../rules/journeys { journey, through_calgary, to_rankin_inlet, with_connections }
 
 with test_tabs
 
@@ -66,15 +66,6 @@ test "a time that's tried shows just what it would if it were typed in" {
   expect tried.texts(shown) == typed.texts(shown) and total(typed) == "$985.00"
 }
 
-const through_calgary = with_connections(
-  journey(:ottawa, [
-    ("2025-06-02T22:30", :calgary, "2025-06-03T00:45"),
-    ("2025-06-03T01:45", :vancouver, "2025-06-03T02:15"),
-    ("2025-06-04T12:00", :ottawa, "2025-06-04T19:40"),
-  ]),
-  [0],
-)
-
 test "a connection's night is refused, and doesn't make the next a repeat" {
   tab = open_journey(through_calgary)
   expect total(tab) == "$700.00"
@@ -93,28 +84,6 @@ test "a connection's night is refused, and doesn't make the next a repeat" {
     "$0.00",
     "Comes round again on Vancouver time, and is counted once. §1.3",
   ]
-}
-
-test "a tick on a connection's night takes away no other" {
-  tab = open_journey(through_calgary)
-  tab.click("Night provided in Calgary on Mon 2 Jun")
-  expect ruled(tab, "Mon 2 Jun", :night)[2..]
-    == ["$240.00", "In Vancouver, at the city rate of $240.00. §4.4"]
-  expect total(tab) == "$700.00"
-}
-
-test "a night that a tick passes to says which night was ticked" {
-  tab = open_journey(through_calgary)
-  tab.click("Night provided in Vancouver on Mon 2 Jun")
-  expect total(tab) == "$460.00"
-  tab.click("Apply 7.1")
-  expect ruled(tab, "Mon 2 Jun", :night)[..4] == [
-    "$0.00",
-    "In Calgary, at the provincial rate of $190.00. §4.2",
-    "The night in Vancouver on Mon 2 Jun was ticked, and this is the same night. §1.3",
-    "Provided, so nothing is paid. §6.1",
-  ]
-  expect total(tab) == "$460.00"
 }
 
 test "the first clause that applies is cited, and a failed condition before any" {
