@@ -52,7 +52,7 @@ test "a payment gives each step that it went through" {
   ]
 }
 
-test "a meal or a night that never comes up has a reason too" {
+test "a meal or a night that never comes up has a reason" {
   expect said(sample_trips[3], "04-12", :lunch) == ["Over at 14:00, before the trip. 1.1"]
   expect said(sample_trips[3], "04-12", :night)
     == ["Not at a destination between 01:00 and 05:00. 1.2"]

@@ -80,7 +80,7 @@ test "no way of saving loses work that the tab hasn't heard of" {
   expect_kept(page, theirs)
 }
 
-test "nor does an editor that was open while the work changed" {
+test "saving from an editor that was open while another tab changed the work loses none of it" {
   set_time_limit(120s)
   page = open_tab("/")
   page.click(each("New trip", "Edit trip"))

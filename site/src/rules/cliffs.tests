@@ -88,7 +88,7 @@ test "a sweep agrees with assessing every minute" {
   }
 }
 
-test "a sweep is as exact with any windows, and with half of all items provided" (
+test "a sweep agrees with every minute under any windows, with half of all items provided" (
   seed: u64,
   end: End,
 ) {
@@ -99,7 +99,7 @@ test "a sweep is as exact with any windows, and with half of all items provided"
   expect_exact_under_any_draft(edit rng, grain, itinerary, end)
 }
 
-test "and as exact when connections move along with an end" (seed: u64, end: End) {
+test "a sweep agrees with every minute when connections move along" (seed: u64, end: End) {
   set_time_limit(120s)
   var rng = random.new(seed)
   grain = [1, 10, 30][rng.below(3)]
@@ -107,7 +107,7 @@ test "and as exact when connections move along with an end" (seed: u64, end: End
   expect_exact_under_any_draft(edit rng, grain, itinerary, end)
 }
 
-test "and as exact under daily maximums" (seed: u64, end: End) {
+test "a sweep agrees with every minute under daily maximums" (seed: u64, end: End) {
   set_time_limit(120s)
   var rng = random.new(seed)
   grain = [1, 10, 30][rng.below(3)]
@@ -178,7 +178,7 @@ test "a change that lasts one minute is seen, where a meal briefly stops coming 
   expect_sweep_is_exact(first_lunch_refused, sample, :departure)
 }
 
-test "that minute is seen too when the landing comes after a connection on another clock" {
+test "a change that lasts one minute is seen after a connection on another clock" {
   itinerary = with_connections(
     journey(:halifax, [
       ("2027-07-05T07:00", :ottawa, "2027-07-05T07:40"),

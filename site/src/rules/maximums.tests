@@ -65,7 +65,7 @@ test "a provided dinner still decides the maximum, and gets what its clause says
   }
 }
 
-test "dinner doesn't get back what a provided breakfast loses" {
+test "under a maximum, dinner doesn't get back what a provided breakfast loses" {
   rules = by_city + [:provision(Provision { scope: :meals, treatment: :less(2) })]
   breakfast = Tick { date: day("2027-02-03"), item: :breakfast }
   expect meals_on("2027-02-03", rules, three_cities, provided: [breakfast]) == [1, 4, 3]

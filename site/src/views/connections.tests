@@ -86,7 +86,7 @@ test "a connection's night is refused, and doesn't make the next a repeat" {
   ]
 }
 
-test "the first clause that applies is cited, and a failed condition before any" {
+test "a connection's night cites a failed condition, or else the first clause that covers it" {
   tab = open_journey(through_calgary)
   tab.click("Add a clause to Connections")
   expect ruled(tab, "Mon 2 Jun", :night)[1].ends_with("§7.1")

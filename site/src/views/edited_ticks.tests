@@ -110,7 +110,7 @@ test "a night's tick moves with its trip, and keeps its city" {
   expect ticked(tab) == ["Night provided in Tokyo on Thu 12 Jun"]
 }
 
-test "ticks that were already out of sight move too, and aren't named again" {
+test "ticks that were already out of sight move with a trip, and aren't named again" {
   tab = open_tab("/")
   rebook(tab, ["2027-02-15", "2027-02-18"])
   rebook(tab, ["2027-02-22", "2027-02-25"])
@@ -181,7 +181,7 @@ test "a night's tick follows its stop to another city, and leaves the date's oth
   expect ticked(tab) == [night_in("Tokyo")] and total(tab) == "$1,555.00"
 }
 
-test "when the whole trip moves too, a tick looks for a new city on its new date" {
+test "when a trip moves and changes a stop, a tick looks for a new city on its new date" {
   tab = open_pacific()
   tab.click("Edit trip")
   tab.type("Leg 1 destination", "Beijing")

@@ -87,7 +87,7 @@ test "a maximum says what difference it makes to the samples, and can be switche
   expect tab.texts(css(".effect")).last() == "Would change 3 trips, by −$900.00 in all."
 }
 
-test "the excess comes off dinner, which says so and is alone in citing the clause" {
+test "the excess over a maximum comes off dinner, which says so and is alone in citing the clause" {
   tab = open_iqaluit()
   expect iqaluit_days.map(date => amounts(tab, date))
     == ["$32.00 $40.00 $68.00 $300.00", "$32.00 $40.00 $68.00 $300.00", "$32.00 $40.00 $68.00 —"]
@@ -169,7 +169,7 @@ test "a long stay reduces the meals first, and doesn't reduce the maximum" {
   expect total(tab) == "$14,379.00"
 }
 
-test "what's provided is applied after the cut, and the reason says so" {
+test "what's provided is applied after a maximum's cut, and the reason says so" {
   tab = open_iqaluit()
   tab.click("Lunch provided on Tue 3 Jun")
   expect amounts(tab, "Tue 3 Jun") == "$32.00 $0.00 $68.00 $300.00"

@@ -64,7 +64,7 @@ test "a connection on the way home doesn't hide an earlier one that changes an a
   expect amounts(tab, "Sat 12 Jul") == "$18.75 $21.00 $42.75 —"
 }
 
-test "nor is an earlier one blamed for what the one on the way home does" {
+test "an earlier connection isn't blamed for what one on the way home does" {
   tickets = journey(:ottawa, [
     ("2025-06-02T08:00", :vancouver, "2025-06-02T10:00"),
     ("2025-06-02T11:00", :victoria, "2025-06-02T11:30"),
@@ -92,7 +92,7 @@ test "an earlier connection on the way home is cited for its day, and not for it
   expect dinner_on_the_way_home(date, label) == saying(items, "Ottawa", 2, 1)
 }
 
-test "it's cited by a dinner that would be left less, once both it and lunch were day 1" {
+test "an earlier connection is cited by a dinner that would be left less, were it and lunch day 1" {
   tickets = journey(:ottawa, [
     ("2025-06-02T08:00", :vancouver, "2025-06-02T10:00"),
     ("2025-07-07T07:30", :victoria, "2025-07-07T08:00"),
@@ -138,7 +138,7 @@ test "a connection starts no stay to resume, and is cited on just the days that 
 }
 
 // As day 29, the meals come to 25 + 28 + 57. As day 31, they'd come to 18.75 + 21 + 42.75.
-test "under a maximum, that connection is cited only where the amount after the cut would change" {
+test "an earlier connection is cited only where the amount after a maximum's cut would change" {
   tab = open_journey(back_to_winnipeg)
   tab.click("Add a clause to Daily maximum")
   cases: List<(Text, List<Item>)> = [
@@ -153,7 +153,7 @@ test "under a maximum, that connection is cited only where the amount after the 
   }
 }
 
-test "it's cited by a breakfast that pays nothing either way, but would leave dinner more" {
+test "an earlier connection is cited by an unpaid breakfast that would leave dinner more" {
   tab = open_journey(back_to_winnipeg)
   tab.type("Item in 7.1", "breakfast")
   tab.click("Apply 6.2")

@@ -72,7 +72,7 @@ test "the page speaks only of the times that fit a trip's connections" (seed: u6
   expect_page_gives_limits(any_journey(edit rng))
 }
 
-test "and of those that fit its stay, its greatest length and the years that are known" {
+test "the page speaks only of the times that fit a trip's stay, 366 days and the known years" {
   set_time_limit(120s)
   (out, leaves, returns) = each(
     // Stays of no time, of a minute short of 24 hours, and of just 24 hours.

@@ -33,7 +33,7 @@ test "a short absence doesn't end a stay, and isn't part of it" {
   }
 }
 
-test "each absence is judged alone" {
+test "each absence from a stay is judged alone" {
   tab = open_with_side_trips([("05", "05"), ("20", "21")])
   expect ruled(tab, "Wed 21 May", :night)[2..] == [
     "Away from Iqaluit for 35 h, under 48 h, so the stay still counts from Tue 1 Apr. §8.1",
@@ -46,7 +46,7 @@ test "each absence is judged alone" {
   expect total(tab) == "$25,487.00"
 }
 
-test "any one clause that's on is enough, and the first is cited" {
+test "any one clause on side trips resumes a stay, and the first that's on is cited" {
   tab = open_with_side_trips([("05", "05")])
   tab.click("Add a clause to Side trips")
   expect ruled(tab, "Mon 5 May", :night)[2].ends_with("§8.1")
