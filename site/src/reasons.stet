@@ -1,4 +1,5 @@
 // Puts each verdict into words.
+import ./findings { Findings }
 import ./numbering { Paragraph }
 import ./recounts { Recount }
 import ./rules/clauses { Area, Cutoff, Dollars, Item, MinimumAway, Treatment }
@@ -8,10 +9,9 @@ import ./rules/itinerary { Itinerary }
 import ./rules/judging { Case, Line }
 import ./rules/occasions { Occasion }
 import ./rules/pricing { Price, Step }
-import ./rules/statement { Statement }
 import ./rules/stays { Basis, Resumption, own_stop }
 import ./rules/ticks { ticks_passed_to }
-import ./rules/trip { Tick, Trip }
+import ./rules/trip { Tick }
 import ./tick_report { name_of }
 import ./words { clock_time, duration, money, short_date, time_seen_from }
 
@@ -24,48 +24,35 @@ pub data Ruling { outcome: Outcome, amount: Dollars, reasons: List<Reason> }
 
 // There's a ruling for each time that the item came round on that date, or one that says why it
 // never did.
-pub fn rulings_on(
-  draft: Draft,
-  trip: Trip,
-  statement: Statement,
-  recounts: [Recount],
-  date: Int,
-  item: Item,
-) -> List<Ruling> {
-  lines = statement.lines_on(date).filter(line => line.case.occasion.item == item)
+pub fn rulings_on(findings: Findings, date: Int, item: Item) -> List<Ruling> {
+  lines = findings.statement.lines_on(date).filter(line => line.case.occasion.item == item)
   if lines.is_empty() {
-    return [
-      Ruling {
-        outcome: :not_met,
-        amount: 0,
-        reasons: [why_not_met(draft, trip.itinerary, date, item)],
-      },
-    ]
+    reason = why_not_met(findings.draft, findings.trip.itinerary, date, item)
+    return [Ruling { outcome: :not_met, amount: 0, reasons: [reason] }]
   }
 
-  lines.map(line => ruling_of(draft, trip, statement, recounts, line))
+  lines.map(line => ruling_of(findings, line))
 }
 
-pub fn ruling_of(
-  draft: Draft,
-  trip: Trip,
-  statement: Statement,
-  recounts: [Recount],
-  line: Line,
-) -> Ruling {
+fn ruling_of(findings: Findings, line: Line) -> Ruling {
   (outcome, reasons): (Outcome, List<Reason>) = match line.verdict {
-    :due(price) => (outcome_of(price), why_priced(draft, trip, statement, recounts, line, price))
-    :barred(index) => (:refused, [why_barred(draft, line.case, index)])
-    :connecting(index) => (:refused, [why_connecting(draft, trip.itinerary, line.case, index)])
-    :repeat(index) =>
-      (:repeated, [why_repeated(line.case.occasion, statement.lines[index].case.occasion)])
+    :due(price) => (outcome_of(price), why_priced(findings, line.case, price))
+    :barred(index) => (:refused, [why_barred(findings.draft, line.case, index)])
+    :connecting(index) => (:refused, [why_connecting(findings, line.case, index)])
+    :repeat(index) => {
+      first = findings.statement.lines[index].case.occasion
+      (:repeated, [why_repeated(line.case.occasion, first)])
+    }
   }
 
   Ruling { outcome, amount: line.amount(), reasons }
 }
 
+// With no rate nothing is paid, whatever else the draft says, so no other clause on price is cited.
+fn has_rate(price: Price) -> Bool { price.rate.clause is not none }
+
 fn outcome_of(price: Price) -> Outcome {
-  if price.rate.clause is none { return :unsaid }
+  if not has_rate(price) { return :unsaid }
   if price.amount() < price.rate.amount { :reduced } else { :paid }
 }
 
@@ -120,14 +107,15 @@ fn too_few_hours(case: Case, minimum: MinimumAway) -> Text {
   "Away {away} {minimum.period.label}, short of {duration(minimum.minutes())}."
 }
 
-fn counts_as_travel(draft: Draft, itinerary: Itinerary, stop: Int, index: Size) -> Text {
+fn counts_as_travel(findings: Findings, stop: Int, index: Size) -> Text {
+  (draft, itinerary) = (findings.draft, findings.trip.itinerary)
   :connection(terms) = draft.clauses[index].rule else panic("only that clause makes a stop travel")
   (city, lasts) = (itinerary.legs[stop].to.label, duration(itinerary.minutes_at(stop)))
   "The connection in {city} lasts {lasts}, under {duration(terms.minutes())}, so it counts as travel."
 }
 
-fn why_connecting(draft: Draft, itinerary: Itinerary, case: Case, index: Size) -> Reason {
-  (stop, basis) = (own_stop(itinerary, case.occasion), case.basis)
+fn why_connecting(findings: Findings, case: Case, index: Size) -> Reason {
+  (stop, basis) = (own_stop(findings.trip.itinerary, case.occasion), case.basis)
   effect = if case.occasion.item == :night {
     "It earns no night."
   } else if basis.stop > stop {
@@ -136,21 +124,19 @@ fn why_connecting(draft: Draft, itinerary: Itinerary, case: Case, index: Size) -
     "This is on the way home, as day {basis.stay_day} in {basis.place.label}."
   }
 
-  Reason {
-    text: "{counts_as_travel(draft, itinerary, stop, index)} {effect}",
-    paragraph: :clause(index),
-  }
+  Reason { text: "{counts_as_travel(findings, stop, index)} {effect}", paragraph: :clause(index) }
 }
 
-fn why_recounted(draft: Draft, itinerary: Itinerary, recount: Recount) -> Reason {
-  cause = counts_as_travel(draft, itinerary, recount.stop, recount.clause)
+fn why_recounted(findings: Findings, recount: Recount) -> Reason {
+  cause = counts_as_travel(findings, recount.stop, recount.clause)
   Reason {
     text: "{cause} If it were a stay, this would be day {recount.stay_day}.",
     paragraph: :clause(recount.clause),
   }
 }
 
-fn why_resumed(draft: Draft, itinerary: Itinerary, basis: Basis, resumed: Resumption) -> Reason {
+fn why_resumed(findings: Findings, basis: Basis, resumed: Resumption) -> Reason {
+  (draft, itinerary) = (findings.draft, findings.trip.itinerary)
   :side_trip(terms) =
     draft.clauses[resumed.clause].rule else panic("only that clause resumes a stay")
   (away, limit) =
@@ -179,46 +165,53 @@ fn why_passed_on(ticked: Tick) -> Reason {
   }
 }
 
-fn why_priced(
-  draft: Draft,
-  trip: Trip,
-  statement: Statement,
-  recounts: [Recount],
-  line: Line,
-  price: Price,
-) -> List<Reason> {
-  (case, itinerary) = (line.case, trip.itinerary)
-  var reasons: List<Reason> = [why_rated(draft, case, price.rate)]
-  if case.basis.connection is some(index) {
-    reasons.push(why_connecting(draft, itinerary, case, index))
-  }
+// The reasons come in the order in which a price is worked out.
+fn why_priced(findings: Findings, case: Case, price: Price) -> List<Reason> {
+  about_rate(findings, case, price)
+    + about_stay(findings, case, price)
+    + about_maximum(findings, case, price)
+    + about_provision(findings, case, price)
+}
 
-  passed_on =
-    ticks_passed_to(draft.definitions, trip.provided, statement.lines, case).map(why_passed_on)
-  if price.rate.clause is none { return reasons + passed_on }
+// The rate, and the connection that decided whose it is.
+fn about_rate(findings: Findings, case: Case, price: Price) -> List<Reason> {
+  rated = why_rated(findings.draft, case, price.rate)
+  index = case.basis.connection else return [rated]
+  [rated, why_connecting(findings, case, index)]
+}
 
-  reasons += recounts
+// What decided the day of the stay, and the share that's paid on that day.
+fn about_stay(findings: Findings, case: Case, price: Price) -> List<Reason> {
+  if not has_rate(price) { return [] }
+  var reasons = findings.recounts
     .filter(it => it.occasion == case.occasion)
-    .map(it => why_recounted(draft, itinerary, it))
-  if price.after_stay.clause is some(index) and draft.clauses[index].rule is :long_stay(stay) {
+    .map(it => why_recounted(findings, it))
+  if price.after_stay.clause is some(index)
+      and findings.draft.clauses[index].rule is :long_stay(stay) {
     if case.basis.stay.resumed is some(resumed) {
-      reasons.push(why_resumed(draft, itinerary, case.basis, resumed))
+      reasons.push(why_resumed(findings, case.basis, resumed))
     }
 
     text = "Day {case.basis.stay_day} of the stay, so {stay.percent}% is paid."
     reasons.push(Reason { text, paragraph: :clause(index) })
   }
 
-  if price.after_maximum.clause is some(index) {
-    reasons.push(why_cut(draft, statement.lines_on(case.occasion.date), price, index))
-  }
+  reasons
+}
 
-  reasons += passed_on
-  if price.after_provision.clause is some(index)
-      and draft.clauses[index].rule is :provision(given) {
-    reasons.push(Reason { text: why_treated(given.treatment), paragraph: :clause(index) })
-  } else if case.is_provided {
-    reasons.push(Reason { text: "Provided, but no clause says what follows.", paragraph: none })
+fn about_maximum(findings: Findings, case: Case, price: Price) -> List<Reason> {
+  index = price.after_maximum.clause else return []
+  [why_cut(findings.draft, findings.statement.lines_on(case.occasion.date), price, index)]
+}
+
+// Any tick that passed here from another meal or night, and what follows from being provided.
+fn about_provision(findings: Findings, case: Case, price: Price) -> List<Reason> {
+  if not case.is_provided { return [] }
+  var reasons = ticks_passed_to(
+    findings.draft.definitions, findings.trip.provided, findings.statement.lines, case,
+  ).map(why_passed_on)
+  if has_rate(price) {
+    reasons.push(why_provided(findings.draft, price.after_provision))
   }
 
   reasons
@@ -270,6 +263,14 @@ fn why_cut(draft: Draft, same_day: [Line], price: Price, index: Size) -> Reason 
     text: "{opening} day’s meals come to {money(sum)}, over {limit} of {money(maximum.amount)}, so {money(cut)} comes off.",
     paragraph: :clause(index),
   }
+}
+
+fn why_provided(draft: Draft, step: Step) -> Reason {
+  if step.clause is some(index) and draft.clauses[index].rule is :provision(given) {
+    return Reason { text: why_treated(given.treatment), paragraph: :clause(index) }
+  }
+
+  Reason { text: "Provided, but no clause says what follows.", paragraph: none }
 }
 
 fn why_treated(treatment: Treatment) -> Text {

@@ -1,23 +1,20 @@
 import random
-import ./recounts { recounts_of }
+import ./findings { findings_of }
 import ./rules/clauses { Clause, Provision, Rule, Section }
 import ./rules/drafts { any_definitions, any_maximums, any_stay_rules }
 import ./rules/journeys { any_tour, day, journey, trip_of, without_connection }
-import ./rules/statement { assess }
+import ./rules/statement { Statement, assess }
 import ./rules/ticks { tick_for }
 import ./rules/trip { Trip }
 import ./samples { sample_draft, sample_trips }
 
 fn rulings_for(guidance: Draft, trip: Trip, date: Str, item: Item) -> List<Ruling> {
-  assessed = assess(guidance, trip)
-  recounts = recounts_of(guidance, trip, assessed.lines)
-  rulings_on(guidance, trip, assessed, recounts, day("2027-{date}"), item)
+  rulings_on(findings_of(guidance, trip), day("2027-{date}"), item)
 }
 
 // The ruling on each of a statement's lines.
-pub fn all_rulings(guidance: Draft, trip: Trip, assessed: Statement) -> List<Ruling> {
-  recounts = recounts_of(guidance, trip, assessed.lines)
-  assessed.lines.map(line => ruling_of(guidance, trip, assessed, recounts, line))
+pub fn all_rulings(findings: Findings) -> List<Ruling> {
+  findings.statement.lines.map(line => ruling_of(findings, line))
 }
 
 fn said(trip: Trip, date: Str, item: Item, guidance: Draft = sample_draft) -> List<Text> {
@@ -147,13 +144,13 @@ test "whatever a tick passes to names it, and a connection's night passes none o
     (occasion, tick) = (source.case.occasion, tick_for(source.case.occasion))
     city = if occasion.item == :night { " in {occasion.clock.label}" } else { "" }
     name = "The {occasion.item.noun}{city} on {short_date(occasion.date)} was ticked"
-    trip = Trip { ..tour, provided: [tick] }
-    assessed = assess(guidance, trip)
+    findings = findings_of(guidance, Trip { ..tour, provided: [tick] })
+    assessed = findings.statement
     is_at_a_stay = assessed.lines.any(it => {
       tick_for(it.case.occasion) == tick and it.case.basis.connection is none
     })
 
-    for index, ruling in all_rulings(guidance, trip, assessed) {
+    for index, ruling in all_rulings(findings) {
       line = assessed.lines[index]
       is_heir = line.case.is_provided and tick_for(line.case.occasion) != tick
       if is_heir and occasion.item == :night { expect is_at_a_stay }
@@ -200,8 +197,8 @@ test "section 7 or 8 is cited wherever it refuses a night or changes a price" (s
   has_maximums = each(false, true)
   var rng = random.new(seed)
   (guidance, tour) = any_case_with_stays(edit rng, has_maximums)
-  assessed = assess(guidance, tour)
-  rulings = all_rulings(guidance, tour, assessed)
+  findings = findings_of(guidance, tour)
+  (assessed, rulings) = (findings.statement, all_rulings(findings))
   for (section, alternative) in alternatives(guidance, tour) {
     for index, otherwise in alternative.lines {
       line = assessed.lines[index]

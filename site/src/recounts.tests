@@ -1,6 +1,7 @@
 // Compares what's said of an earlier connection with really unmarking it. views/recounts.tests has
 // the cases that were worked out by hand.
 import random
+import ./findings { findings_of }
 import ./reasons { Ruling, all_rulings, any_case_with_stays, with_each_stop_unmarked }
 import ./rules/places { Place }
 import ./rules/statement { Statement }
@@ -34,9 +35,10 @@ fn expect_true_of_unmarking(seed: u64, has_maximums: Bool) {
   (guidance, unticked) = any_case_with_stays(edit rng, has_maximums, most_stops: 12)
   ticks = assess(guidance, unticked).lines.map(it => tick_for(it.case.occasion))
   tour = Trip { ..unticked, provided: ticks.filter(_ => rng.below(5) == 0) }
-  assessed = assess(guidance, tour)
+  findings = findings_of(guidance, tour)
+  assessed = findings.statement
   unmarked = with_each_stop_unmarked(guidance, tour)
-  for index, ruling in all_rulings(guidance, tour, assessed) {
+  for index, ruling in all_rulings(findings) {
     line = assessed.lines[index]
     (occasion, basis) = (line.case.occasion, line.case.basis)
     var may_say = List<Text>(), must_say = List<Text>()

@@ -4,25 +4,25 @@ import ./day_strip { DayStrip }
 import ./difference { Difference }
 import ./paragraph { Citation }
 import ../advice { describe }
+import ../findings { Findings }
 import ../reasons { Ruling, rulings_on }
-import ../recounts { Recount }
 import ../rules/clauses { Dollars, Item }
 import ../rules/cliffs { Cliff }
-import ../rules/statement { Day, Statement }
+import ../rules/statement { Day }
 import ../rules/trip { Tick, Trip }
 import ../state
 import ../words { duration, money, short_date }
 
 pub view DayCard(
-  trip: Trip,
-  assessed: Statement,
-  recounts: [Recount],
+  findings: Findings,
   day: Day,
   as_booked: Dollars,
   cliff: Cliff?,
   if_no_cliff: Str,
   on.pick: Cliff,
 ) {
+  (trip, assessed) = (findings.trip, findings.statement)
+
   <section class="day" aria-label={short_date(day.date)}>
     <header>
       <h4>{short_date(day.date)}</h4>
@@ -36,7 +36,7 @@ pub view DayCard(
         <ItemCell
           trip={trip}
           item={item}
-          rulings={rulings_on(state.guidance, trip, assessed, recounts, day.date, item)}
+          rulings={rulings_on(findings, day.date, item)}
           ticks={assessed.possible_ticks(day.date, item)}
         />
       }

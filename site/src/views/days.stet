@@ -1,25 +1,16 @@
 // A trip's days, and their sum.
 import ./day_card { DayCard }
 import ../advice { no_change_to_day }
+import ../findings { Findings }
 import ../ledger { Entry, ledger_of }
-import ../recounts { recounts_of }
 import ../rules/cliffs { Cliff, Plateau }
 import ../rules/statement { Statement }
-import ../rules/trip { Trip }
-import ../state
 import ../words { money, short_date }
 
-pub view Days(
-  trip: Trip,
-  assessed: Statement,
-  as_booked: Statement,
-  plateaus: [Plateau],
-  on.pick: Cliff,
-) {
+pub view Days(findings: Findings, as_booked: Statement, plateaus: [Plateau], on.pick: Cliff) {
   var should_fold = true
 
   live no_change = no_change_to_day(plateaus)
-  live recounts = recounts_of(state.guidance, trip, assessed.lines)
 
   <header tabindex="-1">
     <h3>"Day by day"</h3>
@@ -27,11 +18,9 @@ pub view Days(
       <button class="small ghost" on.click={@should_fold = true}>"Fold days that are alike"</button>
     }
   </header>
-  for entry in ledger_of(assessed, plateaus, @should_fold, recounts: @recounts) key entry.day.date {
+  for entry in ledger_of(findings, plateaus, @should_fold) key entry.day.date {
     <DayCard
-      trip={trip}
-      assessed={assessed}
-      recounts={@recounts}
+      findings={findings}
       day={entry.day}
       as_booked={as_booked.amount_on(entry.day.date)}
       cliff={entry.cliff}
@@ -41,8 +30,8 @@ pub view Days(
     <Folded entry={entry} on.unfold={@should_fold = false}/>
   }
   <p class="sum">
-    <span>"Total for {assessed.days.size.with_noun("day", "days")}"</span>
-    <strong>{money(assessed.total)}</strong>
+    <span>"Total for {findings.statement.days.size.with_noun("day", "days")}"</span>
+    <strong>{money(findings.statement.total)}</strong>
   </p>
 }
 

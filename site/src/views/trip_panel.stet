@@ -6,6 +6,7 @@ import ./difference { Difference }
 import ./tick_notice { tell_of_ticks }
 import ./timing_chart { TimingChart }
 import ./trip_editor { edit_trip }
+import ../findings { findings_of }
 import ../rules/clauses { Dollars }
 import ../rules/cliffs { sweep_both_ends }
 import ../rules/clock { date_of }
@@ -29,7 +30,7 @@ pub view TripPanel(booked: Trip) {
   live journey = booked.itinerary.shifted(@shift) else booked.itinerary
   live trip = Trip { ..booked, itinerary: @journey }
   live as_booked = assess(state.guidance, booked)
-  live assessed = assess(state.guidance, @trip)
+  live findings = findings_of(state.guidance, @trip)
   live plateaus = sweep_both_ends(state.guidance, @trip)
 
   fn move(end: End, minutes: Int) { @trial = (booked.itinerary, @shift.plus(end, minutes)) }
@@ -48,14 +49,14 @@ pub view TripPanel(booked: Trip) {
       <TripButtons trip={booked}/>
     </header>
     <Route journey={@journey}/>
-    <Totals journey={@journey} assessed={@assessed}/>
+    <Totals journey={@journey} assessed={@findings.statement}/>
     <section class="timing" aria-label="Try other times">
       for end in End.all {
         <TimingChart
           journey={@journey}
           end={end}
           plateaus={@plateaus}
-          total={@assessed.total}
+          total={@findings.statement.total}
           on.move={move(end, value)}
         />
       }
@@ -63,13 +64,12 @@ pub view TripPanel(booked: Trip) {
     <TrialBar
       shift={@shift}
       has_connections={@journey.legs.any(leg => leg.is_connection)}
-      difference={@assessed.total - @as_booked.total}
+      difference={@findings.statement.total - @as_booked.total}
       on.keep={keep()}
       on.reset={@trial = none}
     />
     <Days
-      trip={@trip}
-      assessed={@assessed}
+      findings={@findings}
       as_booked={@as_booked}
       plateaus={@plateaus}
       on.pick={move(value.end, value.minutes)}
