@@ -1,5 +1,6 @@
 // A connection that counts as travel starts no stay, and carries none on. That can change an amount
 // weeks afterwards, and this finds where it does, so that a reason can say so.
+import ./rules/clauses { Amount }
 import ./rules/draft { Draft }
 import ./rules/itinerary { Itinerary }
 import ./rules/judging { Line }
@@ -24,70 +25,95 @@ pub fn recounts_of(draft: Draft, trip: Trip, lines: [Line]) -> List<Recount> {
   recounts
 }
 
+// A meal or night cites an earlier connection just where unmarking that one alone would change its
+// day of the stay, and so its amount or a later meal's.
 fn recounts_by(draft: Draft, trip: Trip, lines: [Line], stop: Int) -> List<Recount> {
   var unmarked = trip
   unmarked.itinerary.legs[stop].is_connection = false
-  new_days = days_changed(draft, unmarked.itinerary, lines)
 
   // Most connections change no price, and so needn't have the whole trip assessed again.
-  if not new_days.any((index, stay_day) => is_repriced(draft, lines[index], stay_day)) { return [] }
-  otherwise = assess(draft, unmarked).lines
-  changed = amounts_changed_by_day(draft, lines, otherwise)
-
-  // These meals keep their day, and would be left more or less of a maximum by an earlier one.
-  knocked_on = changed.keys()
-    .filter(index => not new_days.has(index))
-    .map(index => lines[index].case.occasion)
-    .filter(occasion => occasion.item != :night)
+  if not changes_any_share(draft, unmarked.itinerary, lines) { return [] }
   var recounts = List<Recount>()
-  for index, stay_day in new_days {
-    occasion = lines[index].case.occasion
-    if own_stop(trip.itinerary, occasion) <= stop or not otherwise[index].is_due() { continue }
-    knocks_on = is_repriced(draft, lines[index], stay_day)
-      and knocked_on.any(it => it.date == occasion.date and Int(it.item) > Int(occasion.item))
-    if not changed.has(index) and not knocks_on { continue }
-    clause = travel_clause(draft.clauses, trip.itinerary, occasion.item, stop)
-      else panic("unmarking a stay changes no day")
-    recounts.push(Recount { occasion, stay_day, stop, clause })
+  for _, same_date in contrasts_by_date(draft, lines, assess(draft, unmarked).lines) {
+    for it in same_date {
+      if stop < own_stop(trip.itinerary, it.occasion())
+          and it.changes_day()
+          and (it.changes_amount() or it.changes_later_meal(draft, same_date)) {
+        clause = travel_clause(draft.clauses, trip.itinerary, it.occasion().item, stop)
+          else panic("unmarking a stay changes no day")
+        stay_day = stay_day_of(it.supposed)
+        recounts.push(Recount { occasion: it.occasion(), stay_day, stop, clause })
+      }
+    }
   }
 
   recounts
 }
 
-// The day that `unmarked` gives each line that's due, by its position, where that's another.
-fn days_changed(draft: Draft, unmarked: Itinerary, lines: [Line]) -> Map<Int, Int> {
-  var days = Map<Int, Int>()
-  for index, basis in bases_of(draft.clauses, unmarked, lines.map(line => line.case.occasion)) {
-    if lines[index].is_due() and basis.stay_day != lines[index].case.basis.stay_day {
-      days[index] = basis.stay_day
-    }
+// A meal or night as it is, and as it would be if one connection were a stay. Unmarking can give it
+// another city's rates too, and `by_rates_alone` is what it would pay if no day changed with them.
+data Contrast { actual: read Line, supposed: read Line, by_rates_alone: Amount }
+
+fn Contrast.occasion(self) -> read Occasion { @actual.case.occasion }
+
+fn Contrast.changes_day(self) -> Bool {
+  @actual.is_due() and @supposed.is_due() and stay_day_of(@supposed) != stay_day_of(@actual)
+}
+
+// A change that comes only from another city's rates doesn't count.
+fn Contrast.changes_amount(self) -> Bool {
+  @supposed.amount() != @actual.amount() and @supposed.amount() != @by_rates_alone
+}
+
+// Whether its new share would leave more or less of a maximum to a later meal. One whose own day
+// would change cites the connection itself.
+fn Contrast.changes_later_meal(self, draft: Draft, same_date: [Contrast]) -> Bool {
+  changes_share(draft, @actual, stay_day_of(@supposed)) and same_date.any(other => {
+    item = other.occasion().item
+    is_later_meal = item != :night and Int(item) > Int(@occasion().item)
+    is_later_meal and other.changes_amount() and not other.changes_day()
+  })
+}
+
+// Unmarking a stop changes no occasion, so each has the same position in both lists.
+fn contrasts_by_date(draft: Draft, actual: [Line], supposed: [Line]) -> Map<Int, List<Contrast>> {
+  var by_date = Map<Int, List<Contrast>>()
+  for index, line in priced_on_actual_days(draft, actual, supposed) {
+    by_date.get_or_insert(line.case.occasion.date, []).push(Contrast {
+      actual: actual[index],
+      supposed: supposed[index],
+      by_rates_alone: line.amount(),
+    })
   }
 
-  days
+  by_date
 }
 
-// Whether a line would have another clause on long stays, if it were on `stay_day`.
-fn is_repriced(draft: Draft, line: Line, stay_day: Int) -> Bool {
-  :due(price) = line.verdict else return false
-  governing(draft.clauses, :long_stays, Facts { ..line.case.facts(), stay_day })
-    != price.after_stay.clause
-}
-
-// The positions at which `otherwise` pays another amount because of its days. Unmarking can give a
-// meal another city's rates too, so it's also priced on the days that `lines` has.
-fn amounts_changed_by_day(draft: Draft, lines: [Line], otherwise: [Line]) -> Set<Int> {
-  var uncut = otherwise.list()
-  for index, line in otherwise {
+fn priced_on_actual_days(draft: Draft, actual: [Line], supposed: [Line]) -> List<Line> {
+  var uncut = supposed.list()
+  for index, line in supposed {
     if not line.is_due() { continue }
-    facts = Facts { ..line.case.facts(), stay_day: lines[index].case.basis.stay_day }
+    facts = Facts { ..line.case.facts(), stay_day: stay_day_of(actual[index]) }
     uncut[index].verdict = :due(price_of(draft.clauses, facts))
   }
 
-  var changed = Set<Int>()
-  for index, on_old_day in apply_maximums(draft.clauses, uncut) {
-    amount = otherwise[index].amount()
-    if amount != lines[index].amount() and amount != on_old_day.amount() { changed.add(index) }
+  apply_maximums(draft.clauses, uncut)
+}
+
+fn changes_any_share(draft: Draft, unmarked: Itinerary, lines: [Line]) -> Bool {
+  for index, basis in bases_of(draft.clauses, unmarked, lines.map(line => line.case.occasion)) {
+    if changes_share(draft, lines[index], basis.stay_day) { return true }
   }
 
-  changed
+  false
 }
+
+// Whether a line would have another clause on long stays, if it were on `stay_day`.
+fn changes_share(draft: Draft, line: Line, stay_day: Int) -> Bool {
+  :due(price) = line.verdict else return false
+  stay_day != stay_day_of(line)
+    and governing(draft.clauses, :long_stays, Facts { ..line.case.facts(), stay_day })
+      != price.after_stay.clause
+}
+
+fn stay_day_of(line: Line) -> Int { line.case.basis.stay_day }
