@@ -31,10 +31,15 @@ fn recounts_by(draft: Draft, trip: Trip, lines: [Line], stop: Int) -> List<Recou
   var unmarked = trip
   unmarked.itinerary.legs[stop].is_connection = false
 
-  // Most connections change no price, and so needn't have the whole trip assessed again.
-  if not changes_any_share(draft, unmarked.itinerary, lines) { return [] }
+  // A day only changes an amount through a long stay's share. Most connections change none, and so
+  // needn't have the whole trip assessed again.
+  dates = dates_of_changed_shares(draft, unmarked.itinerary, lines)
+  if dates.is_empty() { return [] }
+  actual = lines_on(dates, lines)
+  supposed = lines_on(dates, assess(draft, unmarked).lines)
+
   var recounts = List<Recount>()
-  for _, same_date in contrasts_by_date(draft, lines, assess(draft, unmarked).lines) {
+  for _, same_date in contrasts_by_date(draft, actual, supposed) {
     for it in same_date {
       if stop < own_stop(trip.itinerary, it.occasion())
           and it.changes_day()
@@ -100,12 +105,18 @@ fn priced_on_actual_days(draft: Draft, actual: [Line], supposed: [Line]) -> List
   apply_maximums(draft.clauses, uncut)
 }
 
-fn changes_any_share(draft: Draft, unmarked: Itinerary, lines: [Line]) -> Bool {
+fn dates_of_changed_shares(draft: Draft, unmarked: Itinerary, lines: [Line]) -> Set<Int> {
+  var dates = Set<Int>()
   for index, basis in bases_of(draft.clauses, unmarked, lines.map(line => line.case.occasion)) {
-    if changes_share(draft, lines[index], basis.stay_day) { return true }
+    line = lines[index]
+    if changes_share(draft, line, basis.stay_day) { dates.add(line.case.occasion.date) }
   }
 
-  false
+  dates
+}
+
+fn lines_on(dates: Set<Int>, lines: [Line]) -> List<Line> {
+  lines.filter(line => dates.has(line.case.occasion.date))
 }
 
 // Whether a line would have another clause on long stays, if it were on `stay_day`.
