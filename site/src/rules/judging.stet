@@ -47,6 +47,14 @@ pub spec fn is_yet_to_be_cut(line: Line) -> Bool {
   if line.verdict is :due(price) { is_uncut(price) }
 }
 
+// Whether two lists have the same meals and nights in the same order, with the same ones due.
+pub spec fn have_same_items_due(before: [Line], after: [Line]) -> Bool {
+  after.size == before.size and every index, line in after {
+    line.case.occasion == before[index].case.occasion
+      and (line.verdict is :due(_)) == (before[index].verdict is :due(_))
+  }
+}
+
 // Whether it's a night at a connection that counts as travel, whichever clause refuses it.
 pub fn Case.is_in_transit(self) -> Bool {
   @occasion.item == :night and @basis.connection is not none

@@ -6,10 +6,9 @@ import ./cuts {
   is_rightly_cut, is_within_maximum, meal_cents_on, uncut_cents,
 }
 import ./draft { Draft }
-import ./judging { Line, is_rightly_judged, is_yet_to_be_cut }
+import ./judging { Line, have_same_items_due, is_rightly_judged, is_yet_to_be_cut }
 import ./meaning { governs }
 import ./pricing { Facts, Step, cut_to, governing, is_right_price }
-import ./ticks { occasions_of, which_are_due }
 
 part proofs/maximums
 

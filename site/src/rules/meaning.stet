@@ -2,7 +2,7 @@
 // them is proved against this, so nothing here may call that code.
 import ./clauses { Amount, Area, Clause, Item, Rates, Rule, Scope, Section }
 import ./draft { Definitions }
-import ./judging { Case }
+import ./judging { Case, Line }
 import ./occasions { Occasion }
 import ./places { Place }
 import ./pricing { Facts }
@@ -63,34 +63,32 @@ pub spec fn is_on(tick: Tick, occasion: Occasion) -> Bool {
     and if tick.place is some(place) { occasion.item == :night and occasion.clock == place }
 }
 
-// Whether a tick that's on nothing that's due passes to the occasion at `index`, as the first
-// that's due and is the same as one that it's on. A night at a connection that counts as travel
-// passes nothing on. `is_due` and `is_in_transit` have an entry for each that's `listed`.
-pub spec fn passes_to(
-  definitions: Definitions,
-  listed: [Occasion],
-  is_due: [Bool],
-  is_in_transit: [Bool],
-  tick: Tick,
-  index: Int,
-) -> Bool {
-  (every at, occasion in listed { not (is_on(tick, occasion) and is_due[at]) })
-    and is_due[index]
-    and stands_for(definitions, listed, is_in_transit, tick, listed[index])
-    and every at in 0..index {
-      not (is_due[at] and stands_for(definitions, listed, is_in_transit, tick, listed[at]))
+// Whether a tick that's on nothing that's due passes to the line at `index`, as the first that's
+// due and that it stands for.
+pub spec fn passes_to(definitions: Definitions, lines: [Line], tick: Tick, index: Int) -> Bool {
+  (every line in lines {
+    not (is_on(tick, line.case.occasion) and line.verdict is :due(_))
+  })
+    and lines[index].verdict is :due(_)
+    and stands_for(definitions, lines, tick, lines[index].case.occasion)
+    and every line in lines[..index] {
+      not (line.verdict is :due(_) and stands_for(definitions, lines, tick, line.case.occasion))
     }
 }
 
+// Whether a tick is on the same meal or night as `occasion`. A night at a connection that counts as
+// travel stands for no other.
 pub spec fn stands_for(
   definitions: Definitions,
-  listed: [Occasion],
-  is_in_transit: [Bool],
+  lines: [Line],
   tick: Tick,
   occasion: Occasion,
 ) -> Bool {
-  any at, other in listed {
-    is_on(tick, other) and not is_in_transit[at] and count_as_one(definitions, other, occasion)
+  any line in lines {
+    is_in_transit = line.case.occasion.item == :night and line.case.basis.connection is not none
+    is_on(tick, line.case.occasion)
+      and not is_in_transit
+      and count_as_one(definitions, line.case.occasion, occasion)
   }
 }
 

@@ -3,12 +3,12 @@ import ./calendar { Piece, is_cut_of, is_piece_of }
 import ./clauses { Dollars, Item }
 import ./clock { date_of, hours }
 import ./cuts { is_never_raised, is_rightly_cut, is_within_maximum }
-import ./draft { Draft }
+import ./draft { Definitions, Draft }
 import ./encounters {
   is_real, is_taken_away, leaves_nobody_short, misses_none, nobody_is_short, real_is_taken_away,
 }
 import ./itinerary { Itinerary }
-import ./judging { Absence, Case, Line, is_rightly_judged, judge_all }
+import ./judging { Absence, Case, Line, have_same_items_due, is_rightly_judged, judge_all }
 import ./maximums { apply_maximums, cuts_are_right, meals_are_due_once }
 import ./meaning { count_as_one, is_on, passes_to, refuses }
 import ./occasions { Occasion, occasions_in }
@@ -17,7 +17,7 @@ import ./stopovers {
   goes_stop_by_stop, has_no_connection_or_side_trip, is_owed_to_a_stay, is_right_basis,
   is_stop_by_stop,
 }
-import ./ticks { pass_on_ticks, tick_for, which_are_due, which_are_in_transit }
+import ./ticks { pass_on_ticks, tick_for }
 import ./trip { Tick, Trip }
 import ./whereabouts { minutes_showing, shown_at }
 
@@ -182,15 +182,7 @@ pub fn assess(draft: Draft, trip: Trip) -> Statement {
   claim every index, line in result.lines { is_rightly_judged(draft, result.lines[..index], line) }
   claim every index, line in result.lines {
     line.case.is_provided == any tick in trip.provided {
-      is_on(tick, line.case.occasion)
-        or passes_to(
-          draft.definitions,
-          listed,
-          which_are_due(result.lines),
-          which_are_in_transit(result.lines),
-          tick,
-          index,
-        )
+      is_on(tick, line.case.occasion) or passes_to(draft.definitions, result.lines, tick, index)
     }
   }
 
@@ -299,8 +291,8 @@ pub fn assess(draft: Draft, trip: Trip) -> Statement {
   proof meals_are_due_once(draft, uncut)
   lines = apply_maximums(draft.clauses, ticked)
   proof cuts_are_right(draft, uncut, lines)
+  proof ticks_pass_alike(draft.definitions, judged, lines)
   prove lines.map(line => line.case.occasion) == occasions
-  prove which_are_in_transit(lines) == which_are_in_transit(uncut)
   prove every line in lines {
     if line.verdict is :barred(index) {
       index < draft.clauses.size and refuses(draft.clauses[index], line.case)

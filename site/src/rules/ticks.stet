@@ -2,7 +2,7 @@
 // that's the same and is due, so that what was provided under one date isn't paid under another. A
 // night at a connection that counts as travel stands for no other, so its tick passes to none.
 import ./draft { Definitions, Draft }
-import ./judging { Case, Line, is_rightly_judged, is_yet_to_be_cut }
+import ./judging { Case, Line, have_same_items_due, is_rightly_judged, is_yet_to_be_cut }
 import ./meaning { is_on, passes_to, stands_for }
 import ./occasions { Occasion, are_the_same }
 import ./pricing { price_of }
@@ -14,38 +14,18 @@ pub fn tick_for(occasion: Occasion) -> Tick {
   Tick { date: occasion.date, item: occasion.item, place }
 }
 
-pub spec fn occasions_of(lines: [Line]) -> [Occasion] { lines.map(line => line.case.occasion) }
-
-pub spec fn which_are_due(lines: [Line]) -> [Bool] { lines.map(line => line.verdict is :due(_)) }
-
-pub spec fn which_are_in_transit(lines: [Line]) -> [Bool] {
-  lines.map(line => line.case.occasion.item == :night and line.case.basis.connection is not none)
-}
-
 // The position of the line that a tick passes to, if it does.
 fn heir_of(definitions: Definitions, lines: [Line], tick: Tick) -> Size? {
   claim if result is some(heir) { heir < lines.size }
   claim every index in 0..lines.size {
-    (result == index) == passes_to(
-      definitions,
-      occasions_of(lines),
-      which_are_due(lines),
-      which_are_in_transit(lines),
-      tick,
-      index,
-    )
+    (result == index) == passes_to(definitions, lines, tick, index)
   }
 
   ticked = lines.filter(line => tick.includes(tick_for(line.case.occasion)))
   if ticked.is_empty() or ticked.any(line => line.is_due()) { return none }
   prove every line in lines {
-    ticked.any(it => can_pass(definitions, it.case, line.case)) == stands_for(
-      definitions,
-      occasions_of(lines),
-      which_are_in_transit(lines),
-      tick,
-      line.case.occasion,
-    )
+    ticked.any(it => can_pass(definitions, it.case, line.case))
+      == stands_for(definitions, lines, tick, line.case.occasion)
   }
 
   lines.find_where(
@@ -87,24 +67,14 @@ pub fn pass_on_ticks(draft: Draft, ticks: [Tick], lines: [Line]) -> List<Line> {
   proved require every index, line in lines { is_rightly_judged(draft, lines[..index], line) }
   proved require every line in lines { is_yet_to_be_cut(line) }
   claim every line in result { is_yet_to_be_cut(line) }
-  claim occasions_of(result) == occasions_of(lines)
-    and which_are_due(result) == which_are_due(lines)
-    and which_are_in_transit(result) == which_are_in_transit(lines)
+  claim have_same_items_due(lines, result)
   claim every index, line in result { is_rightly_judged(draft, result[..index], line) }
   claim every index, line in result { line.case.absence == lines[index].case.absence }
   claim every index, line in result { line.case.basis == lines[index].case.basis }
   claim every index, line in result {
     line.case.is_provided
-      == (lines[index].case.is_provided or any tick in ticks {
-        passes_to(
-          draft.definitions,
-          occasions_of(lines),
-          which_are_due(lines),
-          which_are_in_transit(lines),
-          tick,
-          index,
-        )
-      })
+      == (lines[index].case.is_provided
+        or any tick in ticks { passes_to(draft.definitions, lines, tick, index) })
   }
 
   heirs = ticks.filter_map(tick => heir_of(draft.definitions, lines, tick))

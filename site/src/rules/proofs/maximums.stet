@@ -144,8 +144,7 @@ pub proof fn cuts_are_right(draft: Draft, before: [Line], after: [Line]) {
   require every index, line in before { is_rightly_judged(draft, before[..index], line) }
   require differ_only_by_cuts(draft.clauses, before, after)
   require every line in after { is_rightly_cut(draft.clauses, before, line) }
-  claim occasions_of(after) == occasions_of(before)
-    and which_are_due(after) == which_are_due(before)
+  claim have_same_items_due(before, after)
   claim every index, line in after { line.case == before[index].case }
   claim every index, line in after { is_rightly_judged(draft, after[..index], line) }
   claim every line in after { is_rightly_cut(draft.clauses, after, line) }

@@ -22,3 +22,14 @@ proof fn pieces_count_minutes(itinerary: Itinerary, pieces: [Piece], done: Int, 
   if done > 1 { pieces_count_minutes(itinerary, pieces, done - 1, date) }
   piece_counts_minutes(itinerary, pieces[done - 1], pieces[done - 1].ends, date)
 }
+
+// Where a tick passes doesn't depend on any price, or on what else is provided.
+proof fn ticks_pass_alike(definitions: Definitions, before: [Line], after: [Line]) {
+  require have_same_items_due(before, after)
+  require every index, line in after { line.case.basis == before[index].case.basis }
+  claim every tick: Tick {
+    every index in 0..after.size {
+      passes_to(definitions, after, tick, index) == passes_to(definitions, before, tick, index)
+    }
+  }
+}
