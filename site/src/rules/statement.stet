@@ -1,21 +1,19 @@
 // Applies a draft to a trip, and adds up what's due on each local day.
 import ./calendar { Piece, is_cut_of, is_piece_of }
 import ./clauses { Dollars, Item }
-import ./clock { date_of, hours }
+import ./clock { date_of }
 import ./cuts { is_never_raised, is_rightly_cut, is_within_maximum }
 import ./draft { Definitions, Draft }
-import ./encounters {
-  is_real, is_taken_away, leaves_nobody_short, misses_none, nobody_is_short, real_is_taken_away,
-}
+import ./encounters { is_real, is_taken_away, nobody_is_short, real_is_taken_away }
 import ./itinerary { Itinerary }
-import ./judging { Absence, Case, Line, have_same_items_due, is_rightly_judged, judge_all }
+import ./judging { Absence, Case, Line, have_same_items_due, judge_all }
 import ./maximums { apply_maximums, cuts_are_right, meals_are_due_once }
-import ./meaning { count_as_one, is_on, passes_to, refuses }
+import ./meaning { is_on, passes_to }
 import ./occasions { Occasion, occasions_in }
+import ./promises { cents_on }
 import ./stays { Basis, bases_of }
 import ./stopovers {
-  goes_stop_by_stop, has_no_connection_or_side_trip, is_owed_to_a_stay, is_right_basis,
-  is_stop_by_stop,
+  goes_stop_by_stop, has_no_connection_or_side_trip, is_right_basis, is_stop_by_stop,
 }
 import ./ticks { pass_on_ticks, tick_for }
 import ./trip { Tick, Trip }
@@ -54,6 +52,79 @@ pub fn Statement.lodging(self) -> Dollars {
 
 pub fn Statement.meals(self) -> Dollars { @total - @lodging() }
 
+// Its claims come first, by subject, and then its work.
+pub fn assess(draft: Draft, trip: Trip) -> Statement {
+  // The trip has just the meals and nights that its legs give it.
+  claim promises.lists_only_what_comes_round(draft, trip, result.lines)
+  claim promises.lists_all_that_comes_round(draft, trip, result.lines)
+  claim promises.lists_only_what_is_spent_away(draft, trip, result.lines)
+  claim promises.lists_all_that_is_spent_away(draft, trip, result.lines)
+
+  // Each goes by a stay, and never by a connection that counts as travel.
+  claim promises.prices_by_the_right_stay(draft, trip, result.lines)
+  claim promises.pays_only_by_stays(draft, trip, result.lines)
+  claim promises.makes_each_plain_stop_a_stay(draft, trip, result.lines)
+
+  // Each is due or refused as the draft says.
+  claim promises.judges_as_the_draft_says(draft, result.lines)
+  claim promises.pays_no_meal_twice(draft, result.lines)
+  claim promises.applies_cutoffs_only_at_the_ends(draft, trip, result.lines)
+
+  // A tick is for one payment.
+  claim promises.provides_just_what_is_ticked(draft, trip, result.lines)
+  claim promises.counts_no_tick_twice(trip, result.lines)
+  claim promises.provides_no_hotel_by_a_connection(draft, trip, result.lines)
+
+  // A maximum takes just the excess off a date's meals, and changes nothing else.
+  claim every line in result.lines { is_rightly_cut(draft.clauses, result.lines, line) }
+  claim every date: Int { is_within_maximum(draft.clauses, result.lines, date) }
+  claim every line in result.lines { is_never_raised(draft.clauses, line) }
+
+  // The time away is the real time from departure to return, and the days share it out.
+  claim result.minutes_away == trip.itinerary.returns() - trip.itinerary.departs()
+  claim result.days.sum(day => day.minutes) == result.minutes_away
+  claim is_cut_of(trip.itinerary, result.pieces)
+  claim promises.times_each_day_by_the_clock(trip, result)
+  claim promises.judges_by_those_times(trip, result)
+
+  // Each date has one day, in order, with the sum of its lines. The days come to the total.
+  claim every index, day in result.days { day.date == result.days[0].date + index }
+  claim promises.has_a_day_for_each_line(result)
+  claim every day in result.days { day.amount.units == cents_on(day.date, result.lines) }
+  claim result.total == result.days.sum(day => day.amount)
+  claim result.total == result.lines.sum(line => line.amount())
+
+  // Cut the trip into local days, and find its meals and nights and the stay that each goes by.
+  pieces = calendar.cut(trip.itinerary)
+  occasions = occasions_in(draft.definitions, trip.itinerary, pieces)
+  bases = bases_of(draft.clauses, trip.itinerary, occasions)
+  return_date = date_of(trip.itinerary.return_reading())
+  var days = days_of(pieces, occasions.map(occasion => occasion.date) + [return_date])
+
+  // Judge and price each one, and then allow for what depends on the others.
+  judged = judge_all(draft, cases_of(trip, occasions, bases, days))
+  ticked = pass_on_ticks(draft, trip.provided, judged)
+  spec uncut = ticked  // This keeps it for the lemmas below.
+  lines = apply_maximums(draft.clauses, ticked)
+
+  // Add them up.
+  add_amounts(edit days, lines)
+  total = days.sum(day => day.amount)
+  minutes_away = trip.itinerary.returns() - trip.itinerary.departs()
+
+  // These steps are only for the prover, and never run.
+  proof pieces_time_each_date(trip.itinerary, pieces)
+  proof nobody_is_short(draft.definitions, trip.itinerary, occasions)
+  proof occasions_are_spent_away(draft.definitions, trip.itinerary, occasions)
+  proof plain_stops_are_stays(draft, trip.itinerary, occasions, bases)
+  proof meals_are_due_once(draft, uncut)
+  proof cuts_are_right(draft, uncut, lines)
+  proof ticks_pass_alike(draft.definitions, judged, lines)
+  prove lines.map(line => line.case.occasion) == occasions
+
+  Statement { pieces, lines, days, minutes_away, total }
+}
+
 // Makes a day for each date from the first to the last, with its minutes and no money yet.
 fn days_of(pieces: [Piece], other_dates: [Int]) -> List<Day> {
   claim every index, day in result { day.date == result[0].date + index and day.amount == 0 }
@@ -80,10 +151,6 @@ spec fn minutes_on(date: Int, pieces: [Piece]) -> Int {
   } else {
     0
   })
-}
-
-spec fn cents_on(date: Int, lines: [Line]) -> Int {
-  lines.sum(line => if line.case.occasion.date == date { line.amount().units } else { 0 })
 }
 
 fn cases_of(trip: Trip, occasions: [Occasion], bases: [Basis], days: [Day]) -> List<Case> {
@@ -132,180 +199,4 @@ fn add_amounts(edit days: List<Day>, lines: [Line]) {
   for line in lines {
     days[line.case.occasion.date - days[0].date].amount += line.amount()
   }
-}
-
-pub fn assess(draft: Draft, trip: Trip) -> Statement {
-  // The lines are for just the meals and nights that the trip has.
-  spec listed = result.lines.map(line => line.case.occasion)
-  claim every occasion in listed { is_real(draft.definitions, trip.itinerary, occasion) }
-  claim every instant in trip.itinerary.departs()..=trip.itinerary.returns() {
-    every item: Item {
-      misses_none(draft.definitions, trip.itinerary, listed, item, instant)
-    }
-  }
-
-  // So no mealtime or night goes unjudged, and none is judged that wasn't spent away.
-  claim leaves_nobody_short(draft.definitions, trip.itinerary, listed)
-  claim every occasion in listed { is_taken_away(draft.definitions, trip.itinerary, occasion) }
-
-  // Each is priced by the right city, and the right day of the stay there.
-  claim every line in result.lines {
-    is_right_basis(draft.clauses, trip.itinerary, line.case.occasion, line.case.basis)
-  }
-
-  // A connection that counts as travel never earns a night, sets a rate or starts a stay.
-  claim every line in result.lines {
-    if line.verdict is :due(_) {
-      is_owed_to_a_stay(draft.clauses, trip.itinerary, line.case.occasion, line.case.basis)
-    }
-  }
-
-  // With no connections and no clause on side trips, each stop is a stay of its own.
-  claim every line in result.lines {
-    if has_no_connection_or_side_trip(draft.clauses, trip.itinerary) {
-      is_stop_by_stop(draft.definitions, trip.itinerary, line.case.occasion, line.case.basis)
-    }
-  }
-
-  // No meal is paid twice: not on one date, and not under two dates within a few real hours.
-  claim every later, line in result.lines {
-    every other in result.lines[..later] {
-      (a, b) = (line.case.occasion, other.case.occasion)
-      if a.item == b.item and line.amount() > 0 and other.amount() > 0 {
-        (a.opens - b.opens).abs() >= draft.definitions.same_meal_hours * 60
-          and (a.date != b.date or a.item == :night)
-      }
-    }
-  }
-
-  // Each occasion is judged as the draft says, and counts as provided just when it was.
-  claim every index, line in result.lines { is_rightly_judged(draft, result.lines[..index], line) }
-  claim every index, line in result.lines {
-    line.case.is_provided == any tick in trip.provided {
-      is_on(tick, line.case.occasion) or passes_to(draft.definitions, result.lines, tick, index)
-    }
-  }
-
-  // A meal is cut by just its part of the excess over its date's maximum.
-  claim every line in result.lines { is_rightly_cut(draft.clauses, result.lines, line) }
-
-  // No date's meals come to more than its maximum. A maximum never raises an amount, and never
-  // changes lodging.
-  claim every date: Int { is_within_maximum(draft.clauses, result.lines, date) }
-  claim every line in result.lines { is_never_raised(draft.clauses, line) }
-
-  // One tick never costs the traveller two meals, or nights in two cities if it names one.
-  claim if trip.provided is [tick] {
-    every later, line in result.lines {
-      every other in result.lines[..later] {
-        (a, b) = (line.case, other.case)
-        if a.is_provided
-            and b.is_provided
-            and line.verdict is :due(_)
-            and other.verdict is :due(_) {
-          a.occasion.item == :night and (tick.place is none or a.occasion.clock == b.occasion.clock)
-        }
-      }
-    }
-  }
-
-  // A tick on a night at a connection that counts as travel never costs the traveller a hotel.
-  claim every line in result.lines {
-    if line.verdict is :due(_) and line.case.occasion.item == :night and line.case.is_provided {
-      any other in result.lines {
-        other.case.basis.connection is none
-          and count_as_one(draft.definitions, other.case.occasion, line.case.occasion)
-          and any tick in trip.provided { is_on(tick, other.case.occasion) }
-      }
-    }
-  }
-
-  // No cutoff costs the traveller anything on the dates between leaving home and getting back.
-  claim every line in result.lines {
-    if line.verdict is :barred(index) and draft.clauses.get(index)?.rule is some(:cutoff(_)) {
-      line.case.occasion.date <= shown_at(trip.itinerary, trip.itinerary.departs()).floor_div(1440)
-        or line.case.occasion.date
-          >= shown_at(trip.itinerary, trip.itinerary.returns()).floor_div(1440)
-    }
-  }
-
-  // The time away is the real time from departure to return, and the days share it out.
-  claim result.minutes_away == trip.itinerary.returns() - trip.itinerary.departs()
-  claim result.days.sum(day => day.minutes) == result.minutes_away
-  claim is_cut_of(trip.itinerary, result.pieces)
-  claim every day in result.days {
-    day.minutes == minutes_showing(trip.itinerary, day.date, trip.itinerary.returns())
-  }
-
-  // Those are the figures that the conditions are given.
-  claim every line in result.lines {
-    absence = line.case.absence
-    absence.trip_minutes == result.minutes_away
-      and absence.day_minutes
-        == minutes_showing(trip.itinerary, line.case.occasion.date, trip.itinerary.returns())
-      and absence.departure_reading == shown_at(trip.itinerary, trip.itinerary.departs())
-      and absence.return_reading == shown_at(trip.itinerary, trip.itinerary.returns())
-  }
-
-  // Each date has just one day, in order, and no line is left without one.
-  claim every index, day in result.days { day.date == result.days[0].date + index }
-  claim every occasion in listed {
-    any day in result.days { day.date == occasion.date }
-  }
-
-  // Each day comes to the sum of its lines, and both the days and the lines come to the total.
-  claim every day in result.days { day.amount.units == cents_on(day.date, result.lines) }
-
-  claim result.total == result.days.sum(day => day.amount)
-  claim result.total == result.lines.sum(line => line.amount())
-
-  pieces = calendar.cut(trip.itinerary)
-  prove every date: Int {
-    minutes_on(date, pieces) == minutes_showing(trip.itinerary, date, trip.itinerary.returns())
-  } by {
-    pieces_count_minutes(trip.itinerary, pieces, pieces.size, date)
-  }
-
-  occasions = occasions_in(draft.definitions, trip.itinerary, pieces)
-  proof nobody_is_short(draft.definitions, trip.itinerary, occasions)
-  prove every occasion in occasions {
-    is_taken_away(draft.definitions, trip.itinerary, occasion)
-  } by {
-    real_is_taken_away(draft.definitions, trip.itinerary, occasion)
-  }
-
-  return_date = date_of(trip.itinerary.return_reading())
-  var days = days_of(pieces, occasions.map(occasion => occasion.date) + [return_date])
-  bases = bases_of(draft.clauses, trip.itinerary, occasions)
-  prove every index, basis in bases {
-    if has_no_connection_or_side_trip(draft.clauses, trip.itinerary) {
-      is_stop_by_stop(draft.definitions, trip.itinerary, occasions[index], basis)
-    }
-  } by {
-    goes_stop_by_stop(draft.definitions, draft.clauses, trip.itinerary, occasions[index], basis)
-  }
-
-  judged = judge_all(draft, cases_of(trip, occasions, bases, days))
-  ticked = pass_on_ticks(draft, trip.provided, judged)
-  spec uncut = ticked
-  proof meals_are_due_once(draft, uncut)
-  lines = apply_maximums(draft.clauses, ticked)
-  proof cuts_are_right(draft, uncut, lines)
-  proof ticks_pass_alike(draft.definitions, judged, lines)
-  prove lines.map(line => line.case.occasion) == occasions
-  prove every line in lines {
-    if line.verdict is :barred(index) {
-      index < draft.clauses.size and refuses(draft.clauses[index], line.case)
-    }
-  }
-
-  add_amounts(edit days, lines)
-  prove every occasion in occasions {
-    0 <= occasion.date - days[0].date < days.size
-      and days[occasion.date - days[0].date].date == occasion.date
-  }
-
-  minutes_away = trip.itinerary.returns() - trip.itinerary.departs()
-  total = days.sum(day => day.amount)
-  Statement { pieces, lines, days, minutes_away, total }
 }

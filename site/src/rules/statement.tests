@@ -1,4 +1,5 @@
 import ./clauses { Clause, Cutoff, LongStay, MinimumAway, Rates, Rule }
+import ./clock { hours }
 import ./drafts { draft_of }
 import ./itinerary { Itinerary }
 import ./journeys { day, journey, to_sydney, trip_of, via_auckland }
