@@ -20,6 +20,7 @@ test "a trip that's saved from an editor left open doesn't replace another tab's
   first.click("Save trip")
   expect trip_names(second)[5..] == ["Theirs", "Mine"]
   expect first.texts(css(".trip h2")) == ["Mine"]
+  expect first.is_visible("Another tab had changed that trip, so yours is saved as a new one.")
 }
 
 test "a tab that slept through another's changes catches up, and doesn't save over them" {

@@ -13,8 +13,7 @@ pub data When { date: time.Date?, time: Text, is_second: Bool = false }
 // The last leg goes home, whatever its `to` says.
 pub data LegForm { to: Place, leaves: When, arrives: When, is_connection: Bool = false }
 
-// A new trip has no id yet.
-pub data TripForm { id: Int?, name: Text, home: Place, legs: List<LegForm> }
+pub data TripForm { name: Text, home: Place, legs: List<LegForm> }
 
 pub data Problem { text: Text }
 
@@ -32,7 +31,7 @@ pub fn new_form(today: time.Date) -> TripForm {
     arrives: When { date: tomorrow, time: "18:05" },
   }
 
-  TripForm { id: none, name: "", home: :ottawa, legs: [out, back] }
+  TripForm { name: "", home: :ottawa, legs: [out, back] }
 }
 
 pub fn form_of(trip: Trip) -> TripForm {
@@ -44,7 +43,7 @@ pub fn form_of(trip: Trip) -> TripForm {
     is_connection: legs[index].is_connection,
   })
 
-  TripForm { id: trip.id, name: trip.name, home, legs: leg_forms }
+  TripForm { name: trip.name, home, legs: leg_forms }
 }
 
 fn when_at(place: Place, instant: Int) -> When {
@@ -98,6 +97,10 @@ pub fn TripForm.default_name(self) -> Text {
   "Trip to {@destination(stop).label}"
 }
 
+pub fn TripForm.name_to_save(self) -> Text {
+  if @name.is_blank() { @default_name() } else { Text(@name.trim()) }
+}
+
 fn TripForm.leg(self, index: Int) -> Leg {
   Leg {
     to: @destination(index),
@@ -133,6 +136,12 @@ pub fn TripForm.itinerary(self) -> Itinerary {
   for index in 0..@legs.size { legs.push(@leg(index)) }
   if flaw_in(@home, legs) is some(flaw) { fail Problem { text: @explain(flaw) } }
   Itinerary { home: @home, legs }
+}
+
+// Why it isn't an itinerary yet, if it isn't.
+pub fn TripForm.problem(self) -> Text? {
+  _ = @itinerary() catch problem { return problem.text }
+  none
 }
 
 fn TripForm.explain(self, flaw: Flaw) -> Text {

@@ -41,11 +41,6 @@ test "a time in the hour that's repeated is opened as the one that was saved" {
   }
 }
 
-fn problem_in(form: TripForm) -> Text {
-  _ = form.itinerary() catch problem { return problem.text }
-  ""
-}
-
 type Year = Int where 1 <= it <= 9999
 
 // The editor asks all of these at each keystroke.
@@ -60,5 +55,5 @@ test "any date that can be typed is either a trip or a problem, and never a pani
   expect not when.is_ambiguous(place)
   is_known = first_year <= year <= last_year
   expect is_known or form.minutes_of(Int(is_arrival)) is none
-  expect problem_in(form).ends_with("has to be in the years 2020 to 2059.") == not is_known
+  expect (form.problem() else "").ends_with("has to be in the years 2020 to 2059.") == not is_known
 }

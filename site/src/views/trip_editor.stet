@@ -1,62 +1,70 @@
 // The dialog in which a trip is added or changed.
 import icons { Icon }
 import locale
+import time
 import widgets/dialog
 import widgets/toasts
 import ./fields { PlaceOptions }
 import ./tick_notice { tell_of_ticks }
+import ../rules/itinerary { Itinerary }
 import ../rules/places { Place }
 import ../rules/trip { Trip }
 import ../state
+import ../trip_edit { TripEdit, plan_edit }
 import ../trip_form { TripForm, When, form_of, new_form }
 import ../words { duration }
 
-var opened: TripForm? = none
+type Editing = new_trip(today: time.Date) | saved_trip(as_opened: Trip)
+
+var editing: Editing? = none
 
 pub fn add_trip() {
-  today = locale.local_date(Clock.now()) else panic("today has a date")
-  @opened = new_form(today)
+  @editing = :new_trip(locale.local_date(Clock.now()) else panic("today has a date"))
 }
 
-pub fn edit_trip(trip: Trip) { @opened = form_of(trip) }
+pub fn edit_trip(trip: Trip) { @editing = :saved_trip(trip) }
+
+// The editor stays open if the save isn't made.
+fn save_trip(as_opened: Trip?, name: Str, itinerary: Itinerary) {
+  state.catch_up()
+  planned = plan_edit(state.saved, as_opened, name, itinerary)
+  if not state.change(it => it.put_trip(planned.after)) { return }
+  tell_of(planned)
+  state.open(planned.after.id)
+  @editing = none
+}
+
+fn tell_of(planned: TripEdit) {
+  tell_of_ticks(planned.before, planned.after)
+  if planned.has_clashed {
+    toasts.show("Another tab had changed that trip, so yours is saved as a new one.")
+  }
+}
 
 pub view TripEditor() {
-  if @opened is some(start) { <EditorDialog start={start}/> }
+  match @editing {
+    some(:new_trip(today)) => <EditorDialog as_opened={none} first_form={new_form(today)}/>
+    some(:saved_trip(trip)) => <EditorDialog as_opened={trip} first_form={form_of(trip)}/>
+    none => {}
+  }
 }
 
-view EditorDialog(start: TripForm) {
-  var form = start
+view EditorDialog(as_opened: Trip?, first_form: TripForm) {
+  var form = first_form
   var has_tried = false
-  var as_opened = state.trips.first_where(trip => trip.id == start.id)
 
-  live title = if start.id is none { "New trip" } else { "Edit trip" }
-  live problem = if @has_tried { problem_in(@form) } else { none }
+  live title = if as_opened is none { "New trip" } else { "Edit trip" }
+  live problem = if @has_tried { @form.problem() } else { none }
 
-  fn save() {
+  fn submit() {
     @has_tried = true
     journey = @form.itinerary() catch _ { return }
-    name = if @form.name.is_blank() { @form.default_name() } else { Text(@form.name.trim()) }
-
-    // Only the trip as it was opened may be replaced. Another tab may have changed it since.
-    state.catch_up()
-    original = copy state.trips.first_where(trip => form_of(trip) == start)
-    id = original?.id else state.saved.unused_id()
-    before = original else @as_opened else Trip { id, name, itinerary: journey }
-    var after = Trip { ..before, id, name }
-    after.reroute(state.guidance.definitions, journey)
-    if not state.change(it => it.put_trip(after)) { return }
-    tell_of_ticks(before, after)
-    if original?.id != start.id {
-      toasts.show("Another tab had changed that trip, so yours is saved as a new one.")
-    }
-
-    state.open(id)
-    @opened = none
+    save_trip(as_opened, @form.name_to_save(), journey)
   }
 
   // A stray click outside mustn't throw away a half-typed itinerary.
-  <dialog.AlertDialog class="editor" aria-label={@title} on.close={@opened = none}>
-    <form novalidate on.submit={save()}>
+  <dialog.AlertDialog class="editor" aria-label={@title} on.close={@editing = none}>
+    <form novalidate on.submit={submit()}>
       <h2>{@title}</h2>
       <div class="basics">
         <label>
@@ -73,16 +81,11 @@ view EditorDialog(start: TripForm) {
         <button type="button" class="ghost add" on.click={@form.add_stop()}>
           <Icon name={icons.plus}/>"Add a stop"
         </button>
-        <button type="button" on.click={@opened = none}>"Cancel"</button>
+        <button type="button" on.click={@editing = none}>"Cancel"</button>
         <button class="primary">"Save trip"</button>
       </footer>
     </form>
   </dialog.AlertDialog>
-}
-
-fn problem_in(form: TripForm) -> Text? {
-  _ = form.itinerary() catch problem { return problem.text }
-  none
 }
 
 view LegFields(edit form: TripForm, index: Int) {
