@@ -39,8 +39,6 @@ pub fn short_date(date: Int) -> Text {
 
 pub fn full_date(date: Int) -> Text { "{short_date(date)} {time.Date.from_day_number(date).year}" }
 
-pub fn iso_date(date: Int) -> Text { "{time.Date.from_day_number(date)}" }
-
 // A time, with its weekday unless it's on the date that the reader has in mind.
 pub fn time_seen_from(date: Int, reading: Int) -> Text {
   if date_of(reading) == date { return clock_time(reading) }
@@ -51,5 +49,5 @@ expect money(1234.05) == "$1,234.05" and money(0) == "$0.00"
 expect signed_money(-0.5) == "−$0.50" and signed_money(28) == "+$28.00"
 expect duration(0) == "0 min" and duration(120) == "2 h" and duration(125) == "2 h 5 min"
 expect earlier_or_later(-11) == "11 min earlier" and earlier_or_later(60) == "1 h later"
-expect full_date(20_857) == "Mon 8 Feb 2027" and iso_date(20_857) == "2027-02-08"
+expect full_date(20_857) == "Mon 8 Feb 2027"
 expect time_seen_from(0, 65) == "01:05" and time_seen_from(0, 1505) == "01:05 on Fri"

@@ -1,5 +1,6 @@
 // Builds itineraries and trips for tests, by hand or from generated values.
 import random
+import time
 import ./clock { minutes_per_day, read_reading }
 import ./itinerary { Itinerary, Leg }
 import ./places { Place }
@@ -8,6 +9,10 @@ import ./trip { Tick, Trip }
 pub fn reading(text: Str) -> Int { read_reading(text) else panic("that's a reading") }
 
 pub fn day(text: Str) -> Int { reading("{text}T00:00") / minutes_per_day }
+
+pub fn iso_date(date: Int) -> Text { "{time.Date.from_day_number(date)}" }
+
+expect iso_date(20_857) == "2027-02-08"
 
 // Each leg is when it leaves, where it goes and when it arrives, by the clocks on the ticket.
 pub fn journey(home: Place, tickets: [(Str, Place, Str)]) -> Itinerary {

@@ -34,15 +34,6 @@ pub fn Line.amount(self) -> Amount {
   if @verdict is :due(price) { price.amount() } else { 0 }
 }
 
-// The positions of the clauses that decided it.
-pub fn Line.clauses(self) -> List<Size> {
-  match @verdict {
-    :due(price) => price.clauses()
-    :barred(clause) | :connecting(clause) => [clause]
-    :repeat(_) => []
-  }
-}
-
 pub spec fn is_yet_to_be_cut(line: Line) -> Bool {
   if line.verdict is :due(price) { is_uncut(price) }
 }

@@ -111,6 +111,14 @@ fn cut_by_hand(guidance: Draft, uncut: Statement) -> List<(Amount, Size?)> {
   found
 }
 
+// The position of the clause in section 9 that any step of a line's price cites.
+fn maximum_cited(guidance: Draft, line: Line) -> Size? {
+  :due(price) = line.verdict else return none
+  [price.rate, price.after_stay, price.after_maximum, price.after_provision]
+    .filter_map(step => step.clause)
+    .first_where(at => guidance.clauses[at].section() == :maximums)
+}
+
 // Honolulu has no rates, so some meals are due and come to nothing.
 fn any_case(seed: u64) -> (Draft, Trip) {
   var rng = random.new(seed)
@@ -133,9 +141,8 @@ test "the cuts are those that would be made by hand, and the same items are due"
   lines = assess(guidance, tour).lines
   expect lines.map(line => (line.case.occasion, line.is_due()))
     == uncut.lines.map(line => (line.case.occasion, line.is_due()))
-  expect lines.map(line => {
-    (line.amount(), line.clauses().first_where(at => guidance.clauses[at].section() == :maximums))
-  }) == cut_by_hand(guidance, uncut)
+  expect lines.map(line => (line.amount(), maximum_cited(guidance, line)))
+    == cut_by_hand(guidance, uncut)
 }
 
 test "under any maximums, a tick takes its deduction off one item and changes no other" (

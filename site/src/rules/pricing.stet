@@ -13,10 +13,6 @@ pub data Price { rate: Step, after_stay: Step, after_maximum: Step, after_provis
 
 pub fn Price.amount(self) -> Amount { @after_provision.amount }
 
-pub fn Price.clauses(self) -> List<Size> {
-  [@rate, @after_stay, @after_maximum, @after_provision].filter_map(step => step.clause)
-}
-
 fn closeness(area: Area, place: Place) -> Int? {
   match area {
     :anywhere => 0

@@ -3,12 +3,12 @@ import test_tabs { BrowserTab, css, open_tab, wait }
 import ./browsing {
   nights, notices, open_journey, open_sample, open_with, ruled, set_leg, ticked, total,
 }
-import ../rules/journeys { day, journey, trip_of }
+import ../rules/journeys { day, iso_date, journey, trip_of }
 import ../rules/statement { assess }
 import ../rules/ticks { tick_for }
 import ../rules/trip { Tick, Trip }
 import ../samples { sample_draft, sample_trips }
-import ../words { iso_date, short_date }
+import ../words { short_date }
 
 with test_tabs
 
