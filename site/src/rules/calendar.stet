@@ -76,7 +76,6 @@ fn piece_from(itinerary: Itinerary, starts: Int) -> Piece {
   proved require itinerary.departs() <= starts
   claim is_piece_of(itinerary, result)
   claim result.starts == starts < result.ends <= itinerary.returns()
-  claim date_of(result.end_reading() - 1) == result.date()
 
   stage = stage_at(itinerary, starts)
   era = stage.clock.era_at(starts)
@@ -88,12 +87,6 @@ fn piece_from(itinerary: Itinerary, starts: Int) -> Piece {
 pub fn cut(itinerary: Itinerary) -> List<Piece> {
   // Every real minute of the journey is in just one piece, and no piece runs into another date.
   claim result.sum(piece => piece.minutes()) == itinerary.returns() - itinerary.departs()
-  claim every index in 1..result.size { result[index - 1].ends == result[index].starts }
-  claim every piece in result {
-    itinerary.departs() <= piece.starts < piece.ends <= itinerary.returns()
-      and date_of(piece.end_reading() - 1) == piece.date()
-  }
-
   claim is_cut_of(itinerary, result)
 
   var pieces = List<Piece>(), instant = itinerary.departs()

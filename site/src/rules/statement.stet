@@ -121,6 +121,10 @@ pub fn assess(draft: Draft, trip: Trip) -> Statement {
   proof cuts_are_right(draft, uncut, lines)
   proof ticks_pass_alike(draft.definitions, judged, lines)
   prove lines.map(line => line.case.occasion) == occasions
+  prove every occasion in occasions {
+    0 <= occasion.date - days[0].date < days.size
+      and days[occasion.date - days[0].date].date == occasion.date
+  }
 
   Statement { pieces, lines, days, minutes_away, total }
 }
