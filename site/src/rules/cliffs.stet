@@ -67,7 +67,17 @@ fn probe(draft: Draft, trip: Trip, end: End, minutes: Int) -> Probe {
   }
 }
 
-// Whether two statements are cut into days alike, and give each occasion the same verdict.
+// Whether two close statements are so alike that no amount can differ between them. Equal amounts
+// aren't enough, since two changes can cancel out, so this compares each thing that decides one.
+// - The pieces: a date's hours only move one way for as long as the trip is cut alike. Their starts
+//   and ends are left out, since those move with every minute.
+// - The occasions: where and when each is met decides what it repeats, and which ticks are on it.
+// - The verdicts, with their clauses: what's refused by one clause and then by another may be due
+//   in between.
+// - The bases: two changes of stay or of day can give the same price, and a refused night passes on
+//   its tick only if it isn't at a connection.
+// A case's absence moves with every minute too, and counts only through the verdict. What's
+// provided, the days' amounts and the total follow from the rest.
 fn are_alike(a: Statement, b: Statement) -> Bool {
   if a.pieces.size != b.pieces.size or a.lines.size != b.lines.size { return false }
   for index, piece in a.pieces {

@@ -68,8 +68,9 @@ fn only_city_on(nights: [(Int, Place)], date: Int) -> Place? {
   if nights.all(night => night.0 != date or night.1 == place) { place } else { none }
 }
 
-// Ticks move with the whole trip, and a night that was provided stays so if its stop is changed to
-// another city.
+// Ticks move with the whole trip. If the edit takes a ticked night's city out of the trip, the tick
+// goes to a city that's new to it, so long as exactly one of those has a night on its date.
+// Otherwise it keeps its own city.
 pub fn Trip.reroute(edit self, definitions: Definitions, itinerary: Itinerary) {
   claim @provided.size == (old @provided).size
   claim @itinerary == itinerary and @id == old @id and @name == old @name

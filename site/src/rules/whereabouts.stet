@@ -51,14 +51,17 @@ pub spec fn date_at(itinerary: Itinerary, instant: Int) -> Int {
   shown_at(itinerary, instant).floor_div(1440)
 }
 
-// A leg has its destination's rates, and the way home has those of the last stay.
+// Whose rates apply if each stop is a stay of its own, as it is with no connections or side trips.
+// A leg then has its destination's, and the way home has the last stop's. The general rule is
+// `is_right_basis` in stopovers.stet.
 pub spec fn rates_at(itinerary: Itinerary, instant: Int) -> Place {
   if leg_under_way(itinerary, instant) is some(leg) and leg.to != itinerary.home { return leg.to }
   clock_at(itinerary, instant)
 }
 
-// The local date on which the present stay began. Each stop starts afresh, and the way there isn't
-// part of it, but the way home is part of the last.
+// The local date on which the present stay began, again only with no connections or side trips.
+// Each stop then starts afresh, and the way there isn't part of it, but the way home is part of the
+// last.
 pub spec fn stay_began(itinerary: Itinerary, instant: Int) -> Int? {
   if leg_under_way(itinerary, instant) is some(leg) and leg.to != itinerary.home { return none }
   arrival = try latest_arrival(itinerary, instant)
