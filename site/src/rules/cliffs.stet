@@ -67,8 +67,8 @@ fn probe(draft: Draft, trip: Trip, end: End, minutes: Int) -> Probe {
   }
 }
 
-// Whether two close statements are so alike that no amount can differ between them. Equal amounts
-// aren't enough, since two changes can cancel out, so this compares each thing that decides one.
+// Whether two close statements are so alike that the minutes between them can be skipped. Equal
+// amounts aren't enough, since two changes can cancel out, so this compares all that decides one.
 // - The pieces: a date's hours only move one way for as long as the trip is cut alike. Their starts
 //   and ends are left out, since those move with every minute.
 // - The occasions: where and when each is met decides what it repeats, and which ticks are on it.
