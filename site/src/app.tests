@@ -1,5 +1,5 @@
 import test_tabs { css, open_tab }
-import ./views/browsing { open_sample, totals }
+import ./views/browsing { enter, nearest_on, open_sample, ruled, total, totals }
 
 with test_tabs
 
@@ -19,6 +19,28 @@ test "each sample comes to what was worked out by hand" {
     // 30 days of 468, 5 of 351, and then 24 + 30.
     "$15,849.00",
   ]
+}
+
+test "the first trip in README.md goes as it says" {
+  tab = open_sample("Conference in Vancouver")
+  monday = "Mon 8 Feb"
+  expect tab.texts(css(".day-amount")) == ["$325.00", "$322.00", "$33.00"]
+  expect total(tab) == "$680.00"
+  expect ruled(tab, monday, :breakfast) == ["$0.00", "Left at 07:10, not before 07:00. §2.1"]
+  expect ruled(tab, monday, :night)
+    == ["$240.00", "In Vancouver, at the city rate of $240.00. §4.4"]
+
+  expect nearest_on(tab, monday) == "Nearest change: Leave 11 min earlier, at 06:59 +$25.00"
+  tab.click("Try it for {monday}")
+  expect ruled(tab, monday, :breakfast)[0] == "$25.00" and total(tab) == "$705.00"
+  tab.click("Back to booked times")
+  expect total(tab) == "$680.00"
+
+  enter(tab, "Time in 2.1", "07:30")
+  expect total(tab) == "$705.00" and totals(tab)[0] == "$705.00"
+  expect nearest_on(tab, monday) == "Nearest change: Leave 20 min later, at 07:30 −$25.00"
+  tab.click("Undo")
+  expect total(tab) == "$680.00"
 }
 
 test "a trip's days show their hours, their rulings and amounts that add up" {
