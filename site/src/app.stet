@@ -6,7 +6,7 @@ import widgets/shortcuts
 import widgets/toasts
 import widgets/tooltips
 import ./state
-import ./views/double_clicks { drop_stray_clicks }
+import ./views/double_clicks { drop_stray_clicks, hear_lift }
 import ./views/draft_panel { DraftPanel }
 import ./views/results { Results }
 import ./views/toolbar { Toolbar }
@@ -33,7 +33,12 @@ view Page() {
     }
   }
 
-  <div class="app" on.mount={drop_stray_clicks()} on.keydown={hear(event)}>
+  <div
+    class="app"
+    on.mount={drop_stray_clicks()}
+    on.pointerup={hear_lift(event)}
+    on.keydown={hear(event)}
+  >
     <header class="masthead">
       <span class="logo"><Icon name={icons.plane_takeoff}/></span>
       <hgroup>

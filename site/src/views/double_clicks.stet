@@ -11,6 +11,7 @@ const double_tap_pixels = 30.0
 
 data Tap { time_stamp: F64, x: F64, y: F64 }
 
+var lifted_at = 0.0
 var latest_tap: Tap? = none
 var first_pressed: Element? = none
 var is_stray = false
@@ -29,9 +30,13 @@ fn hear_press(press: MouseEvent) {
   drop_if_stray(press)
 }
 
+// A tap is timed from a view's event, as the press that may follow it is. The browser's own click
+// has the same time, except in a page test, where it doesn't follow the test's clock.
+pub fn hear_lift(lift: PointerEvent) { @lifted_at = lift.time_stamp }
+
 fn hear_click(click: browser.PointerEvent) {
   if click.pointer_type == "touch" {
-    @latest_tap = Tap { time_stamp: click.time_stamp, x: click.client_x, y: click.client_y }
+    @latest_tap = Tap { time_stamp: @lifted_at, x: click.client_x, y: click.client_y }
   }
 
   drop_if_stray(click)
