@@ -20,7 +20,7 @@ pub fn open_journey(itinerary: Itinerary) -> BrowserTab { open_with(trip_of(itin
 
 pub fn show_trip(tab: BrowserTab, name: Str) { tab.click(css(".tile-name", text: name)) }
 
-pub fn open_sample(name: Str, browser: Str = "first") -> BrowserTab {
+pub fn open_sample(name: Str, browser: Str = "tab") -> BrowserTab {
   tab = open_tab("/", browser: browser)
   show_trip(tab, name)
   tab
